@@ -1,0 +1,54 @@
+// One reader's attention, shared out a frame at a time. A text is known by its place in `demands`.
+
+// What one text asks of the reader. `legible` has an entry for each frame of the advertisement.
+pub data Demand { needed: Size, legible: List<Bool>, is_small_print: Bool = false }
+
+pub fn Demand.is_legible(self, frame: Size) -> Bool { frame < @legible.size and @legible[frame] }
+
+// Whether `attention` is something that a reader could do. It names at most one text for each
+// frame, so all that's left to ask is that the text is legible then.
+pub spec fn is_possible(demands: [Demand], attention: [Size?]) -> Bool {
+  every frame, held in attention {
+    if held is some(text) { text < demands.size and demands[text].is_legible(frame) }
+  }
+}
+
+// How many frames `attention` spends on a text.
+pub spec fn spent_on(attention: [Size?], text: Size) -> Int {
+  attention.count(held => held == some(text))
+}
+
+pub type Schedule {
+  pub readonly demands: List<Demand>,
+  // The text that's being read in each frame, if any.
+  pub readonly attention: List<Size?>,
+  // The number of frames that each text gets.
+  pub readonly given: List<Size>,
+}
+  claim is_possible(@demands, @attention)
+  claim @given.size == @demands.size
+  claim every text, frames in @given {
+    frames == spent_on(@attention, text) and frames <= @demands[text].needed
+  }
+
+// A reader who reads nothing.
+pub fn Schedule.new(take demands: List<Demand>, frames: Size) -> Schedule {
+  claim result.demands == demands and result.attention.size == frames
+
+  given = List<Size>.filled(demands.size, 0)
+  Schedule { demands, attention: List<Size?>.filled(frames, none), given }
+}
+
+// How many more frames a text needs than it gets.
+pub fn Schedule.shortfall(self, text: Size) -> Size { @demands[text].needed - @given[text] }
+
+// Turns the reader to `text` for one frame, and away from whatever had that frame.
+pub fn Schedule.give(edit self, frame: Size, text: Size) {
+  require @demands[text].is_legible(frame) and @shortfall(text) > 0
+  claim @demands == old @demands
+  claim @attention == (old @attention).with_item_at(frame, some(text))
+
+  if @attention[frame] is some(loser) { @given[loser] -= 1 }
+  @attention[frame] = text
+  @given[text] += 1
+}
