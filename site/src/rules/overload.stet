@@ -1,0 +1,106 @@
+// The stretches of an advertisement that have more text than one reader can take in.
+import ./planner { Plan, is_held_by, is_packed }
+import ./schedule { Demand, Schedule, is_possible, spent_on }
+
+part proofs/overload
+
+// Texts that together need more frames than there are in which any of them is legible. Those
+// frames are `available`, in order.
+pub data Overload { texts: List<Size>, available: List<Size>, needed: Size }
+
+pub spec fn has_no_repeats(texts: [Size]) -> Bool {
+  every later in 0..texts.size {
+    every earlier in 0..later { texts[earlier] != texts[later] }
+  }
+}
+
+pub fn is_any_legible(demands: [Demand], texts: [Size], frame: Size) -> Bool {
+  texts.any(text => text < demands.size and demands[text].is_legible(frame))
+}
+
+// Whether an overload's figures are the true ones, and show that there's too little time.
+pub spec fn is_overload(overload: Overload, demands: [Demand], frames: Size) -> Bool {
+  has_no_repeats(overload.texts)
+    and (every text in overload.texts { text < demands.size })
+    and overload.needed == overload.texts.sum(text => demands[text].needed)
+    and overload.available.map(frame => Int(frame))
+      == range_list(0, frames).filter(frame => is_any_legible(demands, overload.texts, frame))
+    and overload.available.size < overload.needed
+}
+
+// An overload is never the scheduler's fault. In whatever order a reader takes the texts, one of
+// them is left unfinished.
+pub proof fn no_reader_could_finish(overload: Overload, demands: [Demand], attention: [Size?]) {
+  require is_overload(overload, demands, attention.size), is_possible(demands, attention)
+  claim any text in overload.texts { spent_on(attention, text) < demands[text].needed }
+
+  spending_adds_up(attention, overload.texts)
+  reading_is_in_available_frames(demands, attention, overload.texts)
+}
+
+pub fn overloads(plan: Plan) -> List<Overload> {
+  spec schedule = plan.schedule
+  claim every overload in result {
+    is_overload(overload, schedule.demands, schedule.attention.size)
+  }
+
+  claim every text in 0..schedule.demands.size {
+    if schedule.shortfall(text) > 0 {
+      any overload in result { overload.texts.has(text) }
+    }
+  }
+
+  var found = List<Overload>()
+  for text in 0..plan.schedule.demands.size {
+    if plan.schedule.shortfall(text) == 0 or found.any(it => it.texts.has(text)) { continue }
+    found.push(measure(plan.schedule, competing_with(plan, text)))
+  }
+
+  found
+}
+
+// `first`, and every crowded text that shares frames with it, directly or by way of others.
+fn competing_with(plan: Plan, first: Size) -> List<Size> {
+  require plan.crowded.has(first)
+  claim result.has(first) and has_no_repeats(result) and is_packed(plan.schedule, result)
+
+  demands = plan.schedule.demands
+  var group: List<Size> = [first]
+  loop {
+    invariant group.has(first) and has_no_repeats(group)
+    invariant every text in group { plan.crowded.has(text) }
+
+    next = plan.crowded.first_where(other => {
+      not group.has(other) and group.any(text => share_a_frame(demands[text], demands[other]))
+    })
+
+    group.push(next else return group)
+  }
+}
+
+fn share_a_frame(a: Demand, b: Demand) -> Bool {
+  claim every frame: Size {
+    if a.is_legible(frame) and b.is_legible(frame) { result }
+  }
+
+  for frame in 0..a.legible.size {
+    if a.is_legible(frame) and b.is_legible(frame) { return true }
+  }
+
+  false
+}
+
+fn measure(schedule: Schedule, take texts: List<Size>) -> Overload {
+  proved require has_no_repeats(texts) and is_packed(schedule, texts)
+  proved require any text in texts { schedule.shortfall(text) > 0 }
+  claim result.texts == texts and is_overload(result, schedule.demands, schedule.attention.size)
+
+  var available = List<Size>()
+  for frame in 0..schedule.attention.size {
+    if is_any_legible(schedule.demands, texts, frame) { available.push(frame) }
+  }
+
+  proof packed_texts_fill_their_frames(schedule, texts)
+  needed = texts.sum(text => schedule.demands[text].needed)
+  Overload { texts, available, needed }
+}
