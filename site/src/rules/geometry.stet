@@ -1,0 +1,66 @@
+// Where and when a box is: an area of the picture, and a span of frames.
+import json { Json }
+
+pub const picture_width = 1920
+pub const picture_height = 1080
+
+// In pixels, from the picture's top left corner.
+pub data Area is Json { x: Size, y: Size, width: Size, height: Size }
+  where 1 <= width <= picture_width - x and 1 <= height <= picture_height - y
+
+// The frames from `start` up to `end`, which isn't one of them.
+pub data Span is Json { start: Size, end: Size } where start < end
+
+// The area that's nearest to these numbers and lies inside the picture.
+pub fn Area.nearest(x: Int, y: Int, width: Int, height: Int) -> Area {
+  (across, down) = (width.clamp(1, picture_width), height.clamp(1, picture_height))
+  Area {
+    x: x.clamp(0, picture_width - across),
+    y: y.clamp(0, picture_height - down),
+    width: across,
+    height: down,
+  }
+}
+
+pub spec fn Area.has_pixel(self, x: Int, y: Int) -> Bool {
+  @x <= x < @x + @width and @y <= y < @y + @height
+}
+
+pub fn Area.overlaps(self, other: Area) -> Bool {
+  claim every x: Int {
+    every y: Int {
+      if @has_pixel(x, y) and other.has_pixel(x, y) { result }
+    }
+  }
+
+  claim if result {
+    @has_pixel(max(@x, other.x), max(@y, other.y))
+      and other.has_pixel(max(@x, other.x), max(@y, other.y))
+  }
+
+  @x < other.x + other.width
+    and other.x < @x + @width
+    and @y < other.y + other.height
+    and other.y < @y + @height
+}
+
+pub fn Span.has(self, frame: Int) -> Bool { @start <= frame < @end }
+
+pub fn Span.length(self) -> Size { @end - @start }
+
+// Joins frames, which have to be in order, into unbroken spans.
+pub fn spans_of(frames: [Size]) -> List<Span> {
+  var spans = List<Span>()
+  for frame in frames {
+    if edit spans.last() is some(span) and span.end == frame {
+      span.end += 1
+    } else {
+      spans.push(Span { start: frame, end: frame + 1 })
+    }
+  }
+
+  spans
+}
+
+expect spans_of([2, 3, 4, 6]) == [Span { start: 2, end: 5 }, Span { start: 6, end: 7 }]
+expect Area.nearest(1900, -5, 100, 0) == Area { x: 1820, y: 0, width: 100, height: 1 }

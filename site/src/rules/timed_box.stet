@@ -1,0 +1,45 @@
+// One thing on screen: a line of text, or a picture that may cover text.
+import json { Json }
+import ./geometry { Area, Span }
+import ./office { LetterSize }
+import ./wording
+
+pub table Kind | label: Str {
+  claim        | "Claim"
+  price        | "Price"
+  small_print  | "Small print"
+  picture      | "Picture"
+}
+
+// Claims and prices are the headlines, which small print can qualify.
+pub fn Kind.is_headline(self) -> Bool { self is :claim | :price }
+
+pub data TimedBox is Json {
+  key id: Size,
+  kind: Kind,
+  // For a picture this is only a name, and nobody has to read it.
+  text: Text,
+  span: Span,
+  area: Area,
+  size: LetterSize,
+  // The size on the last frame, for letters that grow or shrink.
+  end_size: LetterSize? = none,
+  // The ids of the headlines that this is a condition of.
+  qualifies: List<Size> = [],
+}
+
+pub fn TimedBox.word_count(self) -> Size {
+  if @kind == :picture { 0 } else { wording.words_of(@text).size }
+}
+
+// Letters change size at a steady rate. This rounds down, so they're never taken to be large enough
+// before they are.
+pub fn TimedBox.size_at(self, frame: Size) -> Int {
+  require @span.has(frame)
+  claim if frame == @span.start or @end_size is none { result == @size }
+  claim if frame > @span.start and frame == @span.end - 1 { result == (@end_size else @size) }
+
+  if frame == @span.start { return @size }
+  growth = (@end_size else @size) - @size
+  @size + (growth * (frame - @span.start)).floor_div(@span.length() - 1)
+}
