@@ -1,0 +1,102 @@
+// Checks that each condition appears with the headlines that it qualifies.
+import ./ad { Ad }
+import ./geometry { Span }
+import ./schedule { Demand }
+
+// A condition that isn't legible for all the time that a linked headline is on screen. Both are
+// known by their places in the list of boxes, and `apart` has the frames that lack the condition.
+pub data Miss { condition: Size, headline: Size, apart: List<Size> }
+
+pub fn is_linked(ad: Ad, condition: Size, headline: Size) -> Bool {
+  condition < ad.boxes.size
+    and headline < ad.boxes.size
+    and ad.boxes[condition].qualifies.has(ad.boxes[headline].id)
+}
+
+pub spec fn is_apart(
+  ad: Ad,
+  demands: [Demand],
+  condition: Size,
+  headline: Size,
+  frame: Size,
+) -> Bool {
+  is_linked(ad, condition, headline)
+    and ad.boxes[headline].span.has(frame)
+    and not demands[condition].is_legible(frame)
+}
+
+pub spec fn is_flagged(misses: [Miss], condition: Size, headline: Size, frame: Size) -> Bool {
+  any miss in misses {
+    miss.condition == condition and miss.headline == headline and miss.apart.has(frame)
+  }
+}
+
+pub spec fn is_real(ad: Ad, demands: [Demand], miss: Miss) -> Bool {
+  not miss.apart.is_empty()
+    and every frame in miss.apart { is_apart(ad, demands, miss.condition, miss.headline, frame) }
+}
+
+// Whether every frame in which this headline is without this condition is flagged.
+pub spec fn is_checked(
+  ad: Ad,
+  demands: [Demand],
+  misses: [Miss],
+  condition: Size,
+  headline: Size,
+) -> Bool {
+  every frame: Size {
+    if is_apart(ad, demands, condition, headline, frame) {
+      is_flagged(misses, condition, headline, frame)
+    }
+  }
+}
+
+pub fn misses(ad: Ad, demands: [Demand]) -> List<Miss> {
+  require demands.size == ad.boxes.size
+  claim every miss in result { is_real(ad, demands, miss) }
+  claim every condition in 0..ad.boxes.size {
+    every headline in 0..ad.boxes.size { is_checked(ad, demands, result, condition, headline) }
+  }
+
+  var found = List<Miss>()
+  for condition in 0..ad.boxes.size {
+    invariant every miss in found { is_real(ad, demands, miss) }
+    invariant every done in 0..condition {
+      every headline in 0..ad.boxes.size { is_checked(ad, demands, found, done, headline) }
+    }
+
+    found.append(misses_of(ad, demands, condition))
+  }
+
+  found
+}
+
+fn misses_of(ad: Ad, demands: [Demand], condition: Size) -> List<Miss> {
+  claim every miss in result { is_real(ad, demands, miss) }
+  claim every headline in 0..ad.boxes.size { is_checked(ad, demands, result, condition, headline) }
+
+  var found = List<Miss>()
+  for headline in 0..ad.boxes.size {
+    invariant every miss in found { is_real(ad, demands, miss) }
+    invariant every done in 0..headline { is_checked(ad, demands, found, condition, done) }
+
+    if not is_linked(ad, condition, headline) { continue }
+    apart = frames_without(demands[condition], ad.boxes[headline].span)
+    if not apart.is_empty() { found.push(Miss { condition, headline, apart }) }
+  }
+
+  found
+}
+
+fn frames_without(condition: Demand, span: Span) -> List<Size> {
+  claim every frame: Size {
+    result.has(frame) == (span.has(frame) and not condition.is_legible(frame))
+  }
+
+  var frames = List<Size>()
+  for frame in span.start..span.end {
+    if not condition.is_legible(frame) { frames.push(frame) }
+  }
+
+  frames
+}

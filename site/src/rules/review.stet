@@ -1,0 +1,93 @@
+// The whole review of one advertisement under one office's rules. Everything that the page reports
+// comes from a Review, so the brief's rules are claims on this type.
+import ./ad { Ad }
+import ./links { Miss, is_flagged, is_linked }
+import ./office { Office }
+import ./overload { Overload, is_overload }
+import ./planner
+import ./schedule { Demand, Schedule, spent_on }
+import ./sight { Sight, is_legible }
+
+// Every box has a demand, in the same order. A picture's is for no frames.
+pub type Review {
+  pub readonly ad: Ad,
+  pub readonly office: Office,
+  pub readonly sights: List<List<Sight>>,
+  pub readonly schedule: Schedule,
+  pub readonly overloads: List<Overload>,
+  pub readonly misses: List<Miss>,
+}
+  claim @schedule.attention.size == @ad.frames() and @schedule.demands.size == @ad.boxes.size
+  claim every at, demand in @schedule.demands { is_demand_of(@ad, @office, at, demand) }
+  // The reader takes in one text at a time, and only while it's uncovered and large enough.
+  claim every frame, held in @schedule.attention {
+    if held is some(at) { is_legible(@ad, @office, at, frame) }
+  }
+  // Every overload has the true frames available and needed, and no unfinished text is left out.
+  claim every overload in @overloads { is_overload(overload, @schedule.demands, @ad.frames()) }
+  claim every at in 0..@ad.boxes.size {
+    if @schedule.shortfall(at) > 0 {
+      any overload in @overloads { overload.texts.has(at) }
+    }
+  }
+  // A frame is flagged just if it shows a headline without a condition that's linked to it.
+  claim every condition in 0..@ad.boxes.size {
+    every headline in 0..@ad.boxes.size {
+      every frame in 0..@ad.frames() {
+        is_flagged(@misses, condition, headline, frame)
+          == (is_linked(@ad, condition, headline)
+            and @ad.boxes[headline].span.has(frame)
+            and not is_legible(@ad, @office, condition, frame))
+      }
+    }
+  }
+
+spec fn is_demand_of(ad: Ad, office: Office, at: Size, demand: Demand) -> Bool {
+  demand.needed == office.frames_to_read(ad.boxes[at].word_count(), ad.rate)
+    and demand.legible.size == ad.frames()
+    and every frame in 0..ad.frames() {
+      demand.is_legible(frame) == is_legible(ad, office, at, frame)
+    }
+}
+
+pub fn Review.new(ad: Ad, office: Office) -> Review {
+  claim result.ad == ad and result.office == office
+
+  var sights = List<List<Sight>>(), demands = List<Demand>()
+  for at, box in ad.boxes {
+    seen = sight.sights_of(ad, office, at)
+    demands.push(Demand {
+      needed: office.frames_to_read(box.word_count(), ad.rate),
+      legible: seen.map(it => it == :legible),
+      is_small_print: box.kind == :small_print,
+    })
+
+    sights.push(seen)
+  }
+
+  plan = planner.plan(demands, ad.frames())
+  (overloads, misses) = (overload.overloads(plan), links.misses(ad, demands))
+  Review { ad, office, sights, schedule: plan.schedule, overloads, misses }
+}
+
+pub fn Review.passes(self) -> Bool {
+  // The harm would be to pass an advertisement whose viewer can't finish a text, or is shown a
+  // headline without its condition.
+  claim if result {
+    every at, box in @ad.boxes {
+      spent_on(@schedule.attention, at) == @office.frames_to_read(box.word_count(), @ad.rate)
+    }
+  }
+
+  claim if result {
+    every at, condition in @ad.boxes {
+      every headline in @ad.boxes {
+        every frame in headline.span.start..headline.span.end {
+          if condition.qualifies.has(headline.id) { is_legible(@ad, @office, at, frame) }
+        }
+      }
+    }
+  }
+
+  @overloads.is_empty() and @misses.is_empty()
+}

@@ -1,0 +1,42 @@
+import ./ad { ad_of, strip }
+import ./geometry { Area, Span, spans_of }
+
+// The first and last frames of each span in which the first box looks like this.
+fn frames_when(sight: Sight, boxes: [TimedBox]) -> List<(Size, Size)> {
+  sights = sights_of(ad_of(boxes), Office {}, 0)
+  frames = List<Size>.filled_by(250, frame => frame).filter(frame => sights[frame] == sight)
+  spans_of(frames).map(span => (span.start, span.end - 1))
+}
+
+test "a text is covered only while a box in front of it is on screen" {
+  boxes = [strip(:claim, "Free", 10, 60), strip(:picture, "Logo", 20, 30)]
+  expect frames_when(:legible, boxes) == [(10, 19), (30, 59)]
+  expect frames_when(:covered, boxes) == [(20, 29)]
+  expect sights_of(ad_of(boxes.reversed()), Office {}, 1).count(it => it == :legible) == 50
+}
+
+test "one pixel is enough to cover a text, and touching it isn't" {
+  text = strip(:claim, "Free", 0, 10)
+  for (y, covered) in [(Size(99), 1), (100, 0)] {
+    other = TimedBox { ..strip(:price, "£5", 0, 10), area: Area { x: 0, y, width: 1, height: 1 } }
+    expect frames_when(:covered, [text, other]).size == covered
+  }
+}
+
+test "small print and headlines have their own least sizes" {
+  table = [(Kind.small_print, 30, 1), (:small_print, 29, 0), (:price, 44, 1), (:claim, 43, 0)]
+  for (kind, size, spans) in table {
+    expect frames_when(:legible, [TimedBox { ..strip(kind, "Free", 0, 10), size }]).size == spans
+  }
+}
+
+test "letters that grow or shrink count only while they're large enough" {
+  terms = strip(:small_print, "Terms", 100, 141)
+  expect frames_when(:legible, [TimedBox { ..terms, size: 20, end_size: 40 }]) == [(120, 140)]
+  expect frames_when(:legible, [TimedBox { ..terms, size: 40, end_size: 20 }]) == [(100, 120)]
+}
+
+test "a picture or a blank text has nothing to read" {
+  expect frames_when(:wordless, [strip(:picture, "Logo", 0, 10)]) == [(0, 9)]
+  expect frames_when(:wordless, [strip(:small_print, " ", 0, 10)]) == [(0, 9)]
+}
