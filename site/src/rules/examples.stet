@@ -1,0 +1,93 @@
+// Invented advertisements to start from.
+import json { Json }
+import ./ad { Ad }
+import ./geometry { Area, Span }
+import ./office { LetterSize }
+import ./timed_box { Kind, TimedBox }
+import ./typeset
+
+// An advertisement and its name. This is what's saved to a file.
+pub data Submission is Json { title: Text, ad: Ad }
+
+pub table Example | label: Str {
+  broadband       | "Broadband: too much at once"
+  car_loan        | "Car loan: shrinking, late conditions"
+  bakery          | "Bakery: one that passes"
+}
+
+pub fn Example.submission(self) -> Submission {
+  match self {
+    :broadband => Submission { title: "Zoomfibre spring offer", ad: broadband() }
+    :car_loan => Submission { title: "Marlow Motors 0% event", ad: car_loan() }
+    :bakery => Submission { title: "Crumb & Co. breakfast", ad: bakery() }
+  }
+}
+
+// Each line would pass alone, but the middle scene has too many. Then the logo hides a condition.
+fn broadband() -> Ad {
+  var ad = Ad(20, 25)
+  _ = ad.add(text(:claim, "Still waiting for the wi-fi?", (0, 100), (260, 400, 1400), 130))
+  _ = ad.add(picture("🚀 Rocket", (110, 300), (1290, 110, 520, 600)))
+  fastest =
+    ad.add(text(:claim, "The fastest broadband in town*", (110, 250), (110, 120, 1120), 104))
+  price = ad.add(text(:price, "Only £19 a month", (150, 300), (110, 490, 1120), 116))
+
+  speeds = "*Based on average download speeds at peak times. Available to 38% of homes."
+  ad.link(ad.add(text(:small_print, speeds, (110, 250), (110, 790, 1700), 40)), [fastest])
+  contract = "24-month contract. £35 set-up fee. Price rises by £4 every April."
+  ad.link(ad.add(text(:small_print, contract, (150, 300), (110, 880, 1700), 40)), [price])
+
+  gift = ad.add(text(:claim, "Free speaker when you join", (370, 500), (360, 230, 1200), 130))
+  stocks = "New customers only. While stocks last."
+  ad.link(ad.add(text(:small_print, stocks, (370, 500), (510, 700, 900), 40)), [gift])
+  _ = ad.add(picture("⚡ Zoomfibre logo", (460, 500), (1130, 640, 620, 340)))
+  ad
+}
+
+// One condition shrinks away while it's being read, and the other comes after its claim has gone.
+fn car_loan() -> Ad {
+  var ad = Ad(15, 25)
+  _ = ad.add(picture("🚗 The new Marlow", (0, 375), (1130, 200, 680, 520)))
+  interest = ad.add(text(:claim, "0% interest on every car", (10, 160), (110, 250, 950), 120))
+  deposit = "Requires a 40% deposit. Subject to status. Over 18s only. Guarantor may be needed."
+  shrinking = TimedBox {
+    ..text(:small_print, deposit, (10, 160), (110, 830, 1700), 38),
+    end_size: 20,
+  }
+
+  ad.link(ad.add(shrinking), [interest])
+
+  price = ad.add(text(:price, "Yours for £149 a month", (180, 270), (110, 250, 950), 120))
+  balloon = "Plus a final payment of £8,990 after three years."
+  ad.link(ad.add(text(:small_print, balloon, (280, 375), (110, 830, 1700), 38)), [price])
+  ad
+}
+
+fn bakery() -> Ad {
+  var ad = Ad(10, 25)
+  _ = ad.add(picture("🥐 Croissant", (0, 250), (130, 200, 620, 560)))
+  _ = ad.add(text(:claim, "Baked here every morning", (10, 90), (830, 310, 980), 120))
+  price = ad.add(text(:price, "Coffee and a croissant for £3", (100, 250), (830, 310, 980), 110))
+  hours = "Weekdays before 11am. Excludes airport shops."
+  ad.link(ad.add(text(:small_print, hours, (100, 250), (360, 860, 1200), 46)), [price])
+  ad
+}
+
+// `place` has the left edge, the top and the width. The words decide the height.
+fn text(
+  kind: Kind,
+  words: Str,
+  frames: (Size, Size),
+  place: (Size, Size, Size),
+  size: LetterSize,
+) -> TimedBox {
+  (x, y, width) = place
+  box = TimedBox { ..picture(words, frames, (x, y, width, 1)), kind, size }
+  typeset.fitted(box) else panic("an example's text doesn't fit the picture")
+}
+
+fn picture(name: Str, frames: (Size, Size), place: (Size, Size, Size, Size)) -> TimedBox {
+  ((start, end), (x, y, width, height)) = (frames, place)
+  area = Area { x, y, width, height }
+  TimedBox { id: 0, kind: :picture, text: name, span: Span { start, end }, area, size: 60 }
+}

@@ -1,0 +1,69 @@
+// Breaks a text into lines and makes its box hold them. The page draws these same lines, so the
+// area that's checked for covering is the one that the reviewer sees.
+import unicode
+import ./geometry { Area, picture_height, picture_width }
+import ./timed_box { TimedBox }
+import ./wording
+
+// Lengths here are in hundredths of the letter size.
+pub const line_height = 125
+const padding = 20
+const space_width = 28
+
+// These are a little wider than Arial's bold letters, so that a line never spills out of its box.
+fn letter_width(letter: Char) -> Int {
+  match letter {
+    'i' | 'j' | 'l' | 'I' | '.' | ',' | '\'' => 28
+    'f' | 'r' | 't' | '-' | '*' | '!' | ':' | ';' | '(' | ')' | '/' => 39
+    'm' | 'w' | 'M' | 'W' | '%' | '@' | '—' | '…' => 100
+    'A'..='Z' | '&' => 78
+    'a' | 'c' | 'e' | 's' | 'v' | 'x' | 'y' | '0'..='9' => 56
+    else => 64 * unicode.char_width(letter).clamp(0, 2)
+  }
+}
+
+fn word_width(word: Str) -> Int {
+  var width = 0
+  for letter in word.chars { width += letter_width(letter) }
+  width
+}
+
+fn largest_size(box: TimedBox) -> Int { max(box.size, box.end_size else box.size) }
+
+// `number` counts from 0 through the whole text.
+pub data Word { key number: Size, text: Text }
+
+// The lines are the same in every frame, even if the letters change size.
+pub fn lines_of(box: TimedBox) -> List<List<Word>> {
+  room = box.area.width * 100 / largest_size(box) - 2 * padding
+  var lines = List<List<Word>>(), used = 0
+  for number, text in wording.words_of(box.text) {
+    used += space_width + word_width(text)
+    if lines.is_empty() or used > room {
+      lines.push([])
+      used = word_width(text)
+    }
+
+    lines[lines.size - 1].push(Word { number, text })
+  }
+
+  lines
+}
+
+// The box with an area that holds its words, or none if they're too much for the whole picture.
+pub fn fitted(box: TimedBox) -> TimedBox? {
+  if box.kind == :picture { return box }
+  widest_word = wording.words_of(box.text).map(word => word_width(word)).max() else 0
+  width = max(box.area.width, pixels(box, widest_word + 2 * padding))
+  if width > picture_width { return none }
+  if fitted_to_width(box, width) is some(fit) { fit } else { fitted_to_width(box, picture_width) }
+}
+
+fn fitted_to_width(box: TimedBox, width: Int) -> TimedBox? {
+  widened = TimedBox { ..box, area: Area.nearest(box.area.x, box.area.y, width, 1) }
+  height = pixels(box, max(1, lines_of(widened).size) * line_height + padding)
+  if height > picture_height { return none }
+  TimedBox { ..box, area: Area.nearest(box.area.x, box.area.y, width, height) }
+}
+
+fn pixels(box: TimedBox, length: Int) -> Int { (length * largest_size(box)).ceil_div(100) }

@@ -1,0 +1,30 @@
+import ./ad { strip }
+
+fn narrow(text: Str, width: Size) -> TimedBox {
+  TimedBox {
+    ..strip(:claim, text, 0, 1),
+    size: 100,
+    area: Area { x: 0, y: 1000, width, height: 1 },
+  }
+}
+
+test "a text wraps to its box, which grows upward at the foot of the picture" {
+  box = fitted(narrow("ace ace ace", 404)) else panic("it fits")
+  expect lines_of(box).map(line => line.map(word => word.number)) == [[0, 1], [2]]
+  expect box.area == Area { x: 0, y: 810, width: 404, height: 270 }
+}
+
+test "a box is as wide as its longest word at its largest size" {
+  expect fitted(TimedBox { ..narrow("ace", 10), end_size: 200 })?.area.width == 416
+}
+
+test "a text that's too tall takes the whole width, and is refused if that's no help" {
+  expect fitted(narrow("ace ".repeat(9), 10))?.area.width == 1920
+  expect fitted(narrow("ace ".repeat(99), 10)) is none
+  expect fitted(narrow("ace".repeat(12), 10)) is none
+}
+
+test "fitting a box twice changes nothing more" (text: Text, width: u8) {
+  once = fitted(narrow(text, Size(width) * 7 + 1)) else return
+  expect fitted(once) == once
+}
