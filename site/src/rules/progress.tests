@@ -1,0 +1,18 @@
+import ./ad { ad_of, strip }
+import ./office { Office }
+
+test "the reader finds a text, reads it a word at a time, and runs out of frames" {
+  // Finding takes 10 frames and each word takes 5, so there's time for two words and a bit.
+  office = Office { words_a_minute: 300, notice_ms: 400 }
+  review = Review(ad_of([strip(:claim, "one two three", 100, 122)]), office)
+  for (frame, states) in [
+    (Size(99), [WordState.unread, :unread, :never_reached]),
+    (109, [:unread, :unread, :never_reached]),
+    (110, [:current, :unread, :never_reached]),
+    (114, [:read, :current, :never_reached]),
+    (121, [:read, :read, :current]),
+    (122, [:read, :read, :never_reached]),
+  ] {
+    expect List.filled_by(3, word => progress_of(review, 0, frame).state_of(word)) == states
+  }
+}

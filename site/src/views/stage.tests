@@ -1,0 +1,42 @@
+import test_tabs { css, open_tab, wait }
+
+with test_tabs
+
+test "playing shows the reader going through the words" {
+  tab = open_tab("/")
+  expect tab.texts(css(".reader-status")) == ["Finding Claim 1"]
+  tab.click("Play")
+  wait(1s)
+  tab.click("Pause")
+
+  // Finding the line takes 0.4 s and each word takes 0.25 s, so this is the third word.
+  expect tab.texts(css(".reader-status")) == ["Reading Claim 1, word 3 of 5"]
+  expect tab.texts(css(".word-read")) == ["Still", "waiting"]
+  expect tab.texts(css(".word-current")) == ["for"]
+  expect tab.texts(css(".word-unread")) == ["the", "wi-fi?"]
+}
+
+test "playing stops on the last frame, and then starts again from the first" {
+  tab = open_tab("/")
+  tab.set_frame_rate(10)
+  tab.click("Play")
+  wait(21s)
+  tab.click("Next frame")
+  expect tab.is_visible("frame 499") and tab.is_visible("19.96 s")
+  expect tab.texts(css(".tag.fault")) == ["Covered"]
+
+  tab.click("Half speed")
+  tab.click("Play")
+  wait(2150ms)
+  expect tab.is_visible("frame 26")  // That is half of 2.15 s, at 25 frames a second.
+}
+
+test "stepping pauses, and stays inside the advertisement" {
+  tab = open_tab("/")
+  tab.click("Play")
+  tab.click("Previous frame")
+  wait(1s)
+  expect tab.is_visible("frame 0") and tab.is_visible("Play")
+  tab.click("Next frame")
+  expect tab.is_visible("frame 1")
+}
