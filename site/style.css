@@ -38,3 +38,23 @@ body { background: var(--paper); }
 }
 
 .monitor { display: grid; gap: 10px; align-content: start; }
+
+.desk { display: grid; grid-template-areas: "monitor" "timeline"; gap: 12px; }
+.panel { border: 1px solid var(--border); border-radius: var(--radius); background: var(--card); }
+
+/* A box's name has a dot in its kind's color, wherever it's shown. */
+.kind-name { display: inline-flex; align-items: center; gap: 6px; white-space: nowrap; }
+.kind-name::before { content: ""; width: 8px; height: 8px; border-radius: 2px; background: var(--kind); }
+
+/* Every lane of the timeline has a name and then a track. */
+.lane { display: grid; grid-template-columns: var(--name-width) minmax(0, 1fr); }
+.lane-name { display: flex; align-items: center; gap: 6px; padding: 0 10px 0 12px; font-size: 13px; }
+.track { position: relative; }
+
+/* These marks are shared by the timeline and its key. */
+.attention { background: light-dark(#f5c400, var(--marker)); }
+.gap { border: 2px dotted var(--fault); }
+
+.hatched {
+  background: repeating-linear-gradient(135deg, light-dark(#0005, #fff5) 0 1.5px, transparent 0 5px);
+}

@@ -1,4 +1,5 @@
 import ./views/stage { Stage }
+import ./views/timeline { Timeline }
 import ./views/transport { Transport }
 
 view Page() {
@@ -6,6 +7,7 @@ view Page() {
     <header class="masthead"><h1>"Time for the " <small>"Small Print"</small></h1></header>
     <main class="desk">
       <section class="monitor" aria-label="Monitor"><Stage/><Transport/></section>
+      <Timeline/>
     </main>
   </div>
 }

@@ -62,5 +62,24 @@ pub fn spans_of(frames: [Size]) -> List<Span> {
   spans
 }
 
+pub data Run<T> { value: T, span: Span }
+
+// Splits a list that has a value for each frame wherever the value changes.
+pub fn runs_of<T: Equal + Copy>(values: [T]) -> List<Run<T>> {
+  var runs = List<Run<T>>()
+  for frame, value in values {
+    if edit runs.last() is some(run) and run.value == value {
+      run.span.end += 1
+    } else {
+      runs.push(Run { value, span: Span { start: frame, end: frame + 1 } })
+    }
+  }
+
+  runs
+}
+
+expect runs_of([7, 7, 8]).map(run => (run.value, run.span.start, run.span.end))
+  == [(7, 0, 2), (8, 2, 3)]
+
 expect spans_of([2, 3, 4, 6]) == [Span { start: 2, end: 5 }, Span { start: 6, end: 7 }]
 expect Area.nearest(1900, -5, 100, 0) == Area { x: 1820, y: 0, width: 100, height: 1 }

@@ -1,6 +1,7 @@
 // The whole review of one advertisement under one office's rules. Everything that the page reports
 // comes from a Review, so the brief's rules are claims on this type.
 import ./ad { Ad }
+import ./geometry { Span }
 import ./links { Miss, is_flagged, is_linked }
 import ./office { Office }
 import ./overload { Overload, is_overload }
@@ -90,4 +91,11 @@ pub fn Review.passes(self) -> Bool {
   }
 
   @overloads.is_empty() and @misses.is_empty()
+}
+
+// From an overload's first available frame to its last. A text that's never legible has none, so
+// its stretch is its time on screen.
+pub fn Review.stretch_of(self, overload: Overload) -> Span {
+  start = overload.available.first() else return @ad.boxes[overload.texts[0]].span
+  Span { start, end: overload.available[overload.available.size - 1] + 1 }
 }

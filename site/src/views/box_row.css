@@ -1,0 +1,37 @@
+.box-row { height: 29px; }
+.tally { margin-left: auto; color: var(--muted-foreground); font-size: 11px; }
+.tally { font-variant-numeric: tabular-nums; }
+
+.meter {
+  display: flex;
+  flex: none;
+  justify-content: space-between;
+  width: 36px;
+  height: 6px;
+  overflow: hidden;
+  border-radius: 3px;
+  background: var(--border);
+}
+
+.read { background: light-dark(#e5b200, var(--marker)); }
+.lost { background: var(--fault); }
+
+.bar {
+  inset-block: 2px;
+  border-radius: 4px;
+  box-shadow: inset 0 0 0 1px color-mix(in srgb, var(--kind) 60%, transparent);
+  background: color-mix(in srgb, var(--kind) 16%, var(--card));
+}
+
+.wording {
+  display: block;
+  overflow: hidden;
+  padding: 0 8px;
+  font-size: 12px;
+  line-height: 21px;
+  text-overflow: ellipsis;
+  white-space: nowrap;
+}
+
+.mark { inset-block: 2px; border-radius: 3px; pointer-events: none; }
+.mark.attention { inset-block: auto 3px; height: 5px; border-radius: 1px; }

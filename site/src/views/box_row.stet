@@ -1,0 +1,50 @@
+// One box's row of the timeline.
+import ../desk
+import ../playhead
+import ../rules/geometry { Span, runs_of, spans_of }
+import ../rules/phrases
+import ../rules/progress { Progress }
+import ../rules/timed_box { TimedBox }
+import ./strip { Strip }
+
+pub view BoxRow(at: Size, box: TimedBox) {
+  live name = phrases.name_of(desk.ad, at)
+
+  <div class="lane box-row kind-{box.kind.name}" data-name={@name}>
+    <div class="lane-name">
+      <span class="kind-name">{@name}</span>
+      if box.kind != :picture { <WordMeter progress={playhead.progress[at]}/> }
+    </div>
+    <div class="track">
+      <Strip class="bar" span={box.span}><span class="wording">{box.text}</span></Strip>
+      <Marks at={at}/>
+    </div>
+  </div>
+}
+
+view WordMeter(progress: Progress) {
+  share = 100.0 / F64(max(1, progress.words))
+
+  <span class="tally">
+    "{progress.read}/{progress.words}"<span class="sr-only">" words read"</span>
+  </span>
+  <span class="meter">
+    <i class="read" style.width="{F64(progress.read) * share}%"></i>
+    <i class="lost" style.width="{F64(progress.words - progress.reached) * share}%"></i>
+  </span>
+}
+
+// When the box is read, when it can't be, and when a headline of its is left without it.
+view Marks(at: Size) {
+  for run in runs_of(desk.review.sights[at]) key run.span.start {
+    if run.value is :covered | :too_small { <Strip class="mark hatched" span={run.span}/> }
+  }
+
+  for run in runs_of(desk.review.schedule.attention) key run.span.start {
+    if run.value == some(at) { <Strip class="mark attention" span={run.span}/> }
+  }
+
+  for miss in desk.review.misses.filter(it => it.condition == at) key miss.headline {
+    for span in spans_of(miss.apart) key span.start { <Strip class="mark gap" span={span}/> }
+  }
+}

@@ -1,0 +1,75 @@
+.timeline { --name-width: 13.5rem; grid-area: timeline; min-width: 0; }
+header { display: flex; flex-wrap: wrap; align-items: center; gap: 8px 16px; padding: 8px 12px; }
+
+.legend { display: flex; flex-wrap: wrap; gap: 4px 16px; margin: 0 0 0 auto; padding: 0; }
+.legend li { display: flex; align-items: center; gap: 6px; margin: 0; font-size: 12px; }
+.swatch { width: 18px; height: 12px; border-radius: 2px; }
+.crowded { border-inline: 1px solid var(--fault); background: var(--fault-wash); }
+
+.scroller { overflow-x: auto; }
+.lanes { position: relative; min-width: 46rem; margin-right: 12px; padding-bottom: 26px; }
+.overlay { position: absolute; inset: 0 0 0 var(--name-width); pointer-events: none; }
+
+.ruler { height: 26px; }
+.ruler .lane-name { font-size: 11px; }
+.ruler .track { border-radius: 4px 4px 0 0; background: var(--muted); overflow: hidden; }
+.ruler .track:has(:focus-visible) { outline: 2px solid var(--ring); }
+.ruler input { position: absolute; inset: 0; width: 100%; height: 100%; margin: 0; }
+.ruler input { opacity: 0; appearance: none; cursor: col-resize; }
+.ruler input::-webkit-slider-thumb { width: 1px; height: 26px; appearance: none; }
+.ruler input::-moz-range-thumb { width: 1px; border: 0; }
+
+.tick {
+  position: absolute;
+  bottom: 0;
+  padding: 0 0 2px 4px;
+  border-left: 1px solid var(--input);
+  color: var(--muted-foreground);
+  font-size: 11px;
+  white-space: nowrap;
+}
+
+.reader { height: 36px; border-bottom: 1px solid var(--border); }
+
+.glance {
+  inset-block: 6px;
+  overflow: hidden;
+  border-radius: 3px;
+  box-shadow: inset -1px 0 var(--card);
+  background: var(--marker);
+  color: #17140a;
+  font: 600 11px / 23px var(--font-sans);
+  text-indent: 6px;
+  text-overflow: ellipsis;
+  white-space: nowrap;
+}
+
+.to-come { position: absolute; inset: 0; background: var(--card); opacity: 0.5; pointer-events: none; }
+
+.band { inset-block: 26px 22px; border-inline: 1px solid var(--fault); background: var(--fault-wash); }
+
+.band-title {
+  bottom: 4px;
+  display: flex;
+  justify-content: center;
+  container-type: inline-size;
+  height: 18px;
+  border-radius: 0 0 4px 4px;
+  background: #c9302a;
+  color: white;
+  font: 600 11px / 18px var(--font-sans);
+  white-space: nowrap;
+}
+
+/* The findings have the figures too, for a stretch that's too short to hold them. */
+@container (width < 180px) { .band-title span { display: none; } }
+
+.playhead { position: absolute; inset-block: 0 22px; border-left: 2px solid var(--foreground); }
+
+.playhead::before {
+  content: "";
+  position: absolute;
+  left: -7px;
+  border: 6px solid transparent;
+  border-top: 9px solid var(--foreground);
+}

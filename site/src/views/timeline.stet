@@ -1,0 +1,88 @@
+// The timeline: a ruler, the reader's own lane, a row for each box, and the overloads across them.
+import icons { Icon }
+import ../desk
+import ../playhead
+import ../rules/geometry { runs_of, spans_of }
+import ../rules/phrases
+import ./box_row { BoxRow }
+import ./strip { Strip, percent_along }
+
+pub view Timeline() {
+  <section class="timeline panel" aria-label="Timeline">
+    <header><Legend/></header>
+    <div class="scroller">
+      <div class="lanes">
+        <Ruler/>
+        <ReaderLane/>
+        for at, box in desk.ad.boxes key box.id { <BoxRow at={at} box={box}/> }
+        <div class="overlay">
+          <OverloadBands/>
+          <div class="playhead" style.left="{percent_along(playhead.frame)}%"></div>
+        </div>
+      </div>
+    </div>
+  </section>
+}
+
+view Legend() {
+  <ul class="legend" aria-label="Key">
+    <li><i class="swatch attention"></i>"Being read"</li>
+    <li><i class="swatch hatched"></i>"Covered or too small"</li>
+    <li><i class="swatch gap"></i>"Condition missing"</li>
+    <li><i class="swatch crowded"></i>"Overloaded"</li>
+  </ul>
+}
+
+table seconds_between_ticks(seconds: Int) -> Int {
+  0..=20  => 1
+  21..=40 => 2
+  41..=90 => 5
+  else    => 10
+}
+
+view Ruler() {
+  <div class="lane ruler">
+    <span class="lane-name muted">"Lower rows are in front"</span>
+    <div class="track">
+      for second in 0..desk.ad.seconds by seconds_between_ticks(desk.ad.seconds) {
+        <span class="tick" style.left="{percent_along(second * desk.ad.rate)}%">"{second} s"</span>
+      }
+      <input
+        type="range"
+        aria-label="Playhead"
+        aria-valuetext="Frame {playhead.frame}"
+        min="0"
+        max={playhead.last_frame}
+        value={playhead.frame}
+        on.input={playhead.go_to(value)}
+      />
+    </div>
+  </div>
+}
+
+view ReaderLane() {
+  live runs = runs_of(desk.review.schedule.attention)
+
+  <div class="lane reader">
+    <b class="lane-name"><Icon name={icons.eye}/>"One reader"</b>
+    <div class="track">
+      for run in @runs key run.span.start {
+        at = run.value else continue
+        name = phrases.name_of(desk.ad, at)
+        <Strip class="glance" span={run.span} data-tip="{name}, {phrases.frame_ranges([run.span])}">
+          {name}
+        </Strip>
+      }
+      <div class="to-come" style.left="{percent_along(playhead.frame + 1)}%"></div>
+    </div>
+  </div>
+}
+
+view OverloadBands() {
+  for number, overload in desk.review.overloads key number {
+    for span in spans_of(overload.available) key span.start { <Strip class="band" span={span}/> }
+    <Strip class="band-title" span={desk.review.stretch_of(overload)}>
+      <span>"{overload.needed} frames needed, {overload.available.size} available"</span>
+    </Strip>
+  }
+}
