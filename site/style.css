@@ -37,10 +37,24 @@ body { background: var(--paper); }
   font-size: 0.6em;
 }
 
-.monitor { display: grid; gap: 10px; align-content: start; }
+.monitor { grid-area: monitor; display: grid; gap: 10px; align-content: start; }
 
-.desk { display: grid; grid-template-areas: "monitor" "timeline"; gap: 12px; }
-.panel { border: 1px solid var(--border); border-radius: var(--radius); background: var(--card); }
+.desk {
+  display: grid;
+  grid-template: "monitor report" "timeline timeline" / minmax(0, 1fr) 25rem;
+  gap: 12px;
+}
+
+.panel {
+  display: flex;
+  flex-direction: column;
+  min-width: 0;
+  border: 1px solid var(--border);
+  border-radius: var(--radius);
+  background: var(--card);
+}
+
+.panel-body { display: grid; align-content: start; gap: 12px; padding: 12px 14px; }
 
 /* A box's name has a dot in its kind's color, wherever it's shown. */
 .kind-name { display: inline-flex; align-items: center; gap: 6px; white-space: nowrap; }

@@ -1,0 +1,142 @@
+// A review's results in sentences, which the page and the note share.
+import ./geometry { Span, spans_of }
+import ./links { Miss }
+import ./overload { Overload }
+import ./phrases { cited, frame_count, frame_ranges, listed, name_of, seconds }
+import ./progress
+import ./review { Review }
+import ./sight { Sight }
+
+pub fn verdict(review: Review) -> Text {
+  if review.passes() {
+    return if has_text(review) { "One reader can read it all" } else { "Nothing to read yet" }
+  }
+
+  if review.overloads.is_empty() {
+    "Readable, but a condition is adrift"
+  } else {
+    "Too much to read"
+  }
+}
+
+pub fn has_text(review: Review) -> Bool { review.schedule.demands.any(it => it.needed > 0) }
+
+pub fn summary(review: Review) -> Text {
+  if review.passes() and not has_text(review) { return "Add the lines that appear on screen." }
+  if review.passes() {
+    return "Every text gets its time, and no linked condition misses its claim."
+  }
+
+  var counts = List<Text>()
+  (overloads, misses) = (review.overloads.size, review.misses.size)
+  if overloads > 0 {
+    counts.push(overloads.with_noun("overloaded stretch", "overloaded stretches"))
+  }
+
+  if misses > 0 {
+    counts.push(misses.with_noun("missed condition", "missed conditions"))
+  }
+
+  "{listed(counts)}."
+}
+
+pub fn overloads_in_order(review: Review) -> List<Overload> {
+  review.overloads.sorted_by(overload => review.stretch_of(overload).start)
+}
+
+// An overload's texts, in the order that they appear.
+pub fn texts_of(review: Review, overload: Overload) -> List<Size> {
+  overload.texts.sorted_by(at => (review.ad.boxes[at].span.start, at))
+}
+
+pub fn short_texts_of(review: Review, overload: Overload) -> List<Size> {
+  texts_of(review, overload).filter(at => review.schedule.shortfall(at) > 0)
+}
+
+pub fn times(review: Review, span: Span) -> Text {
+  "{seconds(span.start, review.ad.rate)} to {seconds(span.end, review.ad.rate)}"
+}
+
+// Says who is competing, and for which frames.
+pub fn about_overload(review: Review, overload: Overload) -> Text {
+  names = listed(texts_of(review, overload).map(at => name_of(review.ad, at)))
+  if overload.available.is_empty() { return "{names} is never legible." }
+  frames = frame_ranges(spans_of(overload.available))
+  if overload.texts.size == 1 { return "{names} is legible only in {frames}." }
+
+  too_brief = texts_of(review, overload).filter(at => not fits_alone(review, at))
+  alone = if too_brief.is_empty() {
+    "Each would pass alone."
+  } else {
+    "{listed(too_brief.map(at => name_of(review.ad, at)))} would fail even alone."
+  }
+
+  "{names} compete for {frames}. {alone}"
+}
+
+pub fn legible_frames(review: Review, at: Size) -> Size {
+  review.sights[at].count(it => it == :legible)
+}
+
+pub fn fits_alone(review: Review, at: Size) -> Bool {
+  legible_frames(review, at) >= review.schedule.demands[at].needed
+}
+
+// Says how much more time a text needs, and what has kept it from being read.
+pub fn about_shortfall(review: Review, at: Size) -> Text {
+  (box, lack) = (review.ad.boxes[at], review.schedule.shortfall(at))
+  more = "{lack.with_noun("more frame", "more frames")} ({seconds(lack, review.ad.rate)})"
+  reached = "{progress.words_reached(review, at)} of {box.word_count().with_noun("word", "words")}"
+  lost = obstacles(review, at, List<Size>.filled_by(box.span.length(), it => box.span.start + it))
+  "{cited(review.ad, at)} needs {more}. The reader finishes {reached}.{lost}"
+}
+
+pub fn about_miss(review: Review, miss: Miss) -> Text {
+  (condition, headline) = (cited(review.ad, miss.condition), cited(review.ad, miss.headline))
+  shown = review.ad.boxes[miss.headline].span.length()
+  how_long = if miss.apart.size == shown { "any" } else { "{miss.apart.size}" }
+  frames = frame_ranges(spans_of(miss.apart))
+  "{condition} qualifies {headline}, but can't be read in {how_long} of that line's "
+    + "{frame_count(shown)} ({frames}).{obstacles(review, miss.condition, miss.apart)}"
+}
+
+// A sentence on why a text is illegible in some of these frames, after a space. It may be empty.
+fn obstacles(review: Review, at: Size, frames: [Size]) -> Text {
+  reasons = Sight.all.filter_map(look => {
+    affected = frames.filter(frame => review.sights[at][frame] == look)
+    if affected.is_empty() { return none }
+    "{try obstacle(review, at, look, affected)} for {frame_count(affected.size)}"
+  })
+
+  if reasons.is_empty() { "" } else { " It's {listed(reasons)}." }
+}
+
+fn obstacle(review: Review, at: Size, look: Sight, frames: [Size]) -> Text? {
+  match look {
+    :legible => none
+    :off_screen => "off screen"
+    :wordless => "blank"
+    :too_small => "smaller than {sight.least_size(review.office, review.ad.boxes[at].kind)} px"
+    :covered => "covered by {listed(coverers(review, at, frames))}"
+  }
+}
+
+fn coverers(review: Review, at: Size, frames: [Size]) -> List<Text> {
+  sight.boxes_over(review.ad, at)
+    .filter(cover => frames.any(frame => cover.span.has(frame)))
+    .filter_map(cover => name_of(review.ad, try review.ad.position_of(cover.id)))
+}
+
+// What the review couldn't check. These aren't faults, since some small print qualifies nothing.
+pub fn queries(review: Review) -> List<Text> {
+  var found = List<Text>()
+  for at, box in review.ad.boxes {
+    if box.kind != :picture and box.word_count() == 0 {
+      found.push("{name_of(review.ad, at)} has no words yet.")
+    } else if box.kind == :small_print and box.qualifies.is_empty() {
+      found.push("{cited(review.ad, at)} isn't linked, so it wasn't checked against any claim.")
+    }
+  }
+
+  found
+}

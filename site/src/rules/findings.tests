@@ -1,0 +1,52 @@
+import ./ad { strip }
+import ./examples { reviewed }
+import ./review { review_of, terms }
+import ./timed_box { TimedBox }
+
+test "a text that shrinks is told how long it's too small" {
+  review = reviewed(:car_loan)
+  expect about_overload(review, review.overloads[0])
+    == "Small print 1 is legible only in frames 10–76."
+  expect about_shortfall(review, 2)
+    == "Small print 1 (“Requires a 40% deposit. Subject to…”) needs 31 more frames (1.24 s). "
+      + "The reader finishes 9 of 14 words. It's smaller than 30 px for 83 frames."
+}
+
+test "a miss gives each of its reasons, and blames only what really covers it" {
+  review = review_of([
+    strip(:claim, "Free", 0, 50),
+    terms(1, 60),
+    strip(:picture, "Logo", 10, 15, row: 1),
+    strip(:picture, "Later", 55, 60, row: 1),
+  ])
+
+  expect about_miss(review, review.misses[0])
+    == "Small print 1 (“Subject to our terms”) qualifies Claim 1 (“Free”), but can't be read in 6 "
+      + "of that line's 50 frames (frames 0 and 10–14). "
+      + "It's off screen for 1 frame and covered by Picture 1 for 5 frames."
+  expect (verdict(review), summary(review))
+    == ("Readable, but a condition is adrift", "1 missed condition.")
+}
+
+test "an overload says when a text would fail even alone" {
+  review = review_of([strip(:claim, "Free", 0, 10), terms(0, 19)])
+  expect about_overload(review, review.overloads[0])
+    == "Claim 1 and Small print 1 compete for frames 0–18. Small print 1 would fail even alone."
+}
+
+test "a text that's never legible is an overload for as long as it's on screen" {
+  review = review_of([TimedBox { ..strip(:price, "£5", 25, 75), size: 10 }])
+  expect about_overload(review, review.overloads[0]) == "Price 1 is never legible."
+  expect times(review, review.stretch_of(review.overloads[0])) == "1.00 s to 3.00 s"
+}
+
+test "blank and unlinked boxes are queried, and don't fail the review" {
+  review = review_of([strip(:claim, "", 0, 9), strip(:small_print, "18+", 0, 9, row: 1)])
+  expect review.passes()
+  expect queries(review) == [
+    "Claim 1 has no words yet.",
+    "Small print 1 (“18+”) isn't linked, so it wasn't checked against any claim.",
+  ]
+}
+
+expect verdict(review_of([])) == "Nothing to read yet"

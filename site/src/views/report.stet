@@ -1,0 +1,106 @@
+// The verdict, and each fault that's behind it.
+import icons { Icon }
+import ../desk
+import ../playhead
+import ../rules/findings
+import ../rules/links { Miss }
+import ../rules/overload { Overload }
+import ../rules/phrases
+
+pub view Report() {
+  <section class="report panel" aria-label="Report">
+    <Verdict/>
+    <div class="panel-body"><Findings/></div>
+  </section>
+}
+
+view Verdict() {
+  live is_failing = not desk.review.passes()
+  live is_passing = not @is_failing and findings.has_text(desk.review)
+
+  <div class="verdict" role="status" class.failing={@is_failing} class.passing={@is_passing}>
+    <Icon
+      name={
+        if @is_passing {
+          icons.circle_check
+        } else if @is_failing {
+          icons.triangle_alert
+        } else {
+          icons.eye
+        }
+      }
+    />
+    <div>
+      <h2>{findings.verdict(desk.review)}</h2>
+      <p>{findings.summary(desk.review)}</p>
+    </div>
+  </div>
+}
+
+view Findings() {
+  for overload in findings.overloads_in_order(desk.review) key overload.texts[0] {
+    <OverloadFinding overload={overload}/>
+  }
+
+  for miss in desk.review.misses key (miss.condition, miss.headline) { <MissFinding miss={miss}/> }
+  for query in findings.queries(desk.review) {
+    <p class="query"><Icon name={icons.info}/>{query}</p>
+  }
+}
+
+view OverloadFinding(overload: Overload) {
+  live stretch = desk.review.stretch_of(overload)
+
+  <article class="finding overload">
+    <header>
+      <h3>"Overload, {findings.times(desk.review, @stretch)}"</h3>
+      <ShowButton frame={@stretch.start}/>
+    </header>
+    <Budget overload={overload}/>
+    <p class="muted">{findings.about_overload(desk.review, overload)}</p>
+    for at in findings.short_texts_of(desk.review, overload) {
+      <p>{findings.about_shortfall(desk.review, at)}</p>
+    }
+  </article>
+}
+
+// Two bars on one scale: the frames that there are, and what each text needs laid end to end.
+view Budget(overload: Overload) {
+  scale = 100.0 / F64(overload.needed)
+
+  <dl class="budget">
+    <dt>"Available"</dt>
+    <dd class="scale">
+      <i class="available" style.width="{F64(overload.available.size) * scale}%"></i>
+    </dd>
+    <dd class="figure">{phrases.frame_count(overload.available.size)}</dd>
+    <dt>"Needed"</dt>
+    <dd class="scale">
+      for at in findings.texts_of(desk.review, overload) {
+        needed = desk.review.schedule.demands[at].needed
+        <i
+          class="kind-{desk.ad.boxes[at].kind.name}"
+          style.width="{F64(needed) * scale}%"
+          data-tip="{phrases.name_of(desk.ad, at)} needs {phrases.frame_count(needed)}"
+        >
+          "{needed}"
+        </i>
+      }
+    </dd>
+    <dd class="figure over">{phrases.frame_count(overload.needed)}</dd>
+  </dl>
+}
+
+view MissFinding(miss: Miss) {
+  <article class="finding miss">
+    <header>
+      <h3>"A condition misses {phrases.name_of(desk.ad, miss.headline)}"</h3>
+      <ShowButton frame={miss.apart[0]}/>
+    </header>
+    <p>{findings.about_miss(desk.review, miss)}</p>
+  </article>
+}
+
+view ShowButton(frame: Size) {
+  <button class="link small" on.click={playhead.go_to(frame)}>"Go to frame {frame}"</button>
+}

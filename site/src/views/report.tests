@@ -1,0 +1,28 @@
+import test_tabs { css, open_tab }
+
+with test_tabs
+
+test "the overload names its frames, and the text that needs more time" {
+  tab = open_tab("/")
+  expect tab.is_visible("Too much to read")
+  expect tab.is_visible("1 overloaded stretch and 1 missed condition.")
+  expect tab.texts(css(".overload h3")) == ["Overload, 4.40 s to 12.00 s"]
+  expect tab.texts(css(".overload .figure")) == ["190 frames", "248 frames"]
+  expect tab.texts(css(".overload .scale i:not(.available)")) == ["42", "92", "35", "79"]
+  expect tab.texts(css(".overload p")) == [
+    "Claim 2, Small print 1, Price 1 and Small print 2 compete for frames 110–299. "
+      + "Each would pass alone.",
+    "Small print 2 (“24-month contract. £35 set-up fee. Price…”) needs 58 more frames (2.32 s). "
+      + "The reader finishes 1 of 11 words.",
+  ]
+}
+
+test "a missed condition leads to the frame where it goes missing" {
+  tab = open_tab("/")
+  expect tab.texts(css(".miss h3")) == ["A condition misses Claim 3"]
+  expect tab.has_text(css(".miss p"), "in 40 of that line's 130 frames (frames 460–499)")
+  tab.click("Go to frame 460")
+  expect tab.texts(css(".tag.fault")) == ["Covered"]
+  tab.click("Previous frame")
+  expect tab.count(css(".tag.fault")) == 0
+}
