@@ -25,23 +25,11 @@ body { background: var(--paper); }
 
 .app { max-width: 1680px; margin: 0 auto; padding: 0 16px 32px; outline: none; }
 
-.masthead { display: flex; flex-wrap: wrap; align-items: center; gap: 8px 16px; padding: 10px 0; }
-.masthead h1 { margin: 0; font: 700 1.6rem / 1.2 var(--font-serif); white-space: nowrap; }
-
-.masthead h1 small {
-  padding: 1px 5px;
-  border-radius: 3px;
-  background: var(--marker);
-  color: #17140a;
-  font: inherit;
-  font-size: 0.6em;
-}
-
 .monitor { grid-area: monitor; display: grid; gap: 10px; align-content: start; }
 
 .desk {
   display: grid;
-  grid-template: "monitor report" "timeline timeline" / minmax(0, 1fr) 25rem;
+  grid-template: "inspector monitor report" "timeline timeline timeline" / 20rem minmax(0, 1fr) 27rem;
   gap: 12px;
 }
 
@@ -55,6 +43,18 @@ body { background: var(--paper); }
 }
 
 .panel-body { display: grid; align-content: start; gap: 12px; padding: 12px 14px; }
+
+.inspector { grid-area: inspector; }
+
+/* The inspector's forms have two short fields to a row. */
+.fields { display: grid; grid-template-columns: 1fr 1fr; gap: 8px 10px; min-width: 0; }
+.fields { margin: 0; padding: 0; border: 0; }
+.fields > * { min-width: 0; margin: 0; }
+.fields legend { margin-bottom: 6px; padding: 0; font-weight: 700; }
+.fields label { gap: 3px; font-size: 12px; }
+.fields :is(input, select, textarea) { width: 100%; }
+.fields :is(.hint, .whole-row) { grid-column: 1 / -1; }
+.hint { margin: 0; color: var(--muted-foreground); font-size: 12px; line-height: 1.35; }
 
 /* A box's name has a dot in its kind's color, wherever it's shown. */
 .kind-name { display: inline-flex; align-items: center; gap: 6px; white-space: nowrap; }

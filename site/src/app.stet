@@ -1,4 +1,7 @@
+import widgets/toasts
 import widgets/tooltips
+import ./views/masthead { Masthead }
+import ./views/office_form { OfficeForm }
 import ./views/report { Report }
 import ./views/stage { Stage }
 import ./views/timeline { Timeline }
@@ -6,12 +9,16 @@ import ./views/transport { Transport }
 
 view Page() {
   <div class="app">
-    <header class="masthead"><h1>"Time for the " <small>"Small Print"</small></h1></header>
+    <Masthead/>
     <main class="desk">
+      <section class="inspector panel" aria-label="Settings">
+        <div class="panel-body"><OfficeForm/></div>
+      </section>
       <section class="monitor" aria-label="Monitor"><Stage/><Transport/></section>
       <Report/>
       <Timeline/>
     </main>
+    <toasts.ToastList/>
     <tooltips.Tooltips/>
   </div>
 }

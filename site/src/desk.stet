@@ -1,9 +1,69 @@
 // What's on the reviewer's desk: an advertisement, her office's rules, and the review of the two.
-import ./rules/examples { Example }
+// Every change goes through `change`, which saves it in the browser and makes it a step to undo.
+import json { Json }
+import storage
+import extra/undo
+import widgets/toasts
+import ./rules/examples { Example, Submission }
 import ./rules/office { Office }
 import ./rules/review { Review }
 
-pub live submission = Example.broadband.submission()
+pub data Work is Json { submission: Submission, office: Office }
+
+// Undoing past another tab's change would erase it.
+live store = storage.slot("work", first_work(), on.outside_change: forget_history())
+
+var history = undo.History<Work>.new()
+
+// The field that the last change was typed in. More typing there is part of the same step.
+var typing_in: Text? = none
+
+pub live submission = @store.value.submission
 pub live ad = @submission.ad
-pub live office = Office {}
+pub live office = @store.value.office
 pub live review = Review(@ad, @office)
+pub live can_undo = @history.can_undo()
+pub live can_redo = @history.can_redo()
+
+fn first_work() -> Work {
+  Work { submission: Example.broadband.submission(), office: Office {} }
+}
+
+task warn_if_unreadable {
+  if @store.is_unreadable {
+    toasts.show("Your saved work couldn't be read, so this is an example.", kind: :warning)
+  }
+}
+
+pub fn change(make_change: fn(edit Work), field: Str? = none) {
+  before = copy @store.value
+  var after = copy before
+  make_change(edit after)
+  if after == before { return }
+
+  if field is none or field != @typing_in { @history.record(before) }
+  @typing_in = field.map(name => Text(name))
+  @store.set(after)
+}
+
+pub fn stop_typing() { @typing_in = none }
+
+pub fn undo_change() {
+  var work = copy @store.value
+  if @history.undo(edit work) { restore(work) }
+}
+
+pub fn redo_change() {
+  var work = copy @store.value
+  if @history.redo(edit work) { restore(work) }
+}
+
+fn restore(work: Work) {
+  stop_typing()
+  @store.set(work)
+}
+
+fn forget_history() {
+  stop_typing()
+  @history.clear()
+}

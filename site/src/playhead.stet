@@ -20,7 +20,9 @@ pub live progress =
 // Pauses on a frame, or on the nearest one that there is.
 pub fn go_to(wanted: Int) {
   @is_playing = false
-  @time = (F64(wanted.clamp(0, @last_frame)) + 0.5) / F64(desk.ad.rate)
+
+  // This is just inside the frame, so that rounding can't put it in the one before.
+  @time = (F64(wanted.clamp(0, @last_frame)) + 0.01) / F64(desk.ad.rate)
 }
 
 pub fn step(frames: Int) { go_to(@frame + frames) }

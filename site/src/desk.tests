@@ -1,0 +1,42 @@
+import test_tabs { open_blank_tab, open_tab }
+import ./views/office_form { enter }
+
+with test_tabs
+
+test "work is still there after a reload" {
+  tab = open_tab("/")
+  tab.type("Advertisement's name", "Second cut")
+  enter(tab, "Words a minute", "180")
+  tab.reload()
+  expect (tab.value("Advertisement's name"), tab.value("Words a minute")) == ("Second cut", "180")
+}
+
+test "a burst of typing is one step to undo and redo" {
+  tab = open_tab("/")
+  enter(tab, "Words a minute", "180")
+  for name in ["S", "Se", "Second"] { tab.type("Advertisement's name", name) }
+  tab.click("Undo")
+  expect tab.value("Advertisement's name") == "Zoomfibre spring offer"
+  expect tab.value("Words a minute") == "180"
+  tab.click("Redo")
+  expect tab.value("Advertisement's name") == "Second" and tab.is_disabled("Redo")
+}
+
+test "two tabs keep each other's changes, and neither can undo the other's" {
+  (first, second) = (open_tab("/"), open_tab("/"))
+  enter(first, "Words a minute", "180")
+  enter(second, "Small print (px)", "35")
+  for tab in [first, second] {
+    expect (tab.value("Words a minute"), tab.value("Small print (px)")) == ("180", "35")
+  }
+
+  expect first.is_disabled("Undo") and second.is_enabled("Undo")
+}
+
+test "saved work that's damaged gives way to an example, with a warning" {
+  tab = open_blank_tab()
+  tab.store(:local, "work", `{"submission":7}`)
+  tab.visit("/")
+  expect tab.is_visible("Your saved work couldn't be read, so this is an example.")
+  expect tab.is_visible("Too much to read")
+}

@@ -1,0 +1,81 @@
+// The office's rules, and the advertisement's length and frame rate.
+import widgets/toasts
+import ../desk
+import ../rules/ad { Seconds }
+import ../rules/office { FrameRate }
+import ../rules/phrases
+
+const usual_rates: List<FrameRate> = [24, 25, 30, 50, 60]
+
+pub view OfficeForm() {
+  <fieldset class="fields">
+    <legend>"Your office's rules"</legend>
+    <label>
+      "Words a minute"
+      <input
+        type="number"
+        value={desk.office.words_a_minute}
+        on.change={desk.change(work => work.office.words_a_minute = value)}
+      />
+    </label>
+    <label>
+      "Time to find (ms)"
+      <input
+        type="number"
+        value={desk.office.notice_ms}
+        on.change={desk.change(work => work.office.notice_ms = value)}
+      />
+    </label>
+    <p class="hint">
+      "Finding takes place once for each text. Ten words need "
+      "{phrases.frame_count(desk.office.frames_to_read(10, desk.ad.rate))} in all."
+    </p>
+    <label>
+      "Claims, prices (px)"
+      <input
+        type="number"
+        value={desk.office.least_headline_size}
+        on.change={desk.change(work => work.office.least_headline_size = value)}
+      />
+    </label>
+    <label>
+      "Small print (px)"
+      <input
+        type="number"
+        value={desk.office.least_small_print_size}
+        on.change={desk.change(work => work.office.least_small_print_size = value)}
+      />
+    </label>
+    <p class="hint">"The smallest letters that count, in a picture that's 1080 pixels high."</p>
+  </fieldset>
+  <FormatFields/>
+}
+
+view FormatFields() {
+  // A file may have come with another rate.
+  live rates = Set.of(usual_rates + [desk.ad.rate]).keys().sorted()
+
+  <fieldset class="fields">
+    <legend>"This advertisement"</legend>
+    <label>
+      "Length (seconds)"
+      <input type="number" value={desk.ad.seconds} on.change={set_seconds(value)}/>
+    </label>
+    <label>
+      "Frames a second"
+      <select
+        value={desk.ad.rate}
+        on.change={desk.change(work => work.submission.ad.set_rate(value))}
+      >
+        for rate in @rates { <option value={rate}>"{rate}"</option> }
+      </select>
+    </label>
+  </fieldset>
+}
+
+fn set_seconds(seconds: Seconds) {
+  desk.change(work => _ = work.submission.ad.set_seconds(seconds))
+  if desk.ad.seconds != seconds {
+    toasts.show("A box runs past {seconds} s. Shorten or delete it first.", kind: :warning)
+  }
+}
