@@ -42,9 +42,9 @@ body { background: var(--paper); }
   background: var(--card);
 }
 
-.panel-body { display: grid; align-content: start; gap: 12px; padding: 12px 14px; }
+.panel-body { display: grid; grid-template-columns: minmax(0, 1fr); align-content: start; gap: 12px; padding: 12px 14px; }
 
-.inspector { grid-area: inspector; }
+.panel > [role=tablist] { flex: none; padding-inline: 8px; }
 
 /* The inspector's forms have two short fields to a row. */
 .fields { display: grid; grid-template-columns: 1fr 1fr; gap: 8px 10px; min-width: 0; }

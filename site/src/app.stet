@@ -1,7 +1,7 @@
 import widgets/toasts
 import widgets/tooltips
+import ./views/inspector { Inspector }
 import ./views/masthead { Masthead }
-import ./views/office_form { OfficeForm }
 import ./views/report { Report }
 import ./views/stage { Stage }
 import ./views/timeline { Timeline }
@@ -11,9 +11,7 @@ view Page() {
   <div class="app">
     <Masthead/>
     <main class="desk">
-      <section class="inspector panel" aria-label="Settings">
-        <div class="panel-body"><OfficeForm/></div>
-      </section>
+      <Inspector/>
       <section class="monitor" aria-label="Monitor"><Stage/><Transport/></section>
       <Report/>
       <Timeline/>

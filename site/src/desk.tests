@@ -1,18 +1,19 @@
 import test_tabs { open_blank_tab, open_tab }
-import ./views/office_form { enter }
+import ./views/office_form { enter, open_rules }
 
 with test_tabs
 
 test "work is still there after a reload" {
-  tab = open_tab("/")
+  tab = open_rules()
   tab.type("Advertisement's name", "Second cut")
   enter(tab, "Words a minute", "180")
   tab.reload()
+  tab.click("Rules")
   expect (tab.value("Advertisement's name"), tab.value("Words a minute")) == ("Second cut", "180")
 }
 
 test "a burst of typing is one step to undo and redo" {
-  tab = open_tab("/")
+  tab = open_rules()
   enter(tab, "Words a minute", "180")
   for name in ["S", "Se", "Second"] { tab.type("Advertisement's name", name) }
   tab.click("Undo")
@@ -23,7 +24,7 @@ test "a burst of typing is one step to undo and redo" {
 }
 
 test "two tabs keep each other's changes, and neither can undo the other's" {
-  (first, second) = (open_tab("/"), open_tab("/"))
+  (first, second) = (open_rules(), open_rules())
   enter(first, "Words a minute", "180")
   enter(second, "Small print (px)", "35")
   for tab in [first, second] {

@@ -23,6 +23,9 @@
   background: color-mix(in srgb, var(--kind) 16%, var(--card));
 }
 
+.selected .bar { box-shadow: inset 0 0 0 2px var(--kind); }
+.selected .kind-name { font-weight: 700; }
+
 .wording {
   display: block;
   overflow: hidden;

@@ -1,5 +1,6 @@
 // One box's row of the timeline.
 import ../desk
+import ../editor
 import ../playhead
 import ../rules/geometry { Span, runs_of, spans_of }
 import ../rules/phrases
@@ -10,13 +11,25 @@ import ./strip { Strip }
 pub view BoxRow(at: Size, box: TimedBox) {
   live name = phrases.name_of(desk.ad, at)
 
-  <div class="lane box-row kind-{box.kind.name}" data-name={@name}>
+  <div
+    class="lane box-row kind-{box.kind.name}"
+    class.selected={editor.selected == some(at)}
+    data-name={@name}
+  >
     <div class="lane-name">
-      <span class="kind-name">{@name}</span>
+      <button
+        class="plain kind-name"
+        aria-pressed={editor.selected == some(at)}
+        on.click={editor.reveal_box(box)}
+      >
+        {@name}
+      </button>
       if box.kind != :picture { <WordMeter progress={playhead.progress[at]}/> }
     </div>
     <div class="track">
-      <Strip class="bar" span={box.span}><span class="wording">{box.text}</span></Strip>
+      <Strip class="bar" span={box.span} on.click={editor.reveal_box(box)}>
+        <span class="wording">{box.text}</span>
+      </Strip>
       <Marks at={at}/>
     </div>
   </div>

@@ -2,6 +2,12 @@ import test_tabs { BrowserTab, css, open_tab }
 
 with test_tabs
 
+pub fn open_rules() -> BrowserTab {
+  tab = open_tab("/")
+  tab.click("Rules")
+  tab
+}
+
 pub fn enter(tab: BrowserTab, field: Str, text: Str) {
   tab.type(field, text)
   tab.press("enter")
@@ -11,7 +17,7 @@ pub fn enter(tab: BrowserTab, field: Str, text: Str) {
 pub fn figures(tab: BrowserTab) -> List<Text> { tab.texts(css(".overload .figure")) }
 
 test "the office's speed and finding time set the frames that are needed" {
-  tab = open_tab("/")
+  tab = open_rules()
   enter(tab, "Words a minute", "300")
   expect figures(tab) == ["190 frames", "205 frames"]  // 33 words at 5, and 4 texts at 10.
   enter(tab, "Time to find (ms)", "0")
@@ -20,7 +26,7 @@ test "the office's speed and finding time set the frames that are needed" {
 }
 
 test "each size rule applies to its own kind of text" {
-  tab = open_tab("/")
+  tab = open_rules()
   enter(tab, "Claims, prices (px)", "105")
   expect tab.is_visible("Claim 2 is never legible.")
   tab.click("Undo")
@@ -30,14 +36,14 @@ test "each size rule applies to its own kind of text" {
 }
 
 test "a speed that makes no sense is turned down" {
-  tab = open_tab("/")
+  tab = open_rules()
   enter(tab, "Words a minute", each("0", "", "2.5", "99999"))
   expect figures(tab) == ["190 frames", "248 frames"]
   expect tab.is_disabled("Undo")
 }
 
 test "a new frame rate keeps the times and the playhead" {
-  tab = open_tab("/")
+  tab = open_rules()
   tab.type("Playhead", "100")
   tab.type("Frames a second", "50")
   expect figures(tab) == ["380 frames", "494 frames"]  // 83 + 183 + 70 + 158
@@ -45,7 +51,7 @@ test "a new frame rate keeps the times and the playhead" {
 }
 
 test "the advertisement can't be cut shorter than its boxes" {
-  tab = open_tab("/")
+  tab = open_rules()
   enter(tab, "Length (seconds)", "10")
   expect tab.is_visible("A box runs past 10 s. Shorten or delete it first.")
   expect tab.value("Length (seconds)") == "20"

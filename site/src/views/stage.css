@@ -39,6 +39,7 @@
 
 .being-read { outline: 2px solid var(--marker); }
 .sight-covered, .sight-too_small { outline: 2px dashed #ff6a5e; }
+.selected { box-shadow: 0 0 0 2px #12163a, 0 0 0 4px white; }
 
 .tag {
   position: absolute;

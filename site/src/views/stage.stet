@@ -1,6 +1,7 @@
 // The picture at the playhead, with the reader's progress marked on its words.
 import icons { Icon }
 import ../desk
+import ../editor
 import ../playhead
 import ../rules/geometry { picture_height, picture_width }
 import ../rules/phrases
@@ -10,7 +11,13 @@ import ../rules/timed_box { TimedBox }
 import ../rules/typeset
 
 pub view Stage() {
-  <div id="stage" class="stage" role="group" aria-label="Picture">
+  <div
+    id="stage"
+    class="stage"
+    role="group"
+    aria-label="Picture"
+    on.click={if event.target_is_self { editor.deselect() }}
+  >
     for at, box in desk.review.ad.boxes key box.id {
       if box.span.has(playhead.frame) {
         <StageBox
@@ -31,7 +38,9 @@ view StageBox(box: TimedBox, name: Str, frame: Size, sight: Sight, progress: Pro
   <div
     class="box kind-{box.kind.name} sight-{sight.name}"
     class.being-read={progress.is_being_read}
+    class.selected={editor.selected_id == box.id}
     data-name={name}
+    on.click={editor.select(box.id)}
     style.left="{percent(box.area.x, picture_width)}%"
     style.top="{percent(box.area.y, picture_height)}%"
     style.width="{percent(box.area.width, picture_width)}%"

@@ -1,6 +1,9 @@
 .timeline { --name-width: 13.5rem; grid-area: timeline; min-width: 0; }
 header { display: flex; flex-wrap: wrap; align-items: center; gap: 8px 16px; padding: 8px 12px; }
 
+.add { display: flex; flex-wrap: wrap; gap: 6px; }
+.add :global(svg) { color: var(--kind); }
+
 .legend { display: flex; flex-wrap: wrap; gap: 4px 16px; margin: 0 0 0 auto; padding: 0; }
 .legend li { display: flex; align-items: center; gap: 6px; margin: 0; font-size: 12px; }
 .swatch { width: 18px; height: 12px; border-radius: 2px; }

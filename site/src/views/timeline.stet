@@ -1,15 +1,17 @@
 // The timeline: a ruler, the reader's own lane, a row for each box, and the overloads across them.
 import icons { Icon }
 import ../desk
+import ../editor
 import ../playhead
 import ../rules/geometry { runs_of, spans_of }
 import ../rules/phrases
+import ../rules/timed_box { Kind }
 import ./box_row { BoxRow }
 import ./strip { Strip, percent_along }
 
 pub view Timeline() {
   <section class="timeline panel" aria-label="Timeline">
-    <header><Legend/></header>
+    <header><AddButtons/><Legend/></header>
     <div class="scroller">
       <div class="lanes">
         <Ruler/>
@@ -22,6 +24,16 @@ pub view Timeline() {
       </div>
     </div>
   </section>
+}
+
+view AddButtons() {
+  <div class="add">
+    for kind in Kind.all {
+      <button class="small kind-{kind.name}" on.click={editor.add(kind)}>
+        <Icon name={icons.plus}/>"Add {kind.label.lower_ascii()}"
+      </button>
+    }
+  </div>
 }
 
 view Legend() {

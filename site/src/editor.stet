@@ -1,0 +1,75 @@
+// Which box is selected, and what can be done to it.
+import widgets/toasts
+import ./desk
+import ./playhead
+import ./rules/placing
+import ./rules/timed_box { Kind, TimedBox }
+import ./rules/typeset
+
+pub table Settings | label: Str {
+  box              | "Box"
+  rules            | "Rules"
+}
+
+pub var settings = Settings.box
+pub var selected_id: Size? = none
+
+// The selected box's place in the list. It's none if that box has gone, as after an Undo.
+pub live selected: Size? = if @selected_id is some(id) { desk.ad.position_of(id) } else { none }
+
+pub fn show_settings(chosen: Settings) { @settings = chosen }
+
+pub fn select(id: Size) { (@selected_id, @settings) = (id, :box) }
+
+pub fn deselect() { @selected_id = none }
+
+// Selects a box, and goes to it if it isn't in the picture.
+pub fn reveal_box(box: TimedBox) {
+  select(box.id)
+  if not box.span.has(playhead.frame) { playhead.go_to(box.span.start) }
+}
+
+pub fn add(kind: Kind) {
+  playhead.go_to(playhead.frame)
+  box = placing.new_box(desk.ad, kind, playhead.frame)
+  desk.change(work => select(work.submission.ad.add(box)))
+  Window.focus("wording")
+}
+
+// Changes the selected box, and makes its area fit its words.
+pub fn change_box(make_change: fn(edit TimedBox), field: Str? = none) {
+  var box = copy desk.ad.boxes[@selected else return]
+  make_change(edit box)
+  fitted = typeset.fitted(box)
+    else return toasts.show("That much text won't fit in the picture at that size.", kind: :warning)
+
+  desk.change(work => work.submission.ad.update(fitted), field: field)
+}
+
+pub fn set_first_frame(frame: Int) {
+  if not accepts(frame) { return }
+  change_box(box => box.span = placing.with_first_frame(box.span, frame, desk.ad.frames()))
+}
+
+pub fn set_last_frame(frame: Int) {
+  if accepts(frame) {
+    change_box(box => box.span = placing.with_last_frame(box.span, frame))
+  }
+}
+
+fn accepts(frame: Int) -> Bool {
+  if 0 <= frame <= playhead.last_frame { return true }
+  toasts.show("Give a frame from 0 to {playhead.last_frame}.", kind: :warning)
+  false
+}
+
+pub fn link_to(headlines: [Size]) {
+  id = @selected_id else return
+  desk.change(work => work.submission.ad.link(id, headlines))
+}
+
+pub fn delete() {
+  id = @selected_id else return
+  desk.change(work => work.submission.ad.remove(id))
+  deselect()
+}

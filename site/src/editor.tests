@@ -1,0 +1,89 @@
+import test_tabs { BrowserTab, css, open_tab, role }
+import ./views/office_form { enter, figures }
+import ./views/timeline { frames_of }
+
+with test_tabs
+
+pub fn pick(tab: BrowserTab, name: Str) { tab.click(role(:button, name)) }
+
+pub fn bar_of(tab: BrowserTab, name: Str) -> Text? { frames_of(tab, "[data-name='{name}'] .bar") }
+
+test "the overload clears with the last frame that's needed, and not before" {
+  tab = open_tab("/")
+  pick(tab, "Small print 2")
+  expect tab.is_visible("11 words: needs 79 frames, legible for 150, read for 21.")
+  enter(tab, "Last frame", "356")
+  expect figures(tab) == ["247 frames", "248 frames"]
+  enter(tab, "Last frame", "357")
+  expect figures(tab) == []
+}
+
+test "new small print is added at the playhead, worded, linked and checked" {
+  tab = open_tab("/")
+  tab.type("Playhead", "10")
+  tab.click("Add small print")
+  expect tab.is_focused("Wording") and tab.is_visible("Small print 4 has no words yet.")
+  expect bar_of(tab, "Small print 4") == "10–84"
+
+  tab.type("Wording", "Not really.")
+  expect tab.has_text(css(".query"), "isn't linked")
+  tab.type("Is a condition of", "wi-fi")
+  tab.click(role(:option, "Claim 1 (“Still waiting for the wi-fi?”)"))
+  expect tab.count(css(".query")) == 0
+  expect tab.texts(css(".miss h3")) == ["A condition misses Claim 3", "A condition misses Claim 1"]
+  expect tab.has_text(css(".report"), "in 25 of that line's 100 frames (frames 0–9 and 85–99)")
+}
+
+test "deleting a claim unlinks its condition, and Undo links it again" {
+  tab = open_tab("/")
+  pick(tab, "Claim 3")
+  tab.click("Delete")
+  expect tab.count(css(".miss")) == 0 and tab.has_text(css(".query"), "isn't linked")
+  tab.click("Undo")
+  expect tab.count(css(".miss")) == 1 and tab.count(css(".query")) == 0
+}
+
+test "undoing an addition puts its form away" {
+  tab = open_tab("/")
+  tab.click("Add price")
+  expect tab.is_visible("First frame")
+  tab.click("Undo")
+  expect not tab.is_visible("First frame")
+}
+
+test "moving the logo off the small print uncovers it" {
+  tab = open_tab("/")
+  pick(tab, "Picture 2")
+  enter(tab, "Top", "757")
+  expect tab.value("Top") == "740" and tab.count(css(".miss")) == 1
+  enter(tab, "Height", "300")
+  enter(tab, "Top", "758")
+  expect tab.count(css(".miss")) == 0
+}
+
+test "letters can shrink, and a blank end size keeps them the same" {
+  tab = open_tab("/")
+  pick(tab, "Small print 1")
+  enter(tab, "Size at the end", "20")
+  expect frames_of(tab, "[data-name='Small print 1'] .hatched") == "180–249"
+  enter(tab, "Size at the end", "")
+  expect tab.count(css("[data-name='Small print 1'] .hatched")) == 0
+}
+
+test "a frame or a size that can't be is refused, with a reason" {
+  tab = open_tab("/")
+  pick(tab, "Small print 1")
+  enter(tab, "Last frame", "500")
+  expect tab.is_visible("Give a frame from 0 to 499.") and tab.value("Last frame") == "249"
+  enter(tab, "Letter size (px)", "400")
+  expect tab.is_visible("That much text won't fit in the picture at that size.")
+  expect tab.is_disabled("Undo")
+}
+
+test "a half-typed number goes to the box that it was typed for" {
+  tab = open_tab("/")
+  pick(tab, "Claim 1")
+  tab.type("Last frame", "80")
+  pick(tab, "Price 1")
+  expect (bar_of(tab, "Claim 1"), bar_of(tab, "Price 1")) == ("0–80", "150–299")
+}

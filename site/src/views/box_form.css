@@ -1,0 +1,9 @@
+header { display: flex; align-items: center; justify-content: space-between; margin: -4px -6px -8px 0; }
+h2 { margin: 0; font-size: 15px; }
+textarea { min-height: 0; resize: none; }
+.needs { margin-top: -4px; }
+.links { display: grid; grid-template-columns: minmax(0, 1fr); gap: 3px; }
+.links :global(.chip) { max-width: 100%; }
+.place { display: grid; grid-template-columns: repeat(4, minmax(0, 1fr)); gap: 6px; }
+.place input { padding-inline: 7px; appearance: textfield; }
+.place input::-webkit-inner-spin-button { display: none; }

@@ -1,0 +1,126 @@
+// The selected box's words, times, size, links and place.
+import icons { Icon }
+import text_search
+import widgets/combobox
+import ../desk
+import ../editor { change_box }
+import ../rules/findings
+import ../rules/geometry { Area }
+import ../rules/phrases
+import ../rules/placing
+import ../rules/timed_box { TimedBox }
+
+pub view BoxForm(at: Size, box: TimedBox) {
+  <header class="kind-{box.kind.name}">
+    <h2 class="kind-name">{phrases.name_of(desk.ad, at)}</h2>
+    <button class="ghost small danger" on.click={editor.delete()}>
+      <Icon name={icons.trash_2}/>"Delete"
+    </button>
+  </header>
+  <div class="fields">
+    <label class="whole-row">
+      if box.kind == :picture { "Name" } else { "Wording" }
+      <textarea
+        id="wording"
+        rows="1"
+        value={box.text}
+        on.input={change_box(it => it.text = copy value, field: "wording {box.id}")}
+        on.blur={desk.stop_typing()}
+      ></textarea>
+    </label>
+    <p class="hint needs">{needs(at, box)}</p>
+    if box.kind == :small_print { <LinkField box={box}/> }
+    <label>
+      "First frame"
+      <input type="number" value={Int(box.span.start)} on.change={editor.set_first_frame(value)}/>
+    </label>
+    <label>
+      "Last frame"
+      <input type="number" value={box.span.end - 1} on.change={editor.set_last_frame(value)}/>
+    </label>
+    if box.kind != :picture { <SizeFields box={box}/> }
+    <PlaceFields area={box.area} has_own_height={box.kind == :picture}/>
+  </div>
+}
+
+fn needs(at: Size, box: TimedBox) -> Text {
+  if box.kind == :picture {
+    return "Nobody reads a picture, but it covers any text behind it."
+  }
+
+  (words, schedule) = (box.word_count().with_noun("word", "words"), desk.review.schedule)
+  "{words}: needs {phrases.frame_count(schedule.demands[at].needed)}, "
+    + "legible for {findings.legible_frames(desk.review, at)}, read for {schedule.given[at]}."
+}
+
+view LinkField(box: TimedBox) {
+  var typed = ""
+  live headlines = List<Size>
+    .filled_by(desk.ad.boxes.size, at => at)
+    .filter(at => desk.ad.boxes[at].kind.is_headline())
+    .map(at => combobox.Option {
+      value: "{desk.ad.boxes[at].id}",
+      label: phrases.cited(desk.ad, at),
+    })
+
+  <div class="whole-row links">
+    <label for="qualifies">"Is a condition of"</label>
+    <combobox.MultiSelect
+      id="qualifies"
+      placeholder="Link a claim or price"
+      no_options="No claim or price matches."
+      chosen={@headlines.filter(option => box.qualifies.any(id => "{id}" == option.value))}
+      options={@headlines.filter(option => text_search.contains(option.label, @typed))}
+      on.search={@typed = value}
+      on.change={editor.link_to(value.filter_map(option => Size.of(try option.value.to_int())))}
+    />
+  </div>
+}
+
+view SizeFields(box: TimedBox) {
+  <label>
+    "Letter size (px)"
+    <input type="number" value={box.size} on.change={change_box(it => it.size = value)}/>
+  </label>
+  <label>
+    "Size at the end"
+    <input
+      type="number"
+      placeholder="Same"
+      value={box.end_size}
+      on.change={change_box(it => it.end_size = value)}
+    />
+  </label>
+}
+
+view PlaceFields(area: Area, has_own_height: Bool) {
+  fn set(changed: Area) { change_box(it => it.area = changed) }
+
+  <div class="whole-row place">
+    <label>
+      "Left"
+      <input type="number" value={area.x} on.change={set(placing.moved_to(area, value, area.y))}/>
+    </label>
+    <label>
+      "Top"
+      <input type="number" value={area.y} on.change={set(placing.moved_to(area, area.x, value))}/>
+    </label>
+    <label>
+      "Width"
+      <input
+        type="number"
+        value={area.width}
+        on.change={set(Area.nearest(area.x, area.y, value, area.height))}
+      />
+    </label>
+    <label>
+      "Height"
+      <input
+        type="number"
+        disabled={not has_own_height}
+        value={area.height}
+        on.change={set(Area.nearest(area.x, area.y, area.width, value))}
+      />
+    </label>
+  </div>
+}
