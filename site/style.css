@@ -29,9 +29,15 @@ body { background: var(--paper); }
 
 .desk {
   display: grid;
-  grid-template: "inspector monitor report" "timeline timeline timeline" / 20rem minmax(0, 1fr) 27rem;
+  grid-template:
+    "inspector monitor  report" minmax(30rem, auto)
+    "timeline  timeline timeline"
+    / 19.5rem minmax(0, 1fr) 25.5rem;
   gap: 12px;
 }
+
+/* These scroll and don't grow, or the timeline would move under the pointer as findings change. */
+.inspector, .report { contain: size; }
 
 .panel {
   display: flex;
@@ -42,7 +48,19 @@ body { background: var(--paper); }
   background: var(--card);
 }
 
-.panel-body { display: grid; grid-template-columns: minmax(0, 1fr); align-content: start; gap: 12px; padding: 12px 14px; }
+
+.panel-body {
+  display: grid;
+  flex: 1;
+  grid-template-columns: minmax(0, 1fr);
+  align-content: start;
+  gap: 12px;
+  min-height: 0;
+  margin: 0;
+  padding: 12px 14px;
+  overflow-y: auto;
+}
+
 
 .panel > [role=tablist] { flex: none; padding-inline: 8px; }
 

@@ -1,5 +1,6 @@
 import widgets/toasts
 import widgets/tooltips
+import ./gestures
 import ./views/inspector { Inspector }
 import ./views/masthead { Masthead }
 import ./views/report { Report }
@@ -8,7 +9,11 @@ import ./views/timeline { Timeline }
 import ./views/transport { Transport }
 
 view Page() {
-  <div class="app">
+  <div
+    class="app"
+    on.keydown.escape={gestures.cancel()}
+    on.touchmove={if gestures.is_dragging { event.prevent_default() }}
+  >
     <Masthead/>
     <main class="desk">
       <Inspector/>

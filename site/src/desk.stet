@@ -4,6 +4,7 @@ import json { Json }
 import storage
 import extra/undo
 import widgets/toasts
+import ./rules/ad { Ad }
 import ./rules/examples { Example, Submission }
 import ./rules/office { Office }
 import ./rules/review { Review }
@@ -18,8 +19,12 @@ var history = undo.History<Work>.new()
 // The field that the last change was typed in. More typing there is part of the same step.
 var typing_in: Text? = none
 
+// The advertisement as it would be if the drag that's under way ended now.
+var trial: Ad? = none
+
+pub live has_trial = @trial is not none
 pub live submission = @store.value.submission
-pub live ad = @submission.ad
+pub live ad = @trial else @submission.ad
 pub live office = @store.value.office
 pub live review = Review(@ad, @office)
 pub live can_undo = @history.can_undo()
@@ -36,6 +41,7 @@ task warn_if_unreadable {
 }
 
 pub fn change(make_change: fn(edit Work), field: Str? = none) {
+  drop_trial()
   before = copy @store.value
   var after = copy before
   make_change(edit after)
@@ -48,6 +54,15 @@ pub fn change(make_change: fn(edit Work), field: Str? = none) {
 
 pub fn stop_typing() { @typing_in = none }
 
+pub fn try_out(changed: Ad) { @trial = changed }
+
+pub fn drop_trial() { @trial = none }
+
+pub fn keep_trial() {
+  changed = @trial.take() else return
+  change(work => work.submission.ad = copy changed)
+}
+
 pub fn undo_change() {
   var work = copy @store.value
   if @history.undo(edit work) { restore(work) }
@@ -59,11 +74,13 @@ pub fn redo_change() {
 }
 
 fn restore(work: Work) {
+  drop_trial()
   stop_typing()
   @store.set(work)
 }
 
 fn forget_history() {
+  drop_trial()
   stop_typing()
   @history.clear()
 }

@@ -1,4 +1,5 @@
 .box-row { height: 29px; }
+.lane-name { padding-left: 28px; }
 .tally { margin-left: auto; color: var(--muted-foreground); font-size: 11px; }
 .tally { font-variant-numeric: tabular-nums; }
 
@@ -18,6 +19,9 @@
 
 .bar {
   inset-block: 2px;
+  min-width: 3px;
+  cursor: grab;
+  user-select: none;
   border-radius: 4px;
   box-shadow: inset 0 0 0 1px color-mix(in srgb, var(--kind) 60%, transparent);
   background: color-mix(in srgb, var(--kind) 16%, var(--card));
@@ -25,6 +29,19 @@
 
 .selected .bar { box-shadow: inset 0 0 0 2px var(--kind); }
 .selected .kind-name { font-weight: 700; }
+
+.edge { position: absolute; inset-block: 0; width: min(10px, 25% + 4px); cursor: ew-resize; }
+.first { left: -4px; }
+.last { right: -4px; }
+
+:is(.selected .edge, .edge:hover)::after {
+  content: "";
+  position: absolute;
+  inset: 5px 2px;
+  border: 1px solid var(--card);
+  border-radius: 3px;
+  background: var(--kind);
+}
 
 .wording {
   display: block;

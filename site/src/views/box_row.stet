@@ -1,6 +1,7 @@
 // One box's row of the timeline.
 import ../desk
 import ../editor
+import ../gestures
 import ../playhead
 import ../rules/geometry { Span, runs_of, spans_of }
 import ../rules/phrases
@@ -27,8 +28,18 @@ pub view BoxRow(at: Size, box: TimedBox) {
       if box.kind != :picture { <WordMeter progress={playhead.progress[at]}/> }
     </div>
     <div class="track">
-      <Strip class="bar" span={box.span} on.click={editor.reveal_box(box)}>
+      <Strip
+        class="bar"
+        span={box.span}
+        on.click={editor.reveal_box(box)}
+        on.pointerdown={gestures.press(box.id, :bar(:whole), event)}
+      >
         <span class="wording">{box.text}</span>
+        <span
+          class="edge first"
+          on.pointerdown={gestures.press(box.id, :bar(:start), event)}
+        ></span>
+        <span class="edge last" on.pointerdown={gestures.press(box.id, :bar(:end), event)}></span>
       </Strip>
       <Marks at={at}/>
     </div>

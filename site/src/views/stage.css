@@ -17,6 +17,7 @@
 .box {
   position: absolute;
   isolation: isolate;
+  cursor: move;
   display: grid;
   place-content: center;
   border-radius: 0.6cqw;
@@ -40,6 +41,18 @@
 .being-read { outline: 2px solid var(--marker); }
 .sight-covered, .sight-too_small { outline: 2px dashed #ff6a5e; }
 .selected { box-shadow: 0 0 0 2px #12163a, 0 0 0 4px white; }
+
+.corner {
+  position: absolute;
+  right: -7px;
+  bottom: -7px;
+  width: 14px;
+  height: 14px;
+  border: 2px solid #12163a;
+  border-radius: 4px;
+  background: white;
+  cursor: nwse-resize;
+}
 
 .tag {
   position: absolute;

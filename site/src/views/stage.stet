@@ -2,6 +2,7 @@
 import icons { Icon }
 import ../desk
 import ../editor
+import ../gestures
 import ../playhead
 import ../rules/geometry { picture_height, picture_width }
 import ../rules/phrases
@@ -16,7 +17,7 @@ pub view Stage() {
     class="stage"
     role="group"
     aria-label="Picture"
-    on.click={if event.target_is_self { editor.deselect() }}
+    on.pointerdown={if event.target_is_self { editor.deselect() }}
   >
     for at, box in desk.review.ad.boxes key box.id {
       if box.span.has(playhead.frame) {
@@ -41,6 +42,7 @@ view StageBox(box: TimedBox, name: Str, frame: Size, sight: Sight, progress: Pro
     class.selected={editor.selected_id == box.id}
     data-name={name}
     on.click={editor.select(box.id)}
+    on.pointerdown={gestures.press(box.id, :area(:body), event)}
     style.left="{percent(box.area.x, picture_width)}%"
     style.top="{percent(box.area.y, picture_height)}%"
     style.width="{percent(box.area.width, picture_width)}%"
@@ -55,6 +57,9 @@ view StageBox(box: TimedBox, name: Str, frame: Size, sight: Sight, progress: Pro
     if progress.is_being_read { <span class="tag eye"><Icon name={icons.eye}/></span> }
     if sight == :covered { <span class="tag fault">"Covered"</span> }
     if sight == :too_small { <span class="tag fault">"Too small"</span> }
+    if editor.selected_id == box.id {
+      <span class="corner" on.pointerdown={gestures.press(box.id, :area(:corner), event)}></span>
+    }
   </div>
 }
 

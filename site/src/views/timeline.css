@@ -1,4 +1,4 @@
-.timeline { --name-width: 13.5rem; grid-area: timeline; min-width: 0; }
+.timeline { --name-width: 14.5rem; grid-area: timeline; min-width: 0; }
 header { display: flex; flex-wrap: wrap; align-items: center; gap: 8px 16px; padding: 8px 12px; }
 
 .add { display: flex; flex-wrap: wrap; gap: 6px; }
@@ -10,11 +10,11 @@ header { display: flex; flex-wrap: wrap; align-items: center; gap: 8px 16px; pad
 .crowded { border-inline: 1px solid var(--fault); background: var(--fault-wash); }
 
 .scroller { overflow-x: auto; }
-.lanes { position: relative; min-width: 46rem; margin-right: 12px; padding-bottom: 26px; }
+.lanes { position: relative; isolation: isolate; min-width: 46rem; margin-right: 12px; padding-bottom: 26px; }
 .overlay { position: absolute; inset: 0 0 0 var(--name-width); pointer-events: none; }
 
 .ruler { height: 26px; }
-.ruler .lane-name { font-size: 11px; }
+.ruler .lane-name { font-size: 11px; line-height: 26px; }
 .ruler .track { border-radius: 4px 4px 0 0; background: var(--muted); overflow: hidden; }
 .ruler .track:has(:focus-visible) { outline: 2px solid var(--ring); }
 .ruler input { position: absolute; inset: 0; width: 100%; height: 100%; margin: 0; }
@@ -49,7 +49,32 @@ header { display: flex; flex-wrap: wrap; align-items: center; gap: 8px 16px; pad
 
 .to-come { position: absolute; inset: 0; background: var(--card); opacity: 0.5; pointer-events: none; }
 
-.band { inset-block: 26px 22px; border-inline: 1px solid var(--fault); background: var(--fault-wash); }
+/* Each row is as wide as the ruler, with its handle laid over the start of its name. */
+.rows { display: block; margin: 3px 0 0; padding: 0; }
+
+.rows > :global(li) {
+  position: relative;
+  display: block;
+  margin: 0;
+  padding: 0;
+  border: 0;
+  border-radius: 0;
+  background: none;
+}
+
+.rows > :global(li > button) {
+  position: absolute;
+  top: 50%;
+  left: 2px;
+  margin: 0;
+  translate: 0 -50%;
+  scale: 0.8;
+  opacity: 0.6;
+}
+
+.nothing { margin: 0; padding: 32px 12px 12px var(--name-width); text-align: center; }
+
+.band { z-index: -1; inset-block: 26px 22px; border-inline: 1px solid var(--fault); background: var(--fault-wash); }
 
 .band-title {
   bottom: 4px;

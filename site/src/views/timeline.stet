@@ -1,5 +1,6 @@
 // The timeline: a ruler, the reader's own lane, a row for each box, and the overloads across them.
 import icons { Icon }
+import extra/sortable { Sortable }
 import ../desk
 import ../editor
 import ../playhead
@@ -16,7 +17,7 @@ pub view Timeline() {
       <div class="lanes">
         <Ruler/>
         <ReaderLane/>
-        for at, box in desk.ad.boxes key box.id { <BoxRow at={at} box={box}/> }
+        <BoxRows/>
         <div class="overlay">
           <OverloadBands/>
           <div class="playhead" style.left="{percent_along(playhead.frame)}%"></div>
@@ -55,7 +56,7 @@ table seconds_between_ticks(seconds: Int) -> Int {
 view Ruler() {
   <div class="lane ruler">
     <span class="lane-name muted">"Lower rows are in front"</span>
-    <div class="track">
+    <div id="ruler" class="track">
       for second in 0..desk.ad.seconds by seconds_between_ticks(desk.ad.seconds) {
         <span class="tick" style.left="{percent_along(second * desk.ad.rate)}%">"{second} s"</span>
       }
@@ -88,6 +89,25 @@ view ReaderLane() {
       <div class="to-come" style.left="{percent_along(playhead.frame + 1)}%"></div>
     </div>
   </div>
+}
+
+view BoxRows() {
+  <Sortable
+    class="rows"
+    items={desk.ad.boxes}
+    id={box => box.id}
+    name={box => phrases.name_of(desk.ad, desk.ad.position_of(box.id) else 0)}
+    label="Boxes, from back to front"
+    by_handle_only
+    on.move={desk.change(work => work.submission.ad.restack(value.id, value.to.index))}
+  >
+    view row(box) {
+      if desk.ad.position_of(box.id) is some(at) { <BoxRow at={at} box={box}/> }
+    }
+  </Sortable>
+  if desk.ad.boxes.is_empty() {
+    <p class="nothing muted">"Move the playhead to where a line appears, and add a box for it."</p>
+  }
 }
 
 view OverloadBands() {

@@ -46,3 +46,11 @@ test "each row counts the words that have been read by the playhead" {
     == ["5/5", "5/5", "0/4", "6/13", "0/11", "0/5", "0/6"]
   expect tab.count(css(".word-never_reached")) == 10
 }
+
+test "moving the logo's row above the small print puts it behind" {
+  tab = open_tab("/")
+  tab.focus("Move Picture 2")
+  for key in ["space", "up", "space"] { tab.press(key) }
+  expect tab.texts(css(".box-row .kind-name"))[6..] == ["Claim 3", "Picture 2", "Small print 3"]
+  expect tab.count(css(".box-row .hatched")) == 0
+}

@@ -1,0 +1,81 @@
+import test_tabs { BrowserTab, css, open_blank_tab, open_tab, wait }
+import ./editor { bar_of, pick }
+import ./views/office_form { figures }
+
+with test_tabs
+
+fn open_wide() -> BrowserTab {
+  tab = open_blank_tab()
+  tab.resize(1440, 1000)
+  tab.visit("/")
+  tab
+}
+
+// Presses the middle of something, and moves the pointer without letting go.
+fn pull(tab: BrowserTab, selector: Str, across: F64, down: F64) {
+  area = tab.bounding_box(css(selector))
+  page = tab.bounding_box(css("body"))
+  (x, y) = (area.x - page.x + area.width / 2.0, area.y - page.y + area.height / 2.0)
+  tab.point_at(css("body"), x, y)
+  tab.pointer_down()
+  tab.point_at(css("body"), x + across, y + down)
+  wait(50ms)
+}
+
+fn pull_bar(tab: BrowserTab, name: Str, part: Str, frames: Int) {
+  frame_width = tab.bounding_box(css("#ruler")).width / 500.0
+  pull(tab, "[data-name='{name}'] {part}", F64(frames) * frame_width, 0.0)
+}
+
+test "the review follows a dragged edge, and the whole drag is one step to undo" {
+  tab = open_wide()
+  pull_bar(tab, "Small print 2", ".edge.last", 20)
+  expect figures(tab) == ["210 frames", "248 frames"]
+  tab.pointer_up()
+  expect bar_of(tab, "Small print 2") == "150–319"
+  tab.click("Undo")
+  expect bar_of(tab, "Small print 2") == "150–299" and tab.is_disabled("Undo")
+}
+
+test "a dragged bar keeps its length, and snaps to another's edge" {
+  tab = open_wide()
+  pull_bar(tab, "Claim 1", ".bar", 9)
+  tab.pointer_up()
+  expect bar_of(tab, "Claim 1") == "10–109"
+}
+
+test "Escape puts a dragged bar back" {
+  tab = open_wide()
+  pull_bar(tab, "Claim 1", ".edge.first", 30)
+  expect bar_of(tab, "Claim 1") == "30–99"
+  tab.press("escape")
+  tab.pointer_up()
+  expect bar_of(tab, "Claim 1") == "0–99" and tab.is_disabled("Undo")
+}
+
+test "a drag gives way to a change from another tab" {
+  (tab, other) = (open_wide(), open_tab("/"))
+  pull_bar(tab, "Claim 1", ".bar", 30)
+  pick(other, "Price 1")
+  other.click("Delete")
+  tab.pointer_up()
+  expect bar_of(tab, "Claim 1") == "0–99" and tab.count(css(".box-row")) == 8
+}
+
+test "a box that's dragged over another in the picture covers it" {
+  tab = open_wide()
+  tab.type("Playhead", "200")
+  scale = tab.bounding_box(css("#stage")).width / 1920.0
+  pull(tab, "#stage [data-name='Price 1']", 0.0, -200.0 * scale)
+  tab.pointer_up()
+  expect tab.texts(css("[data-name='Claim 2'] .tag.fault")) == ["Covered"]
+}
+
+test "a text's box gets taller as its corner makes it narrower" {
+  tab = open_wide()
+  pick(tab, "Price 1")
+  expect tab.value("Height") == "169"
+  pull(tab, ".corner", -100.0, 0.0)
+  tab.pointer_up()
+  expect (tab.value("Left"), tab.value("Height")) == ("110", "314")
+}
