@@ -6,6 +6,7 @@ import ../rules/findings
 import ../rules/links { Miss }
 import ../rules/overload { Overload }
 import ../rules/phrases
+import ../rules/remedies { Remedy }
 
 pub view Report() {
   <section class="report panel" aria-label="Report">
@@ -60,6 +61,9 @@ view OverloadFinding(overload: Overload) {
     <p class="muted">{findings.about_overload(desk.review, overload)}</p>
     for at in findings.short_texts_of(desk.review, overload) {
       <p>{findings.about_shortfall(desk.review, at)}</p>
+      if not desk.has_trial {
+        <RemedyButton remedy={remedies.for_shortfall(desk.review, at)}/>
+      }
     }
   </article>
 }
@@ -98,7 +102,19 @@ view MissFinding(miss: Miss) {
       <ShowButton frame={miss.apart[0]}/>
     </header>
     <p>{findings.about_miss(desk.review, miss)}</p>
+    if not desk.has_trial {
+      <RemedyButton remedy={remedies.for_miss(desk.review, miss)}/>
+    }
   </article>
+}
+
+// A remedy takes several reviews to find, so none is looked for during a drag.
+view RemedyButton(remedy: Remedy?) {
+  found = remedy else return
+
+  <button class="small remedy" on.click={desk.change(work => work.submission.ad = copy found.ad)}>
+    <Icon name={icons.wand_sparkles}/>{found.advice}
+  </button>
 }
 
 view ShowButton(frame: Size) {

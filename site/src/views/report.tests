@@ -1,4 +1,4 @@
-import test_tabs { css, open_tab }
+import test_tabs { css, open_tab, role }
 
 with test_tabs
 
@@ -25,4 +25,21 @@ test "a missed condition leads to the frame where it goes missing" {
   expect tab.texts(css(".tag.fault")) == ["Covered"]
   tab.click("Previous frame")
   expect tab.count(css(".tag.fault")) == 0
+}
+
+test "taking both suggestions makes the advertisement pass" {
+  tab = open_tab("/")
+  tab.click("Hold Small print 2 until frame 357")
+  expect tab.is_visible("1 missed condition.")
+  tab.click("Bring Small print 3 to the front")
+  expect tab.is_visible("One reader can read it all")
+  expect tab.count(css(".band, .gap:not(.swatch)")) == 0
+}
+
+test "a suggestion doesn't overwrite a number that was still being typed" {
+  tab = open_tab("/")
+  tab.click(role(:button, "Claim 1"))
+  tab.type("Last frame", "80")
+  tab.click("Bring Small print 3 to the front")
+  expect tab.value("Last frame") == "80" and tab.is_visible("1 overloaded stretch.")
 }

@@ -1,0 +1,32 @@
+import ./ad { strip }
+import ./examples { reviewed }
+import ./review { review_of, terms }
+
+test "the car loan's conditions should be larger and earlier" {
+  review = reviewed(:car_loan)
+  expect for_shortfall(review, 2)?.advice == "Keep Small print 1 at least 30 px high"
+  expect review.misses.filter_map(miss => for_miss(review, miss)?.advice)
+    == ["Keep Small print 1 at least 30 px high", "Show Small print 2 in frames 180–374"]
+}
+
+test "a text is held past the frames that the next one needs" {
+  // The terms lack 5 frames, and the price needs all of frames 20 to 29.
+  boxes = [strip(:claim, "Free", 0, 20), terms(0, 20), strip(:price, "Just £5", 20, 30, row: 2)]
+  expect for_shortfall(review_of(boxes), 1)?.advice == "Hold Small print 1 until frame 34"
+}
+
+test "a text at the very end is started earlier" {
+  review = review_of([strip(:claim, "Free", 230, 250), terms(230, 250)])
+  expect for_shortfall(review, 1)?.advice == "Start Small print 1 at frame 225"
+}
+
+test "a claim isn't held for longer than its condition" {
+  review = review_of([strip(:claim, "one two three", 0, 10), terms(0, 10)])
+  expect for_shortfall(review, 0) is none
+}
+
+test "a condition isn't brought forward to cover a price" {
+  review =
+    review_of([strip(:claim, "Free", 0, 99), terms(0, 99), strip(:price, "£5", 50, 60, row: 1)])
+  expect for_miss(review, review.misses[0]) is none
+}
