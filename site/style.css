@@ -32,6 +32,7 @@ body { background: var(--paper); }
   grid-template:
     "inspector monitor  report" minmax(30rem, auto)
     "timeline  timeline timeline"
+    "ledger    ledger   ledger"
     / 19.5rem minmax(0, 1fr) 25.5rem;
   gap: 12px;
 }

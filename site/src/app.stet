@@ -2,6 +2,7 @@ import widgets/toasts
 import widgets/tooltips
 import ./gestures
 import ./views/inspector { Inspector }
+import ./views/ledger { Ledger }
 import ./views/masthead { Masthead }
 import ./views/report { Report }
 import ./views/stage { Stage }
@@ -20,6 +21,7 @@ view Page() {
       <section class="monitor" aria-label="Monitor"><Stage/><Transport/></section>
       <Report/>
       <Timeline/>
+      <Ledger/>
     </main>
     <toasts.ToastList/>
     <tooltips.Tooltips/>

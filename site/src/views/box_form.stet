@@ -55,8 +55,7 @@ fn needs(at: Size, box: TimedBox) -> Text {
 
 view LinkField(box: TimedBox) {
   var typed = ""
-  live headlines = List<Size>
-    .filled_by(desk.ad.boxes.size, at => at)
+  live headlines = desk.ad.positions()
     .filter(at => desk.ad.boxes[at].kind.is_headline())
     .map(at => combobox.Option {
       value: "{desk.ad.boxes[at].id}",

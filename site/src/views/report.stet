@@ -1,5 +1,6 @@
 // The verdict, and each fault that's behind it.
 import icons { Icon }
+import widgets/tabs
 import ../desk
 import ../playhead
 import ../rules/findings
@@ -7,11 +8,33 @@ import ../rules/links { Miss }
 import ../rules/overload { Overload }
 import ../rules/phrases
 import ../rules/remedies { Remedy }
+import ./note_view { NoteView }
+
+table Section | label: Str {
+  findings    | "Findings"
+  note        | "Draft note"
+}
 
 pub view Report() {
+  var section = Section.findings
+
   <section class="report panel" aria-label="Report">
     <Verdict/>
-    <div class="panel-body"><Findings/></div>
+    <tabs.Tabs
+      id="report"
+      aria-label="Report"
+      items={Section.all}
+      selected={@section}
+      on.select={@section = value}
+    >
+      view label(tab) { {tab.label} }
+    </tabs.Tabs>
+    <tabs.Panel id="report" class="panel-body">
+      match @section {
+        :findings => <Findings/>
+        :note => <NoteView/>
+      }
+    </tabs.Panel>
   </section>
 }
 
@@ -39,6 +62,7 @@ view Verdict() {
 }
 
 view Findings() {
+  if desk.review.passes() and findings.has_text(desk.review) { <Margin/> }
   for overload in findings.overloads_in_order(desk.review) key overload.texts[0] {
     <OverloadFinding overload={overload}/>
   }
@@ -47,6 +71,17 @@ view Findings() {
   for query in findings.queries(desk.review) {
     <p class="query"><Icon name={icons.info}/>{query}</p>
   }
+}
+
+view Margin() {
+  busy = desk.review.schedule.given.sum()
+
+  <div class="finding">
+    <p>
+      "The reader is busy for {busy} of {phrases.frame_count(desk.ad.frames())}. That reader takes "
+      "the texts in the best order and never looks away, so a pass is the best case."
+    </p>
+  </div>
 }
 
 view OverloadFinding(overload: Overload) {

@@ -33,6 +33,7 @@ test "taking both suggestions makes the advertisement pass" {
   expect tab.is_visible("1 missed condition.")
   tab.click("Bring Small print 3 to the front")
   expect tab.is_visible("One reader can read it all")
+  expect tab.has_text(css(".finding"), "busy for 380 of 500 frames")  // 42 + 248 + 42 + 48
   expect tab.count(css(".band, .gap:not(.swatch)")) == 0
 }
 

@@ -1,0 +1,53 @@
+// Drafts the note that goes back to the advertiser.
+import ./findings
+import ./links { Miss }
+import ./overload { Overload }
+import ./phrases { frame_count }
+import ./remedies { Remedy }
+import ./review { Review }
+
+pub fn draft(title: Str, review: Review) -> Text {
+  var points = findings.overloads_in_order(review).map(overload => on_overload(review, overload))
+  points += review.misses.map(miss => on_miss(review, miss))
+
+  var paragraphs: List<Text> = [
+    "Review of on-screen text: {if title.is_blank() { "untitled advertisement" } else { title.trim() }}",
+    "{findings.verdict(review)}. {findings.summary(review)}",
+  ]
+
+  for at, point in points { paragraphs.push("{at + 1}. {point}") }
+  paragraphs += findings.queries(review).map(query => "Query: {query}")
+  paragraphs.push(rules_applied(review))
+  paragraphs.join("\n\n")
+}
+
+fn on_overload(review: Review, overload: Overload) -> Text {
+  times = findings.times(review, review.stretch_of(overload))
+  figures = "{frame_count(overload.available.size)} available, {overload.needed} needed"
+  var lines: List<Text> = [
+    "Overload, {times}: {figures}. {findings.about_overload(review, overload)}",
+  ]
+  for at in findings.short_texts_of(review, overload) {
+    lines.push(
+      findings.about_shortfall(review, at) + suggestion(remedies.for_shortfall(review, at))
+    )
+  }
+
+  lines.join("\n")
+}
+
+fn on_miss(review: Review, miss: Miss) -> Text {
+  findings.about_miss(review, miss) + suggestion(remedies.for_miss(review, miss))
+}
+
+fn suggestion(remedy: Remedy?) -> Text {
+  if remedy is some(found) { "\nSuggested: {found.advice}." } else { "" }
+}
+
+fn rules_applied(review: Review) -> Text {
+  office = review.office
+  "Rules applied: one text at a time, at {office.words_a_minute} words a minute, with "
+    + "{office.notice_ms} ms to find each. Text counts while it's uncovered and at least "
+    + "{office.least_headline_size} px high, or {office.least_small_print_size} px for small print, "
+    + "in a 1080 px picture. Frames are numbered from 0, at {review.ad.rate} a second."
+}

@@ -1,0 +1,68 @@
+// A table of each text's figures, for a reviewer who wants to check the sums.
+import fields
+import extra/data_table { column }
+import ../desk
+import ../rules/findings
+import ../rules/phrases
+
+data Entry {
+  name: Text,
+  wording: Text,
+  words: Size,
+  needed: Size,
+  legible: Size,
+  alone: Text,
+  together: Text,
+}
+
+pub Entry is fields.Fields
+
+fn entry(at: Size) -> Entry {
+  (review, box) = (desk.review, desk.review.ad.boxes[at])
+  (needed, legible) = (review.schedule.demands[at].needed, findings.legible_frames(review, at))
+  Entry {
+    name: phrases.name_of(review.ad, at),
+    wording: box.text,
+    words: box.word_count(),
+    needed,
+    legible,
+    alone: outcome(needed - legible),
+    together: outcome(review.schedule.shortfall(at)),
+  }
+}
+
+const finished = "Read in full"
+
+fn outcome(shortfall: Int) -> Text {
+  if shortfall > 0 { "{phrases.frame_count(shortfall)} short" } else { finished }
+}
+
+pub view Ledger() {
+  live entries = desk.ad.positions().filter(at => desk.ad.boxes[at].word_count() > 0).map(entry)
+  live columns = [
+    column("name", "Text"),
+    column("wording", "Says", sortable: false),
+    column("words", "Words", numeric: true),
+    column("needed", "Frames needed", numeric: true),
+    column("legible", "Frames legible", numeric: true),
+    column("alone", "By itself", sortable: false),
+    column("together", "With the others", sortable: false),
+  ]
+  live table = data_table.table(@entries, it => it.name, @columns, is_paged: false)
+
+  <section class="ledger panel" aria-labelledby="ledger">
+    <h2 id="ledger">"Text by text"</h2>
+    <data_table.Table table={@table} label="Each text's frames" empty="There's no text yet.">
+      view cell(row, field) {
+        text = @table.cell_text(row, field)
+        if field is "alone" | "together" {
+          <span class="status" class.success={text == finished} class.danger={text != finished}>
+            {text}
+          </span>
+        } else {
+          {text}
+        }
+      }
+    </data_table.Table>
+  </section>
+}
