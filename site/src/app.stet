@@ -1,5 +1,6 @@
 import widgets/toasts
 import widgets/tooltips
+import ./commands
 import ./gestures
 import ./views/inspector { Inspector }
 import ./views/ledger { Ledger }
@@ -12,7 +13,7 @@ import ./views/transport { Transport }
 view Page() {
   <div
     class="app"
-    on.keydown.escape={gestures.cancel()}
+    on.keydown={commands.press(event)}
     on.touchmove={if gestures.is_dragging { event.prevent_default() }}
   >
     <Masthead/>

@@ -1,6 +1,13 @@
 // The bar along the top of the page.
 import icons { Icon }
+import uploads
+import widgets/dialog
+import widgets/menus
+import widgets/shortcuts
+import ../commands
 import ../desk
+import ../rules/examples { Example }
+import ../submissions
 
 pub view Masthead() {
   <header class="masthead">
@@ -14,6 +21,7 @@ pub view Masthead() {
       on.blur={desk.stop_typing()}
     />
     <div class="tools">
+      <FileButtons/>
       <button
         class="ghost icon"
         aria-label="Undo"
@@ -32,6 +40,46 @@ pub view Masthead() {
       >
         <Icon name={icons.redo_2}/>
       </button>
+      <button
+        class="ghost icon wide-only"
+        aria-label="Shortcuts"
+        data-tip="Shortcuts"
+        on.click={commands.run(:help)}
+      >
+        <Icon name={icons.keyboard}/>
+      </button>
     </div>
   </header>
+  if commands.shows_help { <Help/> }
+}
+
+view FileButtons() {
+  <button class="ghost" on.click={submissions.start_blank()}>
+    <Icon name={icons.file_plus}/>"New"
+  </button>
+  <menus.Menu class="ghost">
+    view label() { "Examples"<Icon name={icons.chevron_down}/> }
+    for example in Example.all {
+      <menus.MenuItem on.click={submissions.start(example.submission())}>
+        {example.label}
+      </menus.MenuItem>
+    }
+  </menus.Menu>
+  <uploads.FileButton
+    class="ghost"
+    accept=".json"
+    multiple={false}
+    on.files={for file in value { submissions.open(file) }}
+  >
+    "Open"
+  </uploads.FileButton>
+  <button class="ghost" on.click={submissions.save()}>"Save"</button>
+}
+
+view Help() {
+  <dialog.Dialog aria-label="Keyboard shortcuts" on.close={commands.close_help()}>
+    <h2>"Keyboard shortcuts"</h2>
+    <shortcuts.Sheet commands={commands.commands}/>
+    <footer><button on.click={commands.close_help()}>"Close"</button></footer>
+  </dialog.Dialog>
 }

@@ -1,0 +1,58 @@
+// The keyboard's shortcuts.
+import page
+import widgets/shortcuts { Command }
+import ./desk
+import ./editor
+import ./gestures
+import ./playhead
+
+pub table Shortcut | keys: shortcuts.Keys | label: Str {
+  play             | "space"              | "Play or pause"
+  previous_frame   | "left"               | "Previous frame"
+  next_frame       | "right"              | "Next frame"
+  previous_second  | "shift+left"         | "Back a second"
+  next_second      | "shift+right"        | "Forward a second"
+  mark_first       | "i"                  | "Start the box at the playhead"
+  mark_last        | "o"                  | "End the box at the playhead"
+  delete           | "delete"             | "Delete the box"
+  undo             | "mod+z"              | "Undo"
+  redo             | "mod+shift+z"        | "Redo"
+  help             | "?"                  | "Show these shortcuts"
+}
+
+// The key that a Mac calls Delete.
+const mac_delete = Command { id: Shortcut.delete, label: "", keys: "backspace" }
+
+pub live commands = Shortcut.all.map(it => Command { id: it, label: it.label, keys: it.keys })
+pub var shows_help = false
+
+var listener = shortcuts.Listener()
+
+pub fn press(event: KeyEvent) {
+  if event.key == "Escape" { return gestures.cancel() }
+
+  // The space bar is how a button is pressed from the keyboard.
+  if event.key == " " and page.exists("button:focus") { return }
+  if @listener.press(event, @commands + [mac_delete]) is some(shortcut) { run(shortcut) }
+}
+
+pub fn close_help() { @shows_help = false }
+
+pub fn run(shortcut: Shortcut) {
+  // Otherwise a key could save a box at the place that it's only being dragged through.
+  gestures.cancel()
+
+  match shortcut {
+    :play => playhead.play_or_pause()
+    :previous_frame => playhead.step(-1)
+    :next_frame => playhead.step(1)
+    :previous_second => playhead.step(-desk.ad.rate)
+    :next_second => playhead.step(desk.ad.rate)
+    :mark_first => editor.set_first_frame(playhead.frame)
+    :mark_last => editor.set_last_frame(playhead.frame)
+    :delete => editor.delete()
+    :undo => desk.undo_change()
+    :redo => desk.redo_change()
+    :help => @shows_help = true
+  }
+}

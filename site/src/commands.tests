@@ -1,0 +1,46 @@
+import test_tabs { css, open_tab, role, wait }
+import ./editor { bar_of, pick }
+
+with test_tabs
+
+test "the keys move the playhead and mark a box's ends" {
+  tab = open_tab("/")
+  pick(tab, "Claim 1")
+  for key in ["shift+right", "left", "i", "shift+right", "right", "o"] { tab.press(key) }
+  expect bar_of(tab, "Claim 1") == "24–50"
+  tab.press("delete")
+  expect tab.count(css(".box-row")) == 8
+  tab.press("ctrl+z")
+  expect bar_of(tab, "Claim 1") == "24–50"
+}
+
+test "the space bar plays and pauses" {
+  tab = open_tab("/")
+  tab.press("space")
+  expect tab.is_visible("Pause")
+  tab.press("space")
+  expect tab.is_visible("Play")
+}
+
+test "a button or a tab that has the focus keeps its own keys" {
+  tab = open_tab("/")
+  tab.press_in("Add claim", "space")
+  expect tab.count(css(".box-row")) == 10 and tab.is_visible("Play")
+  tab.press_in(role(:tab, "Box"), "right")
+  expect tab.is_visible("Words a minute") and tab.is_visible("frame 0")
+}
+
+test "keys that are typed in a field aren't shortcuts" {
+  tab = open_tab("/")
+  pick(tab, "Claim 1")
+  for key in ["space", "delete", "o"] { tab.press_in("Wording", key) }
+  expect bar_of(tab, "Claim 1") == "0–99" and tab.is_visible("Play")
+}
+
+test "the shortcuts are listed" {
+  tab = open_tab("/")
+  tab.press("?")
+  expect tab.is_visible("Play or pause")
+  tab.click("Close")
+  expect not tab.is_visible("Play or pause")
+}

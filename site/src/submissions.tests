@@ -1,0 +1,51 @@
+import test_tabs { BrowserTab, css, open_tab, wait }
+import ./views/office_form { enter, figures, open_rules }
+
+with test_tabs
+
+fn open_file(tab: BrowserTab, contents: [u8]) {
+  tab.add_file("cut.json", "application/json", contents)
+  tab.type(css(".masthead input[type=file]"), "cut.json")
+  wait(100ms)
+}
+
+test "a new advertisement is empty, and Undo brings the old one back" {
+  tab = open_tab("/")
+  tab.click("New")
+  expect tab.is_visible("Nothing to read yet") and tab.is_visible("There's no text yet.")
+  tab.click("Undo")
+  expect figures(tab) == ["190 frames", "248 frames"]
+}
+
+test "an example is reviewed under the office's own rules" {
+  tab = open_rules()
+  enter(tab, "Words a minute", "60")
+  tab.click("Examples")
+  tab.click("Bakery: one that passes")
+  expect figures(tab) == ["80 frames", "110 frames", "150 frames", "320 frames"]
+}
+
+test "a saved file opens as the same advertisement" {
+  tab = open_tab("/")
+  tab.click("Save")
+  tab.click("New")
+  open_file(tab, tab.downloads()[0].body)
+  expect figures(tab) == ["190 frames", "248 frames"] and tab.count(css(".miss")) == 1
+  expect tab.value("Advertisement's name") == "Zoomfibre spring offer"
+}
+
+test "a damaged file is refused, and changes nothing" {
+  tab = open_tab("/")
+  tab.click("Save")
+  (good, bad) = each(
+    ("\{", ""),
+    (`"seconds":20`, `"seconds":2`),
+    (`"size":40`, `"size":400`),
+    (`"x":260`, `"x":1900`),
+    (`"id":1,`, `"id":72057594037927936,`),
+  )
+
+  open_file(tab, tab.downloads()[0].text().replace(good, bad))
+  expect tab.is_visible("cut.json isn't an advertisement that this page saved.")
+  expect tab.is_disabled("Undo")
+}
