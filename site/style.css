@@ -25,7 +25,7 @@ body { background: var(--paper); }
 
 .app { max-width: 1680px; margin: 0 auto; padding: 0 16px 32px; outline: none; }
 
-.monitor { grid-area: monitor; display: grid; gap: 10px; align-content: start; }
+.monitor { grid-area: monitor; display: flex; flex-direction: column; gap: 10px; }
 
 .desk {
   display: grid;

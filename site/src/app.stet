@@ -2,6 +2,7 @@ import widgets/toasts
 import widgets/tooltips
 import ./commands
 import ./gestures
+import ./views/footage_view { FootageRow }
 import ./views/inspector { Inspector }
 import ./views/ledger { Ledger }
 import ./views/masthead { Masthead }
@@ -19,7 +20,7 @@ view Page() {
     <Masthead/>
     <main class="desk">
       <Inspector/>
-      <section class="monitor" aria-label="Monitor"><Stage/><Transport/></section>
+      <section class="monitor" aria-label="Monitor"><Stage/><Transport/><FootageRow/></section>
       <Report/>
       <Timeline/>
       <Ledger/>

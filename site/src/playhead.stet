@@ -11,6 +11,7 @@ var time = 0.0
 pub var is_playing = false
 pub var is_slow = false
 
+pub live speed = if @is_slow { 0.5 } else { 1.0 }
 pub live last_frame = desk.ad.frames() - 1
 pub live frame: Size = (@time * F64(desk.ad.rate)).floor().to_int_clamped(0, @last_frame)
 
@@ -41,8 +42,7 @@ task play {
   var before = await Window.next_frame()
   while @frame < @last_frame {
     now = await Window.next_frame()
-    speed = if @is_slow { 0.5 } else { 1.0 }
-    @time += min(now - before, longest_step_ms) / 1000.0 * speed
+    @time += min(now - before, longest_step_ms) / 1000.0 * @speed
     before = now
   }
 

@@ -83,3 +83,8 @@
 
 .art { display: flex; font-size: 50cqmin; line-height: 1.2; }
 .caption { color: #ffffffc4; font-size: clamp(9px, 8cqmin, 16px); text-align: center; }
+
+/* Over a video, the real text shows faintly through its box, and a picture is only an outline. */
+.stage:has(:global(video)) .box:not(.kind-picture) { background: #0a0c24b3; }
+.stage:has(:global(video)) .picture { background: #5d4bc440; }
+.stage:has(:global(video)) .art { display: none; }

@@ -10,6 +10,7 @@ import ../rules/progress { Progress }
 import ../rules/sight { Sight }
 import ../rules/timed_box { TimedBox }
 import ../rules/typeset
+import ./footage_view { Footage }
 
 pub view Stage() {
   <div
@@ -19,6 +20,7 @@ pub view Stage() {
     aria-label="Picture"
     on.pointerdown={if event.target_is_self { editor.deselect() }}
   >
+    <Footage/>
     for at, box in desk.review.ad.boxes key box.id {
       if box.span.has(playhead.frame) {
         <StageBox
