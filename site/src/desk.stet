@@ -26,12 +26,7 @@ pub live has_trial = @trial is not none
 pub live submission = @store.value.submission
 pub live ad = @trial else @submission.ad
 pub live office = @store.value.office
-pub live review = if @trial is some(tried) { Review(tried, @office) } else { @settled_review }
-
-// This one stays as it is during a drag, which suits what's slow to work out from it.
-pub live settled_review = Review(@saved_ad, @office)
-live saved_ad = @submission.ad
-
+pub live review = Review(@ad, @office)
 pub live can_undo = @history.can_undo()
 pub live can_redo = @history.can_redo()
 

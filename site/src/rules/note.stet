@@ -3,12 +3,13 @@ import ./findings
 import ./links { Miss }
 import ./overload { Overload }
 import ./phrases { frame_count }
-import ./remedies { Remedy }
+import ./remedies { Remedies, Remedy }
 import ./review { Review }
 
-pub fn draft(title: Str, review: Review) -> Text {
-  var points = findings.overloads_in_order(review).map(overload => on_overload(review, overload))
-  points += review.misses.map(miss => on_miss(review, miss))
+pub fn draft(title: Str, review: Review, found: Remedies) -> Text {
+  var points =
+    findings.overloads_in_order(review).map(overload => on_overload(review, overload, found))
+  points += review.misses.map(miss => on_miss(review, miss, found))
 
   var paragraphs: List<Text> = [
     "Review of on-screen text: {if title.is_blank() { "untitled advertisement" } else { title.trim() }}",
@@ -21,27 +22,26 @@ pub fn draft(title: Str, review: Review) -> Text {
   paragraphs.join("\n\n")
 }
 
-fn on_overload(review: Review, overload: Overload) -> Text {
+fn on_overload(review: Review, overload: Overload, found: Remedies) -> Text {
   times = findings.times(review, review.stretch_of(overload))
   figures = "{frame_count(overload.available.size)} available, {overload.needed} needed"
   var lines: List<Text> = [
     "Overload, {times}: {figures}. {findings.about_overload(review, overload)}",
   ]
   for at in findings.short_texts_of(review, overload) {
-    lines.push(
-      findings.about_shortfall(review, at) + suggestion(remedies.for_shortfall(review, at))
-    )
+    lines.push(findings.about_shortfall(review, at) + suggestion(found.for_texts.get(at)))
   }
 
   lines.join("\n")
 }
 
-fn on_miss(review: Review, miss: Miss) -> Text {
-  findings.about_miss(review, miss) + suggestion(remedies.for_miss(review, miss))
+fn on_miss(review: Review, miss: Miss, found: Remedies) -> Text {
+  findings.about_miss(review, miss)
+    + suggestion(found.for_misses.get((miss.condition, miss.headline)))
 }
 
-fn suggestion(remedy: Remedy?) -> Text {
-  if remedy is some(found) { "\nSuggested: {found.advice}." } else { "" }
+fn suggestion(remedy: read Remedy?) -> Text {
+  if remedy is some(it) { "\nSuggested: {it.advice}." } else { "" }
 }
 
 fn rules_applied(review: Review) -> Text {

@@ -1,7 +1,8 @@
 import ./examples { reviewed }
 
 test "the note says which text needs more time, and which condition misses its claim" {
-  expect draft("Zoomfibre", reviewed(:broadband)).lines() == [
+  review = reviewed(:broadband)
+  expect draft("Zoomfibre", review, remedies.suggest(review)).lines() == [
     "Review of on-screen text: Zoomfibre",
     "",
     "Too much to read. 1 overloaded stretch and 1 missed condition.",
@@ -24,7 +25,7 @@ test "the note says which text needs more time, and which condition misses its c
 }
 
 test "a note on an advertisement that passes has no points" {
-  lines = draft(" ", reviewed(:bakery)).lines()
+  lines = draft(" ", reviewed(:bakery), Remedies {}).lines()
   expect lines.size == 5 and lines[0].ends_with("untitled advertisement")
   expect lines[2].starts_with("One reader can read it all.")
 }

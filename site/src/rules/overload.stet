@@ -70,24 +70,28 @@ fn competing_with(plan: Plan, first: Size) -> List<Size> {
     invariant group.has(first) and has_no_repeats(group)
     invariant every text in group { plan.crowded.has(text) }
 
+    frames = available_to(plan.schedule, group)
     next = plan.crowded.first_where(other => {
-      not group.has(other) and group.any(text => share_a_frame(demands[text], demands[other]))
+      not group.has(other) and frames.any(frame => demands[other].is_legible(frame))
     })
 
     group.push(next else return group)
   }
 }
 
-fn share_a_frame(a: Demand, b: Demand) -> Bool {
-  claim every frame: Size {
-    if a.is_legible(frame) and b.is_legible(frame) { result }
+fn available_to(schedule: Schedule, texts: [Size]) -> List<Size> {
+  claim result.map(frame => Int(frame)) == range_list(0, schedule.attention.size)
+    .filter(frame => is_any_legible(schedule.demands, texts, frame))
+  claim every frame in 0..schedule.attention.size {
+    if is_any_legible(schedule.demands, texts, frame) { result.has(frame) }
   }
 
-  for frame in 0..a.legible.size {
-    if a.is_legible(frame) and b.is_legible(frame) { return true }
+  var available = List<Size>()
+  for frame in 0..schedule.attention.size {
+    if is_any_legible(schedule.demands, texts, frame) { available.push(frame) }
   }
 
-  false
+  available
 }
 
 fn measure(schedule: Schedule, take texts: List<Size>) -> Overload {
@@ -95,11 +99,7 @@ fn measure(schedule: Schedule, take texts: List<Size>) -> Overload {
   proved require any text in texts { schedule.shortfall(text) > 0 }
   claim result.texts == texts and is_overload(result, schedule.demands, schedule.attention.size)
 
-  var available = List<Size>()
-  for frame in 0..schedule.attention.size {
-    if is_any_legible(schedule.demands, texts, frame) { available.push(frame) }
-  }
-
+  available = available_to(schedule, texts)
   proof packed_texts_fill_their_frames(schedule, texts)
   needed = texts.sum(text => schedule.demands[text].needed)
   Overload { texts, available, needed }

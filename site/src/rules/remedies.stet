@@ -13,7 +13,28 @@ import ./typeset
 // `advice` is an instruction, such as "Hold Price 1 until frame 80".
 pub data Remedy { advice: Text, ad: Ad }
 
-pub fn for_shortfall(review: Review, at: Size) -> Remedy? {
+// The remedies for one review, by a text's place in the list of boxes, or by a miss's two places.
+pub data Remedies {
+  for_texts: Map<Size, Remedy> = Map(),
+  for_misses: Map<(Size, Size), Remedy> = Map(),
+}
+
+pub fn suggest(review: Review) -> Remedies {
+  var found = Remedies {}
+  for at in review.ad.positions().filter(it => review.schedule.shortfall(it) > 0) {
+    if for_shortfall(review, at) is some(remedy) { found.for_texts[at] = remedy }
+  }
+
+  for miss in review.misses {
+    if for_miss(review, miss) is some(remedy) {
+      found.for_misses[(miss.condition, miss.headline)] = remedy
+    }
+  }
+
+  found
+}
+
+fn for_shortfall(review: Review, at: Size) -> Remedy? {
   id = review.ad.boxes[at].id
   guesses = [enlarged(review, at), brought_forward(review, at)]
   if guesses.filter_map(it => it).first_where(it => gives_time(review, it, id)) is some(remedy) {
@@ -23,7 +44,7 @@ pub fn for_shortfall(review: Review, at: Size) -> Remedy? {
   if lengthened(review, at, :later) is some(held) { held } else { lengthened(review, at, :earlier) }
 }
 
-pub fn for_miss(review: Review, miss: Miss) -> Remedy? {
+fn for_miss(review: Review, miss: Miss) -> Remedy? {
   (condition, headline) = (review.ad.boxes[miss.condition].id, review.ad.boxes[miss.headline].id)
   guesses = [
     kept_with_headline(review, miss),

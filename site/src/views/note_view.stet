@@ -2,11 +2,13 @@
 import browser
 import icons { Icon }
 import widgets/toasts
+import ../advisor
 import ../desk
 import ../rules/note
+import ../rules/remedies { Remedies }
 
 pub view NoteView() {
-  live text = note.draft(desk.submission.title, desk.settled_review)
+  live text = note.draft(desk.submission.title, desk.review, advisor.current else Remedies {})
 
   <div class="row">
     <button class="small" on.click={copy_note(@text)}>
@@ -15,6 +17,7 @@ pub view NoteView() {
     <button class="small ghost" on.click={Files.download(File([@text], desk.file_name("txt")))}>
       <Icon name={icons.download}/>"Download"
     </button>
+    if advisor.current is none { <span class="hint">"Looking for suggestions…"</span> }
   </div>
   <div class="note">{@text}</div>
 }

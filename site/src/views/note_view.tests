@@ -1,10 +1,12 @@
-import test_tabs { css, open_tab }
+import test_tabs { becomes_true, css, open_tab }
+import ./report { accept }
 
 test "the note that's shown is the one that's copied and downloaded" with test_tabs {
   tab = open_tab("/")
-  tab.click("Bring Small print 3 to the front")
+  accept(tab, "Bring Small print 3 to the front")
   tab.click("Draft note")
   expect tab.has_text(css(".note"), "190 frames available, 248 needed")
+  expect becomes_true(10s, () => tab.has_text(css(".note"), "Suggested: Hold Small print 2"))
   tab.click("Copy the note")
   tab.click("Download")
 

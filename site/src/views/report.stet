@@ -1,6 +1,7 @@
 // The verdict, and each fault that's behind it.
 import icons { Icon }
 import widgets/tabs
+import ../advisor
 import ../desk
 import ../playhead
 import ../rules/findings
@@ -96,9 +97,7 @@ view OverloadFinding(overload: Overload) {
     <p class="muted">{findings.about_overload(desk.review, overload)}</p>
     for at in findings.short_texts_of(desk.review, overload) {
       <p>{findings.about_shortfall(desk.review, at)}</p>
-      if not desk.has_trial {
-        <RemedyButton remedy={remedies.for_shortfall(desk.review, at)}/>
-      }
+      <RemedyButton remedy={advisor.for_text(at)}/>
     }
   </article>
 }
@@ -137,13 +136,10 @@ view MissFinding(miss: Miss) {
       <ShowButton frame={miss.apart[0]}/>
     </header>
     <p>{findings.about_miss(desk.review, miss)}</p>
-    if not desk.has_trial {
-      <RemedyButton remedy={remedies.for_miss(desk.review, miss)}/>
-    }
+    <RemedyButton remedy={advisor.for_miss(miss)}/>
   </article>
 }
 
-// A remedy takes several reviews to find, so none is looked for during a drag.
 view RemedyButton(remedy: Remedy?) {
   found = remedy else return
 

@@ -1,6 +1,12 @@
-import test_tabs { css, open_tab, role }
+import test_tabs { BrowserTab, becomes_true, css, open_tab, role }
 
 with test_tabs
+
+// Waits for a suggestion to be found, and takes it.
+pub fn accept(tab: BrowserTab, advice: Str) {
+  expect becomes_true(10s, () => tab.is_visible(advice))
+  tab.click(advice)
+}
 
 test "the overload names its frames, and the text that needs more time" {
   tab = open_tab("/")
@@ -29,18 +35,22 @@ test "a missed condition leads to the frame where it goes missing" {
 
 test "taking both suggestions makes the advertisement pass" {
   tab = open_tab("/")
-  tab.click("Hold Small print 2 until frame 357")
+  accept(tab, "Hold Small print 2 until frame 357")
   expect tab.is_visible("1 missed condition.")
-  tab.click("Bring Small print 3 to the front")
+  accept(tab, "Bring Small print 3 to the front")
   expect tab.is_visible("One reader can read it all")
   expect tab.has_text(css(".finding"), "busy for 380 of 500 frames")  // 42 + 248 + 42 + 48
   expect tab.count(css(".band, .gap:not(.swatch)")) == 0
 }
 
-test "a suggestion doesn't overwrite a number that was still being typed" {
+test "a suggestion is withdrawn at a change, so that it can't overwrite that change" {
   tab = open_tab("/")
+  advice = "Bring Small print 3 to the front"
+  expect becomes_true(10s, () => tab.is_visible(advice))
   tab.click(role(:button, "Claim 1"))
   tab.type("Last frame", "80")
-  tab.click("Bring Small print 3 to the front")
+  tab.press("enter")
+  expect not tab.is_visible(advice)
+  accept(tab, advice)
   expect tab.value("Last frame") == "80" and tab.is_visible("1 overloaded stretch.")
 }
