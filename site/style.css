@@ -23,17 +23,17 @@
 
 body { background: var(--paper); }
 
-.app { max-width: 1680px; margin: 0 auto; padding: 0 16px 32px; outline: none; }
+.app { max-width: 1680px; margin: 0 auto; padding: 0 clamp(8px, 2vw, 16px) 32px; outline: none; }
 
 .monitor { grid-area: monitor; display: flex; flex-direction: column; gap: 10px; }
 
 .desk {
   display: grid;
   grid-template:
-    "inspector monitor  report" minmax(30rem, auto)
+    "inspector monitor  report" minmax(28.5rem, auto)
     "timeline  timeline timeline"
     "ledger    ledger   ledger"
-    / 19.5rem minmax(0, 1fr) 25.5rem;
+    / clamp(17.5rem, 22vw, 20rem) minmax(0, 1fr) clamp(22rem, 28.5vw, 27rem);
   gap: 12px;
 }
 
@@ -60,6 +60,12 @@ body { background: var(--paper); }
   margin: 0;
   padding: 12px 14px;
   overflow-y: auto;
+  border-radius: 0 0 var(--radius) var(--radius);
+
+  /* The first gradient hides the second, a shadow, once there's nothing more below. */
+  background:
+    linear-gradient(transparent, var(--card) 50%) bottom / 100% 40px no-repeat local,
+    linear-gradient(transparent, light-dark(#0003, #fff3)) bottom / 100% 14px no-repeat;
 }
 
 
@@ -90,4 +96,21 @@ body { background: var(--paper); }
 
 .hatched {
   background: repeating-linear-gradient(135deg, light-dark(#0005, #fff5) 0 1.5px, transparent 0 5px);
+}
+
+@media (width < 1140px) {
+  .desk {
+    grid-template:
+      "monitor   report" minmax(26rem, auto)
+      "timeline  timeline"
+      "inspector inspector"
+      "ledger    ledger"
+      / minmax(0, 1fr) 23rem;
+  }
+
+  .inspector { contain: none; }
+}
+
+@media (width < 800px) {
+  .desk { grid-template: "monitor" "report" 26rem "timeline" "inspector" "ledger" / minmax(0, 1fr); }
 }

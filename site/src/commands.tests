@@ -1,10 +1,11 @@
 import test_tabs { css, open_tab, role, wait }
 import ./editor { bar_of, pick }
+import ./views/stage { open_at_start }
 
 with test_tabs
 
 test "the keys move the playhead and mark a box's ends" {
-  tab = open_tab("/")
+  tab = open_at_start()
   pick(tab, "Claim 1")
   for key in ["shift+right", "left", "i", "shift+right", "right", "o"] { tab.press(key) }
   expect bar_of(tab, "Claim 1") == "24–50"
@@ -23,7 +24,7 @@ test "the space bar plays and pauses" {
 }
 
 test "a button or a tab that has the focus keeps its own keys" {
-  tab = open_tab("/")
+  tab = open_at_start()
   tab.press_in("Add claim", "space")
   expect tab.count(css(".box-row")) == 10 and tab.is_visible("Play")
   tab.press_in(role(:tab, "Box"), "right")

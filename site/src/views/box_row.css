@@ -55,3 +55,8 @@
 
 .mark { inset-block: 2px; border-radius: 3px; pointer-events: none; }
 .mark.attention { inset-block: auto 3px; height: 5px; border-radius: 1px; }
+
+@media (width < 800px) {
+  .lane-name { padding-right: 0; font-size: 12px; }
+  .tally, .meter { display: none; }
+}

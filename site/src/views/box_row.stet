@@ -30,6 +30,7 @@ pub view BoxRow(at: Size, box: TimedBox) {
     <div class="track">
       <Strip
         class="bar"
+        role="presentation"
         span={box.span}
         on.click={editor.reveal_box(box)}
         on.pointerdown={gestures.press(box.id, :bar(:whole), event)}

@@ -40,13 +40,13 @@ fn outcome(shortfall: Int) -> Text {
 pub view Ledger() {
   live entries = desk.ad.positions().filter(at => desk.ad.boxes[at].word_count() > 0).map(entry)
   live columns = [
-    column("name", "Text"),
+    column("name", "Text", width: 130),
     column("wording", "Says", sortable: false),
-    column("words", "Words", numeric: true),
-    column("needed", "Frames needed", numeric: true),
-    column("legible", "Frames legible", numeric: true),
-    column("alone", "By itself", sortable: false),
-    column("together", "With the others", sortable: false),
+    column("words", "Words", width: 90, numeric: true),
+    column("needed", "Frames needed", width: 150, numeric: true),
+    column("legible", "Frames legible", width: 150, numeric: true),
+    column("alone", "By itself", sortable: false, width: 185),
+    column("together", "With the others", sortable: false, width: 160),
   ]
   live table = data_table.table(@entries, it => it.name, @columns, is_paged: false)
 

@@ -13,3 +13,8 @@ h1 small {
 .title { flex: 1 1 12rem; width: auto; max-width: 26rem; font-weight: 600; }
 .title:not(:hover, :focus) { border-color: transparent; box-shadow: none; background: none; }
 .tools { display: flex; align-items: center; gap: 2px; margin-left: auto; }
+
+@media (width < 480px) {
+  .tools { flex: 1 0 100%; justify-content: space-between; gap: 0; }
+  .tools :global(button:not(.icon)) { padding-inline: 8px; }
+}

@@ -9,7 +9,7 @@ const usual_rates: List<FrameRate> = [24, 25, 30, 50, 60]
 
 pub view OfficeForm() {
   <fieldset class="fields">
-    <legend>"Your office's rules"</legend>
+    <legend>"Your office's reading speed"</legend>
     <label>
       "Words a minute"
       <input
@@ -27,9 +27,12 @@ pub view OfficeForm() {
       />
     </label>
     <p class="hint">
-      "Finding takes place once for each text. Ten words need "
-      "{phrases.frame_count(desk.office.frames_to_read(10, desk.ad.rate))} in all."
+      "The reader has to find each text once, and then read it. So ten words need "
+      "{phrases.frame_count(desk.office.frames_to_read(10, desk.ad.rate))}."
     </p>
+  </fieldset>
+  <fieldset class="fields">
+    <legend>"Its smallest legible letters"</legend>
     <label>
       "Claims, prices (px)"
       <input
@@ -46,7 +49,7 @@ pub view OfficeForm() {
         on.change={desk.change(work => work.office.least_small_print_size = value)}
       />
     </label>
-    <p class="hint">"The smallest letters that count, in a picture that's 1080 pixels high."</p>
+    <p class="hint">"Sizes are for a picture that's 1080 pixels high."</p>
   </fieldset>
   <FormatFields/>
 }

@@ -64,6 +64,9 @@ view Verdict() {
 
 view Findings() {
   if desk.review.passes() and findings.has_text(desk.review) { <Margin/> }
+  if desk.ad.boxes.is_empty() {
+    <p class="hint">"Overloaded stretches and missed conditions will be listed here."</p>
+  }
   for overload in findings.overloads_in_order(desk.review) key overload.texts[0] {
     <OverloadFinding overload={overload}/>
   }

@@ -37,12 +37,14 @@ pub view Stage() {
 
 fn percent(pixels: Int, whole: Int) -> F64 { F64(pixels) * 100.0 / F64(whole) }
 
+// The keyboard reaches each box by its name on the timeline, and moves it with the inspector.
 view StageBox(box: TimedBox, name: Str, frame: Size, sight: Sight, progress: Progress) {
   <div
     class="box kind-{box.kind.name} sight-{sight.name}"
     class.being-read={progress.is_being_read}
     class.selected={editor.selected_id == box.id}
     data-name={name}
+    role="presentation"
     on.click={editor.select(box.id)}
     on.pointerdown={gestures.press(box.id, :area(:body), event)}
     style.left="{percent(box.area.x, picture_width)}%"

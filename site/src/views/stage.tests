@@ -1,9 +1,20 @@
-import test_tabs { css, open_tab, wait }
+import test_tabs { BrowserTab, css, open_tab, wait }
 
 with test_tabs
 
-test "playing shows the reader going through the words" {
+pub fn open_at_start() -> BrowserTab {
   tab = open_tab("/")
+  tab.click("Back to the start")
+  tab
+}
+
+test "the page opens in the middle of the overload" {
+  tab = open_tab("/")
+  expect tab.is_visible("frame 205") and tab.is_visible("Reading Small print 1, word 8 of 13")
+}
+
+test "playing shows the reader going through the words" {
+  tab = open_at_start()
   expect tab.texts(css(".reader-status")) == ["Finding Claim 1"]
   tab.click("Play")
   wait(1s)
@@ -17,7 +28,7 @@ test "playing shows the reader going through the words" {
 }
 
 test "playing stops on the last frame, and then starts again from the first" {
-  tab = open_tab("/")
+  tab = open_at_start()
   tab.set_frame_rate(10)
   tab.click("Play")
   wait(21s)
@@ -32,7 +43,7 @@ test "playing stops on the last frame, and then starts again from the first" {
 }
 
 test "stepping pauses, and stays inside the advertisement" {
-  tab = open_tab("/")
+  tab = open_at_start()
   tab.click("Play")
   tab.click("Previous frame")
   wait(1s)

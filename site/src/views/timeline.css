@@ -9,12 +9,11 @@ header { display: flex; flex-wrap: wrap; align-items: center; gap: 8px 16px; pad
 .swatch { width: 18px; height: 12px; border-radius: 2px; }
 .crowded { border-inline: 1px solid var(--fault); background: var(--fault-wash); }
 
-.scroller { overflow-x: auto; }
-.lanes { position: relative; isolation: isolate; min-width: 46rem; margin-right: 12px; padding-bottom: 26px; }
+.lanes { position: relative; isolation: isolate; margin-right: 12px; padding-bottom: 26px; }
 .overlay { position: absolute; inset: 0 0 0 var(--name-width); pointer-events: none; }
 
 .ruler { height: 26px; }
-.ruler .lane-name { font-size: 11px; line-height: 26px; }
+.ruler .lane-name { font-size: 11px; line-height: 26px; overflow: hidden; white-space: nowrap; }
 .ruler .track { border-radius: 4px 4px 0 0; background: var(--muted); overflow: hidden; }
 .ruler .track:has(:focus-visible) { outline: 2px solid var(--ring); }
 .ruler input { position: absolute; inset: 0; width: 100%; height: 100%; margin: 0; }
@@ -90,7 +89,9 @@ header { display: flex; flex-wrap: wrap; align-items: center; gap: 8px 16px; pad
 }
 
 /* The findings have the figures too, for a stretch that's too short to hold them. */
-@container (width < 180px) { .band-title span { display: none; } }
+.long, .short { display: none; }
+@container (96px <= width < 200px) { .short { display: inline; } }
+@container (width >= 200px) { .long { display: inline; } }
 
 .playhead { position: absolute; inset-block: 0 22px; border-left: 2px solid var(--foreground); }
 
@@ -100,4 +101,12 @@ header { display: flex; flex-wrap: wrap; align-items: center; gap: 8px 16px; pad
   left: -7px;
   border: 6px solid transparent;
   border-top: 9px solid var(--foreground);
+}
+
+/* On a phone the whole timeline is in view, with each row's name and nothing more beside it. */
+@media (width < 800px) {
+  .timeline { --name-width: 7.75rem; }
+  .legend { margin: 0; }
+  .tick:not(:nth-of-type(5n + 1)), .ruler .lane-name { visibility: hidden; }
+  .nothing { padding-left: 12px; }
 }

@@ -13,15 +13,13 @@ import ./strip { Strip, percent_along }
 pub view Timeline() {
   <section class="timeline panel" aria-label="Timeline">
     <header><AddButtons/><Legend/></header>
-    <div class="scroller">
-      <div class="lanes">
-        <Ruler/>
-        <ReaderLane/>
-        <BoxRows/>
-        <div class="overlay">
-          <OverloadBands/>
-          <div class="playhead" style.left="{percent_along(playhead.frame)}%"></div>
-        </div>
+    <div class="lanes">
+      <Ruler/>
+      <ReaderLane/>
+      <BoxRows/>
+      <div class="overlay">
+        <OverloadBands/>
+        <div class="playhead" style.left="{percent_along(playhead.frame)}%"></div>
       </div>
     </div>
   </section>
@@ -114,7 +112,10 @@ view OverloadBands() {
   for number, overload in desk.review.overloads key number {
     for span in spans_of(overload.available) key span.start { <Strip class="band" span={span}/> }
     <Strip class="band-title" span={desk.review.stretch_of(overload)}>
-      <span>"{overload.needed} frames needed, {overload.available.size} available"</span>
+      <span class="long">
+        "{overload.needed} frames needed, {overload.available.size} available"
+      </span>
+      <span class="short">"Needs {overload.needed}, has {overload.available.size}"</span>
     </Strip>
   }
 }

@@ -29,7 +29,7 @@ test "the reader's lane has each text in turn, for the frames that it gets" {
 
 test "the overload, the covering and the missing condition are drawn where they happen" {
   tab = open_tab("/")
-  expect tab.texts(css(".band-title")) == ["248 frames needed, 190 available"]
+  expect tab.texts(css(".band-title .long")) == ["248 frames needed, 190 available"]
   expect frames_of(tab, ".band") == "110–299"
   expect frames_of(tab, "[data-name='Small print 3'] .hatched") == "460–499"
   expect frames_of(tab, "[data-name='Small print 3'] .gap") == "460–499"
