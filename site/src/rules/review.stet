@@ -31,6 +31,7 @@ pub type Review {
       any overload in @overloads { overload.texts.has(at) }
     }
   }
+  claim every miss in @misses { not miss.apart.is_empty() }
   // A frame is flagged just if it shows a headline without a condition that's linked to it.
   claim every condition in 0..@ad.boxes.size {
     every headline in 0..@ad.boxes.size {

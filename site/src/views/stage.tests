@@ -51,3 +51,17 @@ test "stepping pauses, and stays inside the advertisement" {
   tab.click("Next frame")
   expect tab.is_visible("frame 1")
 }
+
+test "a box is drawn where it's checked, and its words stay inside it" {
+  tab = open_tab("/")
+  (stage, box) = (tab.bounding_box(css("#stage")), tab.bounding_box(css(".box.kind-price")))
+  pixels = [box.x - stage.x, box.y - stage.y, box.width, box.height]
+  expect pixels.map(length => (length * 1920.0 / stage.width).round())
+    == [110.0, 490.0, 1120.0, 169.0]
+
+  tab.click(css(".box.kind-price"))
+  tab.type("Wording", "WOW! Mammoth 50% markdowns on WOOD & GOLD, £1,999.99 down — buy by Monday")
+  (grown, words) =
+    (tab.bounding_box(css(".box.kind-price")), tab.bounding_box(css(".box.kind-price .words")))
+  expect box.height < words.height <= grown.height and words.width <= grown.width
+}
