@@ -1,4 +1,5 @@
-import test_tabs { css, open_tab }
+import test_tabs { css, open_tab, role }
+import ./office_form { enter }
 
 test "the table has each text's frames, alone and with the others" with test_tabs {
   tab = open_tab("/")
@@ -13,4 +14,13 @@ test "the table has each text's frames, alone and with the others" with test_tab
   expect tab.count(css(".ledger td:nth-child(6) .success")) == 7
   expect tab.texts(css(".ledger tr:has(.danger) td:is(:first-child, :last-child)"))
     == ["Small print 2", "58 frames short"]
+}
+
+test "a text that's too brief even alone is short in both columns" with test_tabs {
+  tab = open_tab("/")
+  tab.click(role(:button, "Small print 2"))
+  enter(tab, "First frame", "250")
+
+  // It has 50 frames for the 79 that it needs, and the price takes 29 of those.
+  expect tab.texts(css(".ledger .danger")) == ["29 frames short", "58 frames short"]
 }

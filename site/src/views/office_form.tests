@@ -20,6 +20,7 @@ test "the office's speed and finding time set the frames that are needed" {
   tab = open_rules()
   enter(tab, "Words a minute", "300")
   expect figures(tab) == ["190 frames", "205 frames"]  // 33 words at 5, and 4 texts at 10.
+  expect tab.has_text(css(".inspector"), "ten words need 60 frames.")
   enter(tab, "Time to find (ms)", "0")
   expect figures(tab) == []
   expect tab.is_visible("Readable, but a condition is adrift")

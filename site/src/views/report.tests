@@ -1,4 +1,5 @@
 import test_tabs { BrowserTab, becomes_true, css, open_tab, role }
+import ./timeline { share_of }
 
 with test_tabs
 
@@ -53,4 +54,10 @@ test "a suggestion is withdrawn at a change, so that it can't overwrite that cha
   expect not tab.is_visible(advice)
   accept(tab, advice)
   expect tab.value("Last frame") == "80" and tab.is_visible("1 overloaded stretch.")
+}
+
+test "an overload's two bars are on one scale" {
+  tab = open_tab("/")
+  expect share_of(tab, ".budget .available", ".scale:has(.available)") == 77.0   // 190 of 248
+  expect share_of(tab, ".budget .kind-price", ".scale:has(.available)") == 14.0  // 35 of 248
 }

@@ -65,3 +65,14 @@ test "a box is drawn where it's checked, and its words stay inside it" {
     (tab.bounding_box(css(".box.kind-price")), tab.bounding_box(css(".box.kind-price .words")))
   expect box.height < words.height <= grown.height and words.width <= grown.width
 }
+
+test "letters that shrink are drawn at each frame's size" {
+  tab = open_tab("/")
+  tab.click("Examples")
+  tab.click("Car loan: shrinking, late conditions")
+  for (frame, size) in [("10", 38.0), ("76", 30.0), ("159", 20.0)] {
+    tab.type("Playhead", frame)
+    line = tab.bounding_box(css(".box.kind-small_print .words"))
+    expect (line.height / 1.25 * 1920.0 / tab.bounding_box(css("#stage")).width).round() == size
+  }
+}

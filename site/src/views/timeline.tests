@@ -54,3 +54,23 @@ test "moving the logo's row above the small print puts it behind" {
   expect tab.texts(css(".box-row .kind-name"))[6..] == ["Claim 3", "Picture 2", "Small print 3"]
   expect tab.count(css(".box-row .hatched")) == 0
 }
+
+// How wide one element is, as a percentage of another.
+pub fn share_of(tab: BrowserTab, part: Str, whole: Str) -> F64 {
+  (tab.bounding_box(css(part)).width * 100.0 / tab.bounding_box(css(whole)).width).round()
+}
+
+test "a row's meter has the words read so far, and those that are never reached" {
+  tab = open_tab("/")
+  tab.type("Playhead", "200")
+  expect share_of(tab, "[data-name='Small print 1'] .read", "[data-name='Claim 1'] .meter") == 46.0
+  expect share_of(tab, "[data-name='Small print 2'] .lost", "[data-name='Claim 1'] .meter") == 91.0
+}
+
+test "the playhead and the ruler's ticks are on the same scale as the bars" {
+  tab = open_tab("/")
+  tab.type("Playhead", "150")
+  start = tab.bounding_box(css("[data-name='Price 1'] .bar")).x
+  expect (tab.bounding_box(css(".playhead")).x - start).abs() < 0.5
+  expect (tab.bounding_box(css(".tick", text: "6 s")).x - start).abs() < 0.5
+}
