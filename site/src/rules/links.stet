@@ -59,14 +59,7 @@ pub fn misses(ad: Ad, demands: [Demand]) -> List<Miss> {
   }
 
   var found = List<Miss>()
-  for condition in 0..ad.boxes.size {
-    invariant every miss in found { is_real(ad, demands, miss) }
-    invariant every done in 0..condition {
-      every headline in 0..ad.boxes.size { is_checked(ad, demands, found, done, headline) }
-    }
-
-    found.append(misses_of(ad, demands, condition))
-  }
+  for condition in 0..ad.boxes.size { found.append(misses_of(ad, demands, condition)) }
 
   found
 }

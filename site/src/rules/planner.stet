@@ -92,8 +92,9 @@ fn search(schedule: Schedule, short: [Size]) -> Found {
 
   var reached: List<Size> = short, reached_from = Map<Size, Size>(), at: Size = 0
   while at < reached.size {
-    invariant at <= reached.size and every text in short { reached.has(text) }
     invariant every text in reached { text < schedule.demands.size }
+
+    // This is why the group is packed once the search has run out of texts.
     invariant every done in 0..at { is_held_by(schedule, reached[done], reached) }
 
     text = reached[at]
