@@ -2,6 +2,7 @@
 import widgets/toasts
 import ./desk
 import ./playhead
+import ./rules/ad { Ad }
 import ./rules/placing
 import ./rules/timed_box { Kind, TimedBox }
 import ./rules/typeset
@@ -64,6 +65,8 @@ fn accepts(frame: Int) -> Bool {
 }
 
 pub fn link_to(headlines: [Size]) {
+  claim before Ad.link(_, _, linked) { linked == headlines }
+
   id = @selected_id else return
   desk.change(work => work.submission.ad.link(id, headlines))
 }

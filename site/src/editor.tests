@@ -34,6 +34,57 @@ test "new small print is added at the playhead, worded, linked and checked" {
   expect tab.has_text(css(".report"), "in 25 of that line's 100 frames (frames 0–9 and 85–99)")
 }
 
+fn add_link(tab: BrowserTab, typed: Str, label: Str) {
+  tab.type("Is a condition of", typed)
+  tab.click(role(:option, label))
+}
+
+// Small print 3 is Claim 3's condition, and this makes it Price 1's and Claim 1's too.
+fn open_with_three_links() -> BrowserTab {
+  tab = open_tab("/")
+  pick(tab, "Small print 3")
+  add_link(tab, "£19", "Price 1 (“Only £19 a month”)")
+  add_link(tab, "wi-fi", "Claim 1 (“Still waiting for the wi-fi?”)")
+  tab
+}
+
+fn missed(tab: BrowserTab) -> List<Text> {
+  tab.texts(css(".miss h3")).map(title => title.replace("A condition misses ", ""))
+}
+
+test "a condition is checked against each claim and price that's chosen, until one is dropped" {
+  tab = open_with_three_links()
+  expect missed(tab) == ["Claim 1", "Price 1", "Claim 3"]
+
+  // Backspace removes the last of the chips, which are in the order of the boxes.
+  tab.press_in("Is a condition of", "backspace")
+  expect missed(tab) == ["Claim 1", "Price 1"]
+  for _ in 0..2 { tab.press_in("Is a condition of", "backspace") }
+  expect missed(tab) == [] and tab.has_text(css(".query"), "isn't linked")
+}
+
+test "no other edit loses a link, and nor does a reload" {
+  tab = open_with_three_links()
+  tab.type("Wording", "Terms apply.")
+  enter(tab, "Letter size (px)", "36")
+  enter(tab, "First frame", "360")
+  expect missed(tab) == ["Claim 1", "Price 1", "Claim 3"]
+
+  pick(tab, "Price 1")
+  tab.type("Wording", "Only £21")
+  pick(tab, "Claim 2")
+  tab.click("Delete")
+  renumbered: List<Text> = ["Claim 1", "Price 1", "Claim 2"]
+  expect missed(tab) == renumbered
+
+  tab.click("Rules")
+  enter(tab, "Length (seconds)", "25")
+  tab.type("Frames a second", "30")
+  expect missed(tab) == renumbered
+  tab.reload()
+  expect missed(tab) == renumbered
+}
+
 test "deleting a claim unlinks its condition, and Undo links it again" {
   tab = open_tab("/")
   pick(tab, "Claim 3")

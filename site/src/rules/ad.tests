@@ -63,3 +63,9 @@ test "a saved advertisement is read back, unless it's broken" {
     expect json.try_decode<Ad>(saved.replace(good, bad)) is none
   }
 }
+
+test "a new frame rate keeps every link" {
+  var ad = offer()
+  ad.set_rate(each(1, 24, 60))
+  expect ad.boxes.map(box => box.qualifies) == [[], [], [1, 2]]
+}
