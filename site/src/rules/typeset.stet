@@ -18,8 +18,18 @@ fn letter_width(letter: Char) -> Int {
     'm' | 'w' | 'M' | 'W' | '%' | '@' | '—' | '…' => 100
     'A'..='Z' | '&' => 78
     'a' | 'c' | 'e' | 's' | 'v' | 'x' | 'y' | '0'..='9' => 56
-    else => 64 * unicode.char_width(letter).clamp(0, 2)
+    '!'..='~' => 64
+    '\u{FE0F}' => 64  // This turns the symbol before it into an emoji, which is twice as wide.
+    else => other_letter_width(letter)
   }
+}
+
+// The wide letters of the Latin, Greek and Cyrillic alphabets, and some signs.
+fn other_letter_width(letter: Char) -> Int {
+  if "ÆŒœŴ™‰―←→↔№ШЩЫЮЉЊљ".contains("{letter}") { return 112 }
+  if "æ¼½¾⅛⅜⅝⅞℅ΈΉΌΎΏΜΦΨΩωώЂЋЖМФЪфшщыюњ".contains("{letter}") { return 93 }
+  if unicode.is_upper(letter) or "©®ďŵπσφψжмъ".contains("{letter}") { return 79 }
+  64 * unicode.char_width(letter).clamp(0, 2)
 }
 
 fn word_width(word: Str) -> Int {

@@ -76,3 +76,17 @@ test "letters that shrink are drawn at each frame's size" {
     expect (line.height / 1.25 * 1920.0 / tab.bounding_box(css("#stage")).width).round() == size
   }
 }
+
+// A letter that stuck out of its box could be covered without the review knowing.
+test "wide letters from other alphabets stay inside the narrowest box" {
+  tab = open_tab("/")
+  tab.click(css(".box.kind-price"))
+  for word in ["ÖÖÖÖÖÖ", "ŒÆ™ŒÆ™", "œæ½œæ½", "©®©®©®", "ЖШЩЮЫФ", "мышьющ", "ΩΨΦΜωπ", "✔️✔️✔️"] {
+    tab.type("Wording", word)
+    tab.type("Width", "1")
+    tab.press("enter")
+    (box, words) =
+      (tab.bounding_box(css(".box.kind-price")), tab.bounding_box(css(".box.kind-price .words")))
+    expect box.width / 2.0 < words.width <= box.width
+  }
+}
