@@ -49,3 +49,17 @@ test "a damaged file is refused, and changes nothing" {
   expect tab.is_visible("cut.json isn't an advertisement that this page saved.")
   expect tab.is_disabled("Undo")
 }
+
+test "a file can't hide that small print is covered, by giving it too small a box" {
+  tab = open_tab("/")
+  tab.click("Save")
+  tab.click("New")
+
+  // The logo starts at x = 1130, so this box would be clear of it. Its words wouldn't.
+  (real, shrunk) =
+    (`"x":510,"y":700,"width":900,"height":58`, `"x":1100,"y":700,"width":1,"height":1`)
+  saved = tab.downloads()[0].text()
+  expect saved.contains(real)
+  open_file(tab, saved.replace(real, shrunk))
+  expect tab.has_text(css(".miss"), "It's covered by Picture 2 for 40 frames.")
+}

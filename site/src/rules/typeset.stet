@@ -45,9 +45,12 @@ pub data Word { key number: Size, text: Text }
 
 // The lines are the same in every frame, even if the letters change size.
 pub fn lines_of(box: TimedBox) -> List<List<Word>> {
-  room = box.area.width * 100 / largest_size(box) - 2 * padding
+  wrapped(box.text, box.area.width * 100 / largest_size(box) - 2 * padding)
+}
+
+fn wrapped(whole: Str, room: Int) -> List<List<Word>> {
   var lines = List<List<Word>>(), used = 0
-  for number, text in wording.words_of(box.text) {
+  for number, text in wording.words_of(whole) {
     used += space_width + word_width(text)
     if lines.is_empty() or used > room {
       lines.push([])
@@ -60,8 +63,25 @@ pub fn lines_of(box: TimedBox) -> List<List<Word>> {
   lines
 }
 
+// Whether a text's box is tall enough for the lines that are drawn in it, at their largest, and has
+// no room for another. A blank text has one line, and a picture can be any size.
+pub spec fn is_fitted(box: TimedBox) -> Bool {
+  (lines, size) = (max(1, lines_of(box).size), max(box.size, box.end_size else 0))
+  box.kind == :picture
+    or lines * line_height * size <= box.area.height * 100 < (lines + 1) * line_height * size + 100
+}
+
+pub spec fn is_fit_of(fit: TimedBox, box: TimedBox) -> Bool {
+  is_fitted(fit)
+    and fit == TimedBox { ..box, area: fit.area }
+    and fit.area.width >= box.area.width
+    and (box.kind != :picture or fit == box)
+}
+
 // The box with an area that holds its words, or none if they're too much for the whole picture.
 pub fn fitted(box: TimedBox) -> TimedBox? {
+  claim if result is some(fit) { is_fit_of(fit, box) } else { box.kind != :picture }
+
   if box.kind == :picture { return box }
   widest_word = wording.words_of(box.text).map(word => word_width(word)).max() else 0
   width = max(box.area.width, pixels(box, widest_word + 2 * padding))

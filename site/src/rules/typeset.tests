@@ -1,4 +1,5 @@
 import ./ad { strip }
+import ./office { LetterSize }
 
 fn narrow(text: Str, width: Size) -> TimedBox {
   TimedBox {
@@ -27,4 +28,21 @@ test "a text that's too tall takes the whole width, and is refused if that's no 
 test "fitting a box twice changes nothing more" (text: Text, width: u8) {
   once = fitted(narrow(text, Size(width) * 7 + 1)) else return
   expect fitted(once) == once
+}
+
+type Letters = Int where 1 <= it <= 12
+
+// An m is as wide as its size, and a space is 0.28 of that.
+test "a fitted box has every word in order, and is wider than each line" (
+  lengths: List<Letters>,
+  width: u8,
+  size: LetterSize,
+) {
+  words = lengths.map(letters => "m".repeat(letters))
+  box = fitted(TimedBox { ..narrow(words.join(" "), Size(width) * 7 + 1), size }) else return
+  lines = lines_of(box)
+  expect lines.flat_map(line => line.map(word => word.text)) == words
+  for line in lines {
+    expect (line.sum(word => word.text.size * 100 + 28) - 28) * size <= box.area.width * 100
+  }
 }
