@@ -21,6 +21,25 @@ test "it's the small print that goes short" {
   expect drawn([demand(3, "####.", is_small_print: true), demand(3, ".####")]) == "00111"
 }
 
+fn shortfalls(demands: [Demand]) -> List<Size> {
+  schedule = plan(demands, demands[0].legible.size).schedule
+  List<Size>.filled_by(demands.size, text => schedule.shortfall(text))
+}
+
+test "among equals the text that leaves last goes short, wherever it is in the list" {
+  is_small_print = each(false, true)
+  (early, late) = (
+    demand(3, ".###.", is_small_print: is_small_print),
+    demand(3, "#####", is_small_print: is_small_print),
+  )
+  expect shortfalls([early, late]) == [0, 1] and shortfalls([late, early]) == [1, 0]
+}
+
+test "of two that leave together, the one in front goes short" {
+  expect shortfalls([demand(3, "####"), demand(3, ".###")]) == [0, 2]
+  expect shortfalls([demand(3, ".###"), demand(3, "####")]) == [0, 2]
+}
+
 test "frames are passed along a chain of texts" {
   demands = [demand(1, "##.."), demand(1, ".##."), demand(1, "#...", is_small_print: true)]
   expect drawn(demands) == "201."
@@ -63,4 +82,20 @@ test "no schedule reads more, or reads more of the headlines" (drawn: List<Small
   expect read.size == most_read(demands, 0)
   expect read.count(text => not demands[text].is_small_print)
     == most_read(demands.filter(it => not it.is_small_print), 0)
+}
+
+test "each text gets all that those ahead of it can spare" (drawn: List<SmallDemand>) {
+  demands = small_demands(drawn)
+  given = plan(demands, 6).schedule.given
+  var ahead = List<Demand>()
+  for is_small_print in [false, true] {
+    for last_frame in 0..6 {
+      for text, wanted in demands {
+        leaves_now = wanted.legible[last_frame] and not wanted.legible[last_frame + 1..].has(true)
+        if wanted.is_small_print != is_small_print or not leaves_now { continue }
+        expect given[text] == most_read(ahead + [wanted], 0) - most_read(ahead, 0)
+        ahead.push(wanted)
+      }
+    }
+  }
 }
