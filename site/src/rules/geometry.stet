@@ -48,8 +48,22 @@ pub fn Span.has(self, frame: Int) -> Bool { @start <= frame < @end }
 
 pub fn Span.length(self) -> Size { @end - @start }
 
+pub spec fn is_ascending(frames: [Size]) -> Bool {
+  every later in 0..frames.size {
+    every earlier in 0..later { frames[earlier] < frames[later] }
+  }
+}
+
 // Joins frames, which have to be in order, into unbroken spans.
 pub fn spans_of(frames: [Size]) -> List<Span> {
+  claim every frame: Size {
+    frames.has(frame) == any span in result { span.has(frame) }
+  }
+
+  claim if is_ascending(frames) {
+    every at in 1..result.size { result[at - 1].end < result[at].start }
+  }
+
   var spans = List<Span>()
   for frame in frames {
     if edit spans.last() is some(span) and span.end == frame {

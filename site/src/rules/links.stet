@@ -1,6 +1,6 @@
 // Checks that each condition appears with the headlines that it qualifies.
 import ./ad { Ad }
-import ./geometry { Span }
+import ./geometry { Span, is_ascending }
 import ./schedule { Demand }
 
 // A condition that isn't legible for all the time that a linked headline is on screen. Both are
@@ -33,6 +33,7 @@ pub spec fn is_flagged(misses: [Miss], condition: Size, headline: Size, frame: S
 
 pub spec fn is_real(ad: Ad, demands: [Demand], miss: Miss) -> Bool {
   not miss.apart.is_empty()
+    and is_ascending(miss.apart)
     and every frame in miss.apart { is_apart(ad, demands, miss.condition, miss.headline, frame) }
 }
 
@@ -51,26 +52,44 @@ pub spec fn is_checked(
   }
 }
 
+// No link is reported twice, so one miss has all of its frames.
+pub spec fn is_one_for_each_link(misses: [Miss]) -> Bool {
+  every later, miss in misses {
+    every earlier in 0..later {
+      misses[earlier].condition != miss.condition or misses[earlier].headline != miss.headline
+    }
+  }
+}
+
 pub fn misses(ad: Ad, demands: [Demand]) -> List<Miss> {
   require demands.size == ad.boxes.size
   claim every miss in result { is_real(ad, demands, miss) }
+  claim is_one_for_each_link(result)
   claim every condition in 0..ad.boxes.size {
     every headline in 0..ad.boxes.size { is_checked(ad, demands, result, condition, headline) }
   }
 
   var found = List<Miss>()
-  for condition in 0..ad.boxes.size { found.append(misses_of(ad, demands, condition)) }
+  for condition in 0..ad.boxes.size {
+    invariant is_one_for_each_link(found) and every miss in found { miss.condition < condition }
+
+    found.append(misses_of(ad, demands, condition))
+  }
 
   found
 }
 
 fn misses_of(ad: Ad, demands: [Demand], condition: Size) -> List<Miss> {
-  claim every miss in result { is_real(ad, demands, miss) }
+  claim every miss in result { is_real(ad, demands, miss) and miss.condition == condition }
+  claim is_one_for_each_link(result)
   claim every headline in 0..ad.boxes.size { is_checked(ad, demands, result, condition, headline) }
 
   var found = List<Miss>()
   for headline in 0..ad.boxes.size {
-    invariant every miss in found { is_real(ad, demands, miss) }
+    invariant every miss in found {
+      is_real(ad, demands, miss) and miss.condition == condition and miss.headline < headline
+    }
+
     invariant every done in 0..headline { is_checked(ad, demands, found, condition, done) }
 
     if not is_linked(ad, condition, headline) { continue }
@@ -82,6 +101,7 @@ fn misses_of(ad: Ad, demands: [Demand], condition: Size) -> List<Miss> {
 }
 
 fn frames_without(condition: Demand, span: Span) -> List<Size> {
+  claim is_ascending(result)
   claim every frame: Size {
     result.has(frame) == (span.has(frame) and not condition.is_legible(frame))
   }

@@ -28,6 +28,34 @@ pub spec fn is_overload(overload: Overload, demands: [Demand], frames: Size) -> 
     and overload.available.size < overload.needed
 }
 
+// Whether two texts are ever legible at once.
+pub spec fn compete(schedule: Schedule, a: Size, b: Size) -> Bool {
+  any frame in 0..schedule.attention.size {
+    schedule.demands[a].is_legible(frame) and schedule.demands[b].is_legible(frame)
+  }
+}
+
+// Whether each text competes with an earlier one, so that they aren't two separate stretches.
+pub spec fn is_one_stretch(schedule: Schedule, texts: [Size]) -> Bool {
+  every later in 1..texts.size {
+    any earlier in 0..later { compete(schedule, texts[earlier], texts[later]) }
+  }
+}
+
+// Whether the frames that an overload's texts go without add up to just what it lacks.
+pub spec fn adds_up(overload: Overload, schedule: Schedule) -> Bool {
+  overload.needed - overload.available.size
+    == overload.texts.sum(text => schedule.demands[text].needed - schedule.given[text])
+}
+
+pub spec fn share_no_text(overloads: [Overload]) -> Bool {
+  every later in 0..overloads.size {
+    every earlier in 0..later {
+      every text in overloads[later].texts { not overloads[earlier].texts.has(text) }
+    }
+  }
+}
+
 // An overload is never the scheduler's fault. In whatever order a reader takes the texts, one of
 // them is left unfinished.
 pub proof fn no_reader_could_finish(overload: Overload, demands: [Demand], attention: [Size?]) {
@@ -42,8 +70,11 @@ pub fn overloads(plan: Plan) -> List<Overload> {
   spec schedule = plan.schedule
   claim every overload in result {
     is_overload(overload, schedule.demands, schedule.attention.size)
+      and adds_up(overload, schedule)
+      and is_one_stretch(schedule, overload.texts)
   }
 
+  claim share_no_text(result)
   claim every text in 0..schedule.demands.size {
     if schedule.shortfall(text) > 0 {
       any overload in result { overload.texts.has(text) }
@@ -52,8 +83,17 @@ pub fn overloads(plan: Plan) -> List<Overload> {
 
   var found = List<Overload>()
   for text in 0..plan.schedule.demands.size {
+    invariant share_no_text(found) and every it in found { is_whole(plan, it.texts) }
+
     if plan.schedule.shortfall(text) == 0 or found.any(it => it.texts.has(text)) { continue }
-    found.push(measure(plan.schedule, competing_with(plan, text)))
+    group = competing_with(plan, text)
+    prove every it in found {
+      every member in group { not it.texts.has(member) }
+    } by {
+      stretch_stays_outside(plan, it.texts, group)
+    }
+
+    found.push(measure(plan.schedule, group))
   }
 
   found
@@ -62,12 +102,15 @@ pub fn overloads(plan: Plan) -> List<Overload> {
 // `first`, and every crowded text that shares frames with it, directly or by way of others.
 fn competing_with(plan: Plan, first: Size) -> List<Size> {
   require plan.crowded.has(first)
-  claim result.has(first) and has_no_repeats(result) and is_packed(plan.schedule, result)
+  claim result.first() == first and has_no_repeats(result) and is_packed(plan.schedule, result)
+  claim is_one_stretch(plan.schedule, result) and is_whole(plan, result)
 
   demands = plan.schedule.demands
   var group: List<Size> = [first]
   loop {
-    invariant group.has(first) and has_no_repeats(group)
+    invariant group.first() == first
+      and has_no_repeats(group)
+      and is_one_stretch(plan.schedule, group)
     invariant every text in group { plan.crowded.has(text) }
 
     frames = available_to(plan.schedule, group)
@@ -83,7 +126,7 @@ fn available_to(schedule: Schedule, texts: [Size]) -> List<Size> {
   claim result.map(frame => Int(frame)) == range_list(0, schedule.attention.size)
     .filter(frame => is_any_legible(schedule.demands, texts, frame))
   claim every frame in 0..schedule.attention.size {
-    if is_any_legible(schedule.demands, texts, frame) { result.has(frame) }
+    is_any_legible(schedule.demands, texts, frame) == result.has(frame)
   }
 
   var available = List<Size>()
@@ -98,6 +141,7 @@ fn measure(schedule: Schedule, take texts: List<Size>) -> Overload {
   proved require has_no_repeats(texts) and is_packed(schedule, texts)
   proved require any text in texts { schedule.shortfall(text) > 0 }
   claim result.texts == texts and is_overload(result, schedule.demands, schedule.attention.size)
+  claim adds_up(result, schedule)
 
   available = available_to(schedule, texts)
   proof packed_texts_fill_their_frames(schedule, texts)

@@ -1,13 +1,13 @@
 // The whole review of one advertisement under one office's rules. Everything that the page reports
 // comes from a Review, so the brief's rules are claims on this type.
 import ./ad { Ad }
-import ./geometry { Span }
-import ./links { Miss, is_flagged, is_linked }
+import ./geometry { Span, is_ascending }
+import ./links { Miss, is_flagged, is_linked, is_one_for_each_link }
 import ./office { Office }
-import ./overload { Overload, is_overload }
+import ./overload { Overload, adds_up, is_one_stretch, is_overload, share_no_text }
 import ./planner
 import ./schedule { Demand, Schedule, spent_on }
-import ./sight { Sight, is_legible }
+import ./sight { Sight, is_legible, sight_at }
 
 // Every box has a demand, in the same order. A picture's is for no frames.
 pub type Review {
@@ -20,6 +20,9 @@ pub type Review {
 }
   claim @schedule.attention.size == @ad.frames() and @schedule.demands.size == @ad.boxes.size
   claim every at, demand in @schedule.demands { is_demand_of(@ad, @office, at, demand) }
+  // What the page draws and says about each box in each frame comes from its sights.
+  claim @sights.size == @ad.boxes.size
+  claim every at, seen in @sights { are_sights_of(@ad, @office, at, seen) }
   // The reader takes in one text at a time, and only while it's uncovered and large enough.
   claim every frame, held in @schedule.attention {
     if held is some(at) { is_legible(@ad, @office, at, frame) }
@@ -31,7 +34,19 @@ pub type Review {
       any overload in @overloads { overload.texts.has(at) }
     }
   }
-  claim every miss in @misses { not miss.apart.is_empty() }
+  // Separate stretches are separate overloads, and each lacks just what its texts go without.
+  claim share_no_text(@overloads)
+  claim every overload in @overloads {
+    is_one_stretch(@schedule, overload.texts) and adds_up(overload, @schedule)
+  }
+  // Each miss is of a real link, and counts each of its frames once.
+  claim is_one_for_each_link(@misses)
+  claim every miss in @misses {
+    is_linked(@ad, miss.condition, miss.headline)
+      and not miss.apart.is_empty()
+      and is_ascending(miss.apart)
+      and every frame in miss.apart { frame < @ad.frames() }
+  }
   // A frame is flagged just if it shows a headline without a condition that's linked to it.
   claim every condition in 0..@ad.boxes.size {
     every headline in 0..@ad.boxes.size {
@@ -46,10 +61,16 @@ pub type Review {
 
 spec fn is_demand_of(ad: Ad, office: Office, at: Size, demand: Demand) -> Bool {
   demand.needed == office.frames_to_read(ad.boxes[at].word_count(), ad.rate)
+    and demand.is_small_print == (ad.boxes[at].kind == :small_print)
     and demand.legible.size == ad.frames()
     and every frame in 0..ad.frames() {
       demand.is_legible(frame) == is_legible(ad, office, at, frame)
     }
+}
+
+spec fn are_sights_of(ad: Ad, office: Office, at: Size, seen: [Sight]) -> Bool {
+  seen.size == ad.frames()
+    and every frame, sight in seen { sight == sight_at(ad, office, at, frame) }
 }
 
 pub fn Review.new(ad: Ad, office: Office) -> Review {
@@ -91,12 +112,23 @@ pub fn Review.passes(self) -> Bool {
     }
   }
 
+  // The other harm would be to fail one that has nothing wrong with it.
+  claim if not result {
+    not @misses.is_empty() or any at in 0..@ad.boxes.size { @schedule.shortfall(at) > 0 }
+  }
+
   @overloads.is_empty() and @misses.is_empty()
 }
 
 // From an overload's first available frame to its last. A text that's never legible has none, so
 // its stretch is its time on screen.
 pub fn Review.stretch_of(self, overload: Overload) -> Span {
+  claim if is_ascending(overload.available) and not overload.available.is_empty() {
+    overload.available.has(result.start)
+      and overload.available.has(result.end - 1)
+      and every frame in overload.available { result.has(frame) }
+  }
+
   start = overload.available.first() else return @ad.boxes[overload.texts[0]].span
   Span { start, end: overload.available[overload.available.size - 1] + 1 }
 }

@@ -24,6 +24,19 @@ pub spec fn is_legible(ad: Ad, office: Office, at: Size, frame: Size) -> Bool {
     }
 }
 
+// The first reason that a box can't be read in a frame, which is the one that the page gives.
+pub spec fn sight_at(ad: Ad, office: Office, at: Size, frame: Size) -> Sight {
+  box = ad.boxes[at]
+  if is_legible(ad, office, at, frame) { return :legible }
+  if not box.span.has(frame) { return :off_screen }
+  if box.word_count() == 0 { return :wordless }
+  is_covered = any front in ad.boxes[at + 1..] {
+    front.span.has(frame) and front.area.overlaps(box.area)
+  }
+
+  if is_covered { :covered } else { :too_small }
+}
+
 // The boxes that cover this one whenever both are on screen.
 pub fn boxes_over(ad: Ad, at: Size) -> List<TimedBox> {
   ad.boxes[at + 1..].filter(front => front.area.overlaps(ad.boxes[at].area))
@@ -34,6 +47,7 @@ pub fn sights_of(ad: Ad, office: Office, at: Size) -> List<Sight> {
   require at < ad.boxes.size
   claim result.size == ad.frames()
   claim every frame, sight in result { (sight == :legible) == is_legible(ad, office, at, frame) }
+  claim every frame, sight in result { sight == sight_at(ad, office, at, frame) }
 
   box = ad.boxes[at]
   (covers, words) = (boxes_over(ad, at), box.word_count())

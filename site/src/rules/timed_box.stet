@@ -39,6 +39,11 @@ pub fn TimedBox.size_at(self, frame: Size) -> Int {
   claim if frame == @span.start or @end_size is none { result == @size }
   claim if frame > @span.start and frame == @span.end - 1 { result == (@end_size else @size) }
 
+  // In between, the true size is `weighted / steps`.
+  spec steps = @span.end - 1 - @span.start
+  spec weighted = @size * (@span.end - 1 - frame) + (@end_size else @size) * (frame - @span.start)
+  claim if steps > 0 { result * steps <= weighted < (result + 1) * steps }
+
   if frame == @span.start { return @size }
   growth = (@end_size else @size) - @size
   @size + (growth * (frame - @span.start)).floor_div(@span.length() - 1)

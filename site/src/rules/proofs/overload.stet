@@ -56,7 +56,30 @@ proof fn packed_texts_fill_their_frames(schedule: Schedule, texts: [Size]) {
   require any text in texts { schedule.shortfall(text) > 0 }
   claim available_count(schedule.demands, texts, schedule.attention.size)
     < texts.sum(text => schedule.demands[text].needed)
+  claim available_count(schedule.demands, texts, schedule.attention.size)
+    == texts.sum(text => schedule.given[text])
 
+  reading_is_in_available_frames(schedule.demands, schedule.attention, texts)
   spending_adds_up(schedule.attention, texts)
   available_frames_are_read(schedule.demands, schedule.attention, texts)
+}
+
+// Whether a group of crowded texts has every crowded text that competes with one of its own.
+spec fn is_whole(plan: Plan, group: [Size]) -> Bool {
+  every text in group {
+    plan.crowded.has(text) and every other in plan.crowded {
+      if compete(plan.schedule, text, other) { group.has(other) }
+    }
+  }
+}
+
+proof fn stretch_stays_outside(plan: Plan, whole: [Size], stretch: [Size]) {
+  require is_whole(plan, whole), is_one_stretch(plan.schedule, stretch)
+  require every text in stretch { plan.crowded.has(text) }
+  require stretch.is_empty() or not whole.has(stretch[0])
+  claim every text in stretch { not whole.has(text) }
+
+  if stretch.size > 1 {
+    stretch_stays_outside(plan, whole, stretch[..stretch.size - 1])
+  }
 }
