@@ -8,6 +8,9 @@ import ./review { Review }
 import ./sight { Sight }
 
 pub fn verdict(review: Review) -> Text {
+  claim (result == "One reader can read it all") == (review.passes() and has_text(review))
+  claim (result == "Too much to read") == not review.overloads.is_empty()
+
   if review.passes() {
     return if has_text(review) { "One reader can read it all" } else { "Nothing to read yet" }
   }
@@ -41,20 +44,28 @@ pub fn summary(review: Review) -> Text {
 }
 
 pub fn overloads_in_order(review: Review) -> List<Overload> {
+  claim is_permutation(result, review.overloads)
+
   review.overloads.sorted_by(overload => review.stretch_of(overload).start)
 }
 
 // An overload's texts, in the order that they appear.
 pub fn texts_of(review: Review, overload: Overload) -> List<Size> {
+  claim is_permutation(result, overload.texts)
+
   overload.texts.sorted_by(at => (review.ad.boxes[at].span.start, at))
 }
 
 pub fn short_texts_of(review: Review, overload: Overload) -> List<Size> {
+  claim every at in 0..review.ad.boxes.size {
+    result.has(at) == (overload.texts.has(at) and review.schedule.shortfall(at) > 0)
+  }
+
   texts_of(review, overload).filter(at => review.schedule.shortfall(at) > 0)
 }
 
 pub fn times(review: Review, span: Span) -> Text {
-  "{seconds(span.start, review.ad.rate)} to {seconds(span.end, review.ad.rate)}"
+  "{seconds(review.ad, span.start)} to {seconds(review.ad, span.end)}"
 }
 
 // Says who is competing, and for which frames.
@@ -85,7 +96,7 @@ pub fn fits_alone(review: Review, at: Size) -> Bool {
 // Says how much more time a text needs, and what has kept it from being read.
 pub fn about_shortfall(review: Review, at: Size) -> Text {
   (box, lack) = (review.ad.boxes[at], review.schedule.shortfall(at))
-  more = "{lack.with_noun("more frame", "more frames")} ({seconds(lack, review.ad.rate)})"
+  more = "{lack.with_noun("more frame", "more frames")} ({seconds(review.ad, lack)})"
   reached = "{progress.words_reached(review, at)} of {box.word_count().with_noun("word", "words")}"
   lost = obstacles(review, at, List<Size>.filled_by(box.span.length(), it => box.span.start + it))
   "{cited(review.ad, at)} needs {more}. The reader finishes {reached}.{lost}"

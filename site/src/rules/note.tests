@@ -1,4 +1,6 @@
 import ./examples { reviewed }
+import ./office { FrameRate, Office }
+import ./review { Sketch, review_of_sketches, tangled }
 
 test "the note says which text needs more time, and which condition misses its claim" {
   review = reviewed(:broadband)
@@ -28,4 +30,93 @@ test "a note on an advertisement that passes has no points" {
   lines = draft(" ", reviewed(:bakery), Remedies {}).lines()
   expect lines.size == 5 and lines[0].ends_with("untitled advertisement")
   expect lines[2].starts_with("One reader can read it all.")
+}
+
+test "the note has every fault, by this office's rules and at this advertisement's rate" {
+  review = tangled()
+  expect draft("Tangle", review, remedies.suggest(review)).split_text("\n\n").map(it => it.lines())
+    == [
+      ["Review of on-screen text: Tangle"],
+      ["Too much to read. 3 overloaded stretches and 2 missed conditions."],
+      [
+        "1. Overload, 1.00 s to 2.20 s: 36 frames available, 60 needed. Price 1 and Claim 2 compete "
+          + "for frames 30–65. Claim 2 would fail even alone.",
+        "Price 1 (“Just £5 today”) needs 9 more frames (0.30 s). The reader finishes 2 of 3 words.",
+        "Claim 2 (“Best in town”) needs 15 more frames (0.50 s). The reader finishes 1 of 3 words.",
+        "Suggested: Hold Claim 2 until frame 89.",
+      ],
+      [
+        "2. Overload, 4.00 s to 7.00 s: 0 frames available, 21 needed. Small print 2 is never legible.",
+        "Small print 2 (“Over 18s”) needs 21 more frames (0.70 s). The reader finishes 0 of 2 words. "
+          + "It's smaller than 25 px for 90 frames.",
+        "Suggested: Keep Small print 2 at least 25 px high.",
+      ],
+      [
+        "3. Overload, 8.00 s to 10.50 s: 65 frames available, 96 needed. Claim 1 and Small print 1 "
+          + "compete for frames 240–259 and 270–314. Each would pass alone.",
+        "Small print 1 (“Only with a new line rental”) needs 31 more frames (1.03 s). The reader "
+          + "finishes 2 of 6 words. It's covered by Picture 1 for 10 frames.",
+        "Suggested: Hold Small print 1 until frame 345.",
+      ],
+      [
+        "4. Small print 1 (“Only with a new line rental”) qualifies Claim 1 (“Free for a year”), but "
+          + "can't be read in 10 of that line's 75 frames (frames 260–269). It's covered by Picture 1 "
+          + "for 10 frames.",
+        "Suggested: Bring Small print 1 to the front.",
+      ],
+      [
+        "5. Small print 1 (“Only with a new line rental”) qualifies Price 1 (“Just £5 today”), but "
+          + "can't be read in any of that line's 36 frames (frames 30–65). It's off screen for 36 frames.",
+        "Suggested: Show Small print 1 in frames 30–314.",
+      ],
+      ["Query: Small print 2 (“Over 18s”) isn't linked, so it wasn't checked against any claim."],
+      [
+        "Rules applied: one text at a time, at 200 words a minute, with 100 ms to find each. Text "
+          + "counts while it's uncovered and at least 50 px high, or 25 px for small print, in a "
+          + "1080 px picture. Frames are numbered from 0, at 30 a second.",
+      ],
+    ]
+}
+
+const punctuation = ascii_set("(),.:")
+
+// The numbers in a sentence, in order, and in hundredths.
+fn numbers_in(sentence: Str) -> List<Int> {
+  sentence.words().list().filter_map(word => {
+    ((try word.trim_chars(punctuation).to_float()) * 100.0).round().to_int()
+  })
+}
+
+fn is_time_of(hundredths: Int, frames: Int, rate: Int) -> Bool {
+  2 * (hundredths * rate - frames * 100).abs() <= rate
+}
+
+test "the note's numbers are the review's, whatever the rules and the rate" (
+  drawn: List<Sketch>,
+  rate: FrameRate,
+  office: Office,
+) {
+  review = review_of_sketches(drawn, rate, office)
+  lines = draft("", review, Remedies {}).lines()
+  headings = lines.filter(line => line.contains(". Overload, ")).map(line => numbers_in(line))
+  for overload in review.overloads {
+    stretch = review.stretch_of(overload)
+    expect headings.any(numbers => {
+      is_time_of(numbers[1], stretch.start, rate)
+        and is_time_of(numbers[2], stretch.end, rate)
+        and numbers[3..5] == [overload.available.size * 100, overload.needed * 100]
+    })
+  }
+
+  for at in review.ad.positions() {
+    opening = "{phrases.cited(review.ad, at)} needs "
+    said = lines.filter_map(line => numbers_in(try line.strip_prefix(opening)))
+    lack = review.schedule.shortfall(at)
+    expect said.map(numbers => numbers[0] / 100) == [lack].filter(it => it > 0)
+    expect said.all(numbers => is_time_of(numbers[1], lack, rate))
+  }
+
+  (headline, small_print) = (office.least_headline_size, office.least_small_print_size)
+  expect numbers_in(lines[lines.size - 1]).map(number => number / 100)
+    == [Int(office.words_a_minute), office.notice_ms, headline, small_print, 1080, 0, rate]
 }

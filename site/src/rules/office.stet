@@ -21,12 +21,15 @@ spec fn is_long_enough(office: Office, rate: Int, frames: Int, words: Int) -> Bo
     >= (office.notice_ms * office.words_a_minute + words * 60_000) * rate
 }
 
-// The fewest whole frames in which a text can be read.
+// Whether `frames` are the fewest in which a text can be read.
+pub spec fn is_just_enough(office: Office, rate: Int, frames: Int, words: Int) -> Bool {
+  if words == 0 { return frames == 0 }
+  is_long_enough(office, rate, frames, words)
+    and not is_long_enough(office, rate, frames - 1, words)
+}
+
 pub fn Office.frames_to_read(self, words: Size, rate: FrameRate) -> Size {
-  claim if words == 0 { result == 0 }
-  claim if words > 0 {
-    is_long_enough(self, rate, result, words) and not is_long_enough(self, rate, result - 1, words)
-  }
+  claim is_just_enough(self, rate, result, words)
 
   if words == 0 { return 0 }
   ((@notice_ms * @words_a_minute + words * 60_000) * rate).ceil_div(1000 * @words_a_minute)

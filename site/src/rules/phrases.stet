@@ -1,7 +1,6 @@
 // How boxes, times and frames are named, on the page and in the note alike.
 import ./ad { Ad }
 import ./geometry { Span }
-import ./office { FrameRate }
 import ./wording
 
 const longest_quote = 6
@@ -20,7 +19,8 @@ pub fn cited(ad: Ad, at: Size) -> Text {
   "{name_of(ad, at)} (“{words[..min(words.size, longest_quote)].join(" ")}{ellipsis}”)"
 }
 
-pub fn seconds(frames: Int, rate: FrameRate) -> Text { "{(F64(frames) / F64(rate)).to_fixed(2)} s" }
+// This takes the advertisement, so that a caller can't give it some other frame rate.
+pub fn seconds(ad: Ad, frames: Int) -> Text { "{(F64(frames) / F64(ad.rate)).to_fixed(2)} s" }
 
 pub fn frame_count(frames: Int) -> Text { frames.with_noun("frame", "frames") }
 
@@ -39,7 +39,7 @@ pub fn listed(items: [Text]) -> Text {
   "{items[..items.size - 1].join(", ")} and {items[items.size - 1]}"
 }
 
-expect seconds(58, 25) == "2.32 s"
+expect seconds(Ad(10, 25), 58) == "2.32 s" and seconds(Ad(10, 60), 58) == "0.97 s"
 expect listed(["a", "b", "c"]) == "a, b and c"
 
 expect frame_ranges([Span { start: 0, end: 10 }, Span { start: 25, end: 26 }])

@@ -1,5 +1,6 @@
 // How far the reader has got with each text at the playhead.
 import ./review { Review }
+import ./sight { is_legible }
 
 // `read` counts the words that are finished by the end of a frame, and `reached` those that ever
 // are.
@@ -8,6 +9,10 @@ pub data Progress { words: Size, read: Size, reached: Size, is_being_read: Bool,
 pub type WordState = read | current | unread | never_reached
 
 pub fn progress_of(review: Review, at: Size, frame: Size) -> Progress {
+  claim if result.is_being_read { is_legible(review.ad, review.office, at, frame) }
+  claim result.is_being_read == (review.schedule.attention[frame] == some(at))
+  claim result.read <= result.reached
+
   (office, rate, schedule) = (review.office, review.ad.rate, review.schedule)
   words = review.ad.boxes[at].word_count()
   spent = schedule.attention[..frame + 1].count(held => held == some(at))
@@ -22,6 +27,9 @@ pub fn progress_of(review: Review, at: Size, frame: Size) -> Progress {
 
 // How many of a text's words the reader has finished when the advertisement ends.
 pub fn words_reached(review: Review, at: Size) -> Size {
+  // So a text has red words just if the review says that it needs more time.
+  claim (result < review.ad.boxes[at].word_count()) == (review.schedule.shortfall(at) > 0)
+
   words = review.ad.boxes[at].word_count()
   min(words, review.office.words_read_in(review.schedule.given[at], review.ad.rate))
 }

@@ -1,8 +1,7 @@
 import ./ad { strip }
 import ./examples { reviewed }
 import ./note
-import ./review { review_of, terms }
-import ./timed_box { Kind }
+import ./review { Sketch, review_of, sketched, terms }
 
 test "the car loan's conditions should be larger and earlier" {
   review = reviewed(:car_loan)
@@ -31,15 +30,6 @@ test "a condition isn't brought forward to cover a price" {
   review =
     review_of([strip(:claim, "Free", 0, 99), terms(0, 99), strip(:price, "£5", 50, 60, row: 1)])
   expect for_miss(review, review.misses[0]) is none
-}
-
-type Few = Int where 0 <= it <= 6
-data Sketch { kind: Kind, words: Few, start: Few, length: Few, row: Few, shrinks: Bool, link: Few }
-
-fn sketched(sketch: Sketch) -> TimedBox {
-  (start, text) = (sketch.start * 10, "word ".repeat(sketch.words))
-  box = strip(sketch.kind, text, start, start + sketch.length * 10 + 1, row: sketch.row / 2)
-  TimedBox { ..box, end_size: if sketch.shrinks { 20 } else { none }, qualifies: [sketch.link] }
 }
 
 // All the frames that are missing, whether from a text's reading or from a headline's condition.

@@ -3,7 +3,7 @@
 import ./ad { Ad }
 import ./geometry { Span, is_ascending }
 import ./links { Miss, is_flagged, is_linked, is_one_for_each_link }
-import ./office { Office }
+import ./office { Office, is_just_enough }
 import ./overload { Overload, adds_up, is_one_stretch, is_overload, share_no_text }
 import ./planner
 import ./schedule { Demand, Schedule, spent_on }
@@ -61,6 +61,7 @@ pub type Review {
 
 spec fn is_demand_of(ad: Ad, office: Office, at: Size, demand: Demand) -> Bool {
   demand.needed == office.frames_to_read(ad.boxes[at].word_count(), ad.rate)
+    and is_just_enough(office, ad.rate, demand.needed, ad.boxes[at].word_count())
     and demand.is_small_print == (ad.boxes[at].kind == :small_print)
     and demand.legible.size == ad.frames()
     and every frame in 0..ad.frames() {

@@ -1,6 +1,7 @@
 import ./ad { ad_of, strip }
-import ./geometry { Span, spans_of }
-import ./timed_box { TimedBox }
+import ./geometry { Area, Span, spans_of }
+import ./office { FrameRate }
+import ./timed_box { Kind, TimedBox }
 
 // A word takes five frames at 25 frames a second, and noticing a text takes no time.
 pub const brisk = Office { words_a_minute: 300, notice_ms: 0 }
@@ -10,6 +11,57 @@ pub fn review_of(boxes: [TimedBox]) -> Review { Review(ad_of(boxes), brisk) }
 // Small print of four words, in the second row, that qualifies the first box.
 pub fn terms(start: Size, end: Size) -> TimedBox {
   TimedBox { ..strip(:small_print, "Subject to our terms", start, end, row: 1), qualifies: [1] }
+}
+
+pub type Few = Int where 0 <= it <= 6
+
+pub data Sketch {
+  kind: Kind,
+  words: Few,
+  start: Few,
+  length: Few,
+  row: Few,
+  shrinks: Bool,
+  link: Few,
+}
+
+pub fn sketched(sketch: Sketch) -> TimedBox {
+  (start, text) = (sketch.start * 10, "word ".repeat(sketch.words))
+  box = strip(sketch.kind, text, start, start + sketch.length * 10 + 1, row: sketch.row / 2)
+  TimedBox { ..box, end_size: if sketch.shrinks { 20 } else { none }, qualifies: [sketch.link] }
+}
+
+// Reviews up to six sketches, which keep their times in seconds at any frame rate.
+pub fn review_of_sketches(drawn: [Sketch], rate: FrameRate, office: Office) -> Review {
+  var ad = ad_of(drawn[..min(drawn.size, 6)].map(sketched))
+  ad.set_rate(rate)
+  Review(ad, office)
+}
+
+// A review in which nothing is as the page starts out. At 30 frames a second, a text takes 3 frames
+// to find and 9 for each word. There are three overloads, and the last in time is first in the
+// list. A picture splits that one in two, and its condition misses both of its headlines.
+pub fn tangled() -> Review {
+  var ad = Ad(12, 30)
+  deleted = ad.add(strip(:claim, "This keeps the ids from following the places", 0, 1))
+  free = ad.add(strip(:claim, "Free for a year", 240, 315))
+  rental = ad.add(strip(:small_print, "Only with a new line rental", 240, 315, row: 1))
+  price = ad.add(strip(:price, "Just £5 today", 30, 66, row: 2))
+  _ = ad.add(strip(:claim, "Best in town", 45, 60, row: 3))
+  _ = ad.add(TimedBox { ..strip(:small_print, "Over 18s", 120, 210, row: 4), size: 24 })
+  flash = Area { x: 0, y: 0, width: 1920, height: 1080 }
+  _ = ad.add(TimedBox { ..strip(:picture, "Flash", 260, 270), area: flash })
+  ad.link(rental, [free, price])
+  ad.remove(deleted)
+
+  office = Office {
+    words_a_minute: 200,
+    notice_ms: 100,
+    least_headline_size: 50,
+    least_small_print_size: 25,
+  }
+
+  Review(ad, office)
 }
 
 fn apart(review: Review) -> List<(Size, Size)> {

@@ -40,7 +40,7 @@ pub view Transport() {
       </button>
     </div>
     <p class="clock">
-      <b>{phrases.seconds(playhead.frame, desk.ad.rate)}</b>
+      <b>{phrases.seconds(desk.ad, playhead.frame)}</b>
       <span class="muted">"frame {playhead.frame}"</span>
     </p>
     <p class="reader-status"><Icon name={icons.eye}/>{reader_status()}</p>
