@@ -1,7 +1,20 @@
-import test_tabs { open_blank_tab, open_tab }
+import test_tabs { BrowserTab, open_blank_tab, open_tab }
 import ./views/office_form { enter, open_rules }
 
 with test_tabs
+
+// Saves a review's advertisement and rules, as another tab would.
+pub fn put_on_desk(tab: BrowserTab, review: Review) {
+  work = Work { submission: Submission { title: "Test", ad: review.ad }, office: review.office }
+  tab.store(:local, "work", json.encode(work))
+}
+
+pub fn open_review(review: Review) -> BrowserTab {
+  tab = open_blank_tab()
+  put_on_desk(tab, review)
+  tab.visit("/")
+  tab
+}
 
 test "work is still there after a reload" {
   tab = open_rules()

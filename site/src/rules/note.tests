@@ -78,11 +78,11 @@ test "the note has every fault, by this office's rules and at this advertisement
     ]
 }
 
-const punctuation = ascii_set("(),.:")
+const punctuation = ascii_set("().:")
 
 // The numbers in a sentence, in order, and in hundredths.
 fn numbers_in(sentence: Str) -> List<Int> {
-  sentence.words().list().filter_map(word => {
+  sentence.replace(",", "").words().list().filter_map(word => {
     ((try word.trim_chars(punctuation).to_float()) * 100.0).round().to_int()
   })
 }

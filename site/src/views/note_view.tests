@@ -1,4 +1,7 @@
 import test_tabs { becomes_true, css, open_tab }
+import ../desk { open_review }
+import ../rules/remedies
+import ../rules/review { tangled }
 import ./report { accept }
 
 test "the note that's shown is the one that's copied and downloaded" with test_tabs {
@@ -14,4 +17,13 @@ test "the note that's shown is the one that's copied and downloaded" with test_t
   expect copied.contains("needs 58 more frames") and not copied.contains("Small print 3")
   expect tab.downloads().map(file => (file.name, file.text()))
     == [("Zoomfibre spring offer.txt", copied)]
+}
+
+test "the note that's copied is the whole draft for what's on the desk" with test_tabs {
+  review = tangled()
+  tab = open_review(review)
+  tab.click("Draft note")
+  expect becomes_true(10s, () => tab.has_text(css(".note"), "Suggested: "))
+  tab.click("Copy the note")
+  expect tab.copied() == note.draft("Test", review, remedies.suggest(review))
 }

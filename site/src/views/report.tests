@@ -1,5 +1,12 @@
+import random
 import test_tabs { BrowserTab, becomes_true, css, open_tab, role }
-import ./timeline { share_of }
+import ../desk { open_review, put_on_desk }
+import ../rules/geometry { spans_of }
+import ../rules/office { Office }
+import ../rules/review { Review, Sketch, review_of_sketches, tangled }
+import ../rules/timed_box { Kind }
+import ./office_form { figures }
+import ./timeline { are_over, share_of }
 
 with test_tabs
 
@@ -32,6 +39,74 @@ test "a missed condition leads to the frame where it goes missing" {
   expect tab.texts(css(".tag.fault")) == ["Covered"]
   tab.click("Previous frame")
   expect tab.count(css(".tag.fault")) == 0
+}
+
+test "every overload and miss is listed, with its own figures and suggestion" {
+  tab = open_review(tangled())
+  expect tab.texts(css(".finding h3")) == [
+    "Overload, 1.00 s to 2.20 s",
+    "Overload, 4.00 s to 7.00 s",
+    "Overload, 8.00 s to 10.50 s",
+    "A condition misses Claim 1",
+    "A condition misses Price 1",
+  ]
+  expect figures(tab)
+    == ["36 frames", "60 frames", "0 frames", "21 frames", "65 frames", "96 frames"]
+  expect tab.texts(css(".finding header button")).map(it => it.replace("Go to frame ", ""))
+    == ["30", "120", "240", "260", "30"]
+  expect tab.texts(css(".overload p:not(.muted)")).map(it => Text(it.cut_text(" (").0))
+    == ["Price 1", "Claim 2", "Small print 2", "Small print 1"]
+
+  expect becomes_true(10s, () => tab.count(css(".remedy")) > 0)
+  expect tab.texts(css(".remedy")) == [
+    "Hold Claim 2 until frame 89",
+    "Keep Small print 2 at least 25 px high",
+    "Hold Small print 1 until frame 345",
+    "Bring Small print 1 to the front",
+    "Show Small print 1 in frames 30–314",
+  ]
+}
+
+// One tab is shown all of these in turn, so anything that's left over from the last would show up.
+test "the findings and the timeline have all that the review found, in many advertisements" {
+  set_time_limit(120s)
+  tab = open_tab("/")
+  var rng = random.new(1), most_overloads = 0, most_misses = 0
+  for _ in 0..30 {
+    drawn = List.filled_by(6, _ => Sketch {
+      kind: [Kind.claim, :price, :small_print, :small_print, :picture][rng.below(5)],
+      words: rng.below(7),
+      start: rng.below(7),
+      length: rng.below(4),
+      row: rng.below(7),
+      shrinks: rng.below(3) == 0,
+      link: rng.below(7),
+    })
+
+    review =
+      review_of_sketches(drawn, 1 + rng.below(60), Office { words_a_minute: 30 + rng.below(600) })
+    put_on_desk(tab, review)
+    expect_shown(tab, review)
+    most_overloads = max(most_overloads, review.overloads.size)
+    most_misses = max(most_misses, review.misses.size)
+  }
+
+  expect most_overloads >= 4 and most_misses >= 2
+}
+
+fn expect_shown(tab: BrowserTab, review: Review) {
+  expect figures(tab).map(it => Text(it.cut(' ').0))
+    == findings.overloads_in_order(review)
+      .flat_map(it => [it.available.size.with_commas(), it.needed.with_commas()])
+  expect tab.count(css(".band-title")) == review.overloads.size
+  expect are_over(tab, ".band", review.overloads.flat_map(it => ranges(it.available)))
+  expect tab.count(css(".miss")) == review.misses.size
+  expect are_over(tab, ".box-row .gap", review.misses.flat_map(it => ranges(it.apart)))
+  expect (tab.count(css(".verdict.failing")) == 0) == review.passes()
+}
+
+fn ranges(frames: [Size]) -> List<Text> {
+  spans_of(frames).map(span => "{span.start}–{span.end - 1}")
 }
 
 test "taking both suggestions makes the advertisement pass" {

@@ -1,4 +1,6 @@
 import test_tabs { BrowserTab, css, open_tab }
+import ../desk { open_review }
+import ../rules/review { tangled }
 
 with test_tabs
 
@@ -37,6 +39,54 @@ test "the overload, the covering and the missing condition are drawn where they 
   (track, band) = (tab.bounding_box(css(".reader .track")), tab.bounding_box(css(".band")))
   expect ((band.x - track.x) / track.width * 500.0).round() == 110.0
   expect (band.width / track.width * 500.0).round() == 190.0
+}
+
+// Whether the strips that match `selector` lie over just these frames, in any order.
+pub fn are_over(tab: BrowserTab, selector: Str, frames: [Text]) -> Bool {
+  tab.count(css(selector)) == frames.size
+    and frames.all(
+      it => tab.count(css("{selector}[data-frames='{it}']")) == frames.count(other => other == it)
+    )
+}
+
+test "every overload has its own figures, and a band for each part of it that's available" {
+  tab = open_review(tangled())
+  expect are_over(tab, ".band", ["30–65", "240–259", "270–314"])
+  expect tab.count(css(".band-title")) == 3
+
+  // The figures are abridged where a stretch is narrow.
+  tab.resize(1600, 1000)
+  for (frames, title) in [
+    ("30–65", "Needs 60, has 36"),
+    ("120–209", "21 frames needed, 0 available"),
+    ("240–314", "96 frames needed, 65 available"),
+  ] {
+    expect tab.texts(css(".band-title[data-frames='{frames}']")) == [title]
+  }
+}
+
+test "each row marks its own illegible frames, and those of every headline that it misses" {
+  tab = open_review(tangled())
+  expect are_over(tab, ".box-row .gap", ["30–65", "260–269"])
+  expect are_over(tab, "[data-name='Small print 1'] .gap", ["30–65", "260–269"])
+  expect are_over(tab, ".box-row .hatched", ["120–209", "260–269", "260–269"])
+  expect frames_of(tab, "[data-name='Small print 2'] .hatched") == "120–209"
+}
+
+test "a text that's interrupted is drawn in each of its turns" {
+  tab = open_review(tangled())
+  expect tab.texts(css(".glance"))
+    == ["Price 1", "Claim 2", "Price 1", "Claim 1", "Claim 1", "Small print 1"]
+  expect are_over(tab, ".glance", ["30–44", "45–59", "60–65", "240–259", "270–288", "289–314"])
+  expect are_over(tab, "[data-name='Price 1'] .attention", ["30–44", "60–65"])
+}
+
+test "the ruler and the clock count seconds at the advertisement's own rate" {
+  tab = open_review(tangled())
+  tab.type("Playhead", "240")
+  expect tab.texts(css(".clock b")) == ["8.00 s"]
+  start = tab.bounding_box(css("[data-name='Claim 1'] .bar")).x
+  expect (tab.bounding_box(css(".tick", text: "8 s")).x - start).abs() < 0.5
 }
 
 test "each row counts the words that have been read by the playhead" {
