@@ -1,18 +1,12 @@
 // The stretches of an advertisement that have more text than one reader can take in.
 import ./planner { Plan, is_held_by, is_packed }
-import ./schedule { Demand, Schedule, is_possible, spent_on }
+import ./schedule { Demand, Schedule, has_no_repeats, is_possible, spent_on }
 
 part proofs/overload
 
 // Texts that together need more frames than there are in which any of them is legible. Those
 // frames are `available`, in order.
 pub data Overload { texts: List<Size>, available: List<Size>, needed: Size }
-
-pub spec fn has_no_repeats(texts: [Size]) -> Bool {
-  every later in 0..texts.size {
-    every earlier in 0..later { texts[earlier] != texts[later] }
-  }
-}
 
 pub fn is_any_legible(demands: [Demand], texts: [Size], frame: Size) -> Bool {
   texts.any(text => text < demands.size and demands[text].is_legible(frame))
@@ -108,11 +102,13 @@ fn competing_with(plan: Plan, first: Size) -> List<Size> {
   demands = plan.schedule.demands
   var group: List<Size> = [first]
   loop {
+    decreases demands.size - group.size
     invariant group.first() == first
       and has_no_repeats(group)
       and is_one_stretch(plan.schedule, group)
     invariant every text in group { plan.crowded.has(text) }
 
+    proof pigeonhole_in_range(group, text => Int(text), 0, demands.size)
     frames = available_to(plan.schedule, group)
     next = plan.crowded.first_where(other => {
       not group.has(other) and frames.any(frame => demands[other].is_legible(frame))

@@ -3,7 +3,9 @@
 // Texts can be covered and uncovered at any time, so taking them by deadline isn't enough. This is
 // a bipartite matching of texts to frames. A text that's short of time takes frames from a second,
 // which takes frames from a third, and so on, until one of them finds frames that nobody has.
-import ./schedule { Demand, Schedule }
+import ./schedule { Demand, Schedule, asks_no_more, has_no_repeats }
+
+part proofs/planner
 
 // Whether the reader spends on `group` every frame in which one of its texts is legible. If so, no
 // text in the group can gain a frame unless another one loses it.
@@ -29,12 +31,11 @@ pub type Plan { pub readonly schedule: Schedule, pub readonly crowded: List<Size
   }
 
 pub fn plan(demands: [Demand], frames: Size) -> Plan {
+  claim terminates
+  claim never panics
   claim result.schedule.demands == demands and result.schedule.attention.size == frames
 
-  var schedule = Schedule(demands, frames)
-  for frame, held in propose(demands, frames).attention {
-    if held is some(text) { schedule.give(frame, text) }
-  }
+  var schedule = Schedule.following(demands, propose(demands, frames))
 
   // There's nothing left to gain by now, and this last search is what shows it.
   crowded = make_room(edit schedule, List<Size>.filled_by(demands.size, text => text))
@@ -45,6 +46,8 @@ pub fn plan(demands: [Demand], frames: Size) -> Plan {
 // text's share. The shares are then laid out again by deadline alone, as the reader jumps about
 // less that way.
 fn propose(demands: [Demand], frames: Size) -> Schedule {
+  claim result.attention.size == frames and asks_no_more(result.demands, demands)
+
   shares = serve_in_turn(demands, frames, headlines_first: true).given
   var trimmed: List<Demand> = demands
   for text, share in shares { trimmed[text].needed = share }
@@ -53,6 +56,8 @@ fn propose(demands: [Demand], frames: Size) -> Schedule {
 
 // A text may be moved for one that's served after it, but it never loses time.
 fn serve_in_turn(demands: [Demand], frames: Size, headlines_first: Bool) -> Schedule {
+  claim result.demands == demands and result.attention.size == frames
+
   var schedule = Schedule(demands, frames)
   var turns = List<Size>.filled_by(demands.size, text => text)
   turns.sort_by(text => (headlines_first and demands[text].is_small_print, deadline(demands[text])))
@@ -65,16 +70,27 @@ fn deadline(demand: Demand) -> Size { demand.legible.find_last_where(it => it) e
 // Gives `texts` all the frames that can be found for them. It returns those that are still short,
 // along with the texts in their way.
 fn make_room(edit schedule: Schedule, texts: [Size]) -> List<Size> {
+  proved require has_no_repeats(texts) and every text in texts { text < schedule.demands.size }
+  claim terminates
+  claim never panics
   claim schedule.demands == old schedule.demands
   claim schedule.attention.size == old schedule.attention.size
-  claim is_packed(schedule, result)
+  claim only_these_gain(old schedule.given, schedule.given, texts)
+  claim has_no_repeats(result) and is_packed(schedule, result)
   claim every text in texts {
     if schedule.shortfall(text) > 0 { result.has(text) }
   }
 
   loop {
+    decreases total_shortfall(schedule.demands, schedule.given, texts)
+    invariant only_these_gain(old schedule.given, schedule.given, texts)
+
     match search(schedule, texts.filter(text => schedule.shortfall(text) > 0)) {
-      :chain(chain) => pass_frames_along(edit schedule, chain)
+      :chain(chain) => {
+        spec before = schedule.given
+        pass_frames_along(edit schedule, chain)
+        proof a_gain_leaves_less_to_do(schedule.demands, before, schedule.given, texts, chain[0])
+      }
       :packed(group) => return group
     }
   }
@@ -85,22 +101,39 @@ type Found = chain(List<Size>) | packed(List<Size>)
 
 // Searches breadth first for a chain that begins with one of the `short` texts.
 fn search(schedule: Schedule, short: [Size]) -> Found {
-  require every text in short { text < schedule.demands.size }
-  claim if result is :packed(group) {
-    is_packed(schedule, group) and every text in short { group.has(text) }
+  proved require has_no_repeats(short) and every text in short { text < schedule.demands.size }
+  claim terminates
+  claim never panics
+  claim match result {
+    :chain(chain) => is_chain(schedule, chain) and short.has(chain[0])
+    :packed(group) => has_no_repeats(group)
+      and is_packed(schedule, group)
+      and every text in short { group.has(text) }
   }
 
-  var reached: List<Size> = short, reached_from = Map<Size, Size>(), at: Size = 0
+  // `paths` has the way to each text that's been reached.
+  var reached: List<Size> = short
+  var paths = short.map(text => List<Size>.filled(1, text))
+  var at: Size = 0
   while at < reached.size {
-    invariant every text in reached { text < schedule.demands.size }
+    decreases schedule.demands.size - at
+    invariant has_no_repeats(reached) and every text in reached { text < schedule.demands.size }
+    invariant paths.size == reached.size
+    invariant every place, path in paths {
+      is_path(schedule, path)
+        and short.has(path[0])
+        and path[path.size - 1] == reached[place]
+        and every text in path { reached.has(text) }
+    }
 
     // This is why the group is packed once the search has run out of texts.
     invariant every done in 0..at { is_held_by(schedule, reached[done], reached) }
 
-    text = reached[at]
-    in_the_way = rivals(schedule, text) else return :chain(chain_to(text, reached_from))
+    proof pigeonhole_in_range(reached, text => Int(text), 0, schedule.demands.size)
+    path = copy paths[at]
+    in_the_way = rivals(schedule, reached[at]) else return :chain(path)
     newcomers = in_the_way.filter(rival => not reached.has(rival))
-    for rival in newcomers { reached_from[rival] = text }
+    paths.append(newcomers.map(rival => path + [rival]))
     reached.extend(newcomers)
     at += 1
   }
@@ -110,8 +143,13 @@ fn search(schedule: Schedule, short: [Size]) -> Found {
 
 // The texts that have the frames in which `text` is legible, or none if one of those is free.
 fn rivals(schedule: Schedule, text: Size) -> List<Size>? {
+  proved require text < schedule.demands.size
   claim if result is some(group) {
-    is_held_by(schedule, text, group) and every rival in group { rival < schedule.demands.size }
+    has_no_repeats(group) and is_held_by(schedule, text, group) and every rival in group {
+      rival < schedule.demands.size and could_take_from(schedule, text, rival)
+    }
+  } else {
+    could_take_from(schedule, text, none)
   }
 
   var found = List<Size>()
@@ -124,32 +162,68 @@ fn rivals(schedule: Schedule, text: Size) -> List<Size>? {
   found
 }
 
-fn chain_to(last: Size, reached_from: Map<Size, Size>) -> List<Size> {
-  var chain: List<Size> = [last]
-  while reached_from.get(chain[0]) is some(earlier) { chain.insert(0, earlier) }
-  chain
-}
-
 // The first text in the chain gains as many frames as the chain can carry, and the rest break even.
 fn pass_frames_along(edit schedule: Schedule, chain: [Size]) {
+  proved require is_chain(schedule, chain) and schedule.shortfall(chain[0]) > 0
+  claim never panics
   claim schedule.demands == old schedule.demands
   claim schedule.attention.size == old schedule.attention.size
+  claim every text, had in old schedule.given {
+    if text == chain[0] { schedule.given[text] > had } else { schedule.given[text] == had }
+  }
 
   var offers = List<List<Size>>(), count = schedule.shortfall(chain[0])
   for at, text in chain {
+    invariant 1 <= count <= schedule.shortfall(chain[0]) and offers.size == at
+    invariant every place, offer in offers {
+      count <= offer.size and is_offer(schedule, offer, chain[place], chain.get(place + 1))
+    }
+
     offer = frames_on_offer(schedule, text, chain.get(at + 1))
     count = min(count, offer.size)
     offers.push(offer)
   }
 
   for at, text in chain {
-    for frame in offers[at][..count] { schedule.give(frame, text) }
+    invariant schedule.demands == old schedule.demands
+    invariant schedule.attention.size == old schedule.attention.size
+    invariant every place in at..chain.size {
+      is_offer(schedule, offers[place], chain[place], chain.get(place + 1))
+    }
+
+    // Only the text whose turn it is has yet to get back the frames that it gave up.
+    invariant every other, had in old schedule.given {
+      schedule.given[other]
+        == had
+          + (if other == chain[0] { count } else { 0 })
+          - (if chain.get(at) == some(other) { count } else { 0 })
+    }
+
+    hand_over(edit schedule, offers[at][..count], text, chain.get(at + 1))
+  }
+}
+
+fn hand_over(edit schedule: Schedule, frames: [Size], text: Size, holder: Size?) {
+  proved require text < schedule.demands.size and holder != some(text)
+  proved require is_offer(schedule, frames, text, holder)
+    and frames.size <= schedule.shortfall(text)
+  claim never panics
+  claim has_handed_over(old schedule, schedule, frames, text, holder)
+
+  for at, frame in frames {
+    invariant has_handed_over(old schedule, schedule, frames[..at], text, holder)
+
+    schedule.give(frame, text)
   }
 }
 
 // The frames of `holder`'s that `text` could use, best first. That's the earliest free frames, but
 // a rival's latest, so that the rival is interrupted as late as it can be.
 fn frames_on_offer(schedule: Schedule, text: Size, holder: Size?) -> List<Size> {
+  proved require text < schedule.demands.size
+  claim is_offer(schedule, result, text, holder)
+  claim if could_take_from(schedule, text, holder) { result.size > 0 }
+
   var frames = List<Size>()
   for frame, held in schedule.attention {
     if held == holder and schedule.demands[text].is_legible(frame) { frames.push(frame) }

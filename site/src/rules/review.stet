@@ -76,6 +76,10 @@ spec fn are_sights_of(ad: Ad, office: Office, at: Size, seen: [Sight]) -> Bool {
 
 pub fn Review.new(ad: Ad, office: Office) -> Review {
   claim result.ad == ad and result.office == office
+  claim terminates
+
+  // These work out the frames that are needed, which only trillions of words could overflow.
+  claim never panics except [Office.frames_to_read, overload.measure, prelude.Slice.sum]
 
   var sights = List<List<Sight>>(), demands = List<Demand>()
   for at, box in ad.boxes {

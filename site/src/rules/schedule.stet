@@ -31,12 +31,40 @@ pub type Schedule {
     frames == spent_on(@attention, text) and frames <= @demands[text].needed
   }
 
+pub spec fn has_no_repeats(items: [Size]) -> Bool {
+  every later in 0..items.size {
+    every earlier in 0..later { items[earlier] != items[later] }
+  }
+}
+
+spec fn one_if(is_true: Bool) -> Int {
+  if is_true { 1 } else { 0 }
+}
+
 // A reader who reads nothing.
 pub fn Schedule.new(take demands: List<Demand>, frames: Size) -> Schedule {
   claim result.demands == demands and result.attention.size == frames
+  claim (every held in result.attention { held is none })
+    and every share in result.given { share == 0 }
 
   given = List<Size>.filled(demands.size, 0)
   Schedule { demands, attention: List<Size?>.filled(frames, none), given }
+}
+
+// Whether two lists have the same texts, and none needs more in the first.
+pub spec fn asks_no_more(smaller: [Demand], demands: [Demand]) -> Bool {
+  smaller.size == demands.size and every text, demand in smaller {
+    demand.legible == demands[text].legible and demand.needed <= demands[text].needed
+  }
+}
+
+// A reader who reads just what `other` does, of texts that may need more.
+pub fn Schedule.following(take demands: List<Demand>, take other: Schedule) -> Schedule {
+  proved require asks_no_more(other.demands, demands)
+  claim result.demands == demands
+  claim result.attention == other.attention and result.given == other.given
+
+  Schedule { ..other, demands }
 }
 
 // How many more frames a text needs than it gets.
@@ -47,6 +75,9 @@ pub fn Schedule.give(edit self, frame: Size, text: Size) {
   require @demands[text].is_legible(frame) and @shortfall(text) > 0
   claim @demands == old @demands
   claim @attention == (old @attention).with_item_at(frame, some(text))
+  claim every other, had in old @given {
+    @given[other] == had + one_if(other == text) - one_if(some(other) == old @attention[frame])
+  }
 
   if @attention[frame] is some(loser) { @given[loser] -= 1 }
   @attention[frame] = text
