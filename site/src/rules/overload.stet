@@ -60,6 +60,18 @@ pub proof fn no_reader_could_finish(overload: Overload, demands: [Demand], atten
   reading_is_in_available_frames(demands, attention, overload.texts)
 }
 
+// In whatever order a reader takes the texts, a packed group gets no more frames than it has.
+pub proof fn no_reader_could_do_more(schedule: Schedule, group: [Size], attention: [Size?]) {
+  require has_no_repeats(group), is_packed(schedule, group)
+  require attention.size == schedule.attention.size, is_possible(schedule.demands, attention)
+  claim group.sum(text => spent_on(attention, text)) <= group.sum(text => schedule.given[text])
+
+  spending_adds_up(attention, group)
+  reading_is_in_available_frames(schedule.demands, attention, group)
+  spending_adds_up(schedule.attention, group)
+  available_frames_are_read(schedule.demands, schedule.attention, group)
+}
+
 pub fn overloads(plan: Plan) -> List<Overload> {
   spec schedule = plan.schedule
   claim every overload in result {

@@ -3,7 +3,8 @@
 // Texts can be covered and uncovered at any time, so taking them by deadline isn't enough. This is
 // a bipartite matching of texts to frames. A text that's short of time takes frames from a second,
 // which takes frames from a third, and so on, until one of them finds frames that nobody has.
-import ./schedule { Demand, Schedule, asks_no_more, has_no_repeats }
+import ./overload
+import ./schedule { Demand, Schedule, asks_no_more, has_no_repeats, is_possible, spent_on }
 
 part proofs/planner
 
@@ -22,6 +23,40 @@ pub spec fn is_held_by(schedule: Schedule, text: Size, group: [Size]) -> Bool {
   }
 }
 
+// The order in which texts are served. Claims and prices come before small print, then the one
+// that's last legible sooner, and then the one that's further back.
+pub spec fn is_ahead(demands: [Demand], a: Size, b: Size) -> Bool {
+  (first, second) = (demands[a], demands[b])
+  if first.is_small_print != second.is_small_print { return second.is_small_print }
+  if deadline(first) != deadline(second) { deadline(first) < deadline(second) } else { a < b }
+}
+
+// Whether no reader could give `text` more than its share, except by taking time from a text that's
+// ahead of it.
+pub spec fn has_all_that_is_left(
+  demands: [Demand],
+  frames: Size,
+  shares: [Size],
+  text: Size,
+) -> Bool {
+  every attention: List<Size?> {
+    if attention.size == frames
+        and is_possible(demands, attention)
+        and every other in 0..demands.size {
+          if is_ahead(demands, other, text) { spent_on(attention, other) >= shares[other] }
+        } {
+      spent_on(attention, text) <= shares[text]
+    }
+  }
+}
+
+// Whether a text goes short only for the sake of those that are ahead of it.
+pub spec fn is_fair(demands: [Demand], frames: Size, shares: [Size]) -> Bool {
+  shares.size == demands.size and every text, share in shares {
+    if share < demands[text].needed { has_all_that_is_left(demands, frames, shares, text) }
+  }
+}
+
 // A schedule that can't be improved. `crowded` has each text that isn't finished, and all the texts
 // that stand in its way.
 pub type Plan { pub readonly schedule: Schedule, pub readonly crowded: List<Size> }
@@ -34,11 +69,14 @@ pub fn plan(demands: [Demand], frames: Size) -> Plan {
   claim terminates
   claim never panics
   claim result.schedule.demands == demands and result.schedule.attention.size == frames
+  claim is_fair(demands, frames, result.schedule.given)
 
   var schedule = Schedule.following(demands, propose(demands, frames))
+  spec proposed = schedule.given
 
   // There's nothing left to gain by now, and this last search is what shows it.
   crowded = make_room(edit schedule, List<Size>.filled_by(demands.size, text => text))
+  proof gains_keep_it_fair(demands, frames, proposed, schedule.given)
   Plan { schedule, crowded }
 }
 
@@ -47,25 +85,67 @@ pub fn plan(demands: [Demand], frames: Size) -> Plan {
 // less that way.
 fn propose(demands: [Demand], frames: Size) -> Schedule {
   claim result.attention.size == frames and asks_no_more(result.demands, demands)
+  claim is_fair(demands, frames, result.given)
 
-  shares = serve_in_turn(demands, frames, headlines_first: true).given
-  var trimmed: List<Demand> = demands
-  for text, share in shares { trimmed[text].needed = share }
-  serve_in_turn(trimmed, frames, headlines_first: false)
+  settled = serve_in_turn(demands, frames)
+  shares = List<Demand>.filled_by(demands.size, text => Demand {
+    needed: settled.given[text],
+    legible: demands[text].legible,
+    is_small_print: false,
+  })
+
+  laid_out = serve_in_turn(shares, frames)
+  proof all_shares_are_met(settled, laid_out)
+  laid_out
 }
 
 // A text may be moved for one that's served after it, but it never loses time.
-fn serve_in_turn(demands: [Demand], frames: Size, headlines_first: Bool) -> Schedule {
+fn serve_in_turn(demands: [Demand], frames: Size) -> Schedule {
   claim result.demands == demands and result.attention.size == frames
+  claim is_fair(demands, frames, result.given)
 
   var schedule = Schedule(demands, frames)
-  var turns = List<Size>.filled_by(demands.size, text => text)
-  turns.sort_by(text => (headlines_first and demands[text].is_small_print, deadline(demands[text])))
-  for text in turns { _ = make_room(edit schedule, [text]) }
+  turns = in_turn(demands)
+  for turn, text in turns {
+    invariant schedule.demands == demands and schedule.attention.size == frames
+    invariant every other, share in schedule.given { share == 0 or turns[..turn].has(other) }
+    invariant every served in turns[..turn] {
+      if schedule.given[served] < demands[served].needed {
+        has_all_that_is_left(demands, frames, schedule.given, served)
+      }
+    }
+
+    group = make_room(edit schedule, [text])
+    prove if schedule.given[text] < demands[text].needed {
+      has_all_that_is_left(demands, frames, schedule.given, text)
+    } by {
+      packed_text_has_all_that_is_left(schedule, group, text)
+    }
+  }
+
   schedule
 }
 
-fn deadline(demand: Demand) -> Size { demand.legible.find_last_where(it => it) else 0 }
+fn in_turn(demands: [Demand]) -> List<Size> {
+  claim every text in result { text < demands.size }
+  claim every text in 0..demands.size { result.has(text) }
+  claim every later in 0..result.size {
+    every earlier in 0..later { is_ahead(demands, result[earlier], result[later]) }
+  }
+
+  List<Size>
+    .filled_by(demands.size, text => text)
+    .sorted_by(text => (demands[text].is_small_print, deadline(demands[text])))
+}
+
+// The last frame in which a text is legible.
+fn deadline(demand: Demand) -> Size {
+  claim every frame in 0..demand.legible.size {
+    if demand.is_legible(frame) { frame <= result and demand.is_legible(result) }
+  }
+
+  demand.legible.find_last_where(it => it) else 0
+}
 
 // Gives `texts` all the frames that can be found for them. It returns those that are still short,
 // along with the texts in their way.

@@ -27,6 +27,8 @@ pub type Review {
   claim every frame, held in @schedule.attention {
     if held is some(at) { is_legible(@ad, @office, at, frame) }
   }
+  // A text goes short only for the sake of those that README.md says are served before it.
+  claim planner.is_fair(@schedule.demands, @ad.frames(), @schedule.given)
   // Every overload has the true frames available and needed, and no unfinished text is left out.
   claim every overload in @overloads { is_overload(overload, @schedule.demands, @ad.frames()) }
   claim every at in 0..@ad.boxes.size {

@@ -82,3 +82,39 @@ proof fn a_gain_leaves_less_to_do(
   require texts.has(gainer), before[gainer] < after[gainer]
   claim 0 <= total_shortfall(demands, after, texts) < total_shortfall(demands, before, texts)
 }
+
+// A packed group has all the frames that it could use. So one of its texts can only gain at the
+// cost of another that has some, and those are all ahead of it.
+proof fn packed_text_has_all_that_is_left(schedule: Schedule, group: [Size], text: Size) {
+  require has_no_repeats(group), is_packed(schedule, group), group.has(text)
+  require every other, share in schedule.given {
+    share == 0 or other == text or is_ahead(schedule.demands, other, text)
+  }
+
+  claim has_all_that_is_left(schedule.demands, schedule.attention.size, schedule.given, text)
+
+  prove every attention: List<Size?> {
+    if attention.size == schedule.attention.size and is_possible(schedule.demands, attention) {
+      group.sum(other => spent_on(attention, other)) <= group.sum(other => schedule.given[other])
+    }
+  } by {
+    overload.no_reader_could_do_more(schedule, group, attention)
+  }
+}
+
+proof fn gains_keep_it_fair(demands: [Demand], frames: Size, before: [Size], after: [Size]) {
+  require is_fair(demands, frames, before), after.size == before.size
+  require every text, had in before { had <= after[text] }
+  claim is_fair(demands, frames, after)
+}
+
+// `settled` shows that there's room for every share, so no fair schedule of them leaves one short.
+proof fn all_shares_are_met(settled: Schedule, laid_out: Schedule) {
+  require asks_no_more(laid_out.demands, settled.demands)
+  require laid_out.attention.size == settled.attention.size
+  require every text, demand in laid_out.demands { demand.needed == settled.given[text] }
+  require is_fair(laid_out.demands, laid_out.attention.size, laid_out.given)
+  claim laid_out.given == settled.given
+
+  prove is_possible(laid_out.demands, settled.attention)
+}
