@@ -56,7 +56,11 @@ pub fn Ad.frames(self) -> Size { @seconds * @rate }
 
 pub fn Ad.positions(self) -> List<Size> { List<Size>.filled_by(@boxes.size, at => at) }
 
-pub fn Ad.position_of(self, id: Size) -> Size? { @boxes.find_where(box => box.id == id) }
+pub fn Ad.position_of(self, id: Size) -> Size? {
+  claim every at, box in @boxes { (result == some(at)) == (box.id == id) }
+
+  @boxes.find_where(box => box.id == id)
+}
 
 pub fn Ad.box(self, id: Size) -> TimedBox? { @boxes.first_where(box => box.id == id) }
 

@@ -22,7 +22,11 @@ pub fn verdict(review: Review) -> Text {
   }
 }
 
-pub fn has_text(review: Review) -> Bool { review.schedule.demands.any(it => it.needed > 0) }
+pub fn has_text(review: Review) -> Bool {
+  claim result == any box in review.ad.boxes { box.word_count() > 0 }
+
+  review.schedule.demands.any(it => it.needed > 0)
+}
 
 pub fn summary(review: Review) -> Text {
   if review.passes() and not has_text(review) { return "Add the lines that appear on screen." }

@@ -8,6 +8,10 @@ import ./schedule { Demand }
 pub data Miss { condition: Size, headline: Size, apart: List<Size> }
 
 pub fn is_linked(ad: Ad, condition: Size, headline: Size) -> Bool {
+  claim if condition < ad.boxes.size and headline < ad.boxes.size {
+    result == ad.has_link(ad.boxes[condition].id, ad.boxes[headline].id)
+  }
+
   condition < ad.boxes.size
     and headline < ad.boxes.size
     and ad.boxes[condition].qualifies.has(ad.boxes[headline].id)

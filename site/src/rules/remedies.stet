@@ -1,6 +1,6 @@
 // Suggests one change that would mend a fault. Finding it is guesswork, so each guess is reviewed
 // in full, and is only offered if it mends that fault and makes nothing else worse.
-import ./ad { Ad }
+import ./ad { Ad, has_same_format, has_same_links }
 import ./geometry { Span }
 import ./links { Miss }
 import ./office { LetterSize }
@@ -19,7 +19,22 @@ pub data Remedies {
   for_misses: Map<(Size, Size), Remedy> = Map(),
 }
 
+// The harm would be to clear a fault by dropping the words or the link that show it up.
+spec fn says_the_same(ad: Ad, remedy: Remedy) -> Bool {
+  has_same_format(remedy.ad, ad)
+    and has_same_links(remedy.ad, ad)
+    and remedy.ad.boxes.size == ad.boxes.size
+    and every was in ad.boxes {
+      any box in remedy.ad.boxes {
+        box.id == was.id and box.kind == was.kind and box.text == was.text
+      }
+    }
+}
+
 pub fn suggest(review: Review) -> Remedies {
+  claim every _, remedy in result.for_texts { says_the_same(review.ad, remedy) }
+  claim every _, remedy in result.for_misses { says_the_same(review.ad, remedy) }
+
   var found = Remedies {}
   for at in review.ad.positions().filter(it => review.schedule.shortfall(it) > 0) {
     if for_shortfall(review, at) is some(remedy) { found.for_texts[at] = remedy }
@@ -35,6 +50,8 @@ pub fn suggest(review: Review) -> Remedies {
 }
 
 fn for_shortfall(review: Review, at: Size) -> Remedy? {
+  claim if result is some(remedy) { says_the_same(review.ad, remedy) }
+
   id = review.ad.boxes[at].id
   guesses = [enlarged(review, at), brought_forward(review, at)]
   if guesses.filter_map(it => it).first_where(it => gives_time(review, it, id)) is some(remedy) {
@@ -45,6 +62,8 @@ fn for_shortfall(review: Review, at: Size) -> Remedy? {
 }
 
 fn for_miss(review: Review, miss: Miss) -> Remedy? {
+  claim if result is some(remedy) { says_the_same(review.ad, remedy) }
+
   (condition, headline) = (review.ad.boxes[miss.condition].id, review.ad.boxes[miss.headline].id)
   guesses = [
     kept_with_headline(review, miss),
@@ -84,6 +103,9 @@ fn frames_apart(review: Review, condition: Size, headline: Size) -> Size {
 }
 
 fn with_box(review: Review, box: TimedBox, advice: Str) -> Remedy {
+  proved require any was in review.ad.boxes { was.id == box.id and was.text == box.text }
+  claim says_the_same(review.ad, result)
+
   var ad = copy review.ad
   ad.update(box)
   Remedy { advice, ad }
@@ -107,6 +129,8 @@ fn enlarged(review: Review, at: Size) -> Remedy? {
 }
 
 fn brought_forward(review: Review, at: Size) -> Remedy? {
+  claim if result is some(remedy) { says_the_same(review.ad, remedy) }
+
   if not review.sights[at].has(:covered) { return none }
   var ad = copy review.ad
   ad.restack(ad.boxes[at].id, ad.boxes.size)

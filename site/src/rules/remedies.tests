@@ -1,7 +1,8 @@
 import ./ad { strip }
 import ./examples { reviewed }
 import ./note
-import ./review { Sketch, review_of, sketched, terms }
+import ./office { FrameRate, Office }
+import ./review { Sketch, review_of, review_of_sketches, sketched, terms }
 
 test "the car loan's conditions should be larger and earlier" {
   review = reviewed(:car_loan)
@@ -47,4 +48,36 @@ test "in any advertisement, each remedy helps, and the note has every fault" (dr
   lines = note.draft("", review, found).lines()
   expect lines.count(line => line.contains(" available, ")) == review.overloads.size
   expect lines.count(line => line.contains(" qualifies ")) == review.misses.size
+}
+
+// The frames that each text lacks and each link misses, by id. A text's own entry has its id twice.
+fn faults_of(review: Review) -> Map<(Size, Size), Int> {
+  boxes = review.ad.boxes
+  var faults =
+    Map.of(review.misses, it => ((boxes[it.condition].id, boxes[it.headline].id), it.apart.size))
+  for at, box in boxes { faults[(box.id, box.id)] = review.schedule.shortfall(at) }
+  faults
+}
+
+fn expect_mended(before: Review, remedy: Remedy, places: (Size, Size)) {
+  (had, has) = (faults_of(before), faults_of(Review(remedy.ad, before.office)))
+  mended = (before.ad.boxes[places.0].id, before.ad.boxes[places.1].id)
+  expect had[mended] > 0 and (has.get(mended) else 0) == 0
+  expect has.all((fault, frames) => frames <= (had.get(fault) else 0))
+}
+
+test "under any rules, a remedy clears its own fault and makes no other worse" (
+  drawn: List<Sketch>,
+  rate: FrameRate,
+  office: Office,
+) {
+  review = review_of_sketches(drawn, rate, office)
+  found = suggest(review)
+  for at, remedy in found.for_texts { expect_mended(review, remedy, (at, at)) }
+  for places, remedy in found.for_misses { expect_mended(review, remedy, places) }
+}
+
+test "a text isn't enlarged if that would take another's time" {
+  tiny = TimedBox { ..strip(:price, "Just £5", 0, 20, row: 2), size: 10 }
+  expect for_shortfall(review_of([strip(:claim, "Free", 0, 30), terms(0, 30), tiny]), 2) is none
 }
