@@ -13,6 +13,10 @@ test "the keys move the playhead and mark a box's ends" {
   expect tab.count(css(".box-row")) == 8
   tab.press("ctrl+z")
   expect bar_of(tab, "Claim 1") == "24–50"
+  tab.press("ctrl+shift+z")
+  expect tab.count(css(".box-row")) == 8
+  tab.press("shift+left")
+  expect tab.is_visible("frame 25")
 }
 
 test "the space bar plays and pauses" {

@@ -121,6 +121,15 @@ test "letters can shrink, and a blank end size keeps them the same" {
   expect tab.count(css("[data-name='Small print 1'] .hatched")) == 0
 }
 
+test "small print that's reworded onto a second line covers what's below it" {
+  tab = open_tab("/")
+  pick(tab, "Small print 2")
+  enter(tab, "Top", "730")
+  expect tab.count(css("[data-name='Small print 1'] .hatched")) == 0
+  tab.type("Wording", "Terms and conditions apply. ".repeat(4))
+  expect frames_of(tab, "[data-name='Small print 1'] .hatched") == "150–249"
+}
+
 test "a frame or a size that can't be is refused, with a reason" {
   tab = open_tab("/")
   pick(tab, "Small print 1")

@@ -34,6 +34,15 @@ test "a saved file opens as the same advertisement" {
   expect tab.value("Advertisement's name") == "Zoomfibre spring offer"
 }
 
+test "opening a file leaves the office's rules as they are" {
+  tab = open_rules()
+  tab.click("Save")
+  tab.click("New")
+  enter(tab, "Words a minute", "300")
+  open_file(tab, tab.downloads()[0].body)
+  expect figures(tab) == ["190 frames", "205 frames"]
+}
+
 test "a damaged file is refused, and changes nothing" {
   tab = open_tab("/")
   tab.click("Save")

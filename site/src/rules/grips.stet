@@ -26,6 +26,14 @@ pub fn dragged_span(span: Span, grip: BarGrip, by: Int, frames: Size, magnets: M
     :end => result.start == span.start
   }
 
+  // Unless something stops it, the part that's held ends up within a magnet's reach of the pointer.
+  spec moved = if grip == :end { result.end - span.end } else { result.start - span.start }
+  claim (moved - by).abs() <= magnets.reach or match grip {
+    :whole => result.start == 0 or result.end == frames
+    :start => result.start == 0 or result.length() == 1
+    :end => result.end == frames or result.length() == 1
+  }
+
   match grip {
     :whole => {
       shift = snapped(by, [span.start, span.end], magnets).clamp(-span.start, frames - span.end)
@@ -57,6 +65,10 @@ fn snapped(by: Int, edges: [Size], magnets: Magnets) -> Int {
 
 // It's none if the words wouldn't fit.
 pub fn dragged_box(box: TimedBox, grip: AreaGrip, across: Int, down: Int) -> TimedBox? {
+  claim if result is some(it) {
+    typeset.is_fitted(it) and it == TimedBox { ..box, area: it.area }
+  }
+
   Area { x, y, width, height } = box.area
   area = match grip {
     :body => placing.moved_to(box.area, x + across, y + down)

@@ -101,3 +101,15 @@ test "each of a condition's links is checked by itself" {
   review = review_of([strip(:claim, "Free", 0, 50), strip(:price, "£0", 50, 99), both])
   expect review.misses.map(miss => (miss.condition, miss.headline)) == [(2, 1)]
 }
+
+test "the longest advertisement is reviewed, with sixty texts that each overlap the next" {
+  var ad = Ad(180, 60)
+  for at in 0..60 {
+    span = (Size(at * 180), Size(min(at * 180 + 600, 10_800)))
+    _ = ad.add(strip(:claim, "word ".repeat(16), span.0, span.1, row: at % 10))
+  }
+
+  // Each needs 16 words at 12 frames, which is 12 more than its share.
+  expect Review(ad, brisk).overloads.map(it => (it.texts.size, it.available.size, it.needed))
+    == [(60, 10_800, 60 * 192)]
+}
