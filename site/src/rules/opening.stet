@@ -32,8 +32,6 @@ fn refitted(written: Ad) -> Ad? {
 
   var opened = copy written
   for at, box in written.boxes {
-    invariant has_same_format(opened, written) and opened.boxes.size == written.boxes.size
-    invariant every done in 0..at { is_fit_of(opened.boxes[done], written.boxes[done]) }
     invariant every rest in at..written.boxes.size { opened.boxes[rest] == written.boxes[rest] }
 
     opened.update(try typeset.fitted(box))

@@ -66,6 +66,7 @@ pub proof fn no_reader_could_do_more(schedule: Schedule, group: [Size], attentio
   require attention.size == schedule.attention.size, is_possible(schedule.demands, attention)
   claim group.sum(text => spent_on(attention, text)) <= group.sum(text => schedule.given[text])
 
+  // Any reader has at most the available frames, and this schedule has them all.
   spending_adds_up(attention, group)
   reading_is_in_available_frames(schedule.demands, attention, group)
   spending_adds_up(schedule.attention, group)

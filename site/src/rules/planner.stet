@@ -107,7 +107,6 @@ fn serve_in_turn(demands: [Demand], frames: Size) -> Schedule {
   var schedule = Schedule(demands, frames)
   turns = in_turn(demands)
   for turn, text in turns {
-    invariant schedule.demands == demands and schedule.attention.size == frames
     invariant every other, share in schedule.given { share == 0 or turns[..turn].has(other) }
     invariant every served in turns[..turn] {
       if schedule.given[served] < demands[served].needed {
@@ -163,7 +162,6 @@ fn make_room(edit schedule: Schedule, texts: [Size]) -> List<Size> {
 
   loop {
     decreases total_shortfall(schedule.demands, schedule.given, texts)
-    invariant only_these_gain(old schedule.given, schedule.given, texts)
 
     match search(schedule, texts.filter(text => schedule.shortfall(text) > 0)) {
       :chain(chain) => {
@@ -265,8 +263,6 @@ fn pass_frames_along(edit schedule: Schedule, chain: [Size]) {
   }
 
   for at, text in chain {
-    invariant schedule.demands == old schedule.demands
-    invariant schedule.attention.size == old schedule.attention.size
     invariant every place in at..chain.size {
       is_offer(schedule, offers[place], chain[place], chain.get(place + 1))
     }

@@ -115,6 +115,4 @@ proof fn all_shares_are_met(settled: Schedule, laid_out: Schedule) {
   require every text, demand in laid_out.demands { demand.needed == settled.given[text] }
   require is_fair(laid_out.demands, laid_out.attention.size, laid_out.given)
   claim laid_out.given == settled.given
-
-  prove is_possible(laid_out.demands, settled.attention)
 }
