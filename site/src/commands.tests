@@ -1,5 +1,7 @@
 import test_tabs { css, open_tab, role, wait }
+import ./desk { open_review }
 import ./editor { bar_of, pick }
+import ./rules/review { tangled }
 import ./views/stage { open_at_start }
 
 with test_tabs
@@ -17,6 +19,14 @@ test "the keys move the playhead and mark a box's ends" {
   expect tab.count(css(".box-row")) == 8
   tab.press("shift+left")
   expect tab.is_visible("frame 25")
+}
+
+test "a second is as many frames as the advertisement has in one" {
+  tab = open_review(tangled())
+  tab.click("Back to the start")
+  for key in ["shift+right", "shift+right", "shift+left"] { tab.press(key) }
+  tab.click("Add price")
+  expect bar_of(tab, "Price 2") == "30–119"
 }
 
 test "the space bar plays and pauses" {

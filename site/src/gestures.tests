@@ -1,5 +1,7 @@
 import test_tabs { BrowserTab, css, open_blank_tab, open_tab, wait }
+import ./desk { put_on_desk }
 import ./editor { bar_of, pick }
+import ./rules/review { tangled }
 import ./views/office_form { figures }
 
 with test_tabs
@@ -42,6 +44,14 @@ test "a dragged bar keeps its length, and snaps to another's edge" {
   pull_bar(tab, "Claim 1", ".bar", 9)
   tab.pointer_up()
   expect bar_of(tab, "Claim 1") == "10–109"
+}
+
+test "a drag is measured against the advertisement's own length" {
+  tab = open_wide()
+  put_on_desk(tab, tangled())
+  pull(tab, "[data-name='Small print 2'] .bar", tab.bounding_box(css("#ruler")).width / 4.0, 0.0)
+  tab.pointer_up()
+  expect bar_of(tab, "Small print 2") == "210–299"
 }
 
 test "Escape puts a dragged bar back" {

@@ -1,4 +1,6 @@
 import test_tabs { BrowserTab, css, open_tab, wait }
+import ./desk { open_review }
+import ./rules/review { tangled }
 import ./views/office_form { enter, figures, open_rules }
 
 with test_tabs
@@ -32,6 +34,14 @@ test "a saved file opens as the same advertisement" {
   open_file(tab, tab.downloads()[0].body)
   expect figures(tab) == ["190 frames", "248 frames"] and tab.count(css(".miss")) == 1
   expect tab.value("Advertisement's name") == "Zoomfibre spring offer"
+}
+
+test "the file that's saved has the whole advertisement, with its rate and its links" {
+  review = tangled()
+  tab = open_review(review)
+  tab.click("Save")
+  expect json.decode<Submission>(tab.downloads()[0].body)
+    == Submission { title: "Test", ad: review.ad }
 }
 
 test "opening a file leaves the office's rules as they are" {

@@ -1,7 +1,7 @@
 import ./ad { strip }
 import ./examples { reviewed }
 import ./review { review_of, terms }
-import ./timed_box { TimedBox }
+import ./timed_box { Kind, TimedBox }
 
 test "a text that shrinks is told how long it's too small" {
   review = reviewed(:car_loan)
@@ -34,6 +34,11 @@ test "an overload says when a text would fail even alone" {
     == "Claim 1 and Small print 1 compete for frames 0–18. Small print 1 would fail even alone."
 }
 
+test "a text with just the frames that it needs would pass alone" {
+  review = review_of([strip(:claim, "Free", 0, 5), terms(0, 20)])
+  expect about_overload(review, review.overloads[0]).ends_with("Each would pass alone.")
+}
+
 test "a text that's never legible is an overload for as long as it's on screen" {
   review = review_of([TimedBox { ..strip(:price, "£5", 25, 75), size: 10 }])
   expect about_overload(review, review.overloads[0]) == "Price 1 is never legible."
@@ -47,6 +52,12 @@ test "blank and unlinked boxes are queried, and don't fail the review" {
     "Claim 1 has no words yet.",
     "Small print 1 (“18+”) isn't linked, so it wasn't checked against any claim.",
   ]
+}
+
+test "any kind of text is queried if it's blank, but a picture isn't" {
+  kind = each(Kind.all)
+  expected: List<Text> = if kind == :picture { [] } else { ["{kind.label} 1 has no words yet."] }
+  expect queries(review_of([strip(kind, " ", 0, 9)])) == expected
 }
 
 expect verdict(review_of([])) == "Nothing to read yet"

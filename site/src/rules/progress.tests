@@ -1,5 +1,6 @@
 import ./ad { ad_of, strip }
 import ./office { Office }
+import ./review { tangled }
 
 test "the reader finds a text, reads it a word at a time, and runs out of frames" {
   // Finding takes 10 frames and each word takes 5, so there's time for two words and a bit.
@@ -15,4 +16,11 @@ test "the reader finds a text, reads it a word at a time, and runs out of frames
   ] {
     expect List.filled_by(3, word => progress_of(review, 0, frame).state_of(word)) == states
   }
+}
+
+test "finding a text and reading a word take their time at the advertisement's own rate" {
+  // The first claim is read from frame 240. Finding it takes 3 frames, and each word takes 9.
+  review = tangled()
+  expect [242, 243, 250, 251].map(frame => progress_of(review, 0, frame).current_word())
+    == [none, 0, 0, 1]
 }

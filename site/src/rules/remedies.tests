@@ -81,3 +81,9 @@ test "a text isn't enlarged if that would take another's time" {
   tiny = TimedBox { ..strip(:price, "Just £5", 0, 20, row: 2), size: 10 }
   expect for_shortfall(review_of([strip(:claim, "Free", 0, 30), terms(0, 30), tiny]), 2) is none
 }
+
+test "a claim isn't held for even one frame without its condition" {
+  review =
+    review_of([strip(:claim, "one two", 41, 50), terms(0, 50), strip(:picture, "", 0, 41, row: 1)])
+  expect review.schedule.shortfall(0) == 1 and for_shortfall(review, 0) is none
+}

@@ -49,6 +49,7 @@ test "a new frame rate keeps the times and the playhead" {
   tab.type("Frames a second", "50")
   expect figures(tab) == ["380 frames", "494 frames"]  // 83 + 183 + 70 + 158
   expect tab.is_visible("frame 200")
+  expect tab.has_text(css(".inspector"), "ten words need 145 frames.")
 }
 
 test "the advertisement can't be cut shorter than its boxes" {

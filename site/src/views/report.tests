@@ -5,7 +5,7 @@ import ../rules/geometry { spans_of }
 import ../rules/office { Office }
 import ../rules/review { Review, Sketch, review_of_sketches, tangled }
 import ../rules/timed_box { Kind }
-import ./office_form { figures }
+import ./office_form { enter, figures, open_rules }
 import ./timeline { are_over, share_of }
 
 with test_tabs
@@ -129,6 +129,14 @@ test "a suggestion is withdrawn at a change, so that it can't overwrite that cha
   expect not tab.is_visible(advice)
   accept(tab, advice)
   expect tab.value("Last frame") == "80" and tab.is_visible("1 overloaded stretch.")
+}
+
+test "a suggestion is withdrawn when the rules change, since it was checked under the old ones" {
+  tab = open_rules()
+  expect becomes_true(10s, () => tab.is_visible("Hold Small print 2 until frame 357"))
+  enter(tab, "Words a minute", "300")
+  expect not tab.is_visible("Hold Small print 2 until frame 357")
+  accept(tab, "Hold Small print 2 until frame 314")  // It lacks 205 - 190 frames.
 }
 
 test "an overload's two bars are on one scale" {
