@@ -54,3 +54,11 @@ test "saved work that's damaged gives way to an example, with a warning" {
   expect tab.is_visible("Your saved work couldn't be read, so this is an example.")
   expect tab.is_visible("Too much to read")
 }
+
+// A browser that's killed can lose a minute of saves in any area but :unsent.
+test "work is saved where it outlasts a crash" {
+  tab = open_tab("/")
+  tab.type("Advertisement's name", "Second cut")
+  expect tab.stored_keys(:local) == []
+  expect json.decode<Work>(tab.stored(:unsent, "work") else "").submission.title == "Second cut"
+}
