@@ -11,8 +11,14 @@ import ./rules/review { Review }
 
 pub data Work is Json { submission: Submission, office: Office }
 
-// Undoing past another tab's change would erase it.
-live store = storage.slot("work", first_work(), on.outside_change: forget_history())
+// Only this area outlasts a crash. Undoing past another tab's change would erase it.
+live store = storage.slot("work", first_work(), area: :unsent, on.outside_change: forget_history())
+
+// Earlier versions of the page saved here. It's only read, and only until there's newer work.
+live old_store = storage.slot("work", first_work())
+
+live has_saved = @store.found is not none or @store.is_unreadable
+live saved = if @has_saved { @store.value } else { @old_store.value }
 
 var history = undo.History<Work>.new()
 
@@ -23,9 +29,9 @@ var typing_in: Text? = none
 var trial: Ad? = none
 
 pub live has_trial = @trial is not none
-pub live submission = @store.value.submission
+pub live submission = @saved.submission
 pub live ad = @trial else @submission.ad
-pub live office = @store.value.office
+pub live office = @saved.office
 pub live review = Review(@ad, @office)
 pub live can_undo = @history.can_undo()
 pub live can_redo = @history.can_redo()
@@ -40,14 +46,14 @@ pub fn file_name(extension: Str) -> Text {
 }
 
 task warn_if_unreadable {
-  if @store.is_unreadable {
+  if @store.is_unreadable or (not @has_saved and @old_store.is_unreadable) {
     toasts.show("Your saved work couldn't be read, so this is an example.", kind: :warning)
   }
 }
 
 pub fn change(make_change: fn(edit Work), field: Str? = none) {
   drop_trial()
-  before = copy @store.value
+  before = copy @saved
   var after = copy before
   make_change(edit after)
   if after == before { return }
@@ -69,12 +75,12 @@ pub fn keep_trial() {
 }
 
 pub fn undo_change() {
-  var work = copy @store.value
+  var work = copy @saved
   if @history.undo(edit work) { restore(work) }
 }
 
 pub fn redo_change() {
-  var work = copy @store.value
+  var work = copy @saved
   if @history.redo(edit work) { restore(work) }
 }
 

@@ -1,4 +1,4 @@
-import test_tabs { BrowserTab, open_blank_tab, open_tab }
+import test_tabs { BrowserTab, TabStorageArea, open_blank_tab, open_tab }
 import ./views/office_form { enter, open_rules }
 
 with test_tabs
@@ -6,13 +6,13 @@ with test_tabs
 // Saves a review's advertisement and rules, as another tab would.
 pub fn put_on_desk(tab: BrowserTab, review: Review) {
   work = Work { submission: Submission { title: "Test", ad: review.ad }, office: review.office }
-  tab.store(:local, "work", json.encode(work))
+  tab.store(:unsent, "work", json.encode(work))
 }
 
 pub fn open_review(review: Review) -> BrowserTab {
-  tab = open_blank_tab()
+  tab = open_tab("/")
   put_on_desk(tab, review)
-  tab.visit("/")
+  tab.reload()
   tab
 }
 
@@ -48,9 +48,9 @@ test "two tabs keep each other's changes, and neither can undo the other's" {
 }
 
 test "saved work that's damaged gives way to an example, with a warning" {
-  tab = open_blank_tab()
-  tab.store(:local, "work", `{"submission":7}`)
-  tab.visit("/")
+  tab = open_tab("/")
+  tab.store(each(TabStorageArea.unsent, :local), "work", `{"submission":7}`)
+  tab.reload()
   expect tab.is_visible("Your saved work couldn't be read, so this is an example.")
   expect tab.is_visible("Too much to read")
 }
@@ -61,4 +61,16 @@ test "work is saved where it outlasts a crash" {
   tab.type("Advertisement's name", "Second cut")
   expect tab.stored_keys(:local) == []
   expect json.decode<Work>(tab.stored(:unsent, "work") else "").submission.title == "Second cut"
+}
+
+test "work that an earlier version of the page saved is carried on" {
+  tab = open_blank_tab()
+  work = Work { submission: Example.bakery.submission(), office: Office { words_a_minute: 180 } }
+  tab.store(:local, "work", json.encode(work))
+  tab.visit("/")
+  tab.type("Advertisement's name", "Second cut")
+  tab.reload()
+  tab.click("Rules")
+  expect (tab.value("Advertisement's name"), tab.value("Words a minute")) == ("Second cut", "180")
+  expect tab.is_visible("Picture 1") and not tab.is_visible("Picture 2")
 }
