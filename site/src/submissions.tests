@@ -82,3 +82,12 @@ test "a file can't hide that small print is covered, by giving it too small a bo
   open_file(tab, saved.replace(real, shrunk))
   expect tab.has_text(css(".miss"), "It's covered by Picture 2 for 40 frames.")
 }
+
+test "an advertisement isn't lost by a look at an example and a reload" {
+  tab = open_tab("/")
+  tab.type("Advertisement's name", "Second cut")
+  tab.click("Examples")
+  tab.click("Bakery: one that passes")
+  tab.reload()
+  expect (tab.stored(:unsent, "work") else "").contains("Second cut")
+}
