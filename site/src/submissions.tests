@@ -1,4 +1,4 @@
-import test_tabs { BrowserTab, css, open_tab, wait }
+import test_tabs { BrowserTab, css, open_tab, role, wait }
 import ./desk { open_review }
 import ./rules/review { tangled }
 import ./views/office_form { enter, figures, open_rules }
@@ -90,4 +90,45 @@ test "an advertisement isn't lost by a look at an example and a reload" {
   tab.click("Bakery: one that passes")
   tab.reload()
   expect (tab.stored(:unsent, "work") else "").contains("Second cut")
+}
+
+type Replacement = blank | example | file | recent
+
+fn bring_back(tab: BrowserTab, label: Str) {
+  tab.click("Recent")
+  tab.click(role(:menuitem, label))
+}
+
+// Each advertisement gets a name and a price of its own, and is then replaced.
+test "whatever replaces an advertisement, it can be had again after a reload" {
+  tab = open_tab("/")
+  tab.click("Save")
+  var saved = List<Text>()
+  for number, way in [Replacement.blank, each(Replacement.all), :example] {
+    tab.type("Advertisement's name", "Cut {number}")
+    tab.click("Add price")
+    tab.type("Wording", "£{number}")
+    tab.click("Save")
+    saved.push(tab.downloads()[number + 1].text())
+    match way {
+      :blank => tab.click("New")
+      :example => {
+        tab.click("Examples")
+        tab.click("Bakery: one that passes")
+      }
+      :file => open_file(tab, tab.downloads()[0].body)
+      :recent => {
+        bring_back(tab, "Cut 0 (10 boxes)")
+        tab.click("New")
+      }
+    }
+  }
+
+  tab.reload()
+  for number, file in saved {
+    boxes = json.decode<Submission>(file).ad.boxes.size
+    bring_back(tab, "Cut {number} ({boxes.with_noun("box", "boxes")})")
+    tab.click("Save")
+    expect tab.downloads().last()?.text() == file
+  }
 }
