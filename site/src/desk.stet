@@ -9,7 +9,7 @@ import ./rules/examples { Example, Submission }
 import ./rules/office { Office }
 import ./rules/review { Review }
 
-pub data Work is Json { submission: Submission, office: Office }
+pub data Work is Json { submission: Submission, office: Office, recent: List<Submission> = [] }
 
 // Only this area outlasts a crash. Undoing past another tab's change would erase it.
 live store = storage.slot("work", first_work(), area: :unsent, on.outside_change: forget_history())
@@ -32,6 +32,7 @@ pub live has_trial = @trial is not none
 pub live submission = @saved.submission
 pub live ad = @trial else @submission.ad
 pub live office = @saved.office
+pub live recent = @saved.recent
 pub live review = Review(@ad, @office)
 pub live can_undo = @history.can_undo()
 pub live can_redo = @history.can_redo()

@@ -8,6 +8,7 @@ import ./playhead
 import ./rules/ad { Ad }
 import ./rules/examples { Submission }
 import ./rules/opening
+import ./rules/recent
 
 // A saved advertisement is a few kilobytes, so a larger file is something else, such as its video.
 const largest_file = 200_000
@@ -16,13 +17,19 @@ pub fn start_blank() { start(Submission { title: "", ad: Ad(30, 25) }) }
 
 pub fn start(submission: Submission) {
   is_replacing = submission != desk.submission
-  desk.change(work => work.submission = copy submission)
+  desk.change(work => {
+    work.recent = recent.after_swap(work.recent, work.submission, submission)
+    work.submission = copy submission
+  })
+
   editor.deselect()
   playhead.go_to(0)
   if is_replacing {
     toasts.show("Undo brings back the advertisement that was here.")
   }
 }
+
+pub fn clear_recent() { desk.change(work => work.recent.clear()) }
 
 pub action open(file: File) {
   queue if running

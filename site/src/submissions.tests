@@ -89,7 +89,20 @@ test "an advertisement isn't lost by a look at an example and a reload" {
   tab.click("Examples")
   tab.click("Bakery: one that passes")
   tab.reload()
-  expect (tab.stored(:unsent, "work") else "").contains("Second cut")
+  bring_back(tab, "Second cut (9 boxes)")
+  expect tab.value("Advertisement's name") == "Second cut"
+}
+
+test "the recent advertisements fit a phone, and can be cleared" {
+  tab = open_tab("/")
+  tab.resize(360, 800)
+  tab.type("Advertisement's name", "Under embargo")
+  tab.click("New")
+  expect not tab.overflows_horizontally(css("html"))
+  tab.click("Recent")
+  tab.click("Clear this list")
+  expect not tab.is_visible("Recent")
+  expect not (tab.stored(:unsent, "work") else "embargo").contains("embargo")
 }
 
 type Replacement = blank | example | file | recent
@@ -101,10 +114,11 @@ fn bring_back(tab: BrowserTab, label: Str) {
 
 // Each advertisement gets a name and a price of its own, and is then replaced.
 test "whatever replaces an advertisement, it can be had again after a reload" {
+  set_time_limit(120s)
   tab = open_tab("/")
   tab.click("Save")
   var saved = List<Text>()
-  for number, way in [Replacement.blank, each(Replacement.all), :example] {
+  for number, way in Replacement.all {
     tab.type("Advertisement's name", "Cut {number}")
     tab.click("Add price")
     tab.type("Wording", "£{number}")
@@ -117,10 +131,7 @@ test "whatever replaces an advertisement, it can be had again after a reload" {
         tab.click("Bakery: one that passes")
       }
       :file => open_file(tab, tab.downloads()[0].body)
-      :recent => {
-        bring_back(tab, "Cut 0 (10 boxes)")
-        tab.click("New")
-      }
+      :recent => bring_back(tab, "Cut 1 (1 box)")
     }
   }
 

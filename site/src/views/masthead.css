@@ -15,6 +15,6 @@ h1 small {
 .tools { display: flex; align-items: center; gap: 2px; margin-left: auto; }
 
 @media (width < 480px) {
-  .tools { flex: 1 0 100%; justify-content: space-between; gap: 0; }
+  .tools { flex: 1 0 100%; flex-wrap: wrap; justify-content: space-between; gap: 0; }
   .tools :global(button:not(.icon)) { padding-inline: 8px; }
 }

@@ -7,6 +7,7 @@ import widgets/shortcuts
 import ../commands
 import ../desk
 import ../rules/examples { Example }
+import ../rules/recent
 import ../submissions
 
 pub view Masthead() {
@@ -65,6 +66,7 @@ view FileButtons() {
       </menus.MenuItem>
     }
   </menus.Menu>
+  if not desk.recent.is_empty() { <RecentMenu/> }
   <uploads.FileButton
     class="ghost"
     accept=".json"
@@ -74,6 +76,17 @@ view FileButtons() {
     "Open"
   </uploads.FileButton>
   <button class="ghost" on.click={submissions.save()}>"Save"</button>
+}
+
+view RecentMenu() {
+  <menus.Menu class="ghost">
+    view label() { "Recent"<Icon name={icons.chevron_down}/> }
+    for at, submission in desk.recent key at {
+      <menus.MenuItem on.click={submissions.start(submission)}>{recent.label(submission)}</menus.MenuItem>
+    }
+    <hr/>
+    <menus.MenuItem on.click={submissions.clear_recent()}>"Clear this list"</menus.MenuItem>
+  </menus.Menu>
 }
 
 view Help() {
