@@ -1,4 +1,4 @@
-import test_tabs { BrowserTab, TabStorageArea, open_blank_tab, open_tab }
+import test_tabs { BrowserTab, TabStorageArea, css, open_blank_tab, open_tab }
 import ./views/office_form { enter, open_rules }
 
 with test_tabs
@@ -73,4 +73,16 @@ test "work that an earlier version of the page saved is carried on" {
   tab.click("Rules")
   expect (tab.value("Advertisement's name"), tab.value("Words a minute")) == ("Second cut", "180")
   expect tab.is_visible("Picture 1") and not tab.is_visible("Picture 2")
+}
+
+// The logo starts at x = 1130, so this box would be clear of it. Its words wouldn't.
+test "saved work can't hide that small print is covered, by having too small a box for it" {
+  tab = open_tab("/")
+  (real, shrunk) =
+    (`"x":510,"y":700,"width":900,"height":58`, `"x":1100,"y":700,"width":1,"height":1`)
+  work = json.encode(first_work())
+  expect work.contains(real)
+  tab.store(each(TabStorageArea.unsent, :local), "work", work.replace(real, shrunk))
+  tab.reload()
+  expect tab.texts(css(".miss h3")) == ["A condition misses Claim 3"]
 }
