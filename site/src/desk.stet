@@ -7,15 +7,22 @@ import widgets/toasts
 import ./rules/ad { Ad }
 import ./rules/examples { Example, Submission }
 import ./rules/office { Office }
+import ./rules/opening { is_refit_of }
 import ./rules/review { Review }
 
 pub data Work is Json { submission: Submission, office: Office, recent: List<Submission> = [] }
 
 // Only this area outlasts a crash. Undoing past another tab's change would erase it.
-live store = storage.slot("work", first_work(), area: :unsent, on.outside_change: forget_history())
+live store = storage.slot(
+  "work",
+  first_work(),
+  from_text: read_work,
+  area: :unsent,
+  on.outside_change: forget_history(),
+)
 
 // Earlier versions of the page saved here. It's only read, and only until there's newer work.
-live old_store = storage.slot("work", first_work())
+live old_store = storage.slot("work", first_work(), from_text: read_work)
 
 live has_saved = @store.found is not none or @store.is_unreadable
 live saved = if @has_saved { @store.value } else { @old_store.value }
@@ -39,6 +46,19 @@ pub live can_redo = @history.can_redo()
 
 fn first_work() -> Work {
   Work { submission: Example.broadband.submission(), office: Office {} }
+}
+
+// Another version of the page may have saved this, with other widths for its letters.
+fn read_work(text: Str) -> Work? {
+  claim if json.try_decode<Work>(text) is some(written) {
+    result is some(work)
+      and work.office == written.office
+      and is_refit_of(work.submission, written.submission)
+      and work.recent.size == written.recent.size
+      and every at, it in work.recent { is_refit_of(it, written.recent[at]) }
+  }
+
+  json.try_decode<Work>(text)
 }
 
 pub fn file_name(extension: Str) -> Text {

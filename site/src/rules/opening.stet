@@ -21,6 +21,14 @@ pub fn read(saved: Str) -> Submission? {
   Submission { title, ad: try refitted(ad) }
 }
 
+// Whether each box has been fitted to its words, if it can be, and nothing else has changed.
+pub spec fn is_refit_of(opened: Submission, written: Submission) -> Bool {
+  opened.title == written.title
+    and has_same_format(opened.ad, written.ad)
+    and opened.ad.boxes.size == written.ad.boxes.size
+    and every at, was in written.ad.boxes { opened.ad.boxes[at] == (typeset.fitted(was) else was) }
+}
+
 spec fn is_refitted(opened: Ad, written: Ad) -> Bool {
   has_same_format(opened, written)
     and opened.boxes.size == written.boxes.size

@@ -82,7 +82,9 @@ view RecentMenu() {
   <menus.Menu class="ghost">
     view label() { "Recent"<Icon name={icons.chevron_down}/> }
     for at, submission in desk.recent key at {
-      <menus.MenuItem on.click={submissions.start(submission)}>{recent.label(submission)}</menus.MenuItem>
+      <menus.MenuItem on.click={submissions.start(submission)}>
+        {recent.label(submission)}
+      </menus.MenuItem>
     }
     <hr/>
     <menus.MenuItem on.click={submissions.clear_recent()}>"Clear this list"</menus.MenuItem>
