@@ -58,7 +58,10 @@ fn read_work(text: Str) -> Work? {
       and every at, it in work.recent { is_refit_of(it, written.recent[at]) }
   }
 
-  json.try_decode<Work>(text)
+  var work = try json.try_decode<Work>(text)
+  work.submission = opening.refitted(work.submission)
+  work.recent = work.recent.map(it => opening.refitted(it))
+  work
 }
 
 pub fn file_name(extension: Str) -> Text {

@@ -41,7 +41,7 @@ test "the file that's saved has the whole advertisement, with its rate and its l
   tab = open_review(review)
   tab.click("Save")
   expect json.decode<Submission>(tab.downloads()[0].body)
-    == Submission { title: "Test", ad: review.ad }
+    == opening.refitted(Submission { title: "Test", ad: review.ad })
 }
 
 test "opening a file leaves the office's rules as they are" {

@@ -1,24 +1,24 @@
-// Reads a saved advertisement from a file.
+// Reads a saved advertisement. Covering is judged by its boxes, and those may have been edited by
+// hand or fitted by another version of the page. So each one is fitted to its words again.
 import json
-import ./ad { Ad, has_same_format }
+import ./ad { has_same_format }
 import ./examples { Submission }
-import ./typeset { is_fit_of }
+import ./typeset { is_fitted }
 
 // New boxes count on from the highest id, so there has to be room above it.
 const highest_id = 1_000_000_000
 
-// The file may have been edited by hand, and covering is judged by its boxes. So each one is fitted
-// to its words again, and nothing else changes.
+// A file is refused if it has a text that won't fit in the picture.
 pub fn read(saved: Str) -> Submission? {
   claim if result is some(opened) {
     json.try_decode<Submission>(saved) is some(written)
-      and opened.title == written.title
-      and is_refitted(opened.ad, written.ad)
+      and is_refit_of(opened, written)
+      and every box in opened.ad.boxes { is_fitted(box) }
   }
 
-  Submission { title, ad } = try json.try_decode<Submission>(saved)
-  if ad.boxes.any(box => box.id > highest_id) { return none }
-  Submission { title, ad: try refitted(ad) }
+  written = try json.try_decode<Submission>(saved)
+  if written.ad.boxes.any(box => box.id > highest_id or typeset.fitted(box) is none) { return none }
+  refitted(written)
 }
 
 // Whether each box has been fitted to its words, if it can be, and nothing else has changed.
@@ -29,21 +29,16 @@ pub spec fn is_refit_of(opened: Submission, written: Submission) -> Bool {
     and every at, was in written.ad.boxes { opened.ad.boxes[at] == (typeset.fitted(was) else was) }
 }
 
-spec fn is_refitted(opened: Ad, written: Ad) -> Bool {
-  has_same_format(opened, written)
-    and opened.boxes.size == written.boxes.size
-    and every at, box in opened.boxes { is_fit_of(box, written.boxes[at]) }
-}
+// A text that won't fit keeps its box, since work that's in the browser can't be refused.
+pub fn refitted(written: Submission) -> Submission {
+  claim is_refit_of(result, written)
 
-fn refitted(written: Ad) -> Ad? {
-  claim if result is some(opened) { is_refitted(opened, written) }
+  var ad = copy written.ad
+  for at, box in written.ad.boxes {
+    invariant every rest in at..written.ad.boxes.size { ad.boxes[rest] == written.ad.boxes[rest] }
 
-  var opened = copy written
-  for at, box in written.boxes {
-    invariant every rest in at..written.boxes.size { opened.boxes[rest] == written.boxes[rest] }
-
-    opened.update(try typeset.fitted(box))
+    if typeset.fitted(box) is some(fit) { ad.update(fit) }
   }
 
-  opened
+  Submission { ..written, ad }
 }
