@@ -71,10 +71,14 @@ pub spec fn is_fitted(box: TimedBox) -> Bool {
     or lines * line_height * size <= box.area.height * 100 < (lines + 1) * line_height * size + 100
 }
 
+// A box moves only as far as it must to stay in the picture, so fitting doesn't slip it out from
+// under a cover.
 pub spec fn is_fit_of(fit: TimedBox, box: TimedBox) -> Bool {
   is_fitted(fit)
     and fit == TimedBox { ..box, area: fit.area }
     and fit.area.width >= box.area.width
+    and fit.area.x == min(box.area.x, picture_width - fit.area.width)
+    and fit.area.y == min(box.area.y, picture_height - fit.area.height)
     and (box.kind != :picture or fit == box)
 }
 
