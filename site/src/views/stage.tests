@@ -78,10 +78,13 @@ test "letters that shrink are drawn at each frame's size" {
 }
 
 // A letter that stuck out of its box could be covered without the review knowing.
-test "wide letters from other alphabets stay inside the narrowest box" {
+test "wide letters and signs stay inside the narrowest box" {
   tab = open_tab("/")
   tab.click(css(".box.kind-price"))
-  for word in ["ÖÖÖÖÖÖ", "ŒÆ™ŒÆ™", "œæ½œæ½", "©®©®©®", "ЖШЩЮЫФ", "мышьющ", "ΩΨΦΜωπ", "✔️✔️✔️"] {
+  for word in [
+    "ÖÖÖÖÖÖ", "ŒÆ™ŒÆ™", "œæ½œæ½", "©®©®©®", "ЖШЩЮЫФ", "мышьющ", "ΩΨΦΜωπ", "✔️✔️✔️", "★★★★★", "☎☎☎",
+    "شمس",
+  ] {
     tab.type("Wording", word)
     tab.type("Width", "1")
     tab.press("enter")
