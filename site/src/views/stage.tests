@@ -1,4 +1,9 @@
 import test_tabs { BrowserTab, css, open_tab, wait }
+import unicode
+import ../desk { put_on_desk }
+import ../rules/ad { strip }
+import ../rules/geometry { Area }
+import ../rules/review { review_of }
 
 with test_tabs
 
@@ -92,4 +97,47 @@ test "wide letters and signs stay inside the narrowest box" {
       (tab.bounding_box(css(".box.kind-price")), tab.bounding_box(css(".box.kind-price .words")))
     expect box.width / 2.0 < words.width <= box.width
   }
+}
+
+// Latin, Vietnamese, Greek, Cyrillic, Armenian, Hebrew, Georgian, and all the punctuation and
+// signs.
+const swept = [
+  (0x21, 0x17F), (0x1EA0, 0x1EF9), (0x384, 0x3CE), (0x400, 0x45F), (0x531, 0x587), (0x5D0, 0x5EA),
+  (0x10D0, 0x10F0), (0x2010, 0x2BFF),
+]
+
+fn fitted_at(size: Int, text: Str, width: Size) -> TimedBox {
+  box = TimedBox {
+    ..strip(:claim, text, 0, 250),
+    size,
+    area: Area { x: 0, y: 0, width, height: 1 },
+  }
+
+  typeset.fitted(box) else panic("it fits")
+}
+
+test "no letter or sign is drawn wider than the room that's made for it" {
+  set_time_limit(120s)
+  tab = open_tab("/")
+  tab.resize(1680, 1000)
+  letters = swept
+    .flat_map(((first, last)) => List.filled_by(last - first + 1, at => first + at))
+    .filter_map(code => Char.of(code))
+    .filter(it => unicode.is_printable(it) and unicode.mark_category(it) is none)
+    .map(it => "{it}")
+
+  // Sizes are in hundredths of the letters', of which a box has 40 to spare.
+  scale = 1920.0 / tab.bounding_box(css("#stage")).width * 100.0 / 50.0
+  var too_wide = ""
+  for chunk in letters.chunks(300) {
+    put_on_desk(tab, review_of([fitted_at(50, chunk.join(" "), 1920)]))
+    drawn = tab.bounding_boxes(css(".words span"))
+    expect drawn.size == chunk.size
+    for at, letter in chunk {
+      room = fitted_at(100, letter, 1).area.width - 40
+      if (drawn[at].width * scale).round() > F64(room) { too_wide += letter }
+    }
+  }
+
+  expect too_wide == ""
 }
