@@ -24,12 +24,28 @@ fn letter_width(letter: Char) -> Int {
   }
 }
 
-// The wide letters of the Latin, Greek and Cyrillic alphabets, and some signs.
+// The letters and signs that are wider than others of their kind.
+const wide_letters: List<(Int, Text)> = [
+  (175, "‱⅒Ⅷ⋘⋙⌦⌨⌫⎲⎳⟝⟞⟵⟶⟷⟸⟹⟺⟻⟼⟽⟾⟿⨌⬳"),
+  (128, "₯℻Ⅻⅷↀↂ⌤⌥⌧⎇⏭⏮⏯⏱⏲⏸⏹⏺Ⓜ☎☏☝⚤⛈⛏⛑⛓⛩⛰⛱⛴⛷⛸⛹✌✍⟚⟛⟴سشصض"),
+  (112, "ÆŒœŴ™‰―←→↔№ШЩЫЮЉЊљ₧₨℀℁℃℆℠℡ℳⅦ∭∰≪≫⌢⌣◯☍☹☺☻⚣⧏⧐⨉⬤ლ"),
+  (100, "₠₥₩⁂⁓ախպտփ"),
+  (93, "æ¼½¾⅛⅜⅝⅞℅ΈΉΌΎΏΜΦΨΩωώЂЋЖМФЪфшщыюњƠỚỜỞỠỢƯỨỪỬỮỰԹԽԾՊՓֆևდთრფ※‿⁀⁇⁐⁔⁕⁘⁙⁛⁜"),
+  (79, "©®ďŉŵπσφψжмъգդթժռოტღ‥⁈⁉⁗₪₴"),
+]
+
 fn other_letter_width(letter: Char) -> Int {
-  if "ÆŒœŴ™‰―←→↔№ШЩЫЮЉЊљ".contains("{letter}") { return 112 }
-  if "æ¼½¾⅛⅜⅝⅞℅ΈΉΌΎΏΜΦΨΩωώЂЋЖМФЪфшщыюњ".contains("{letter}") { return 93 }
-  if unicode.is_upper(letter) or "©®ďŵπσφψжмъ".contains("{letter}") { return 79 }
-  64 * unicode.char_width(letter).clamp(0, 2)
+  for (width, letters) in wide_letters {
+    if letters.chars.has(letter) { return width }
+  }
+
+  columns = unicode.char_width(letter)
+  if columns != 1 { return 64 * columns }
+  match letter {
+    '\u{2100}'..='\u{2BFF}' => 100  // Arrows, shapes, stars, ticks and other signs.
+    '\u{5D0}'..='\u{5EA}' => 71     // Hebrew.
+    else => if unicode.is_upper(letter) { 79 } else { 64 }
+  }
 }
 
 fn word_width(word: Str) -> Int {
