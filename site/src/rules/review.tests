@@ -113,3 +113,8 @@ test "the longest advertisement is reviewed, with sixty texts that each overlap 
   expect Review(ad, brisk).overloads.map(it => (it.texts.size, it.available.size, it.needed))
     == [(60, 10_800, 60 * 192)]
 }
+
+test "a condition that has only an invisible mark in it is blank" {
+  pasted = TimedBox { ..terms(0, 50), text: "\u{200E}" }
+  expect apart(review_of([strip(:claim, "Free", 0, 50), pasted])) == [(0, 50)]
+}
