@@ -44,3 +44,13 @@ test "the words are whatever was put between the spaces" (
 test "a long text has all its words counted" {
   expect words_of("terms apply ".repeat(500)).size == 1000
 }
+
+test "a character that can't be seen is no word, and doesn't split one" {
+  for code in 0..0xF_0000 {
+    unseen = Char.of(code) else continue
+    is_unseen = unicode.is_default_ignorable(unseen) or unicode.category(unseen) == :control
+    if not is_unseen or is_space(unseen) { continue }
+    expect words_of("{unseen} set{unseen}up {unseen}{unseen} fee {unseen}")
+      == ["set{unseen}up", "fee"]
+  }
+}
