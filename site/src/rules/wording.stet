@@ -8,13 +8,18 @@ pub fn words_of(text: Str) -> List<Text> {
   for character in text.chars {
     if not is_space(character) {
       word.push_char(character)
-    } else if not word.is_empty() {
+    } else {
       words.push(replace(edit word, ""))
     }
   }
 
-  if not word.is_empty() { words.push(word) }
-  words
+  words.push(word)
+  words.filter(it => it.chars.any(character => is_visible(character)))
+}
+
+// Pasted text often has direction marks and joiners, which nobody has to read.
+fn is_visible(character: Char) -> Bool {
+  not unicode.is_default_ignorable(character) and unicode.category(character) != :control
 }
 
 fn is_space(character: Char) -> Bool {
