@@ -61,3 +61,11 @@ test "any kind of text is queried if it's blank, but a picture isn't" {
 }
 
 expect verdict(review_of([])) == "Nothing to read yet"
+
+test "a condition in Japanese doesn't pass as one word without a query" {
+  japanese = TimedBox { ..terms(0, 10), text: "新規のお客様のみ。在庫がなくなり次第終了します。" }
+  expect queries(review_of([strip(:claim, "Free", 0, 10), japanese])) == [
+    "Small print 1 was counted as 1 word, but its language has no spaces between words. "
+      + "It may need more time than this review allows.",
+  ]
+}
