@@ -69,3 +69,16 @@ test "a condition in Japanese doesn't pass as one word without a query" {
       + "It may need more time than this review allows.",
   ]
 }
+
+test "a text of any kind is queried just if some of it is written without spaces" {
+  kind = each(Kind.all)
+  unspaced = [
+    "仅限新客户", "おはよう", "セール", "ลูกค้าใหม่", "ລູກຄ້າໃໝ່", "អតិថិជនថ្មី", "ဖောက်သည်", "ཚོང་མགྲོན",
+  ]
+  spaced = ["Voilà", "Скидка", "신규 고객", "عرض خاص", "नए ग्राहक", "★ 🚀"]
+  for words in unspaced[..] + spaced {
+    said = queries(review_of([strip(kind, "£5 {words} 18+", 0, 99)]))
+    expect said.any(it => it.contains("no spaces")) == (kind != :picture and unspaced.has(words))
+    expect said.any(it => it.contains("isn't linked")) == (kind == :small_print)
+  }
+}
