@@ -6,6 +6,7 @@ import ./phrases { cited, frame_count, frame_ranges, listed, name_of, seconds }
 import ./progress
 import ./review { Review }
 import ./sight { Sight }
+import ./wording
 
 pub fn verdict(review: Review) -> Text {
   claim (result == "One reader can read it all") == (review.passes() and has_text(review))
@@ -150,6 +151,13 @@ pub fn queries(review: Review) -> List<Text> {
       found.push("{name_of(review.ad, at)} has no words yet.")
     } else if box.kind == :small_print and box.qualifies.is_empty() {
       found.push("{cited(review.ad, at)} isn't linked, so it wasn't checked against any claim.")
+    }
+
+    if box.kind != :picture and wording.has_unspaced_words(box.text) {
+      found.push(
+        "{name_of(review.ad, at)} was counted as {box.word_count().with_noun("word", "words")}, but its "
+          + "language has no spaces between words. It may need more time than this review allows."
+      )
     }
   }
 

@@ -22,6 +22,13 @@ fn is_visible(character: Char) -> Bool {
   not unicode.is_default_ignorable(character) and unicode.category(character) != :control
 }
 
+// Whether some of a text is in a script that runs its words together, so that they're undercounted.
+pub fn has_unspaced_words(text: Str) -> Bool {
+  text.chars.any(character => {
+    unicode.script(character) is :han | :hiragana | :katakana | :thai | :lao | :khmer | :myanmar | :tibetan
+  })
+}
+
 fn is_space(character: Char) -> Bool {
   character == '\u{200B}' or unicode.trim("{character}").is_empty()
 }
