@@ -87,3 +87,10 @@ test "a claim isn't held for even one frame without its condition" {
     review_of([strip(:claim, "one two", 41, 50), terms(0, 50), strip(:picture, "", 0, 41, row: 1)])
   expect review.schedule.shortfall(0) == 1 and for_shortfall(review, 0) is none
 }
+
+// Held as it is, this would only stay on screen at 20 px.
+test "advice to hold a text that shrinks says that it has to shrink more slowly" {
+  shrinking = TimedBox { ..strip(:small_print, "word ".repeat(10), 0, 40), size: 38, end_size: 20 }
+  expect for_shortfall(review_of([shrinking]), 0)?.advice
+    == "Hold Small print 1 until frame 111, and slow its change of size to match"
+}
