@@ -94,3 +94,36 @@ test "advice to hold a text that shrinks says that it has to shrink more slowly"
   expect for_shortfall(review_of([shrinking]), 0)?.advice
     == "Hold Small print 1 until frame 111, and slow its change of size to match"
 }
+
+// The advertiser gets only the words, so they have to give each change that the second review saw.
+fn expect_told(before: Ad, remedy: Remedy) {
+  told = remedy.advice.replace(",", "").replace("–", " ") + " "
+  for at, was in before.boxes {
+    now = remedy.ad.box(was.id) else panic("a remedy keeps every box")
+    is_resized = List
+      .filled_by(was.span.length(), it => was.span.start + it)
+      .any(frame => now.size_at(frame) != was.size_at(frame))
+    is_raised = remedy.ad.position_of(was.id).map(it => it > at) == true
+    if now != was or is_raised { expect told.contains(" {name_of(before, at)} ") }
+    if now.span.start != was.span.start { expect told.contains(" {now.span.start} ") }
+    if now.span.end != was.span.end { expect told.contains(" {now.span.end - 1} ") }
+    if now.area != was.area { expect told.contains("px high") }
+    if is_resized {
+      expect told.contains("px high") or told.contains("change of size")
+    }
+
+    if is_raised { expect told.contains("to the front") }
+  }
+}
+
+test "a remedy's advice says all that it changes" (
+  drawn: List<Sketch>,
+  rate: FrameRate,
+  office: Office,
+) {
+  review = review_of_sketches(drawn, rate, office)
+  found = suggest(review)
+  for remedy in found.for_texts.values() + found.for_misses.values() {
+    expect_told(review.ad, remedy)
+  }
+}
