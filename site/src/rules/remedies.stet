@@ -111,6 +111,14 @@ fn with_box(review: Review, box: TimedBox, advice: Str) -> Remedy {
   Remedy { advice, ad }
 }
 
+// Letters change size over the whole of a box's span, so a longer one slows them down.
+fn with_span(review: Review, at: Size, span: Span, advice: Str) -> Remedy {
+  box = review.ad.boxes[at]
+  is_steady = (box.end_size else box.size) == box.size
+  slowing = if is_steady { "" } else { ", and slow its change of size to match" }
+  with_box(review, TimedBox { ..box, span }, "{advice}{slowing}")
+}
+
 fn enlarged(review: Review, at: Size) -> Remedy? {
   if not review.sights[at].has(:too_small) { return none }
   box = review.ad.boxes[at]
@@ -142,7 +150,7 @@ fn kept_with_headline(review: Review, miss: Miss) -> Remedy? {
   span = Span { start: min(box.span.start, headline.start), end: max(box.span.end, headline.end) }
   if span == box.span { return none }
   advice = "Show {name_of(review.ad, miss.condition)} in {phrases.frame_ranges([span])}"
-  with_box(review, TimedBox { ..box, span }, advice)
+  with_span(review, miss.condition, span, advice)
 }
 
 type Direction = later | earlier
@@ -186,5 +194,5 @@ fn lengthened_by(review: Review, at: Size, direction: Direction, frames: Size) -
     )
   }
 
-  with_box(review, TimedBox { ..box, span }, advice)
+  with_span(review, at, span, advice)
 }

@@ -21,7 +21,7 @@
 .finding header button { flex: none; }
 .finding h3 { margin: 0; font-size: 14px; }
 .finding p { margin: 0; overflow-wrap: anywhere; }
-.remedy { justify-self: start; }
+.remedy { justify-self: start; height: auto; padding-block: 4px; text-align: start; white-space: normal; }
 
 .query { display: flex; gap: 8px; margin: 0; color: var(--muted-foreground); font-size: 13px; }
 .query { overflow-wrap: anywhere; }
