@@ -1,6 +1,7 @@
+import ./ad { strip }
 import ./examples { reviewed }
 import ./office { FrameRate, Office }
-import ./review { Sketch, review_of_sketches, tangled }
+import ./review { Sketch, review_of, review_of_sketches, tangled }
 
 test "the note says which text needs more time, and which condition misses its claim" {
   review = reviewed(:broadband)
@@ -119,4 +120,16 @@ test "the note's numbers are the review's, whatever the rules and the rate" (
   (headline, small_print) = (office.least_headline_size, office.least_small_print_size)
   expect numbers_in(lines[lines.size - 1]).map(number => number / 100)
     == [Int(office.words_a_minute), office.notice_ms, headline, small_print, 1080, 0, rate]
+}
+
+const caution =
+  "Each suggestion was checked by itself. They may clash, so the new cut needs another review."
+
+// Each text needs 20 frames, so 30 are too few for both.
+test "a note whose suggestions want the same frames doesn't offer them as a cure" {
+  review = review_of([strip(:claim, "a b c d", 0, 10), strip(:price, "a b c d", 0, 10, row: 1)])
+  lines = draft("", review, remedies.suggest(review)).lines()
+  expect lines.has("Suggested: Hold Claim 1 until frame 29.")
+  expect lines.has("Suggested: Hold Price 1 until frame 29.")
+  expect lines.has(caution)
 }
