@@ -133,3 +133,12 @@ test "a note whose suggestions want the same frames doesn't offer them as a cure
   expect lines.has("Suggested: Hold Price 1 until frame 29.")
   expect lines.has(caution)
 }
+
+test "a note has the caution just if it makes several suggestions" (
+  drawn: List<Sketch>,
+  office: Office,
+) {
+  review = review_of_sketches(drawn, 25, office)
+  lines = draft("", review, remedies.suggest(review)).lines()
+  expect lines.has(caution) == (lines.count(line => line.starts_with("Suggested: ")) > 1)
+}
