@@ -17,6 +17,12 @@ pub fn draft(title: Str, review: Review, found: Remedies) -> Text {
   ]
 
   for at, point in points { paragraphs.push("{at + 1}. {point}") }
+  if found.for_texts.size + found.for_misses.size > 1 {
+    paragraphs.push(
+      "Each suggestion was checked by itself. They may clash, so the new cut needs another review."
+    )
+  }
+
   paragraphs += findings.queries(review).map(query => "Query: {query}")
   paragraphs.push(rules_applied(review))
   paragraphs.join("\n\n")

@@ -3,6 +3,9 @@ import ./examples { reviewed }
 import ./office { FrameRate, Office }
 import ./review { Sketch, review_of, review_of_sketches, tangled }
 
+const caution =
+  "Each suggestion was checked by itself. They may clash, so the new cut needs another review."
+
 test "the note says which text needs more time, and which condition misses its claim" {
   review = reviewed(:broadband)
   expect draft("Zoomfibre", review, remedies.suggest(review)).lines() == [
@@ -20,6 +23,8 @@ test "the note says which text needs more time, and which condition misses its c
       + "when you join”), but can't be read in 40 of that line's 130 frames (frames 460–499). "
       + "It's covered by Picture 2 for 40 frames.",
     "Suggested: Bring Small print 3 to the front.",
+    "",
+    caution,
     "",
     "Rules applied: one text at a time, at 240 words a minute, with 400 ms to find each. Text "
       + "counts while it's uncovered and at least 44 px high, or 30 px for small print, in a "
@@ -70,6 +75,7 @@ test "the note has every fault, by this office's rules and at this advertisement
           + "can't be read in any of that line's 36 frames (frames 30–65). It's off screen for 36 frames.",
         "Suggested: Show Small print 1 in frames 30–314.",
       ],
+      [caution],
       ["Query: Small print 2 (“Over 18s”) isn't linked, so it wasn't checked against any claim."],
       [
         "Rules applied: one text at a time, at 200 words a minute, with 100 ms to find each. Text "
@@ -121,9 +127,6 @@ test "the note's numbers are the review's, whatever the rules and the rate" (
   expect numbers_in(lines[lines.size - 1]).map(number => number / 100)
     == [Int(office.words_a_minute), office.notice_ms, headline, small_print, 1080, 0, rate]
 }
-
-const caution =
-  "Each suggestion was checked by itself. They may clash, so the new cut needs another review."
 
 // Each text needs 20 frames, so 30 are too few for both.
 test "a note whose suggestions want the same frames doesn't offer them as a cure" {
