@@ -1,4 +1,7 @@
 import test_tabs { BrowserTab, css, open_tab }
+import ../desk { open_review }
+import ../rules/ad { strip }
+import ../rules/review { review_of, terms }
 
 with test_tabs
 
@@ -62,4 +65,16 @@ test "the advertisement can't be cut shorter than its boxes" {
   tab.type("Playhead", "749")
   tab.click("Undo")
   expect tab.is_visible("frame 499")
+}
+
+const rounding_notice =
+  "Rounding to 24 frames a second has changed the findings. Undo puts every frame back."
+
+test "a new frame rate doesn't clear a missed condition without a word" {
+  tab = open_review(review_of([strip(:claim, "Free", 12, 100), terms(13, 100)]))
+  tab.click("Rules")
+  tab.type("Frames a second", "24")
+  expect tab.is_visible("One reader can read it all") and tab.is_visible(rounding_notice)
+  tab.click("Undo")
+  expect tab.is_visible("1 missed condition.")
 }
