@@ -1,5 +1,5 @@
 import test_tabs { BrowserTab, css, open_tab }
-import ../desk { open_review }
+import ../desk { open_review, put_on_desk }
 import ../rules/ad { strip }
 import ../rules/review { review_of, terms }
 
@@ -77,4 +77,34 @@ test "a new frame rate doesn't clear a missed condition without a word" {
   expect tab.is_visible("One reader can read it all") and tab.is_visible(rounding_notice)
   tab.click("Undo")
   expect tab.is_visible("1 missed condition.")
+}
+
+// What's at fault, without the frames, which any new rate changes.
+fn faults(tab: BrowserTab) -> List<Text> {
+  tab.texts(css(".overload p:not(.muted), .miss p"))
+    .map(it => Text(it.cut_text(" needs ").0.cut_text(", but ").0))
+}
+
+// A text needs 5 frames a word at 25 frames a second, and 4.8 at 24. Frames 12 and 13 become one.
+test "a new frame rate is announced just if it adds or clears a fault" {
+  set_time_limit(120s)
+  tab = open_tab("/")
+  var announced = List<Bool>()
+  for (claim_end, terms_start, terms_end) in [
+    (100, 12, 100), (100, 13, 100), (100, 14, 100), (37, 12, 37), (36, 11, 36), (36, 12, 36),
+    (38, 12, 37),
+  ] {
+    put_on_desk(tab, review_of([
+      strip(:claim, "Free", 12, claim_end),
+      terms(terms_start, terms_end),
+    ]))
+    tab.reload()
+    before = faults(tab)
+    tab.click("Rules")
+    tab.type("Frames a second", "24")
+    announced.push(tab.is_visible(rounding_notice))
+    expect announced.last() == (faults(tab) != before)
+  }
+
+  expect announced == [false, true, false, true, true, false, true]
 }
