@@ -48,6 +48,14 @@ pub fn summary(review: Review) -> Text {
   "{listed(counts)}."
 }
 
+// Whether two reviews of the same boxes find fault with the same texts and links.
+pub fn have_same_faults(a: Review, b: Review) -> Bool { faults_of(a) == faults_of(b) }
+
+fn faults_of(review: Review) -> (List<Size>, List<(Size, Size)>) {
+  short = review.ad.positions().filter(at => review.schedule.shortfall(at) > 0)
+  (short, review.misses.map(miss => (miss.condition, miss.headline)))
+}
+
 pub fn overloads_in_order(review: Review) -> List<Overload> {
   claim is_permutation(result, review.overloads)
 

@@ -2,6 +2,7 @@
 import widgets/toasts
 import ../desk
 import ../rules/ad { Seconds }
+import ../rules/findings
 import ../rules/office { FrameRate }
 import ../rules/phrases
 
@@ -66,10 +67,7 @@ view FormatFields() {
     </label>
     <label>
       "Frames a second"
-      <select
-        value={desk.ad.rate}
-        on.change={desk.change(work => work.submission.ad.set_rate(value))}
-      >
+      <select value={desk.ad.rate} on.change={set_rate(value)}>
         for rate in @rates { <option value={rate}>"{rate}"</option> }
       </select>
     </label>
@@ -80,5 +78,16 @@ fn set_seconds(seconds: Seconds) {
   desk.change(work => _ = work.submission.ad.set_seconds(seconds))
   if desk.ad.seconds != seconds {
     toasts.show("A box runs past {seconds} s. Shorten or delete it first.", kind: :warning)
+  }
+}
+
+fn set_rate(rate: FrameRate) {
+  before = copy desk.review
+  desk.change(work => work.submission.ad.set_rate(rate))
+  if not findings.have_same_faults(before, desk.review) {
+    toasts.show(
+      "Rounding to {rate} frames a second has changed the findings. Undo puts every frame back.",
+      kind: :warning,
+    )
   }
 }
