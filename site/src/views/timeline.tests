@@ -1,6 +1,7 @@
 import test_tabs { BrowserTab, css, open_tab }
 import ../desk { open_review }
 import ../rules/review { tangled }
+import ./office_form { enter, open_rules }
 
 with test_tabs
 
@@ -123,4 +124,11 @@ test "the playhead and the ruler's ticks are on the same scale as the bars" {
   start = tab.bounding_box(css("[data-name='Price 1'] .bar")).x
   expect (tab.bounding_box(css(".playhead")).x - start).abs() < 0.5
   expect (tab.bounding_box(css(".tick", text: "6 s")).x - start).abs() < 0.5
+}
+
+test "two overloads at the same time don't hide each other's figures" {
+  tab = open_rules()
+  enter(tab, "Small print (px)", "41")
+  titles = tab.bounding_boxes(css(".band-title .long"))
+  expect titles.size == 3 and not titles[0].overlaps(titles[1])
 }
