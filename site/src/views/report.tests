@@ -98,11 +98,22 @@ fn expect_shown(tab: BrowserTab, review: Review) {
   expect figures(tab).map(it => Text(it.cut(' ').0))
     == findings.overloads_in_order(review)
       .flat_map(it => [it.available.size.with_commas(), it.needed.with_commas()])
-  expect tab.count(css(".band-title")) == review.overloads.size
+  expect_titles(tab, review)
   expect are_over(tab, ".band", review.overloads.flat_map(it => ranges(it.available)))
   expect tab.count(css(".miss")) == review.misses.size
   expect are_over(tab, ".box-row .gap", review.misses.flat_map(it => ranges(it.apart)))
   expect (tab.count(css(".verdict.failing")) == 0) == review.passes()
+}
+
+// Each overload's figures are on the timeline, in the findings' order, and clear of the others'.
+fn expect_titles(tab: BrowserTab, review: Review) {
+  expect tab.texts(css(".band-title"))
+      .flat_map(title => title.replace(",", "").words().list().filter_map(it => it.to_int()))
+    == findings.overloads_in_order(review).flat_map(it => [Int(it.needed), it.available.size])
+  if review.overloads.is_empty() { return }
+  titles = tab.bounding_boxes(css(".band-title"))
+  expect titles.all(title => titles.count(other => other.overlaps(title)) == 1)
+  expect not tab.overflows_horizontally(css(".band-title"))
 }
 
 fn ranges(frames: [Size]) -> List<Text> {
