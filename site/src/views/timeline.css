@@ -9,7 +9,7 @@ header { display: flex; flex-wrap: wrap; align-items: center; gap: 8px 16px; pad
 .swatch { width: 18px; height: 12px; border-radius: 2px; }
 .crowded { border-inline: 1px solid var(--fault); background: var(--fault-wash); }
 
-.lanes { position: relative; isolation: isolate; margin-right: 12px; padding-bottom: 26px; }
+.lanes { position: relative; isolation: isolate; margin-right: 12px; padding-bottom: 8px; }
 .overlay { position: absolute; inset: 0 0 0 var(--name-width); pointer-events: none; }
 
 .ruler { height: 26px; }
@@ -73,27 +73,14 @@ header { display: flex; flex-wrap: wrap; align-items: center; gap: 8px 16px; pad
 
 .nothing { margin: 0; padding: 32px 12px 12px var(--name-width); text-align: center; }
 
-.band { z-index: -1; inset-block: 26px 22px; border-inline: 1px solid var(--fault); background: var(--fault-wash); }
+.band { z-index: -1; inset-block: 26px 8px; border-inline: 1px solid var(--fault); background: var(--fault-wash); }
 
-.band-title {
-  bottom: 4px;
-  display: flex;
-  justify-content: center;
-  container-type: inline-size;
-  height: 18px;
-  border-radius: 0 0 4px 4px;
-  background: #c9302a;
-  color: white;
-  font: 600 11px / 18px var(--font-sans);
-  white-space: nowrap;
-}
+.overload-lane { min-height: 20px; }
+.band-title { padding-right: 4px; color: var(--fault); font-size: 11px; line-height: 1.2; }
+.short { display: none; }
+.stretch { inset-block: 4px; min-width: 3px; border-radius: 3px; background: #c9302a; }
 
-/* The findings have the figures too, for a stretch that's too short to hold them. */
-.long, .short { display: none; }
-@container (96px <= width < 200px) { .short { display: inline; } }
-@container (width >= 200px) { .long { display: inline; } }
-
-.playhead { position: absolute; inset-block: 0 22px; border-left: 2px solid var(--foreground); }
+.playhead { position: absolute; inset-block: 0 8px; border-left: 2px solid var(--foreground); }
 
 .playhead::before {
   content: "";
@@ -107,6 +94,8 @@ header { display: flex; flex-wrap: wrap; align-items: center; gap: 8px 16px; pad
 @media (width < 800px) {
   .timeline { --name-width: 7.75rem; }
   .legend { margin: 0; }
+  .long { display: none; }
+  .short { display: inline; }
   .tick:not(:nth-of-type(5n + 1)), .ruler .lane-name { visibility: hidden; }
   .nothing { padding-left: 12px; }
 }

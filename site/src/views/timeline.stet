@@ -4,6 +4,7 @@ import extra/sortable { Sortable }
 import ../desk
 import ../editor
 import ../playhead
+import ../rules/findings
 import ../rules/geometry { runs_of, spans_of }
 import ../rules/phrases
 import ../rules/timed_box { Kind }
@@ -17,6 +18,7 @@ pub view Timeline() {
       <Ruler/>
       <ReaderLane/>
       <BoxRows/>
+      <OverloadLanes/>
       <div class="overlay">
         <OverloadBands/>
         <div class="playhead" style.left="{percent_along(playhead.frame)}%"></div>
@@ -108,14 +110,24 @@ view BoxRows() {
   }
 }
 
+// Overloads can share a stretch, or have too short a one to write in, so each has a lane and its
+// figures go at the side.
+view OverloadLanes() {
+  for overload in findings.overloads_in_order(desk.review) key overload.texts[0] {
+    <div class="lane overload-lane">
+      <b class="lane-name band-title">
+        <span class="long">
+          "{overload.needed} frames needed, {overload.available.size} available"
+        </span>
+        <span class="short">"Needs {overload.needed}, has {overload.available.size}"</span>
+      </b>
+      <div class="track"><Strip class="stretch" span={desk.review.stretch_of(overload)}/></div>
+    </div>
+  }
+}
+
 view OverloadBands() {
   for number, overload in desk.review.overloads key number {
     for span in spans_of(overload.available) key span.start { <Strip class="band" span={span}/> }
-    <Strip class="band-title" span={desk.review.stretch_of(overload)}>
-      <span class="long">
-        "{overload.needed} frames needed, {overload.available.size} available"
-      </span>
-      <span class="short">"Needs {overload.needed}, has {overload.available.size}"</span>
-    </Strip>
   }
 }

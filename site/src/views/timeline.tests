@@ -55,14 +55,16 @@ test "every overload has its own figures, and a band for each part of it that's 
   expect are_over(tab, ".band", ["30–65", "240–259", "270–314"])
   expect tab.count(css(".band-title")) == 3
 
-  // The figures are abridged where a stretch is narrow.
-  tab.resize(1600, 1000)
-  for (frames, title) in [
-    ("30–65", "Needs 60, has 36"),
-    ("120–209", "21 frames needed, 0 available"),
-    ("240–314", "96 frames needed, 65 available"),
+  // The figures are abridged on a phone.
+  for (frames, long, short) in [
+    ("30–65", "60 frames needed, 36 available", "Needs 60, has 36"),
+    ("120–209", "21 frames needed, 0 available", "Needs 21, has 0"),
+    ("240–314", "96 frames needed, 65 available", "Needs 96, has 65"),
   ] {
-    expect tab.texts(css(".band-title[data-frames='{frames}']")) == [title]
+    for (width, title) in [(1600, long), (360, short)] {
+      tab.resize(width, 1000)
+      expect tab.texts(css(".overload-lane:has([data-frames='{frames}'])")) == [title]
+    }
   }
 }
 
