@@ -1,4 +1,4 @@
-import test_tabs { css, open_tab, role, wait }
+import test_tabs { becomes_true, css, open_tab, role, wait }
 import ./desk { open_review }
 import ./editor { bar_of, pick }
 import ./rules/review { tangled }
@@ -58,4 +58,29 @@ test "the shortcuts are listed" {
   expect tab.is_visible("Play or pause")
   tab.click("Close")
   expect not tab.is_visible("Play or pause")
+}
+
+test "the keyboard can scroll to the table's last column in a narrow window" {
+  tab = open_tab("/")
+  tab.resize(850, 800)
+  last = css(".ledger th:last-child")
+  expect tab.bounding_box(last).x > 850.0
+  tab.focus(role(:region, "Each text's frames"))
+  for _ in 0..10 { tab.press("right") }
+  expect becomes_true(5s, () => tab.bounding_box(last).x < 700.0)
+}
+
+test "Backspace in a menu doesn't delete the selected box" {
+  tab = open_tab("/")
+  pick(tab, "Claim 1")
+  tab.click("Examples")
+  tab.press("backspace")
+  expect tab.count(css(".box-row")) == 9
+}
+
+test "the keyboard can put a box down, as a click beside it does" {
+  tab = open_tab("/")
+  pick(tab, "Claim 1")
+  tab.press("escape")
+  expect tab.has_text(css(".inspector"), "Could anyone read them all?")
 }
