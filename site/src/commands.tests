@@ -1,4 +1,4 @@
-import test_tabs { becomes_true, css, open_tab, role, wait }
+import test_tabs { BrowserTab, becomes_true, css, open_tab, role, wait }
 import ./desk { open_review }
 import ./editor { bar_of, pick }
 import ./rules/review { tangled }
@@ -83,4 +83,33 @@ test "the keyboard can put a box down, as a click beside it does" {
   pick(tab, "Claim 1")
   tab.press("escape")
   expect tab.has_text(css(".inspector"), "Could anyone read them all?")
+}
+
+fn state_of(tab: BrowserTab) -> List<Text> {
+  tab.texts(css(".clock, .play, .box-row.selected .kind-name")) + tab.stored_keys(:unsent)
+}
+
+test "wherever a key has its own use, it isn't a shortcut too" {
+  set_time_limit(120s)
+  tab = open_tab("/")
+  pick(tab, "Small print 1")
+  before = state_of(tab)
+  arrows: List<Text> = ["left", "right", "right"]
+  others: List<Text> = ["i", "o", "delete", "backspace", "escape"]
+  for key in arrows + others {
+    tab.click("Examples")
+    tab.press(key)
+    expect state_of(tab) == before
+    if key != "escape" { tab.press("escape") }
+  }
+
+  for (target, keys) in [
+    (role(:region, "Each text's frames"), arrows),
+    (css(".ledger th:first-child button"), arrows),
+    (Text("First frame"), arrows + ["escape"]),
+    (Text("Is a condition of"), arrows + ["escape"]),
+  ] {
+    for key in keys { tab.press_in(target, key) }
+    expect state_of(tab) == before
+  }
 }
