@@ -15,6 +15,7 @@ pub table Shortcut | keys: shortcuts.Keys | label: Str {
   mark_first       | "i"                  | "Start the box at the playhead"
   mark_last        | "o"                  | "End the box at the playhead"
   delete           | "delete"             | "Delete the box"
+  deselect         | "escape"             | "Deselect the box"
   undo             | "mod+z"              | "Undo"
   redo             | "mod+shift+z"        | "Redo"
   help             | "?"                  | "Show these shortcuts"
@@ -29,11 +30,19 @@ pub var shows_help = false
 var listener = shortcuts.Listener()
 
 pub fn press(event: KeyEvent) {
-  if event.key == "Escape" { return gestures.cancel() }
-
-  // The space bar is how a button is pressed from the keyboard.
-  if event.key == " " and page.exists("button:focus") { return }
+  if event.key == "Escape" and gestures.is_dragging { return gestures.cancel() }
+  if has_own_use(event) { return }
   if @listener.press(event, @commands + [mac_delete]) is some(shortcut) { run(shortcut) }
+}
+
+// Whether the part of the page that has the focus needs this key.
+fn has_own_use(event: KeyEvent) -> Bool {
+  page.exists("[role=menu]:focus-within") or match event.key {
+    " " => page.exists("button:focus")
+    "Escape" => event.in_text_field
+    "ArrowLeft" | "ArrowRight" => page.exists(".ledger:focus-within")  // It may scroll sideways.
+    else => false
+  }
 }
 
 pub fn close_help() { @shows_help = false }
@@ -51,6 +60,7 @@ pub fn run(shortcut: Shortcut) {
     :mark_first => editor.set_first_frame(playhead.frame)
     :mark_last => editor.set_last_frame(playhead.frame)
     :delete => editor.delete()
+    :deselect => editor.deselect()
     :undo => desk.undo_change()
     :redo => desk.redo_change()
     :help => @shows_help = true

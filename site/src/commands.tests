@@ -78,7 +78,7 @@ test "Backspace in a menu doesn't delete the selected box" {
   expect tab.count(css(".box-row")) == 9
 }
 
-test "the keyboard can put a box down, as a click beside it does" {
+test "the keyboard can deselect a box, as a click beside it does" {
   tab = open_tab("/")
   pick(tab, "Claim 1")
   tab.press("escape")
