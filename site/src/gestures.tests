@@ -89,3 +89,24 @@ test "a text's box gets taller as its corner makes it narrower" {
   tab.pointer_up()
   expect (tab.value("Left"), tab.value("Height")) == ("110", "314")
 }
+
+test "a finger drags a bar once it has rested on it, unless the touch is interrupted" {
+  tab = open_blank_tab()
+  tab.add_touch_screen()
+  tab.resize(1440, 1000)
+  tab.visit("/")
+  bar = css("[data-name='Claim 1'] .bar")
+  across = tab.bounding_box(css("#ruler")).width / 500.0 * 30.0
+  for (rest, is_interrupted, frames) in [
+    (0ms, false, "0–99"),
+    (600ms, true, "0–99"),
+    (600ms, false, "30–129"),
+  ] {
+    tab.finger_down(bar, 50.0, 10.0)
+    wait(rest)
+    tab.finger_move(bar, 50.0 + across, 10.0)
+    wait(50ms)
+    if is_interrupted { tab.cancel_touch() } else { tab.finger_up() }
+    expect bar_of(tab, "Claim 1") == frames
+  }
+}
