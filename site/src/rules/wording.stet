@@ -25,7 +25,8 @@ fn is_visible(character: Char) -> Bool {
 // Whether some of a text is in a script that runs its words together, so that they're undercounted.
 pub fn has_unspaced_words(text: Str) -> Bool {
   text.chars.any(character => {
-    unicode.script(character) is :han | :hiragana | :katakana | :thai | :lao | :khmer | :myanmar | :tibetan
+    unicode.script(character) is :han | :hiragana | :katakana | :thai | :lao | :khmer | :myanmar
+      | :tibetan
   })
 }
 
