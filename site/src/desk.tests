@@ -1,4 +1,5 @@
 import test_tabs { BrowserTab, TabStorageArea, css, open_blank_tab, open_tab }
+import ./rules/examples { contract_offer }
 import ./views/office_form { enter, open_rules }
 
 with test_tabs
@@ -15,6 +16,8 @@ pub fn open_review(review: Review) -> BrowserTab {
   tab.reload()
   tab
 }
+
+pub fn open_offer() -> BrowserTab { open_review(Review(contract_offer().ad, Office {})) }
 
 test "work is still there after a reload" {
   tab = open_rules()

@@ -1,4 +1,5 @@
 import test_tabs { BrowserTab, css, open_tab, role }
+import ./desk { open_offer }
 import ./views/office_form { enter, figures }
 import ./views/timeline { frames_of }
 
@@ -128,6 +129,31 @@ test "small print that's reworded onto a second line covers what's below it" {
   expect tab.count(css("[data-name='Small print 1'] .hatched")) == 0
   tab.type("Wording", "Terms and conditions apply. ".repeat(4))
   expect frames_of(tab, "[data-name='Small print 1'] .hatched") == "150–249"
+}
+
+test "small print that's typed on three lines is covered by a logo over the third" {
+  tab = open_offer()
+  tab.type("Playhead", "100")
+  pick(tab, "Small print 1")
+  expect tab.value("Height") == "58"
+  tab.type("Wording", "24-month contract.\n£35 set-up fee.\nNew customers only.")
+  expect tab.texts(css(".box.kind-small_print .words > div"))
+    == ["24-month contract.", "£35 set-up fee.", "New customers only."]
+  expect tab.value("Height") == "158"
+  expect tab.is_visible("8 words: needs 60 frames, legible for 300, read for 60.")
+
+  tab.click("Add picture")
+  for (field, number) in [
+    ("First frame", "0"), ("Last frame", "749"), ("Left", "0"), ("Width", "1920"),
+    ("Height", "100"), ("Top", "958"),
+  ] {
+    enter(tab, field, number)
+  }
+
+  expect tab.is_visible("One reader can read it all")
+  enter(tab, "Top", "957")
+  expect figures(tab) == ["0 frames", "60 frames"]
+  expect tab.has_text(css(".miss"), "in any of that line's 300 frames (frames 100–399)")
 }
 
 test "a frame or a size that can't be is refused, with a reason" {
