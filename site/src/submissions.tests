@@ -1,5 +1,7 @@
 import test_tabs { BrowserTab, css, open_tab, role, wait }
-import ./desk { open_review }
+import ./desk { open_offer, open_review }
+import ./editor { pick }
+import ./rules/examples { contract_offer, contract_terms }
 import ./rules/review { tangled }
 import ./views/office_form { enter, figures, open_rules }
 
@@ -81,6 +83,36 @@ test "a file can't hide that small print is covered, by giving it too small a bo
   expect saved.contains(real)
   open_file(tab, saved.replace(real, shrunk))
   expect tab.has_text(css(".miss"), "It's covered by Picture 2 for 40 frames.")
+}
+
+// The offer as a file, in which the small print has other words but the same box.
+fn offer_saying(terms: Str) -> Text {
+  json.encode(contract_offer()).replace(json.encode(Text(contract_terms)), json.encode(Text(terms)))
+}
+
+fn height_of_terms(tab: BrowserTab) -> Text {
+  pick(tab, "Small print 1")
+  tab.value("Height")
+}
+
+test "line breaks set a text's height when it's typed, saved, opened and loaded" {
+  set_time_limit(120s)
+  tab = open_offer()
+  pick(tab, "Small print 1")
+  tab.type("Wording", "\n24-month contract.\n\n£35 set-up fee.\n\nNew customers only.\n")
+  expect tab.value("Height") == "158"
+
+  tab.click("Save")
+  flat = offer_saying("\r\n24-month contract.\r\n\r\n£35 set-up fee.\r\n\r\nNew customers only.\r\n")
+  for file in [tab.downloads()[0].text(), flat] {
+    tab.click("New")
+    open_file(tab, file)
+    expect height_of_terms(tab) == "158"
+  }
+
+  tab.store(:unsent, "work", `{"office":{},"submission":` + flat + "}")
+  tab.reload()
+  expect height_of_terms(tab) == "158"
 }
 
 test "an advertisement isn't lost by a look at an example and a reload" {

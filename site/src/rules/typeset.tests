@@ -46,3 +46,44 @@ test "a fitted box has every word in order, and is wider than each line" (
     expect (line.sum(word => word.text.size * 100 + 28) - 28) * size <= box.area.width * 100
   }
 }
+
+type Break =
+  | feed
+  | return_and_feed
+  | carriage_return
+  | vertical_tab
+  | page
+  | next
+  | line
+  | paragraph
+
+table spelling_of(line_break: Break) -> Str {
+  :feed            => "\n"
+  :return_and_feed => "\r\n"
+  :carriage_return => "\r"
+  :vertical_tab    => "\u{B}"
+  :page            => "\u{C}"
+  :next            => "\u{85}"
+  :line            => "\u{2028}"
+  :paragraph       => "\u{2029}"
+}
+
+// Each line also has a space and an invisible mark, which is all that a wordless one has.
+test "each typed line is drawn as it would be alone, and a wordless one takes no room" (
+  typed: List<(List<Letters>, Break)>,
+  width: u8,
+) {
+  box = TimedBox { ..narrow("", Size(width) * 7 + 1), size: 20 }
+  var text = "", expected = List<List<Text>>()
+  for (lengths, line_break) in typed {
+    line = lengths.map(letters => "m".repeat(letters)).join(" ") + " \u{200E}"
+    text += line + spelling_of(line_break)
+    expected += lines_of(TimedBox { ..box, text: line }).map(it => it.map(word => word.text))
+  }
+
+  lines = lines_of(TimedBox { ..box, text })
+  expect lines.map(line => line.map(word => word.text)) == expected
+  expect lines.all(line => not line.is_empty())
+  expect lines.flat_map(line => line.map(word => word.number))
+    == List<Size>.filled_by(typed.sum(it => it.0.size), number => number)
+}
