@@ -45,6 +45,11 @@ test "a text that's never legible is an overload for as long as it's on screen" 
   expect times(review, review.stretch_of(review.overloads[0])) == "1.00 s to 3.00 s"
 }
 
+test "a quotation stays on one line" {
+  review = review_of([strip(:small_print, "Over\r\n18s\u{2028}only", 0, 99)])
+  expect queries(review)[0].starts_with("Small print 1 (“Over 18s only”) isn't linked")
+}
+
 test "blank and unlinked boxes are queried, and don't fail the review" {
   review = review_of([strip(:claim, "", 0, 9), strip(:small_print, "18+", 0, 9, row: 1)])
   expect review.passes()

@@ -65,15 +65,18 @@ pub fn lines_of(box: TimedBox) -> List<List<Word>> {
 }
 
 fn wrapped(whole: Str, room: Int) -> List<List<Word>> {
-  var lines = List<List<Word>>(), used = 0
-  for number, text in wording.words_of(whole) {
-    used += space_width + word_width(text)
-    if lines.is_empty() or used > room {
-      lines.push([])
-      used = word_width(text)
-    }
+  var lines = List<List<Word>>(), used = 0, number = 0
+  for typed in wording.typed_lines(whole) {
+    for place, text in typed {
+      used += space_width + word_width(text)
+      if place == 0 or used > room {
+        lines.push([])
+        used = word_width(text)
+      }
 
-    lines[lines.size - 1].push(Word { number, text })
+      lines[lines.size - 1].push(Word { number, text })
+      number += 1
+    }
   }
 
   lines

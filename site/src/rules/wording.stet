@@ -1,4 +1,4 @@
-// What counts as a word.
+// What counts as a word, and as a line.
 import unicode
 
 // A word is whatever stands between spaces, so "£19.99" is one and so is a lone dash. Any of
@@ -15,6 +15,20 @@ pub fn words_of(text: Str) -> List<Text> {
 
   words.push(word)
   words.filter(it => it.chars.any(character => is_visible(character)))
+}
+
+// The words of each line that was typed, leaving out the lines that have none.
+pub fn typed_lines(text: Str) -> List<List<Text>> {
+  unicode
+    .split_where(text, character => is_line_break(character))
+    .map(line => words_of(line))
+    .filter(words => not words.is_empty())
+}
+
+// Pasted text may have any of Unicode's line breaks. Each is also a space, so the words are the
+// same.
+fn is_line_break(character: Char) -> Bool {
+  character is '\n'..='\r' | '\u{85}' | '\u{2028}' | '\u{2029}'
 }
 
 // Pasted text often has direction marks and joiners, which nobody has to read.

@@ -39,6 +39,7 @@ test "the words are whatever was put between the spaces" (
   }
 
   expect words_of(text) == words
+  expect typed_lines(text).flat_map(line => line) == words
 }
 
 test "a long text has all its words counted" {
