@@ -103,7 +103,8 @@ test "line breaks set a text's height when it's typed, saved, opened and loaded"
   expect tab.value("Height") == "158"
 
   tab.click("Save")
-  flat = offer_saying("\r\n24-month contract.\r\n\r\n£35 set-up fee.\r\n\r\nNew customers only.\r\n")
+  flat =
+    offer_saying("\r\n24-month contract.\r\n\r\n£35 set-up fee.\r\n\r\nNew customers only.\r\n")
   for file in [tab.downloads()[0].text(), flat] {
     tab.click("New")
     open_file(tab, file)

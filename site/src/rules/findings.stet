@@ -146,9 +146,9 @@ fn obstacle(review: Review, at: Size, look: Sight, frames: [Size]) -> Text? {
 }
 
 fn coverers(review: Review, at: Size, frames: [Size]) -> List<Text> {
-  sight.boxes_over(review.ad, at)
-    .filter(cover => frames.any(frame => cover.span.has(frame)))
-    .filter_map(cover => name_of(review.ad, try review.ad.position_of(cover.id)))
+  sight.boxes_over(sight.areas_of(review.ad), at)
+    .filter(cover => frames.any(frame => review.ad.boxes[cover].span.has(frame)))
+    .map(cover => name_of(review.ad, cover))
 }
 
 // What the review couldn't check. These aren't faults, since some small print qualifies nothing.

@@ -80,12 +80,19 @@ pub fn Review.new(ad: Ad, office: Office) -> Review {
   claim result.ad == ad and result.office == office
   claim terminates
 
-  // These work out the frames that are needed, which only trillions of words could overflow.
-  claim never panics except [Office.frames_to_read, overload.measure, prelude.Slice.sum]
+  // These work out the frames and the room that are needed, which only trillions of words or
+  // letters could overflow.
+  claim never panics except [
+    Office.frames_to_read,
+    overload.measure,
+    prelude.Slice.sum,
+    typeset.pixels,
+  ]
 
+  areas = sight.areas_of(ad)
   var sights = List<List<Sight>>(), demands = List<Demand>()
   for at, box in ad.boxes {
-    seen = sight.sights_of(ad, office, at)
+    seen = sight.sights_of(ad, office, areas, at)
     demands.push(Demand {
       needed: office.frames_to_read(box.word_count(), ad.rate),
       legible: seen.map(it => it == :legible),

@@ -1,7 +1,9 @@
 // Whether a box can be read in a frame. A box is known by its place in the advertisement's list.
 import ./ad { Ad }
+import ./geometry { Area }
 import ./office { Office }
 import ./timed_box { Kind, TimedBox }
+import ./typeset { area_taken }
 
 pub type Sight = off_screen | wordless | covered | too_small | legible
 
@@ -20,7 +22,8 @@ pub spec fn is_legible(ad: Ad, office: Office, at: Size, frame: Size) -> Bool {
     and box.word_count() > 0
     and box.size_at(frame) >= least_size(office, box.kind)
     and every front in at + 1..ad.boxes.size {
-      not (ad.boxes[front].span.has(frame) and ad.boxes[front].area.overlaps(box.area))
+      not (ad.boxes[front].span.has(frame)
+        and area_taken(ad.boxes[front]).overlaps(area_taken(box)))
     }
 }
 
@@ -31,30 +34,52 @@ pub spec fn sight_at(ad: Ad, office: Office, at: Size, frame: Size) -> Sight {
   if not box.span.has(frame) { return :off_screen }
   if box.word_count() == 0 { return :wordless }
   is_covered = any front in ad.boxes[at + 1..] {
-    front.span.has(frame) and front.area.overlaps(box.area)
+    front.span.has(frame) and area_taken(front).overlaps(area_taken(box))
   }
 
   if is_covered { :covered } else { :too_small }
 }
 
-// The boxes that cover this one whenever both are on screen.
-pub fn boxes_over(ad: Ad, at: Size) -> List<TimedBox> {
-  ad.boxes[at + 1..].filter(front => front.area.overlaps(ad.boxes[at].area))
+// Each of these may take typesetting a text, so they're worked out once and not for each pair.
+pub fn areas_of(ad: Ad) -> List<Area> {
+  claim are_areas_of(ad, result)
+
+  ad.boxes.map(box => area_taken(box))
+}
+
+spec fn are_areas_of(ad: Ad, areas: [Area]) -> Bool {
+  areas.size == ad.boxes.size and every at, box in ad.boxes { areas[at] == area_taken(box) }
+}
+
+// The places of the boxes that cover this one whenever both are on screen.
+pub fn boxes_over(areas: [Area], at: Size) -> List<Size> {
+  require at < areas.size
+  claim every front: Size {
+    result.has(front) == (at < front < areas.size and areas[front].overlaps(areas[at]))
+  }
+
+  var over = List<Size>()
+  for front in at + 1..areas.size {
+    if areas[front].overlaps(areas[at]) { over.push(front) }
+  }
+
+  over
 }
 
 // How a box looks in each frame of the advertisement.
-pub fn sights_of(ad: Ad, office: Office, at: Size) -> List<Sight> {
+pub fn sights_of(ad: Ad, office: Office, areas: [Area], at: Size) -> List<Sight> {
   require at < ad.boxes.size
+  proved require are_areas_of(ad, areas)
   claim result.size == ad.frames()
   claim every frame, sight in result { (sight == :legible) == is_legible(ad, office, at, frame) }
   claim every frame, sight in result { sight == sight_at(ad, office, at, frame) }
 
   box = ad.boxes[at]
-  (covers, words) = (boxes_over(ad, at), box.word_count())
+  (covers, words) = (boxes_over(areas, at), box.word_count())
   List<Sight>.filled_by(ad.frames(), frame => {
     if not box.span.has(frame) { return :off_screen }
     if words == 0 { return :wordless }
-    if covers.any(cover => cover.span.has(frame)) { return :covered }
+    if covers.any(cover => ad.boxes[cover].span.has(frame)) { return :covered }
     if box.size_at(frame) < least_size(office, box.kind) { :too_small } else { :legible }
   })
 }

@@ -1,9 +1,14 @@
 import ./ad { ad_of, strip }
 import ./geometry { Area, Span, spans_of }
 
+fn sights_among(boxes: [TimedBox], at: Size) -> List<Sight> {
+  ad = ad_of(boxes)
+  sights_of(ad, Office {}, areas_of(ad), at)
+}
+
 // The first and last frames of each span in which the first box looks like this.
 fn frames_when(sight: Sight, boxes: [TimedBox]) -> List<(Size, Size)> {
-  sights = sights_of(ad_of(boxes), Office {}, 0)
+  sights = sights_among(boxes, 0)
   frames = List<Size>.filled_by(250, frame => frame).filter(frame => sights[frame] == sight)
   spans_of(frames).map(span => (span.start, span.end - 1))
 }
@@ -12,7 +17,7 @@ test "a text is covered only while a box in front of it is on screen" {
   boxes = [strip(:claim, "Free", 10, 60), strip(:picture, "Logo", 20, 30)]
   expect frames_when(:legible, boxes) == [(10, 19), (30, 59)]
   expect frames_when(:covered, boxes) == [(20, 29)]
-  expect sights_of(ad_of(boxes.reversed()), Office {}, 1).count(it => it == :legible) == 50
+  expect sights_among(boxes.reversed(), 1).count(it => it == :legible) == 50
 }
 
 test "one pixel is enough to cover a text, and touching it isn't" {
@@ -21,6 +26,20 @@ test "one pixel is enough to cover a text, and touching it isn't" {
     other = TimedBox { ..strip(:price, "£5", 0, 10), area: Area { x: 0, y, width: 1, height: 1 } }
     expect frames_when(:covered, [text, other]).size == covered
   }
+}
+
+// The box's middle is at 550, and 22 lines of 60 px take 1662, so they reach the top row.
+test "typed lines that spill out of their box cover and are covered" {
+  (price, spilling) =
+    (strip(:price, "£5", 0, 10), strip(:claim, "Terms\n".repeat(22), 0, 10, row: 5))
+  expect frames_when(:covered, [price, spilling]) == [(0, 9)]
+  expect frames_when(:covered, [spilling, price]) == [(0, 9)]
+}
+
+test "a text with no line breaks is judged by its box, even if it can't be fitted" {
+  long = strip(:claim, "Terms ".repeat(200), 0, 10, row: 5)
+  expect typeset.fitted(long) is none
+  expect frames_when(:legible, [long, strip(:price, "£5", 0, 10)]) == [(0, 9)]
 }
 
 test "small print and headlines have their own least sizes" {

@@ -49,6 +49,8 @@ fn other_letter_width(letter: Char) -> Int {
 }
 
 fn word_width(word: Str) -> Int {
+  claim 0 <= result <= 175 * word.size
+
   var width = 0
   for letter in word.chars { width += letter_width(letter) }
   width
@@ -65,18 +67,18 @@ pub fn lines_of(box: TimedBox) -> List<List<Word>> {
 }
 
 fn wrapped(whole: Str, room: Int) -> List<List<Word>> {
-  var lines = List<List<Word>>(), used = 0, number = 0
-  for typed in wording.typed_lines(whole) {
-    for place, text in typed {
-      used += space_width + word_width(text)
-      if place == 0 or used > room {
-        lines.push([])
-        used = word_width(text)
-      }
+  words = wording.typed_lines(whole)
+    .flat_map(typed => List.filled_by(typed.size, place => (typed[place], place == 0)))
 
-      lines[lines.size - 1].push(Word { number, text })
-      number += 1
+  var lines = List<List<Word>>(), used = 0
+  for number, (text, starts_line) in words {
+    used += space_width + word_width(text)
+    if lines.is_empty() or starts_line or used > room {
+      lines.push([])
+      used = word_width(text)
     }
+
+    lines[lines.size - 1].push(Word { number, text })
   }
 
   lines
@@ -106,17 +108,44 @@ pub fn fitted(box: TimedBox) -> TimedBox? {
   claim if result is some(fit) { is_fit_of(fit, box) } else { box.kind != :picture }
 
   if box.kind == :picture { return box }
-  widest_word = wording.words_of(box.text).map(word => word_width(word)).max() else 0
-  width = max(box.area.width, pixels(box, widest_word + 2 * padding))
+  width = width_needed(box)
   if width > picture_width { return none }
   if fitted_to_width(box, width) is some(fit) { fit } else { fitted_to_width(box, picture_width) }
 }
 
 fn fitted_to_width(box: TimedBox, width: Int) -> TimedBox? {
-  widened = TimedBox { ..box, area: Area.nearest(box.area.x, box.area.y, width, 1) }
-  height = pixels(box, max(1, lines_of(widened).size) * line_height + padding)
+  height = height_needed(TimedBox { ..box, area: Area.nearest(box.area.x, box.area.y, width, 1) })
   if height > picture_height { return none }
   TimedBox { ..box, area: Area.nearest(box.area.x, box.area.y, width, height) }
+}
+
+// Where a box covers others, and can be covered. That's its own area, unless it's a text of several
+// typed lines that can't be fitted. Those are drawn about the middle of its area, and spill out.
+pub fn area_taken(box: TimedBox) -> Area {
+  claim every x: Int {
+    every y: Int {
+      if box.area.has_pixel(x, y) { result.has_pixel(x, y) }
+    }
+  }
+
+  claim if wording.typed_lines(box.text).size < 2 or fitted(box) is not none { result == box.area }
+
+  if wording.typed_lines(box.text).size < 2 or fitted(box) is not none { return box.area }
+  Area { x, y, width, height } = box.area
+  across = (width_needed(box) - width).ceil_div(2)
+  down = max(0, height_needed(box) - height).ceil_div(2)
+  (left, right) = (max(0, x - across), min(x + width + across, picture_width))
+  (top, bottom) = (max(0, y - down), min(y + height + down, picture_height))
+  Area { x: left, y: top, width: right - left, height: bottom - top }
+}
+
+fn width_needed(box: TimedBox) -> Int {
+  widest_word = wording.words_of(box.text).map(word => word_width(word)).max() else 0
+  max(box.area.width, pixels(box, widest_word + 2 * padding))
+}
+
+fn height_needed(box: TimedBox) -> Int {
+  pixels(box, max(1, lines_of(box).size) * line_height + padding)
 }
 
 fn pixels(box: TimedBox, length: Int) -> Int { (length * largest_size(box)).ceil_div(100) }

@@ -71,6 +71,19 @@ test "a box is drawn where it's checked, and its words stay inside it" {
   expect box.height < words.height <= grown.height and words.width <= grown.width
 }
 
+test "typed lines that can't be fitted are drawn where they're checked" {
+  tab = open_tab("/")
+  (stage, area) = (tab.bounding_box(css("#stage")), Area { x: 1300, y: 900, width: 10, height: 58 })
+  box = TimedBox { ..strip(:claim, "Women\n".repeat(22), 0, 250), size: 40, area }
+  put_on_desk(tab, review_of([box]))
+  (words, taken) = (tab.bounding_box(css(".words")), typeset.area_taken(box))
+  scale = 1920.0 / stage.width
+  (x, y) = ((words.x - stage.x) * scale, (words.y - stage.y) * scale)
+  right = x + words.width * scale
+  margins = [x - F64(taken.x), y - F64(taken.y), F64(taken.x + taken.width) - right]
+  expect margins.all(margin => 0.0 <= margin <= 20.0) and taken.y + taken.height == 1080
+}
+
 test "letters that shrink are drawn at each frame's size" {
   tab = open_tab("/")
   tab.click("Examples")
