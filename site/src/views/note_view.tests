@@ -1,7 +1,9 @@
 import test_tabs { becomes_true, css, open_tab }
-import ../desk { open_review }
+import ../desk { open_offer, open_review }
+import ../editor { pick }
 import ../rules/remedies
 import ../rules/review { tangled }
+import ./office_form { enter, figures }
 import ./report { accept }
 
 test "the note that's shown is the one that's copied and downloaded" with test_tabs {
@@ -26,4 +28,20 @@ test "the note that's copied is the whole draft for what's on the desk" with tes
   expect becomes_true(10s, () => tab.has_text(css(".note"), "Suggested: "))
   tab.click("Copy the note")
   expect tab.copied() == note.draft("Test", review, remedies.suggest(review))
+}
+
+test "letters that are a pixel too small aren't called too much to read" with test_tabs {
+  tab = open_offer()
+  pick(tab, "Small print 1")
+  enter(tab, "Letter size (px)", "29")
+  expect figures(tab) == ["0 frames", "60 frames"]
+  tab.click("Draft note")
+  expect tab.has_text(css(".note"), "Some text is never legible. 1 overloaded stretch and 1 missed")
+  expect tab.texts(css(".verdict h2")) == ["Some text is never legible"]
+
+  pick(tab, "Price 1")
+  enter(tab, "Last frame", "119")
+  tab.click("Findings")
+  expect figures(tab) == ["20 frames", "35 frames", "0 frames", "60 frames"]
+  expect tab.texts(css(".verdict h2")) == ["Too much to read"]
 }
