@@ -10,7 +10,18 @@ import ./wording
 
 pub fn verdict(review: Review) -> Text {
   claim (result == "One reader can read it all") == (review.passes() and has_text(review))
-  claim (result == "Too much to read") == not review.overloads.is_empty()
+
+  spec some_has_frames = any overload in review.overloads { not overload.available.is_empty() }
+  claim (result == "Too much to read") == some_has_frames
+  claim (result == "Some text is never legible")
+    == (not review.overloads.is_empty() and not some_has_frames)
+
+  // The harm would be to tell an advertiser that a text can never be read when it can.
+  claim if result == "Some text is never legible" {
+    any at, box in review.ad.boxes {
+      box.word_count() > 0 and every seen in review.sights[at] { seen != :legible }
+    }
+  }
 
   if review.passes() {
     return if has_text(review) { "One reader can read it all" } else { "Nothing to read yet" }
