@@ -152,6 +152,7 @@ test "small print that's typed on three lines is covered by a logo over the thir
 
   expect tab.is_visible("One reader can read it all")
   enter(tab, "Top", "957")
+  expect tab.is_visible("Some text is never legible")
   expect figures(tab) == ["0 frames", "60 frames"]
   expect tab.has_text(css(".miss"), "in any of that line's 300 frames (frames 100–399)")
 }

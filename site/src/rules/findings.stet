@@ -1,7 +1,7 @@
 // A review's results in sentences, which the page and the note share.
 import ./geometry { Span, spans_of }
 import ./links { Miss }
-import ./overload { Overload }
+import ./overload { Overload, is_any_legible, is_overload }
 import ./phrases { cited, frame_count, frame_ranges, listed, name_of, seconds }
 import ./progress
 import ./review { Review }
@@ -17,11 +17,7 @@ pub fn verdict(review: Review) -> Text {
     == (not review.overloads.is_empty() and not some_has_frames)
 
   // The harm would be to tell an advertiser that a text can never be read when it can.
-  claim if result == "Some text is never legible" {
-    any at, box in review.ad.boxes {
-      box.word_count() > 0 and every seen in review.sights[at] { seen != :legible }
-    }
-  }
+  claim if result == "Some text is never legible" { is_some_text_never_legible(review) }
 
   if review.passes() {
     return if has_text(review) { "One reader can read it all" } else { "Nothing to read yet" }
@@ -29,9 +25,32 @@ pub fn verdict(review: Review) -> Text {
 
   if review.overloads.is_empty() {
     "Readable, but a condition is adrift"
+  } else if review.overloads.all(overload => overload.available.is_empty()) {
+    proof has_illegible_text(review, review.overloads[0])
+    "Some text is never legible"
   } else {
     "Too much to read"
   }
+}
+
+spec fn is_some_text_never_legible(review: Review) -> Bool {
+  any at, box in review.ad.boxes {
+    box.word_count() > 0 and every seen in review.sights[at] { seen != :legible }
+  }
+}
+
+proof fn has_illegible_text(review: Review, overload: Overload) {
+  require review.overloads.has(overload), overload.available.is_empty()
+  claim is_some_text_never_legible(review)
+
+  demands = review.schedule.demands
+  prove is_overload(overload, demands, review.ad.frames())
+  prove any text in overload.texts { demands[text].needed > 0 }
+  at = overload.texts.first_where(text => demands[text].needed > 0) else return
+  prove review.ad.boxes[at].word_count() > 0
+  prove every frame in 0..review.ad.frames() { not is_any_legible(demands, overload.texts, frame) }
+  prove every frame in 0..review.ad.frames() { not demands[at].is_legible(frame) }
+  prove every seen in review.sights[at] { seen != :legible }
 }
 
 pub fn has_text(review: Review) -> Bool {
