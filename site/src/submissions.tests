@@ -116,6 +116,39 @@ test "line breaks set a text's height when it's typed, saved, opened and loaded"
   expect height_of_terms(tab) == "158"
 }
 
+test "a file with a text that won't fit is refused, by that text's name" {
+  tab = open_tab("/")
+  open_file(tab, offer_saying("Terms\n".repeat(22)))
+  expect tab.is_visible("cut.json can't be opened, because Small print 1 won't fit in the picture.")
+  expect tab.is_disabled("Undo")
+}
+
+const fit_query = "Small print 1 won't fit in the picture, so some of it may be cut off or covered."
+
+fn open_with_too_many_lines() -> BrowserTab {
+  tab = open_tab("/")
+  tab.store(
+    :unsent,
+    "work",
+    `{"office":{},"submission":` + offer_saying("Terms\n".repeat(22)) + "}",
+  )
+  tab.reload()
+  tab
+}
+
+test "saved work with a text that won't fit is queried, until the text is cut" {
+  tab = open_with_too_many_lines()
+  expect tab.texts(css(".query")) == [fit_query] and height_of_terms(tab) == "58"
+  expect tab.is_visible("One reader can read it all")
+  tab.click("Draft note")
+  expect tab.has_text(css(".note"), "Query: {fit_query}")
+
+  tab.type("Wording", "Terms\nTerms\nTerms")
+  expect tab.value("Height") == "158" and not tab.has_text(css(".note"), "Query")
+  tab.click("Findings")
+  expect tab.count(css(".query")) == 0
+}
+
 test "an advertisement isn't lost by a look at an example and a reload" {
   tab = open_tab("/")
   tab.type("Advertisement's name", "Second cut")
