@@ -7,7 +7,7 @@ import ./editor
 import ./playhead
 import ./rules/ad { Ad }
 import ./rules/examples { Submission }
-import ./rules/opening
+import ./rules/opening { Refusal }
 import ./rules/recent
 
 // A saved advertisement is a few kilobytes, so a larger file is something else, such as its video.
@@ -35,8 +35,20 @@ pub action open(file: File) {
   queue if running
 
   text = if Files.size(file) <= largest_file { await Files.read_text(file) } else { none }
-  if text is some(saved) and opening.read(saved) is some(submission) { return start(submission) }
-  toasts.show("{Files.name(file)} isn't an advertisement that this page saved.", kind: :error)
+  submission = opening.read(text else return refuse(file, :damaged)) catch refusal {
+    return refuse(file, refusal)
+  }
+
+  start(submission)
+}
+
+fn refuse(file: File, refusal: Refusal) {
+  reason = match refusal {
+    :damaged => "isn't an advertisement that this page saved"
+    :wont_fit(name) => "can't be opened, because {name} won't fit in the picture"
+  }
+
+  toasts.show("{Files.name(file)} {reason}.", kind: :error)
 }
 
 pub fn save() {

@@ -1,7 +1,7 @@
 import test_tabs { BrowserTab, css, open_tab, role, wait }
 import ./desk { open_offer, open_review }
 import ./editor { pick }
-import ./rules/examples { contract_offer, contract_terms }
+import ./rules/examples { Example, contract_offer, contract_terms }
 import ./rules/review { tangled }
 import ./views/office_form { enter, figures, open_rules }
 
@@ -61,7 +61,6 @@ test "a damaged file is refused, and changes nothing" {
   (good, bad) = each(
     ("\{", ""),
     (`"seconds":20`, `"seconds":2`),
-    (`"size":40`, `"size":400`),
     (`"x":260`, `"x":1900`),
     (`"id":1,`, `"id":72057594037927936,`),
   )
@@ -118,7 +117,8 @@ test "line breaks set a text's height when it's typed, saved, opened and loaded"
 
 test "a file with a text that won't fit is refused, by that text's name" {
   tab = open_tab("/")
-  open_file(tab, offer_saying("Terms\n".repeat(22)))
+  huge = json.encode(Example.broadband.submission()).replace(`"size":40`, `"size":400`)
+  open_file(tab, each(offer_saying("Terms\n".repeat(22)), huge))
   expect tab.is_visible("cut.json can't be opened, because Small print 1 won't fit in the picture.")
   expect tab.is_disabled("Undo")
 }

@@ -6,6 +6,7 @@ import ./phrases { cited, frame_count, frame_ranges, listed, name_of, seconds }
 import ./progress
 import ./review { Review }
 import ./sight { Sight }
+import ./typeset
 import ./wording
 
 pub fn verdict(review: Review) -> Text {
@@ -189,6 +190,12 @@ pub fn queries(review: Review) -> List<Text> {
       found.push("{name_of(review.ad, at)} has no words yet.")
     } else if box.kind == :small_print and box.qualifies.is_empty() {
       found.push("{cited(review.ad, at)} isn't linked, so it wasn't checked against any claim.")
+    }
+
+    if typeset.fitted(box) is none {
+      found.push(
+        "{name_of(review.ad, at)} won't fit in the picture, so some of it may be cut off or covered."
+      )
     }
 
     if box.kind != :picture and wording.has_unspaced_words(box.text) {

@@ -69,15 +69,16 @@ type Length = Int where 1 <= it <= 25
 
 // At 100 px, a box holds 18 Ws across the picture, and 8 lines down it.
 test "a text of any kind is queried by name just if it's too wide or too tall for the picture" (
-  drawn: List<(Kind, Length, Length)>,
+  drawn: [(Kind, Length, Length); 3],
 ) {
   boxes = drawn.map(((kind, letters, lines)) => {
     TimedBox { ..strip(kind, ("W".repeat(letters) + "\n").repeat(lines), 0, 9), size: 100 }
   })
 
   review = review_of(boxes)
+  said = queries(review)
   for at, (kind, letters, lines) in drawn {
-    expect queries(review).any(it => it.starts_with("{name_of(review.ad, at)} won't fit"))
+    expect said.any(it => it.starts_with("{name_of(review.ad, at)} won't fit"))
       == (kind != :picture and (letters > 18 or lines > 8))
   }
 }

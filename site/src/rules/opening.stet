@@ -3,21 +3,28 @@
 import json
 import ./ad { has_same_format }
 import ./examples { Submission }
+import ./phrases
 import ./typeset { is_fitted }
 
 // New boxes count on from the highest id, so there has to be room above it.
 const highest_id = 1_000_000_000
 
-// A file is refused if it has a text that won't fit in the picture.
-pub fn read(saved: Str) -> Submission? {
-  claim if result is some(opened) {
+// `wont_fit` has the name of the first text that won't fit in the picture.
+pub type Refusal = damaged | wont_fit(name: Text)
+
+pub fn read(saved: Str) -> Submission {
+  claim if succeeds {
     json.try_decode<Submission>(saved) is some(written)
-      and is_refit_of(opened, written)
-      and every box in opened.ad.boxes { is_fitted(box) }
+      and is_refit_of(result, written)
+      and every box in result.ad.boxes { is_fitted(box) }
   }
 
-  written = try json.try_decode<Submission>(saved)
-  if written.ad.boxes.any(box => box.id > highest_id or typeset.fitted(box) is none) { return none }
+  written = json.try_decode<Submission>(saved) else fail Refusal.damaged
+  if written.ad.boxes.any(box => box.id > highest_id) { fail Refusal.damaged }
+  if written.ad.boxes.find_where(box => typeset.fitted(box) is none) is some(at) {
+    fail Refusal.wont_fit(phrases.name_of(written.ad, at))
+  }
+
   refitted(written)
 }
 

@@ -17,6 +17,12 @@ test "a box that was flattened by hand gets its height back" {
   expect read(flattened) == submission
 }
 
+test "a file is refused for the first of its texts that won't fit" {
+  saved = json.encode(Example.broadband.submission()).replace(`"size":40`, `"size":400`)
+  expect read(saved) fails Refusal.wont_fit("Small print 1")
+  expect read(saved.replace(`"size":104`, `"size":400`)) fails Refusal.wont_fit("Claim 2")
+}
+
 test "a text that no longer fits is kept as it was, and the rest are still fitted" {
   huge = json.encode(Example.broadband.submission()).replace(`"size":130`, `"size":400`)
   flattened = json.decode<Submission>(huge.replace(`"height":58`, `"height":1`))
