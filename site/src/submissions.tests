@@ -149,6 +149,19 @@ test "saved work with a text that won't fit is queried, until the text is cut" {
   expect tab.count(css(".query")) == 0
 }
 
+test "a text that won't fit can be cut a key at a time, but can't be made longer" {
+  tab = open_with_too_many_lines()
+  pick(tab, "Small print 1")
+  tab.press_in("Wording", "ctrl+end")
+  tab.press("x")
+  expect tab.value("Wording") == "Terms\n".repeat(22)
+  for _ in 0..5 { tab.press("backspace") }
+  expect tab.value("Wording") == "Terms\n".repeat(21) + "T"
+  expect tab.value("Height") == "58" and tab.texts(css(".query")) == [fit_query]
+  tab.press("backspace")
+  expect tab.value("Height") == "1058" and not tab.is_visible(fit_query)
+}
+
 test "an advertisement isn't lost by a look at an example and a reload" {
   tab = open_tab("/")
   tab.type("Advertisement's name", "Second cut")
