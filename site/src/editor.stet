@@ -39,12 +39,18 @@ pub fn add(kind: Kind) {
 
 // Changes the selected box, and makes its area fit its words.
 pub fn change_box(make_change: fn(edit TimedBox), field: Str? = none) {
-  var box = copy desk.ad.boxes[@selected else return]
+  was = copy desk.ad.boxes[@selected else return]
+  var box = copy was
   make_change(edit box)
   fitted = typeset.fitted(box)
-    else return toasts.show("That much text won't fit in the picture at that size.", kind: :warning)
 
-  desk.change(work => work.submission.ad.update(fitted), field: field)
+  // Saved work may have a text that doesn't fit, and it may take many keys to cut it until it does.
+  is_being_cut = box.text.size < was.text.size and typeset.fitted(was) is none
+  if fitted is none and not is_being_cut {
+    return toasts.show("That much text won't fit in the picture at that size.", kind: :warning)
+  }
+
+  desk.change(work => work.submission.ad.update(fitted else box), field: field)
 }
 
 pub fn set_first_frame(frame: Int) {
