@@ -171,7 +171,10 @@ fn obstacle(review: Review, at: Size, look: Sight, frames: [Size]) -> Text? {
     :legible => none
     :off_screen => "off screen"
     :wordless => "blank"
-    :too_small => "smaller than {sight.least_size(review.office, review.ad.boxes[at].kind)} px"
+    :too_small => {
+      least = sight.least_size(review.office, review.ad.boxes[at].kind)
+      "smaller than {least} px ({review.office.measure.noun})"
+    }
     :covered => "covered by {listed(coverers(review, at, frames))}"
   }
 }

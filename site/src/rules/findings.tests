@@ -9,7 +9,7 @@ test "a text that shrinks is told how long it's too small" {
     == "Small print 1 is legible only in frames 10–76."
   expect about_shortfall(review, 2)
     == "Small print 1 (“Requires a 40% deposit. Subject to…”) needs 31 more frames (1.24 s). "
-      + "The reader finishes 9 of 14 words. It's smaller than 30 px for 83 frames."
+      + "The reader finishes 9 of 14 words. It's smaller than 30 px (font size) for 83 frames."
 }
 
 test "a miss gives each of its reasons, and blames only what really covers it" {

@@ -51,9 +51,16 @@ fn suggestion(remedy: read Remedy?) -> Text {
 }
 
 fn rules_applied(review: Review) -> Text {
-  office = review.office
+  (office, measure) = (review.office, review.office.measure)
+  share = if measure.percent == 100 {
+    ""
+  } else {
+    ", taken as {measure.percent}% of the font size,"
+  }
+
   "Rules applied: one text at a time, at {office.words_a_minute} words a minute, with "
-    + "{office.notice_ms} ms to find each. Text counts while it's uncovered and at least "
-    + "{office.least_headline_size} px high, or {office.least_small_print_size} px for small print, "
-    + "in a 1080 px picture. Frames are numbered from 0, at {review.ad.rate} a second."
+    + "{office.notice_ms} ms to find each. Text counts while it's uncovered and the "
+    + "{measure.noun}{share} is at least {office.least_headline_size} px, or "
+    + "{office.least_small_print_size} px for small print, in a 1080 px picture. "
+    + "Frames are numbered from 0, at {review.ad.rate} a second."
 }

@@ -1,7 +1,8 @@
-import ./ad { strip }
+import ./ad { ad_of, strip }
 import ./examples { reviewed }
-import ./office { FrameRate, Office }
-import ./review { Sketch, review_of, review_of_sketches, tangled }
+import ./office { FrameRate, Measure, Office }
+import ./review { Sketch, review_of, review_of_sketches, tangled, terms }
+import ./timed_box { TimedBox }
 
 const caution =
   "Each suggestion was checked by itself. They may clash, so the new cut needs another review."
@@ -27,9 +28,31 @@ test "the note says which text needs more time, and which condition misses its c
     caution,
     "",
     "Rules applied: one text at a time, at 240 words a minute, with 400 ms to find each. Text "
-      + "counts while it's uncovered and at least 44 px high, or 30 px for small print, in a "
-      + "1080 px picture. Frames are numbered from 0, at 25 a second.",
+      + "counts while it's uncovered and the font size is at least 44 px, or 30 px for small print, "
+      + "in a 1080 px picture. Frames are numbered from 0, at 25 a second.",
   ]
+}
+
+test "the findings and the rules say what a least size measures, and a suggestion is a font size" {
+  (measure, noun, share, font_size) = each(
+    (Measure.font_size, "font size", "", 30),
+    (Measure.capitals, "height of a capital", ", taken as 70% of the font size,", 43),
+    (Measure.small_x, "height of a small x", ", taken as 50% of the font size,", 60),
+  )
+
+  boxes = [
+    TimedBox { ..strip(:claim, "Free", 0, 99), size: 88 },
+    TimedBox { ..terms(0, 99), size: 29 },
+  ]
+  review = Review(ad_of(boxes), Office { measure })
+  lines = draft("", review, remedies.suggest(review)).lines()
+  expect lines.count(it => it.ends_with("It's smaller than 30 px ({noun}) for 99 frames.")) == 2
+  expect lines.count(
+    it => it == "Suggested: Keep Small print 1 at a font size of {font_size} px or more."
+  ) == 2
+  expect lines[lines.size - 1].contains(
+    "and the {noun}{share} is at least 44 px, or 30 px for small"
+  )
 }
 
 test "a note on an advertisement that passes has no points" {
@@ -54,8 +77,8 @@ test "the note has every fault, by this office's rules and at this advertisement
       [
         "2. Overload, 4.00 s to 7.00 s: 0 frames available, 21 needed. Small print 2 is never legible.",
         "Small print 2 (“Over 18s”) needs 21 more frames (0.70 s). The reader finishes 0 of 2 words. "
-          + "It's smaller than 25 px for 90 frames.",
-        "Suggested: Keep Small print 2 at least 25 px high.",
+          + "It's smaller than 25 px (font size) for 90 frames.",
+        "Suggested: Keep Small print 2 at a font size of 25 px or more.",
       ],
       [
         "3. Overload, 8.00 s to 10.50 s: 65 frames available, 96 needed. Claim 1 and Small print 1 "
@@ -79,8 +102,8 @@ test "the note has every fault, by this office's rules and at this advertisement
       ["Query: Small print 2 (“Over 18s”) isn't linked, so it wasn't checked against any claim."],
       [
         "Rules applied: one text at a time, at 200 words a minute, with 100 ms to find each. Text "
-          + "counts while it's uncovered and at least 50 px high, or 25 px for small print, in a "
-          + "1080 px picture. Frames are numbered from 0, at 30 a second.",
+          + "counts while it's uncovered and the font size is at least 50 px, or 25 px for small "
+          + "print, in a 1080 px picture. Frames are numbered from 0, at 30 a second.",
       ],
     ]
 }

@@ -6,12 +6,20 @@ pub type NoticeTime = Int where 0 <= it <= 10_000, "Give a time from 0 to 10000 
 pub type LetterSize = Int where 1 <= it <= 400, "Give a size from 1 to 400 pixels."
 pub type FrameRate = Int where 1 <= it <= 60
 
+// What an office's least sizes measure, and how much of the font size that's taken to be.
+pub table Measure | label: Str | noun: Str | percent: Int {
+  font_size | "Font size" | "font size" | 100
+  capitals | "Capitals" | "height of a capital" | 70
+  small_x | "Small x" | "height of a small x" | 50
+}
+
 pub data Office is Json {
   words_a_minute: WordsAMinute = 240,
   // The milliseconds that a reader spends finding each text, before its first word.
   notice_ms: NoticeTime = 400,
   least_headline_size: LetterSize = 44,
   least_small_print_size: LetterSize = 30,
+  measure: Measure = :font_size,
 }
 
 // Whether `frames` last long enough to find a text and read `words` of it. That's

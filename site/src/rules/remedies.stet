@@ -122,7 +122,7 @@ fn with_span(review: Review, at: Size, span: Span, advice: Str) -> Remedy {
 fn enlarged(review: Review, at: Size) -> Remedy? {
   if not review.sights[at].has(:too_small) { return none }
   box = review.ad.boxes[at]
-  least = try LetterSize.of(sight.least_size(review.office, box.kind))
+  least = try LetterSize.of(sight.least_font_size(review.office, box.kind))
   larger = TimedBox {
     ..box,
     size: max(box.size, least),
@@ -132,7 +132,7 @@ fn enlarged(review: Review, at: Size) -> Remedy? {
   with_box(
     review,
     try typeset.fitted(larger),
-    "Keep {name_of(review.ad, at)} at least {least} px high",
+    "Keep {name_of(review.ad, at)} at a font size of {least} px or more",
   )
 }
 

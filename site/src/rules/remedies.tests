@@ -1,14 +1,31 @@
-import ./ad { strip }
+import ./ad { ad_of, strip }
 import ./examples { reviewed }
 import ./note
-import ./office { FrameRate, Office }
+import ./office { FrameRate, LetterSize, Measure, Office }
 import ./review { Sketch, review_of, review_of_sketches, sketched, terms }
 
 test "the car loan's conditions should be larger and earlier" {
   review = reviewed(:car_loan)
-  expect for_shortfall(review, 2)?.advice == "Keep Small print 1 at least 30 px high"
-  expect review.misses.filter_map(miss => for_miss(review, miss)?.advice)
-    == ["Keep Small print 1 at least 30 px high", "Show Small print 2 in frames 180–374"]
+  expect for_shortfall(review, 2)?.advice == "Keep Small print 1 at a font size of 30 px or more"
+  expect review.misses.filter_map(miss => for_miss(review, miss)?.advice) == [
+    "Keep Small print 1 at a font size of 30 px or more",
+    "Show Small print 2 in frames 180–374",
+  ]
+}
+
+// The advice for one letter at 1 px, which has room to be any size.
+fn enlarging(least: LetterSize, measure: Measure) -> Text? {
+  ad = ad_of([TimedBox { ..strip(:claim, "A", 0, 99), size: 1 }])
+  for_shortfall(Review(ad, Office { least_headline_size: least, measure }), 0)?.advice
+}
+
+test "a text is enlarged to the smallest font size that will do, and never past 400 px" {
+  (measure, percent) = each((Measure.font_size, 100), (Measure.capitals, 70), (Measure.small_x, 50))
+  for least in 2..=400 {
+    smallest = List.filled_by(401, size => size).first_where(size => size * percent >= least * 100)
+    expect enlarging(least, measure)
+      == smallest.map(size => "Keep Claim 1 at a font size of {size} px or more")
+  }
 }
 
 test "a text is held past the frames that the next one needs" {
@@ -107,9 +124,9 @@ fn expect_told(before: Ad, remedy: Remedy) {
     if now != was or is_raised { expect told.contains(" {name_of(before, at)} ") }
     if now.span.start != was.span.start { expect told.contains(" {now.span.start} ") }
     if now.span.end != was.span.end { expect told.contains(" {now.span.end - 1} ") }
-    if now.area != was.area { expect told.contains("px high") }
+    if now.area != was.area { expect told.contains("font size of") }
     if is_resized {
-      expect told.contains("px high") or told.contains("change of size")
+      expect told.contains("font size of") or told.contains("change of size")
     }
 
     if is_raised { expect told.contains("to the front") }

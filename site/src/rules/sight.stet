@@ -14,13 +14,31 @@ pub fn least_size(office: Office, kind: Kind) -> Int {
   if kind.is_headline() { office.least_headline_size } else { office.least_small_print_size }
 }
 
+// Whether the office's share of a font size is at least its least size.
+spec fn is_large_enough(office: Office, kind: Kind, font_size: Int) -> Bool {
+  percent = match office.measure {
+    :font_size => 100
+    :capitals => 70
+    :small_x => 50
+  }
+
+  font_size * percent >= least_size(office, kind) * 100
+}
+
+// The smallest whole font size that's large enough. It may be more than a box can have.
+pub fn least_font_size(office: Office, kind: Kind) -> Int {
+  claim every size: Int { (size >= result) == is_large_enough(office, kind, size) }
+
+  (least_size(office, kind) * 100).ceil_div(office.measure.percent)
+}
+
 // The rule itself. A text is legible while it's on screen and large enough, and no box in front of
 // it touches any part of it.
 pub spec fn is_legible(ad: Ad, office: Office, at: Size, frame: Size) -> Bool {
   box = ad.boxes[at]
   box.span.has(frame)
     and box.word_count() > 0
-    and box.size_at(frame) >= least_size(office, box.kind)
+    and is_large_enough(office, box.kind, box.size_at(frame))
     and every front in at + 1..ad.boxes.size {
       not (ad.boxes[front].span.has(frame)
         and area_taken(ad.boxes[front]).overlaps(area_taken(box)))
@@ -76,10 +94,11 @@ pub fn sights_of(ad: Ad, office: Office, areas: [Area], at: Size) -> List<Sight>
 
   box = ad.boxes[at]
   (covers, words) = (boxes_over(areas, at), box.word_count())
+  least = least_font_size(office, box.kind)
   List<Sight>.filled_by(ad.frames(), frame => {
     if not box.span.has(frame) { return :off_screen }
     if words == 0 { return :wordless }
     if covers.any(cover => ad.boxes[cover].span.has(frame)) { return :covered }
-    if box.size_at(frame) < least_size(office, box.kind) { :too_small } else { :legible }
+    if box.size_at(frame) < least { :too_small } else { :legible }
   })
 }

@@ -60,7 +60,7 @@ test "every overload and miss is listed, with its own figures and suggestion" {
   expect becomes_true(10s, () => tab.count(css(".remedy")) > 0)
   expect tab.texts(css(".remedy")) == [
     "Hold Claim 2 until frame 89",
-    "Keep Small print 2 at least 25 px high",
+    "Keep Small print 2 at a font size of 25 px or more",
     "Hold Small print 1 until frame 345",
     "Bring Small print 1 to the front",
     "Show Small print 1 in frames 30–314",
