@@ -67,7 +67,7 @@ test "a condition is checked against each claim and price that's chosen, until o
 test "no other edit loses a link, and nor does a reload" {
   tab = open_with_three_links()
   tab.type("Wording", "Terms apply.")
-  enter(tab, "Letter size (px)", "36")
+  enter(tab, "Font size (px)", "36")
   enter(tab, "First frame", "360")
   expect missed(tab) == ["Claim 1", "Price 1", "Claim 3"]
 
@@ -116,9 +116,9 @@ test "moving the logo off the small print uncovers it" {
 test "letters can shrink, and a blank end size keeps them the same" {
   tab = open_tab("/")
   pick(tab, "Small print 1")
-  enter(tab, "Size at the end", "20")
+  enter(tab, "Font size at the end", "20")
   expect frames_of(tab, "[data-name='Small print 1'] .hatched") == "180–249"
-  enter(tab, "Size at the end", "")
+  enter(tab, "Font size at the end", "")
   expect tab.count(css("[data-name='Small print 1'] .hatched")) == 0
 }
 
@@ -162,7 +162,7 @@ test "a frame or a size that can't be is refused, with a reason" {
   pick(tab, "Small print 1")
   enter(tab, "Last frame", "500")
   expect tab.is_visible("Give a frame from 0 to 499.") and tab.value("Last frame") == "249"
-  enter(tab, "Letter size (px)", "400")
+  enter(tab, "Font size (px)", "400")
   expect tab.is_visible("That much text won't fit in the picture at that size.")
   expect tab.is_disabled("Undo")
 }

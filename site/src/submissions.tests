@@ -7,7 +7,7 @@ import ./views/office_form { enter, figures, open_rules }
 
 with test_tabs
 
-fn open_file(tab: BrowserTab, contents: [u8]) {
+pub fn open_file(tab: BrowserTab, contents: [u8]) {
   tab.add_file("cut.json", "application/json", contents)
   tab.type(css(".masthead input[type=file]"), "cut.json")
   wait(100ms)

@@ -78,11 +78,11 @@ view LinkField(box: TimedBox) {
 
 view SizeFields(box: TimedBox) {
   <label>
-    "Letter size (px)"
+    "Font size (px)"
     <input type="number" value={box.size} on.change={change_box(it => it.size = value)}/>
   </label>
   <label>
-    "Size at the end"
+    "Font size at the end"
     <input
       type="number"
       placeholder="Same"

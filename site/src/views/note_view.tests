@@ -33,7 +33,7 @@ test "the note that's copied is the whole draft for what's on the desk" with tes
 test "letters that are a pixel too small aren't called too much to read" with test_tabs {
   tab = open_offer()
   pick(tab, "Small print 1")
-  enter(tab, "Letter size (px)", "29")
+  enter(tab, "Font size (px)", "29")
   expect figures(tab) == ["0 frames", "60 frames"]
   tab.click("Draft note")
   expect tab.has_text(css(".note"), "Some text is never legible. 1 overloaded stretch and 1 missed")

@@ -3,7 +3,7 @@ import widgets/toasts
 import ../desk
 import ../rules/ad { Seconds }
 import ../rules/findings
-import ../rules/office { FrameRate }
+import ../rules/office { FrameRate, Measure }
 import ../rules/phrases
 
 const usual_rates: List<FrameRate> = [24, 25, 30, 50, 60]
@@ -50,7 +50,22 @@ pub view OfficeForm() {
         on.change={desk.change(work => work.office.least_small_print_size = value)}
       />
     </label>
-    <p class="hint">"Sizes are for a picture that's 1080 pixels high."</p>
+    <label class="whole-row">
+      "Least sizes measure"
+      <select
+        value={desk.office.measure}
+        on.change={desk.change(work => work.office.measure = value)}
+      >
+        for measure in Measure.all { <option value={measure.name}>{measure.label}</option> }
+      </select>
+    </label>
+    <p class="hint">
+      "Sizes are for a picture that's 1080 pixels high."
+      measure = desk.office.measure
+      if measure != :font_size {
+        " The {measure.noun} is taken as {measure.percent}% of the font size."
+      }
+    </p>
   </fieldset>
   <FormatFields/>
 }
