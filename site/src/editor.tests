@@ -167,6 +167,16 @@ test "a frame or a size that can't be is refused, with a reason" {
   expect tab.is_disabled("Undo")
 }
 
+const warning = ".toast[data-kind=warning]"
+
+test "typing past what fits shows one warning" {
+  tab = open_offer()
+  pick(tab, "Price 1")
+  tab.type("Wording", "W".repeat(30))
+  expect tab.value("Wording") == "W".repeat(17)
+  expect tab.count(css(warning)) == 1 and tab.has_text(css(warning), "won't fit")
+}
+
 test "a half-typed number goes to the box that it was typed for" {
   tab = open_tab("/")
   pick(tab, "Claim 1")
