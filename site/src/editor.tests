@@ -1,4 +1,4 @@
-import test_tabs { BrowserTab, css, open_tab, role }
+import test_tabs { BrowserTab, css, open_tab, role, wait }
 import ./desk { open_offer }
 import ./views/office_form { enter, figures }
 import ./views/timeline { frames_of }
@@ -175,6 +175,29 @@ test "typing past what fits shows one warning" {
   tab.type("Wording", "W".repeat(30))
   expect tab.value("Wording") == "W".repeat(17)
   expect tab.count(css(warning)) == 1 and tab.has_text(css(warning), "won't fit")
+}
+
+test "whichever entries are refused, only the last one's reason shows, and it then goes" {
+  set_time_limit(120s)
+  tab = open_offer()
+  pick(tab, "Small print 1")
+  for (panel, field, entry, reason) in [
+    ("Box", "Font size (px)", "400", "won't fit"),
+    ("Box", "Font size at the end", "400", "won't fit"),
+    ("Box", "First frame", "750", "from 0 to 749"),
+    ("Box", "Last frame", "-1", "from 0 to 749"),
+    ("Rules", "Length (seconds)", "5", "runs past 5 s"),
+    ("Rules", "Length (seconds)", "6", "runs past 6 s"),
+  ] {
+    tab.click(panel)
+    enter(tab, field, entry)
+    expect tab.count(css(warning)) == 1 and tab.has_text(css(warning), reason)
+  }
+
+  wait(6s)
+  expect tab.count(css(warning)) == 0
+  enter(tab, "Length (seconds)", "6")
+  expect tab.count(css(warning)) == 1
 }
 
 test "a half-typed number goes to the box that it was typed for" {
