@@ -1,6 +1,6 @@
 // Which box is selected, and what can be done to it.
-import widgets/toasts
 import ./desk
+import ./entries
 import ./playhead
 import ./rules/ad { Ad }
 import ./rules/placing
@@ -47,7 +47,7 @@ pub fn change_box(make_change: fn(edit TimedBox), field: Str? = none) {
   // Saved work may have a text that doesn't fit, and it may take many keys to cut it until it does.
   is_being_cut = box.text.size < was.text.size and typeset.fitted(was) is none
   if fitted is none and not is_being_cut {
-    return toasts.show("That much text won't fit in the picture at that size.", kind: :warning)
+    return entries.refuse("That much text won't fit in the picture at that size.")
   }
 
   desk.change(work => work.submission.ad.update(fitted else box), field: field)
@@ -66,7 +66,7 @@ pub fn set_last_frame(frame: Int) {
 
 fn accepts(frame: Int) -> Bool {
   if 0 <= frame <= playhead.last_frame { return true }
-  toasts.show("Give a frame from 0 to {playhead.last_frame}.", kind: :warning)
+  entries.refuse("Give a frame from 0 to {playhead.last_frame}.")
   false
 }
 

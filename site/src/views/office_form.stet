@@ -1,6 +1,7 @@
 // The office's rules, and the advertisement's length and frame rate.
 import widgets/toasts
 import ../desk
+import ../entries
 import ../rules/ad { Seconds }
 import ../rules/findings
 import ../rules/office { FrameRate, Measure }
@@ -92,7 +93,7 @@ view FormatFields() {
 fn set_seconds(seconds: Seconds) {
   desk.change(work => _ = work.submission.ad.set_seconds(seconds))
   if desk.ad.seconds != seconds {
-    toasts.show("A box runs past {seconds} s. Shorten or delete it first.", kind: :warning)
+    entries.refuse("A box runs past {seconds} s. Shorten or delete it first.")
   }
 }
 
