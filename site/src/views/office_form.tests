@@ -140,6 +140,13 @@ test "a speed that makes no sense is turned down" {
   expect tab.is_disabled("Undo")
 }
 
+test "a speed that's out of range is answered with the range" {
+  tab = open_rules()
+  enter(tab, "Words a minute", "5000")
+  expect tab.is_visible("Give a whole number of words a minute, from 30 to 1000.")
+  expect tab.value("Words a minute") == "240"
+}
+
 test "a new frame rate keeps the times and the playhead" {
   tab = open_rules()
   tab.type("Playhead", "100")
