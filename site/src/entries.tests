@@ -33,13 +33,13 @@ test "each speed, time, size and length takes just the range that its refusal gi
     ("Rules", "Length (seconds)", 1, 180),
   ] {
     tab.click(panel)
-    for wrong in ["{least - 1}", "{most + 1}", "9".repeat(20), "-"] {
-      expect_refused(tab, field, wrong, "from {least} to {most}.")
-    }
-
     for right in ["{most}", "{least}"] {
       enter(tab, field, right)
       expect tab.value(field) == right and not tab.is_visible("OK")
+    }
+
+    for wrong in ["{least - 1}", "{most + 1}", "9".repeat(20), "-"] {
+      expect_refused(tab, field, wrong, "from {least} to {most}.")
     }
   }
 }

@@ -5,7 +5,7 @@ import ./geometry { Span }
 import ./office { FrameRate }
 import ./timed_box { TimedBox }
 
-pub type Seconds = Int where 1 <= it <= 180, "Give a length from 1 to 180 seconds."
+pub type Seconds = Int where 1 <= it <= 180
 
 pub type Ad {
   pub readonly seconds: Seconds,

@@ -1,16 +1,16 @@
 // An office's rules for text on screen, and how long they say that a text takes to read.
 import json { Json }
 
-pub type WordsAMinute = Int where 30 <= it <= 1000, "Give a speed from 30 to 1000 words a minute."
-pub type NoticeTime = Int where 0 <= it <= 10_000, "Give a time from 0 to 10000 milliseconds."
-pub type LetterSize = Int where 1 <= it <= 400, "Give a size from 1 to 400 pixels."
+pub type WordsAMinute = Int where 30 <= it <= 1000
+pub type NoticeTime = Int where 0 <= it <= 10_000
+pub type LetterSize = Int where 1 <= it <= 400
 pub type FrameRate = Int where 1 <= it <= 60
 
 // What an office's least sizes measure, and how much of the font size that's taken to be.
-pub table Measure | label: Str | noun: Str | percent: Int {
-  font_size | "Font size" | "font size" | 100
-  capitals | "Capitals" | "height of a capital" | 70
-  small_x | "Small x" | "height of a small x" | 50
+pub table Measure | label: Str  | noun: Str             | percent: Int {
+  font_size       | "Font size" | "font size"           | 100
+  capitals        | "Capitals"  | "height of a capital" | 70
+  small_x         | "Small x"   | "height of a small x" | 50
 }
 
 pub data Office is Json {

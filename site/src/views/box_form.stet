@@ -1,11 +1,13 @@
 // The selected box's words, times, size, links and place.
 import icons { Icon }
+import page
 import text_search
 import widgets/combobox
 import ../desk
 import ../editor { change_box }
+import ../entries
 import ../rules/findings
-import ../rules/geometry { Area }
+import ../rules/geometry { Area, picture_height, picture_width }
 import ../rules/phrases
 import ../rules/placing
 import ../rules/timed_box { TimedBox }
@@ -79,37 +81,70 @@ view LinkField(box: TimedBox) {
 view SizeFields(box: TimedBox) {
   <label>
     "Font size (px)"
-    <input type="number" value={box.size} on.change={change_box(it => it.size = value)}/>
+    <input type="number" value="{box.size}" on.change={set_size(value)}/>
   </label>
   <label>
     "Font size at the end"
     <input
+      id="end-size"
       type="number"
       placeholder="Same"
-      value={box.end_size}
-      on.change={change_box(it => it.end_size = value)}
+      value={box.end_size.map(size => "{size}") else ""}
+      on.change={set_end_size(value)}
     />
   </label>
 }
 
+fn set_size(typed: Str) {
+  size = entries.size(typed) else return
+  change_box(it => it.size = size)
+}
+
+// The browser gives no text for an entry that isn't a number, but only a blank means "Same".
+fn set_end_size(typed: Str) {
+  if typed.is_empty() and not page.exists("#end-size:invalid") {
+    return change_box(it => it.end_size = none)
+  }
+
+  size = entries.size(typed) else return
+  change_box(it => it.end_size = size)
+}
+
 view PlaceFields(area: Area, has_own_height: Bool) {
-  fn set(changed: Area) { change_box(it => it.area = changed) }
+  // Any number that isn't negative gives the nearest area in the picture.
+  fn set(typed: Int, least: Int, most: Int, changed: Area) {
+    if typed < 0 { return entries.ask_for_range("pixels", least, most) }
+    change_box(it => it.area = changed)
+  }
 
   <div class="whole-row place">
     <label>
       "Left"
-      <input type="number" value={area.x} on.change={set(placing.moved_to(area, value, area.y))}/>
+      <input
+        type="number"
+        value={Int(area.x)}
+        on.change={set(value, 0, picture_width - area.width, placing.moved_to(area, value, area.y))}
+      />
     </label>
     <label>
       "Top"
-      <input type="number" value={area.y} on.change={set(placing.moved_to(area, area.x, value))}/>
+      <input
+        type="number"
+        value={Int(area.y)}
+        on.change={set(
+          value,
+          0,
+          picture_height - area.height,
+          placing.moved_to(area, area.x, value),
+        )}
+      />
     </label>
     <label>
       "Width"
       <input
         type="number"
-        value={area.width}
-        on.change={set(Area.nearest(area.x, area.y, value, area.height))}
+        value={Int(area.width)}
+        on.change={set(value, 1, picture_width, Area.nearest(area.x, area.y, value, area.height))}
       />
     </label>
     <label>
@@ -117,8 +152,8 @@ view PlaceFields(area: Area, has_own_height: Bool) {
       <input
         type="number"
         disabled={not has_own_height}
-        value={area.height}
-        on.change={set(Area.nearest(area.x, area.y, area.width, value))}
+        value={Int(area.height)}
+        on.change={set(value, 1, picture_height, Area.nearest(area.x, area.y, area.width, value))}
       />
     </label>
   </div>

@@ -2,7 +2,6 @@
 import widgets/toasts
 import ../desk
 import ../entries
-import ../rules/ad { Seconds }
 import ../rules/findings
 import ../rules/office { FrameRate, Measure }
 import ../rules/phrases
@@ -16,16 +15,24 @@ pub view OfficeForm() {
       "Words a minute"
       <input
         type="number"
-        value={desk.office.words_a_minute}
-        on.change={desk.change(work => work.office.words_a_minute = value)}
+        value="{desk.office.words_a_minute}"
+        on.change={
+          if entries.speed(value) is some(speed) {
+            desk.change(work => work.office.words_a_minute = speed)
+          }
+        }
       />
     </label>
     <label>
       "Time to find (ms)"
       <input
         type="number"
-        value={desk.office.notice_ms}
-        on.change={desk.change(work => work.office.notice_ms = value)}
+        value="{desk.office.notice_ms}"
+        on.change={
+          if entries.notice_time(value) is some(time) {
+            desk.change(work => work.office.notice_ms = time)
+          }
+        }
       />
     </label>
     <p class="hint">
@@ -39,16 +46,24 @@ pub view OfficeForm() {
       "Claims, prices (px)"
       <input
         type="number"
-        value={desk.office.least_headline_size}
-        on.change={desk.change(work => work.office.least_headline_size = value)}
+        value="{desk.office.least_headline_size}"
+        on.change={
+          if entries.size(value) is some(size) {
+            desk.change(work => work.office.least_headline_size = size)
+          }
+        }
       />
     </label>
     <label>
       "Small print (px)"
       <input
         type="number"
-        value={desk.office.least_small_print_size}
-        on.change={desk.change(work => work.office.least_small_print_size = value)}
+        value="{desk.office.least_small_print_size}"
+        on.change={
+          if entries.size(value) is some(size) {
+            desk.change(work => work.office.least_small_print_size = size)
+          }
+        }
       />
     </label>
     <label class="whole-row">
@@ -79,7 +94,7 @@ view FormatFields() {
     <legend>"This advertisement"</legend>
     <label>
       "Length (seconds)"
-      <input type="number" value={desk.ad.seconds} on.change={set_seconds(value)}/>
+      <input type="number" value="{desk.ad.seconds}" on.change={set_seconds(value)}/>
     </label>
     <label>
       "Frames a second"
@@ -90,7 +105,8 @@ view FormatFields() {
   </fieldset>
 }
 
-fn set_seconds(seconds: Seconds) {
+fn set_seconds(typed: Str) {
+  seconds = entries.length(typed) else return
   desk.change(work => _ = work.submission.ad.set_seconds(seconds))
   if desk.ad.seconds != seconds {
     entries.refuse("A box runs past {seconds} s. Shorten or delete it first.")
