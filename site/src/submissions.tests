@@ -1,7 +1,8 @@
 import test_tabs { BrowserTab, css, open_tab, role, wait }
-import ./desk { open_offer, open_review }
+import ./desk { Work, open_offer, open_review }
 import ./editor { pick }
 import ./rules/examples { Example, contract_offer, contract_terms }
+import ./rules/office { Office }
 import ./rules/review { tangled }
 import ./views/office_form { enter, figures, open_rules }
 
@@ -182,6 +183,30 @@ test "the recent advertisements fit a phone, and can be cleared" {
   tab.click("Clear this list")
   expect not tab.is_visible("Recent")
   expect not (tab.stored(:unsent, "work") else "embargo").contains("embargo")
+}
+
+fn embargoed_work() -> Text {
+  json.encode(Work {
+    submission: Submission { ..contract_offer(), title: "Under embargo" },
+    office: Office {},
+  })
+}
+
+fn replace_and_clear(tab: BrowserTab) {
+  tab.click("New")
+  tab.click("Recent")
+  tab.click("Clear this list")
+}
+
+test "clearing the list removes the copy that an earlier version saved" {
+  tab = open_tab("/")
+  tab.store(:local, "work", embargoed_work())
+  tab.reload()
+  expect tab.value("Advertisement's name") == "Under embargo"
+  replace_and_clear(tab)
+  expect tab.stored(:local, "work") is none
+  tab.reload()
+  expect tab.is_visible("Nothing to read yet")
 }
 
 type Replacement = blank | example | file | recent
