@@ -1,4 +1,4 @@
-import test_tabs { BrowserTab, css, open_tab, role, wait }
+import test_tabs { BrowserTab, TabStorageArea, css, open_tab, role, wait }
 import ./desk { Work, open_offer, open_review }
 import ./editor { pick }
 import ./rules/examples { Example, contract_offer, contract_terms }
@@ -207,6 +207,32 @@ test "clearing the list removes the copy that an earlier version saved" {
   expect tab.stored(:local, "work") is none
   tab.reload()
   expect tab.is_visible("Nothing to read yet")
+}
+
+fn keys_with(tab: BrowserTab, word: Str) -> List<Text> {
+  TabStorageArea.all.flat_map(area => {
+    tab.stored_keys(area)
+      .filter(key => (tab.stored(area, key) else "").contains(word))
+      .map(key => "{area.name} {key}")
+  })
+}
+
+// Storage sets a text aside before saving over it, if it's damaged or has a field that's unknown.
+test "clearing the list leaves no copy of that work, however another version saved it" {
+  set_time_limit(120s)
+  tab = open_tab("/")
+  work = embargoed_work()
+  for area in [TabStorageArea.local, :unsent] {
+    for text in [work, work.replace(`"office":{`, `"office":{"lux":1,`), work + "damage"] {
+      tab.store(:unsent, "work", none)
+      tab.store(area, "work", text)
+      tab.reload()
+      tab.type("Advertisement's name", "Under embargo 2")
+      expect not keys_with(tab, "embargo").is_empty()
+      replace_and_clear(tab)
+      expect keys_with(tab, "embargo") == []
+    }
+  }
 }
 
 type Replacement = blank | example | file | recent
