@@ -21,7 +21,7 @@ live store = storage.slot(
   on.outside_change: forget_history(),
 )
 
-// Earlier versions of the page saved here. It's only read, and only until there's newer work.
+// Earlier versions of the page saved here. It's never saved to, and only read until there's newer work.
 live old_store = storage.slot("work", first_work(), from_text: read_work)
 
 live has_saved = @store.found is not none or @store.is_unreadable
@@ -85,6 +85,17 @@ pub fn change(make_change: fn(edit Work), field: Str? = none) {
   if field is none or field != @typing_in { @history.record(before) }
   @typing_in = field.map(name => Text(name))
   @store.set(after)
+}
+
+// Removes what earlier versions saved, and the texts that a slot sets aside before it saves over
+// them. If the last save failed, one of those may be all that there is of the work on the desk.
+pub fn remove_old_copies() {
+  if @store.has_failed { return }
+  _ = Storage.set(:local, "work", none)
+  for key in ["work.replaced", "work.unread"] {
+    _ = Storage.set(:local, key, none)
+    _ = Storage.set(:unsent, key, none)
+  }
 }
 
 pub fn stop_typing() { @typing_in = none }

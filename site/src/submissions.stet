@@ -29,7 +29,10 @@ pub fn start(submission: Submission) {
   }
 }
 
-pub fn clear_recent() { desk.change(work => work.recent.clear()) }
+pub fn clear_recent() {
+  desk.change(work => work.recent.clear())
+  desk.remove_old_copies()
+}
 
 pub action open(file: File) {
   queue if running

@@ -225,6 +225,7 @@ test "clearing the list leaves no copy of that work, however another version sav
   for area in [TabStorageArea.local, :unsent] {
     for text in [work, work.replace(`"office":{`, `"office":{"lux":1,`), work + "damage"] {
       tab.store(:unsent, "work", none)
+      for key in ["work", "work.replaced", "work.unread"] { tab.store(:local, key, text) }
       tab.store(area, "work", text)
       tab.reload()
       tab.type("Advertisement's name", "Under embargo 2")
@@ -233,6 +234,16 @@ test "clearing the list leaves no copy of that work, however another version sav
       expect keys_with(tab, "embargo") == []
     }
   }
+}
+
+test "clearing the list keeps an earlier version's copy if nothing newer could be saved" {
+  tab = open_tab("/")
+  tab.store(:local, "work", embargoed_work())
+  tab.reload()
+  tab.set_storage_full(true)
+  replace_and_clear(tab)
+  tab.reload()
+  expect tab.value("Advertisement's name") == "Under embargo"
 }
 
 type Replacement = blank | example | file | recent
