@@ -21,7 +21,8 @@ live store = storage.slot(
   on.outside_change: forget_history(),
 )
 
-// Earlier versions of the page saved here. It's never saved to, and only read until there's newer work.
+// Earlier versions of the page saved here. It's never saved to, and only read until there's newer
+// work.
 live old_store = storage.slot("work", first_work(), from_text: read_work)
 
 live has_saved = @store.found is not none or @store.is_unreadable

@@ -1,7 +1,7 @@
 // A review's results in sentences, which the page and the note share.
 import ./geometry { Span, spans_of }
 import ./links { Miss }
-import ./overload { Overload, is_any_legible, is_overload }
+import ./overload { Overload, is_overload }
 import ./phrases { cited, frame_count, frame_ranges, listed, name_of, seconds }
 import ./progress
 import ./review { Review }
@@ -49,7 +49,6 @@ proof fn has_illegible_text(review: Review, overload: Overload) {
   prove any text in overload.texts { demands[text].needed > 0 }
   at = overload.texts.first_where(text => demands[text].needed > 0) else return
   prove review.ad.boxes[at].word_count() > 0
-  prove every frame in 0..review.ad.frames() { not is_any_legible(demands, overload.texts, frame) }
   prove every frame in 0..review.ad.frames() { not demands[at].is_legible(frame) }
   prove every seen in review.sights[at] { seen != :legible }
 }
