@@ -150,6 +150,15 @@ test "saved work with a text that won't fit is queried, until the text is cut" {
   expect tab.count(css(".query")) == 0
 }
 
+test "saved small print with no line breaks covers the price that it's drawn over" {
+  tab = open_tab("/")
+  offer = offer_saying("Terms ".repeat(400)).replace(`"end":400`, `"end":300`)
+  tab.store(:unsent, "work", `{"office":{},"submission":` + offer + "}")
+  tab.reload()
+  expect figures(tab) == ["0 frames", "35 frames", "200 frames", "2,510 frames"]
+  expect tab.texts(css(".query")) == [fit_query] and height_of_terms(tab) == "58"
+}
+
 test "a text that won't fit can be cut a key at a time, but can't be made longer" {
   tab = open_with_too_many_lines()
   pick(tab, "Small print 1")

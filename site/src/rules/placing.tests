@@ -1,10 +1,15 @@
-import ./ad { ad_of }
+import ./ad { ad_of, strip }
 
 test "a new box keeps clear of those that are on screen with it" {
   var ad = ad_of([])
   for _ in 0..3 { _ = ad.add(new_box(ad, :claim, 0)) }
   expect ad.boxes.map(box => box.area.y) == [140, 290, 440]
   expect new_box(ad, :claim, 75).area.y == 140
+}
+
+// These 22 lines take 1662 px about the middle of the top row, which is 50 px down.
+test "a new box keeps clear of a text that spills out of its own" {
+  expect new_box(ad_of([strip(:claim, "Terms\n".repeat(22), 0, 9)]), :claim, 0).area.y == 890
 }
 
 expect new_box(ad_of([]), :price, 249).span == Span { start: 249, end: 250 }

@@ -36,10 +36,24 @@ test "typed lines that spill out of their box cover and are covered" {
   expect frames_when(:covered, [spilling, price]) == [(0, 9)]
 }
 
-test "a text with no line breaks is judged by its box, even if it can't be fitted" {
-  long = strip(:claim, "Terms ".repeat(200), 0, 10, row: 5)
+test "a text with no line breaks that can't be fitted covers and is covered where it spills" {
+  (price, long) = (strip(:price, "£5", 0, 10), strip(:claim, "Terms ".repeat(200), 0, 10, row: 5))
   expect typeset.fitted(long) is none
-  expect frames_when(:legible, [long, strip(:price, "£5", 0, 10)]) == [(0, 9)]
+  expect frames_when(:covered, [price, long]) == [(0, 9)]
+  expect frames_when(:covered, [long, price]) == [(0, 9)]
+}
+
+test "one word that's too wide covers what's beside its box, and nothing below it" {
+  area = Area { x: 900, y: 0, width: 100, height: 100 }
+  wide = TimedBox { ..strip(:claim, "W".repeat(40), 0, 10), area }
+  for (y, covered) in [(Size(99), 1), (100, 0)] {
+    price = TimedBox {
+      ..strip(:price, "£5", 0, 10),
+      area: Area { x: 0, y, width: 200, height: 90 },
+    }
+
+    expect frames_when(:covered, [price, wide]).size == covered
+  }
 }
 
 test "small print and headlines have their own least sizes" {

@@ -119,8 +119,8 @@ fn fitted_to_width(box: TimedBox, width: Int) -> TimedBox? {
   TimedBox { ..box, area: Area.nearest(box.area.x, box.area.y, width, height) }
 }
 
-// Where a box covers others, and can be covered. That's its own area, unless it's a text of several
-// typed lines that can't be fitted. Those are drawn about the middle of its area, and spill out.
+// Where a box covers others, and can be covered. That's its own area, unless it's a text that can't
+// be fitted. Its lines are drawn about the middle of its area, and spill out.
 pub fn area_taken(box: TimedBox) -> Area {
   claim every x: Int {
     every y: Int {
@@ -128,9 +128,9 @@ pub fn area_taken(box: TimedBox) -> Area {
     }
   }
 
-  claim if wording.typed_lines(box.text).size < 2 or fitted(box) is not none { result == box.area }
+  claim if fitted(box) is not none { result == box.area }
 
-  if wording.typed_lines(box.text).size < 2 or fitted(box) is not none { return box.area }
+  if fitted(box) is not none { return box.area }
   Area { x, y, width, height } = box.area
   across = (width_needed(box) - width).ceil_div(2)
   down = max(0, height_needed(box) - height).ceil_div(2)
