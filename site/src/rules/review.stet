@@ -80,14 +80,8 @@ pub fn Review.new(ad: Ad, office: Office) -> Review {
   claim result.ad == ad and result.office == office
   claim terminates
 
-  // These work out the frames and the room that are needed, which only trillions of words or
-  // letters could overflow.
-  claim never panics except [
-    Office.frames_to_read,
-    overload.measure,
-    prelude.Slice.sum,
-    typeset.pixels,
-  ]
+  // These work out the frames that are needed, which only trillions of words could overflow.
+  claim never panics except [Office.frames_to_read, overload.measure, prelude.Slice.sum]
 
   areas = sight.areas_of(ad)
   var sights = List<List<Sight>>(), demands = List<Demand>()

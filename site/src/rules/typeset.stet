@@ -122,6 +122,7 @@ fn fitted_to_width(box: TimedBox, width: Int) -> TimedBox? {
 // Where a box covers others, and can be covered. That's its own area, unless it's a text that can't
 // be fitted. Its lines are drawn about the middle of its area, and spill out.
 pub fn area_taken(box: TimedBox) -> Area {
+  claim never panics
   claim every x: Int {
     every y: Int {
       if box.area.has_pixel(x, y) { result.has_pixel(x, y) }
@@ -148,4 +149,10 @@ fn height_needed(box: TimedBox) -> Int {
   pixels(box, max(1, lines_of(box).size) * line_height + padding)
 }
 
-fn pixels(box: TimedBox, length: Int) -> Int { (length * largest_size(box)).ceil_div(100) }
+// The whole hundreds are scaled apart from the rest, so that no word is long enough to overflow.
+fn pixels(box: TimedBox, length: Int) -> Int {
+  claim (result - 1) * 100 < length * largest_size(box) <= result * 100
+
+  size = largest_size(box)
+  length / 100 * size + (length % 100 * size).ceil_div(100)
+}

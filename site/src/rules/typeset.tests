@@ -87,3 +87,8 @@ test "each typed line is drawn as it would be alone, and a wordless one takes no
   expect lines.flat_map(line => line.map(word => word.number))
     == List<Size>.filled_by(typed.sum(it => it.0.size), number => number)
 }
+
+test "a length that would overflow if it were multiplied first is still measured exactly" {
+  box = TimedBox { ..narrow("", 10), size: 399 }
+  expect pixels(box, 40_000_000_000_000_001) == 159_600_000_000_000_004
+}
