@@ -39,6 +39,13 @@ test "the review follows a dragged edge, and the whole drag is one step to undo"
   expect bar_of(tab, "Small print 2") == "150–299" and tab.is_disabled("Undo")
 }
 
+test "a row stays under the pointer when its drag clears the overload" {
+  tab = open_wide()
+  top = tab.bounding_box(css(".rows")).y
+  pull_bar(tab, "Small print 2", ".edge.last", 60)
+  expect figures(tab) == [] and tab.bounding_box(css(".rows")).y == top
+}
+
 test "a dragged bar keeps its length, and snaps to another's edge" {
   tab = open_wide()
   pull_bar(tab, "Claim 1", ".bar", 9)

@@ -75,7 +75,8 @@ header { display: flex; flex-wrap: wrap; align-items: center; gap: 8px 16px; pad
 
 .band { z-index: -1; inset-block: 26px 8px; border-inline: 1px solid var(--fault); background: var(--fault-wash); }
 
-.overload-lane { min-height: 20px; }
+/* There's always room for one lane, so the rows stay put as a drag makes or clears an overload. */
+.overloads, .overload-lane { min-height: 20px; }
 .band-title { padding-right: 4px; color: var(--fault); font-size: 11px; line-height: 1.2; }
 .short { display: none; }
 .stretch { inset-block: 4px; min-width: 3px; border-radius: 3px; background: #c9302a; }

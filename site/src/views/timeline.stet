@@ -1,4 +1,4 @@
-// The timeline: a ruler, the reader's own lane, a row for each box, and the overloads across them.
+// The timeline: a ruler, the reader's own lane, a lane for each overload, and a row for each box.
 import icons { Icon }
 import extra/sortable { Sortable }
 import ../desk
@@ -17,8 +17,8 @@ pub view Timeline() {
     <div class="lanes">
       <Ruler/>
       <ReaderLane/>
+      <div class="overloads"><OverloadLanes/></div>
       <BoxRows/>
-      <OverloadLanes/>
       <div class="overlay">
         <OverloadBands/>
         <div class="playhead" style.left="{percent_along(playhead.frame)}%"></div>

@@ -134,3 +134,10 @@ test "two overloads at the same time don't hide each other's figures" {
   titles = tab.bounding_boxes(css(".band-title .long"))
   expect titles.size == 3 and not titles[0].overlaps(titles[1])
 }
+
+test "the overloads' lanes are between the reader's lane and the boxes' rows" {
+  tab = open_review(tangled())
+  (reader, rows) = (tab.bounding_box(css(".reader")), tab.bounding_box(css(".rows")))
+  lanes = tab.bounding_boxes(css(".overload-lane"))
+  expect lanes.size == 3 and lanes.all(lane => reader.y < lane.y and lane.y + lane.height <= rows.y)
+}
