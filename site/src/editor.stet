@@ -4,6 +4,7 @@ import ./entries
 import ./playhead
 import ./rules/ad { Ad }
 import ./rules/placing
+import ./rules/rewording
 import ./rules/timed_box { Kind, TimedBox }
 import ./rules/typeset
 
@@ -37,20 +38,20 @@ pub fn add(kind: Kind) {
   Window.focus("wording")
 }
 
-// Changes the selected box, and makes its area fit its words.
-pub fn change_box(make_change: fn(edit TimedBox), field: Str? = none) {
-  was = copy desk.ad.boxes[@selected else return]
-  var box = copy was
+const wont_fit = "That much text won't fit in the picture at that size."
+
+// Changes the selected box's frames, place or sizes, and makes its area fit its words.
+pub fn change_box(make_change: fn(edit TimedBox)) {
+  var box = copy desk.ad.boxes[@selected else return]
   make_change(edit box)
-  fitted = typeset.fitted(box)
+  fitted = typeset.fitted(box) else return entries.refuse(wont_fit)
+  desk.change(work => work.submission.ad.update(fitted))
+}
 
-  // Saved work may have a text that doesn't fit, and it may take many keys to cut it until it does.
-  is_being_cut = box.text.size < was.text.size and typeset.fitted(was) is none
-  if fitted is none and not is_being_cut {
-    return entries.refuse("That much text won't fit in the picture at that size.")
-  }
-
-  desk.change(work => work.submission.ad.update(fitted else box), field: field)
+pub fn reword(wording: Str) {
+  text = desk.ad.boxes[@selected else return].text_id()
+  changed = rewording.reworded(desk.ad, text, wording) else return entries.refuse(wont_fit)
+  desk.change(work => work.submission.ad = copy changed, field: "wording {text}")
 }
 
 pub fn set_first_frame(frame: Int) {
@@ -73,8 +74,8 @@ fn accepts(frame: Int) -> Bool {
 pub fn link_to(headlines: [Size]) {
   claim before Ad.link(_, _, linked) { linked == headlines }
 
-  id = @selected_id else return
-  desk.change(work => work.submission.ad.link(id, headlines))
+  text = desk.ad.boxes[@selected else return].text_id()
+  desk.change(work => work.submission.ad.link(text, headlines))
 }
 
 pub fn delete() {

@@ -64,6 +64,7 @@ test "a damaged file is refused, and changes nothing" {
     (`"seconds":20`, `"seconds":2`),
     (`"x":260`, `"x":1900`),
     (`"id":1,`, `"id":72057594037927936,`),
+    (`"id":1,`, `"id":1,"showing_of":72057594037927936,`),
   )
 
   open_file(tab, tab.downloads()[0].text().replace(good, bad))

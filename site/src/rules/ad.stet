@@ -7,6 +7,9 @@ import ./timed_box { TimedBox }
 
 pub type Seconds = Int where 1 <= it <= 180
 
+// Showings are lettered from a to z.
+pub const most_showings = 26
+
 pub type Ad {
   pub readonly seconds: Seconds,
   pub readonly rate: FrameRate,
@@ -23,16 +26,36 @@ pub type Ad {
   claim every box in @boxes {
     every id in box.qualifies { box.kind == :small_print and has_headline(@boxes, id) }
   }
+  // Showings are one text.
+  // allow(slow-guard): as above.
+  claim every box in @boxes {
+    every other in @boxes {
+      if box.text_id() == other.text_id() { are_one_text(box, other) }
+    }
+  }
+  // allow(slow-guard): as above.
+  claim every box in @boxes { showing_count(@boxes, box.text_id()) <= most_showings }
 
 pub Ad is Json
 
 fn has_headline(boxes: [TimedBox], id: Size) -> Bool {
-  boxes.any(box => box.id == id and box.kind.is_headline())
+  boxes.any(box => box.text_id() == id and box.kind.is_headline())
 }
 
-// Whether one box is a condition of another. Both are known by their ids, which no change alters.
+fn are_one_text(a: TimedBox, b: TimedBox) -> Bool {
+  a.kind == b.kind
+    and a.text == b.text
+    and a.qualifies == b.qualifies
+    and (a.id == b.id or not (a.is_chosen and b.is_chosen))
+}
+
+fn showing_count(boxes: [TimedBox], text: Size) -> Size {
+  boxes.count(box => box.text_id() == text)
+}
+
+// Whether one text is a condition of another. Both are known by their text ids.
 pub spec fn Ad.has_link(self, condition: Size, headline: Size) -> Bool {
-  any box in @boxes { box.id == condition and box.qualifies.has(headline) }
+  any box in @boxes { box.text_id() == condition and box.qualifies.has(headline) }
 }
 
 pub spec fn has_same_links(a: Ad, b: Ad) -> Bool {
@@ -64,25 +87,135 @@ pub fn Ad.position_of(self, id: Size) -> Size? {
 
 pub fn Ad.box(self, id: Size) -> TimedBox? { @boxes.first_where(box => box.id == id) }
 
-// Puts a copy of `box` in front of the others, with no links, and returns its new id.
+pub fn Ad.showing_count(self, text: Size) -> Size { showing_count(@boxes, text) }
+
+// Whether the box at this place is its text's "Read it here" showing. A text's only showing is, and
+// so is a picture.
+pub fn Ad.is_marked(self, at: Size) -> Bool {
+  not @boxes.any(other => other.is_marked_before(@boxes[at]))
+}
+
+// Ids count up, so a lower one is older.
+fn Ad.unused_id(self) -> Size {
+  claim every box in @boxes { box.id < result and box.text_id() < result }
+
+  (@boxes.map(box => max(box.id, box.text_id())).max() else 0) + 1
+}
+
+// Puts a copy of `box` in front of the others, as a new text with no links, and returns its new id.
 pub fn Ad.add(edit self, box: TimedBox) -> Size {
   require box.span.end <= @frames()
-  claim @boxes == old @boxes + [TimedBox { ..box, id: result, qualifies: [] }]
+  claim @boxes == old @boxes + [TimedBox { ..box, id: result, qualifies: [], showing_of: none }]
   claim has_same_format(self, old self) and has_same_links(self, old self)
 
-  id = (@boxes.map(it => it.id).max() else 0) + 1
-  @boxes.push(TimedBox { ..box, id, qualifies: [] })
+  id = @unused_id()
+  @boxes.push(TimedBox { ..box, id, qualifies: [], showing_of: none })
   id
 }
 
-// Replaces the box that has this one's id, if there is one. Its kind and its links stay the same.
+// Puts another showing like this one in front of the others, and returns its id. It's none for a
+// picture, or for a text that has all the showings that it can.
+pub fn Ad.show_again(edit self, id: Size, span: Span) -> Size? {
+  require span.end <= @frames()
+  claim has_same_format(self, old self) and has_same_links(self, old self)
+  claim (result is not none) == any was in old @boxes {
+    was.id == id and was.kind != :picture and (old self).showing_count(was.text_id()) < 26
+  }
+
+  claim if result is some(newest) {
+    every was in old @boxes {
+      was.id < newest
+        and if was.id == id {
+          @boxes
+            == old @boxes
+              + [TimedBox { ..was, id: newest, span, showing_of: was.text_id(), is_chosen: false }]
+        }
+    }
+  } else {
+    self == old self
+  }
+
+  box = copy @boxes[try @position_of(id)]
+  if box.kind == :picture or @showing_count(box.text_id()) >= most_showings { return none }
+  newest = @unused_id()
+  @boxes.push(TimedBox { ..box, id: newest, span, showing_of: box.text_id(), is_chosen: false })
+  newest
+}
+
+// Makes one of several showings a new text, with copies of the links to and from the old one.
+pub fn Ad.separate(edit self, id: Size) {
+  claim has_same_format(self, old self) and @boxes.size == old @boxes.size
+  claim every at, was in old @boxes {
+    now = @boxes[at]
+    if was.id == id and (old self).showing_count(was.text_id()) > 1 {
+      now == TimedBox { ..was, showing_of: now.text_id(), is_chosen: false }
+        and every other in old @boxes { other.text_id() < now.text_id() }
+    } else {
+      now == TimedBox { ..was, qualifies: now.qualifies }
+    }
+  }
+
+  // Any two boxes are linked just if they were before.
+  claim every condition, was in old @boxes {
+    every headline, other in old @boxes {
+      @boxes[condition].qualifies.has(@boxes[headline].text_id())
+        == was.qualifies.has(other.text_id())
+    }
+  }
+
+  at = @position_of(id) else return
+  (text, new_text) = (@boxes[at].text_id(), @unused_id())
+  if @showing_count(text) < 2 { return }
+  @boxes = @boxes.map(box => {
+    if box.id == id {
+      TimedBox { ..box, showing_of: new_text, is_chosen: false }
+    } else if box.qualifies.has(text) {
+      TimedBox { ..box, qualifies: box.qualifies + [new_text] }
+    } else {
+      box
+    }
+  })
+}
+
+// Moves a text's "Read it here" mark to this showing.
+pub fn Ad.mark(edit self, id: Size) {
+  claim has_same_format(self, old self) and @boxes.size == old @boxes.size
+  claim every at, was in old @boxes {
+    is_sibling = any box in old @boxes { box.id == id and box.text_id() == was.text_id() }
+    @boxes[at]
+      == TimedBox { ..was, is_chosen: if is_sibling { was.id == id } else { was.is_chosen } }
+  }
+
+  claim every at, box in @boxes {
+    if box.id == id { @is_marked(at) }
+  }
+
+  text = @boxes[@position_of(id) else return].text_id()
+  @boxes = @boxes.map(box => {
+    if box.text_id() == text { TimedBox { ..box, is_chosen: box.id == id } } else { box }
+  })
+}
+
+// Changes the wording of all a text's showings, and leaves their areas as they are.
+pub fn Ad.reword(edit self, text: Size, wording: Str) {
+  claim has_same_format(self, old self) and @boxes.size == old @boxes.size
+  claim every at, was in old @boxes {
+    @boxes[at] == if was.text_id() == text { TimedBox { ..was, text: wording } } else { was }
+  }
+
+  @boxes = @boxes.map(box => {
+    if box.text_id() == text { TimedBox { ..box, text: wording } } else { box }
+  })
+}
+
+// Gives this one's frames, place and sizes to the box that has its id, if there is one.
 pub fn Ad.update(edit self, box: TimedBox) {
   require box.span.end <= @frames()
   claim @boxes.size == old @boxes.size
   claim every at, was in old @boxes {
     @boxes[at]
       == if was.id == box.id {
-        TimedBox { ..box, kind: was.kind, qualifies: was.qualifies }
+        TimedBox { ..was, span: box.span, area: box.area, size: box.size, end_size: box.end_size }
       } else {
         was
       }
@@ -91,7 +224,8 @@ pub fn Ad.update(edit self, box: TimedBox) {
   claim has_same_format(self, old self) and has_same_links(self, old self)
 
   at = @position_of(box.id) else return
-  @boxes[at] = TimedBox { ..box, kind: @boxes[at].kind, qualifies: copy @boxes[at].qualifies }
+  (span, area, size, end_size) = (box.span, box.area, box.size, box.end_size)
+  @boxes[at] = TimedBox { ..copy @boxes[at], span, area, size, end_size }
 }
 
 pub fn Ad.remove(edit self, id: Size) {
@@ -102,37 +236,42 @@ pub fn Ad.remove(edit self, id: Size) {
     self == old self
   }
 
-  // Only the links to and from that box go with it.
+  // A link goes only with the last showing of one of its two texts.
   claim every condition: Size {
     every headline: Size {
       @has_link(condition, headline)
-        == ((old self).has_link(condition, headline) and condition != id and headline != id)
+        == ((old self).has_link(condition, headline)
+          and (any box in @boxes { box.text_id() == condition })
+          and any box in @boxes { box.text_id() == headline })
     }
   }
 
   at = @position_of(id) else return
-  @boxes = @boxes.map(box => TimedBox { ..box, qualifies: box.qualifies.filter(it => it != id) })
-  @boxes.remove(at)
+  text = @boxes.remove(at).text_id()
+  if @boxes.any(box => box.text_id() == text) { return }
+  @boxes = @boxes.map(box => TimedBox { ..box, qualifies: box.qualifies.filter(it => it != text) })
 }
 
-// Makes a box the condition of just these headlines. Ids that aren't a headline's are left out.
+// Makes a text the condition of just these headlines. Ids that aren't a headline's are left out.
 pub fn Ad.link(edit self, condition: Size, headlines: [Size]) {
   claim has_same_format(self, old self) and differ_only_in_links(@boxes, old @boxes)
   claim every at, was in old @boxes {
-    if was.id == condition and was.kind == :small_print {
+    if was.text_id() == condition and was.kind == :small_print {
       every id: Size {
         @boxes[at].qualifies.has(id)
           == (headlines.has(id)
-            and any box in old @boxes { box.id == id and box.kind is :claim | :price })
+            and any box in old @boxes { box.text_id() == id and box.kind is :claim | :price })
       }
     } else {
       @boxes[at] == was
     }
   }
 
-  at = @position_of(condition) else return
-  if @boxes[at].kind != :small_print { return }
-  @boxes[at].qualifies = headlines.filter(id => has_headline(@boxes, id))
+  qualifies = headlines.filter(id => has_headline(@boxes, id))
+  @boxes = @boxes.map(box => {
+    is_condition = box.text_id() == condition and box.kind == :small_print
+    if is_condition { TimedBox { ..box, qualifies } } else { box }
+  })
 }
 
 // Moves a box to another place in the order from back to front.

@@ -15,6 +15,12 @@ pub fn ad_of(boxes: [TimedBox]) -> Ad {
   ad
 }
 
+// Shows a box again in these frames, and returns the new showing.
+pub fn again(edit ad: Ad, id: Size, start: Size, end: Size) -> TimedBox {
+  newest = ad.show_again(id, Span { start, end }) else panic("it can't be shown again")
+  ad.box(newest) else panic("it was just added")
+}
+
 fn offer() -> Ad {
   ad_of([
     strip(:claim, "Free", 0, 50),
@@ -68,4 +74,76 @@ test "a new frame rate keeps every link" {
   var ad = offer()
   ad.set_rate(each(1, 24, 60))
   expect ad.boxes.map(box => box.qualifies) == [[], [], [1, 2]]
+}
+
+// The price is also in boxes 4 and 6, and the terms in box 5.
+pub fn repeated_offer() -> Ad {
+  var ad = offer()
+  for id in [Size(2), 3, 4] { _ = again(edit ad, id, 200, 250) }
+  ad
+}
+
+fn links_of(ad: Ad) -> List<(Size, List<Size>)> {
+  ad.boxes.map(box => (box.text_id(), box.qualifies))
+}
+
+fn marked_ids(ad: Ad) -> List<Size> {
+  ad.positions().filter(at => ad.is_marked(at)).map(at => ad.boxes[at].id)
+}
+
+test "showings share their links, which last until the last showing goes" {
+  var ad = repeated_offer()
+  ad.link(3, [2])
+  for id in [Size(2), 3, 4] { ad.remove(id) }
+  expect links_of(ad) == [(1, []), (3, [2]), (2, [])]
+  ad.remove(6)
+  expect links_of(ad) == [(1, []), (3, [])]
+}
+
+test "a showing that's made separate gets copies of the links to and from it" {
+  var ad = repeated_offer()
+  ad.separate(2)
+  ad.separate(5)
+  expect links_of(ad) == [(1, []), (7, []), (3, [1, 2, 7]), (2, []), (8, [1, 2, 7]), (2, [])]
+  expect ad.add(strip(:claim, "New", 0, 1)) == 9
+}
+
+test "the original has the mark until another is marked, and then the oldest takes it back" {
+  var ad = repeated_offer()
+  ad.restack(2, 9)
+  expect marked_ids(ad) == [1, 3, 2]
+  for id in [Size(4), 6] { ad.mark(id) }
+  expect marked_ids(ad) == [1, 3, 6]
+  _ = again(edit ad, 6, 0, 1)
+  expect marked_ids(ad) == [1, 3, 6]
+  ad.remove(2)
+  ad.separate(6)
+  expect marked_ids(ad) == [1, 3, 4, 6]
+}
+
+test "a text has up to 26 showings, and a picture isn't shown again" {
+  var ad = ad_of([strip(:claim, "Free", 0, 9), strip(:picture, "Logo", 0, 9)])
+  for _ in 0..25 { _ = again(edit ad, 1, 0, 9) }
+  for id in [Size(1), 2] { expect ad.show_again(id, Span { start: 0, end: 9 }) is none }
+  one_more = json.encode(ad).replace(
+    `"id":2,"kind":"picture","text":"Logo"`,
+    `"id":2,"showing_of":1,"kind":"claim","text":"Free"`,
+  )
+  expect json.try_decode<Ad>(one_more) is none
+  expect json.try_decode<Ad>(one_more.replace(`"id":2,"showing_of":1`, `"id":2`)) is not none
+}
+
+test "saved showings are read back, unless they disagree" {
+  var ad = repeated_offer()
+  ad.mark(4)
+  saved = json.encode(ad)
+  expect json.try_decode<Ad>(saved) == ad
+  for (good, bad) in [
+    (`"id":5,"kind":"small_print","text":"Terms"`, `"id":5,"kind":"small_print","text":"Other"`),
+    (`"id":4,"kind":"price"`, `"id":4,"kind":"claim"`),
+    (`[1,2],"showing_of"`, `[1],"showing_of"`),
+    (`"is_chosen":false`, `"is_chosen":true`),
+  ] {
+    expect json.try_decode<Ad>(saved.replace(good, bad)) is none
+  }
 }

@@ -20,7 +20,7 @@ pub fn read(saved: Str) -> Submission {
   }
 
   written = json.try_decode<Submission>(saved) else fail Refusal.damaged
-  if written.ad.boxes.any(box => box.id > highest_id) { fail Refusal.damaged }
+  if written.ad.boxes.any(box => max(box.id, box.text_id()) > highest_id) { fail Refusal.damaged }
   if written.ad.boxes.find_where(box => typeset.fitted(box) is none) is some(at) {
     fail Refusal.wont_fit(phrases.name_of(written.ad, at))
   }

@@ -1,4 +1,4 @@
-// One thing on screen: a line of text, or a picture that may cover text.
+// One thing on screen: a showing of a text, or a picture that may cover text.
 import json { Json }
 import ./geometry { Area, Span }
 import ./office { LetterSize }
@@ -24,8 +24,22 @@ pub data TimedBox is Json {
   size: LetterSize,
   // The size on the last frame, for letters that grow or shrink.
   end_size: LetterSize? = none,
-  // The ids of the headlines that this is a condition of.
+  // The text ids of the headlines that this is a condition of.
   qualifies: List<Size> = [],
+  // The id of the text that this shows, unless that's the box's own id.
+  showing_of: Size? = none,
+  // Whether the reviewer has put her text's "Read it here" mark on this showing.
+  is_chosen: Bool = false,
+}
+
+// All the showings of a text have this in common, and it outlasts any one of them.
+pub fn TimedBox.text_id(self) -> Size { @showing_of else @id }
+
+// Whether this showing has a better right to the mark than another of the same text. The one that
+// was chosen has it, or else the oldest.
+pub fn TimedBox.is_marked_before(self, other: TimedBox) -> Bool {
+  @text_id() == other.text_id()
+    and if @is_chosen == other.is_chosen { @id < other.id } else { @is_chosen }
 }
 
 pub fn TimedBox.word_count(self) -> Size {

@@ -26,7 +26,7 @@ pub view BoxForm(at: Size, box: TimedBox) {
         id="wording"
         rows="1"
         value={box.text}
-        on.input={change_box(it => it.text = copy value, field: "wording {box.id}")}
+        on.input={editor.reword(value)}
         on.blur={desk.stop_typing()}
       ></textarea>
     </label>
