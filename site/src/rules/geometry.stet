@@ -48,6 +48,11 @@ pub fn Span.has(self, frame: Int) -> Bool { @start <= frame < @end }
 
 pub fn Span.length(self) -> Size { @end - @start }
 
+// The shortest span that has both of these.
+pub fn Span.joined(self, other: Span) -> Span {
+  Span { start: min(@start, other.start), end: max(@end, other.end) }
+}
+
 pub spec fn is_ascending(frames: [Size]) -> Bool {
   every later in 0..frames.size {
     every earlier in 0..later { frames[earlier] < frames[later] }

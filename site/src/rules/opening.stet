@@ -9,7 +9,7 @@ import ./typeset { is_fitted }
 // New boxes count on from the highest id, so there has to be room above it.
 const highest_id = 1_000_000_000
 
-// `wont_fit` has the name of the first text that won't fit in the picture.
+// `wont_fit` has the name of the first showing that won't fit in the picture.
 pub type Refusal = damaged | wont_fit(name: Text)
 
 pub fn read(saved: Str) -> Submission {
@@ -22,7 +22,7 @@ pub fn read(saved: Str) -> Submission {
   written = json.try_decode<Submission>(saved) else fail Refusal.damaged
   if written.ad.boxes.any(box => max(box.id, box.text_id()) > highest_id) { fail Refusal.damaged }
   if written.ad.boxes.find_where(box => typeset.fitted(box) is none) is some(at) {
-    fail Refusal.wont_fit(phrases.name_of(written.ad, at))
+    fail Refusal.wont_fit(phrases.name_of_showing(written.ad, at))
   }
 
   refitted(written)

@@ -5,13 +5,25 @@ import ./wording
 
 const longest_quote = 6
 
-// Boxes of each kind are numbered in the order that they were added, as in "Small print 2".
+// Texts of each kind are numbered in the order that they were added, as in "Small print 2".
 pub fn name_of(ad: Ad, at: Size) -> Text {
   box = ad.boxes[at]
-  "{box.kind.label} {ad.boxes.count(other => other.kind == box.kind and other.id <= box.id)}"
+  older = ad.boxes.filter_map(other => {
+    if other.kind == box.kind and other.text_id() <= box.text_id() { other.text_id() } else { none }
+  })
+
+  "{box.kind.label} {Set.of(older).size}"
 }
 
-// A box's name and its first few words.
+// Two or more showings are lettered from the oldest, as in "Small print 2b".
+pub fn name_of_showing(ad: Ad, at: Size) -> Text {
+  box = ad.boxes[at]
+  if ad.showing_count(box.text_id()) == 1 { return name_of(ad, at) }
+  older = ad.boxes.count(other => other.text_id() == box.text_id() and other.id < box.id)
+  "{name_of(ad, at)}{Char(u8(Int('a') + older))}"
+}
+
+// A text's name and its first few words.
 pub fn cited(ad: Ad, at: Size) -> Text {
   words = wording.words_of(ad.boxes[at].text)
   if words.is_empty() { return name_of(ad, at) }
