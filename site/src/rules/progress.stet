@@ -1,5 +1,6 @@
 // How far the reader has got with each text at the playhead.
 import ./review { Review }
+import ./showings { is_same_text, marked_of, showings_of }
 import ./sight { is_legible }
 
 // `read` counts the words that are finished by the end of a frame, and `reached` those that ever
@@ -8,25 +9,43 @@ pub data Progress { words: Size, read: Size, reached: Size, is_being_read: Bool,
 
 pub type WordState = read | current | unread | never_reached
 
+// The showing that the reader's eye is on. It's the marked one, as long as that's legible.
+pub fn showing_read(review: Review, frame: Size) -> Size? {
+  claim if review.schedule.attention[frame] is some(text) {
+    result is some(at)
+      and is_same_text(review.ad, at, text)
+      and is_legible(review.ad, review.office, at, frame)
+  } else {
+    result is none
+  }
+
+  text = try review.schedule.attention[frame]
+  if review.sights[text][frame] == :legible { return text }
+  showings_of(review.ad, text).first_where(at => review.sights[at][frame] == :legible)
+}
+
+// All of a text's showings have the same words read, but only one is being read.
 pub fn progress_of(review: Review, at: Size, frame: Size) -> Progress {
   claim if result.is_being_read { is_legible(review.ad, review.office, at, frame) }
-  claim result.is_being_read == (review.schedule.attention[frame] == some(at))
+  claim result.is_being_read == (showing_read(review, frame) == some(at))
   claim result.read <= result.reached
 
   (office, rate, schedule) = (review.office, review.ad.rate, review.schedule)
-  words = review.ad.boxes[at].word_count()
-  spent = schedule.attention[..frame + 1].count(held => held == some(at))
+  (text, words) = (marked_of(review.ad, at), review.ad.boxes[at].word_count())
+  spent = schedule.attention[..frame + 1].count(held => held == some(text))
   Progress {
     words,
     read: min(words, office.words_read_in(spent, rate)),
-    reached: words_reached(review, at),
-    is_being_read: schedule.attention[frame] == some(at),
+    reached: words_reached(review, text),
+    is_being_read: showing_read(review, frame) == some(at),
     is_found: spent * 1000 > office.notice_ms * rate,
   }
 }
 
 // How many of a text's words the reader has finished when the advertisement ends.
 pub fn words_reached(review: Review, at: Size) -> Size {
+  require review.ad.is_marked(at)
+
   // So a text has red words just if the review says that it needs more time.
   claim (result < review.ad.boxes[at].word_count()) == (review.schedule.shortfall(at) > 0)
 

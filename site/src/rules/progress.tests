@@ -1,6 +1,7 @@
-import ./ad { ad_of, strip }
+import ./ad { ad_of, again, strip }
 import ./office { Office }
 import ./review { tangled }
+import ./timed_box { TimedBox }
 
 test "the reader finds a text, reads it a word at a time, and runs out of frames" {
   // Finding takes 10 frames and each word takes 5, so there's time for two words and a bit.
@@ -23,4 +24,16 @@ test "finding a text and reading a word take their time at the advertisement's o
   review = tangled()
   expect [242, 243, 250, 251].map(frame => progress_of(review, 0, frame).current_word())
     == [none, 0, 0, 1]
+}
+
+test "the reader carries on from one showing to the next, and is on only one of them at a time" {
+  var ad = ad_of([strip(:claim, "one two three", 100, 108)])
+  ad.update(TimedBox { ..again(edit ad, 1, 104, 130), area: strip(:claim, "", 0, 1, row: 1).area })
+
+  _ = again(edit ad, 1, 200, 250)
+  review = Review(ad, Office { words_a_minute: 300, notice_ms: 0 })
+  expect [107, 108, 114, 115, 200].map(frame => showing_read(review, frame))
+    == [0, 1, 1, none, none]
+  expect [0, 1].map(at => progress_of(review, at, 108).current_word()) == [none, 1]
+  expect progress_of(review, 2, 200).read == 3
 }

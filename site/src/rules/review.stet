@@ -7,13 +7,17 @@ import ./office { Office, is_just_enough }
 import ./overload { Overload, adds_up, is_one_stretch, is_overload, share_no_text }
 import ./planner
 import ./schedule { Demand, Schedule, spent_on }
-import ./sight { Sight, is_legible, sight_at }
+import ./showings { is_on_screen, run_of }
+import ./sight { Sight, are_sights_of, is_legibility_of, is_text_legible }
 
-// Every box has a demand, in the same order. A picture's is for no frames.
+// Every box has a demand, in the same order. A text is known by the place of its marked showing, so
+// any other showing's demand is for no frames, as a picture's is.
 pub type Review {
   pub readonly ad: Ad,
   pub readonly office: Office,
   pub readonly sights: List<List<Sight>>,
+  // When each text is legible, in any of its runs.
+  pub readonly legible: List<List<Bool>>,
   pub readonly schedule: Schedule,
   pub readonly overloads: List<Overload>,
   pub readonly misses: List<Miss>,
@@ -21,11 +25,10 @@ pub type Review {
   claim @schedule.attention.size == @ad.frames() and @schedule.demands.size == @ad.boxes.size
   claim every at, demand in @schedule.demands { is_demand_of(@ad, @office, at, demand) }
   // What the page draws and says about each box in each frame comes from its sights.
-  claim @sights.size == @ad.boxes.size
-  claim every at, seen in @sights { are_sights_of(@ad, @office, at, seen) }
+  claim are_sights_of(@ad, @office, @sights) and is_legibility_of(@ad, @office, @legible)
   // The reader takes in one text at a time, and only while it's uncovered and large enough.
   claim every frame, held in @schedule.attention {
-    if held is some(at) { is_legible(@ad, @office, at, frame) }
+    if held is some(at) { is_text_legible(@ad, @office, at, frame) }
   }
   // A text goes short only for the sake of those that README.md says are served before it.
   claim planner.is_fair(@schedule.demands, @ad.frames(), @schedule.given)
@@ -55,25 +58,36 @@ pub type Review {
       every frame in 0..@ad.frames() {
         is_flagged(@misses, condition, headline, frame)
           == (is_linked(@ad, condition, headline)
-            and @ad.boxes[headline].span.has(frame)
-            and not is_legible(@ad, @office, condition, frame))
+            and is_on_screen(@ad, headline, frame)
+            and not is_text_legible(@ad, @office, condition, frame))
       }
     }
   }
 
 spec fn is_demand_of(ad: Ad, office: Office, at: Size, demand: Demand) -> Bool {
-  demand.needed == office.frames_to_read(ad.boxes[at].word_count(), ad.rate)
-    and is_just_enough(office, ad.rate, demand.needed, ad.boxes[at].word_count())
+  words = if ad.is_marked(at) { ad.boxes[at].word_count() } else { 0 }
+  demand.needed == office.frames_to_read(words, ad.rate)
+    and is_just_enough(office, ad.rate, demand.needed, words)
     and demand.is_small_print == (ad.boxes[at].kind == :small_print)
     and demand.legible.size == ad.frames()
     and every frame in 0..ad.frames() {
-      demand.is_legible(frame) == is_legible(ad, office, at, frame)
+      demand.is_legible(frame)
+        == (ad.is_marked(at)
+          and run_of(ad, at).has(frame)
+          and is_text_legible(ad, office, at, frame))
     }
 }
 
-spec fn are_sights_of(ad: Ad, office: Office, at: Size, seen: [Sight]) -> Bool {
-  seen.size == ad.frames()
-    and every frame, sight in seen { sight == sight_at(ad, office, at, frame) }
+fn demand_of(ad: Ad, office: Office, legible: [List<Bool>], at: Size) -> Demand {
+  proved require at < ad.boxes.size and is_legibility_of(ad, office, legible)
+  claim is_demand_of(ad, office, at, result)
+
+  (box, run) = (ad.boxes[at], run_of(ad, at))
+  Demand {
+    needed: office.frames_to_read(if ad.is_marked(at) { box.word_count() } else { 0 }, ad.rate),
+    legible: List<Bool>.filled_by(ad.frames(), frame => run.has(frame) and legible[at][frame]),
+    is_small_print: box.kind == :small_print,
+  }
 }
 
 pub fn Review.new(ad: Ad, office: Office) -> Review {
@@ -84,21 +98,19 @@ pub fn Review.new(ad: Ad, office: Office) -> Review {
   claim never panics except [Office.frames_to_read, overload.measure, prelude.Slice.sum]
 
   areas = sight.areas_of(ad)
-  var sights = List<List<Sight>>(), demands = List<Demand>()
-  for at, box in ad.boxes {
-    seen = sight.sights_of(ad, office, areas, at)
-    demands.push(Demand {
-      needed: office.frames_to_read(box.word_count(), ad.rate),
-      legible: seen.map(it => it == :legible),
-      is_small_print: box.kind == :small_print,
-    })
-
-    sights.push(seen)
-  }
-
+  sights = List<List<Sight>>.filled_by(ad.boxes.size, at => sight.sights_of(ad, office, areas, at))
+  legible = sight.legibility_of(ad, office, sights)
+  demands = List<Demand>.filled_by(ad.boxes.size, at => demand_of(ad, office, legible, at))
   plan = planner.plan(demands, ad.frames())
-  (overloads, misses) = (overload.overloads(plan), links.misses(ad, demands))
-  Review { ad, office, sights, schedule: plan.schedule, overloads, misses }
+  (overloads, misses) = (overload.overloads(plan), links.misses(ad, office, legible))
+  Review { ad, office, sights, legible, schedule: plan.schedule, overloads, misses }
+}
+
+// The harm would be to add up a text's reading time across a frame in which it's off screen.
+pub proof fn reading_is_in_one_run(review: Review, at: Size, first: Size, last: Size) {
+  require first <= last < review.ad.frames()
+  require review.schedule.attention[first] == some(at), review.schedule.attention[last] == some(at)
+  claim every frame in first..=last { is_on_screen(review.ad, at, frame) }
 }
 
 pub fn Review.passes(self) -> Bool {
@@ -106,7 +118,8 @@ pub fn Review.passes(self) -> Bool {
   // headline without its condition.
   claim if result {
     every at, box in @ad.boxes {
-      spent_on(@schedule.attention, at) == @office.frames_to_read(box.word_count(), @ad.rate)
+      spent_on(@schedule.attention, showings.marked_of(@ad, at))
+        == @office.frames_to_read(box.word_count(), @ad.rate)
     }
   }
 
@@ -114,7 +127,9 @@ pub fn Review.passes(self) -> Bool {
     every at, condition in @ad.boxes {
       every headline in @ad.boxes {
         every frame in headline.span.start..headline.span.end {
-          if condition.qualifies.has(headline.id) { is_legible(@ad, @office, at, frame) }
+          if condition.qualifies.has(headline.text_id()) {
+            is_text_legible(@ad, @office, at, frame)
+          }
         }
       }
     }
@@ -128,8 +143,8 @@ pub fn Review.passes(self) -> Bool {
   @overloads.is_empty() and @misses.is_empty()
 }
 
-// From an overload's first available frame to its last. A text that's never legible has none, so
-// its stretch is its time on screen.
+// From an overload's first available frame to its last. A text that can't be read has none, so
+// its stretch is its marked run.
 pub fn Review.stretch_of(self, overload: Overload) -> Span {
   claim if is_ascending(overload.available) and not overload.available.is_empty() {
     overload.available.has(result.start)
@@ -137,6 +152,6 @@ pub fn Review.stretch_of(self, overload: Overload) -> Span {
       and every frame in overload.available { result.has(frame) }
   }
 
-  start = overload.available.first() else return @ad.boxes[overload.texts[0]].span
+  start = overload.available.first() else return run_of(@ad, overload.texts[0])
   Span { start, end: overload.available[overload.available.size - 1] + 1 }
 }

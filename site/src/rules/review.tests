@@ -1,4 +1,4 @@
-import ./ad { ad_of, strip }
+import ./ad { ad_of, again, strip }
 import ./geometry { Area, Span, spans_of }
 import ./office { FrameRate }
 import ./timed_box { Kind, TimedBox }
@@ -117,4 +117,32 @@ test "the longest advertisement is reviewed, with sixty texts that each overlap 
 test "a condition that has only an invisible mark in it is blank" {
   pasted = TimedBox { ..terms(0, 50), text: "\u{200E}" }
   expect apart(review_of([strip(:claim, "Free", 0, 50), pasted])) == [(0, 50)]
+}
+
+test "a text is read only in its marked showing's run, and a frame that two show counts once" {
+  var ad = ad_of([strip(:claim, "a b c d e f", 0, 10)])
+  ad.update(TimedBox { ..again(edit ad, 1, 5, 20), area: terms(0, 1).area })
+  later = again(edit ad, 1, 21, 46)
+  expect Review(ad, brisk).overloads.map(it => (it.available.size, it.needed)) == [(20, 30)]
+  ad.mark(later.id)
+  expect Review(ad, brisk).overloads.map(it => (it.available.size, it.needed)) == [(25, 30)]
+}
+
+test "who goes short goes by the marked run's end, and then by the marked showing's place" {
+  var ad = ad_of([strip(:claim, "a b c", 0, 20), strip(:price, "a b c", 0, 20, row: 1)])
+  _ = again(edit ad, 1, 100, 200)
+  front = again(edit ad, 1, 0, 5)
+  expect Review(ad, brisk).schedule.given == [15, 5, 0, 0]
+  ad.mark(front.id)
+  expect Review(ad, brisk).schedule.given == [0, 15, 0, 5]
+}
+
+test "a condition has to be there in every run of its claim, and any showing will do" {
+  var ad = ad_of([strip(:claim, "Free", 0, 50), terms(0, 25)])
+  for (id, start, end) in [(Size(1), Size(200), Size(250)), (2, 25, 50), (2, 210, 250)] {
+    _ = again(edit ad, id, start, end)
+  }
+
+  review = Review(ad, brisk)
+  expect review.misses.size == 1 and apart(review) == [(200, 210)]
 }

@@ -2,6 +2,7 @@
 import ./ad { Ad }
 import ./geometry { Area }
 import ./office { Office }
+import ./showings { is_same_text }
 import ./timed_box { Kind, TimedBox }
 import ./typeset { area_taken }
 
@@ -32,7 +33,7 @@ pub fn least_font_size(office: Office, kind: Kind) -> Int {
   (least_size(office, kind) * 100).ceil_div(office.measure.percent)
 }
 
-// The rule itself. A text is legible while it's on screen and large enough, and no box in front of
+// The rule itself. A showing is legible while it's on screen and large enough, and no box in front of
 // it touches any part of it.
 pub spec fn is_legible(ad: Ad, office: Office, at: Size, frame: Size) -> Bool {
   box = ad.boxes[at]
@@ -43,6 +44,13 @@ pub spec fn is_legible(ad: Ad, office: Office, at: Size, frame: Size) -> Bool {
       not (ad.boxes[front].span.has(frame)
         and area_taken(ad.boxes[front]).overlaps(area_taken(box)))
     }
+}
+
+// A text is legible when any of its showings is.
+pub spec fn is_text_legible(ad: Ad, office: Office, at: Size, frame: Size) -> Bool {
+  any showing in 0..ad.boxes.size {
+    is_same_text(ad, showing, at) and is_legible(ad, office, showing, frame)
+  }
 }
 
 // The first reason that a box can't be read in a frame, which is the one that the page gives.
@@ -100,5 +108,33 @@ pub fn sights_of(ad: Ad, office: Office, areas: [Area], at: Size) -> List<Sight>
     if words == 0 { return :wordless }
     if covers.any(cover => ad.boxes[cover].span.has(frame)) { return :covered }
     if box.size_at(frame) < least { :too_small } else { :legible }
+  })
+}
+
+// Whether `sights` has how each box looks in each frame.
+pub spec fn are_sights_of(ad: Ad, office: Office, sights: [List<Sight>]) -> Bool {
+  sights.size == ad.boxes.size and every at, seen in sights {
+    seen.size == ad.frames() and every frame, sight in seen {
+      sight == sight_at(ad, office, at, frame)
+    }
+  }
+}
+
+// Whether `legible` says when each text is legible, at the place of its marked showing.
+pub spec fn is_legibility_of(ad: Ad, office: Office, legible: [List<Bool>]) -> Bool {
+  legible.size == ad.boxes.size and every at, frames in legible {
+    frames.size == ad.frames() and every frame, it in frames {
+      it == (ad.is_marked(at) and is_text_legible(ad, office, at, frame))
+    }
+  }
+}
+
+pub fn legibility_of(ad: Ad, office: Office, sights: [List<Sight>]) -> List<List<Bool>> {
+  proved require are_sights_of(ad, office, sights)
+  claim is_legibility_of(ad, office, result)
+
+  List<List<Bool>>.filled_by(ad.boxes.size, at => {
+    places = if ad.is_marked(at) { showings.showings_of(ad, at) } else { [] }
+    List<Bool>.filled_by(ad.frames(), frame => places.any(it => sights[it][frame] == :legible))
   })
 }
