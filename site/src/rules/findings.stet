@@ -2,23 +2,28 @@
 import ./geometry { Span, spans_of }
 import ./links { Miss }
 import ./overload { Overload, is_overload }
-import ./phrases { cited, frame_count, frame_ranges, listed, name_of, seconds }
+import ./phrases { cited, frame_count, frame_ranges, listed, name_of, name_of_showing, seconds }
 import ./progress
 import ./review { Review }
-import ./sight { Sight }
+import ./showings { has_several_runs, run_of, showings_of }
+import ./sight { Sight, is_text_legible }
 import ./typeset
 import ./wording
+
+const never_legible_there = "Some text is never legible where it's read"
 
 pub fn verdict(review: Review) -> Text {
   claim (result == "One reader can read it all") == (review.passes() and has_text(review))
 
   spec some_has_frames = any overload in review.overloads { not overload.available.is_empty() }
   claim (result == "Too much to read") == some_has_frames
-  claim (result == "Some text is never legible")
-    == (not review.overloads.is_empty() and not some_has_frames)
+  spec none_has_frames = not review.overloads.is_empty() and not some_has_frames
+  claim (result == "Some text is never legible" or result == never_legible_there) == none_has_frames
 
   // The harm would be to tell an advertiser that a text can never be read when it can.
-  claim if result == "Some text is never legible" { is_some_text_never_legible(review) }
+  claim (result == "Some text is never legible")
+    == (none_has_frames and is_some_text_never_legible(review))
+  claim if result == never_legible_there { is_some_run_never_legible(review) }
 
   if review.passes() {
     return if has_text(review) { "One reader can read it all" } else { "Nothing to read yet" }
@@ -28,7 +33,7 @@ pub fn verdict(review: Review) -> Text {
     "Readable, but a condition is adrift"
   } else if review.overloads.all(overload => overload.available.is_empty()) {
     proof has_illegible_text(review, review.overloads[0])
-    "Some text is never legible"
+    if has_unseen_text(review) { "Some text is never legible" } else { never_legible_there }
   } else {
     "Too much to read"
   }
@@ -36,13 +41,34 @@ pub fn verdict(review: Review) -> Text {
 
 spec fn is_some_text_never_legible(review: Review) -> Bool {
   any at, box in review.ad.boxes {
-    box.word_count() > 0 and every seen in review.sights[at] { seen != :legible }
+    review.ad.is_marked(at) and box.word_count() > 0 and every frame in 0..review.ad.frames() {
+      not is_text_legible(review.ad, review.office, at, frame)
+    }
   }
+}
+
+spec fn is_some_run_never_legible(review: Review) -> Bool {
+  any at, box in review.ad.boxes {
+    review.ad.is_marked(at) and box.word_count() > 0 and every frame in 0..review.ad.frames() {
+      not (run_of(review.ad, at).has(frame)
+        and is_text_legible(review.ad, review.office, at, frame))
+    }
+  }
+}
+
+fn has_unseen_text(review: Review) -> Bool {
+  claim result == is_some_text_never_legible(review)
+
+  for at, demand in review.schedule.demands {
+    if demand.needed > 0 and not review.legible[at].has(true) { return true }
+  }
+
+  false
 }
 
 proof fn has_illegible_text(review: Review, overload: Overload) {
   require review.overloads.has(overload), overload.available.is_empty()
-  claim is_some_text_never_legible(review)
+  claim is_some_run_never_legible(review)
 
   demands = review.schedule.demands
   prove is_overload(overload, demands, review.ad.frames())
@@ -50,7 +76,6 @@ proof fn has_illegible_text(review: Review, overload: Overload) {
   at = overload.texts.first_where(text => demands[text].needed > 0) else return
   prove review.ad.boxes[at].word_count() > 0
   prove every frame in 0..review.ad.frames() { not demands[at].is_legible(frame) }
-  prove every seen in review.sights[at] { seen != :legible }
 }
 
 pub fn has_text(review: Review) -> Bool {
@@ -96,7 +121,7 @@ pub fn overloads_in_order(review: Review) -> List<Overload> {
 pub fn texts_of(review: Review, overload: Overload) -> List<Size> {
   claim is_permutation(result, overload.texts)
 
-  overload.texts.sorted_by(at => (review.ad.boxes[at].span.start, at))
+  overload.texts.sorted_by(at => (run_of(review.ad, at).start, at))
 }
 
 pub fn short_texts_of(review: Review, overload: Overload) -> List<Size> {
@@ -114,9 +139,17 @@ pub fn times(review: Review, span: Span) -> Text {
 // Says who is competing, and for which frames.
 pub fn about_overload(review: Review, overload: Overload) -> Text {
   names = listed(texts_of(review, overload).map(at => name_of(review.ad, at)))
-  if overload.available.is_empty() { return "{names} is never legible." }
   frames = frame_ranges(spans_of(overload.available))
-  if overload.texts.size == 1 { return "{names} is legible only in {frames}." }
+  if overload.texts.size == 1 {
+    scope = if has_several_runs(review.ad, overload.texts[0]) { "In its marked run, " } else { "" }
+    how_legible = if overload.available.is_empty() {
+      "never legible"
+    } else {
+      "legible only in {frames}"
+    }
+
+    return "{scope}{names} is {how_legible}."
+  }
 
   too_brief = texts_of(review, overload).filter(at => not fits_alone(review, at))
   alone = if too_brief.is_empty() {
@@ -128,8 +161,9 @@ pub fn about_overload(review: Review, overload: Overload) -> Text {
   "{names} compete for {frames}. {alone}"
 }
 
+// These are the frames in the text's marked run.
 pub fn legible_frames(review: Review, at: Size) -> Size {
-  review.sights[at].count(it => it == :legible)
+  review.schedule.demands[at].legible.count(it => it)
 }
 
 pub fn fits_alone(review: Review, at: Size) -> Bool {
@@ -141,13 +175,21 @@ pub fn about_shortfall(review: Review, at: Size) -> Text {
   (box, lack) = (review.ad.boxes[at], review.schedule.shortfall(at))
   more = "{lack.with_noun("more frame", "more frames")} ({seconds(review.ad, lack)})"
   reached = "{progress.words_reached(review, at)} of {box.word_count().with_noun("word", "words")}"
-  lost = obstacles(review, at, List<Size>.filled_by(box.span.length(), it => box.span.start + it))
-  "{cited(review.ad, at)} needs {more}. The reader finishes {reached}.{lost}"
+  run = run_of(review.ad, at)
+  lost = obstacles(review, at, run.frames())
+  uncounted = if has_several_runs(review.ad, at) {
+    " It's read in {name_of_showing(review.ad, at)}'s run, {frame_ranges([run])}, and its other "
+      + "runs weren't counted."
+  } else {
+    ""
+  }
+
+  "{cited(review.ad, at)} needs {more}. The reader finishes {reached}.{lost}{uncounted}"
 }
 
 pub fn about_miss(review: Review, miss: Miss) -> Text {
   (condition, headline) = (cited(review.ad, miss.condition), cited(review.ad, miss.headline))
-  shown = review.ad.boxes[miss.headline].span.length()
+  shown = showings.frames_on_screen(review.ad, miss.headline).size
   how_long = if miss.apart.size == shown { "any" } else { "{miss.apart.size}" }
   frames = frame_ranges(spans_of(miss.apart))
   "{condition} qualifies {headline}, but can't be read in {how_long} of that line's "
@@ -155,9 +197,12 @@ pub fn about_miss(review: Review, miss: Miss) -> Text {
 }
 
 // A sentence on why a text is illegible in some of these frames, after a space. It may be empty.
+// In each frame it goes by the showing that comes nearest to being legible.
 fn obstacles(review: Review, at: Size, frames: [Size]) -> Text {
+  places = showings_of(review.ad, at)
+  looks = frames.map(frame => (frame, sight.best_of(review.sights, places, frame)))
   reasons = Sight.all.filter_map(look => {
-    affected = frames.filter(frame => review.sights[at][frame] == look)
+    affected = looks.filter_map(((frame, seen)) => if seen == look { frame } else { none })
     if affected.is_empty() { return none }
     "{try obstacle(review, at, look, affected)} for {frame_count(affected.size)}"
   })
@@ -179,28 +224,36 @@ fn obstacle(review: Review, at: Size, look: Sight, frames: [Size]) -> Text? {
 }
 
 fn coverers(review: Review, at: Size, frames: [Size]) -> List<Text> {
-  sight.boxes_over(sight.areas_of(review.ad), at)
-    .filter(cover => frames.any(frame => review.ad.boxes[cover].span.has(frame)))
-    .map(cover => name_of(review.ad, cover))
+  (boxes, areas) = (review.ad.boxes, sight.areas_of(review.ad))
+  covers = showings_of(review.ad, at).flat_map(showing => {
+    sight.boxes_over(areas, showing).filter(cover => {
+      frames.any(frame => boxes[showing].span.has(frame) and boxes[cover].span.has(frame))
+    })
+  })
+
+  Set.of(covers).keys().sorted().map(cover => name_of_showing(review.ad, cover))
 }
 
 // What the review couldn't check. These aren't faults, since some small print qualifies nothing.
 pub fn queries(review: Review) -> List<Text> {
   var found = List<Text>()
   for at, box in review.ad.boxes {
-    if box.kind != :picture and box.word_count() == 0 {
+    // What a text's showings share is queried once.
+    is_text = box.kind != :picture and review.ad.is_marked(at)
+    if is_text and box.word_count() == 0 {
       found.push("{name_of(review.ad, at)} has no words yet.")
-    } else if box.kind == :small_print and box.qualifies.is_empty() {
+    } else if is_text and box.kind == :small_print and box.qualifies.is_empty() {
       found.push("{cited(review.ad, at)} isn't linked, so it wasn't checked against any claim.")
     }
 
     if typeset.fitted(box) is none {
       found.push(
-        "{name_of(review.ad, at)} won't fit in the picture, so some of it may be cut off or covered."
+        "{name_of_showing(review.ad, at)} won't fit in the picture, so some of it may be cut off or "
+          + "covered."
       )
     }
 
-    if box.kind != :picture and wording.has_unspaced_words(box.text) {
+    if is_text and wording.has_unspaced_words(box.text) {
       found.push(
         "{name_of(review.ad, at)} was counted as {box.word_count().with_noun("word", "words")}, but its "
           + "language has no spaces between words. It may need more time than this review allows."

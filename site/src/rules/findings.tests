@@ -1,6 +1,6 @@
-import ./ad { strip }
+import ./ad { ad_of, again, strip }
 import ./examples { reviewed }
-import ./review { review_of, terms }
+import ./review { brisk, review_of, terms }
 import ./timed_box { Kind, TimedBox }
 
 test "a text that shrinks is told how long it's too small" {
@@ -104,4 +104,58 @@ test "a text of any kind is queried just if some of it is written without spaces
     expect said.any(it => it.contains("no spaces")) == (kind != :picture and unspaced.has(words))
     expect said.any(it => it.contains("isn't linked")) == (kind == :small_print)
   }
+}
+
+test "a text that goes short is told that its other runs weren't counted, if it has any" {
+  var ad = ad_of([terms(0, 5)])
+  _ = again(edit ad, 1, 5, 10)
+  opening = "Small print 1 (“Subject to our terms”) needs 10 more frames (0.40 s). "
+    + "The reader finishes 2 of 4 words."
+  expect about_shortfall(Review(ad, brisk), 0) == opening
+
+  _ = again(edit ad, 1, 11, 99)
+  review = Review(ad, brisk)
+  expect about_shortfall(review, 0)
+    == "{opening} It's read in Small print 1a's run, frames 0–9, and its other runs weren't counted."
+  expect about_overload(review, review.overloads[0])
+    == "In its marked run, Small print 1 is legible only in frames 0–9."
+}
+
+test "a text that's legible only in a run where it isn't read isn't called never legible" {
+  var ad = ad_of([TimedBox { ..strip(:price, "£5", 25, 50), size: 10 }])
+  _ = again(edit ad, 1, 50, 75)
+  last = again(edit ad, 1, 100, 125)
+  expect verdict(Review(ad, brisk)) == "Some text is never legible"
+
+  ad.update(TimedBox { ..last, size: 60 })
+  review = Review(ad, brisk)
+  expect verdict(review) == "Some text is never legible where it's read"
+  expect about_overload(review, review.overloads[0])
+    == "In its marked run, Price 1 is never legible."
+  expect times(review, review.stretch_of(review.overloads[0])) == "1.00 s to 3.00 s"
+}
+
+test "a miss counts all of its headline's runs, and names the showings that really cover it" {
+  var ad = ad_of([strip(:claim, "Free", 0, 50), terms(0, 50), strip(:price, "£5", 0, 50, row: 2)])
+  _ = again(edit ad, 1, 100, 120)
+  ad.update(TimedBox { ..again(edit ad, 2, 105, 120), area: ad.boxes[2].area })
+  _ = again(edit ad, 3, 118, 130)
+  _ = ad.add(strip(:picture, "Where the first showing was", 100, 120, row: 1))
+  review = Review(ad, brisk)
+  expect about_miss(review, review.misses[0])
+    == "Small print 1 (“Subject to our terms”) qualifies Claim 1 (“Free”), but can't be read in 7 "
+      + "of that line's 70 frames (frames 100–104 and 118–119). "
+      + "It's off screen for 5 frames and covered by Price 1b for 2 frames."
+}
+
+test "a text is queried once, but a showing that won't fit is queried by its own name" {
+  var ad = ad_of([strip(:small_print, "新規のお客様のみ", 0, 9), strip(:claim, "", 0, 9, row: 1)])
+  ad.update(TimedBox { ..again(edit ad, 1, 50, 59), size: 400 })
+  _ = again(edit ad, 2, 70, 79)
+  expect queries(Review(ad, brisk)).map(it => it.words().list()[..4].join(" ")) == [
+    "Small print 1 (“新規のお客様のみ”)",
+    "Small print 1 was",
+    "Claim 1 has no",
+    "Small print 1b won't",
+  ]
 }

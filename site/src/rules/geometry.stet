@@ -48,6 +48,8 @@ pub fn Span.has(self, frame: Int) -> Bool { @start <= frame < @end }
 
 pub fn Span.length(self) -> Size { @end - @start }
 
+pub fn Span.frames(self) -> List<Size> { List<Size>.filled_by(@length(), it => @start + it) }
+
 // The shortest span that has both of these.
 pub fn Span.joined(self, other: Span) -> Span {
   Span { start: min(@start, other.start), end: max(@end, other.end) }

@@ -6,6 +6,7 @@ import ./showings { is_same_text }
 import ./timed_box { Kind, TimedBox }
 import ./typeset { area_taken }
 
+// These go from the furthest from being read to the nearest.
 pub type Sight = off_screen | wordless | covered | too_small | legible
 
 pub fn least_size(office: Office, kind: Kind) -> Int {
@@ -118,6 +119,16 @@ pub spec fn are_sights_of(ad: Ad, office: Office, sights: [List<Sight>]) -> Bool
       sight == sight_at(ad, office, at, frame)
     }
   }
+}
+
+// How the best of these showings looks in a frame.
+pub fn best_of(sights: [List<Sight>], places: [Size], frame: Size) -> Sight {
+  var best = Sight.off_screen
+  for at in places {
+    if Int(sights[at][frame]) > Int(best) { best = sights[at][frame] }
+  }
+
+  best
 }
 
 // Whether `legible` says when each text is legible, at the place of its marked showing.
