@@ -48,6 +48,8 @@ pub fn Span.has(self, frame: Int) -> Bool { @start <= frame < @end }
 
 pub fn Span.length(self) -> Size { @end - @start }
 
+pub fn Span.overlaps(self, other: Span) -> Bool { @start < other.end and other.start < @end }
+
 pub fn Span.frames(self) -> List<Size> { List<Size>.filled_by(@length(), it => @start + it) }
 
 // The shortest span that has both of these.

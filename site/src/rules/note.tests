@@ -2,6 +2,7 @@ import ./ad { ad_of, strip }
 import ./examples { reviewed }
 import ./office { FrameRate, Measure, Office }
 import ./review { Sketch, review_of, review_of_sketches, tangled, terms }
+import ./showings
 import ./timed_box { TimedBox }
 
 const caution =
@@ -138,7 +139,7 @@ test "the note's numbers are the review's, whatever the rules and the rate" (
     })
   }
 
-  for at in review.ad.positions() {
+  for at in showings.marked_showings(review.ad) {
     opening = "{phrases.cited(review.ad, at)} needs "
     said = lines.filter_map(line => numbers_in(try line.strip_prefix(opening)))
     lack = review.schedule.shortfall(at)

@@ -22,9 +22,7 @@ pub fn new_box(ad: Ad, kind: Kind, frame: Size) -> TimedBox {
   box = typeset.fitted(TimedBox { id: 0, kind, text: "", span, area, size })
     else panic("an empty box fits")
 
-  taken = ad.boxes
-    .filter(it => it.span.start < span.end and span.start < it.span.end)
-    .map(it => typeset.area_taken(it))
+  taken = ad.boxes.filter(it => it.span.overlaps(span)).map(it => typeset.area_taken(it))
   free = List
     .filled_by(picture_height / 10, row => moved_to(box.area, box.area.x, row * 10))
     .filter(place => not taken.any(other => other.overlaps(place)))

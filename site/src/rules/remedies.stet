@@ -1,16 +1,17 @@
 // Suggests one change that would mend a fault. Finding it is guesswork, so each guess is reviewed
 // in full, and is only offered if it mends that fault and makes nothing else worse.
 import ./ad { Ad, has_same_format, has_same_links }
-import ./geometry { Span }
+import ./geometry { Span, spans_of }
 import ./links { Miss }
 import ./office { LetterSize }
-import ./phrases { name_of }
+import ./phrases { frame_ranges, name_of_showing }
 import ./review { Review }
-import ./sight
+import ./showings { has_several_runs, run_of, showings_of }
+import ./sight { Sight }
 import ./timed_box { TimedBox }
 import ./typeset
 
-// `advice` is an instruction, such as "Hold Price 1 until frame 80".
+// `advice` is an instruction or several, such as "Hold Price 1 until frame 80".
 pub data Remedy { advice: Text, ad: Ad }
 
 // The remedies for one review, by a text's place in the list of boxes, or by a miss's two places.
@@ -19,21 +20,39 @@ pub data Remedies {
   for_misses: Map<(Size, Size), Remedy> = Map(),
 }
 
-// The harm would be to clear a fault by dropping the words or the link that show it up.
-spec fn says_the_same(ad: Ad, remedy: Remedy) -> Bool {
-  has_same_format(remedy.ad, ad)
-    and has_same_links(remedy.ad, ad)
-    and remedy.ad.boxes.size == ad.boxes.size
-    and every was in ad.boxes {
-      any box in remedy.ad.boxes {
-        box.id == was.id and box.kind == was.kind and box.text == was.text
-      }
+// The harm would be to clear a fault by dropping the words or the link that show it up, or by
+// moving a mark. So a remedy only retimes, moves and resizes boxes, and adds showings.
+spec fn says_the_same(ad: Ad, changed: Ad) -> Bool {
+  has_same_format(changed, ad)
+    and has_same_links(changed, ad)
+    and (every was in ad.boxes {
+      any box in changed.boxes { is_same_showing(box, was) }
+    })
+    and every box in changed.boxes {
+      any was in ad.boxes { is_same_showing(box, was) or is_new_showing(ad, box, was) }
     }
 }
 
+spec fn is_same_showing(box: TimedBox, was: TimedBox) -> Bool {
+  box == TimedBox { ..was, span: box.span, area: box.area, size: box.size, end_size: box.end_size }
+}
+
+spec fn is_new_showing(ad: Ad, box: TimedBox, was: TimedBox) -> Bool {
+  box.text_id() == was.text_id()
+    and not box.is_chosen
+    and every other in ad.boxes { other.id < box.id }
+}
+
+// So each mark stays on the showing that had it.
+pub proof fn keeps_each_mark(ad: Ad, changed: Ad, was_at: Size, at: Size) {
+  require says_the_same(ad, changed), was_at < ad.boxes.size, at < changed.boxes.size
+  require changed.boxes[at].id == ad.boxes[was_at].id
+  claim changed.is_marked(at) == ad.is_marked(was_at)
+}
+
 pub fn suggest(review: Review) -> Remedies {
-  claim every _, remedy in result.for_texts { says_the_same(review.ad, remedy) }
-  claim every _, remedy in result.for_misses { says_the_same(review.ad, remedy) }
+  claim every _, remedy in result.for_texts { says_the_same(review.ad, remedy.ad) }
+  claim every _, remedy in result.for_misses { says_the_same(review.ad, remedy.ad) }
 
   var found = Remedies {}
   for at in review.ad.positions().filter(it => review.schedule.shortfall(it) > 0) {
@@ -50,28 +69,20 @@ pub fn suggest(review: Review) -> Remedies {
 }
 
 fn for_shortfall(review: Review, at: Size) -> Remedy? {
-  claim if result is some(remedy) { says_the_same(review.ad, remedy) }
+  claim if result is some(remedy) { says_the_same(review.ad, remedy.ad) }
 
   id = review.ad.boxes[at].id
-  guesses = [enlarged(review, at), brought_forward(review, at)]
-  if guesses.filter_map(it => it).first_where(it => gives_time(review, it, id)) is some(remedy) {
-    return remedy
-  }
-
+  guesses = made_legible(review, at, run_of(review.ad, at).frames())
+  if guesses.first_where(it => gives_time(review, it, id)) is some(remedy) { return remedy }
   if lengthened(review, at, :later) is some(held) { held } else { lengthened(review, at, :earlier) }
 }
 
 fn for_miss(review: Review, miss: Miss) -> Remedy? {
-  claim if result is some(remedy) { says_the_same(review.ad, remedy) }
+  claim if result is some(remedy) { says_the_same(review.ad, remedy.ad) }
 
   (condition, headline) = (review.ad.boxes[miss.condition].id, review.ad.boxes[miss.headline].id)
-  guesses = [
-    kept_with_headline(review, miss),
-    enlarged(review, miss.condition),
-    brought_forward(review, miss.condition),
-  ]
-
-  guesses.filter_map(it => it).first_where(remedy => {
+  guesses = kept_with_headline(review, miss) + made_legible(review, miss.condition, miss.apart)
+  guesses.first_where(remedy => {
     after = Review(remedy.ad, review.office)
     frames_apart(after, condition, headline) == 0 and is_no_worse(review, after)
   })
@@ -82,10 +93,10 @@ fn gives_time(review: Review, remedy: Remedy, id: Size) -> Bool {
   shortfall(after, id) == 0 and is_no_worse(review, after)
 }
 
-// A remedy may restack the boxes, so two reviews are compared by id.
+// A remedy may restack the boxes, so two reviews are compared by the marked showings' ids.
 fn is_no_worse(before: Review, after: Review) -> Bool {
   boxes = after.ad.boxes
-  boxes.all(box => shortfall(after, box.id) <= shortfall(before, box.id))
+  before.ad.boxes.all(box => shortfall(after, box.id) <= shortfall(before, box.id))
     and after.misses.all(miss => {
       miss.apart.size <= frames_apart(before, boxes[miss.condition].id, boxes[miss.headline].id)
     })
@@ -102,66 +113,155 @@ fn frames_apart(review: Review, condition: Size, headline: Size) -> Size {
     .sum(miss => miss.apart.size)
 }
 
-fn with_box(review: Review, box: TimedBox, advice: Str) -> Remedy {
-  proved require any was in review.ad.boxes { was.id == box.id and was.text == box.text }
-  claim says_the_same(review.ad, result)
+// A guess starts from this, and adds its changes one at a time.
+fn no_change(review: Review) -> Remedy { Remedy { advice: "", ad: review.ad } }
 
-  var ad = copy review.ad
-  ad.update(box)
-  Remedy { advice, ad }
+fn Remedy.advise(edit self, instruction: Str) {
+  @advice.add(if @advice.is_empty() { instruction } else { ". {instruction}" })
 }
+
+fn changes_size(box: TimedBox) -> Bool { (box.end_size else box.size) != box.size }
 
 // Letters change size over the whole of a box's span, so a longer one slows them down.
-fn with_span(review: Review, at: Size, span: Span, advice: Str) -> Remedy {
-  box = review.ad.boxes[at]
-  is_steady = (box.end_size else box.size) == box.size
-  slowing = if is_steady { "" } else { ", and slow its change of size to match" }
-  with_box(review, TimedBox { ..box, span }, "{advice}{slowing}")
+fn Remedy.lengthen(edit self, box: TimedBox, span: Span, instruction: Str) {
+  claim says_the_same(old @ad, @ad)
+
+  slowing = if changes_size(box) { ", and slow its change of size to match" } else { "" }
+  @ad.update(TimedBox { ..box, span })
+  @advise("{instruction}{slowing}")
 }
 
-fn enlarged(review: Review, at: Size) -> Remedy? {
-  if not review.sights[at].has(:too_small) { return none }
-  box = review.ad.boxes[at]
-  least = try LetterSize.of(sight.least_font_size(review.office, box.kind))
-  larger = TimedBox {
-    ..box,
-    size: max(box.size, least),
-    end_size: box.end_size.map(it => max(it, least)),
+fn names_of(review: Review, places: [Size]) -> Text {
+  phrases.listed(places.map(at => name_of_showing(review.ad, at)))
+}
+
+// Guesses that would make a text legible in those of these frames where it's on screen but isn't.
+fn made_legible(review: Review, text: Size, frames: [Size]) -> List<Remedy> {
+  claim every remedy in result { says_the_same(review.ad, remedy.ad) }
+
+  lost = frames.filter(frame => not review.legible[text][frame])
+  choices(review, text, lost, :too_small).filter_map(places => enlarged(review, places))
+    + choices(review, text, lost, :covered).map(places => brought_forward(review, places))
+}
+
+// Each showing that has this look in some of these frames, and then all of those together.
+fn choices(review: Review, text: Size, frames: [Size], look: Sight) -> List<List<Size>> {
+  places =
+    showings_of(review.ad, text).filter(at => frames.any(frame => review.sights[at][frame] == look))
+  singly = places.map(at => List<Size>.filled(1, at))
+  if places.size > 1 { singly + [places] } else { singly }
+}
+
+fn enlarged(review: Review, places: [Size]) -> Remedy? {
+  claim if result is some(remedy) { says_the_same(review.ad, remedy.ad) }
+
+  least = try LetterSize.of(sight.least_font_size(review.office, review.ad.boxes[places[0]].kind))
+  var ad = copy review.ad
+  for at in places {
+    invariant says_the_same(review.ad, ad)
+
+    var box = copy review.ad.boxes[at]
+    (box.size, box.end_size) = (max(box.size, least), box.end_size.map(it => max(it, least)))
+    ad.update(try typeset.fitted(box))
   }
 
-  with_box(
-    review,
-    try typeset.fitted(larger),
-    "Keep {name_of(review.ad, at)} at a font size of {least} px or more",
-  )
+  Remedy { advice: "Keep {names_of(review, places)} at a font size of {least} px or more", ad }
 }
 
-fn brought_forward(review: Review, at: Size) -> Remedy? {
-  claim if result is some(remedy) { says_the_same(review.ad, remedy) }
+fn brought_forward(review: Review, places: [Size]) -> Remedy {
+  claim says_the_same(review.ad, result.ad)
 
-  if not review.sights[at].has(:covered) { return none }
   var ad = copy review.ad
-  ad.restack(ad.boxes[at].id, ad.boxes.size)
-  Remedy { advice: "Bring {name_of(review.ad, at)} to the front", ad }
+  for at in places {
+    invariant says_the_same(review.ad, ad)
+
+    ad.restack(review.ad.boxes[at].id, ad.boxes.size)
+  }
+
+  Remedy { advice: "Bring {names_of(review, places)} to the front", ad }
 }
 
-fn kept_with_headline(review: Review, miss: Miss) -> Remedy? {
-  (box, headline) = (review.ad.boxes[miss.condition], review.ad.boxes[miss.headline].span)
-  span = Span { start: min(box.span.start, headline.start), end: max(box.span.end, headline.end) }
-  if span == box.span { return none }
-  advice = "Show {name_of(review.ad, miss.condition)} in {phrases.frame_ranges([span])}"
-  with_span(review, miss.condition, span, advice)
+// Guesses that put a condition on screen wherever its headline is. They differ only in which of its
+// showings is shown again, if one has to be.
+fn kept_with_headline(review: Review, miss: Miss) -> List<Remedy> {
+  claim every remedy in result { says_the_same(review.ad, remedy.ad) }
+
+  (boxes, own) = (review.ad.boxes, showings_of(review.ad, miss.condition))
+  runs = showings.all_runs_of(review.ad, miss.headline)
+  lone = runs.filter(run => runs.size > 1 and not own.any(at => boxes[at].span.overlaps(run)))
+  filled = lone + own.map(at => boxes[at].span)
+  gaps = spans_of(miss.apart.filter(frame => not filled.any(span => span.has(frame))))
+  closed = with_gaps_closed(review, own, gaps)
+  if lone.is_empty() {
+    return if gaps.is_empty() { [] } else { [closed] }
+  }
+
+  own
+    .sorted_by(at => (would_cover_text(review, at, lone), at != miss.condition))
+    .filter_map(at => shown_again(review, closed, at, lone))
+}
+
+// Covering a text in a run where it isn't read is no fault, but it's better not to.
+fn would_cover_text(review: Review, at: Size, runs: [Span]) -> Bool {
+  review.ad.boxes.any(other => {
+    other.kind != :picture
+      and other.area.overlaps(review.ad.boxes[at].area)
+      and runs.any(run => run.overlaps(other.span))
+  })
+}
+
+// Lengthens whichever of these showings is nearest to each gap.
+fn with_gaps_closed(review: Review, places: [Size], gaps: [Span]) -> Remedy {
+  claim says_the_same(review.ad, result.ad)
+
+  var spans = Map<Size, Span>()
+  for gap in gaps {
+    at = showings.nearest_to(review.ad, places, gap)
+    spans[at] = gap.joined(spans.get(at) else review.ad.boxes[at].span)
+  }
+
+  var remedy = no_change(review)
+  for at, span in spans {
+    invariant says_the_same(review.ad, remedy.ad)
+
+    instruction = "Show {name_of_showing(review.ad, at)} in {frame_ranges([span])}"
+    remedy.lengthen(review.ad.boxes[at], span, instruction)
+  }
+
+  remedy
+}
+
+// Adds a showing like the one at `at` for each of these runs.
+fn shown_again(review: Review, take remedy: Remedy, at: Size, runs: [Span]) -> Remedy? {
+  proved require says_the_same(review.ad, remedy.ad)
+  claim if result is some(it) { says_the_same(review.ad, it.ad) }
+
+  box = review.ad.boxes[at]
+  for run in runs {
+    invariant says_the_same(review.ad, remedy.ad)
+
+    _ = try remedy.ad.show_again(box.id, run)
+  }
+
+  pacing = if changes_size(box) { ", and time its change of size to match" } else { "" }
+  remedy.advise("Show {name_of_showing(review.ad, at)} again in {frame_ranges(runs)}{pacing}")
+  remedy
 }
 
 type Direction = later | earlier
 
-// Lengthens a box by just enough. It takes at least the frames that it lacks, and more if other
-// texts are using some of them, so this doubles the length until it's enough and then bisects.
-fn lengthened(review: Review, at: Size, direction: Direction) -> Remedy? {
-  box = review.ad.boxes[at]
-  room = if direction == :later { review.ad.frames() - box.span.end } else { box.span.start }
-  var enough = review.schedule.shortfall(at), too_few = enough - 1
-  if enough > room or not review.sights[at].has(:legible) { return none }
+// Lengthens a text's marked run by just enough. It takes at least the frames that it lacks, unless
+// it joins up with another run, and more if other texts are using some of them. So this doubles the
+// length until it's enough, and then bisects.
+fn lengthened(review: Review, text: Size, direction: Direction) -> Remedy? {
+  claim if result is some(remedy) { says_the_same(review.ad, remedy.ad) }
+
+  at = try outermost(review, text, direction)
+  span = review.ad.boxes[at].span
+  room = if direction == :later { review.ad.frames() - span.end } else { span.start }
+  var enough = if has_several_runs(review.ad, text) { 1 } else { review.schedule.shortfall(text) }
+  var too_few = enough - 1
+  if enough > room { return none }
 
   while not is_enough(review, at, direction, enough) {
     if enough == room { return none }
@@ -174,16 +274,30 @@ fn lengthened(review: Review, at: Size, direction: Direction) -> Remedy? {
   }
 
   remedy = lengthened_by(review, at, direction, enough)
-  if gives_time(review, remedy, box.id) { remedy } else { none }
+  if gives_time(review, remedy, review.ad.boxes[text].id) { remedy } else { none }
+}
+
+// The showing that's nearest to one end of a text's marked run, of those that are ever legible.
+fn outermost(review: Review, text: Size, direction: Direction) -> Size? {
+  (boxes, run) = (review.ad.boxes, run_of(review.ad, text))
+  places = showings_of(review.ad, text)
+    .filter(at => boxes[at].span.overlaps(run) and review.sights[at].has(:legible))
+  match direction {
+    :later => places.max_by(at => boxes[at].span.end)
+    :earlier => places.min_by(at => boxes[at].span.start)
+  }
 }
 
 fn is_enough(review: Review, at: Size, direction: Direction, frames: Size) -> Bool {
-  Review(lengthened_by(review, at, direction, frames).ad, review.office).schedule.shortfall(at) == 0
+  after = Review(lengthened_by(review, at, direction, frames).ad, review.office)
+  after.schedule.shortfall(showings.marked_of(review.ad, at)) == 0
 }
 
 fn lengthened_by(review: Review, at: Size, direction: Direction, frames: Size) -> Remedy {
-  (box, name) = (review.ad.boxes[at], name_of(review.ad, at))
-  (span, advice) = match direction {
+  claim says_the_same(review.ad, result.ad)
+
+  (box, name) = (review.ad.boxes[at], name_of_showing(review.ad, at))
+  (span, instruction) = match direction {
     :later => (
       Span { ..box.span, end: box.span.end + frames },
       "Hold {name} until frame {box.span.end + frames - 1}",
@@ -194,5 +308,7 @@ fn lengthened_by(review: Review, at: Size, direction: Direction, frames: Size) -
     )
   }
 
-  with_span(review, at, span, advice)
+  var remedy = no_change(review)
+  remedy.lengthen(box, span, instruction)
+  remedy
 }

@@ -1,8 +1,9 @@
-import ./ad { ad_of, strip }
+import random
+import ./ad { ad_of, again, strip }
 import ./examples { reviewed }
 import ./note
 import ./office { FrameRate, LetterSize, Measure, Office }
-import ./review { Sketch, review_of, review_of_sketches, sketched, terms }
+import ./review { Sketch, brisk, busy_sketches, review_of, review_of_sketches, sketched, terms }
 
 test "the car loan's conditions should be larger and earlier" {
   review = reviewed(:car_loan)
@@ -114,14 +115,19 @@ test "advice to hold a text that shrinks says that it has to shrink more slowly"
 
 // The advertiser gets only the words, so they have to give each change that the second review saw.
 fn expect_told(before: Ad, remedy: Remedy) {
-  told = remedy.advice.replace(",", "").replace("–", " ") + " "
+  told = remedy.advice.replace(",", "").replace(".", "").replace("–", " ") + " "
+  for box in remedy.ad.boxes.filter(it => before.box(it.id) is none) {
+    expect told.contains(" again ") and told.contains(" {box.span.start} ")
+    expect told.contains(" {box.span.end - 1} ")
+  }
+
   for at, was in before.boxes {
     now = remedy.ad.box(was.id) else panic("a remedy keeps every box")
     is_resized = List
       .filled_by(was.span.length(), it => was.span.start + it)
       .any(frame => now.size_at(frame) != was.size_at(frame))
     is_raised = remedy.ad.position_of(was.id).map(it => it > at) == true
-    if now != was or is_raised { expect told.contains(" {name_of(before, at)} ") }
+    if now != was or is_raised { expect told.contains(" {name_of_showing(before, at)} ") }
     if now.span.start != was.span.start { expect told.contains(" {now.span.start} ") }
     if now.span.end != was.span.end { expect told.contains(" {now.span.end - 1} ") }
     if now.area != was.area { expect told.contains("font size of") }
@@ -143,4 +149,78 @@ test "a remedy's advice says all that it changes" (
   for remedy in found.for_texts.values() + found.for_misses.values() {
     expect_told(review.ad, remedy)
   }
+}
+
+test "among showings, a remedy clears its fault, makes no other worse and says what it changes" (
+  seed: u32,
+) {
+  var rng = random.new(seed)
+  review = review_of_sketches(busy_sketches(edit rng), 25, brisk)
+  found = suggest(review)
+  for at, remedy in found.for_texts { expect_mended(review, remedy, (at, at)) }
+  for places, remedy in found.for_misses { expect_mended(review, remedy, places) }
+  for remedy in found.for_texts.values() + found.for_misses.values() {
+    expect_told(review.ad, remedy)
+  }
+}
+
+fn advice_on(ad: Ad) -> List<Text> {
+  found = suggest(Review(ad, brisk))
+  (found.for_texts.values() + found.for_misses.values()).map(remedy => remedy.advice)
+}
+
+test "it's the showing at the end of the marked run that's held, or the first that's started" {
+  for (start, advice) in [
+    (Size(0), "Hold Small print 1b until frame 19"),
+    (235, "Start Small print 1a at frame 230"),
+  ] {
+    var ad = ad_of([terms(start, start + 5)])
+    ad.mark(again(edit ad, 1, start + 5, start + 15).id)
+    _ = again(edit ad, 1, 100, 150)
+    expect advice_on(ad) == [advice]
+  }
+}
+
+test "a run is held for just long enough to join the next one" {
+  var ad = ad_of([terms(0, 5)])
+  _ = again(edit ad, 1, 8, 50)
+  expect advice_on(ad) == ["Hold Small print 1a until frame 7"]
+}
+
+test "a condition is shown again for each run that it's missing from, and lengthened in the rest" {
+  var ad = ad_of([strip(:claim, "Free", 0, 50), terms(0, 50)])
+  for (start, end) in [(Size(100), Size(110)), (110, 120), (200, 210)] {
+    _ = again(edit ad, 1, start, end)
+  }
+
+  expect advice_on(ad) == ["Show Small print 1 again in frames 100–119 and 200–209"]
+  _ = again(edit ad, 2, 105, 115)
+  expect advice_on(ad)
+    == ["Show Small print 1b in frames 100–119. Show Small print 1a again in frames 200–209"]
+}
+
+test "if the marked showing's place is taken, another showing is the one to show again" {
+  var ad = ad_of([strip(:claim, "Free", 0, 50), terms(0, 25)])
+  ad.update(TimedBox { ..again(edit ad, 2, 25, 50), area: strip(:claim, "", 0, 1, row: 5).area })
+  ad.update(TimedBox { ..again(edit ad, 1, 200, 250), area: terms(0, 1).area })
+  expect advice_on(ad) == ["Show Small print 1b again in frames 200–249"]
+}
+
+test "a condition that has 26 showings isn't shown again" {
+  var ad = ad_of([strip(:claim, "Free", 0, 50), terms(0, 50)])
+  _ = again(edit ad, 1, 200, 250)
+  for _ in 0..25 { _ = again(edit ad, 2, 0, 50) }
+  expect advice_on(ad) == []
+}
+
+test "only the showings that are at fault are enlarged or brought forward" {
+  var ad = ad_of([strip(:claim, "Free", 0, 90), terms(0, 30)])
+  for start in [Size(30), 60, 200] {
+    ad.update(TimedBox { ..again(edit ad, 2, start, start + 30), size: 20 })
+  }
+
+  expect advice_on(ad) == ["Keep Small print 1b and Small print 1c at a font size of 30 px or more"]
+  for id in [Size(3), 4] { ad.update(TimedBox { ..ad.boxes[id - 1], size: 60 }) }
+  _ = ad.add(strip(:picture, "Logo", 40, 50, row: 1))
+  expect advice_on(ad) == ["Bring Small print 1b to the front"]
 }

@@ -1,3 +1,4 @@
+import random
 import ./ad { ad_of, again, strip }
 import ./geometry { Area, Span, spans_of }
 import ./office { FrameRate }
@@ -23,6 +24,9 @@ pub data Sketch {
   row: Few,
   shrinks: Bool,
   link: Few,
+  // The place of an earlier sketch that this is another showing of, if it can be.
+  repeats: Few? = none,
+  is_chosen: Bool = false,
 }
 
 pub fn sketched(sketch: Sketch) -> TimedBox {
@@ -33,9 +37,38 @@ pub fn sketched(sketch: Sketch) -> TimedBox {
 
 // Reviews up to six sketches, which keep their times in seconds at any frame rate.
 pub fn review_of_sketches(drawn: [Sketch], rate: FrameRate, office: Office) -> Review {
-  var ad = ad_of(drawn[..min(drawn.size, 6)].map(sketched))
+  sketches = drawn[..min(drawn.size, 6)]
+  var ad = Ad(10, 25)
+  for sketch in sketches {
+    box = sketched(sketch)
+    shown = if sketch.repeats is some(at) { ad.show_again(at + 1, box.span) } else { none }
+    id = shown else ad.add(box)
+    ad.update(TimedBox { ..box, id })
+    if sketch.is_chosen { ad.mark(id) }
+  }
+
+  for at, sketch in sketches { ad.link(at + 1, [sketch.link]) }
   ad.set_rate(rate)
   Review(ad, office)
+}
+
+// Six sketches that are likely to be linked, to overlap and to be showings of each other.
+pub fn busy_sketches(edit rng: random.Rng) -> List<Sketch> {
+  List.filled_by(6, at => Sketch {
+    kind: if at == 0 {
+      :price
+    } else {
+      [Kind.claim, :small_print, :small_print, :small_print, :picture][rng.below(5)]
+    },
+    words: rng.below(5),
+    start: rng.below(7),
+    length: rng.below(4),
+    row: rng.below(7),
+    shrinks: rng.below(5) == 0,
+    link: 1 + rng.below(6) / 5,
+    repeats: if at > 2 and rng.below(3) > 0 { rng.below(3) } else { none },
+    is_chosen: rng.below(4) == 0,
+  })
 }
 
 // A review in which nothing is as the page starts out. At 30 frames a second, a text takes 3 frames

@@ -106,3 +106,14 @@ pub fn all_runs_of(ad: Ad, at: Size) -> List<Span> {
 }
 
 pub fn has_several_runs(ad: Ad, at: Size) -> Bool { all_runs_of(ad, at).size > 1 }
+
+// Which of these showings would be lengthened least to take in `span`. A tie goes to the one that's
+// first in `places`.
+pub fn nearest_to(ad: Ad, places: [Size], span: Span) -> Size {
+  nearest = places.min_by(at => {
+    shown = ad.boxes[at].span
+    shown.joined(span).length() - shown.length()
+  })
+
+  nearest else panic("every text has a showing")
+}
