@@ -6,8 +6,10 @@ import extra/undo
 import widgets/toasts
 import ./rules/ad { Ad }
 import ./rules/examples { Example, Submission }
+import ./rules/geometry { runs_of }
 import ./rules/office { Office }
 import ./rules/opening { is_refit_of }
+import ./rules/progress
 import ./rules/review { Review }
 
 pub data Work is Json { submission: Submission, office: Office, recent: List<Submission> = [] }
@@ -42,6 +44,11 @@ pub live ad = @trial else @submission.ad
 pub live office = @saved.office
 pub live recent = @saved.recent
 pub live review = Review(@ad, @office)
+
+// Which showing the reader's eye is on, from start to end.
+pub live glances =
+  runs_of(List.filled_by(@ad.frames(), frame => progress.showing_read(@review, frame)))
+
 pub live can_undo = @history.can_undo()
 pub live can_redo = @history.can_redo()
 

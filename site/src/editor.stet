@@ -2,7 +2,7 @@
 import ./desk
 import ./entries
 import ./playhead
-import ./rules/ad { Ad }
+import ./rules/ad { Ad, most_showings }
 import ./rules/placing
 import ./rules/rewording
 import ./rules/timed_box { Kind, TimedBox }
@@ -36,6 +36,27 @@ pub fn add(kind: Kind) {
   box = placing.new_box(desk.ad, kind, playhead.frame)
   desk.change(work => select(work.submission.ad.add(box)))
   Window.focus("wording")
+}
+
+pub fn show_again() {
+  box = copy desk.ad.boxes[@selected else return]
+  if desk.ad.showing_count(box.text_id()) == most_showings {
+    return entries.refuse("A text can have up to {most_showings} showings, from a to z.")
+  }
+
+  playhead.go_to(playhead.frame)
+  span = placing.span_from(desk.ad, playhead.frame, box.span.length())
+  desk.change(work => if work.submission.ad.show_again(box.id, span) is some(id) { select(id) })
+}
+
+pub fn make_separate() {
+  id = @selected_id else return
+  desk.change(work => work.submission.ad.separate(id))
+}
+
+pub fn read_it_here() {
+  id = @selected_id else return
+  desk.change(work => work.submission.ad.mark(id))
 }
 
 const wont_fit = "That much text won't fit in the picture at that size."

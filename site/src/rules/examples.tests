@@ -22,9 +22,9 @@ expect reviewed(:bakery).passes()
 pub const contract_terms = "24-month contract. £35 set-up fee. New customers only."
 
 // A price and its small print, which pass by the starting rules. They need 35 and 60 frames.
-pub fn contract_offer() -> Submission {
+pub fn contract_offer(price_end: Size = 400, terms_end: Size = 400) -> Submission {
   var ad = Ad(30, 25)
-  price = ad.add(text(:price, "Only £19 a month", (100, 400), (110, 100, 1700), 110))
-  ad.link(ad.add(text(:small_print, contract_terms, (100, 400), (110, 800, 1700), 40)), [price])
+  price = ad.add(text(:price, "Only £19 a month", (100, price_end), (110, 100, 1700), 110))
+  ad.link(ad.add(text(:small_print, contract_terms, (100, terms_end), (110, 800, 1700), 40)), [price])
   Submission { title: "Contract", ad }
 }

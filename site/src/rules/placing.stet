@@ -14,11 +14,16 @@ table usual_place(kind: Kind) -> (Area, LetterSize) {
   :picture     => (Area { x: 1360, y: 380, width: 440, height: 320 }, 60)
 }
 
+// This many frames from `start` on, cut off at the advertisement's end.
+pub fn span_from(ad: Ad, start: Size, length: Size) -> Span {
+  Span { start, end: min(start + length, ad.frames()) }
+}
+
 // An empty box that starts at `frame`. It goes as near its usual place as it can without covering
 // anything, so that adding it doesn't make a fault that the advertisement doesn't have.
 pub fn new_box(ad: Ad, kind: Kind, frame: Size) -> TimedBox {
   (area, size) = usual_place(kind)
-  span = Span { start: frame, end: min(frame + new_box_seconds * ad.rate, ad.frames()) }
+  span = span_from(ad, frame, new_box_seconds * ad.rate)
   box = typeset.fitted(TimedBox { id: 0, kind, text: "", span, area, size })
     else panic("an empty box fits")
 

@@ -7,3 +7,6 @@ textarea { min-height: 0; resize: none; }
 .place { display: grid; grid-template-columns: repeat(4, minmax(0, 1fr)); gap: 6px; }
 .place input { padding-inline: 7px; appearance: textfield; }
 .place input::-webkit-inner-spin-button { display: none; }
+.showings { display: flex; flex-wrap: wrap; align-items: center; gap: 6px; }
+.choice { display: flex; align-items: center; gap: 6px; }
+.choice input { flex: none; width: 1rem; }

@@ -1,4 +1,4 @@
-// The selected box's words, times, size, links and place.
+// The selected box's words, showings, times, size, links and place.
 import icons { Icon }
 import page
 import text_search
@@ -10,16 +10,18 @@ import ../rules/findings
 import ../rules/geometry { Area, picture_height, picture_width }
 import ../rules/phrases
 import ../rules/placing
+import ../rules/showings
 import ../rules/timed_box { TimedBox }
 
 pub view BoxForm(at: Size, box: TimedBox) {
   <header class="kind-{box.kind.name}">
-    <h2 class="kind-name">{phrases.name_of(desk.ad, at)}</h2>
+    <h2 class="kind-name">{phrases.name_of_showing(desk.ad, at)}</h2>
     <button class="ghost small danger" on.click={editor.delete()}>
       <Icon name={icons.trash_2}/>"Delete"
     </button>
   </header>
   <div class="fields">
+    if box.kind != :picture { <ShowingControls at={at} box={box}/> }
     <label class="whole-row">
       if box.kind == :picture { "Name" } else { "Wording" }
       <textarea
@@ -51,16 +53,39 @@ fn needs(at: Size, box: TimedBox) -> Text {
   }
 
   (words, schedule) = (box.word_count().with_noun("word", "words"), desk.review.schedule)
-  "{words}: needs {phrases.frame_count(schedule.demands[at].needed)}, "
-    + "legible for {findings.legible_frames(desk.review, at)}, read for {schedule.given[at]}."
+  text = showings.marked_of(desk.ad, at)
+  scope = if showings.has_several_runs(desk.ad, text) {
+    " Only {phrases.frame_ranges([showings.run_of(desk.ad, text)])} counted."
+  } else {
+    ""
+  }
+
+  "{words}: needs {phrases.frame_count(schedule.demands[text].needed)}, "
+    + "legible for {findings.legible_frames(desk.review, text)}, read for {schedule.given[text]}."
+    + scope
+}
+
+view ShowingControls(at: Size, box: TimedBox) {
+  <div class="whole-row showings">
+    <button class="small" data-tip="Add a showing at the playhead" on.click={editor.show_again()}>
+      "Show again"
+    </button>
+    if desk.ad.showing_count(box.text_id()) > 1 {
+      <button class="small" on.click={editor.make_separate()}>"Make separate"</button>
+      <label class="choice">
+        <input type="radio" checked={desk.ad.is_marked(at)} on.change={editor.read_it_here()}/>
+        "Read it here"
+      </label>
+    }
+  </div>
 }
 
 view LinkField(box: TimedBox) {
   var typed = ""
-  live headlines = desk.ad.positions()
+  live headlines = showings.marked_showings(desk.ad)
     .filter(at => desk.ad.boxes[at].kind.is_headline())
     .map(at => combobox.Option {
-      value: "{desk.ad.boxes[at].id}",
+      value: "{desk.ad.boxes[at].text_id()}",
       label: phrases.cited(desk.ad, at),
     })
 

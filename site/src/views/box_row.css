@@ -53,6 +53,8 @@
   white-space: nowrap;
 }
 
+.read-here { margin-right: 4px; color: var(--kind); }
+
 .mark { inset-block: 2px; border-radius: 3px; pointer-events: none; }
 .mark.attention { inset-block: auto 3px; height: 5px; border-radius: 1px; }
 

@@ -1,4 +1,5 @@
 // One box's row of the timeline.
+import icons { Icon }
 import ../desk
 import ../editor
 import ../gestures
@@ -6,11 +7,12 @@ import ../playhead
 import ../rules/geometry { Span, runs_of, spans_of }
 import ../rules/phrases
 import ../rules/progress { Progress }
+import ../rules/showings
 import ../rules/timed_box { TimedBox }
 import ./strip { Strip }
 
 pub view BoxRow(at: Size, box: TimedBox) {
-  live name = phrases.name_of(desk.ad, at)
+  live name = phrases.name_of_showing(desk.ad, at)
 
   <div
     class="lane box-row kind-{box.kind.name}"
@@ -35,7 +37,12 @@ pub view BoxRow(at: Size, box: TimedBox) {
         on.click={editor.reveal_box(box)}
         on.pointerdown={gestures.press(box.id, :bar(:whole), event)}
       >
-        <span class="wording">{box.text}</span>
+        <span class="wording">
+          if desk.ad.showing_count(box.text_id()) > 1 and desk.ad.is_marked(at) {
+            <span class="read-here" role="img" aria-label="Read here"><Icon name={icons.eye}/></span>
+          }
+          {box.text}
+        </span>
         <span
           class="edge first"
           on.pointerdown={gestures.press(box.id, :bar(:start), event)}
@@ -59,17 +66,22 @@ view WordMeter(progress: Progress) {
   </span>
 }
 
-// When the box is read, when it can't be, and when a headline of its is left without it.
+// When the box is read, when it can't be, and when a headline of its is left without it. Each gap in
+// a condition is drawn once, on the row of its nearest showing.
 view Marks(at: Size) {
+  live places = showings.showings_of(desk.ad, at)
+
   for run in runs_of(desk.review.sights[at]) key run.span.start {
     if run.value is :covered | :too_small { <Strip class="mark hatched" span={run.span}/> }
   }
 
-  for run in runs_of(desk.review.schedule.attention) key run.span.start {
+  for run in desk.glances key run.span.start {
     if run.value == some(at) { <Strip class="mark attention" span={run.span}/> }
   }
 
-  for miss in desk.review.misses.filter(it => it.condition == at) key miss.headline {
-    for span in spans_of(miss.apart) key span.start { <Strip class="mark gap" span={span}/> }
+  for miss in desk.review.misses.filter(it => @places.has(it.condition)) key miss.headline {
+    for span in spans_of(miss.apart) key span.start {
+      if showings.nearest_to(desk.ad, @places, span) == at { <Strip class="mark gap" span={span}/> }
+    }
   }
 }

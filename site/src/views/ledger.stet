@@ -4,6 +4,7 @@ import extra/data_table { column }
 import ../desk
 import ../rules/findings
 import ../rules/phrases
+import ../rules/showings
 
 data Entry {
   name: Text,
@@ -38,7 +39,8 @@ fn outcome(shortfall: Int) -> Text {
 }
 
 pub view Ledger() {
-  live entries = desk.ad.positions().filter(at => desk.ad.boxes[at].word_count() > 0).map(entry)
+  live entries =
+    showings.marked_showings(desk.ad).filter(at => desk.ad.boxes[at].word_count() > 0).map(entry)
   live columns = [
     column("name", "Text", width: 130),
     column("wording", "Says", sortable: false),

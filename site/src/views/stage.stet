@@ -25,7 +25,7 @@ pub view Stage() {
       if box.span.has(playhead.frame) {
         <StageBox
           box={box}
-          name={phrases.name_of(desk.review.ad, at)}
+          name={phrases.name_of_showing(desk.review.ad, at)}
           frame={playhead.frame}
           sight={desk.review.sights[at][playhead.frame]}
           progress={playhead.progress[at]}

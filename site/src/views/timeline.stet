@@ -96,7 +96,7 @@ view BoxRows() {
     class="rows"
     items={desk.ad.boxes}
     id={box => box.id}
-    name={box => phrases.name_of(desk.ad, desk.ad.position_of(box.id) else 0)}
+    name={box => phrases.name_of_showing(desk.ad, desk.ad.position_of(box.id) else 0)}
     label="Boxes, from back to front"
     by_handle_only
     on.move={desk.change(work => work.submission.ad.restack(value.id, value.to.index))}

@@ -3,9 +3,10 @@ import icons { Icon }
 import ../desk
 import ../playhead
 import ../rules/phrases
+import ../rules/progress { showing_read }
 
 fn reader_status() -> Text {
-  at = desk.review.schedule.attention[playhead.frame] else return "Nothing being read"
+  at = showing_read(desk.review, playhead.frame) else return "Nothing being read"
   (name, progress) = (phrases.name_of(desk.review.ad, at), playhead.progress[at])
   word = progress.current_word() else return "Finding {name}"
   "Reading {name}, word {word + 1} of {progress.words}"

@@ -1,0 +1,188 @@
+import test_tabs { BrowserTab, css, role }
+import ../desk { open_review }
+import ../editor { bar_of, pick }
+import ../rules/examples { contract_offer }
+import ../rules/office { Office }
+import ../rules/review { Review }
+import ./office_form { enter, figures }
+import ./report { accept }
+import ./timeline { are_over }
+
+with test_tabs
+
+// The price and its small print both start at frame 100.
+fn open_until(last_of_price: Size, last_of_terms: Size) -> BrowserTab {
+  ad = contract_offer(price_end: last_of_price + 1, terms_end: last_of_terms + 1).ad
+  open_review(Review(ad, Office {}))
+}
+
+fn show_again(tab: BrowserTab, name: Str, frame: Str) {
+  pick(tab, name)
+  tab.type("Playhead", frame)
+  tab.click("Show again")
+}
+
+fn set(tab: BrowserTab, name: Str, field: Str, number: Str) {
+  pick(tab, name)
+  enter(tab, field, number)
+}
+
+fn passes(tab: BrowserTab) -> Bool { tab.is_visible("One reader can read it all") }
+
+fn rows(tab: BrowserTab) -> Text { tab.texts(css(".box-row .kind-name")).join(", ") }
+
+// Each text in the table, with the frames that it needs and those in which it's legible.
+fn table_of(tab: BrowserTab) -> Text {
+  tab.texts(css(".ledger tbody td:is(:nth-child(1), :nth-child(4), :nth-child(5))")).join(" | ")
+}
+
+// Each missed condition in the findings, as its name and its frames.
+fn flagged(tab: BrowserTab) -> List<Text> {
+  tab.texts(css(".miss p")).map(said => {
+    frames = (said.cut_text(" frames (").1 else "").cut(')').0
+    "{said.cut_text(" (").0}: {frames}"
+  })
+}
+
+test "small print that moves at a cut is read once, until it's made separate" {
+  set_time_limit(120s)
+  tab = open_until(219, 159)
+  show_again(tab, "Small print 1", "160")
+  enter(tab, "Top", "700")
+  expect rows(tab) == "Price 1, Small print 1a, Small print 1b"
+  expect bar_of(tab, "Small print 1b") == "160–219" and passes(tab)
+  expect table_of(tab) == "Price 1 | 35 | 120 | Small print 1 | 60 | 120"
+  expect are_over(tab, "[data-name='Small print 1a'] .attention", ["135–159"])
+  expect are_over(tab, "[data-name='Small print 1b'] .attention", ["160–194"])
+  expect tab.texts(css(".glance")) == ["Price 1", "Small print 1"]
+  expect tab.is_visible("Reading Small print 1, word 3 of 8")
+  expect tab.attribute(css(".box.being-read"), "data-name") == "Small print 1b"
+
+  for name in ["Price 1", "Small print 1b"] { set(tab, name, "Last frame", "189") }
+  expect figures(tab) == ["90 frames", "95 frames"]
+  expect tab.has_text(
+    css(".overload"),
+    "Small print 1 (“24-month contract. £35 set-up fee. New…”) needs 5 more",
+  )
+
+  for _ in 0..2 { tab.click("Undo") }
+  tab.click("Make separate")
+  expect rows(tab) == "Price 1, Small print 1, Small print 2"
+  expect figures(tab) == ["120 frames", "155 frames"]
+  expect flagged(tab) == ["Small print 1: frames 160–219", "Small print 2: frames 100–159"]
+}
+
+test "one frame between showings makes two runs, and only the marked one is read" {
+  set_time_limit(120s)
+  tab = open_until(219, 139)
+  show_again(tab, "Small print 1", "141")
+  enter(tab, "Last frame", "219")
+  expect figures(tab) == ["40 frames", "60 frames"] and flagged(tab) == ["Small print 1: frame 140"]
+  expect tab.is_visible(
+    "8 words: needs 60 frames, legible for 40, read for 40. Only frames 100–139 counted."
+  )
+  tab.click("Draft note")
+  expect tab.has_text(css(".note"), "its other runs weren't counted")
+  tab.click("Findings")
+
+  tab.click("Read it here")
+  expect figures(tab) == [] and flagged(tab) == ["Small print 1: frame 140"]
+  expect tab.count(css("[data-name='Small print 1b'] .read-here")) == 1
+  tab.click("Undo")
+  expect not tab.is_checked("Read it here") and figures(tab) == ["40 frames", "60 frames"]
+  tab.click("Redo")
+
+  pick(tab, "Small print 1a")
+  tab.click("Read it here")
+  set(tab, "Small print 1b", "First frame", "140")
+  expect passes(tab) and not tab.is_checked("Read it here")
+  enter(tab, "First frame", "120")
+  enter(tab, "Top", "700")
+  expect passes(tab) and table_of(tab).ends_with("Small print 1 | 60 | 120")
+}
+
+fn open_end_card() -> BrowserTab {
+  tab = open_until(299, 299)
+  show_again(tab, "Price 1", "700")
+  expect bar_of(tab, "Price 1b") == "700–749"
+  expect figures(tab) == [] and flagged(tab) == ["Small print 1: frames 700–749"]
+  accept(tab, "Show Small print 1 again in frames 700–749")
+  tab
+}
+
+test "a price that returns at the end needs its condition there, but no more reading" {
+  set_time_limit(120s)
+  tab = open_end_card()
+  expect passes(tab) and are_over(tab, ".glance", ["100–134", "135–194"])
+
+  tab.type("Playhead", "740")
+  tab.click("Add picture")
+  expect not tab.is_visible("Show again")
+  for (field, number) in [("Left", "0"), ("Width", "1920"), ("Height", "100"), ("Top", "800")] {
+    enter(tab, field, number)
+  }
+
+  expect flagged(tab) == ["Small print 1: frames 740–749"]
+  expect are_over(tab, ".box-row .gap", ["740–749"])
+  expect are_over(tab, "[data-name='Small print 1b'] .gap", ["740–749"])
+}
+
+test "showings share a wording, and deleting one leaves the others and their links" {
+  set_time_limit(120s)
+  tab = open_end_card()
+  pick(tab, "Small print 1b")
+  tab.type("Wording", "Terms apply.")
+  pick(tab, "Small print 1a")
+  expect tab.value("Wording") == "Terms apply."
+    and table_of(tab).ends_with("Small print 1 | 23 | 200")
+
+  tab.click("Undo")
+  tab.click("Delete")
+  expect rows(tab) == "Price 1a, Price 1b, Small print 1"
+  expect figures(tab) == ["50 frames", "60 frames"]
+  expect flagged(tab) == ["Small print 1: frames 100–299"]
+
+  tab.click("Undo")
+  pick(tab, "Price 1a")
+  tab.click("Delete")
+  expect passes(tab) and are_over(tab, "[data-name='Price 1'] .attention", ["700–734"])
+  pick(tab, "Small print 1b")
+  expect tab.has_text(css(".links .chip"), "Price 1 (“Only £19 a month”)")
+}
+
+test "a link is to a whole text, and is made or dropped for all of a condition's showings" {
+  set_time_limit(120s)
+  tab = open_end_card()
+  pick(tab, "Price 1a")
+  tab.click("Delete")
+  show_again(tab, "Price 1", "400")
+  pick(tab, "Small print 1b")
+  tab.press_in("Is a condition of", "backspace")
+  expect tab.count(css(".query")) == 1 and passes(tab)
+
+  pick(tab, "Small print 1a")
+  tab.type("Is a condition of", "Price")
+  expect tab.texts(css("[role=option]")) == ["Price 1 (“Only £19 a month”)"]
+  tab.click(role(:option, "Price 1 (“Only £19 a month”)"))
+  expect flagged(tab) == ["Small print 1: frames 400–449"]
+}
+
+test "a wording that won't fit one showing is refused in another's form" {
+  tab = open_until(299, 299)
+  show_again(tab, "Price 1", "700")
+  enter(tab, "Font size (px)", "200")
+  pick(tab, "Price 1a")
+  tab.type("Wording", "W".repeat(12))
+  expect tab.value("Wording") == "W".repeat(9)
+  expect tab.is_visible("That much text won't fit in the picture at that size.")
+}
+
+test "a text isn't shown again once it's lettered up to z" {
+  var ad = contract_offer().ad
+  for _ in 0..24 { _ = ad.show_again(1, ad.boxes[0].span) }
+  tab = open_review(Review(ad, Office {}))
+  show_again(tab, "Price 1a", "0")
+  tab.click("Show again")
+  expect rows(tab).ends_with("Price 1y, Price 1z")
+  expect tab.is_visible("A text can have up to 26 showings, from a to z.")
+}
