@@ -26,6 +26,7 @@ pub type Ad {
   claim every box in @boxes {
     every id in box.qualifies { box.kind == :small_print and has_headline(@boxes, id) }
   }
+  claim every box in @boxes { box.kind == :small_print or not box.takes_turns }
   // Showings are one text.
   // allow(slow-guard): as above.
   claim every box in @boxes {
@@ -46,6 +47,7 @@ fn are_one_text(a: TimedBox, b: TimedBox) -> Bool {
   a.kind == b.kind
     and a.text == b.text
     and a.qualifies == b.qualifies
+    and a.takes_turns == b.takes_turns
     and (a.id == b.id or not (a.is_chosen and b.is_chosen))
 }
 
@@ -105,11 +107,13 @@ fn Ad.unused_id(self) -> Size {
 // Puts a copy of `box` in front of the others, as a new text with no links, and returns its new id.
 pub fn Ad.add(edit self, box: TimedBox) -> Size {
   require box.span.end <= @frames()
-  claim @boxes == old @boxes + [TimedBox { ..box, id: result, qualifies: [], showing_of: none }]
+  claim @boxes
+    == old @boxes
+      + [TimedBox { ..box, id: result, qualifies: [], takes_turns: false, showing_of: none }]
   claim has_same_format(self, old self) and has_same_links(self, old self)
 
   id = @unused_id()
-  @boxes.push(TimedBox { ..box, id, qualifies: [], showing_of: none })
+  @boxes.push(TimedBox { ..box, id, qualifies: [], takes_turns: false, showing_of: none })
   id
 }
 
@@ -194,6 +198,19 @@ pub fn Ad.mark(edit self, id: Size) {
   @boxes = @boxes.map(box => {
     if box.text_id() == text { TimedBox { ..box, is_chosen: box.id == id } } else { box }
   })
+}
+
+// Ticks or unticks all of a text's showings, if it's small print.
+pub fn Ad.set_takes_turns(edit self, text: Size, takes_turns: Bool) {
+  claim has_same_format(self, old self) and @boxes.size == old @boxes.size
+  claim every at, was in old @boxes {
+    is_card = was.text_id() == text and was.kind == :small_print
+    @boxes[at] == if is_card { TimedBox { ..was, takes_turns } } else { was }
+  }
+
+  for edit box in @boxes {
+    if box.text_id() == text and box.kind == :small_print { box.takes_turns = takes_turns }
+  }
 }
 
 // Changes the wording of all a text's showings, and leaves their areas as they are.

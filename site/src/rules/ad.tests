@@ -7,11 +7,16 @@ pub fn strip(kind: Kind, text: Str, start: Size, end: Size, row: Size = 0) -> Ti
   TimedBox { id: 0, kind, text, span: Span { start, end }, area, size: 60 }
 }
 
-// Ten seconds at 25 frames a second. The boxes get the ids 1, 2, 3 and so on, and keep their links.
+// Ten seconds at 25 frames a second. The boxes get the ids 1, 2, 3 and so on, and keep their links
+// and ticks.
 pub fn ad_of(boxes: [TimedBox]) -> Ad {
   var ad = Ad(10, 25)
   for box in boxes { _ = ad.add(box) }
-  for at, box in boxes { ad.link(at + 1, box.qualifies) }
+  for at, box in boxes {
+    ad.link(at + 1, box.qualifies)
+    ad.set_takes_turns(at + 1, box.takes_turns)
+  }
+
   ad
 }
 
@@ -141,9 +146,18 @@ test "saved showings are read back, unless they disagree" {
   for (good, bad) in [
     (`"id":5,"kind":"small_print","text":"Terms"`, `"id":5,"kind":"small_print","text":"Other"`),
     (`"id":4,"kind":"price"`, `"id":4,"kind":"claim"`),
-    (`[1,2],"showing_of"`, `[1],"showing_of"`),
+    (`[1,2],"takes_turns":false,"showing_of"`, `[1],"takes_turns":false,"showing_of"`),
     (`"is_chosen":false`, `"is_chosen":true`),
+    (`[1,2],"takes_turns":false,"showing_of"`, `[1,2],"takes_turns":true,"showing_of"`),
+    (`"takes_turns":false`, `"takes_turns":true`),
   ] {
     expect json.try_decode<Ad>(saved.replace(good, bad)) is none
   }
+}
+
+test "a tick is for all the showings of some small print, and one that's made separate keeps it" {
+  var ad = repeated_offer()
+  for text in [Size(2), 3] { ad.set_takes_turns(text, true) }
+  ad.separate(5)
+  expect ad.boxes.filter(box => box.takes_turns).map(box => box.id) == [3, 5]
 }

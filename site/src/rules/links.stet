@@ -1,13 +1,14 @@
 // Checks that each condition appears with the headlines that it qualifies. A text is known by the
 // place of its marked showing.
 import ./ad { Ad }
+import ./cards { is_excused }
 import ./geometry { is_ascending }
 import ./office { Office }
 import ./showings { is_on_screen }
 import ./sight { is_text_legible }
 
 // A condition that isn't legible for all the time that a linked headline is on screen. `apart` has
-// the frames that lack the condition, from all of the headline's runs.
+// the frames that lack the condition, from all of the headline's runs, unless it's excused from them.
 pub data Miss { condition: Size, headline: Size, apart: List<Size> }
 
 pub fn is_linked(ad: Ad, condition: Size, headline: Size) -> Bool {
@@ -29,6 +30,7 @@ pub spec fn is_apart(ad: Ad, office: Office, condition: Size, headline: Size, fr
   is_linked(ad, condition, headline)
     and is_on_screen(ad, headline, frame)
     and not is_text_legible(ad, office, condition, frame)
+    and not is_excused(ad, office, condition, headline, frame)
 }
 
 pub spec fn is_flagged(misses: [Miss], condition: Size, headline: Size, frame: Size) -> Bool {
@@ -118,5 +120,10 @@ fn frames_without(
   claim is_ascending(result)
   claim every frame: Size { result.has(frame) == is_apart(ad, office, condition, headline, frame) }
 
-  showings.frames_on_screen(ad, headline).filter(frame => not legible[condition][frame])
+  lacking = showings.frames_on_screen(ad, headline).filter(frame => not legible[condition][frame])
+  runs = cards.runs_with_turn(ad, office, legible, condition, headline)
+  others = cards.cards_of(ad, headline)
+  lacking.filter(frame => {
+    not (runs.any(run => run.has(frame)) and others.any(other => legible[other][frame]))
+  })
 }

@@ -1,6 +1,7 @@
 // The whole review of one advertisement under one office's rules. Everything that the page reports
 // comes from a Review, so the brief's rules are claims on this type.
 import ./ad { Ad }
+import ./cards { is_excused }
 import ./geometry { Span, is_ascending }
 import ./links { Miss, is_flagged, is_linked, is_one_for_each_link }
 import ./office { Office, is_just_enough }
@@ -8,7 +9,8 @@ import ./overload { Overload, adds_up, is_one_stretch, is_overload, share_no_tex
 import ./planner
 import ./schedule { Demand, Schedule, spent_on }
 import ./showings { is_on_screen, run_of }
-import ./sight { Sight, are_sights_of, is_legibility_of, is_text_legible }
+import ./sight { Sight, are_sights_of, is_legibility_of, is_legible, is_text_legible }
+import ./timed_box { TimedBox }
 
 // Every box has a demand, in the same order. A text is known by the place of its marked showing, so
 // any other showing's demand is for no frames, as a picture's is.
@@ -52,14 +54,16 @@ pub type Review {
       and is_ascending(miss.apart)
       and every frame in miss.apart { frame < @ad.frames() }
   }
-  // A frame is flagged just if it shows a headline without a condition that's linked to it.
+  // A frame is flagged just if it shows a headline without a condition that's linked to it, and
+  // that isn't an excused card.
   claim every condition in 0..@ad.boxes.size {
     every headline in 0..@ad.boxes.size {
       every frame in 0..@ad.frames() {
         is_flagged(@misses, condition, headline, frame)
           == (is_linked(@ad, condition, headline)
             and is_on_screen(@ad, headline, frame)
-            and not is_text_legible(@ad, @office, condition, frame))
+            and not is_text_legible(@ad, @office, condition, frame)
+            and not is_excused(@ad, @office, condition, headline, frame))
       }
     }
   }
@@ -113,6 +117,22 @@ pub proof fn reading_is_in_one_run(review: Review, at: Size, first: Size, last: 
   claim every frame in first..=last { is_on_screen(review.ad, at, frame) }
 }
 
+// With single showings and no ticks, the figures come from each box alone.
+pub proof fn single_showings_are_judged_alone(review: Review, at: Size, other: Size, frame: Size) {
+  spec (ad, office) = (review.ad, review.office)
+
+  require every box in ad.boxes { ad.showing_count(box.text_id()) == 1 and not box.takes_turns }
+  require at < ad.boxes.size, other < ad.boxes.size, frame < ad.frames()
+
+  claim review.schedule.demands[at].needed
+    == office.frames_to_read(ad.boxes[at].word_count(), ad.rate)
+  claim review.schedule.demands[at].is_legible(frame) == is_legible(ad, office, at, frame)
+  claim is_flagged(review.misses, at, other, frame)
+    == (ad.boxes[at].qualifies.has(ad.boxes[other].text_id())
+      and ad.boxes[other].span.has(frame)
+      and not is_legible(ad, office, at, frame))
+}
+
 pub fn Review.passes(self) -> Bool {
   // The harm would be to pass an advertisement whose viewer can't finish a text, or is shown a
   // headline without its condition.
@@ -129,7 +149,20 @@ pub fn Review.passes(self) -> Bool {
         every frame in headline.span.start..headline.span.end {
           if condition.qualifies.has(headline.text_id()) {
             is_text_legible(@ad, @office, at, frame)
+              or (condition.takes_turns and has_legible_card(@ad, @office, headline, frame))
           }
+        }
+      }
+    }
+  }
+
+  // Nor does any run of a headline go by without each of its conditions, even one that's a card.
+  claim if result {
+    every at, condition in @ad.boxes {
+      every showing, headline in @ad.boxes {
+        if condition.qualifies.has(headline.text_id()) {
+          run = run_of(@ad, showing)
+          any frame in run.start..run.end { is_text_legible(@ad, @office, at, frame) }
         }
       }
     }
@@ -141,6 +174,12 @@ pub fn Review.passes(self) -> Bool {
   }
 
   @overloads.is_empty() and @misses.is_empty()
+}
+
+spec fn has_legible_card(ad: Ad, office: Office, headline: TimedBox, frame: Size) -> Bool {
+  any at, box in ad.boxes {
+    box.takes_turns and box.qualifies.has(headline.text_id()) and is_legible(ad, office, at, frame)
+  }
 }
 
 // From an overload's first available frame to its last. A text that can't be read has none, so

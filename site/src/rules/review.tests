@@ -27,6 +27,7 @@ pub data Sketch {
   // The place of an earlier sketch that this is another showing of, if it can be.
   repeats: Few? = none,
   is_chosen: Bool = false,
+  takes_turns: Bool = false,
 }
 
 pub fn sketched(sketch: Sketch) -> TimedBox {
@@ -45,6 +46,7 @@ pub fn review_of_sketches(drawn: [Sketch], rate: FrameRate, office: Office) -> R
     id = shown else ad.add(box)
     ad.update(TimedBox { ..box, id })
     if sketch.is_chosen { ad.mark(id) }
+    ad.set_takes_turns(id, sketch.takes_turns)
   }
 
   for at, sketch in sketches { ad.link(at + 1, [sketch.link]) }
@@ -68,6 +70,7 @@ pub fn busy_sketches(edit rng: random.Rng) -> List<Sketch> {
     link: 1 + rng.below(6) / 5,
     repeats: if at > 2 and rng.below(3) > 0 { rng.below(3) } else { none },
     is_chosen: rng.below(4) == 0,
+    takes_turns: rng.below(4) > 0,
   })
 }
 

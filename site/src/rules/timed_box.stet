@@ -26,6 +26,8 @@ pub data TimedBox is Json {
   end_size: LetterSize? = none,
   // The text ids of the headlines that this is a condition of.
   qualifies: List<Size> = [],
+  // Whether this is small print that takes turns with other cards.
+  takes_turns: Bool = false,
   // The id of the text that this shows, unless that's the box's own id.
   showing_of: Size? = none,
   // Whether the reviewer has put her text's "Read it here" mark on this showing.
