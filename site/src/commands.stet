@@ -38,7 +38,7 @@ pub fn press(event: KeyEvent) {
 // Whether the part of the page that has the focus needs this key.
 fn has_own_use(event: KeyEvent) -> Bool {
   page.exists("[role=menu]:focus-within") or match event.key {
-    " " => page.exists("button:focus")
+    " " => page.exists("button:focus, [type=checkbox]:focus, [type=radio]:focus")
     "Escape" => event.in_text_field
     "ArrowLeft" | "ArrowRight" => page.exists(".ledger:focus-within")  // It may scroll sideways.
     else => false

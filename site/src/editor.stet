@@ -99,6 +99,11 @@ pub fn link_to(headlines: [Size]) {
   desk.change(work => work.submission.ad.link(text, headlines))
 }
 
+pub fn set_takes_turns(takes_turns: Bool) {
+  text = desk.ad.boxes[@selected else return].text_id()
+  desk.change(work => work.submission.ad.set_takes_turns(text, takes_turns))
+}
+
 pub fn delete() {
   id = @selected_id else return
   desk.change(work => work.submission.ad.remove(id))

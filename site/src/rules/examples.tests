@@ -28,3 +28,11 @@ pub fn contract_offer(price_end: Size = 400, terms_end: Size = 400) -> Submissio
   ad.link(ad.add(text(:small_print, contract_terms, (100, terms_end), (110, 800, 1700), 40)), [price])
   Submission { title: "Contract", ad }
 }
+
+// The price is up for both of its conditions, which follow each other. The second needs 48 frames.
+pub fn offer_on_two_cards() -> Ad {
+  var ad = contract_offer(price_end: 500, terms_end: 300).ad
+  rise = text(:small_print, "Price rises by £4 every April.", (300, 500), (110, 800, 1700), 40)
+  ad.link(ad.add(rise), [1])
+  ad
+}

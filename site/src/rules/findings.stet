@@ -1,4 +1,5 @@
 // A review's results in sentences, which the page and the note share.
+import ./cards
 import ./geometry { Span, spans_of }
 import ./links { Miss }
 import ./overload { Overload, is_overload }
@@ -194,6 +195,26 @@ pub fn about_miss(review: Review, miss: Miss) -> Text {
   frames = frame_ranges(spans_of(miss.apart))
   "{condition} qualifies {headline}, but can't be read in {how_long} of that line's "
     + "{frame_count(shown)} ({frames}).{obstacles(review, miss.condition, miss.apart)}"
+    + short_turns(review, miss)
+}
+
+// A sentence for each of the missed runs in which a card's turn is too short, each after a space.
+fn short_turns(review: Review, miss: Miss) -> Text {
+  (ad, card) = (review.ad, miss.condition)
+  if not ad.boxes[card].takes_turns { return "" }
+  needed = review.schedule.demands[card].needed
+  var said = ""
+  for run in showings.all_runs_of(ad, miss.headline) {
+    had = cards.turn_during(ad, review.office, review.legible, card, run)
+    if had >= needed or not miss.apart.any(frame => run.has(frame)) { continue }
+    said += " In {frame_ranges([run])} its turn is too short: it had {frame_count(had)} with "
+      + "{name_of(ad, miss.headline)}, and needed {needed}."
+    if showings.all_runs_of(ad, card).count(own => own.overlaps(run)) > 1 {
+      said += " That's its best run there, since separate runs aren't added up."
+    }
+  }
+
+  said
 }
 
 // A sentence on why a text is illegible in some of these frames, after a space. It may be empty.

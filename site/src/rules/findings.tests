@@ -1,4 +1,5 @@
 import ./ad { ad_of, again, strip }
+import ./cards { card }
 import ./examples { reviewed }
 import ./review { brisk, review_of, terms }
 import ./timed_box { Kind, TimedBox }
@@ -157,5 +158,19 @@ test "a text is queried once, but a showing that won't fit is queried by its own
     "Small print 1 was",
     "Claim 1 has no",
     "Small print 1b won't",
+  ]
+}
+
+test "a card is told of each missed run in which its turn is too short, and of no other" {
+  var ad = ad_of([strip(:price, "£5", 0, 50), card(0, 30), card(31, 40)])
+  for (id, start, end) in [(Size(3), Size(42), Size(50)), (1, 100, 110), (3, 100, 110)] {
+    _ = again(edit ad, id, start, end)
+  }
+
+  review = Review(ad, brisk)
+  expect review.misses.map(miss => short_turns(review, miss)) == [
+    " In frames 100–109 its turn is too short: it had 0 frames with Price 1, and needed 20.",
+    " In frames 0–49 its turn is too short: it had 9 frames with Price 1, and needed 20. "
+      + "That's its best run there, since separate runs aren't added up.",
   ]
 }

@@ -5,6 +5,7 @@ import ./overload { Overload }
 import ./phrases { frame_count }
 import ./remedies { Remedies, Remedy }
 import ./review { Review }
+import ./showings
 
 pub fn draft(title: Str, review: Review, found: Remedies) -> Text {
   var points =
@@ -23,6 +24,7 @@ pub fn draft(title: Str, review: Review, found: Remedies) -> Text {
     )
   }
 
+  if on_cards(review) is some(cards) { paragraphs.push(cards) }
   paragraphs += findings.queries(review).map(query => "Query: {query}")
   paragraphs.push(rules_applied(review))
   paragraphs.join("\n\n")
@@ -44,6 +46,15 @@ fn on_overload(review: Review, overload: Overload, found: Remedies) -> Text {
 fn on_miss(review: Review, miss: Miss, found: Remedies) -> Text {
   findings.about_miss(review, miss)
     + suggestion(found.for_misses.get((miss.condition, miss.headline)))
+}
+
+// A tick lets a condition off some frames, so the note owns up to each one, even on a pass.
+fn on_cards(review: Review) -> Text? {
+  cards = showings.marked_showings(review.ad).filter(at => review.ad.boxes[at].takes_turns)
+  if cards.is_empty() { return none }
+  "Cards that take turns: {phrases.listed(cards.map(at => phrases.cited(review.ad, at)))}. A card is "
+    + "excused while another for the same claim or price is legible, if it's legible itself for the "
+    + "frames that it needs during that run of the claim or price."
 }
 
 fn suggestion(remedy: read Remedy?) -> Text {

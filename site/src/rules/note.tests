@@ -62,6 +62,15 @@ test "a note on an advertisement that passes has no points" {
   expect lines[2].starts_with("One reader can read it all.")
 }
 
+test "the note names each card once, and only those that are ticked" {
+  var ad = examples.offer_on_two_cards()
+  ad.set_takes_turns(3, true)
+  _ = ad.show_again(3, ad.boxes[2].span)
+  expect draft("", Review(ad, Office {}), Remedies {}).contains(
+    "Cards that take turns: Small print 2 (“Price rises by £4 every April.”). A card is excused"
+  )
+}
+
 test "the note has every fault, by this office's rules and at this advertisement's rate" {
   review = tangled()
   expect draft("Tangle", review, remedies.suggest(review)).split_text("\n\n").map(it => it.lines())

@@ -33,7 +33,17 @@ pub view BoxForm(at: Size, box: TimedBox) {
       ></textarea>
     </label>
     <p class="hint needs">{needs(at, box)}</p>
-    if box.kind == :small_print { <LinkField box={box}/> }
+    if box.kind == :small_print {
+      <LinkField box={box}/>
+      <label class="whole-row choice">
+        <input
+          type="checkbox"
+          checked={box.takes_turns}
+          on.change={editor.set_takes_turns(checked)}
+        />
+        "Takes turns with other cards"
+      </label>
+    }
     <label>
       "First frame"
       <input type="number" value={Int(box.span.start)} on.change={editor.set_first_frame(value)}/>

@@ -1,9 +1,10 @@
 import test_tabs { BrowserTab, css, role }
 import ../desk { open_review }
 import ../editor { bar_of, pick }
-import ../rules/examples { contract_offer }
+import ../rules/examples { contract_offer, offer_on_two_cards }
 import ../rules/office { Office }
 import ../rules/review { Review }
+import ../submissions { open_file }
 import ./office_form { enter, figures }
 import ./report { accept }
 import ./timeline { are_over }
@@ -185,4 +186,93 @@ test "a text isn't shown again once it's lettered up to z" {
   tab.click("Show again")
   expect rows(tab).ends_with("Price 1y, Price 1z")
   expect tab.is_visible("A text can have up to 26 showings, from a to z.")
+}
+
+const tick = "Takes turns with other cards"
+
+fn toggle_tick(tab: BrowserTab, name: Str) {
+  pick(tab, name)
+  tab.click(tick)
+}
+
+fn open_two_cards() -> BrowserTab {
+  tab = open_review(Review(offer_on_two_cards(), Office {}))
+  for name in ["Small print 1", "Small print 2"] {
+    expect flagged(tab) == ["Small print 1: frames 300–499", "Small print 2: frames 100–299"]
+    toggle_tick(tab, name)
+  }
+
+  expect passes(tab)
+  tab
+}
+
+test "two cards pass once both are ticked, and the note names them" {
+  tab = open_two_cards()
+  tab.click("Draft note")
+  expect tab.has_text(
+    css(".note"),
+    "Cards that take turns: Small print 1 (“24-month contract. £35 set-up fee. New…”) and "
+      + "Small print 2 (“Price rises by £4 every April.”).",
+  )
+
+  tab.click("Undo")
+  expect not passes(tab) and not tab.is_checked(tick)
+  pick(tab, "Price 1")
+  expect not tab.is_visible(tick)
+}
+
+test "the space bar ticks a card or marks a showing, and doesn't play the advertisement" {
+  tab = open_two_cards()
+  tab.press_in(tick, "space")
+  expect not tab.is_checked(tick) and tab.is_visible("Play")
+  tab.press("ctrl+z")
+  expect tab.is_checked(tick)
+
+  tab.click("Show again")
+  tab.press_in("Read it here", "space")
+  expect tab.is_checked("Read it here") and tab.is_visible("Play")
+}
+
+test "a card whose turn is a frame too short is flagged, with what it had and needed" {
+  tab = open_two_cards()
+  set(tab, "Price 1", "Last frame", "347")
+  expect passes(tab)
+  enter(tab, "Last frame", "346")
+  expect figures(tab) == [] and flagged(tab) == ["Small print 2: frames 100–299"]
+  expect tab.has_text(css(".miss"), "it had 47 frames with Price 1, and needed 48.")
+}
+
+fn expect_one_card_returns(tab: BrowserTab) {
+  expect rows(tab) == "Price 1a, Small print 1a, Small print 2, Price 1b, Small print 1b"
+  expect figures(tab) == [] and flagged(tab) == ["Small print 2: frames 700–749"]
+  for (name, is_marked) in [("Price 1a", false), ("Price 1b", true), ("Small print 1a", true)] {
+    pick(tab, name)
+    expect tab.is_checked("Read it here") == is_marked
+  }
+
+  for name in ["Small print 1b", "Small print 2"] {
+    pick(tab, name)
+    expect tab.is_checked(tick)
+  }
+}
+
+test "a card that doesn't return with its price is flagged, also after Open, Recent and a reload" {
+  set_time_limit(120s)
+  tab = open_two_cards()
+  for name in ["Price 1", "Small print 1"] { show_again(tab, name, "700") }
+  expect figures(tab) == [] and flagged(tab) == ["Small print 2: frames 700–749"]
+  pick(tab, "Price 1b")
+  tab.click("Read it here")
+  tab.click("Save")
+  tab.click("New")
+  open_file(tab, tab.downloads()[0].body)
+  expect_one_card_returns(tab)
+
+  tab.reload()
+  expect_one_card_returns(tab)
+
+  tab.click("New")
+  tab.click("Recent")
+  tab.click(role(:menuitem, "Test (5 boxes)"))
+  expect_one_card_returns(tab)
 }
