@@ -1,6 +1,7 @@
 // Suggests one change that would mend a fault. Finding it is guesswork, so each guess is reviewed
 // in full, and is only offered if it mends that fault and makes nothing else worse.
 import ./ad { Ad, has_same_format, has_same_links }
+import ./cards
 import ./geometry { Span, spans_of }
 import ./links { Miss }
 import ./office { LetterSize }
@@ -81,7 +82,9 @@ fn for_miss(review: Review, miss: Miss) -> Remedy? {
   claim if result is some(remedy) { says_the_same(review.ad, remedy.ad) }
 
   (condition, headline) = (review.ad.boxes[miss.condition].id, review.ad.boxes[miss.headline].id)
-  guesses = kept_with_headline(review, miss) + made_legible(review, miss.condition, miss.apart)
+  guesses = in_turns_with_headline(review, miss)
+    + kept_with_headline(review, miss, [])
+    + made_legible(review, miss.condition, miss.apart)
   guesses.first_where(remedy => {
     after = Review(remedy.ad, review.office)
     frames_apart(after, condition, headline) == 0 and is_no_worse(review, after)
@@ -129,6 +132,13 @@ fn Remedy.lengthen(edit self, box: TimedBox, span: Span, instruction: Str) {
   slowing = if changes_size(box) { ", and slow its change of size to match" } else { "" }
   @ad.update(TimedBox { ..box, span })
   @advise("{instruction}{slowing}")
+}
+
+fn showing_in(name: Str, span: Span) -> Text { "Show {name} in {frame_ranges([span])}" }
+
+fn moving_ends(name: Str, was: Span, span: Span) -> Text {
+  if span.start == was.start { return "Hold {name} until frame {span.end - 1}" }
+  if span.end == was.end { "Start {name} at frame {span.start}" } else { showing_in(name, span) }
 }
 
 fn names_of(review: Review, places: [Size]) -> Text {
@@ -181,17 +191,27 @@ fn brought_forward(review: Review, places: [Size]) -> Remedy {
   Remedy { advice: "Bring {names_of(review, places)} to the front", ad }
 }
 
-// Guesses that put a condition on screen wherever its headline is. They differ only in which of its
-// showings is shown again, if one has to be.
-fn kept_with_headline(review: Review, miss: Miss) -> List<Remedy> {
+// A card needn't be on screen while another is, so only the gaps between them have to be closed.
+fn in_turns_with_headline(review: Review, miss: Miss) -> List<Remedy> {
+  claim every remedy in result { says_the_same(review.ad, remedy.ad) }
+
+  others = cards.cards_of(review.ad, miss.headline).filter(card => card != miss.condition)
+  if others.is_empty() or not review.ad.boxes[miss.condition].takes_turns { return [] }
+  kept_with_headline(review, miss, others.flat_map(card => showings_of(review.ad, card)))
+}
+
+// Guesses that put a condition, or one of the showings that may stand in for it, on screen wherever
+// its headline is. They differ only in which showing is shown again, if one has to be.
+fn kept_with_headline(review: Review, miss: Miss, stand_ins: [Size]) -> List<Remedy> {
   claim every remedy in result { says_the_same(review.ad, remedy.ad) }
 
   (boxes, own) = (review.ad.boxes, showings_of(review.ad, miss.condition))
   runs = showings.all_runs_of(review.ad, miss.headline)
   lone = runs.filter(run => runs.size > 1 and not own.any(at => boxes[at].span.overlaps(run)))
-  filled = lone + own.map(at => boxes[at].span)
+  places = own + stand_ins
+  filled = lone + places.map(at => boxes[at].span)
   gaps = spans_of(miss.apart.filter(frame => not filled.any(span => span.has(frame))))
-  closed = with_gaps_closed(review, own, gaps)
+  closed = with_gaps_closed(review, places, gaps)
   if lone.is_empty() {
     return if gaps.is_empty() { [] } else { [closed] }
   }
@@ -224,8 +244,14 @@ fn with_gaps_closed(review: Review, places: [Size], gaps: [Span]) -> Remedy {
   for at, span in spans {
     invariant says_the_same(review.ad, remedy.ad)
 
-    instruction = "Show {name_of_showing(review.ad, at)} in {frame_ranges([span])}"
-    remedy.lengthen(review.ad.boxes[at], span, instruction)
+    (box, name) = (review.ad.boxes[at], name_of_showing(review.ad, at))
+    instruction = if box.takes_turns {
+      moving_ends(name, box.span, span)
+    } else {
+      showing_in(name, span)
+    }
+
+    remedy.lengthen(box, span, instruction)
   }
 
   remedy
@@ -297,18 +323,12 @@ fn lengthened_by(review: Review, at: Size, direction: Direction, frames: Size) -
   claim says_the_same(review.ad, result.ad)
 
   (box, name) = (review.ad.boxes[at], name_of_showing(review.ad, at))
-  (span, instruction) = match direction {
-    :later => (
-      Span { ..box.span, end: box.span.end + frames },
-      "Hold {name} until frame {box.span.end + frames - 1}",
-    )
-    :earlier => (
-      Span { ..box.span, start: box.span.start - frames },
-      "Start {name} at frame {box.span.start - frames}",
-    )
+  span = match direction {
+    :later => Span { ..box.span, end: box.span.end + frames }
+    :earlier => Span { ..box.span, start: box.span.start - frames }
   }
 
   var remedy = no_change(review)
-  remedy.lengthen(box, span, instruction)
+  remedy.lengthen(box, span, moving_ends(name, box.span, span))
   remedy
 }

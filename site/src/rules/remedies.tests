@@ -1,5 +1,6 @@
 import random
 import ./ad { ad_of, again, strip }
+import ./cards { card }
 import ./examples { reviewed }
 import ./note
 import ./office { FrameRate, LetterSize, Measure, Office }
@@ -223,4 +224,34 @@ test "only the showings that are at fault are enlarged or brought forward" {
   for id in [Size(3), 4] { ad.update(TimedBox { ..ad.boxes[id - 1], size: 60 }) }
   _ = ad.add(strip(:picture, "Logo", 40, 50, row: 1))
   expect advice_on(ad) == ["Bring Small print 1b to the front"]
+}
+
+test "a gap between cards is closed by one that's beside it, whichever card is flagged" {
+  ad = ad_of([strip(:price, "£5", 0, 100), card(0, 30), card(30, 60), card(65, 100)])
+  expect advice_on(ad) == [
+    "Hold Small print 2 until frame 64",
+    "Hold Small print 2 until frame 64",
+    "Start Small print 3 at frame 60",
+  ]
+}
+
+test "every gap that a card is flagged for is closed" {
+  ad = ad_of([strip(:price, "£5", 0, 100), card(2, 30), card(35, 99)])
+  expect advice_on(ad) == [
+    "Show Small print 1 in frames 0–34. Hold Small print 2 until frame 99",
+    "Start Small print 1 at frame 0. Show Small print 2 in frames 30–99",
+  ]
+}
+
+test "a card whose turn is short by no more than the gap is lengthened by just the gap" {
+  ad = ad_of([strip(:price, "£5", 0, 100), card(0, 80), card(85, 100)])
+  expect advice_on(ad).last() == "Start Small print 2 at frame 80"
+}
+
+test "a card isn't shown again over the one that did return" {
+  var ad = ad_of([strip(:price, "£5", 0, 100), card(0, 50), card(50, 100)])
+  for id in [Size(1), 2] { _ = again(edit ad, id, 200, 250) }
+  expect advice_on(ad) == []
+  ad.update(TimedBox { ..ad.boxes[2], area: strip(:claim, "", 0, 1, row: 5).area })
+  expect advice_on(ad) == ["Show Small print 2 again in frames 200–249"]
 }

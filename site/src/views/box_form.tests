@@ -221,6 +221,21 @@ test "two cards pass once both are ticked, and the note names them" {
   expect not tab.is_visible(tick)
 }
 
+test "a gap between cards is flagged for both, and lengthening either one closes it" {
+  set_time_limit(120s)
+  tab = open_two_cards()
+  set(tab, "Small print 2", "First frame", "305")
+  for (advice, bars) in [
+    ("Hold Small print 1 until frame 304", ["100–304", "305–499"]),
+    ("Start Small print 2 at frame 300", ["100–299", "300–499"]),
+  ] {
+    expect flagged(tab) == ["Small print 1: frames 300–304", "Small print 2: frames 300–304"]
+    accept(tab, advice)
+    expect passes(tab) and are_over(tab, ".kind-small_print .bar", bars.map(it => Text(it)))
+    tab.click("Undo")
+  }
+}
+
 test "the space bar ticks a card or marks a showing, and doesn't play the advertisement" {
   tab = open_two_cards()
   tab.press_in(tick, "space")
