@@ -11,6 +11,17 @@ test "the page fits a phone, a tablet and a laptop" {
   }
 }
 
+test "the example with showings and cards passes, and its controls fit a phone" {
+  tab = open_tab("/")
+  tab.resize(360, 800)
+  tab.click("Examples")
+  expect not tab.overflows_horizontally(css("html"))
+  tab.click("Mobile: a cut, two cards and an end card")
+  tab.click(role(:button, "Small print 1b"))
+  expect tab.is_visible("One reader can read it all") and tab.is_visible("Make separate")
+  expect not tab.overflows_horizontally(css("html"))
+}
+
 test "nothing that's clicked or typed at random makes the page panic" {
   set_time_limit(120s)
   open_tab("/").run_random_steps(80)

@@ -13,6 +13,7 @@ pub table Example | label: Str {
   broadband       | "Broadband: too much at once"
   car_loan        | "Car loan: shrinking, late conditions"
   bakery          | "Bakery: one that passes"
+  mobile          | "Mobile: a cut, two cards and an end card"
 }
 
 pub fn Example.submission(self) -> Submission {
@@ -20,6 +21,7 @@ pub fn Example.submission(self) -> Submission {
     :broadband => Submission { title: "Zoomfibre spring offer", ad: broadband() }
     :car_loan => Submission { title: "Marlow Motors 0% event", ad: car_loan() }
     :bakery => Submission { title: "Crumb & Co. breakfast", ad: bakery() }
+    :mobile => Submission { title: "Pebble Mobile SIM offer", ad: mobile() }
   }
 }
 
@@ -70,6 +72,36 @@ fn bakery() -> Ad {
   price = ad.add(text(:price, "Coffee and a croissant for £3", (100, 250), (830, 310, 980), 110))
   hours = "Weekdays before 11am. Excludes airport shops."
   ad.link(ad.add(text(:small_print, hours, (100, 250), (360, 860, 1200), 46)), [price])
+  ad
+}
+
+// The price moves at a cut while its two cards take turns. The opening claim and its condition come
+// back at the end, too briefly to be read again.
+fn mobile() -> Ad {
+  var ad = Ad(16, 25)
+  _ = ad.add(picture("📱 Phone", (100, 220), (1230, 160, 560, 600)))
+  _ = ad.add(picture("🎧 Headphones", (220, 340), (130, 160, 560, 600)))
+  data = ad.add(text(:claim, "Unlimited data for everyone", (10, 95), (260, 330, 1400), 130))
+  fair_use = ad.add(text(:small_print, "Fair use policy applies.", (10, 95), (510, 860, 900), 44))
+  ad.link(fair_use, [data])
+
+  price = ad.add(text(:price, "Only £12 a month", (100, 220), (130, 330, 980), 130))
+  moved = text(:price, "Only £12 a month", (220, 340), (810, 330, 980), 130)
+  ad.update(TimedBox {
+    ..moved,
+    id: ad.show_again(price, moved.span) else panic("it has only one"),
+  })
+
+  for (words, frames) in [
+    ("12-month contract. Credit check required. New customers only.", (Size(100), Size(220))),
+    ("Price rises by £1.50 every April.", (220, 340)),
+  ] {
+    card = ad.add(text(:small_print, words, frames, (110, 860, 1700), 44))
+    ad.link(card, [price])
+    ad.set_takes_turns(card, true)
+  }
+
+  for id in [data, fair_use] { _ = ad.show_again(id, Span { start: 350, end: 400 }) }
   ad
 }
 

@@ -8,5 +8,5 @@ textarea { min-height: 0; resize: none; }
 .place input { padding-inline: 7px; appearance: textfield; }
 .place input::-webkit-inner-spin-button { display: none; }
 .showings { display: flex; flex-wrap: wrap; align-items: center; gap: 6px; }
-.choice { display: flex; align-items: center; gap: 6px; }
-.choice input { flex: none; width: 1rem; }
+.fields .choice { display: flex; align-items: center; gap: 6px; }
+.choice input { flex: none; width: 1rem; height: 1rem; margin: 0; }
