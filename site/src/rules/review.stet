@@ -87,9 +87,11 @@ fn demand_of(ad: Ad, office: Office, legible: [List<Bool>], at: Size) -> Demand 
   claim is_demand_of(ad, office, at, result)
 
   (box, run) = (ad.boxes[at], run_of(ad, at))
+  var in_run = List.filled(ad.frames(), false)
+  for frame in run.start..run.end { in_run[frame] = legible[at][frame] }
   Demand {
     needed: office.frames_to_read(if ad.is_marked(at) { box.word_count() } else { 0 }, ad.rate),
-    legible: List<Bool>.filled_by(ad.frames(), frame => run.has(frame) and legible[at][frame]),
+    legible: in_run,
     is_small_print: box.kind == :small_print,
   }
 }

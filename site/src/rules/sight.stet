@@ -145,7 +145,20 @@ pub fn legibility_of(ad: Ad, office: Office, sights: [List<Sight>]) -> List<List
   claim is_legibility_of(ad, office, result)
 
   List<List<Bool>>.filled_by(ad.boxes.size, at => {
-    places = if ad.is_marked(at) { showings.showings_of(ad, at) } else { [] }
-    List<Bool>.filled_by(ad.frames(), frame => places.any(it => sights[it][frame] == :legible))
+    if ad.is_marked(at) { frames_legible(ad, office, sights, at) } else { List.filled(ad.frames(), false) }
   })
+}
+
+fn frames_legible(ad: Ad, office: Office, sights: [List<Sight>], at: Size) -> List<Bool> {
+  proved require are_sights_of(ad, office, sights) and at < ad.boxes.size
+  claim result.size == ad.frames()
+  claim every frame, it in result { it == is_text_legible(ad, office, at, frame) }
+
+  places = showings.showings_of(ad, at)
+  var legible = List.filled(ad.frames(), false)
+  for frame in showings.frames_on_screen(ad, at) {
+    legible[frame] = places.any(it => sights[it][frame] == :legible)
+  }
+
+  legible
 }
