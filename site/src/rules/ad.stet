@@ -94,7 +94,7 @@ pub fn Ad.showing_count(self, text: Size) -> Size { showing_count(@boxes, text) 
 // Whether the box at this place is its text's "Read it here" showing. A text's only showing is, and
 // so is a picture.
 pub fn Ad.is_marked(self, at: Size) -> Bool {
-  not @boxes.any(other => other.is_marked_before(@boxes[at]))
+  at < @boxes.size and not @boxes.any(other => other.is_marked_before(@boxes[at]))
 }
 
 // Ids count up, so a lower one is older.
@@ -179,6 +179,19 @@ pub fn Ad.separate(edit self, id: Size) {
       box
     }
   })
+
+  prove every box in @boxes { showing_count(@boxes, box.text_id()) <= most_showings } by {
+    count_after_separating(old @boxes, @boxes, at, box.text_id())
+  }
+}
+
+proof fn count_after_separating(before: [TimedBox], after: [TimedBox], at: Size, text: Size) {
+  require after.size == before.size and at < after.size
+  require every place, box in after { place == at or box.text_id() == before[place].text_id() }
+  claim showing_count(after, text) <= showing_count(before, text) + Int(after[at].text_id() == text)
+
+  count_with(after, at, before[at], box => box.text_id() == text)
+  prove showing_count(after.with_item_at(at, before[at]), text) == showing_count(before, text)
 }
 
 // Moves a text's "Read it here" mark to this showing.
@@ -264,9 +277,26 @@ pub fn Ad.remove(edit self, id: Size) {
   }
 
   at = @position_of(id) else return
-  text = @boxes.remove(at).text_id()
-  if @boxes.any(box => box.text_id() == text) { return }
-  @boxes = @boxes.map(box => TimedBox { ..box, qualifies: box.qualifies.filter(it => it != text) })
+  text = @boxes[at].text_id()
+  var rest = copy @boxes
+  rest.remove(at)
+  prove every place, box in @boxes { place == at or rest.has(box) }
+  prove every headline: Size {
+    if has_headline(@boxes, headline) and headline != text { has_headline(rest, headline) }
+  }
+
+  if rest.any(box => box.text_id() == text) {
+    @boxes = rest
+  } else {
+    @boxes = rest.map(box => TimedBox { ..box, qualifies: box.qualifies.filter(it => it != text) })
+    prove every place, box in rest {
+      @boxes[place].text_id() == box.text_id() and @boxes[place].kind == box.kind
+    }
+
+    prove every headline: Size {
+      if has_headline(rest, headline) { has_headline(@boxes, headline) }
+    }
+  }
 }
 
 // Makes a text the condition of just these headlines. Ids that aren't a headline's are left out.

@@ -1,42 +1,48 @@
 // Small print that takes turns with other cards, and when a card is excused from a headline's
-// frame. A text is known by the place of its marked showing.
+// frame. A text is known by the place of its marked showing, and `demands` says when each is
+// legible in any of its runs.
 import ./ad { Ad }
 import ./geometry { Span }
 import ./links { is_linked }
-import ./office { Office }
-import ./showings { all_runs_of, is_same_text, run_of }
-import ./sight { is_legibility_of, is_text_legible }
+import ./schedule { Demand }
+import ./showings { all_runs_of, is_run }
 
 // The rule itself. Another of the headline's cards is legible in this frame, and this one has its
 // turn during the same run of the headline.
-pub spec fn is_excused(ad: Ad, office: Office, card: Size, headline: Size, frame: Size) -> Bool {
+pub spec fn is_excused(ad: Ad, demands: [Demand], card: Size, headline: Size, frame: Size) -> Bool {
+  opaque
+
   ad.boxes[card].takes_turns
     and (any other, box in ad.boxes {
       other != card
         and box.takes_turns
         and is_linked(ad, other, headline)
-        and is_text_legible(ad, office, other, frame)
+        and demands[other].is_legible(frame)
     })
-    and any showing in 0..ad.boxes.size {
-      is_same_text(ad, showing, headline)
-        and run_of(ad, showing).has(frame)
-        and has_turn_during(ad, office, card, run_of(ad, showing))
+    and any run: Span {
+      is_run(ad, headline, run) and run.has(frame) and has_turn_during(ad, demands, card, run)
     }
 }
 
 // Reading time is never added up across runs, so one of the card's own has to be enough. A blank
 // card needs no frames, but it's never legible, and so it has no turn.
-pub spec fn has_turn_during(ad: Ad, office: Office, card: Size, run: Span) -> Bool {
-  needed = office.frames_to_read(ad.boxes[card].word_count(), ad.rate)
-  any showing in 0..ad.boxes.size {
-    is_same_text(ad, showing, card)
-      and legible_in_both(ad, office, card, run_of(ad, showing), run) >= max(1, needed)
+pub spec fn has_turn_during(ad: Ad, demands: [Demand], card: Size, run: Span) -> Bool {
+  opaque
+
+  any own: Span {
+    is_run(ad, card, own)
+      and legible_in_both(demands[card], own, run) >= max(1, demands[card].needed)
   }
 }
 
-spec fn legible_in_both(ad: Ad, office: Office, card: Size, own: Span, run: Span) -> Int {
-  range_list(own.start, own.end)
-    .count(frame => run.has(frame) and is_text_legible(ad, office, card, frame))
+spec fn legible_in_both(card: Demand, own: Span, run: Span) -> Int {
+  opaque
+
+  claim if result > 0 {
+    any frame in run.start..run.end { card.is_legible(frame) }
+  }
+
+  range_list(own.start, own.end).count(frame => run.has(frame) and card.is_legible(frame))
 }
 
 // The cards that are linked to a headline.
@@ -48,61 +54,78 @@ pub fn cards_of(ad: Ad, headline: Size) -> List<Size> {
   ad.positions().filter(at => ad.boxes[at].takes_turns and is_linked(ad, at, headline))
 }
 
-// The runs of a headline in which a condition has its turn as a card.
-pub fn runs_with_turn(
+// For one link, the headline's cards, and its runs in which the condition has a turn as one of
+// them.
+pub data Turns { cards: List<Size>, runs: List<Span> }
+
+pub spec fn Turns.are_of(self, ad: Ad, demands: [Demand], card: Size, headline: Size) -> Bool {
+  (every other: Size {
+    @cards.has(other) == (is_linked(ad, other, headline) and ad.boxes[other].takes_turns)
+  })
+    and every run: Span {
+      @runs.has(run)
+        == (ad.boxes[card].takes_turns
+          and is_run(ad, headline, run)
+          and has_turn_during(ad, demands, card, run))
+    }
+}
+
+pub fn turns_of(ad: Ad, demands: [Demand], card: Size, headline: Size) -> Turns {
+  require demands.size == ad.boxes.size and is_linked(ad, card, headline)
+  claim result.are_of(ad, demands, card, headline)
+
+  runs = if ad.boxes[card].takes_turns { all_runs_of(ad, headline) } else { [] }
+  Turns {
+    cards: cards_of(ad, headline),
+    runs: runs.filter(run => has_turn(ad, demands, card, run)),
+  }
+}
+
+pub fn Turns.excuses(
+  self,
   ad: Ad,
-  office: Office,
-  legible: [List<Bool>],
+  demands: [Demand],
   card: Size,
   headline: Size,
-) -> List<Span> {
-  proved require is_legibility_of(ad, office, legible) and is_linked(ad, card, headline)
-  claim every run: Span {
-    result.has(run)
-      == (ad.boxes[card].takes_turns
-        and all_runs_of(ad, headline).has(run)
-        and has_turn_during(ad, office, card, run))
-  }
+  frame: Size,
+) -> Bool {
+  proved require demands.size == ad.boxes.size and card < ad.boxes.size and headline < ad.boxes.size
+  proved require @are_of(ad, demands, card, headline)
+  claim result == is_excused(ad, demands, card, headline, frame)
 
-  if not ad.boxes[card].takes_turns { return [] }
-  needed = office.frames_to_read(ad.boxes[card].word_count(), ad.rate)
-  all_runs_of(ad, headline)
-    .filter(run => turn_during(ad, office, legible, card, run) >= max(1, needed))
+  @runs.any(run => run.has(frame))
+    and @cards.any(other => other != card and demands[other].is_legible(frame))
+}
+
+fn has_turn(ad: Ad, demands: [Demand], card: Size, run: Span) -> Bool {
+  require card < ad.boxes.size and card < demands.size
+  claim result == has_turn_during(ad, demands, card, run)
+
+  turn_during(ad, demands, card, run) >= max(1, demands[card].needed)
 }
 
 // The most frames of `run` in which a card is legible, in any one run of its own.
-pub fn turn_during(ad: Ad, office: Office, legible: [List<Bool>], card: Size, run: Span) -> Size {
-  proved require is_legibility_of(ad, office, legible)
-    and card < ad.boxes.size
-    and ad.is_marked(card)
-  claim every least in 1..=Int.max_value() {
-    (result >= least) == any showing in 0..ad.boxes.size {
-      is_same_text(ad, showing, card)
-        and legible_in_both(ad, office, card, run_of(ad, showing), run) >= least
-    }
+pub fn turn_during(ad: Ad, demands: [Demand], card: Size, run: Span) -> Size {
+  require card < ad.boxes.size and card < demands.size
+  claim every own: Span {
+    if is_run(ad, card, own) { legible_in_both(demands[card], own, run) <= result }
   }
 
-  turns = all_runs_of(ad, card).map(own => count_in_both(ad, office, legible, card, own, run))
-  turns.max() else 0
+  claim result == 0 or any own: Span {
+    is_run(ad, card, own) and legible_in_both(demands[card], own, run) == result
+  }
+
+  all_runs_of(ad, card).map(own => count_in_both(demands[card], own, run)).max() else 0
 }
 
-fn count_in_both(
-  ad: Ad,
-  office: Office,
-  legible: [List<Bool>],
-  card: Size,
-  own: Span,
-  run: Span,
-) -> Size {
-  proved require is_legibility_of(ad, office, legible)
-    and card < ad.boxes.size
-    and ad.is_marked(card)
-  proved require own.end <= ad.frames()
-  claim result == legible_in_both(ad, office, card, own, run)
+fn count_in_both(card: Demand, own: Span, run: Span) -> Size {
+  claim result == legible_in_both(card, own, run)
 
   var count: Size = 0
   for frame in own.start..own.end {
-    if run.has(frame) and legible[card][frame] { count += 1 }
+    invariant count == range_list(own.start, frame).count(it => run.has(it) and card.is_legible(it))
+
+    if run.has(frame) and card.is_legible(frame) { count += 1 }
   }
 
   count

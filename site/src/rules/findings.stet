@@ -60,11 +60,7 @@ spec fn is_some_run_never_legible(review: Review) -> Bool {
 fn has_unseen_text(review: Review) -> Bool {
   claim result == is_some_text_never_legible(review)
 
-  for at, demand in review.schedule.demands {
-    if demand.needed > 0 and not review.legible[at].has(true) { return true }
-  }
-
-  false
+  review.in_all_runs.any(demand => demand.needed > 0 and not demand.legible.has(true))
 }
 
 proof fn has_illegible_text(review: Review, overload: Overload) {
@@ -81,6 +77,12 @@ proof fn has_illegible_text(review: Review, overload: Overload) {
 
 pub fn has_text(review: Review) -> Bool {
   claim result == any box in review.ad.boxes { box.word_count() > 0 }
+
+  prove every at, box in review.ad.boxes {
+    box.word_count() == review.ad.boxes[showings.marked_of(review.ad, at)].word_count()
+  } by {
+    showings.showings_have_the_same_words(review.ad, at, showings.marked_of(review.ad, at))
+  }
 
   review.schedule.demands.any(it => it.needed > 0)
 }
@@ -205,7 +207,7 @@ fn short_turns(review: Review, miss: Miss) -> Text {
   needed = review.schedule.demands[card].needed
   var said = ""
   for run in showings.all_runs_of(ad, miss.headline) {
-    had = cards.turn_during(ad, review.office, review.legible, card, run)
+    had = cards.turn_during(ad, review.in_all_runs, card, run)
     if had >= needed or not miss.apart.any(frame => run.has(frame)) { continue }
     said += " In {frame_ranges([run])} its turn is too short: it had {frame_count(had)} with "
       + "{name_of(ad, miss.headline)}, and needed {needed}."

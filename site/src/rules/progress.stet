@@ -21,7 +21,10 @@ pub fn showing_read(review: Review, frame: Size) -> Size? {
 
   text = try review.schedule.attention[frame]
   if review.sights[text][frame] == :legible { return text }
-  showings_of(review.ad, text).first_where(at => review.sights[at][frame] == :legible)
+  places = showings_of(review.ad, text)
+  prove sight.is_text_legible(review.ad, review.office, text, frame)
+  proof sight.a_legible_text_is_seen(review.ad, review.office, review.sights, places, text, frame)
+  places.first_where(at => review.sights[at][frame] == :legible)
 }
 
 // All of a text's showings have the same words read, but only one is being read.
@@ -31,7 +34,8 @@ pub fn progress_of(review: Review, at: Size, frame: Size) -> Progress {
   claim result.read <= result.reached
 
   (office, rate, schedule) = (review.office, review.ad.rate, review.schedule)
-  (text, words) = (marked_of(review.ad, at), review.ad.boxes[at].word_count())
+  text = marked_of(review.ad, at)
+  words = review.ad.boxes[text].word_count()
   spent = schedule.attention[..frame + 1].count(held => held == some(text))
   Progress {
     words,

@@ -149,7 +149,7 @@ fn names_of(review: Review, places: [Size]) -> Text {
 fn made_legible(review: Review, text: Size, frames: [Size]) -> List<Remedy> {
   claim every remedy in result { says_the_same(review.ad, remedy.ad) }
 
-  lost = frames.filter(frame => not review.legible[text][frame])
+  lost = frames.filter(frame => not review.in_all_runs[text].is_legible(frame))
   choices(review, text, lost, :too_small).filter_map(places => enlarged(review, places))
     + choices(review, text, lost, :covered).map(places => brought_forward(review, places))
 }

@@ -8,9 +8,10 @@ import ./office { Office, is_just_enough }
 import ./overload { Overload, adds_up, is_one_stretch, is_overload, share_no_text }
 import ./planner
 import ./schedule { Demand, Schedule, spent_on }
-import ./showings { is_on_screen, run_of }
-import ./sight { Sight, are_sights_of, is_legibility_of, is_legible, is_text_legible }
-import ./timed_box { TimedBox }
+import ./showings { is_on_screen, is_run, is_same_text, marked_of, run_of }
+import ./sight { Sight, are_sights_of, is_legible, is_text_legible }
+
+part proofs/review
 
 // Every box has a demand, in the same order. A text is known by the place of its marked showing, so
 // any other showing's demand is for no frames, as a picture's is.
@@ -18,16 +19,20 @@ pub type Review {
   pub readonly ad: Ad,
   pub readonly office: Office,
   pub readonly sights: List<List<Sight>>,
-  // When each text is legible, in any of its runs.
-  pub readonly legible: List<List<Bool>>,
+  // Like the schedule's demands, but with the frames of every run. Links are checked against these.
+  pub readonly in_all_runs: List<Demand>,
   pub readonly schedule: Schedule,
   pub readonly overloads: List<Overload>,
   pub readonly misses: List<Miss>,
 }
   claim @schedule.attention.size == @ad.frames() and @schedule.demands.size == @ad.boxes.size
-  claim every at, demand in @schedule.demands { is_demand_of(@ad, @office, at, demand) }
+  claim @in_all_runs.size == @ad.boxes.size
+  claim every at, demand in @in_all_runs { is_demand_of(@ad, @office, at, demand) }
+  claim every at, demand in @schedule.demands {
+    is_marked_run_of(@ad, at, demand, @in_all_runs[at])
+  }
   // What the page draws and says about each box in each frame comes from its sights.
-  claim are_sights_of(@ad, @office, @sights) and is_legibility_of(@ad, @office, @legible)
+  claim are_sights_of(@ad, @office, @sights)
   // The reader takes in one text at a time, and only while it's uncovered and large enough.
   claim every frame, held in @schedule.attention {
     if held is some(at) { is_text_legible(@ad, @office, at, frame) }
@@ -63,10 +68,19 @@ pub type Review {
           == (is_linked(@ad, condition, headline)
             and is_on_screen(@ad, headline, frame)
             and not is_text_legible(@ad, @office, condition, frame)
-            and not is_excused(@ad, @office, condition, headline, frame))
+            and not is_excused(@ad, @in_all_runs, condition, headline, frame))
       }
     }
   }
+
+spec fn is_marked_run_of(ad: Ad, at: Size, demand: Demand, whole: Demand) -> Bool {
+  demand.needed == whole.needed
+    and demand.is_small_print == whole.is_small_print
+    and demand.legible.size == ad.frames()
+    and every frame in 0..ad.frames() {
+      demand.is_legible(frame) == (run_of(ad, at).has(frame) and whole.is_legible(frame))
+    }
+}
 
 spec fn is_demand_of(ad: Ad, office: Office, at: Size, demand: Demand) -> Bool {
   words = if ad.is_marked(at) { ad.boxes[at].word_count() } else { 0 }
@@ -75,25 +89,35 @@ spec fn is_demand_of(ad: Ad, office: Office, at: Size, demand: Demand) -> Bool {
     and demand.is_small_print == (ad.boxes[at].kind == :small_print)
     and demand.legible.size == ad.frames()
     and every frame in 0..ad.frames() {
-      demand.is_legible(frame)
-        == (ad.is_marked(at)
-          and run_of(ad, at).has(frame)
-          and is_text_legible(ad, office, at, frame))
+      demand.is_legible(frame) == (ad.is_marked(at) and is_text_legible(ad, office, at, frame))
     }
 }
 
-fn demand_of(ad: Ad, office: Office, legible: [List<Bool>], at: Size) -> Demand {
-  proved require at < ad.boxes.size and is_legibility_of(ad, office, legible)
+fn demand_of(ad: Ad, office: Office, sights: [List<Sight>], at: Size) -> Demand {
+  proved require at < ad.boxes.size and are_sights_of(ad, office, sights)
   claim is_demand_of(ad, office, at, result)
 
-  (box, run) = (ad.boxes[at], run_of(ad, at))
-  var in_run = List.filled(ad.frames(), false)
-  for frame in run.start..run.end { in_run[frame] = legible[at][frame] }
+  (box, is_marked) = (ad.boxes[at], ad.is_marked(at))
   Demand {
-    needed: office.frames_to_read(if ad.is_marked(at) { box.word_count() } else { 0 }, ad.rate),
-    legible: in_run,
+    needed: office.frames_to_read(if is_marked { box.word_count() } else { 0 }, ad.rate),
+    legible: if is_marked {
+      sight.legibility_of(ad, office, sights, at)
+    } else {
+      List.filled(ad.frames(), false)
+    },
     is_small_print: box.kind == :small_print,
   }
+}
+
+// The reader takes in a text only during its marked run.
+fn in_marked_run(ad: Ad, at: Size, whole: Demand) -> Demand {
+  require at < ad.boxes.size and whole.legible.size == ad.frames()
+  claim is_marked_run_of(ad, at, result, whole)
+
+  run = run_of(ad, at)
+  var legible = List.filled(ad.frames(), false)
+  for frame in run.start..run.end { legible[frame] = whole.legible[frame] }
+  Demand { ..whole, legible }
 }
 
 pub fn Review.new(ad: Ad, office: Office) -> Review {
@@ -105,11 +129,20 @@ pub fn Review.new(ad: Ad, office: Office) -> Review {
 
   areas = sight.areas_of(ad)
   sights = List<List<Sight>>.filled_by(ad.boxes.size, at => sight.sights_of(ad, office, areas, at))
-  legible = sight.legibility_of(ad, office, sights)
-  demands = List<Demand>.filled_by(ad.boxes.size, at => demand_of(ad, office, legible, at))
+  in_all_runs = List<Demand>.filled_by(ad.boxes.size, at => demand_of(ad, office, sights, at))
+  demands = List<Demand>.filled_by(ad.boxes.size, at => in_marked_run(ad, at, in_all_runs[at]))
   plan = planner.plan(demands, ad.frames())
-  (overloads, misses) = (overload.overloads(plan), links.misses(ad, office, legible))
-  Review { ad, office, sights, legible, schedule: plan.schedule, overloads, misses }
+  (overloads, misses) = (overload.overloads(plan), links.misses(ad, in_all_runs))
+  prove every condition in 0..ad.boxes.size {
+    every headline in 0..ad.boxes.size {
+      every frame in 0..ad.frames() {
+        is_flagged(misses, condition, headline, frame)
+          == links.is_apart(ad, in_all_runs, condition, headline, frame)
+      }
+    }
+  }
+
+  Review { ad, office, sights, in_all_runs, schedule: plan.schedule, overloads, misses }
 }
 
 // The harm would be to add up a text's reading time across a frame in which it's off screen.
@@ -133,6 +166,12 @@ pub proof fn single_showings_are_judged_alone(review: Review, at: Size, other: S
     == (ad.boxes[at].qualifies.has(ad.boxes[other].text_id())
       and ad.boxes[other].span.has(frame)
       and not is_legible(ad, office, at, frame))
+
+  stands_alone(ad, office, at, frame)
+  stands_alone(ad, office, other, frame)
+  prove is_demand_of(ad, office, at, review.in_all_runs[at])
+  prove is_marked_run_of(ad, at, review.schedule.demands[at], review.in_all_runs[at])
+  prove not is_excused(ad, review.in_all_runs, at, other, frame)
 }
 
 pub fn Review.passes(self) -> Bool {
@@ -140,31 +179,31 @@ pub fn Review.passes(self) -> Bool {
   // headline without its condition.
   claim if result {
     every at, box in @ad.boxes {
-      spent_on(@schedule.attention, showings.marked_of(@ad, at))
+      spent_on(@schedule.attention, marked_of(@ad, at))
         == @office.frames_to_read(box.word_count(), @ad.rate)
     }
   }
 
   claim if result {
     every at, condition in @ad.boxes {
-      every headline in @ad.boxes {
+      every showing, headline in @ad.boxes {
         every frame in headline.span.start..headline.span.end {
           if condition.qualifies.has(headline.text_id()) {
-            is_text_legible(@ad, @office, at, frame)
-              or (condition.takes_turns and has_legible_card(@ad, @office, headline, frame))
+            is_there_in_frame(@ad, @office, at, showing, frame)
           }
         }
       }
     }
   }
 
-  // Nor does any run of a headline go by without each of its conditions, even one that's a card.
+  // Even if a condition is a card, no run of its headline goes by without it.
   claim if result {
     every at, condition in @ad.boxes {
       every showing, headline in @ad.boxes {
-        if condition.qualifies.has(headline.text_id()) {
-          run = run_of(@ad, showing)
-          any frame in run.start..run.end { is_text_legible(@ad, @office, at, frame) }
+        every run: Span {
+          if condition.qualifies.has(headline.text_id()) and is_run(@ad, showing, run) {
+            is_seen_in_run(@ad, @office, at, run)
+          }
         }
       }
     }
@@ -175,12 +214,63 @@ pub fn Review.passes(self) -> Bool {
     not @misses.is_empty() or any at in 0..@ad.boxes.size { @schedule.shortfall(at) > 0 }
   }
 
-  @overloads.is_empty() and @misses.is_empty()
+  if not @overloads.is_empty() {
+    proof an_overload_has_a_short_text(self, @overloads[0])
+    return false
+  }
+
+  if not @misses.is_empty() { return false }
+  proof all_is_read(self)
+  prove every at, condition in @ad.boxes {
+    every showing, headline in @ad.boxes {
+      every frame in headline.span.start..headline.span.end {
+        if condition.qualifies.has(headline.text_id()) {
+          is_there_in_frame(@ad, @office, at, showing, frame)
+        }
+      }
+    }
+  } by {
+    each_frame_has_a_condition(self, at, showing, frame)
+  }
+
+  prove every at, condition in @ad.boxes {
+    every showing, headline in @ad.boxes {
+      every run: Span {
+        if condition.qualifies.has(headline.text_id()) and is_run(@ad, showing, run) {
+          is_seen_in_run(@ad, @office, at, run)
+        }
+      }
+    }
+  } by {
+    each_run_has_the_condition(self, at, showing, run)
+  }
+
+  true
 }
 
-spec fn has_legible_card(ad: Ad, office: Office, headline: TimedBox, frame: Size) -> Bool {
-  any at, box in ad.boxes {
-    box.takes_turns and box.qualifies.has(headline.text_id()) and is_legible(ad, office, at, frame)
+// Whether the condition at `at` is legible in a frame, or is a card while another of this
+// headline's cards is.
+spec fn is_there_in_frame(ad: Ad, office: Office, at: Size, showing: Size, frame: Size) -> Bool {
+  opaque
+
+  is_text_legible(ad, office, at, frame)
+    or (ad.boxes[at].takes_turns
+      and has_legible_card(ad, office, ad.boxes[showing].text_id(), frame))
+}
+
+spec fn is_seen_in_run(ad: Ad, office: Office, at: Size, run: Span) -> Bool {
+  opaque
+
+  any frame in run.start..min(run.end, ad.frames()) { is_text_legible(ad, office, at, frame) }
+}
+
+spec fn has_legible_card(ad: Ad, office: Office, headline: Size, frame: Size) -> Bool {
+  opaque
+
+  any at in 0..ad.boxes.size {
+    ad.boxes[at].takes_turns
+      and ad.boxes[at].qualifies.has(headline)
+      and is_text_legible(ad, office, at, frame)
   }
 }
 

@@ -28,7 +28,11 @@ pub fn reworded(ad: Ad, text: Size, wording: Str) -> Ad? {
   changed.reword(text, wording)
   unfitted = copy changed.boxes
   for at, box in unfitted {
+    invariant has_same_format(changed, ad) and changed.boxes.size == unfitted.size
     invariant every rest in at..unfitted.size { changed.boxes[rest] == unfitted[rest] }
+    invariant every done, was in unfitted[..at] {
+      changed.boxes[done] == if was.text_id() == text { fitted(was) else was } else { was }
+    }
 
     if box.text_id() == text and fitted(box) is some(fit) { changed.update(fit) }
   }

@@ -13,6 +13,10 @@ pub fn showings_of(ad: Ad, at: Size) -> List<Size> {
 
   var showings = List<Size>()
   for showing in 0..ad.boxes.size {
+    invariant every it: Size {
+      showings.has(it) == (it < showing and is_same_text(ad, it, at))
+    }
+
     if is_same_text(ad, showing, at) { showings.push(showing) }
   }
 
@@ -37,6 +41,13 @@ pub fn marked_of(ad: Ad, at: Size) -> Size {
   }
 
   marked
+}
+
+pub proof fn showings_have_the_same_words(ad: Ad, a: Size, b: Size) {
+  require is_same_text(ad, a, b)
+  claim ad.boxes[a].word_count() == ad.boxes[b].word_count()
+
+  prove ad.boxes[a].text == ad.boxes[b].text and ad.boxes[a].kind == ad.boxes[b].kind
 }
 
 // One place for each text and each picture.
@@ -73,13 +84,18 @@ fn spans_of_text(ad: Ad, at: Size) -> List<Span> {
   showings_of(ad, at).map(showing => ad.boxes[showing].span)
 }
 
+pub spec fn is_run(ad: Ad, at: Size, run: Span) -> Bool {
+  (every frame in run.start..run.end { is_on_screen(ad, at, frame) })
+    and not is_on_screen(ad, at, run.start - 1)
+    and not is_on_screen(ad, at, run.end)
+}
+
 // The run that this showing is part of.
 pub fn run_of(ad: Ad, at: Size) -> Span {
   require at < ad.boxes.size
+  claim is_run(ad, at, result)
   claim result.start <= ad.boxes[at].span.start
     and ad.boxes[at].span.end <= result.end <= ad.frames()
-  claim every frame in result.start..result.end { is_on_screen(ad, at, frame) }
-  claim not is_on_screen(ad, at, result.start - 1) and not is_on_screen(ad, at, result.end)
 
   spans = spans_of_text(ad, at)
   var run = ad.boxes[at].span
@@ -94,15 +110,38 @@ pub fn run_of(ad: Ad, at: Size) -> Span {
   }
 }
 
+// No frame is in two of a text's runs.
+pub proof fn runs_that_meet_are_one(ad: Ad, at: Size, a: Span, b: Span) {
+  require at < ad.boxes.size
+  claim if is_run(ad, at, a) and is_run(ad, at, b) and a.overlaps(b) { a == b }
+}
+
 // Each of a text's runs, in order.
 pub fn all_runs_of(ad: Ad, at: Size) -> List<Span> {
-  claim every run: Span {
-    result.has(run) == any showing in 0..ad.boxes.size {
-      is_same_text(ad, showing, at) and run_of(ad, showing) == run
+  require at < ad.boxes.size
+  claim every run: Span { result.has(run) == is_run(ad, at, run) }
+
+  runs = showings_of(ad, at).map(showing => run_of(ad, showing))
+  prove every run in runs { is_run(ad, at, run) }
+  prove every frame: Int {
+    if is_on_screen(ad, at, frame) {
+      any run in runs { run.has(frame) }
     }
   }
 
-  Set.of(showings_of(ad, at).map(showing => run_of(ad, showing))).keys().sorted_by(run => run.start)
+  prove every run: Span {
+    every other in runs {
+      if is_run(ad, at, run) and other.has(run.start) { other == run }
+    }
+  } by {
+    runs_that_meet_are_one(ad, at, run, other)
+  }
+
+  prove every run: Span {
+    if is_run(ad, at, run) { is_on_screen(ad, at, run.start) and runs.has(run) }
+  }
+
+  Set.of(runs).keys().sorted_by(run => run.start)
 }
 
 pub fn has_several_runs(ad: Ad, at: Size) -> Bool { all_runs_of(ad, at).size > 1 }

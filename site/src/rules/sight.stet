@@ -49,6 +49,8 @@ pub spec fn is_legible(ad: Ad, office: Office, at: Size, frame: Size) -> Bool {
 
 // A text is legible when any of its showings is.
 pub spec fn is_text_legible(ad: Ad, office: Office, at: Size, frame: Size) -> Bool {
+  opaque
+
   any showing in 0..ad.boxes.size {
     is_same_text(ad, showing, at) and is_legible(ad, office, showing, frame)
   }
@@ -131,34 +133,45 @@ pub fn best_of(sights: [List<Sight>], places: [Size], frame: Size) -> Sight {
   best
 }
 
-// Whether `legible` says when each text is legible, at the place of its marked showing.
-pub spec fn is_legibility_of(ad: Ad, office: Office, legible: [List<Bool>]) -> Bool {
-  legible.size == ad.boxes.size and every at, frames in legible {
-    frames.size == ad.frames() and every frame, it in frames {
-      it == (ad.is_marked(at) and is_text_legible(ad, office, at, frame))
-    }
-  }
-}
-
-pub fn legibility_of(ad: Ad, office: Office, sights: [List<Sight>]) -> List<List<Bool>> {
-  proved require are_sights_of(ad, office, sights)
-  claim is_legibility_of(ad, office, result)
-
-  List<List<Bool>>.filled_by(ad.boxes.size, at => {
-    if ad.is_marked(at) { frames_legible(ad, office, sights, at) } else { List.filled(ad.frames(), false) }
-  })
-}
-
-fn frames_legible(ad: Ad, office: Office, sights: [List<Sight>], at: Size) -> List<Bool> {
+// Whether a text is legible, for each frame of the advertisement.
+pub fn legibility_of(ad: Ad, office: Office, sights: [List<Sight>], at: Size) -> List<Bool> {
   proved require are_sights_of(ad, office, sights) and at < ad.boxes.size
   claim result.size == ad.frames()
   claim every frame, it in result { it == is_text_legible(ad, office, at, frame) }
 
   places = showings.showings_of(ad, at)
   var legible = List.filled(ad.frames(), false)
-  for frame in showings.frames_on_screen(ad, at) {
+  shown = showings.frames_on_screen(ad, at)
+  for done, frame in shown {
+    invariant legible.size == ad.frames()
+    invariant every other, it in legible {
+      it == (shown[..done].has(other) and is_text_legible(ad, office, at, other))
+    }
+
+    prove every it in places { (sights[it][frame] == :legible) == is_legible(ad, office, it, frame) }
     legible[frame] = places.any(it => sights[it][frame] == :legible)
+    prove legible[frame] == is_text_legible(ad, office, at, frame)
+  }
+
+  prove every frame in 0..ad.frames() {
+    if is_text_legible(ad, office, at, frame) { showings.is_on_screen(ad, at, frame) }
   }
 
   legible
+}
+
+pub proof fn a_legible_text_is_seen(
+  ad: Ad,
+  office: Office,
+  sights: [List<Sight>],
+  places: [Size],
+  text: Size,
+  frame: Size,
+) {
+  require are_sights_of(ad, office, sights), frame < ad.frames()
+  require every at: Size { places.has(at) == is_same_text(ad, at, text) }
+  claim every at in places { (sights[at][frame] == :legible) == is_legible(ad, office, at, frame) }
+  claim is_text_legible(ad, office, text, frame) == any at in places { sights[at][frame] == :legible }
+
+  prove every at in places { (sights[at][frame] == :legible) == is_legible(ad, office, at, frame) }
 }
