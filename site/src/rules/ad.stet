@@ -189,9 +189,6 @@ proof fn count_after_separating(before: [TimedBox], after: [TimedBox], at: Size,
   require after.size == before.size and at < after.size
   require every place, box in after { place == at or box.text_id() == before[place].text_id() }
   claim showing_count(after, text) <= showing_count(before, text) + Int(after[at].text_id() == text)
-
-  count_with(after, at, before[at], box => box.text_id() == text)
-  prove showing_count(after.with_item_at(at, before[at]), text) == showing_count(before, text)
 }
 
 // Moves a text's "Read it here" mark to this showing.

@@ -123,8 +123,6 @@ fn count_in_both(card: Demand, own: Span, run: Span) -> Size {
 
   var count: Size = 0
   for frame in own.start..own.end {
-    invariant count == range_list(own.start, frame).count(it => run.has(it) and card.is_legible(it))
-
     if run.has(frame) and card.is_legible(frame) { count += 1 }
   }
 

@@ -37,6 +37,8 @@ pub fn progress_of(review: Review, at: Size, frame: Size) -> Progress {
   text = marked_of(review.ad, at)
   words = review.ad.boxes[text].word_count()
   spent = schedule.attention[..frame + 1].count(held => held == some(text))
+  prove spent <= schedule.given[text]
+  prove office.words_read_in(spent, rate) <= office.words_read_in(schedule.given[text], rate)
   Progress {
     words,
     read: min(words, office.words_read_in(spent, rate)),

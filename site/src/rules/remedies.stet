@@ -242,8 +242,6 @@ fn with_gaps_closed(review: Review, places: [Size], gaps: [Span]) -> Remedy {
 
   var remedy = no_change(review)
   for at, span in spans {
-    invariant says_the_same(review.ad, remedy.ad)
-
     (box, name) = (review.ad.boxes[at], name_of_showing(review.ad, at))
     instruction = if box.takes_turns {
       moving_ends(name, box.span, span)
@@ -263,11 +261,7 @@ fn shown_again(review: Review, take remedy: Remedy, at: Size, runs: [Span]) -> R
   claim if result is some(it) { says_the_same(review.ad, it.ad) }
 
   box = review.ad.boxes[at]
-  for run in runs {
-    invariant says_the_same(review.ad, remedy.ad)
-
-    _ = try remedy.ad.show_again(box.id, run)
-  }
+  for run in runs { _ = try remedy.ad.show_again(box.id, run) }
 
   pacing = if changes_size(box) { ", and time its change of size to match" } else { "" }
   remedy.advise("Show {name_of_showing(review.ad, at)} again in {frame_ranges(runs)}{pacing}")

@@ -32,6 +32,13 @@ pub fn marked_of(ad: Ad, at: Size) -> Size {
 
   claim is_same_text(ad, result, at)
 
+  // It's the one that the reviewer chose, and the oldest if there's none.
+  claim every showing, box in ad.boxes {
+    if is_same_text(ad, showing, at) and not ad.boxes[result].is_chosen {
+      not box.is_chosen and ad.boxes[result].id <= box.id
+    }
+  }
+
   var marked = at
   for showing, box in ad.boxes {
     invariant is_same_text(ad, marked, at)
@@ -46,8 +53,6 @@ pub fn marked_of(ad: Ad, at: Size) -> Size {
 pub proof fn showings_have_the_same_words(ad: Ad, a: Size, b: Size) {
   require is_same_text(ad, a, b)
   claim ad.boxes[a].word_count() == ad.boxes[b].word_count()
-
-  prove ad.boxes[a].text == ad.boxes[b].text and ad.boxes[a].kind == ad.boxes[b].kind
 }
 
 // One place for each text and each picture.
@@ -103,7 +108,6 @@ pub fn run_of(ad: Ad, at: Size) -> Span {
     decreases ad.frames() - run.length()
     invariant run.start <= ad.boxes[at].span.start
       and ad.boxes[at].span.end <= run.end <= ad.frames()
-    invariant every frame in run.start..run.end { is_on_screen(ad, at, frame) }
 
     next = spans.first_where(span => span.has(Int(run.start) - 1) or span.has(run.end))
     run = run.joined(next else return run)
@@ -127,18 +131,6 @@ pub fn all_runs_of(ad: Ad, at: Size) -> List<Span> {
     if is_on_screen(ad, at, frame) {
       any run in runs { run.has(frame) }
     }
-  }
-
-  prove every run: Span {
-    every other in runs {
-      if is_run(ad, at, run) and other.has(run.start) { other == run }
-    }
-  } by {
-    runs_that_meet_are_one(ad, at, run, other)
-  }
-
-  prove every run: Span {
-    if is_run(ad, at, run) { is_on_screen(ad, at, run.start) and runs.has(run) }
   }
 
   Set.of(runs).keys().sorted_by(run => run.start)

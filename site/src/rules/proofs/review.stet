@@ -1,8 +1,6 @@
 // From what a review says of each text's marked showing to what holds for all of its showings.
 part of review
 
-import ../timed_box
-
 proof fn stands_alone(ad: Ad, office: Office, at: Size, frame: Size) {
   require at < ad.boxes.size, ad.showing_count(ad.boxes[at].text_id()) == 1
   claim ad.is_marked(at)
@@ -10,23 +8,24 @@ proof fn stands_alone(ad: Ad, office: Office, at: Size, frame: Size) {
   claim is_text_legible(ad, office, at, frame) == is_legible(ad, office, at, frame)
 
   prove every other in 0..ad.boxes.size { is_same_text(ad, other, at) == (other == at) } by {
-    count_with(
-      ad.boxes,
-      at,
-      timed_box.TimedBox {
-        ..ad.boxes[at],
-        showing_of: if ad.boxes[at].text_id() == 0 { 1 } else { 0 },
-      },
-      box => box.text_id() == ad.boxes[at].text_id(),
-    )
+    no_other_showing(ad, at, other)
   }
+}
+
+proof fn no_other_showing(ad: Ad, at: Size, other: Size) {
+  require at < ad.boxes.size, ad.showing_count(ad.boxes[at].text_id()) == 1
+  claim is_same_text(ad, other, at) == (other == at)
+
+  // If there were another, it would be counted on one side of a split between the two.
+  if other == at or other >= ad.boxes.size { return }
+  split = max(at, other)
+  count_join(ad.boxes[..split], ad.boxes[split..], box => box.text_id() == ad.boxes[at].text_id())
 }
 
 proof fn an_overload_has_a_short_text(review: Review, overload: Overload) {
   require review.overloads.has(overload)
   claim any at in 0..review.ad.boxes.size { review.schedule.shortfall(at) > 0 }
 
-  prove is_overload(overload, review.schedule.demands, review.ad.frames())
   prove adds_up(overload, review.schedule)
   prove any text in overload.texts {
     review.schedule.demands[text].needed > review.schedule.given[text]
@@ -60,21 +59,10 @@ proof fn each_frame_has_a_condition(review: Review, at: Size, showing: Size, fra
   prove is_linked(ad, condition, headline)
     and frame < ad.frames()
     and is_on_screen(ad, headline, frame)
-  prove not is_flagged(review.misses, condition, headline, frame)
-  prove is_text_legible(ad, office, condition, frame) == is_text_legible(ad, office, at, frame)
-  prove every it, demand in review.in_all_runs {
-    if demand.is_legible(frame) { is_text_legible(ad, office, it, frame) }
-  }
 
   if is_text_legible(ad, office, condition, frame) { return }
   prove is_excused(ad, review.in_all_runs, condition, headline, frame)
   prove ad.boxes[at].takes_turns
-  others = cards.cards_of(ad, headline)
-  prove any other in others { review.in_all_runs[other].is_legible(frame) }
-  other = others.first_where(it => review.in_all_runs[it].is_legible(frame)) else return
-  prove is_text_legible(ad, office, other, frame)
-  prove ad.boxes[other].takes_turns and ad.boxes[other].qualifies.has(ad.boxes[showing].text_id())
-  prove has_legible_card(ad, office, ad.boxes[showing].text_id(), frame)
 }
 
 proof fn each_run_has_the_condition(review: Review, at: Size, showing: Size, run: Span) {
@@ -104,15 +92,15 @@ proof fn each_run_has_the_condition(review: Review, at: Size, showing: Size, run
   }
 
   prove any frame in run.start..run.end { demand.is_legible(frame) }
-  prove every frame in run.start..run.end { run.frames()[frame - run.start] == frame }
-  prove any frame in run.frames() { demand.is_legible(frame) }
-  seen = run.frames().first_where(frame => demand.is_legible(frame)) else return
-  prove run.has(seen) and seen < ad.frames() and is_text_legible(ad, office, condition, seen)
-  prove any frame in run.start..min(run.end, ad.frames()) {
-    is_text_legible(ad, office, condition, frame)
-  }
+  a_legible_frame_is_seen(ad, office, condition, demand, at, run)
+}
+
+proof fn a_legible_frame_is_seen(ad: Ad, office: Office, text: Size, demand: Demand, at: Size, run: Span) {
+  require is_same_text(ad, at, text), is_demand_of(ad, office, text, demand)
+  require any frame in run.start..run.end { demand.is_legible(frame) }
+  claim is_seen_in_run(ad, office, at, run)
 
   prove every frame in 0..ad.frames() {
-    is_text_legible(ad, office, condition, frame) == is_text_legible(ad, office, at, frame)
+    if demand.is_legible(frame) { is_text_legible(ad, office, at, frame) }
   }
 }
