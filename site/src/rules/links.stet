@@ -118,7 +118,9 @@ fn misses_of(ad: Ad, demands: [Demand], condition: Size) -> List<Miss> {
 fn frames_without(ad: Ad, demands: [Demand], condition: Size, headline: Size) -> List<Size> {
   require demands.size == ad.boxes.size and is_linked(ad, condition, headline)
   claim is_ascending(result)
-  claim every frame: Size { result.has(frame) == is_apart(ad, demands, condition, headline, frame) }
+  claim every frame: Size {
+    result.has(frame) == is_apart(ad, demands, condition, headline, frame)
+  }
 
   turns = cards.turns_of(ad, demands, condition, headline)
   shown = showings.frames_on_screen(ad, headline)

@@ -34,8 +34,8 @@ pub fn least_font_size(office: Office, kind: Kind) -> Int {
   (least_size(office, kind) * 100).ceil_div(office.measure.percent)
 }
 
-// The rule itself. A showing is legible while it's on screen and large enough, and no box in front of
-// it touches any part of it.
+// The rule itself. A showing is legible while it's on screen and large enough, and no box in front
+// of it touches any part of it.
 pub spec fn is_legible(ad: Ad, office: Office, at: Size, frame: Size) -> Bool {
   box = ad.boxes[at]
   box.span.has(frame)
@@ -117,9 +117,8 @@ pub fn sights_of(ad: Ad, office: Office, areas: [Area], at: Size) -> List<Sight>
 // Whether `sights` has how each box looks in each frame.
 pub spec fn are_sights_of(ad: Ad, office: Office, sights: [List<Sight>]) -> Bool {
   sights.size == ad.boxes.size and every at, seen in sights {
-    seen.size == ad.frames() and every frame, sight in seen {
-      sight == sight_at(ad, office, at, frame)
-    }
+    seen.size == ad.frames()
+      and every frame, sight in seen { sight == sight_at(ad, office, at, frame) }
   }
 }
 
@@ -148,7 +147,10 @@ pub fn legibility_of(ad: Ad, office: Office, sights: [List<Sight>], at: Size) ->
       it == (shown[..done].has(other) and is_text_legible(ad, office, at, other))
     }
 
-    prove every it in places { (sights[it][frame] == :legible) == is_legible(ad, office, it, frame) }
+    prove every it in places {
+      (sights[it][frame] == :legible) == is_legible(ad, office, it, frame)
+    }
+
     legible[frame] = places.any(it => sights[it][frame] == :legible)
     prove legible[frame] == is_text_legible(ad, office, at, frame)
   }
@@ -170,8 +172,14 @@ pub proof fn a_legible_text_is_seen(
 ) {
   require are_sights_of(ad, office, sights), frame < ad.frames()
   require every at: Size { places.has(at) == is_same_text(ad, at, text) }
-  claim every at in places { (sights[at][frame] == :legible) == is_legible(ad, office, at, frame) }
-  claim is_text_legible(ad, office, text, frame) == any at in places { sights[at][frame] == :legible }
+  claim every at in places {
+    (sights[at][frame] == :legible) == is_legible(ad, office, at, frame)
+  }
 
-  prove every at in places { (sights[at][frame] == :legible) == is_legible(ad, office, at, frame) }
+  claim is_text_legible(ad, office, text, frame)
+    == any at in places { sights[at][frame] == :legible }
+
+  prove every at in places {
+    (sights[at][frame] == :legible) == is_legible(ad, office, at, frame)
+  }
 }

@@ -39,7 +39,9 @@ pub view BoxRow(at: Size, box: TimedBox) {
       >
         <span class="wording">
           if desk.ad.showing_count(box.text_id()) > 1 and desk.ad.is_marked(at) {
-            <span class="read-here" role="img" aria-label="Read here"><Icon name={icons.eye}/></span>
+            <span class="read-here" role="img" aria-label="Read here">
+              <Icon name={icons.eye}/>
+            </span>
           }
           {box.text}
         </span>
@@ -66,8 +68,8 @@ view WordMeter(progress: Progress) {
   </span>
 }
 
-// When the box is read, when it can't be, and when a headline of its is left without it. Each gap in
-// a condition is drawn once, on the row of its nearest showing.
+// When the box is read, when it can't be, and when a headline of its is left without it. Each gap
+// in a condition is drawn once, on the row of its nearest showing.
 view Marks(at: Size) {
   live places = showings.showings_of(desk.ad, at)
 

@@ -32,7 +32,9 @@ view Introduction() {
   <p class="lead">"Each line may stay up long enough to read. Could anyone read them all?"</p>
   <ol>
     <li><b>"Play"</b>" to follow one reader, who takes the texts in the best order there is."</li>
-    <li><b>"Pick a box"</b>" in the picture or on the timeline, to reword, retime, link or repeat it."</li>
+    <li>
+      <b>"Pick a box"</b>" in the picture or on the timeline, to reword, retime, link or repeat it."
+    </li>
     <li><b>"Enter your office's rules"</b>" for speed and size, and copy the note."</li>
   </ol>
   <p class="hint">

@@ -95,7 +95,14 @@ proof fn each_run_has_the_condition(review: Review, at: Size, showing: Size, run
   a_legible_frame_is_seen(ad, office, condition, demand, at, run)
 }
 
-proof fn a_legible_frame_is_seen(ad: Ad, office: Office, text: Size, demand: Demand, at: Size, run: Span) {
+proof fn a_legible_frame_is_seen(
+  ad: Ad,
+  office: Office,
+  text: Size,
+  demand: Demand,
+  at: Size,
+  run: Span,
+) {
   require is_same_text(ad, at, text), is_demand_of(ad, office, text, demand)
   require any frame in run.start..run.end { demand.is_legible(frame) }
   claim is_seen_in_run(ad, office, at, run)
