@@ -1,6 +1,7 @@
 // An advertisement, and the changes that a reviewer can make to it. Each change claims what it
 // keeps as well as what it does, since a link that was lost would hide a missed condition.
 import json { Json }
+import ./cutting { ended_by }
 import ./geometry { Span }
 import ./office { FrameRate }
 import ./timed_box { TimedBox }
@@ -343,6 +344,17 @@ pub fn Ad.set_seconds(edit self, seconds: Seconds) -> Bool {
   if @boxes.any(box => box.span.end > seconds * @rate) { return false }
   @seconds = seconds
   true
+}
+
+// Sets the length, and takes off whatever is past the new end.
+pub fn Ad.cut(edit self, seconds: Seconds) {
+  end = seconds * @rate
+  kept = @boxes.filter(box => box.span.start < end)
+  @boxes = kept.map(box => {
+    TimedBox { ..ended_by(box, end), qualifies: box.qualifies.filter(id => has_headline(kept, id)) }
+  })
+
+  @seconds = seconds
 }
 
 // Each box keeps its times, to the nearest frame.

@@ -161,3 +161,38 @@ test "a tick is for all the showings of some small print, and one that's made se
   ad.separate(5)
   expect ad.boxes.filter(box => box.takes_turns).map(box => box.id) == [3, 5]
 }
+
+fn frames_by_id(ad: Ad) -> List<(Size, Size, Size)> {
+  ad.boxes.map(box => (box.id, box.span.start, box.span.end))
+}
+
+test "a cut keeps, shortens or leaves out each box, and what's left keeps its order" {
+  var ad = ad_of([(49, 90), (50, 90), (0, 50), (0, 51)].map(it => strip(:picture, "", it.0, it.1)))
+  ad.restack(4, 0)
+  ad.cut(2)
+  expect ad.seconds == 2 and frames_by_id(ad) == [(4, 0, 50), (1, 49, 50), (3, 0, 50)]
+}
+
+test "a length that's no shorter changes no box" {
+  var ad = repeated_offer()
+  ad.cut(each(10, 11, 180))
+  expect ad.boxes == repeated_offer().boxes
+}
+
+test "a cut drops only the links to what it leaves out altogether" {
+  var ad = repeated_offer()
+  ad.cut(8)
+  expect links_of(ad) == [(1, []), (2, []), (3, [1, 2])]
+  ad.cut(1)
+  expect links_of(ad) == [(1, []), (3, [1])]
+}
+
+test "a text whose marked showing is cut keeps its links, and the oldest takes the mark" {
+  var ad = ad_of([strip(:price, "£5", 200, 250), strip(:small_print, "Terms", 0, 50)])
+  ad.link(2, [1])
+  for start in [Size(10), 0, 210] { _ = again(edit ad, 1, start, start + 5) }
+  ad.restack(4, 0)
+  ad.mark(each(1, 5))
+  ad.cut(8)
+  expect marked_ids(ad) == [2, 3] and links_of(ad) == [(1, []), (2, [1]), (1, [])]
+}

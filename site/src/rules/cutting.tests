@@ -1,0 +1,45 @@
+import ./ad { strip }
+import ./office { LetterSize }
+
+// Frames 0–100, so a size changes by a hundredth of its growth in each frame.
+fn changing(wording: Str, size: LetterSize, end_size: LetterSize) -> TimedBox {
+  box = TimedBox { ..strip(:claim, wording, 0, 101), size, end_size }
+  fitted(box) else box
+}
+
+test "letters end at the size that they had in the last frame, rounded down" {
+  for (size, end_size, last, wanted) in [
+    (20, 60, 50, 40), (20, 60, 52, 40), (20, 60, 53, 41), (60, 20, 51, 39), (20, 60, 0, 20),
+    (20, 60, 99, 59), (20, 60, 100, 60),
+  ] {
+    cut = ended_by(changing("Free", size, end_size), last + 1)
+    expect (cut.span.end, cut.size, cut.end_size) == (last + 1, size, wanted)
+  }
+}
+
+test "letters that grow less get a smaller box, and those that shrink keep theirs" {
+  (growing, shrinking) = (changing("Free", 20, 60), changing("Free", 60, 20))
+  expect (growing.area.height, ended_by(growing, 51).area.height) == (87, 58)
+  expect ended_by(shrinking, 51).area == shrinking.area
+}
+
+test "letters that keep their size lose only frames" {
+  expect ended_by(strip(:claim, "Free", 5, 90), 50) == strip(:claim, "Free", 5, 50)
+}
+
+// Nine Ws fit across the picture at 200 px, and not at 300.
+test "a text that won't fit keeps its box, unless the cut makes it fit" {
+  box = changing("W".repeat(9), 100, 400)
+  expect (ended_by(box, 68).end_size, ended_by(box, 68).area) == (301, box.area)
+  expect (ended_by(box, 34).end_size, ended_by(box, 34).area.height) == (199, 289)
+}
+
+test "letters are never larger for a cut, nor more than a pixel smaller" (
+  size: LetterSize,
+  end_size: LetterSize,
+  last: u8,
+) {
+  box = changing("Free", size, end_size)
+  cut = ended_by(box, Size(last) + 1)
+  for frame in cut.span.frames() { expect 0 <= box.size_at(frame) - cut.size_at(frame) <= 1 }
+}
