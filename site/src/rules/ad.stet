@@ -346,10 +346,20 @@ pub fn Ad.set_seconds(edit self, seconds: Seconds) -> Bool {
   true
 }
 
-// Sets the length, and takes off whatever is past the new end.
+// The places of a showing of each of two linked texts.
+pub data LostCondition { condition: Size, headline: Size }
+
+// Sets the length, and takes off whatever is past the new end. It fails if a headline would stay
+// and its condition wouldn't. Their link would go too, and then nothing would flag the headline.
 pub fn Ad.cut(edit self, seconds: Seconds) {
   end = seconds * @rate
   kept = @boxes.filter(box => box.span.start < end)
+  for condition, box in @boxes {
+    if kept.any(other => other.text_id() == box.text_id()) { continue }
+    left = @boxes.find_where(other => other.span.start < end and box.qualifies.has(other.text_id()))
+    if left is some(headline) { fail LostCondition { condition, headline } }
+  }
+
   @boxes = kept.map(box => {
     TimedBox { ..ended_by(box, end), qualifies: box.qualifies.filter(id => has_headline(kept, id)) }
   })

@@ -196,3 +196,23 @@ test "a text whose marked showing is cut keeps its links, and the oldest takes t
   ad.cut(8)
   expect marked_ids(ad) == [2, 3] and links_of(ad) == [(1, []), (2, [1]), (1, [])]
 }
+
+test "a cut is refused if it would keep either headline of a condition that it leaves out" {
+  var ad = ad_of([
+    strip(:claim, "Free", 100, 250),
+    strip(:price, "£5", 49, 250),
+    TimedBox { ..strip(:small_print, "Terms", 100, 250), qualifies: [1, 2] },
+  ])
+
+  before = copy ad
+  expect ad.cut(each(2, 4)) fails LostCondition { condition: 2, headline: 1 }
+  expect ad == before
+  ad.cut(1)
+  expect ad.boxes == []
+}
+
+test "small print that has no link can be left out" {
+  var ad = ad_of([strip(:price, "£5", 0, 50), strip(:small_print, "Terms", 100, 250)])
+  ad.cut(4)
+  expect frames_by_id(ad) == [(1, 0, 50)]
+}
