@@ -181,13 +181,14 @@ test "whichever entries are refused, only the last one's reason shows, and it th
   set_time_limit(120s)
   tab = open_offer()
   pick(tab, "Small print 1")
+  enter(tab, "First frame", "200")
   for (panel, field, entry, reason) in [
     ("Box", "Font size (px)", "400", "won't fit"),
     ("Box", "Font size at the end", "400", "won't fit"),
     ("Box", "First frame", "750", "from 0 to 749"),
     ("Box", "Last frame", "-1", "from 0 to 749"),
-    ("Rules", "Length (seconds)", "5", "runs past 5 s"),
-    ("Rules", "Length (seconds)", "6", "runs past 6 s"),
+    ("Rules", "Length (seconds)", "5", "A cut to 5 s would show"),
+    ("Rules", "Length (seconds)", "6", "A cut to 6 s would show"),
   ] {
     tab.click(panel)
     enter(tab, field, entry)

@@ -1,5 +1,7 @@
-// What a shorter length does to a box.
+// What a shorter length does to a box, and what the reviewer is told of it.
+import ./ad { Ad, LostCondition, Seconds }
 import ./geometry { Span }
+import ./phrases { name_of }
 import ./timed_box { TimedBox }
 import ./typeset { fitted }
 
@@ -13,4 +15,20 @@ pub fn ended_by(box: TimedBox, end: Size) -> TimedBox {
   if box.end_size is none { return shortened }
   resized = TimedBox { ..shortened, end_size: box.size_at(end - 1) }
   fitted(resized) else resized
+}
+
+// `ad` is as it was before the cut. It's none if no box changes.
+pub fn notice(ad: Ad, seconds: Seconds) -> Text? {
+  end = seconds * ad.rate
+  shortened = ad.boxes.count(box => box.span.start < end < box.span.end)
+  left_out = ad.boxes.count(box => box.span.start >= end)
+  if shortened + left_out == 0 { return none }
+  "Cut to {seconds} s: {shortened.with_noun("box", "boxes")} shortened and {left_out} left out. "
+    + "Undo brings {if shortened + left_out == 1 { "it" } else { "them" }} back."
+}
+
+pub fn refusal(ad: Ad, seconds: Seconds, lost: LostCondition) -> Text {
+  (condition, headline) = (name_of(ad, lost.condition), name_of(ad, lost.headline))
+  "A cut to {seconds} s would show {headline} without its condition, {condition}. "
+    + "To cut it anyway, move, unlink or delete {condition} first."
 }

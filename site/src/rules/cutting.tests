@@ -1,4 +1,4 @@
-import ./ad { strip }
+import ./ad { ad_of, repeated_offer, strip }
 import ./office { LetterSize }
 
 // Frames 0–100, so a size changes by a hundredth of its growth in each frame.
@@ -42,4 +42,12 @@ test "letters are never larger for a cut, nor more than a pixel smaller" (
   box = changing("Free", size, end_size)
   cut = ended_by(box, Size(last) + 1)
   for frame in cut.span.frames() { expect 0 <= box.size_at(frame) - cut.size_at(frame) <= 1 }
+}
+
+test "the notice counts showings and pictures, and there's none if they all end in time" {
+  ad = repeated_offer()
+  expect notice(ad, 10) is none and notice(ad, 11) is none
+  expect notice(ad, 2) == "Cut to 2 s: 1 box shortened and 3 left out. Undo brings them back."
+  expect notice(ad_of([strip(:picture, "Logo", 25, 26)]), 1)
+    == "Cut to 1 s: 0 boxes shortened and 1 left out. Undo brings it back."
 }

@@ -12,33 +12,33 @@ import ./timeline { are_over }
 with test_tabs
 
 // The price and its small print both start at frame 100.
-fn open_until(last_of_price: Size, last_of_terms: Size) -> BrowserTab {
+pub fn open_until(last_of_price: Size, last_of_terms: Size) -> BrowserTab {
   ad = contract_offer(price_end: last_of_price + 1, terms_end: last_of_terms + 1).ad
   open_review(Review(ad, Office {}))
 }
 
-fn show_again(tab: BrowserTab, name: Str, frame: Str) {
+pub fn show_again(tab: BrowserTab, name: Str, frame: Str) {
   pick(tab, name)
   tab.type("Playhead", frame)
   tab.click("Show again")
 }
 
-fn set(tab: BrowserTab, name: Str, field: Str, number: Str) {
+pub fn set(tab: BrowserTab, name: Str, field: Str, number: Str) {
   pick(tab, name)
   enter(tab, field, number)
 }
 
-fn passes(tab: BrowserTab) -> Bool { tab.is_visible("One reader can read it all") }
+pub fn passes(tab: BrowserTab) -> Bool { tab.is_visible("One reader can read it all") }
 
-fn rows(tab: BrowserTab) -> Text { tab.texts(css(".box-row .kind-name")).join(", ") }
+pub fn rows(tab: BrowserTab) -> Text { tab.texts(css(".box-row .kind-name")).join(", ") }
 
 // Each text in the table, with the frames that it needs and those in which it's legible.
-fn table_of(tab: BrowserTab) -> Text {
+pub fn table_of(tab: BrowserTab) -> Text {
   tab.texts(css(".ledger tbody td:is(:nth-child(1), :nth-child(4), :nth-child(5))")).join(" | ")
 }
 
 // Each missed condition in the findings, as its name and its frames.
-fn flagged(tab: BrowserTab) -> List<Text> {
+pub fn flagged(tab: BrowserTab) -> List<Text> {
   tab.texts(css(".miss p")).map(said => {
     frames = (said.cut_text(" frames (").1 else "").cut(')').0
     "{said.cut_text(" (").0}: {frames}"
@@ -190,7 +190,7 @@ test "a text isn't shown again once it's lettered up to z" {
 
 const tick = "Takes turns with other cards"
 
-fn toggle_tick(tab: BrowserTab, name: Str) {
+pub fn toggle_tick(tab: BrowserTab, name: Str) {
   pick(tab, name)
   tab.click(tick)
 }

@@ -2,6 +2,8 @@
 import widgets/toasts
 import ../desk
 import ../entries
+import ../playhead
+import ../rules/cutting
 import ../rules/findings
 import ../rules/office { FrameRate, Measure }
 import ../rules/phrases
@@ -107,10 +109,17 @@ view FormatFields() {
 
 fn set_seconds(typed: Str) {
   seconds = entries.length(typed) else return
-  desk.change(work => _ = work.submission.ad.set_seconds(seconds))
-  if desk.ad.seconds != seconds {
-    entries.refuse("A box runs past {seconds} s. Shorten or delete it first.")
+  (before, frame) = (copy desk.submission.ad, playhead.frame)
+  var after = copy before
+  after.cut(seconds) catch lost {
+    return entries.refuse(cutting.refusal(before, seconds, lost))
   }
+
+  desk.change(work => work.submission.ad = copy after)
+
+  // A playhead that's past the end is drawn on the last frame, but would go back if the end did.
+  if playhead.frame != frame { playhead.go_to(frame) }
+  if cutting.notice(before, seconds) is some(notice) { toasts.show(notice) }
 }
 
 fn set_rate(rate: FrameRate) {

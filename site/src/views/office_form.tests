@@ -1,11 +1,16 @@
 import json
-import test_tabs { BrowserTab, becomes_true, css, open_tab }
-import ../desk { open_offer, open_review, put_on_desk }
-import ../editor { pick }
+import test_tabs { BrowserTab, becomes_true, css, open_tab, role, wait }
+import ../desk { Work, open_offer, open_review, put_on_desk }
+import ../editor { bar_of, pick }
 import ../rules/ad { strip }
 import ../rules/examples { contract_offer }
-import ../rules/review { review_of, terms }
+import ../rules/geometry { Span }
+import ../rules/office { Office }
+import ../rules/review { Review, review_of, terms }
+import ../rules/timed_box { TimedBox }
 import ../submissions { open_file }
+import ./box_form { flagged, open_until, passes, rows, set, show_again, table_of, toggle_tick }
+import ./timeline { are_over, frames_of }
 
 with test_tabs
 
@@ -156,12 +161,8 @@ test "a new frame rate keeps the times and the playhead" {
   expect tab.has_text(css(".inspector"), "ten words need 145 frames.")
 }
 
-test "the advertisement can't be cut shorter than its boxes" {
+test "undoing a longer length keeps the playhead in the advertisement" {
   tab = open_rules()
-  enter(tab, "Length (seconds)", "10")
-  expect tab.is_visible("A box runs past 10 s. Shorten or delete it first.")
-  expect tab.value("Length (seconds)") == "20"
-
   enter(tab, "Length (seconds)", "30")
   tab.type("Playhead", "749")
   tab.click("Undo")
@@ -208,4 +209,203 @@ test "a new frame rate is announced just if it adds or clears a fault" {
   }
 
   expect announced == [false, true, false, true, true, false, true]
+}
+
+const length_field = "Length (seconds)"
+const notices = ".toast[data-kind=info]"
+
+fn set_length(tab: BrowserTab, seconds: Str) {
+  tab.click("Rules")
+  enter(tab, length_field, seconds)
+}
+
+// The ticket's price and small print, each from its first frame to its last.
+fn open_contract(price_frames: (Size, Size), terms_frames: (Size, Size)) -> BrowserTab {
+  var ad = contract_offer().ad
+  for at, (start, last) in [price_frames, terms_frames] {
+    ad.update(TimedBox { ..copy ad.boxes[at], span: Span { start, end: last + 1 } })
+  }
+
+  open_review(Review(ad, Office {}))
+}
+
+fn saved_work(tab: BrowserTab) -> Work { json.decode<Work>(tab.stored(:unsent, "work") else "") }
+
+test "a shorter length cuts the boxes and moves the playhead, and a longer one does neither" {
+  set_time_limit(120s)
+  tab = open_until(599, 599)
+  tab.type("Playhead", "700")
+  set_length(tab, "20")
+  expect are_over(tab, ".bar", ["100–499", "100–499"]) and passes(tab)
+  expect table_of(tab) == "Price 1 | 35 | 400 | Small print 1 | 60 | 400"
+  expect tab.is_visible("frame 499")
+  expect tab.is_visible("Cut to 20 s: 2 boxes shortened and 0 left out. Undo brings them back.")
+
+  tab.click("Undo")
+  expect tab.value(length_field) == "30" and are_over(tab, ".bar", ["100–599", "100–599"])
+  expect tab.is_disabled("Undo") and tab.is_visible("frame 499")
+  tab.click("Redo")
+  expect tab.value(length_field) == "20" and are_over(tab, ".bar", ["100–499", "100–499"])
+
+  set_length(tab, "30")
+  expect are_over(tab, ".bar", ["100–499", "100–499"]) and tab.is_visible("frame 499")
+  expect tab.count(css(notices)) == 1
+}
+
+test "a cut that changes no box has no notice, and moves only a playhead that's past the end" {
+  tab = open_until(299, 299)
+  tab.type("Playhead", "400")
+  set_length(tab, "20")
+  expect tab.is_visible("frame 400")
+  for seconds in ["12", "30"] {
+    set_length(tab, seconds)
+    expect tab.value(length_field) == seconds and tab.is_visible("frame 299")
+  }
+
+  expect tab.count(css(".toast")) == 0
+}
+
+fn expect_too_little_is_left(tab: BrowserTab) {
+  tab.click("Rules")
+  expect tab.value(length_field) == "10" and are_over(tab, ".bar", ["180–249", "180–249"])
+  expect figures(tab) == ["70 frames", "95 frames"]
+  expect tab.has_text(
+    css(".overload"),
+    "Small print 1 (“24-month contract. £35 set-up fee. New…”) needs 25 more",
+  )
+}
+
+test "a cut that leaves too little is an overload, also after Open, Recent and a reload" {
+  set_time_limit(120s)
+  tab = open_contract((180, 599), (180, 599))
+  expect passes(tab)
+  set_length(tab, "10")
+  expect_too_little_is_left(tab)
+
+  tab.click("Save")
+  tab.click("New")
+  open_file(tab, tab.downloads()[0].body)
+  expect_too_little_is_left(tab)
+
+  tab.reload()
+  expect_too_little_is_left(tab)
+
+  tab.click("New")
+  tab.click("Recent")
+  tab.click(role(:menuitem, "Test (2 boxes)"))
+  expect_too_little_is_left(tab)
+  tab.click("Draft note")
+  expect tab.has_text(css(".note"), "frames 180–249")
+}
+
+test "a box that ends on the last frame stays, and one that starts on it keeps that frame" {
+  var ad = contract_offer(price_end: 300, terms_end: 300).ad
+  for (start, end) in [(400, 500), (499, 600), (500, 600)] {
+    _ = ad.add(strip(:picture, "Logo", start, end))
+  }
+
+  tab = open_review(Review(ad, Office {}))
+  for wrong in ["0", "181"] {
+    set_length(tab, wrong)
+    expect tab.is_visible("Give a whole number of seconds, from 1 to 180.")
+    expect tab.value(length_field) == "30" and saved_work(tab).submission.ad == ad
+  }
+
+  set_length(tab, "20")
+  expect rows(tab) == "Price 1, Small print 1, Picture 1, Picture 2"
+  expect are_over(tab, ".bar", ["100–299", "100–299", "400–499", "499–499"])
+  expect tab.is_visible("Cut to 20 s: 1 box shortened and 1 left out. Undo brings them back.")
+}
+
+test "an end card is left out with its mark, and Undo brings back both" {
+  set_time_limit(120s)
+  tab = open_until(299, 299)
+  for name in ["Small print 1", "Price 1"] { show_again(tab, name, "700") }
+  tab.click("Read it here")
+  before = saved_work(tab)
+  set_length(tab, "20")
+  expect rows(tab) == "Price 1, Small print 1" and passes(tab)
+  expect are_over(tab, "[data-name='Price 1'] .attention", ["100–134"])
+  expect tab.is_visible("Cut to 20 s: 0 boxes shortened and 2 left out. Undo brings them back.")
+  pick(tab, "Small print 1")
+  expect tab.has_text(css(".links .chip"), "Price 1")
+
+  tab.click("Undo")
+  expect rows(tab) == "Price 1a, Small print 1a, Small print 1b, Price 1b"
+  expect tab.count(css("[data-name='Price 1b'] .read-here")) == 1 and saved_work(tab) == before
+}
+
+// The price is in 100–599, its first card in 100–199 and 200–299, and its second in 300–599.
+fn open_cards() -> BrowserTab {
+  var ad = contract_offer(price_end: 600, terms_end: 200).ad
+  _ = ad.show_again(2, Span { start: 200, end: 300 })
+  (text, span) = ("Price rises by £4 every April.", Span { start: 300, end: 600 })
+  ad.link(ad.add(TimedBox { ..copy ad.boxes[1], text, span }), [1])
+  tab = open_review(Review(ad, Office {}))
+  for name in ["Small print 1b", "Small print 2"] { toggle_tick(tab, name) }
+  expect passes(tab)
+  tab
+}
+
+test "a card that's cut short passes for as long as it has its turn" {
+  set_time_limit(120s)
+  tab = open_cards()
+  before = saved_work(tab)
+  set_length(tab, "14")
+  expect bar_of(tab, "Small print 2") == "300–349" and passes(tab)
+  set_length(tab, "13")
+  expect figures(tab) == ["25 frames", "48 frames"]
+  expect flagged(tab) == ["Small print 2: frames 100–299"]
+  for _ in 0..2 { tab.click("Undo") }
+  expect saved_work(tab) == before
+}
+
+test "a price can't be made to pass by cutting off the whole of its condition" {
+  set_time_limit(120s)
+  tab = open_cards()
+  tab.type("Playhead", "700")
+  before = saved_work(tab)
+  set_length(tab, "12")
+  expect tab.texts(css(".toast")).size == 1
+    and tab.is_visible(
+      "A cut to 12 s would show Price 1 without its condition, Small print 2. "
+        + "To cut it anyway, move, unlink or delete Small print 2 first."
+    )
+  expect tab.value(length_field) == "30" and tab.is_visible("frame 700")
+  expect saved_work(tab) == before
+
+  pick(tab, "Small print 2")
+  tab.press_in("Is a condition of", "backspace")
+  set_length(tab, "12")
+  expect rows(tab) == "Price 1, Small print 1a, Small print 1b"
+}
+
+test "letters that grow are cut at the size that they had reached" {
+  set_time_limit(120s)
+  tab = open_contract((199, 349), (149, 349))
+  set(tab, "Small print 1", "Font size (px)", "20")
+  enter(tab, "Font size at the end", "60")
+  expect passes(tab)
+  before = saved_work(tab)
+  set_length(tab, "10")
+  expect bar_of(tab, "Small print 1") == "149–249" and flagged(tab) == []
+  expect frames_of(tab, "[data-name='Small print 1'] .hatched") == "149–198"
+  expect figures(tab) == ["51 frames", "95 frames"]
+  expect tab.has_text(css(".overload"), "New…”) needs 44 more")
+  tab.click("Box")
+  expect ["Font size (px)", "Font size at the end", "Height"].map(field => tab.value(field))
+    == ["20", "40", "58"]
+
+  tab.click("Undo")
+  expect saved_work(tab) == before
+}
+
+test "small print whose price is left out is queried, until Undo links it again" {
+  tab = open_contract((600, 749), (400, 749))
+  before = saved_work(tab)
+  set_length(tab, "20")
+  expect rows(tab) == "Small print 1" and bar_of(tab, "Small print 1") == "400–499"
+  expect passes(tab) and tab.has_text(css(".query"), "isn't linked")
+  tab.click("Undo")
+  expect saved_work(tab) == before and tab.count(css(".query")) == 0
 }
