@@ -346,25 +346,121 @@ pub fn Ad.set_seconds(edit self, seconds: Seconds) -> Bool {
   true
 }
 
+spec fn starts_before(boxes: [TimedBox], text: Size, frame: Int) -> Bool {
+  any box in boxes { box.text_id() == text and box.span.start < frame }
+}
+
+spec fn shows(boxes: [TimedBox], id: Size, frame: Int) -> Bool {
+  any box in boxes { box.id == id and box.span.has(frame) }
+}
+
 // The places of a showing of each of two linked texts.
 pub data LostCondition { condition: Size, headline: Size }
 
 // Sets the length, and takes off whatever is past the new end. It fails if a headline would stay
 // and its condition wouldn't. Their link would go too, and then nothing would flag the headline.
 pub fn Ad.cut(edit self, seconds: Seconds) {
-  end = seconds * @rate
-  kept = @boxes.filter(box => box.span.start < end)
-  for condition, box in @boxes {
-    if kept.any(other => other.text_id() == box.text_id()) { continue }
-    left = @boxes.find_where(other => other.span.start < end and box.qualifies.has(other.text_id()))
-    if left is some(headline) { fail LostCondition { condition, headline } }
+  spec frames = seconds * old @rate
+  claim fails == any box in old @boxes {
+    not starts_before(old @boxes, box.text_id(), frames)
+      and any id in box.qualifies { starts_before(old @boxes, id, frames) }
   }
 
+  claim if fails { self == old self } else { @seconds == seconds and @rate == old @rate }
+  claim if succeeds {
+    left = (old @boxes).filter(box => box.span.start < frames)
+    @boxes.size == left.size and every at, was in left {
+      @boxes[at] == TimedBox { ..ended_by(was, frames), qualifies: @boxes[at].qualifies }
+    }
+  }
+
+  claim if seconds >= old @seconds { succeeds and @boxes == old @boxes }
+  claim every id: Size {
+    every frame in 0..frames { shows(@boxes, id, frame) == shows(old @boxes, id, frame) }
+  }
+
+  // A headline that's still there has just the conditions that it had.
+  claim every condition: Size {
+    every headline: Size {
+      @has_link(condition, headline)
+        == ((old self).has_link(condition, headline)
+          and any box in @boxes { box.text_id() == headline })
+    }
+  }
+
+  end = seconds * @rate
+  if lost_condition(@boxes, end) is some(lost) { fail lost }
+  kept = @boxes.filter(box => box.span.start < end)
   @boxes = kept.map(box => {
     TimedBox { ..ended_by(box, end), qualifies: box.qualifies.filter(id => has_headline(kept, id)) }
   })
 
   @seconds = seconds
+  prove every at, was in kept {
+    @boxes[at].text_id() == was.text_id() and @boxes[at].kind == was.kind
+  }
+
+  prove every id: Size { has_headline(@boxes, id) == has_headline(kept, id) }
+  prove every id: Size {
+    starts_before(old @boxes, id, end) == any box in kept { box.text_id() == id }
+  }
+
+  prove every id: Size {
+    starts_before(old @boxes, id, end) == any box in @boxes { box.text_id() == id }
+  }
+
+  prove every at, was in kept {
+    every id: Size {
+      @boxes[at].qualifies.has(id) == (was.qualifies.has(id) and starts_before(old @boxes, id, end))
+    }
+  }
+
+  prove every box in @boxes { showing_count(@boxes, box.text_id()) <= most_showings } by {
+    count_of_same_texts(kept, @boxes, box.text_id())
+    count_after_cutting(old @boxes, end, box.text_id())
+  }
+
+  prove if seconds >= old @seconds { @boxes == old @boxes } by {
+    if seconds >= old @seconds {
+      filter_all(old @boxes, box => box.span.start < end)
+      prove every box in kept {
+        box.qualifies.filter(id => has_headline(kept, id)) == box.qualifies
+      } by {
+        filter_all(box.qualifies, id => has_headline(kept, id))
+      }
+    }
+  }
+}
+
+proof fn count_of_same_texts(a: [TimedBox], b: [TimedBox], text: Size) {
+  require a.size == b.size and every at, box in a { box.text_id() == b[at].text_id() }
+  claim showing_count(a, text) == showing_count(b, text)
+}
+
+proof fn count_after_cutting(boxes: [TimedBox], end: Size, text: Size) {
+  claim showing_count(boxes.filter(box => box.span.start < end), text) <= showing_count(boxes, text)
+}
+
+fn lost_condition(boxes: [TimedBox], end: Size) -> LostCondition? {
+  claim (result is none) == every box in boxes {
+    starts_before(boxes, box.text_id(), end)
+      or every id in box.qualifies { not starts_before(boxes, id, end) }
+  }
+
+  claim if result is some(lost) {
+    (condition, headline) = (boxes[lost.condition], boxes[lost.headline])
+    condition.qualifies.has(headline.text_id())
+      and headline.span.start < end
+      and not starts_before(boxes, condition.text_id(), end)
+  }
+
+  for condition, box in boxes {
+    if boxes.any(other => other.span.start < end and other.text_id() == box.text_id()) { continue }
+    left = boxes.find_where(other => other.span.start < end and box.qualifies.has(other.text_id()))
+    if left is some(headline) { return LostCondition { condition, headline } }
+  }
+
+  none
 }
 
 // Each box keeps its times, to the nearest frame.

@@ -9,6 +9,15 @@ import ./typeset { fitted }
 // area.
 pub fn ended_by(box: TimedBox, end: Size) -> TimedBox {
   require box.span.start < end
+  claim result
+    == TimedBox { ..box, span: result.span, area: result.area, end_size: result.end_size }
+  claim result.span.start == box.span.start and result.span.end == min(box.span.end, end)
+  claim if box.span.end <= end or box.end_size is none {
+    result.area == box.area and result.end_size == box.end_size
+  } else {
+    unfitted = TimedBox { ..result, area: box.area }
+    result.end_size == box.size_at(end - 1) and result == (fitted(unfitted) else unfitted)
+  }
 
   if box.span.end <= end { return box }
   shortened = TimedBox { ..box, span: Span { ..box.span, end } }
