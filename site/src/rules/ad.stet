@@ -335,7 +335,7 @@ pub fn Ad.restack(edit self, id: Size, to: Size) {
   @boxes.insert(min(to, @boxes.size), box)
 }
 
-// Returns false, and changes nothing, if a box would run past the end.
+// Unlike `cut`, this returns false and changes nothing if a box would run past the end.
 pub fn Ad.set_seconds(edit self, seconds: Seconds) -> Bool {
   claim result == every box in old @boxes { box.span.end <= seconds * @rate }
   claim @seconds == if result { seconds } else { old @seconds }

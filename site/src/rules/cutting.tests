@@ -1,5 +1,7 @@
+import random
 import ./ad { ad_of, repeated_offer, strip }
 import ./office { LetterSize }
+import ./review { Review, brisk, busy_sketches, review_of_sketches }
 
 // Frames 0–100, so a size changes by a hundredth of its growth in each frame.
 fn changing(wording: Str, size: LetterSize, end_size: LetterSize) -> TimedBox {
@@ -50,4 +52,34 @@ test "the notice counts showings and pictures, and there's none if they all end 
   expect notice(ad, 2) == "Cut to 2 s: 1 box shortened and 3 left out. Undo brings them back."
   expect notice(ad_of([strip(:picture, "Logo", 25, 26)]), 1)
     == "Cut to 1 s: 0 boxes shortened and 1 left out. Undo brings it back."
+}
+
+// Each flagged frame, with the text ids of its condition and its headline.
+fn flags_of(review: Review) -> List<(Size, Size, Size)> {
+  boxes = review.ad.boxes
+  review.misses.flat_map(miss => {
+    miss.apart.map(
+      frame => (boxes[miss.condition].text_id(), boxes[miss.headline].text_id(), frame)
+    )
+  })
+}
+
+test "a frame that was flagged is still flagged in any cut that has it" {
+  var rng = random.new(17), checked = 0, refused = 0
+  for _ in 0..300 {
+    review = review_of_sketches(busy_sketches(edit rng), 25, brisk)
+    var ad = copy review.ad
+    ad.cut(1 + rng.below(3)) catch _ {
+      refused += 1
+      continue
+    }
+
+    flags = flags_of(Review(ad, brisk))
+    for flag in flags_of(review).filter(it => it.2 < ad.frames()) {
+      expect flags.has(flag)
+      checked += 1
+    }
+  }
+
+  expect checked > 1000 and refused > 10
 }
