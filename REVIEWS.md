@@ -59,3 +59,69 @@ Each of these follows the ticket or README.md, and could still hurt a user.
 8. **A pass allows a covered end card, and a condition that's read after its price has gone.** A
    picture wholly over a price's second showing passes. So does a price in 100–134, which takes all
    those frames to read, with its small print in 100–299.
+
+## 2027-01-09, a second review, of 4c58b41
+
+Two more bugs were found. The code hasn't changed since the review above, so its bug is still there.
+Cases begin as they do above.
+
+**Tried,** in Chromium with real keys, clicks and touches:
+
+- About 130 random sessions of 45 actions each, with keys pressed in the middle of drags. The
+  timeline and the form agreed with the saved work at each step, and nothing panicked. Undoing it
+  all with the button, redoing it, reloading, and opening it as a file each gave the right work.
+- A real video with numbered frames. It was on the playhead's frame when paused, and within one
+  frame in play, at half speed and on a replay. Also an upright one, and ones that give no length.
+- A browser killed from 0.05 s to 3 s after an edit, a frozen tab, and Back to a tab that another
+  had overtaken. No work was lost.
+- Ctrl+Z after other kinds of change, shortcuts from a list box and behind the dialog, an input
+  method, fractions in the box's fields, odd names in Save, a full Recent on a phone, and leaving
+  the largest advertisement while its suggestions were being sought.
+
+### Bug 1: Ctrl+Z changes another field, and can put back the wrong reading speed
+
+This is akin to the bug above, but what changes is an earlier entry, in a field that the cursor
+isn't in. Each case starts from a reload.
+
+- **Input.** Both texts are in 600–749. Enter 120 in "Words a minute", which gives an overload with
+  150 frames available and 170 needed. Click in "Length (seconds)", and press the down arrow. The
+  notice says "Cut to 29 s" and "Undo brings them back". Press Ctrl+Z, and then click "Draft note".
+- **Right answer.** 30 s, with both in 600–749, at 120 words a minute, and "Too much to read". The
+  page lists Ctrl+Z as Undo, and one Undo takes back a cut and nothing else.
+- **What it did.** The cut stays, and "Words a minute" goes back to 240. On the click, the verdict
+  becomes "One reader can read it all". There's no warning, and the office's speed is still 240
+  after a reload.
+- **It erases wording too.** Paste the wording into a blank small print, link it to the price, and
+  press Ctrl+Z. The link stays, and the whole wording goes. If it was typed, only its end goes. The
+  Undo button brings it back, but not after a reload.
+- **Also seen.** With the price in 100–599 and the small print in 100–549, paste " Price rises by £4
+  every April." at the end of the small print. Remove its link by the ×, and press Ctrl+Z. The link
+  stays off and the pasted sentence goes, so the note passes it, with a query. And after New, typing
+  a name, "Add claim" and Ctrl+Z keeps the claim and erases the name.
+
+### Bug 2: on a touch screen, dragging another box drops the number that was just typed
+
+- **Input.** Both texts are in 100–599. With touch emulated, tap Small print 1, and type 549 in
+  "Last frame", without Enter. Then hold the price in the picture with a finger, and drag it down a
+  little. Dragging its bar on the timeline does the same.
+- **Right answer.** The small print is in 100–549, and its condition is missed. That's what the same
+  drag gives with a mouse, and a tap on the price's bar keeps the entry too. README.md says that an
+  entry that's refused gets a warning.
+- **What it did.** The price moves, the small print stays in 100–599, and it passes. There's no
+  warning.
+
+### For the owner to decide
+
+1. **A slip that's typed and deleted can clear a fault.** The small print has top 1000, and a
+   picture in front of it runs right across from top 1040, so it's never legible. At the end of its
+   wording, press Enter, x and Backspace twice. The words are as they were, but the box moved up to
+   972 to fit two lines and stays there. It passes, with no warning.
+2. **The note gives only one of two reasons.** Small print at font size 24 that's under a picture is
+   only said to be "covered by Picture 1", and gets no suggestion. An advertiser who moves the
+   picture will fail again, for a size that the note never raised.
+3. **Show again speeds up letters that grow, where a cut doesn't.** Small print in 100–299 grows
+   from 20 to 60. Shown again at 700, it's cut off at 749 and still ends at 60. At its own pace it
+   would have reached 29, and never been legible.
+4. **A film of 6.52 s is reviewed as 7 s,** with no notice when its video is chosen. So a box can be
+   given 12 frames that the film doesn't have. A video that gives no length, as one recorded by
+   Chromium doesn't, leaves the timeline as it was, also with no notice.
