@@ -1,8 +1,13 @@
 import test_tabs { BrowserTab, becomes_true, css, open_tab, role, wait }
 import ./desk { open_review }
 import ./editor { bar_of, pick }
-import ./rules/review { tangled }
+import ./rules/examples { contract_offer, contract_terms }
+import ./rules/office { Office }
+import ./rules/review { Review, tangled }
+import ./views/box_form { flagged, open_until, passes, set }
+import ./views/office_form { enter, figures, length_field, open_contract, saved_work }
 import ./views/stage { open_at_start }
+import ./views/timeline { are_over }
 
 with test_tabs
 
@@ -112,4 +117,72 @@ test "wherever a key has its own use, it isn't a shortcut too" {
     for key in keys { tab.press_in(target, key) }
     expect state_of(tab) == before
   }
+}
+
+const speed_field = "Words a minute"
+
+fn expect_uncut(tab: BrowserTab) {
+  expect tab.value(length_field) == "30" and are_over(tab, ".bar", ["100–599", "100–549"])
+  expect flagged(tab) == ["Small print 1: frames 550–599"]
+}
+
+test "Ctrl+Z takes back the whole of an entry, with the cursor still in its field" {
+  set_time_limit(120s)
+  tab = open_until(599, 549)
+  tab.click("Rules")
+  enter(tab, length_field, "20")
+  tab.press("ctrl+z")
+  expect_uncut(tab)
+  tab.press("ctrl+shift+z")
+  expect tab.value(length_field) == "20" and are_over(tab, ".bar", ["100–499", "100–499"])
+  tab.press("ctrl+z")
+  expect tab.is_focused(length_field)
+  tab.click("Draft note")
+  expect tab.has_text(css(".note"), "(frames 550–599)")
+  tab.click("Findings")
+  expect_uncut(tab)
+
+  set(tab, "Price 1", "First frame", "700")
+  tab.press("ctrl+z")
+  tab.click("Draft note")
+  expect bar_of(tab, "Price 1") == "100–599" and tab.value("First frame") == "100"
+}
+
+test "Ctrl+Z takes back a cut and not an earlier speed, and typing before either" {
+  set_time_limit(120s)
+  tab = open_contract((600, 749), (600, 749))
+  tab.click("Rules")
+  enter(tab, speed_field, "120")
+  tab.click(length_field)
+  tab.press("down")
+  expect are_over(tab, ".bar", ["600–724", "600–724"])
+  tab.press("ctrl+z")
+  expect (tab.value(length_field), tab.value(speed_field)) == ("30", "120")
+  expect are_over(tab, ".bar", ["600–749", "600–749"])
+  expect figures(tab) == ["150 frames", "170 frames"]
+
+  before = saved_work(tab)
+  tab.type(speed_field, "90")
+  tab.press("ctrl+z")
+  expect tab.value(speed_field) == "120" and saved_work(tab) == before
+  tab.press("ctrl+z")
+  expect tab.value(speed_field) == "240" and passes(tab)
+  tab.click("Draft note")
+  expect tab.value(speed_field) == "240" and passes(tab)
+}
+
+test "Ctrl+Z takes back a link, and only then the wording that was pasted before it" {
+  var ad = contract_offer(price_end: 600, terms_end: 600).ad
+  ad.reword(2, "")
+  ad.link(2, [])
+  tab = open_review(Review(ad, Office {}))
+  pick(tab, "Small print 1")
+  tab.paste("Wording", contract_terms)
+  tab.type("Is a condition of", "Price")
+  tab.click(role(:option, "Price 1 (“Only £19 a month”)"))
+  expect tab.count(css(".links .chip")) == 1
+  tab.press("ctrl+z")
+  expect tab.count(css(".links .chip")) == 0 and tab.value("Wording") == contract_terms
+  tab.press("ctrl+z")
+  expect tab.value("Wording") == ""
 }

@@ -211,7 +211,7 @@ test "a new frame rate is announced just if it adds or clears a fault" {
   expect announced == [false, true, false, true, true, false, true]
 }
 
-const length_field = "Length (seconds)"
+pub const length_field = "Length (seconds)"
 const notices = ".toast[data-kind=info]"
 
 fn set_length(tab: BrowserTab, seconds: Str) {
@@ -220,7 +220,7 @@ fn set_length(tab: BrowserTab, seconds: Str) {
 }
 
 // The ticket's price and small print, each from its first frame to its last.
-fn open_contract(price_frames: (Size, Size), terms_frames: (Size, Size)) -> BrowserTab {
+pub fn open_contract(price_frames: (Size, Size), terms_frames: (Size, Size)) -> BrowserTab {
   var ad = contract_offer().ad
   for at, (start, last) in [price_frames, terms_frames] {
     ad.update(TimedBox { ..copy ad.boxes[at], span: Span { start, end: last + 1 } })
@@ -229,7 +229,9 @@ fn open_contract(price_frames: (Size, Size), terms_frames: (Size, Size)) -> Brow
   open_review(Review(ad, Office {}))
 }
 
-fn saved_work(tab: BrowserTab) -> Work { json.decode<Work>(tab.stored(:unsent, "work") else "") }
+pub fn saved_work(tab: BrowserTab) -> Work {
+  json.decode<Work>(tab.stored(:unsent, "work") else "")
+}
 
 test "a shorter length cuts the boxes and moves the playhead, and a longer one does neither" {
   set_time_limit(120s)
