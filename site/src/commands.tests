@@ -1,5 +1,6 @@
+import random
 import test_tabs { BrowserTab, becomes_true, css, open_tab, role, wait }
-import ./desk { open_review }
+import ./desk { Work, open_review }
 import ./editor { bar_of, pick }
 import ./rules/examples { contract_offer, contract_terms }
 import ./rules/office { Office }
@@ -185,4 +186,96 @@ test "Ctrl+Z takes back a link, and only then the wording that was pasted before
   expect tab.count(css(".links .chip")) == 0 and tab.value("Wording") == contract_terms
   tab.press("ctrl+z")
   expect tab.value("Wording") == ""
+}
+
+// The number fields of one panel, with what each should show of this work. The small print is the
+// selected box.
+fn numbers_in(panel: Str, work: Work) -> List<(Text, Text)> {
+  (office, box) = (work.office, work.submission.ad.boxes[1])
+  if panel == "Rules" {
+    return [
+      (speed_field, "{office.words_a_minute}"),
+      ("Time to find (ms)", "{office.notice_ms}"),
+      ("Claims, prices (px)", "{office.least_headline_size}"),
+      ("Small print (px)", "{office.least_small_print_size}"),
+      (length_field, "{work.submission.ad.seconds}"),
+    ]
+  }
+
+  [
+    ("First frame", "{box.span.start}"),
+    ("Last frame", "{box.span.end - 1}"),
+    ("Font size (px)", "{box.size}"),
+    ("Font size at the end", box.end_size.map(size => "{size}") else ""),
+    ("Left", "{box.area.x}"),
+    ("Top", "{box.area.y}"),
+    ("Width", "{box.area.width}"),
+  ]
+}
+
+fn expect_on_desk(tab: BrowserTab, panel: Str, work: Work) {
+  expect saved_work(tab) == work
+  for (field, number) in numbers_in(panel, work) { expect tab.value(field) == number }
+  expect tab.value("Advertisement's name") == work.submission.title
+  if panel == "Box" {
+    expect tab.value("Wording") == work.submission.ad.boxes[1].text
+    expect tab.value("Is a condition of") == ""
+  }
+}
+
+fn change_at_random(tab: BrowserTab, panel: Str, edit rng: random.Rng) {
+  numbers = numbers_in(panel, saved_work(tab))
+  (field, number) = numbers[rng.below(numbers.size)]
+  match (rng.below(5), panel) {
+    (0, _) => enter(tab, field, "{(number.to_int() else 40) - 1}")
+    (1, _) => tab.press_in(field, "up")
+    (2, _) => tab.press_in("Advertisement's name", "x")
+    (3, "Box") => tab.paste("Wording", " Terms apply.")
+    (_, "Box") => tab.click("Takes turns with other cards")
+    else => enter(tab, length_field, "{saved_work(tab).submission.ad.seconds - 1}")
+  }
+
+  tab.click(panel)
+}
+
+test "wherever the cursor is, Ctrl+Z takes back what's typed there, and then just the last change" {
+  set_time_limit(240s)
+  (panel, other_places) = each(
+    ("Box", ["Wording", "Is a condition of", "Takes turns with other cards", "Playhead"]),
+    ("Rules", ["Least sizes measure", "Frames a second", "Examples", "Shortcuts"]),
+  )
+
+  tab = open_until(749, 699)
+  set(tab, "Small print 1", "Top", "700")
+  tab.click(panel)
+  fields = numbers_in(panel, saved_work(tab)).map(it => it.0)
+  var rng = random.new(5)
+  for place in fields + other_places.map(it => Text(it)) + ["Advertisement's name"] {
+    before = saved_work(tab)
+    change_at_random(tab, panel, edit rng)
+    after = saved_work(tab)
+    expect after != before
+
+    is_opened = place is "Examples" | "Shortcuts"
+    if is_opened { tab.click(place) } else { tab.focus(place) }
+    if fields.has(place) or place == "Is a condition of" {
+      for typed in ["77", "-", "99999"] {
+        tab.type(place, typed)
+        tab.press("ctrl+z")
+        expect_on_desk(tab, panel, after)
+      }
+    }
+
+    for (keys, work) in [("ctrl+z", before), ("ctrl+shift+z", after), ("ctrl+z", before)] {
+      tab.press(keys)
+      expect_on_desk(tab, panel, work)
+    }
+
+    // Nothing is left in a field, to be entered when the cursor leaves.
+    if is_opened { tab.press("escape") } else { expect tab.is_focused(place) }
+    tab.click(panel)
+    expect_on_desk(tab, panel, before)
+    expect tab.count(css(".toast[data-kind=warning]")) == 0
+    tab.click("Redo")
+  }
 }
