@@ -5,6 +5,7 @@ import ./desk
 import ./editor
 import ./gestures
 import ./playhead
+import ./typing
 
 pub table Shortcut | keys: shortcuts.Keys | label: Str {
   play             | "space"              | "Play or pause"
@@ -31,8 +32,28 @@ var listener = shortcuts.Listener()
 
 pub fn press(event: KeyEvent) {
   if event.key == "Escape" and gestures.is_dragging { return gestures.cancel() }
-  if has_own_use(event) { return }
+  if press_undo_or_redo(event) or has_own_use(event) { return }
   if @listener.press(event, @commands + [mac_delete]) is some(shortcut) { run(shortcut) }
+}
+
+// Returns false for any other key. These two are never left to the browser, whose own undo changes
+// the text of whichever field was last typed in, wherever the cursor is.
+pub fn press_undo_or_redo(event: KeyEvent) -> ignorable Bool {
+  keys = shortcuts.keys_of(event)
+  shortcut = [Shortcut.undo, :redo].first_where(it => keys == it.keys) else return false
+  event.prevent_default()
+  undo_or_redo(shortcut)
+  true
+}
+
+action undo_or_redo(shortcut: Shortcut) {
+  queue if running
+
+  if shortcut == :undo and typing.is_waiting() { return await typing.take_back() }
+
+  // A click on the button would enter what's typed too, unless the button is disabled.
+  if shortcut == :undo or desk.can_redo { await typing.enter() }
+  run(shortcut)
 }
 
 // Whether the part of the page that has the focus needs this key.

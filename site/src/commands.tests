@@ -279,3 +279,38 @@ test "wherever the cursor is, Ctrl+Z takes back what's typed there, and then jus
     tab.click("Redo")
   }
 }
+
+test "typing the number that a field already has leaves nothing to take back or to enter" {
+  tab = open_until(599, 599)
+  tab.click("Rules")
+  enter(tab, speed_field, "120")
+  for (keys, typed, speed) in [("ctrl+z", "120", "240"), ("ctrl+shift+z", "240", "120")] {
+    tab.type(speed_field, typed)
+    tab.press(keys)
+    expect tab.value(speed_field) == speed
+  }
+
+  tab.click("Draft note")
+  expect saved_work(tab).office.words_a_minute == 120
+}
+
+test "Ctrl+Z takes back an entry that was left in its field as not valid, and nothing else" {
+  tab = open_until(599, 599)
+  set(tab, "Price 1", "Last frame", "549")
+  enter(tab, "First frame", "2.5")
+  tab.press("ctrl+z")
+  expect tab.value("First frame") == "100" and bar_of(tab, "Price 1") == "100–549"
+}
+
+test "Ctrl+Shift+Z first enters what's typed, as a click on Redo does" {
+  (typed, speed) = each(("90", 90), ("5000", 120))
+  tab = open_until(599, 599)
+  tab.click("Rules")
+  enter(tab, speed_field, "120")
+  tab.click("Undo")
+  tab.type(speed_field, typed)
+  if each(true, false) { tab.press("ctrl+shift+z") } else { tab.click("Redo") }
+  expect saved_work(tab).office.words_a_minute == speed and tab.value(speed_field) == "{speed}"
+  expect tab.is_disabled("Redo")
+  expect tab.is_visible("Give a whole number of words a minute, from 30 to 1000.") == (speed == 120)
+}

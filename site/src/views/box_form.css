@@ -5,8 +5,8 @@ textarea { min-height: 0; resize: none; }
 .links { display: grid; grid-template-columns: minmax(0, 1fr); gap: 3px; }
 .links :global(.chip) { max-width: 100%; }
 .place { display: grid; grid-template-columns: repeat(4, minmax(0, 1fr)); gap: 6px; }
-.place input { padding-inline: 7px; appearance: textfield; }
-.place input::-webkit-inner-spin-button { display: none; }
+.place :global(input) { padding-inline: 7px; appearance: textfield; }
+.place :global(input)::-webkit-inner-spin-button { display: none; }
 .showings { display: flex; flex-wrap: wrap; align-items: center; gap: 6px; }
 .fields .choice { display: flex; align-items: center; gap: 6px; }
 .choice input { flex: none; width: 1rem; height: 1rem; margin: 0; }

@@ -12,6 +12,7 @@ import ../rules/phrases
 import ../rules/placing
 import ../rules/showings
 import ../rules/timed_box { TimedBox }
+import ./number_fields { IntField, NumberField }
 
 pub view BoxForm(at: Size, box: TimedBox) {
   <header class="kind-{box.kind.name}">
@@ -44,14 +45,8 @@ pub view BoxForm(at: Size, box: TimedBox) {
         "Takes turns with other cards"
       </label>
     }
-    <label>
-      "First frame"
-      <input type="number" value={Int(box.span.start)} on.change={editor.set_first_frame(value)}/>
-    </label>
-    <label>
-      "Last frame"
-      <input type="number" value={box.span.end - 1} on.change={editor.set_last_frame(value)}/>
-    </label>
+    <IntField label="First frame" shown={box.span.start} on.enter={editor.set_first_frame(value)}/>
+    <IntField label="Last frame" shown={box.span.end - 1} on.enter={editor.set_last_frame(value)}/>
     if box.kind != :picture { <SizeFields box={box}/> }
     <PlaceFields area={box.area} has_own_height={box.kind == :picture}/>
   </div>
@@ -103,6 +98,7 @@ view LinkField(box: TimedBox) {
     <label for="qualifies">"Is a condition of"</label>
     <combobox.MultiSelect
       id="qualifies"
+      data-entered=""
       placeholder="Link a claim or price"
       no_options="No claim or price matches."
       chosen={@headlines.filter(option => box.qualifies.any(id => "{id}" == option.value))}
@@ -114,20 +110,14 @@ view LinkField(box: TimedBox) {
 }
 
 view SizeFields(box: TimedBox) {
-  <label>
-    "Font size (px)"
-    <input type="number" value="{box.size}" on.change={set_size(value)}/>
-  </label>
-  <label>
-    "Font size at the end"
-    <input
-      id="end-size"
-      type="number"
-      placeholder="Same"
-      value={box.end_size.map(size => "{size}") else ""}
-      on.change={set_end_size(value)}
-    />
-  </label>
+  <NumberField label="Font size (px)" shown="{box.size}" on.enter={set_size(value)}/>
+  <NumberField
+    label="Font size at the end"
+    id="end-size"
+    placeholder="Same"
+    shown={box.end_size.map(size => "{size}") else ""}
+    on.enter={set_end_size(value)}
+  />
 }
 
 fn set_size(typed: Str) {
@@ -153,43 +143,26 @@ view PlaceFields(area: Area, has_own_height: Bool) {
   }
 
   <div class="whole-row place">
-    <label>
-      "Left"
-      <input
-        type="number"
-        value={Int(area.x)}
-        on.change={set(value, 0, picture_width - area.width, placing.moved_to(area, value, area.y))}
-      />
-    </label>
-    <label>
-      "Top"
-      <input
-        type="number"
-        value={Int(area.y)}
-        on.change={set(
-          value,
-          0,
-          picture_height - area.height,
-          placing.moved_to(area, area.x, value),
-        )}
-      />
-    </label>
-    <label>
-      "Width"
-      <input
-        type="number"
-        value={Int(area.width)}
-        on.change={set(value, 1, picture_width, Area.nearest(area.x, area.y, value, area.height))}
-      />
-    </label>
-    <label>
-      "Height"
-      <input
-        type="number"
-        disabled={not has_own_height}
-        value={Int(area.height)}
-        on.change={set(value, 1, picture_height, Area.nearest(area.x, area.y, area.width, value))}
-      />
-    </label>
+    <IntField
+      label="Left"
+      shown={area.x}
+      on.enter={set(value, 0, picture_width - area.width, placing.moved_to(area, value, area.y))}
+    />
+    <IntField
+      label="Top"
+      shown={area.y}
+      on.enter={set(value, 0, picture_height - area.height, placing.moved_to(area, area.x, value))}
+    />
+    <IntField
+      label="Width"
+      shown={area.width}
+      on.enter={set(value, 1, picture_width, Area.nearest(area.x, area.y, value, area.height))}
+    />
+    <IntField
+      label="Height"
+      disabled={not has_own_height}
+      shown={area.height}
+      on.enter={set(value, 1, picture_height, Area.nearest(area.x, area.y, area.width, value))}
+    />
   </div>
 }

@@ -92,7 +92,11 @@ view RecentMenu() {
 }
 
 view Help() {
-  <dialog.Dialog aria-label="Keyboard shortcuts" on.close={commands.close_help()}>
+  <dialog.Dialog
+    aria-label="Keyboard shortcuts"
+    on.close={commands.close_help()}
+    on.keydown={commands.press_undo_or_redo(event)}
+  >
     <h2>"Keyboard shortcuts"</h2>
     <shortcuts.Sheet commands={commands.commands}/>
     <footer><button on.click={commands.close_help()}>"Close"</button></footer>

@@ -7,36 +7,31 @@ import ../rules/cutting
 import ../rules/findings
 import ../rules/office { FrameRate, Measure }
 import ../rules/phrases
+import ./number_fields { NumberField }
 
 const usual_rates: List<FrameRate> = [24, 25, 30, 50, 60]
 
 pub view OfficeForm() {
   <fieldset class="fields">
     <legend>"Your office's reading speed"</legend>
-    <label>
-      "Words a minute"
-      <input
-        type="number"
-        value="{desk.office.words_a_minute}"
-        on.change={
-          if entries.speed(value) is some(speed) {
-            desk.change(work => work.office.words_a_minute = speed)
-          }
+    <NumberField
+      label="Words a minute"
+      shown="{desk.office.words_a_minute}"
+      on.enter={
+        if entries.speed(value) is some(speed) {
+          desk.change(work => work.office.words_a_minute = speed)
         }
-      />
-    </label>
-    <label>
-      "Time to find (ms)"
-      <input
-        type="number"
-        value="{desk.office.notice_ms}"
-        on.change={
-          if entries.notice_time(value) is some(time) {
-            desk.change(work => work.office.notice_ms = time)
-          }
+      }
+    />
+    <NumberField
+      label="Time to find (ms)"
+      shown="{desk.office.notice_ms}"
+      on.enter={
+        if entries.notice_time(value) is some(time) {
+          desk.change(work => work.office.notice_ms = time)
         }
-      />
-    </label>
+      }
+    />
     <p class="hint">
       "The reader has to find each text once, and then read it. So ten words need "
       "{phrases.frame_count(desk.office.frames_to_read(10, desk.ad.rate))}."
@@ -44,30 +39,24 @@ pub view OfficeForm() {
   </fieldset>
   <fieldset class="fields">
     <legend>"Its smallest legible letters"</legend>
-    <label>
-      "Claims, prices (px)"
-      <input
-        type="number"
-        value="{desk.office.least_headline_size}"
-        on.change={
-          if entries.size(value) is some(size) {
-            desk.change(work => work.office.least_headline_size = size)
-          }
+    <NumberField
+      label="Claims, prices (px)"
+      shown="{desk.office.least_headline_size}"
+      on.enter={
+        if entries.size(value) is some(size) {
+          desk.change(work => work.office.least_headline_size = size)
         }
-      />
-    </label>
-    <label>
-      "Small print (px)"
-      <input
-        type="number"
-        value="{desk.office.least_small_print_size}"
-        on.change={
-          if entries.size(value) is some(size) {
-            desk.change(work => work.office.least_small_print_size = size)
-          }
+      }
+    />
+    <NumberField
+      label="Small print (px)"
+      shown="{desk.office.least_small_print_size}"
+      on.enter={
+        if entries.size(value) is some(size) {
+          desk.change(work => work.office.least_small_print_size = size)
         }
-      />
-    </label>
+      }
+    />
     <label class="whole-row">
       "Least sizes measure"
       <select
@@ -94,10 +83,7 @@ view FormatFields() {
 
   <fieldset class="fields">
     <legend>"This advertisement"</legend>
-    <label>
-      "Length (seconds)"
-      <input type="number" value="{desk.ad.seconds}" on.change={set_seconds(value)}/>
-    </label>
+    <NumberField label="Length (seconds)" shown="{desk.ad.seconds}" on.enter={set_seconds(value)}/>
     <label>
       "Frames a second"
       <select value={desk.ad.rate} on.change={set_rate(value)}>
