@@ -1,8 +1,11 @@
 import test_tabs { BrowserTab, css, open_blank_tab, open_tab, wait }
 import ./desk { put_on_desk }
 import ./editor { bar_of, pick }
-import ./rules/review { tangled }
-import ./views/office_form { figures }
+import ./rules/examples { contract_offer }
+import ./rules/office { Office }
+import ./rules/review { Review, tangled }
+import ./views/box_form { flagged }
+import ./views/office_form { figures, saved_work }
 
 with test_tabs
 
@@ -116,4 +119,54 @@ test "a finger drags a bar once it has rested on it, unless the touch is interru
     if is_interrupted { tab.cancel_touch() } else { tab.finger_up() }
     expect bar_of(tab, "Claim 1") == frames
   }
+}
+
+// The ticket's price and small print, both in 100–599, with the small print selected.
+fn set_out_offer(tab: BrowserTab) {
+  put_on_desk(tab, Review(contract_offer(price_end: 600, terms_end: 600).ad, Office {}))
+  tab.reload()
+  tab.type("Playhead", "200")
+  pick(tab, "Small print 1")
+}
+
+fn open_offer_by_touch() -> BrowserTab {
+  tab = open_blank_tab()
+  tab.add_touch_screen()
+  tab.resize(1440, 1000)
+  tab.visit("/")
+  set_out_offer(tab)
+  tab
+}
+
+// Rests a finger on the middle of something, drags it and lets go.
+fn pull_by_finger(tab: BrowserTab, selector: Str, across: F64, down: F64) {
+  area = tab.bounding_box(css(selector))
+  page = tab.bounding_box(css("body"))
+  (x, y) = (area.x - page.x + area.width / 2.0, area.y - page.y + area.height / 2.0)
+  tab.finger_down(css("body"), x, y)
+  wait(600ms)
+  tab.finger_move(css("body"), x + across, y + down)
+  wait(50ms)
+  tab.finger_up()
+}
+
+const price_box = "#stage [data-name='Price 1']"
+const price_bar = "[data-name='Price 1'] .bar"
+
+test "a finger that drags the price first enters the small print's last frame" {
+  tab = open_offer_by_touch()
+  tab.type("Last frame", "549")
+  pull_by_finger(tab, price_box, 0.0, 20.0)
+  expect saved_work(tab).submission.ad.boxes[0].area.y > 100
+  expect bar_of(tab, "Small print 1") == "100–549"
+  expect flagged(tab) == ["Small print 1: frames 550–599"]
+}
+
+test "a finger that drags a bar first enters what's typed, or refuses it with a warning" {
+  (typed, frames) = each(("549", "100–549"), ("900", "100–599"))
+  tab = open_offer_by_touch()
+  tab.type("Last frame", typed)
+  pull_by_finger(tab, price_bar, tab.bounding_box(css("#ruler")).width / 750.0 * 30.0, 0.0)
+  expect (bar_of(tab, "Price 1"), bar_of(tab, "Small print 1")) == ("130–629", frames)
+  expect tab.is_visible("Give a frame from 0 to 749.") == (typed == "900")
 }
