@@ -1,5 +1,5 @@
 import test_tabs { BrowserTab, css, open_blank_tab, open_tab, wait }
-import ./desk { put_on_desk }
+import ./desk { Work, put_on_desk }
 import ./editor { bar_of, pick }
 import ./rules/examples { contract_offer }
 import ./rules/office { Office }
@@ -169,4 +169,62 @@ test "a finger that drags a bar first enters what's typed, or refuses it with a 
   pull_by_finger(tab, price_bar, tab.bounding_box(css("#ruler")).width / 750.0 * 30.0, 0.0)
   expect (bar_of(tab, "Price 1"), bar_of(tab, "Small print 1")) == ("130–629", frames)
   expect tab.is_visible("Give a frame from 0 to 749.") == (typed == "900")
+}
+
+// The warnings, the playhead, and the saved work after each Undo that there is.
+fn outcome_of(tab: BrowserTab) -> (List<Text>, List<Work>) {
+  said = tab.texts(css(".toast[data-kind=warning], .clock"))
+  var steps: List<Work> = [saved_work(tab)]
+  while tab.is_enabled("Undo") {
+    tab.click("Undo")
+    steps.push(saved_work(tab))
+  }
+
+  (said, steps)
+}
+
+test "whatever a finger drags, what was typed is entered first, just as it is for a mouse" {
+  set_time_limit(240s)
+  (selector, across, down) = each(
+    (price_box, 0.0, 20.0),
+    ("#stage [data-name='Small print 1']", 0.0, -20.0),
+    (".corner", -200.0, 0.0),
+    (price_bar, 40.0, 0.0),
+    ("[data-name='Small print 1'] .edge.first", 40.0, 0.0),
+    ("[aria-label='Move Price 1']", 0.0, 40.0),
+    ("[aria-label=Playhead]", 40.0, 0.0),
+  )
+
+  tab = open_offer_by_touch()
+  for (panel, field, typed) in [
+    ("Box", "Last frame", "549"), ("Box", "Font size (px)", "0"),
+    ("Rules", "Length (seconds)", "29"),
+  ] {
+    outcomes = [true, false].map(is_finger => {
+      set_out_offer(tab)
+      tab.click(panel)
+      tab.type(field, typed)
+      if is_finger {
+        pull_by_finger(tab, selector, across, down)
+      } else {
+        pull(tab, selector, across, down)
+        tab.pointer_up()
+      }
+
+      outcome_of(tab)
+    })
+
+    expect outcomes[0] == outcomes[1]
+  }
+}
+
+test "a finger that only scrolls past a box leaves a half-typed number alone" {
+  tab = open_offer_by_touch()
+  tab.resize(1440, 700)
+  tab.type("Last frame", "54")
+  tab.finger_down(css(price_box), 50.0, 10.0)
+  tab.finger_move(css(price_box), 50.0, -60.0)
+  tab.finger_up()
+  wait(1s)
+  expect tab.value("Last frame") == "54" and tab.is_disabled("Undo")
 }
