@@ -7,6 +7,7 @@ import ./editor
 import ./rules/geometry { picture_width }
 import ./rules/grips { AreaGrip, BarGrip, Magnets }
 import ./rules/timed_box { TimedBox }
+import ./typing
 
 const snap_pixels = 5.0
 
@@ -41,7 +42,15 @@ pub fn cancel() {
   desk.drop_trial()
 }
 
-fn lift(pressed: Press) {
+// What's been typed is entered first, since it may change this box, and selecting the box may take
+// its field away.
+action lift(pressed: Press) {
+  restart if running
+
+  @hold = none
+  if typing.leave() { await next_draw() }
+  if not @drag.is_lifted { return }
+
   box = desk.ad.box(pressed.id) else return @drag.stop()
   @hold = Hold { press: pressed, box }
   editor.select(pressed.id)
@@ -50,10 +59,11 @@ fn lift(pressed: Press) {
 }
 
 fn follow() {
+  held = @hold else return
+
   // Another change, such as an Undo or one from another tab, has ended the trial.
   if not desk.has_trial { return @drag.stop() }
 
-  held = @hold else return
   from = held.press.from
   box = dragged(held, @drag.pointer.x - from.x, @drag.pointer.y - from.y) else return
   var ad = copy desk.ad

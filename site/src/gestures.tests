@@ -23,7 +23,12 @@ fn pull(tab: BrowserTab, selector: Str, across: F64, down: F64) {
   (x, y) = (area.x - page.x + area.width / 2.0, area.y - page.y + area.height / 2.0)
   tab.point_at(css("body"), x, y)
   tab.pointer_down()
-  tab.point_at(css("body"), x + across, y + down)
+
+  // A row is only lifted by its first move.
+  for share in [0.5, 1.0] {
+    tab.point_at(css("body"), x + across * share, y + down * share)
+  }
+
   wait(50ms)
 }
 
@@ -122,19 +127,14 @@ test "a finger drags a bar once it has rested on it, unless the touch is interru
 }
 
 // The ticket's price and small print, both in 100–599, with the small print selected.
-fn set_out_offer(tab: BrowserTab) {
-  put_on_desk(tab, Review(contract_offer(price_end: 600, terms_end: 600).ad, Office {}))
-  tab.reload()
-  tab.type("Playhead", "200")
-  pick(tab, "Small print 1")
-}
-
 fn open_offer_by_touch() -> BrowserTab {
   tab = open_blank_tab()
   tab.add_touch_screen()
   tab.resize(1440, 1000)
   tab.visit("/")
-  set_out_offer(tab)
+  put_on_desk(tab, Review(contract_offer(price_end: 600, terms_end: 600).ad, Office {}))
+  tab.type("Playhead", "200")
+  pick(tab, "Small print 1")
   tab
 }
 
@@ -173,7 +173,9 @@ test "a finger that drags a bar first enters what's typed, or refuses it with a 
 
 // The warnings, the playhead, and the saved work after each Undo that there is.
 fn outcome_of(tab: BrowserTab) -> (List<Text>, List<Work>) {
-  said = tab.texts(css(".toast[data-kind=warning], .clock"))
+  // After its button, a warning names a key, unless the screen was last touched.
+  said = tab.texts(css(".toast[data-kind=warning], .clock")).map(it => Text(it.cut_text(" OK").0))
+  if tab.is_visible("OK") { tab.click("OK") }
   var steps: List<Work> = [saved_work(tab)]
   while tab.is_enabled("Undo") {
     tab.click("Undo")
@@ -201,8 +203,9 @@ test "whatever a finger drags, what was typed is entered first, just as it is fo
     ("Rules", "Length (seconds)", "29"),
   ] {
     outcomes = [true, false].map(is_finger => {
-      set_out_offer(tab)
-      tab.click(panel)
+      tab.type("Playhead", "200")
+      pick(tab, "Small print 1")
+      if panel == "Rules" { tab.click(panel) }
       tab.type(field, typed)
       if is_finger {
         pull_by_finger(tab, selector, across, down)

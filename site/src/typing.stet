@@ -29,6 +29,14 @@ pub fn take_back() {
 pub fn enter() {
   field = cursor_field() else return
   field.blur()
-  field.focus()
+  field.focus(prevent_scroll: true)
   await next_draw()
+}
+
+// Takes the cursor out of the field, which enters it. A mouse does that by pressing anywhere else,
+// but a finger's drag doesn't. If this returns true, the entry takes effect by the next draw.
+pub fn leave() -> ignorable Bool {
+  field = cursor_field() else return false
+  field.blur()
+  true
 }

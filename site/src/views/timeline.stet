@@ -1,6 +1,6 @@
 // The timeline: a ruler, the reader's own lane, a lane for each overload, and a row for each box.
 import icons { Icon }
-import extra/sortable { Sortable }
+import extra/sortable
 import ../desk
 import ../editor
 import ../playhead
@@ -8,6 +8,7 @@ import ../rules/findings
 import ../rules/geometry { runs_of, spans_of }
 import ../rules/phrases
 import ../rules/timed_box { Kind }
+import ../typing
 import ./box_row { BoxRow }
 import ./strip { Strip, percent_along }
 
@@ -67,7 +68,10 @@ view Ruler() {
         min="0"
         max={playhead.last_frame}
         value={playhead.frame}
-        on.input={playhead.go_to(value)}
+        on.input={
+          playhead.go_to(value)
+          typing.leave()
+        }
       />
     </div>
   </div>
@@ -92,19 +96,30 @@ view ReaderLane() {
 }
 
 view BoxRows() {
-  <Sortable
+  live board = sortable.board(
+    [desk.ad.boxes],
+    box => box.id,
+    box => phrases.name_of_showing(desk.ad, desk.ad.position_of(box.id) else 0),
+    on.move: desk.change(work => work.submission.ad.restack(value.id, value.to.index)),
+  )
+
+  task enter_typing {
+    run while @board.holding is not none
+
+    typing.leave()
+  }
+
+  <sortable.Column
     class="rows"
-    items={desk.ad.boxes}
-    id={box => box.id}
-    name={box => phrases.name_of_showing(desk.ad, desk.ad.position_of(box.id) else 0)}
+    board={@board}
+    index={0}
     label="Boxes, from back to front"
     by_handle_only
-    on.move={desk.change(work => work.submission.ad.restack(value.id, value.to.index))}
   >
     view row(box) {
       if desk.ad.position_of(box.id) is some(at) { <BoxRow at={at} box={box}/> }
     }
-  </Sortable>
+  </sortable.Column>
   if desk.ad.boxes.is_empty() {
     <p class="nothing muted">"Move the playhead to where a line appears, and add a box for it."</p>
   }
