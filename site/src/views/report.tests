@@ -1,10 +1,12 @@
 import random
 import test_tabs { BrowserTab, becomes_true, css, open_tab, role }
 import ../desk { open_review, put_on_desk }
-import ../rules/geometry { spans_of }
+import ../rules/ad { strip }
+import ../rules/examples { contract_offer }
+import ../rules/geometry { Area, spans_of }
 import ../rules/office { Office }
 import ../rules/review { Review, Sketch, review_of_sketches, tangled }
-import ../rules/timed_box { Kind }
+import ../rules/timed_box { Kind, TimedBox }
 import ./office_form { enter, figures, open_rules }
 import ./timeline { are_over, share_of }
 
@@ -154,4 +156,21 @@ test "an overload's two bars are on one scale" {
   tab = open_tab("/")
   expect share_of(tab, ".budget .available", ".scale:has(.available)") == 77.0   // 190 of 248
   expect share_of(tab, ".budget .kind-price", ".scale:has(.available)") == 14.0  // 35 of 248
+}
+
+test "small print that's too small and covered is given both reasons, each with its frames" {
+  (start, end) = each((Size(100), Size(600)), (Size(200), Size(300)))
+  var ad = contract_offer(price_end: 600, terms_end: 600).ad
+  ad.update(TimedBox { ..copy ad.boxes[1], size: 24 })
+  area = Area { x: 0, y: 780, width: 1920, height: 120 }
+  _ = ad.add(TimedBox { ..strip(:picture, "Logo", start, end), area })
+  tab = open_review(Review(ad, Office {}))
+
+  reasons = "It's covered by Picture 1 for {end - start} frames and smaller than 30 px (font size) "
+    + "for 500 frames."
+  for finding in [".overload", ".miss"] { expect tab.has_text(css(finding), reasons) }
+  expect figures(tab) == ["0 frames", "60 frames"]
+  expect tab.has_text(css(".miss"), "in any of that line's 500 frames (frames 100–599)")
+  tab.click("Draft note")
+  expect tab.texts(css(".note"))[0].split_text(reasons).list().size == 3
 }
