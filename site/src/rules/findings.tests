@@ -1,7 +1,9 @@
-import ./ad { ad_of, again, strip }
+import random
+import ./ad { Ad, ad_of, again, strip }
 import ./cards { card }
 import ./examples { reviewed }
-import ./review { brisk, review_of, terms }
+import ./office { Office }
+import ./review { brisk, busy_sketches, review_of, review_of_sketches, terms }
 import ./timed_box { Kind, TimedBox }
 
 test "a text that shrinks is told how long it's too small" {
@@ -173,4 +175,43 @@ test "a card is told of each missed run in which its turn is too short, and of n
     " In frames 0–49 its turn is too short: it had 9 frames with Price 1, and needed 20. "
       + "That's its best run there, since separate runs aren't added up.",
   ]
+}
+
+// Whether the showing that's nearest to being legible is covered, and whether it's too small. One
+// that's only too small is nearer than one that's only covered.
+fn faults_in_frame(ad: Ad, text: Size, least: Int, frame: Size) -> (Bool, Bool) {
+  var faults = List<(Bool, Bool)>()
+  for at, box in ad.boxes {
+    if box.text_id() != ad.boxes[text].text_id() or not box.span.has(frame) { continue }
+    is_covered = ad.boxes[at + 1..].any(it => it.span.has(frame) and it.area.overlaps(box.area))
+    faults.push((is_covered, box.size_at(frame) < least))
+  }
+
+  faults.sorted().first() else (false, false)
+}
+
+// The number of frames that follows a reason, which is 0 if that reason isn't given.
+fn frames_given(said: Str, reason: Str) -> Int? {
+  rest = said.cut_text(reason).1 else return 0
+  (try rest.cut_text(" for ").1).cut(' ').0.to_int()
+}
+
+test "a text is said to be covered, and to be too small, for all the frames in which it is" {
+  office = Office { ..brisk, least_headline_size: 50, least_small_print_size: 50 }
+  var rng = random.new(8), with_both = 0
+  for _ in 0..300 {
+    review = review_of_sketches(busy_sketches(edit rng), 25, office)
+    ad = review.ad
+    short = ad.positions().filter(at => review.schedule.shortfall(at) > 0)
+    told = short.map(at => (at, run_of(ad, at).frames(), about_shortfall(review, at)))
+      + review.misses.map(miss => (miss.condition, miss.apart, about_miss(review, miss)))
+    for (text, frames, said) in told.filter(it => ad.boxes[it.0].word_count() > 0) {
+      faults = frames.map(frame => faults_in_frame(ad, text, 50, frame))
+      expect frames_given(said, "covered by") == faults.count(it => it.0)
+      expect frames_given(said, "smaller than") == faults.count(it => it.1)
+      if faults.has((true, true)) { with_both += 1 }
+    }
+  }
+
+  expect with_both > 20
 }

@@ -103,6 +103,13 @@ pub fn sights_of(ad: Ad, office: Office, areas: [Area], at: Size) -> List<Sight>
   claim every frame, sight in result { (sight == :legible) == is_legible(ad, office, at, frame) }
   claim every frame, sight in result { sight == sight_at(ad, office, at, frame) }
 
+  // The harm would be to blame a cover alone, so that the advertiser moves it and fails again.
+  claim every frame, sight in result {
+    if sight == :covered {
+      is_large_enough(office, ad.boxes[at].kind, ad.boxes[at].size_at(frame))
+    }
+  }
+
   box = ad.boxes[at]
   (covers, words) = (boxes_over(areas, at), box.word_count())
   least = least_font_size(office, box.kind)
