@@ -224,33 +224,32 @@ fn short_turns(review: Review, miss: Miss) -> Text {
 fn obstacles(review: Review, at: Size, frames: [Size]) -> Text {
   places = showings_of(review.ad, at)
   looks = frames.map(frame => (frame, sight.best_of(review.sights, places, frame)))
-  reasons = Sight.all.filter_map(look => {
-    affected = looks.filter_map(((frame, seen)) => if seen == look { frame } else { none })
-    if affected.is_empty() { return none }
-    "{try obstacle(review, at, look, affected)} for {frame_count(affected.size)}"
-  })
+  covered = looks.filter(it => it.1.is_covered())
+  least = sight.least_size(review.office, review.ad.boxes[at].kind)
+  counted: List<(Text, Size)> = [
+    ("off screen", looks.count(it => it.1 == :off_screen)),
+    ("blank", looks.count(it => it.1 == :wordless)),
+    ("covered by {listed(coverers(review, at, covered))}", covered.size),
+    (
+      "smaller than {least} px ({review.office.measure.noun})",
+      looks.count(it => it.1.is_too_small()),
+    ),
+  ]
 
+  reasons =
+    counted.filter(it => it.1 > 0).map(((reason, count)) => "{reason} for {frame_count(count)}")
   if reasons.is_empty() { "" } else { " It's {listed(reasons)}." }
 }
 
-fn obstacle(review: Review, at: Size, look: Sight, frames: [Size]) -> Text? {
-  match look {
-    :legible => none
-    :off_screen => "off screen"
-    :wordless => "blank"
-    :too_small => {
-      least = sight.least_size(review.office, review.ad.boxes[at].kind)
-      "smaller than {least} px ({review.office.measure.noun})"
-    }
-    :covered => "covered by {listed(coverers(review, at, frames))}"
-  }
-}
-
-fn coverers(review: Review, at: Size, frames: [Size]) -> List<Text> {
+// What covers the showings that have these looks in these frames.
+fn coverers(review: Review, at: Size, looks: [(Size, Sight)]) -> List<Text> {
+  if looks.is_empty() { return [] }
   (boxes, areas) = (review.ad.boxes, sight.areas_of(review.ad))
   covers = showings_of(review.ad, at).flat_map(showing => {
     sight.boxes_over(areas, showing).filter(cover => {
-      frames.any(frame => boxes[showing].span.has(frame) and boxes[cover].span.has(frame))
+      looks.any(
+        ((frame, look)) => review.sights[showing][frame] == look and boxes[cover].span.has(frame)
+      )
     })
   })
 

@@ -215,3 +215,12 @@ test "a text is said to be covered, and to be too small, for all the frames in w
 
   expect with_both > 20
 }
+
+test "of two covered showings, the reasons are those of the one that's large enough" {
+  var ad = ad_of([strip(:claim, "Free", 0, 50), TimedBox { ..terms(0, 50), size: 20 }])
+  area = strip(:picture, "", 0, 1, row: 5).area
+  ad.update(TimedBox { ..again(edit ad, 2, 0, 30), size: 60, area })
+  for row in [Size(1), 5] { _ = ad.add(strip(:picture, "Logo", 0, 30, row: row)) }
+  expect obstacles(Review(ad, brisk), 1, Span { start: 0, end: 50 }.frames())
+    == " It's covered by Picture 2 for 30 frames and smaller than 30 px (font size) for 20 frames."
+}

@@ -150,14 +150,20 @@ fn made_legible(review: Review, text: Size, frames: [Size]) -> List<Remedy> {
   claim every remedy in result { says_the_same(review.ad, remedy.ad) }
 
   lost = frames.filter(frame => not review.in_all_runs[text].is_legible(frame))
-  choices(review, text, lost, :too_small).filter_map(places => enlarged(review, places))
-    + choices(review, text, lost, :covered).map(places => brought_forward(review, places))
+  choices(review, text, lost, it => it == :too_small).filter_map(places => enlarged(review, places))
+    + choices(review, text, lost, it => it.is_covered())
+      .map(places => brought_forward(review, places))
 }
 
-// Each showing that has this look in some of these frames, and then all of those together.
-fn choices(review: Review, text: Size, frames: [Size], look: Sight) -> List<List<Size>> {
-  places =
-    showings_of(review.ad, text).filter(at => frames.any(frame => review.sights[at][frame] == look))
+// Each showing that has this fault in some of these frames, and then all of those together.
+fn choices(
+  review: Review,
+  text: Size,
+  frames: [Size],
+  has_fault: fn(Sight) -> Bool,
+) -> List<List<Size>> {
+  places = showings_of(review.ad, text)
+    .filter(at => frames.any(frame => has_fault(review.sights[at][frame])))
   singly = places.map(at => List<Size>.filled(1, at))
   if places.size > 1 { singly + [places] } else { singly }
 }

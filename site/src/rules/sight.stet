@@ -7,7 +7,11 @@ import ./timed_box { Kind, TimedBox }
 import ./typeset { area_taken }
 
 // These go from the furthest from being read to the nearest.
-pub type Sight = off_screen | wordless | covered | too_small | legible
+pub type Sight = off_screen | wordless | covered_and_too_small | covered | too_small | legible
+
+pub fn Sight.is_covered(self) -> Bool { self is :covered | :covered_and_too_small }
+
+pub fn Sight.is_too_small(self) -> Bool { self is :too_small | :covered_and_too_small }
 
 pub fn least_size(office: Office, kind: Kind) -> Int {
   claim if kind is :claim | :price { result == office.least_headline_size }
@@ -56,7 +60,7 @@ pub spec fn is_text_legible(ad: Ad, office: Office, at: Size, frame: Size) -> Bo
   }
 }
 
-// The first reason that a box can't be read in a frame, which is the one that the page gives.
+// Why a box can't be read in a frame, as the page gives it.
 pub spec fn sight_at(ad: Ad, office: Office, at: Size, frame: Size) -> Sight {
   box = ad.boxes[at]
   if is_legible(ad, office, at, frame) { return :legible }
@@ -66,7 +70,12 @@ pub spec fn sight_at(ad: Ad, office: Office, at: Size, frame: Size) -> Sight {
     front.span.has(frame) and area_taken(front).overlaps(area_taken(box))
   }
 
-  if is_covered { :covered } else { :too_small }
+  if not is_covered { return :too_small }
+  if is_large_enough(office, box.kind, box.size_at(frame)) {
+    :covered
+  } else {
+    :covered_and_too_small
+  }
 }
 
 // Each of these may take typesetting a text, so they're worked out once and not for each pair.
@@ -116,8 +125,12 @@ pub fn sights_of(ad: Ad, office: Office, areas: [Area], at: Size) -> List<Sight>
   List<Sight>.filled_by(ad.frames(), frame => {
     if not box.span.has(frame) { return :off_screen }
     if words == 0 { return :wordless }
-    if covers.any(cover => ad.boxes[cover].span.has(frame)) { return :covered }
-    if box.size_at(frame) < least { :too_small } else { :legible }
+    is_small = box.size_at(frame) < least
+    if covers.any(cover => ad.boxes[cover].span.has(frame)) {
+      return if is_small { :covered_and_too_small } else { :covered }
+    }
+
+    if is_small { :too_small } else { :legible }
   })
 }
 

@@ -74,7 +74,9 @@ view Marks(at: Size) {
   live places = showings.showings_of(desk.ad, at)
 
   for run in runs_of(desk.review.sights[at]) key run.span.start {
-    if run.value is :covered | :too_small { <Strip class="mark hatched" span={run.span}/> }
+    if run.value.is_covered() or run.value.is_too_small() {
+      <Strip class="mark hatched" span={run.span}/>
+    }
   }
 
   for run in desk.glances key run.span.start {

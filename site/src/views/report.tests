@@ -171,6 +171,8 @@ test "small print that's too small and covered is given both reasons, each with 
   for finding in [".overload", ".miss"] { expect tab.has_text(css(finding), reasons) }
   expect figures(tab) == ["0 frames", "60 frames"]
   expect tab.has_text(css(".miss"), "in any of that line's 500 frames (frames 100–599)")
+  tab.type("Playhead", "250")
+  expect tab.texts(css(".tag.fault")) == ["Covered and too small"]
   tab.click("Draft note")
   expect tab.texts(css(".note"))[0].split_text(reasons).list().size == 3
 }

@@ -39,7 +39,7 @@
 }
 
 .being-read { outline: 2px solid var(--marker); }
-.sight-covered, .sight-too_small { outline: 2px dashed #ff6a5e; }
+.sight-covered, .sight-too_small, .sight-covered_and_too_small { outline: 2px dashed #ff6a5e; }
 .selected { box-shadow: 0 0 0 2px #12163a, 0 0 0 4px white; }
 
 .corner {

@@ -61,6 +61,7 @@ view StageBox(box: TimedBox, name: Str, frame: Size, sight: Sight, progress: Pro
     if progress.is_being_read { <span class="tag eye"><Icon name={icons.eye}/></span> }
     if sight == :covered { <span class="tag fault">"Covered"</span> }
     if sight == :too_small { <span class="tag fault">"Too small"</span> }
+    if sight == :covered_and_too_small { <span class="tag fault">"Covered and too small"</span> }
     if editor.selected_id == box.id {
       <span class="corner" on.pointerdown={gestures.press(box.id, :area(:corner), event)}></span>
     }
