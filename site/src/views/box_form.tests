@@ -1,9 +1,12 @@
 import test_tabs { BrowserTab, css, role }
 import ../desk { open_review }
 import ../editor { bar_of, pick }
+import ../rules/ad { strip }
 import ../rules/examples { contract_offer, offer_on_two_cards }
+import ../rules/geometry { Area, Span }
 import ../rules/office { Office }
 import ../rules/review { Review }
+import ../rules/timed_box { TimedBox }
 import ../submissions { open_file }
 import ./office_form { enter, figures }
 import ./report { accept }
@@ -290,4 +293,33 @@ test "a card that doesn't return with its price is flagged, also after Open, Rec
   tab.click("Recent")
   tab.click(role(:menuitem, "Test (5 boxes)"))
   expect_one_card_returns(tab)
+}
+
+// Both showings of the small print are at the foot of the picture, where a strip covers them.
+fn open_covered_terms() -> BrowserTab {
+  var ad = contract_offer(price_end: 600, terms_end: 600).ad
+  ad.update(TimedBox { ..copy ad.boxes[1], area: Area { ..ad.boxes[1].area, y: 1000 } })
+  _ = ad.show_again(2, Span { start: 650, end: 750 })
+  area = Area { x: 0, y: 1040, width: 1920, height: 40 }
+  _ = ad.add(TimedBox { ..strip(:picture, "Strip", 100, 750), area })
+  tab = open_review(Review(ad, Office {}))
+  pick(tab, "Small print 1a")
+  tab
+}
+
+fn press_in_wording(tab: BrowserTab, keys: [Str]) {
+  if not tab.is_focused("Wording") { tab.press_in("Wording", "ctrl+end") }
+  for key in keys { tab.press(key) }
+}
+
+fn top_and_height(tab: BrowserTab) -> (Text, Text) { (tab.value("Top"), tab.value("Height")) }
+
+test "a line that's typed and deleted leaves each showing under its cover" {
+  tab = open_covered_terms()
+  press_in_wording(tab, ["enter", "x"])
+  expect top_and_height(tab) == ("972", "108")
+  press_in_wording(tab, ["backspace", "backspace"])
+  expect top_and_height(tab) == ("1000", "58") and tab.is_visible("Some text is never legible")
+  pick(tab, "Small print 1b")
+  expect top_and_height(tab) == ("1000", "58")
 }
