@@ -1,14 +1,16 @@
+import random
 import test_tabs { BrowserTab, css, role }
 import ../desk { open_review }
 import ../editor { bar_of, pick }
-import ../rules/ad { strip }
+import ../rules/ad { ad_of, strip }
 import ../rules/examples { contract_offer, offer_on_two_cards }
 import ../rules/geometry { Area, Span }
 import ../rules/office { Office }
 import ../rules/review { Review }
 import ../rules/timed_box { TimedBox }
+import ../rules/typeset
 import ../submissions { open_file }
-import ./office_form { enter, figures }
+import ./office_form { enter, figures, saved_work }
 import ./report { accept }
 import ./timeline { are_over }
 
@@ -322,4 +324,40 @@ test "a line that's typed and deleted leaves each showing under its cover" {
   expect top_and_height(tab) == ("1000", "58") and tab.is_visible("Some text is never legible")
   pick(tab, "Small print 1b")
   expect top_and_height(tab) == ("1000", "58")
+}
+
+// Lines make a box rise, a long word makes it wider and pushes it left, and too many lines make it
+// take the whole width. The last wording is refused.
+test "while the cursor stays in the wording, each box depends only on the words that are there" {
+  set_time_limit(120s)
+  var ad = ad_of([strip(:small_print, "Terms", 0, 50)])
+  _ = ad.show_again(1, Span { start: 100, end: 150 })
+  for at, (x, y, size) in [(Size(1700), Size(1000), 40), (900, 500, 100)] {
+    ad.update(TimedBox { ..copy ad.boxes[at], size, area: Area { x, y, width: 200, height: 1 } })
+  }
+
+  tab = open_review(Review(ad, Office {}))
+  pick(tab, "Small print 1a")
+  began = saved_work(tab).submission.ad
+  slips: List<Text> = ["\nx", "\nx\nx\nx", "WWWWW", " apply".repeat(9), "W".repeat(20)]
+  var rng = random.new(4)
+  for _ in 0..12 {
+    press_in_wording(tab, ["ctrl+end"])
+    tab.paste("Wording", slips[rng.below(slips.size)])
+    for keys in [
+      ["backspace", "backspace"],
+      ["ctrl+z", "ctrl+shift+z"],
+      ["ctrl+end", "backspace"],
+    ] {
+      press_in_wording(tab, keys)
+      text = tab.value("Wording")
+      expect saved_work(tab).submission.ad.boxes
+        == began.boxes.filter_map(box => typeset.fitted(TimedBox { ..box, text }))
+    }
+
+    if rng.below(2) == 0 {
+      tab.type("Wording", "Terms")
+      expect saved_work(tab).submission.ad == began
+    }
+  }
 }
