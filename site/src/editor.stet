@@ -4,7 +4,7 @@ import ./entries
 import ./playhead
 import ./rules/ad { Ad, most_showings }
 import ./rules/placing
-import ./rules/rewording
+import ./rules/rewording { Stay }
 import ./rules/timed_box { Kind, TimedBox }
 import ./rules/typeset
 
@@ -69,10 +69,17 @@ pub fn change_box(make_change: fn(edit TimedBox)) {
   desk.change(work => work.submission.ad.update(fitted))
 }
 
-pub fn reword(wording: Str) {
-  text = desk.ad.boxes[@selected else return].text_id()
-  changed = rewording.reworded(desk.ad, text, wording) else return entries.refuse(wont_fit)
-  desk.change(work => work.submission.ad = copy changed, field: "wording {text}")
+// Returns the stay in the wording's field, for the next key.
+pub fn reword(take stay: Stay, wording: Str) -> Stay {
+  at = @selected else return stay
+  text = desk.ad.boxes[at].text_id()
+  if stay.retype(desk.ad, at, wording) is some(changed) {
+    desk.change(work => work.submission.ad = copy changed, field: "wording {text}")
+  } else {
+    entries.refuse(wont_fit)
+  }
+
+  stay
 }
 
 pub fn set_first_frame(frame: Int) {

@@ -39,3 +39,33 @@ pub fn reworded(ad: Ad, text: Size, wording: Str) -> Ad? {
 
   changed
 }
+
+// One stay in the wording's field. A box that has made room for a line doesn't go back when it's
+// fitted again, so each key fits the boxes that the showings had when the typing began.
+pub type Stay { began: Ad? = none }
+
+pub fn Stay.new() -> Stay { Stay {} }
+
+// Gives the text of the box at `at` the words that are now in the field. It's none if they're
+// refused.
+pub fn Stay.retype(edit self, ad: Ad, at: Size, wording: Str) -> Ad? {
+  require at < ad.boxes.size
+  spec text = ad.boxes[at].text_id()
+  claim @began is some(began)
+    and result
+      == if reworded(ad, text, wording) is none { none } else { reworded(began, text, wording) }
+
+  // The stay only starts over after some other change, such as an Undo of an earlier move, which
+  // going back to `began` would lose.
+  claim if old @began is some(began) and reworded(began, text, ad.boxes[at].text) == some(ad) {
+    @began == old @began
+  } else {
+    @began == some(ad)
+  }
+
+  box = ad.boxes[at]
+  is_going_on = @began is some(earlier) and reworded(earlier, box.text_id(), box.text) == some(ad)
+  if not is_going_on { @began = ad }
+  _ = try reworded(ad, box.text_id(), wording)
+  reworded(try @began, box.text_id(), wording)
+}

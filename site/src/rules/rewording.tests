@@ -23,3 +23,9 @@ test "a wording that's already too long for one showing can be cut, but not leng
   expect reworded(ad, 1, "W".repeat(11))?.boxes.map(box => box.area.height) == [87, 100, 100]
   expect reworded(ad, 1, "W".repeat(13)) is none
 }
+
+test "a wording that has been cut until it fits can't be typed back in the same stay" {
+  var stay = Stay()
+  cut = stay.retype(small_and_large("W".repeat(12)), 0, "W".repeat(9)) else panic("it fits")
+  expect stay.retype(cut, 0, "W".repeat(10)) is none
+}

@@ -1,4 +1,5 @@
 // The selected box's words, showings, times, size, links and place.
+import browser
 import icons { Icon }
 import page
 import text_search
@@ -10,6 +11,7 @@ import ../rules/findings
 import ../rules/geometry { Area, picture_height, picture_width }
 import ../rules/phrases
 import ../rules/placing
+import ../rules/rewording { Stay }
 import ../rules/showings
 import ../rules/timed_box { TimedBox }
 import ./number_fields { IntField, NumberField }
@@ -23,16 +25,7 @@ pub view BoxForm(at: Size, box: TimedBox) {
   </header>
   <div class="fields">
     if box.kind != :picture { <ShowingControls at={at} box={box}/> }
-    <label class="whole-row">
-      if box.kind == :picture { "Name" } else { "Wording" }
-      <textarea
-        id="wording"
-        rows="1"
-        value={box.text}
-        on.input={editor.reword(value)}
-        on.blur={desk.stop_typing()}
-      ></textarea>
-    </label>
+    <WordingField box={box}/>
     <p class="hint needs">{needs(at, box)}</p>
     if box.kind == :small_print {
       <LinkField box={box}/>
@@ -50,6 +43,26 @@ pub view BoxForm(at: Size, box: TimedBox) {
     if box.kind != :picture { <SizeFields box={box}/> }
     <PlaceFields area={box.area} has_own_height={box.kind == :picture}/>
   </div>
+}
+
+view WordingField(box: TimedBox) {
+  var stay = Stay()
+
+  <label class="whole-row">
+    if box.kind == :picture { "Name" } else { "Wording" }
+    <textarea
+      id="wording"
+      rows="1"
+      value={box.text}
+      on.input={@stay = editor.reword(@stay, value)}
+      on.blur={
+        desk.stop_typing()
+
+        // A look at another window leaves the cursor here.
+        if document.active_element?.id != "wording" { @stay = Stay() }
+      }
+    ></textarea>
+  </label>
 }
 
 fn needs(at: Size, box: TimedBox) -> Text {

@@ -333,7 +333,8 @@ test "while the cursor stays in the wording, each box depends only on the words 
   var ad = ad_of([strip(:small_print, "Terms", 0, 50)])
   _ = ad.show_again(1, Span { start: 100, end: 150 })
   for at, (x, y, size) in [(Size(1700), Size(1000), 40), (900, 500, 100)] {
-    ad.update(TimedBox { ..copy ad.boxes[at], size, area: Area { x, y, width: 200, height: 1 } })
+    box = TimedBox { ..copy ad.boxes[at], size, area: Area { x, y, width: 200, height: 1 } }
+    ad.update(typeset.fitted(box) else panic("one word fits"))
   }
 
   tab = open_review(Review(ad, Office {}))
@@ -360,4 +361,21 @@ test "while the cursor stays in the wording, each box depends only on the words 
       expect saved_work(tab).submission.ad == began
     }
   }
+}
+
+test "a box that a finished change of wording has moved stays there" {
+  tab = open_covered_terms()
+  press_in_wording(tab, ["enter", "x"])
+  tab.focus("First frame")
+  press_in_wording(tab, ["backspace", "backspace"])
+  expect top_and_height(tab) == ("972", "58")
+}
+
+test "typing after an Undo in the wording starts from the box that the Undo left" {
+  tab = open_covered_terms()
+  enter(tab, "Top", "990")
+  press_in_wording(tab, ["enter", "x", "ctrl+z", "ctrl+z"])
+  expect top_and_height(tab) == ("1000", "58")
+  press_in_wording(tab, ["ctrl+end", "enter", "x", "backspace", "backspace"])
+  expect top_and_height(tab) == ("1000", "58")
 }
