@@ -4,7 +4,7 @@ import ../desk { Work, open_offer, open_review, put_on_desk }
 import ../editor { bar_of, pick }
 import ../rules/ad { strip }
 import ../rules/examples { contract_offer }
-import ../rules/geometry { Span }
+import ../rules/geometry { Area, Span }
 import ../rules/office { Office }
 import ../rules/review { Review, review_of, terms }
 import ../rules/timed_box { TimedBox }
@@ -212,6 +212,7 @@ test "a new frame rate is announced just if it adds or clears a fault" {
 }
 
 pub const length_field = "Length (seconds)"
+const end_field = "Font size at the end"
 const notices = ".toast[data-kind=info]"
 
 fn set_length(tab: BrowserTab, seconds: Str) {
@@ -410,4 +411,66 @@ test "small print whose price is left out is queried, until Undo links it again"
   expect passes(tab) and tab.has_text(css(".query"), "isn't linked")
   tab.click("Undo")
   expect saved_work(tab) == before and tab.count(css(".query")) == 0
+}
+
+fn grow(tab: BrowserTab, size: Str, end_size: Str) {
+  set(tab, "Small print 1", "Font size (px)", size)
+  enter(tab, end_field, end_size)
+}
+
+// The small print starts at frame 0, so it's legible in all the frames after these.
+fn expect_too_small_in(tab: BrowserTab, frames: Str, end_size: Str) {
+  pick(tab, "Small print 1")
+  expect frames_of(tab, "[data-name='Small print 1'] .hatched") == frames
+  expect tab.value(end_field) == end_size and passes(tab)
+}
+
+test "letters keep their pace through a cut, Open, Recent, a reload and another cut" {
+  set_time_limit(120s)
+  tab = open_contract((300, 599), (0, 599))
+  grow(tab, "24", "36")
+  expect_too_small_in(tab, "0–299", "36")
+  set_length(tab, "20")
+  expect_too_small_in(tab, "0–299", "33")
+
+  tab.click("Save")
+  tab.click("New")
+  open_file(tab, tab.downloads()[0].body)
+  expect_too_small_in(tab, "0–299", "33")
+  tab.reload()
+  expect_too_small_in(tab, "0–299", "33")
+  tab.click("New")
+  tab.click("Recent")
+  tab.click(role(:menuitem, "Test (2 boxes)"))
+  expect_too_small_in(tab, "0–299", "33")
+
+  set_length(tab, "16")
+  expect_too_small_in(tab, "0–299", "31")
+  expect bar_of(tab, "Small print 1") == "0–399"
+  enter(tab, end_field, "33")
+  expect_too_small_in(tab, "0–265", "33")
+}
+
+// The small print grows from 30 to 70, and only the foot of its box is under the picture.
+fn open_covered_at_foot() -> BrowserTab {
+  var ad = contract_offer(terms_end: 750).ad
+  ad.update(TimedBox { ..copy ad.boxes[0], span: Span { start: 200, end: 600 } })
+  area = Area { x: 110, y: 890, width: 300, height: 100 }
+  _ = ad.add(TimedBox { ..strip(:picture, "Logo", 200, 300), area })
+  tab = open_review(Review(ad, Office {}))
+  grow(tab, "30", "70")
+  tab
+}
+
+test "a cut doesn't shrink a box out from under its cover" {
+  set_time_limit(120s)
+  tab = open_covered_at_foot()
+  expect tab.value("Height") == "189" and flagged(tab) == ["Small print 1: frames 200–299"]
+  set_length(tab, "20")
+  for _ in 0..2 {
+    pick(tab, "Small print 1")
+    expect (tab.value("Height"), tab.value(end_field)) == ("189", "54")
+    expect tab.has_text(css(".miss"), "(frames 200–299). It's covered by Picture 1 for 100 frames.")
+    tab.reload()
+  }
 }
