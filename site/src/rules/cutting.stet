@@ -3,7 +3,7 @@ import ./ad { Ad, LostCondition, Seconds }
 import ./geometry { Span }
 import ./phrases { name_of }
 import ./timed_box { TimedBox }
-import ./typeset { fitted }
+import ./typeset { area_taken, fitted, lines_of }
 
 // The box without its frames from `end` on. A text from saved work that still won't fit keeps its
 // area.
@@ -12,6 +12,15 @@ pub fn ended_by(box: TimedBox, end: Size) -> TimedBox {
   claim result
     == TimedBox { ..box, span: result.span, area: result.area, end_size: result.end_size }
   claim result.span.start == box.span.start and result.span.end == min(box.span.end, end)
+
+  // The harm would be to change how it looks in a frame that's kept, which is the same film.
+  claim every frame in result.span.start..result.span.end {
+    result.size_at(frame) == box.size_at(frame)
+  }
+
+  claim result.area == box.area and area_taken(result) == area_taken(box)
+  claim lines_of(result) == lines_of(box)
+
   claim if box.span.end <= end or box.end_size is none {
     result.area == box.area and result.end_size == box.end_size
   } else {

@@ -1,6 +1,10 @@
+import json
 import random
 import ./ad { ad_of, repeated_offer, strip }
+import ./examples { Submission }
+import ./geometry { Area }
 import ./office { LetterSize }
+import ./opening
 import ./review { Review, brisk, busy_sketches, review_of_sketches }
 
 // Frames 0–100, so a size changes by a hundredth of its growth in each frame.
@@ -82,4 +86,39 @@ test "a frame that was flagged is still flagged in any cut that has it" {
   }
 
   expect checked > 1000 and refused > 10
+}
+
+// Narrow boxes whose letters grow or shrink past the least sizes, near enough to cover each other.
+fn restless_ad(edit rng: random.Rng) -> Ad {
+  ad_of(List.filled_by(4, _ => {
+    start = rng.below(100)
+    box = TimedBox {
+      ..strip(:small_print, "word ".repeat(1 + rng.below(6)), start, start + 1 + rng.below(150)),
+      area: Area { x: rng.below(600), y: 500 + rng.below(500), width: 400, height: 1 },
+      size: 20 + rng.below(50),
+      end_size: 20 + rng.below(50),
+    }
+
+    fitted(box) else panic("six short words fit")
+  }))
+}
+
+test "after any cuts, each saved and opened, every text looks as it did in each frame that's left" {
+  var rng = random.new(26)
+  for _ in 0..100 {
+    before = Review(restless_ad(edit rng), brisk)
+    var ad = copy before.ad
+    for seconds in [5 + rng.below(5), 1 + rng.below(4)] {
+      ad.cut(seconds)
+      ad = opening.read(json.encode(Submission { title: "", ad })).ad
+      after = Review(ad, brisk)
+      for at, box in ad.boxes {
+        was_at = before.ad.position_of(box.id) else panic("a cut adds no box")
+        was = before.ad.boxes[was_at]
+        expect after.sights[at] == before.sights[was_at][..ad.frames()]
+        expect box.area == was.area and lines_of(box) == lines_of(was)
+        expect box.span.frames().all(frame => box.size_at(frame) == was.size_at(frame))
+      }
+    }
+  }
 }
