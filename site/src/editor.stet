@@ -3,6 +3,7 @@ import ./desk
 import ./entries
 import ./playhead
 import ./rules/ad { Ad, most_showings }
+import ./rules/cutting
 import ./rules/placing
 import ./rules/rewording { Stay }
 import ./rules/timed_box { Kind, TimedBox }
@@ -63,9 +64,10 @@ const wont_fit = "That much text won't fit in the picture at that size."
 
 // Changes the selected box's frames, place or sizes, and makes its area fit its words.
 pub fn change_box(make_change: fn(edit TimedBox)) {
-  var box = copy desk.ad.boxes[@selected else return]
-  make_change(edit box)
-  fitted = typeset.fitted(box) else return entries.refuse(wont_fit)
+  box = copy desk.ad.boxes[@selected else return]
+  var form = box.afresh()
+  make_change(edit form)
+  fitted = typeset.fitted(cutting.as_edited(box, form)) else return entries.refuse(wont_fit)
   desk.change(work => work.submission.ad.update(fitted))
 }
 

@@ -17,7 +17,7 @@ fn open_wide() -> BrowserTab {
 }
 
 // Presses the middle of something, and moves the pointer without letting go.
-fn pull(tab: BrowserTab, selector: Str, across: F64, down: F64) {
+pub fn pull(tab: BrowserTab, selector: Str, across: F64, down: F64) {
   area = tab.bounding_box(css(selector))
   page = tab.bounding_box(css("body"))
   (x, y) = (area.x - page.x + area.width / 2.0, area.y - page.y + area.height / 2.0)

@@ -1,7 +1,7 @@
 // An advertisement, and the changes that a reviewer can make to it. Each change claims what it
 // keeps as well as what it does, since a link that was lost would hide a missed condition.
 import json { Json }
-import ./cutting { ended_by }
+import ./cutting { ended_by, in_frames }
 import ./geometry { Span }
 import ./office { FrameRate }
 import ./timed_box { TimedBox }
@@ -132,8 +132,14 @@ pub fn Ad.show_again(edit self, id: Size, span: Span) -> Size? {
       was.id < newest
         and if was.id == id {
           @boxes
-            == old @boxes
-              + [TimedBox { ..was, id: newest, span, showing_of: was.text_id(), is_chosen: false }]
+            == old @boxes + [
+              TimedBox {
+                ..in_frames(was, span),
+                id: newest,
+                showing_of: was.text_id(),
+                is_chosen: false,
+              },
+            ]
         }
     }
   } else {
@@ -143,7 +149,13 @@ pub fn Ad.show_again(edit self, id: Size, span: Span) -> Size? {
   box = copy @boxes[try @position_of(id)]
   if box.kind == :picture or @showing_count(box.text_id()) >= most_showings { return none }
   newest = @unused_id()
-  @boxes.push(TimedBox { ..box, id: newest, span, showing_of: box.text_id(), is_chosen: false })
+  @boxes.push(TimedBox {
+    ..in_frames(box, span),
+    id: newest,
+    showing_of: box.text_id(),
+    is_chosen: false,
+  })
+
   newest
 }
 
@@ -243,7 +255,14 @@ pub fn Ad.update(edit self, box: TimedBox) {
   claim every at, was in old @boxes {
     @boxes[at]
       == if was.id == box.id {
-        TimedBox { ..was, span: box.span, area: box.area, size: box.size, end_size: box.end_size }
+        TimedBox {
+          ..was,
+          span: box.span,
+          area: box.area,
+          size: box.size,
+          end_size: box.end_size,
+          uncut_length: box.uncut_length,
+        }
       } else {
         was
       }
@@ -252,8 +271,8 @@ pub fn Ad.update(edit self, box: TimedBox) {
   claim has_same_format(self, old self) and has_same_links(self, old self)
 
   at = @position_of(box.id) else return
-  (span, area, size, end_size) = (box.span, box.area, box.size, box.end_size)
-  @boxes[at] = TimedBox { ..copy @boxes[at], span, area, size, end_size }
+  TimedBox { span, area, size, end_size, uncut_length, .. } = box
+  @boxes[at] = TimedBox { ..copy @boxes[at], span, area, size, end_size, uncut_length }
 }
 
 pub fn Ad.remove(edit self, id: Size) {
@@ -468,11 +487,11 @@ pub fn Ad.set_rate(edit self, rate: FrameRate) {
   claim @rate == rate and @seconds == old @seconds and @boxes.size == old @boxes.size
   claim has_same_links(self, old self)
   claim every at, was in old @boxes {
-    @boxes[at] == TimedBox { ..was, span: @boxes[at].span }
+    @boxes[at] == in_frames(was, @boxes[at].span)
       and keeps_times(was.span, old @rate, @boxes[at].span, rate)
   }
 
-  @boxes = @boxes.map(box => TimedBox { ..box, span: retimed(box.span, @rate, rate, @seconds) })
+  @boxes = @boxes.map(box => in_frames(box, retimed(box.span, @rate, rate, @seconds)))
   @rate = rate
 }
 

@@ -3,15 +3,17 @@ import ./ad { Ad, LostCondition, Seconds }
 import ./geometry { Span }
 import ./phrases { name_of }
 import ./timed_box { TimedBox }
-import ./typeset { area_taken, fitted, lines_of }
+import ./typeset { area_taken, fitted, is_fitted, lines_of }
 
-// The box without its frames from `end` on. A text from saved work that still won't fit keeps its
-// area.
+// The box without its frames from `end` on.
 pub fn ended_by(box: TimedBox, end: Size) -> TimedBox {
   require box.span.start < end
-  claim result
-    == TimedBox { ..box, span: result.span, area: result.area, end_size: result.end_size }
+  claim result == TimedBox { ..box, span: result.span, uncut_length: result.uncut_length }
   claim result.span.start == box.span.start and result.span.end == min(box.span.end, end)
+  claim if box.span.end <= end { result == box }
+  claim if box.span.end > end and box.end_size is not none {
+    result.last_size() == box.size_at(end - 1)
+  }
 
   // The harm would be to change how it looks in a frame that's kept, which is the same film.
   claim every frame in result.span.start..result.span.end {
@@ -21,18 +23,40 @@ pub fn ended_by(box: TimedBox, end: Size) -> TimedBox {
   claim result.area == box.area and area_taken(result) == area_taken(box)
   claim lines_of(result) == lines_of(box)
 
-  claim if box.span.end <= end or box.end_size is none {
-    result.area == box.area and result.end_size == box.end_size
-  } else {
-    unfitted = TimedBox { ..result, area: box.area }
-    result.end_size == box.size_at(end - 1) and result == (fitted(unfitted) else unfitted)
-  }
-
   if box.span.end <= end { return box }
   shortened = TimedBox { ..box, span: Span { ..box.span, end } }
-  if box.end_size is none { return shortened }
-  resized = TimedBox { ..shortened, end_size: box.size_at(end - 1) }
-  fitted(resized) else resized
+  if box.end_size is none {
+    shortened
+  } else {
+    TimedBox { ..shortened, uncut_length: box.full_length() }
+  }
+}
+
+// `form` is `box.afresh()` with the reviewer's change. The letters keep their pace unless she has
+// changed its frames or sizes.
+pub fn as_edited(box: TimedBox, form: TimedBox) -> TimedBox {
+  is_only_moved = form == TimedBox { ..box.afresh(), area: form.area }
+  if is_only_moved { TimedBox { ..box, area: form.area } } else { form }
+}
+
+// The box in other frames. Letters that were cut short start afresh from the two sizes in their
+// form, and are fitted to those. A text from saved work that still won't fit keeps its area.
+pub fn in_frames(box: TimedBox, span: Span) -> TimedBox {
+  claim if box.uncut_length is none or span == box.span {
+    result == TimedBox { ..box, span }
+  } else {
+    result == TimedBox {
+      ..box,
+      span,
+      area: result.area,
+      end_size: box.size_at(box.span.end - 1),
+      uncut_length: none,
+    } and (is_fitted(result) or result.area == box.area)
+  }
+
+  if box.uncut_length is none or span == box.span { return TimedBox { ..box, span } }
+  unfitted = TimedBox { ..box.afresh(), span }
+  fitted(unfitted) else unfitted
 }
 
 // `ad` is as it was before the cut. It's none if no box changes.

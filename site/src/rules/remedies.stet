@@ -2,6 +2,7 @@
 // in full, and is only offered if it mends that fault and makes nothing else worse.
 import ./ad { Ad, has_same_format, has_same_links }
 import ./cards
+import ./cutting
 import ./geometry { Span, spans_of }
 import ./links { Miss }
 import ./office { LetterSize }
@@ -35,7 +36,14 @@ spec fn says_the_same(ad: Ad, changed: Ad) -> Bool {
 }
 
 spec fn is_same_showing(box: TimedBox, was: TimedBox) -> Bool {
-  box == TimedBox { ..was, span: box.span, area: box.area, size: box.size, end_size: box.end_size }
+  box == TimedBox {
+    ..was,
+    span: box.span,
+    area: box.area,
+    size: box.size,
+    end_size: box.end_size,
+    uncut_length: box.uncut_length,
+  }
 }
 
 spec fn is_new_showing(ad: Ad, box: TimedBox, was: TimedBox) -> Bool {
@@ -123,14 +131,14 @@ fn Remedy.advise(edit self, instruction: Str) {
   @advice.add(if @advice.is_empty() { instruction } else { ". {instruction}" })
 }
 
-fn changes_size(box: TimedBox) -> Bool { (box.end_size else box.size) != box.size }
+fn changes_size(box: TimedBox) -> Bool { (box.last_size() else box.size) != box.size }
 
 // Letters change size over the whole of a box's span, so a longer one slows them down.
 fn Remedy.lengthen(edit self, box: TimedBox, span: Span, instruction: Str) {
   claim says_the_same(old @ad, @ad)
 
   slowing = if changes_size(box) { ", and slow its change of size to match" } else { "" }
-  @ad.update(TimedBox { ..box, span })
+  @ad.update(cutting.in_frames(box, span))
   @advise("{instruction}{slowing}")
 }
 
@@ -176,7 +184,7 @@ fn enlarged(review: Review, places: [Size]) -> Remedy? {
   for at in places {
     invariant says_the_same(review.ad, ad)
 
-    var box = copy review.ad.boxes[at]
+    var box = review.ad.boxes[at].afresh()
     (box.size, box.end_size) = (max(box.size, least), box.end_size.map(it => max(it, least)))
     ad.update(try typeset.fitted(box))
   }

@@ -24,6 +24,9 @@ pub data TimedBox is Json {
   size: LetterSize,
   // The size on the last frame, for letters that grow or shrink.
   end_size: LetterSize? = none,
+  // How many frames such letters had before a cut. They keep their pace and their box, so
+  // `end_size` is then for a frame that has gone.
+  uncut_length: Size? = none,
   // The text ids of the headlines that this is a condition of.
   qualifies: List<Size> = [],
   // Whether this is small print that takes turns with other cards.
@@ -48,19 +51,33 @@ pub fn TimedBox.word_count(self) -> Size {
   if @kind == :picture { 0 } else { wording.words_of(@text).size }
 }
 
+// The frames over which its letters go from `size` to `end_size`.
+pub fn TimedBox.full_length(self) -> Size { max(@span.length(), @uncut_length else 0) }
+
 // Letters change size at a steady rate. This rounds down, so they're never taken to be large enough
 // before they are.
 pub fn TimedBox.size_at(self, frame: Size) -> Int {
   require @span.has(frame)
-  claim if frame == @span.start or @end_size is none { result == @size }
-  claim if frame > @span.start and frame == @span.end - 1 { result == (@end_size else @size) }
+  spec steps = @full_length() - 1
+  spec taken = frame - @span.start
+  claim if taken == 0 or @end_size is none { result == @size }
+  claim if 0 < taken == steps { result == (@end_size else @size) }
 
   // In between, the true size is `weighted / steps`.
-  spec steps = @span.end - 1 - @span.start
-  spec weighted = @size * (@span.end - 1 - frame) + (@end_size else @size) * (frame - @span.start)
+  spec weighted = @size * (steps - taken) + (@end_size else @size) * taken
   claim if steps > 0 { result * steps <= weighted < (result + 1) * steps }
 
   if frame == @span.start { return @size }
   growth = (@end_size else @size) - @size
-  @size + (growth * (frame - @span.start)).floor_div(@span.length() - 1)
+  @size + (growth * (frame - @span.start)).floor_div(@full_length() - 1)
+}
+
+// The end size that its form shows. After a cut, that's the size in the new last frame.
+pub fn TimedBox.last_size(self) -> LetterSize? {
+  if @uncut_length is none { @end_size } else { @size_at(@span.end - 1) }
+}
+
+// The box as its form has it, with letters that go steadily from one of those sizes to the other.
+pub fn TimedBox.afresh(self) -> TimedBox {
+  TimedBox { ..self, end_size: @last_size(), uncut_length: none }
 }

@@ -128,7 +128,7 @@ view SizeFields(box: TimedBox) {
     label="Font size at the end"
     id="end-size"
     placeholder="Same"
-    shown={box.end_size.map(size => "{size}") else ""}
+    shown={box.last_size().map(size => "{size}") else ""}
     on.enter={set_end_size(value)}
   />
 }

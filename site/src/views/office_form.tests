@@ -2,6 +2,7 @@ import json
 import test_tabs { BrowserTab, becomes_true, css, open_tab, role, wait }
 import ../desk { Work, open_offer, open_review, put_on_desk }
 import ../editor { bar_of, pick }
+import ../gestures { pull }
 import ../rules/ad { strip }
 import ../rules/examples { contract_offer }
 import ../rules/geometry { Area, Span }
@@ -397,7 +398,7 @@ test "letters that grow are cut at the size that they had reached" {
   expect tab.has_text(css(".overload"), "New…”) needs 44 more")
   tab.click("Box")
   expect ["Font size (px)", "Font size at the end", "Height"].map(field => tab.value(field))
-    == ["20", "40", "58"]
+    == ["20", "40", "162"]
 
   tab.click("Undo")
   expect saved_work(tab) == before
@@ -473,4 +474,68 @@ test "a cut doesn't shrink a box out from under its cover" {
     expect tab.has_text(css(".miss"), "(frames 200–299). It's covered by Picture 1 for 100 frames.")
     tab.reload()
   }
+}
+
+// Cut to 20 s, these letters go from 30 to 54 in frames 100–499. At their old pace their box is for
+// 70 px, and has two lines.
+fn open_cut_letters() -> BrowserTab {
+  tab = open_covered_at_foot()
+  tab.resize(1440, 1000)
+  set_length(tab, "20")
+  pick(tab, "Small print 1")
+  tab
+}
+
+fn drag_bar(tab: BrowserTab, across: F64) {
+  pull(tab, "[data-name='Small print 1'] .bar", across, 10.0)
+  tab.pointer_up()
+}
+
+test "letters that were cut short keep their pace through any change but to frames or sizes" {
+  set_time_limit(120s)
+  tab = open_cut_letters()
+  enter(tab, "Top", "700")
+  enter(tab, "Width", "1650")
+  enter(tab, "Last frame", "0499")
+  tab.type("Wording", "Terms apply.")
+  tab.click("Takes turns with other cards")
+  drag_bar(tab, 0.0)
+  pull(tab, "#stage [data-name='Small print 1']", 0.0, -20.0)
+  tab.pointer_up()
+  set_length(tab, "25")
+  box = saved_work(tab).submission.ad.boxes[1]
+  expect (box.size, box.end_size, box.uncut_length) == (30, 70, 650) and box.area.y < 700
+}
+
+// The newest small print's sizes in its first and last frames, and its height. These are then
+// undone.
+fn sizes_and_height(tab: BrowserTab) -> (Int, Int, Size) {
+  box = saved_work(tab).submission.ad.boxes.last_where(it => it.kind == :small_print)
+    else panic("there's small print")
+  expect box.uncut_length is none
+  tab.click("Undo")
+  (box.size_at(box.span.start), box.size_at(box.span.end - 1), box.area.height)
+}
+
+test "new frames, sizes or a new rate work letters out afresh from the two sizes in their form" {
+  set_time_limit(120s)
+  tab = open_cut_letters()
+  for (field, number, wanted) in [
+    ("First frame", "101", (30, 54, Size(79))),
+    ("Last frame", "498", (30, 54, 79)),
+    ("Font size (px)", "31", (31, 54, 79)),
+    (end_field, "70", (30, 70, 189)),
+    (end_field, "", (30, 30, 44)),
+  ] {
+    enter(tab, field, number)
+    expect sizes_and_height(tab) == wanted
+  }
+
+  drag_bar(tab, -50.0)
+  expect sizes_and_height(tab) == (30, 54, 79)
+  show_again(tab, "Small print 1", "450")
+  expect sizes_and_height(tab) == (30, 54, 79)
+  tab.click("Rules")
+  tab.type("Frames a second", "50")
+  expect sizes_and_height(tab) == (30, 54, 79)
 }
