@@ -1,9 +1,13 @@
 // What a shorter length does to a box, and what the reviewer is told of it.
 import ./ad { Ad, LostCondition, Seconds }
-import ./geometry { Span }
+import ./geometry { Area, Span }
+import ./office { Office }
 import ./phrases { name_of }
+import ./sight { is_legible }
 import ./timed_box { TimedBox }
 import ./typeset { area_taken, fitted, is_fitted, lines_of }
+
+part proofs/cutting
 
 // The box without its frames from `end` on.
 pub fn ended_by(box: TimedBox, end: Size) -> TimedBox {
@@ -30,6 +34,61 @@ pub fn ended_by(box: TimedBox, end: Size) -> TimedBox {
   } else {
     TimedBox { ..shortened, uncut_length: box.full_length() }
   }
+}
+
+// The advertisement after a length is entered, whether or not it's refused.
+spec fn after_cut(ad: Ad, seconds: Seconds) -> Ad {
+  var cut = copy ad
+  cut.cut(seconds) catch _ {}
+  cut
+}
+
+// The harm would be to invent a fault or to clear one, in a frame of the film that hasn't changed.
+pub proof fn a_cut_keeps_what_is_legible(
+  ad: Ad,
+  seconds: Seconds,
+  office: Office,
+  text: Size,
+  frame: Size,
+) {
+  spec cut = after_cut(ad, seconds)
+
+  require frame < min(ad.frames(), cut.frames()), is_typeset(ad), is_typeset(cut)
+
+  claim has_legible_showing(cut, office, text, frame)
+    == has_legible_showing(ad, office, text, frame)
+
+  prove every at, box in cut.boxes {
+    every was_at, was in ad.boxes {
+      if box.id == was.id {
+        is_legible(cut, office, at, frame) == is_legible(ad, office, was_at, frame)
+      }
+    }
+  } by {
+    if box.id == was.id {
+      a_showing_stays_as_legible(ad, seconds, office, was_at, at, frame)
+    }
+  }
+
+  prove every box in cut.boxes {
+    any was in ad.boxes { was.id == box.id and was.text_id() == box.text_id() }
+  }
+
+  prove every was in ad.boxes {
+    if was.span.has(frame) {
+      any box in cut.boxes { was.id == box.id and was.text_id() == box.text_id() }
+    }
+  }
+}
+
+// This only rules out texts so long that breaking them into words runs out of memory.
+spec fn is_typeset(ad: Ad) -> Bool {
+  every box in ad.boxes { area_taken(box) returns _ and box.word_count() returns _ }
+}
+
+// A cut moves boxes up the list, so here a text is known by its id.
+spec fn has_legible_showing(ad: Ad, office: Office, text: Size, frame: Size) -> Bool {
+  any at, box in ad.boxes { box.text_id() == text and is_legible(ad, office, at, frame) }
 }
 
 // `form` is `box.afresh()` with the reviewer's change. The letters keep their pace unless she has
