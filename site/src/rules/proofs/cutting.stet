@@ -62,7 +62,4 @@ proof fn keeps_its_order(boxes: [TimedBox], end: Size, at: Size) {
   spec place = boxes[..at].filter(box => box.span.start < end).size
   claim place < left.size and left[place] == boxes[at]
   claim left[place + 1..] == boxes[at + 1..].filter(box => box.span.start < end)
-
-  prove boxes == boxes[..at + 1] + boxes[at + 1..]
-  filter_join(boxes[..at + 1], boxes[at + 1..], box => box.span.start < end)
 }
