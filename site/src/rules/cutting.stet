@@ -1,6 +1,6 @@
 // What a shorter length does to a box, and what the reviewer is told of it.
 import ./ad { Ad, LostCondition, Seconds }
-import ./geometry { Area, Span }
+import ./geometry { Span }
 import ./office { Office }
 import ./phrases { name_of }
 import ./sight { is_legible }

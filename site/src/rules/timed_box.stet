@@ -22,7 +22,7 @@ pub data TimedBox is Json {
   span: Span,
   area: Area,
   size: LetterSize,
-  // The size on the last frame, for letters that grow or shrink.
+  // The size that letters end at, if they grow or shrink.
   end_size: LetterSize? = none,
   // How many frames such letters had before a cut. They keep their pace and their box, so
   // `end_size` is then for a frame that has gone.

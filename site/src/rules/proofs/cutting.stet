@@ -24,6 +24,7 @@ proof fn a_showing_stays_as_legible(
     shortened_looks_the_same(cut.boxes[place], was, end, frame)
   }
 
+  // The boxes in front of it are those that were, apart from some that weren't on screen yet.
   prove left[at] == ad.boxes[was_at]
   keeps_its_order(ad.boxes, end, was_at)
   place = ad.boxes[..was_at].filter(box => box.span.start < end).size
