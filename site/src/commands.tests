@@ -1,14 +1,13 @@
 import random
 import test_tabs { BrowserTab, becomes_true, css, open_tab, role, wait }
-import ./desk { Work, open_review }
-import ./editor { bar_of, pick }
+import ./desk { Work }
+import ./helpers {
+  are_over, bar_of, enter, figures, flagged, length_field, open_at_start, open_contract,
+  open_review, open_until, passes, pick, saved_work, set,
+}
 import ./rules/examples { contract_offer, contract_terms }
 import ./rules/office { Office }
 import ./rules/review { Review, tangled }
-import ./views/box_form { flagged, open_until, passes, set }
-import ./views/office_form { enter, figures, length_field, open_contract, saved_work }
-import ./views/stage { open_at_start }
-import ./views/timeline { are_over }
 
 with test_tabs
 

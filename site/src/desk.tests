@@ -1,23 +1,8 @@
 import test_tabs { BrowserTab, TabStorageArea, css, open_blank_tab, open_tab }
+import ./helpers { enter, open_rules }
 import ./rules/examples { contract_offer }
-import ./views/office_form { enter, open_rules }
 
 with test_tabs
-
-// Saves a review's advertisement and rules, as another tab would.
-pub fn put_on_desk(tab: BrowserTab, review: Review) {
-  work = Work { submission: Submission { title: "Test", ad: review.ad }, office: review.office }
-  tab.store(:unsent, "work", json.encode(work))
-}
-
-pub fn open_review(review: Review) -> BrowserTab {
-  tab = open_tab("/")
-  put_on_desk(tab, review)
-  tab.reload()
-  tab
-}
-
-pub fn open_offer() -> BrowserTab { open_review(Review(contract_offer().ad, Office {})) }
 
 test "work is still there after a reload" {
   tab = open_rules()

@@ -1,13 +1,7 @@
 import test_tabs { BrowserTab, css, open_tab, role, wait }
-import ./desk { open_offer }
-import ./views/office_form { enter, figures }
-import ./views/timeline { frames_of }
+import ./helpers { bar_of, enter, figures, frames_of, open_offer, pick }
 
 with test_tabs
-
-pub fn pick(tab: BrowserTab, name: Str) { tab.click(role(:button, name)) }
-
-pub fn bar_of(tab: BrowserTab, name: Str) -> Text? { frames_of(tab, "[data-name='{name}'] .bar") }
 
 test "the overload clears with the last frame that's needed, and not before" {
   tab = open_tab("/")

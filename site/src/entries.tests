@@ -1,6 +1,5 @@
 import test_tabs { BrowserTab, css, open_tab }
-import ./editor { pick }
-import ./views/office_form { enter }
+import ./helpers { enter, pick }
 
 with test_tabs
 

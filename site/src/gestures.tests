@@ -1,11 +1,9 @@
 import test_tabs { BrowserTab, css, open_blank_tab, open_tab, wait }
-import ./desk { Work, put_on_desk }
-import ./editor { bar_of, pick }
+import ./desk { Work }
+import ./helpers { bar_of, figures, flagged, pick, pull, put_on_desk, saved_work }
 import ./rules/examples { contract_offer }
 import ./rules/office { Office }
 import ./rules/review { Review, tangled }
-import ./views/box_form { flagged }
-import ./views/office_form { figures, saved_work }
 
 with test_tabs
 
@@ -14,22 +12,6 @@ fn open_wide() -> BrowserTab {
   tab.resize(1440, 1000)
   tab.visit("/")
   tab
-}
-
-// Presses the middle of something, and moves the pointer without letting go.
-pub fn pull(tab: BrowserTab, selector: Str, across: F64, down: F64) {
-  area = tab.bounding_box(css(selector))
-  page = tab.bounding_box(css("body"))
-  (x, y) = (area.x - page.x + area.width / 2.0, area.y - page.y + area.height / 2.0)
-  tab.point_at(css("body"), x, y)
-  tab.pointer_down()
-
-  // A row is only lifted by its first move.
-  for share in [0.5, 1.0] {
-    tab.point_at(css("body"), x + across * share, y + down * share)
-  }
-
-  wait(50ms)
 }
 
 fn pull_bar(tab: BrowserTab, name: Str, part: Str, frames: Int) {

@@ -1,18 +1,11 @@
 import test_tabs { BrowserTab, TabStorageArea, css, open_tab, role, wait }
-import ./desk { Work, open_offer, open_review }
-import ./editor { pick }
+import ./desk { Work }
+import ./helpers { enter, figures, open_file, open_offer, open_review, open_rules, pick }
 import ./rules/examples { Example, contract_offer, contract_terms }
 import ./rules/office { Office }
 import ./rules/review { tangled }
-import ./views/office_form { enter, figures, open_rules }
 
 with test_tabs
-
-pub fn open_file(tab: BrowserTab, contents: [u8]) {
-  tab.add_file("cut.json", "application/json", contents)
-  tab.type(css(".masthead input[type=file]"), "cut.json")
-  wait(100ms)
-}
 
 test "a new advertisement is empty, and Undo brings the old one back" {
   tab = open_tab("/")

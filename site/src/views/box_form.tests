@@ -1,7 +1,9 @@
 import random
 import test_tabs { BrowserTab, css, role }
-import ../desk { open_review }
-import ../editor { bar_of, pick }
+import ../helpers {
+  accept, are_over, bar_of, enter, figures, flagged, open_file, open_review, open_until, passes,
+  pick, rows, saved_work, set, show_again, table_of, tick, toggle_tick,
+}
 import ../rules/ad { ad_of, strip }
 import ../rules/examples { contract_offer, offer_on_two_cards }
 import ../rules/geometry { Area, Span }
@@ -9,46 +11,8 @@ import ../rules/office { Office }
 import ../rules/review { Review }
 import ../rules/timed_box { TimedBox }
 import ../rules/typeset
-import ../submissions { open_file }
-import ./office_form { enter, figures, saved_work }
-import ./report { accept }
-import ./timeline { are_over }
 
 with test_tabs
-
-// The price and its small print both start at frame 100.
-pub fn open_until(last_of_price: Size, last_of_terms: Size) -> BrowserTab {
-  ad = contract_offer(price_end: last_of_price + 1, terms_end: last_of_terms + 1).ad
-  open_review(Review(ad, Office {}))
-}
-
-pub fn show_again(tab: BrowserTab, name: Str, frame: Str) {
-  pick(tab, name)
-  tab.type("Playhead", frame)
-  tab.click("Show again")
-}
-
-pub fn set(tab: BrowserTab, name: Str, field: Str, number: Str) {
-  pick(tab, name)
-  enter(tab, field, number)
-}
-
-pub fn passes(tab: BrowserTab) -> Bool { tab.is_visible("One reader can read it all") }
-
-pub fn rows(tab: BrowserTab) -> Text { tab.texts(css(".box-row .kind-name")).join(", ") }
-
-// Each text in the table, with the frames that it needs and those in which it's legible.
-pub fn table_of(tab: BrowserTab) -> Text {
-  tab.texts(css(".ledger tbody td:is(:nth-child(1), :nth-child(4), :nth-child(5))")).join(" | ")
-}
-
-// Each missed condition in the findings, as its name and its frames.
-pub fn flagged(tab: BrowserTab) -> List<Text> {
-  tab.texts(css(".miss p")).map(said => {
-    frames = (said.cut_text(" frames (").1 else "").cut(')').0
-    "{said.cut_text(" (").0}: {frames}"
-  })
-}
 
 test "small print that moves at a cut is read once, until it's made separate" {
   set_time_limit(120s)
@@ -191,13 +155,6 @@ test "a text isn't shown again once it's lettered up to z" {
   tab.click("Show again")
   expect rows(tab).ends_with("Price 1y, Price 1z")
   expect tab.is_visible("A text can have up to 26 showings, from a to z.")
-}
-
-const tick = "Takes turns with other cards"
-
-pub fn toggle_tick(tab: BrowserTab, name: Str) {
-  pick(tab, name)
-  tab.click(tick)
 }
 
 fn open_two_cards() -> BrowserTab {

@@ -1,7 +1,6 @@
 import test_tabs { css, open_tab, role }
-import ../desk { open_review }
+import ../helpers { enter, open_review }
 import ../rules/review { tangled }
-import ./office_form { enter }
 
 test "the table has each text's frames, alone and with the others" with test_tabs {
   tab = open_tab("/")

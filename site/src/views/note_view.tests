@@ -1,10 +1,7 @@
 import test_tabs { becomes_true, css, open_tab }
-import ../desk { open_offer, open_review }
-import ../editor { pick }
+import ../helpers { accept, enter, figures, open_offer, open_review, pick }
 import ../rules/remedies
 import ../rules/review { tangled }
-import ./office_form { enter, figures }
-import ./report { accept }
 
 test "the note that's shown is the one that's copied and downloaded" with test_tabs {
   tab = open_tab("/")

@@ -1,33 +1,18 @@
 import json
 import test_tabs { BrowserTab, becomes_true, css, open_tab, role, wait }
-import ../desk { Work, open_offer, open_review, put_on_desk }
-import ../editor { bar_of, pick }
-import ../gestures { pull }
+import ../helpers {
+  are_over, bar_of, enter, figures, flagged, frames_of, length_field, open_contract, open_file,
+  open_offer, open_review, open_rules, open_until, passes, pick, pull, put_on_desk, rows,
+  saved_work, set, show_again, table_of, toggle_tick,
+}
 import ../rules/ad { strip }
 import ../rules/examples { contract_offer }
 import ../rules/geometry { Area, Span }
 import ../rules/office { Office }
 import ../rules/review { Review, review_of, terms }
 import ../rules/timed_box { TimedBox }
-import ../submissions { open_file }
-import ./box_form { flagged, open_until, passes, rows, set, show_again, table_of, toggle_tick }
-import ./timeline { are_over, frames_of }
 
 with test_tabs
-
-pub fn open_rules() -> BrowserTab {
-  tab = open_tab("/")
-  tab.click("Rules")
-  tab
-}
-
-pub fn enter(tab: BrowserTab, field: Str, text: Str) {
-  tab.type(field, text)
-  tab.press("enter")
-}
-
-// The frames available and the frames needed, for each overload in turn.
-pub fn figures(tab: BrowserTab) -> List<Text> { tab.texts(css(".overload .figure")) }
 
 test "the office's speed and finding time set the frames that are needed" {
   tab = open_rules()
@@ -212,27 +197,12 @@ test "a new frame rate is announced just if it adds or clears a fault" {
   expect announced == [false, true, false, true, true, false, true]
 }
 
-pub const length_field = "Length (seconds)"
 const end_field = "Font size at the end"
 const notices = ".toast[data-kind=info]"
 
 fn set_length(tab: BrowserTab, seconds: Str) {
   tab.click("Rules")
   enter(tab, length_field, seconds)
-}
-
-// The ticket's price and small print, each from its first frame to its last.
-pub fn open_contract(price_frames: (Size, Size), terms_frames: (Size, Size)) -> BrowserTab {
-  var ad = contract_offer().ad
-  for at, (start, last) in [price_frames, terms_frames] {
-    ad.update(TimedBox { ..copy ad.boxes[at], span: Span { start, end: last + 1 } })
-  }
-
-  open_review(Review(ad, Office {}))
-}
-
-pub fn saved_work(tab: BrowserTab) -> Work {
-  json.decode<Work>(tab.stored(:unsent, "work") else "")
 }
 
 test "a shorter length cuts the boxes and moves the playhead, and a longer one does neither" {

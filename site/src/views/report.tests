@@ -1,22 +1,16 @@
 import random
 import test_tabs { BrowserTab, becomes_true, css, open_tab, role }
-import ../desk { open_review, put_on_desk }
+import ../helpers {
+  accept, are_over, enter, figures, open_review, open_rules, put_on_desk, share_of,
+}
 import ../rules/ad { strip }
 import ../rules/examples { contract_offer }
 import ../rules/geometry { Area, spans_of }
 import ../rules/office { Office }
 import ../rules/review { Review, Sketch, review_of_sketches, tangled }
 import ../rules/timed_box { Kind, TimedBox }
-import ./office_form { enter, figures, open_rules }
-import ./timeline { are_over, share_of }
 
 with test_tabs
-
-// Waits for a suggestion to be found, and takes it.
-pub fn accept(tab: BrowserTab, advice: Str) {
-  expect becomes_true(10s, () => tab.is_visible(advice))
-  tab.click(advice)
-}
 
 test "the overload names its frames, and the text that needs more time" {
   tab = open_tab("/")

@@ -1,17 +1,11 @@
 import test_tabs { BrowserTab, css, open_tab, wait }
 import unicode
-import ../desk { put_on_desk }
+import ../helpers { open_at_start, put_on_desk }
 import ../rules/ad { strip }
 import ../rules/geometry { Area }
 import ../rules/review { review_of }
 
 with test_tabs
-
-pub fn open_at_start() -> BrowserTab {
-  tab = open_tab("/")
-  tab.click("Back to the start")
-  tab
-}
 
 test "the page opens in the middle of the overload" {
   tab = open_tab("/")

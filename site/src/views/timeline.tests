@@ -1,14 +1,8 @@
 import test_tabs { BrowserTab, css, open_tab }
-import ../desk { open_review }
+import ../helpers { are_over, enter, frames_of, open_review, open_rules, share_of }
 import ../rules/review { tangled }
-import ./office_form { enter, open_rules }
 
 with test_tabs
-
-// The frames that a strip of the timeline lies over, such as "0–99".
-pub fn frames_of(tab: BrowserTab, selector: Str) -> Text? {
-  tab.attribute(css(selector), "data-frames")
-}
 
 test "the reader's lane has each text in turn, for the frames that it gets" {
   tab = open_tab("/")
@@ -40,14 +34,6 @@ test "the overload, the covering and the missing condition are drawn where they 
   (track, band) = (tab.bounding_box(css(".reader .track")), tab.bounding_box(css(".band")))
   expect ((band.x - track.x) / track.width * 500.0).round() == 110.0
   expect (band.width / track.width * 500.0).round() == 190.0
-}
-
-// Whether the strips that match `selector` lie over just these frames, in any order.
-pub fn are_over(tab: BrowserTab, selector: Str, frames: [Text]) -> Bool {
-  tab.count(css(selector)) == frames.size
-    and frames.all(
-      it => tab.count(css("{selector}[data-frames='{it}']")) == frames.count(other => other == it)
-    )
 }
 
 test "every overload has its own figures, and a band for each part of it that's available" {
@@ -106,11 +92,6 @@ test "moving the logo's row above the small print puts it behind" {
   for key in ["space", "up", "space"] { tab.press(key) }
   expect tab.texts(css(".box-row .kind-name"))[6..] == ["Claim 3", "Picture 2", "Small print 3"]
   expect tab.count(css(".box-row .hatched")) == 0
-}
-
-// How wide one element is, as a percentage of another.
-pub fn share_of(tab: BrowserTab, part: Str, whole: Str) -> F64 {
-  (tab.bounding_box(css(part)).width * 100.0 / tab.bounding_box(css(whole)).width).round()
 }
 
 test "a row's meter has the words read so far, and those that are never reached" {
