@@ -1,4 +1,5 @@
 import test_tabs { css, open_tab, role }
+import ./helpers { passes }
 
 with test_tabs
 
@@ -18,7 +19,7 @@ test "the example with showings and cards passes, and its controls fit a phone" 
   expect not tab.overflows_horizontally(css("html"))
   tab.click("Mobile: a cut, two cards and an end card")
   tab.click(role(:button, "Small print 1b"))
-  expect tab.is_visible("One reader can read it all") and tab.is_visible("Make separate")
+  expect passes(tab) and tab.is_visible("Make separate")
   expect not tab.overflows_horizontally(css("html"))
 }
 

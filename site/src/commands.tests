@@ -2,8 +2,8 @@ import random
 import test_tabs { BrowserTab, becomes_true, css, open_tab, role, wait }
 import ./desk { Work }
 import ./helpers {
-  are_over, bar_of, enter, figures, flagged, length_field, open_at_start, open_contract,
-  open_review, open_until, passes, pick, saved_work, set,
+  are_over, bar_of, enter, figures, flagged, length_field, open_at_start, open_offer, open_review,
+  passes, pick, saved_work, set,
 }
 import ./rules/examples { contract_offer, contract_terms }
 import ./rules/office { Office }
@@ -128,7 +128,7 @@ fn expect_uncut(tab: BrowserTab) {
 
 test "Ctrl+Z takes back the whole of an entry, with the cursor still in its field" {
   set_time_limit(120s)
-  tab = open_until(599, 549)
+  tab = open_offer(price: (100, 599), terms: (100, 549))
   tab.click("Rules")
   enter(tab, length_field, "20")
   tab.press("ctrl+z")
@@ -150,7 +150,7 @@ test "Ctrl+Z takes back the whole of an entry, with the cursor still in its fiel
 
 test "Ctrl+Z takes back a cut and not an earlier speed, and typing before either" {
   set_time_limit(120s)
-  tab = open_contract((600, 749), (600, 749))
+  tab = open_offer(price: (600, 749), terms: (600, 749))
   tab.click("Rules")
   enter(tab, speed_field, "120")
   tab.click(length_field)
@@ -244,7 +244,7 @@ test "wherever the cursor is, Ctrl+Z takes back what's typed there, and then jus
     ("Rules", ["Least sizes measure", "Frames a second", "Examples", "Shortcuts"]),
   )
 
-  tab = open_until(749, 699)
+  tab = open_offer(price: (100, 749), terms: (100, 699))
   set(tab, "Small print 1", "Top", "700")
   tab.click(panel)
   fields = numbers_in(panel, saved_work(tab)).map(it => it.0)
@@ -280,7 +280,7 @@ test "wherever the cursor is, Ctrl+Z takes back what's typed there, and then jus
 }
 
 test "typing the number that a field already has leaves nothing to take back or to enter" {
-  tab = open_until(599, 599)
+  tab = open_offer(price: (100, 599), terms: (100, 599))
   tab.click("Rules")
   enter(tab, speed_field, "120")
   for (keys, typed, speed) in [("ctrl+z", "120", "240"), ("ctrl+shift+z", "240", "120")] {
@@ -294,7 +294,7 @@ test "typing the number that a field already has leaves nothing to take back or 
 }
 
 test "Ctrl+Z takes back an entry that was left in its field as not valid, and nothing else" {
-  tab = open_until(599, 599)
+  tab = open_offer(price: (100, 599), terms: (100, 599))
   set(tab, "Price 1", "Last frame", "549")
   enter(tab, "First frame", "2.5")
   tab.press("ctrl+z")
@@ -303,7 +303,7 @@ test "Ctrl+Z takes back an entry that was left in its field as not valid, and no
 
 test "Ctrl+Shift+Z first enters what's typed, as a click on Redo does" {
   (typed, speed) = each(("90", 90), ("5000", 120))
-  tab = open_until(599, 599)
+  tab = open_offer(price: (100, 599), terms: (100, 599))
   tab.click("Rules")
   enter(tab, speed_field, "120")
   tab.click("Undo")

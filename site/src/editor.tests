@@ -1,5 +1,5 @@
 import test_tabs { BrowserTab, css, open_tab, role, wait }
-import ./helpers { bar_of, enter, figures, frames_of, open_offer, pick }
+import ./helpers { bar_of, enter, figures, frames_of, open_offer, passes, pick }
 
 with test_tabs
 
@@ -144,7 +144,7 @@ test "small print that's typed on three lines is covered by a logo over the thir
     enter(tab, field, number)
   }
 
-  expect tab.is_visible("One reader can read it all")
+  expect passes(tab)
   enter(tab, "Top", "957")
   expect tab.is_visible("Some text is never legible")
   expect figures(tab) == ["0 frames", "60 frames"]

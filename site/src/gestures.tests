@@ -1,6 +1,6 @@
 import test_tabs { BrowserTab, css, open_blank_tab, open_tab, wait }
 import ./desk { Work }
-import ./helpers { bar_of, figures, flagged, pick, pull, put_on_desk, saved_work }
+import ./helpers { bar_of, figures, flagged, middle_of, pick, pull, put_on_desk, saved_work }
 import ./rules/examples { contract_offer }
 import ./rules/office { Office }
 import ./rules/review { Review, tangled }
@@ -108,7 +108,7 @@ test "a finger drags a bar once it has rested on it, unless the touch is interru
   }
 }
 
-// The ticket's price and small print, both in 100–599, with the small print selected.
+// A price and its small print, both in 100–599, with the small print selected.
 fn open_offer_by_touch() -> BrowserTab {
   tab = open_blank_tab()
   tab.add_touch_screen()
@@ -122,9 +122,7 @@ fn open_offer_by_touch() -> BrowserTab {
 
 // Rests a finger on the middle of something, drags it and lets go.
 fn pull_by_finger(tab: BrowserTab, selector: Str, across: F64, down: F64) {
-  area = tab.bounding_box(css(selector))
-  page = tab.bounding_box(css("body"))
-  (x, y) = (area.x - page.x + area.width / 2.0, area.y - page.y + area.height / 2.0)
+  (x, y) = middle_of(tab, selector)
   tab.finger_down(css("body"), x, y)
   wait(600ms)
   tab.finger_move(css("body"), x + across, y + down)

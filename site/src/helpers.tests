@@ -37,18 +37,13 @@ pub fn open_review(review: Review) -> BrowserTab {
   tab
 }
 
-pub fn open_offer() -> BrowserTab { open_review(Review(contract_offer().ad, Office {})) }
-
-// The price and its small print both start at frame 100.
-pub fn open_until(last_of_price: Size, last_of_terms: Size) -> BrowserTab {
-  ad = contract_offer(price_end: last_of_price + 1, terms_end: last_of_terms + 1).ad
-  open_review(Review(ad, Office {}))
-}
-
-// The ticket's price and small print, each from its first frame to its last.
-pub fn open_contract(price_frames: (Size, Size), terms_frames: (Size, Size)) -> BrowserTab {
+// The price and small print of `contract_offer`, each from its first frame to its last.
+pub fn open_offer(
+  price: (Size, Size) = (100, 399),
+  terms: (Size, Size) = (100, 399),
+) -> BrowserTab {
   var ad = contract_offer().ad
-  for at, (start, last) in [price_frames, terms_frames] {
+  for at, (start, last) in [price, terms] {
     ad.update(TimedBox { ..copy ad.boxes[at], span: Span { start, end: last + 1 } })
   }
 
@@ -94,11 +89,36 @@ pub fn open_file(tab: BrowserTab, contents: [u8]) {
   wait(100ms)
 }
 
+pub fn bring_back(tab: BrowserTab, label: Str) {
+  tab.click("Recent")
+  tab.click(role(:menuitem, label))
+}
+
+// Checks the advertisement after it's saved and opened, after a reload, and after it's brought back
+// from Recent, where it has this label.
+pub fn expect_to_last(tab: BrowserTab, label: Str, check: fn()) {
+  tab.click("Save")
+  tab.click("New")
+  open_file(tab, tab.downloads()[0].body)
+  check()
+
+  tab.reload()
+  check()
+
+  tab.click("New")
+  bring_back(tab, label)
+  check()
+}
+
+// Where something's middle is, from the top left of the page.
+pub fn middle_of(tab: BrowserTab, selector: Str) -> (F64, F64) {
+  (area, page) = (tab.bounding_box(css(selector)), tab.bounding_box(css("body")))
+  (area.x - page.x + area.width / 2.0, area.y - page.y + area.height / 2.0)
+}
+
 // Presses the middle of something, and moves the pointer without letting go.
 pub fn pull(tab: BrowserTab, selector: Str, across: F64, down: F64) {
-  area = tab.bounding_box(css(selector))
-  page = tab.bounding_box(css("body"))
-  (x, y) = (area.x - page.x + area.width / 2.0, area.y - page.y + area.height / 2.0)
+  (x, y) = middle_of(tab, selector)
   tab.point_at(css("body"), x, y)
   tab.pointer_down()
 

@@ -1,6 +1,8 @@
 import test_tabs { BrowserTab, TabStorageArea, css, open_tab, role, wait }
 import ./desk { Work }
-import ./helpers { enter, figures, open_file, open_offer, open_review, open_rules, pick }
+import ./helpers {
+  bring_back, enter, figures, open_file, open_offer, open_review, open_rules, passes, pick,
+}
 import ./rules/examples { Example, contract_offer, contract_terms }
 import ./rules/office { Office }
 import ./rules/review { tangled }
@@ -134,7 +136,7 @@ fn open_with_too_many_lines() -> BrowserTab {
 test "saved work with a text that won't fit is queried, until the text is cut" {
   tab = open_with_too_many_lines()
   expect tab.texts(css(".query")) == [fit_query] and height_of_terms(tab) == "58"
-  expect tab.is_visible("One reader can read it all")
+  expect passes(tab)
   tab.click("Draft note")
   expect tab.has_text(css(".note"), "Query: {fit_query}")
 
@@ -250,11 +252,6 @@ test "clearing the list keeps an earlier version's copy if nothing newer could b
 }
 
 type Replacement = blank | example | file | recent
-
-fn bring_back(tab: BrowserTab, label: Str) {
-  tab.click("Recent")
-  tab.click(role(:menuitem, label))
-}
 
 // Each advertisement gets a name and a price of its own, and is then replaced.
 test "whatever replaces an advertisement, it can be had again after a reload" {

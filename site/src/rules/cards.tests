@@ -62,7 +62,7 @@ test "a blank card is never excused" {
     == ["2: frames 0–99"]
 }
 
-// The rest is a slow model, written from the ticket's words. It takes each box's sights as given.
+// The rest is a slow model, written from README.md's rules. It takes each box's sights as given.
 fn is_shown(review: Review, text: Size, frame: Int) -> Bool {
   review.ad.boxes.any(box => box.text_id() == text and box.span.has(frame))
 }

@@ -1,8 +1,8 @@
 import random
 import test_tabs { BrowserTab, css, role }
 import ../helpers {
-  accept, are_over, bar_of, enter, figures, flagged, open_file, open_review, open_until, passes,
-  pick, rows, saved_work, set, show_again, table_of, tick, toggle_tick,
+  accept, are_over, bar_of, enter, expect_to_last, figures, flagged, open_offer, open_review,
+  passes, pick, rows, saved_work, set, show_again, table_of, tick, toggle_tick,
 }
 import ../rules/ad { ad_of, strip }
 import ../rules/examples { contract_offer, offer_on_two_cards }
@@ -16,7 +16,7 @@ with test_tabs
 
 test "small print that moves at a cut is read once, until it's made separate" {
   set_time_limit(120s)
-  tab = open_until(219, 159)
+  tab = open_offer(price: (100, 219), terms: (100, 159))
   show_again(tab, "Small print 1", "160")
   enter(tab, "Top", "700")
   expect rows(tab) == "Price 1, Small print 1a, Small print 1b"
@@ -44,7 +44,7 @@ test "small print that moves at a cut is read once, until it's made separate" {
 
 test "one frame between showings makes two runs, and only the marked one is read" {
   set_time_limit(120s)
-  tab = open_until(219, 139)
+  tab = open_offer(price: (100, 219), terms: (100, 139))
   show_again(tab, "Small print 1", "141")
   enter(tab, "Last frame", "219")
   expect figures(tab) == ["40 frames", "60 frames"] and flagged(tab) == ["Small print 1: frame 140"]
@@ -72,7 +72,7 @@ test "one frame between showings makes two runs, and only the marked one is read
 }
 
 fn open_end_card() -> BrowserTab {
-  tab = open_until(299, 299)
+  tab = open_offer(price: (100, 299), terms: (100, 299))
   show_again(tab, "Price 1", "700")
   expect bar_of(tab, "Price 1b") == "700–749"
   expect figures(tab) == [] and flagged(tab) == ["Small print 1: frames 700–749"]
@@ -138,7 +138,7 @@ test "a link is to a whole text, and is made or dropped for all of a condition's
 }
 
 test "a wording that won't fit one showing is refused in another's form" {
-  tab = open_until(299, 299)
+  tab = open_offer(price: (100, 299), terms: (100, 299))
   show_again(tab, "Price 1", "700")
   enter(tab, "Font size (px)", "200")
   pick(tab, "Price 1a")
@@ -240,18 +240,7 @@ test "a card that doesn't return with its price is flagged, also after Open, Rec
   expect figures(tab) == [] and flagged(tab) == ["Small print 2: frames 700–749"]
   pick(tab, "Price 1b")
   tab.click("Read it here")
-  tab.click("Save")
-  tab.click("New")
-  open_file(tab, tab.downloads()[0].body)
-  expect_one_card_returns(tab)
-
-  tab.reload()
-  expect_one_card_returns(tab)
-
-  tab.click("New")
-  tab.click("Recent")
-  tab.click(role(:menuitem, "Test (5 boxes)"))
-  expect_one_card_returns(tab)
+  expect_to_last(tab, "Test (5 boxes)", () => expect_one_card_returns(tab))
 }
 
 // Both showings of the small print are at the foot of the picture, where a strip covers them.

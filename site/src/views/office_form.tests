@@ -1,9 +1,9 @@
 import json
 import test_tabs { BrowserTab, becomes_true, css, open_tab, role, wait }
 import ../helpers {
-  are_over, bar_of, enter, figures, flagged, frames_of, length_field, open_contract, open_file,
-  open_offer, open_review, open_rules, open_until, passes, pick, pull, put_on_desk, rows,
-  saved_work, set, show_again, table_of, toggle_tick,
+  are_over, bar_of, enter, expect_to_last, figures, flagged, frames_of, length_field, open_file,
+  open_offer, open_review, open_rules, passes, pick, pull, put_on_desk, rows, saved_work, set,
+  show_again, table_of, toggle_tick,
 }
 import ../rules/ad { strip }
 import ../rules/examples { contract_offer }
@@ -35,16 +35,10 @@ test "each size rule applies to its own kind of text" {
 }
 
 const measure_field = "Least sizes measure"
-const pass = "One reader can read it all"
 
 fn measure_by(tab: BrowserTab, label: Str) {
   tab.click("Rules")
   tab.type(measure_field, label)
-}
-
-fn set_font_size(tab: BrowserTab, name: Str, size: Str) {
-  pick(tab, name)
-  enter(tab, "Font size (px)", size)
 }
 
 test "capitals of 30 px take a font size of 43" {
@@ -54,10 +48,10 @@ test "capitals of 30 px take a font size of 43" {
     css(".inspector"),
     "The height of a capital is taken as 70% of the font size.",
   )
-  set_font_size(tab, "Small print 1", "43")
-  expect tab.is_visible(pass)
+  set(tab, "Small print 1", "Font size (px)", "43")
+  expect passes(tab)
 
-  set_font_size(tab, "Small print 1", "42")
+  set(tab, "Small print 1", "Font size (px)", "42")
   expect tab.is_visible("Some text is never legible") and figures(tab) == ["0 frames", "60 frames"]
   expect tab.has_text(
     css(".miss"),
@@ -66,18 +60,18 @@ test "capitals of 30 px take a font size of 43" {
   advice = "Keep Small print 1 at a font size of 43 px or more"
   expect becomes_true(10s, () => tab.texts(css(".remedy")) == [advice, advice])
   tab.click(css(".overload .remedy"))
-  expect tab.is_visible(pass) and tab.value("Font size (px)") == "43"
+  expect passes(tab) and tab.value("Font size (px)") == "43"
 }
 
 test "a small x is half the font size, and the choice outlasts Open and a reload" {
   set_time_limit(120s)
   tab = open_offer()
   measure_by(tab, "Small x")
-  set_font_size(tab, "Small print 1", "60")
-  set_font_size(tab, "Price 1", "88")
-  expect tab.is_visible(pass)
+  set(tab, "Small print 1", "Font size (px)", "60")
+  set(tab, "Price 1", "Font size (px)", "88")
+  expect passes(tab)
 
-  set_font_size(tab, "Price 1", "87")
+  set(tab, "Price 1", "Font size (px)", "87")
   expect figures(tab) == ["0 frames", "35 frames"] and tab.count(css(".miss")) == 0
   expect becomes_true(10s, () => tab.is_visible("Keep Price 1 at a font size of 88 px or more"))
   tab.click("Draft note")
@@ -96,9 +90,9 @@ test "a small x is half the font size, and the choice outlasts Open and a reload
 
 test "choosing a measure changes nothing else, and is one step to undo" {
   tab = open_offer()
-  set_font_size(tab, "Small print 1", "60")
+  set(tab, "Small print 1", "Font size (px)", "60")
   enter(tab, "Font size at the end", "30")
-  expect tab.is_visible(pass)
+  expect passes(tab)
 
   before = tab.stored(:unsent, "work") else ""
   measure_by(tab, "Capitals")
@@ -106,7 +100,7 @@ test "choosing a measure changes nothing else, and is one step to undo" {
   expect tab.is_visible("Readable, but a condition is adrift") and figures(tab) == []
   expect tab.has_text(css(".miss"), "(frames 270–399)")
   tab.click("Undo")
-  expect tab.value(measure_field) == "font_size" and tab.is_visible(pass)
+  expect tab.value(measure_field) == "font_size" and passes(tab)
 }
 
 test "work that was saved with no measure is measured by its font size" {
@@ -121,7 +115,7 @@ test "work that was saved with no measure is measured by its font size" {
   tab.reload()
   tab.click("Rules")
   expect (tab.value(measure_field), tab.value("Small print (px)")) == ("font_size", "40")
-  expect tab.is_visible(pass)
+  expect passes(tab)
 }
 
 test "a speed that makes no sense is turned down" {
@@ -162,7 +156,7 @@ test "a new frame rate doesn't clear a missed condition without a word" {
   tab = open_review(review_of([strip(:claim, "Free", 12, 100), terms(13, 100)]))
   tab.click("Rules")
   tab.type("Frames a second", "24")
-  expect tab.is_visible("One reader can read it all") and tab.is_visible(rounding_notice)
+  expect passes(tab) and tab.is_visible(rounding_notice)
   tab.click("Undo")
   expect tab.is_visible("1 missed condition.")
 }
@@ -207,7 +201,7 @@ fn set_length(tab: BrowserTab, seconds: Str) {
 
 test "a shorter length cuts the boxes and moves the playhead, and a longer one does neither" {
   set_time_limit(120s)
-  tab = open_until(599, 599)
+  tab = open_offer(price: (100, 599), terms: (100, 599))
   tab.type("Playhead", "700")
   set_length(tab, "20")
   expect are_over(tab, ".bar", ["100–499", "100–499"]) and passes(tab)
@@ -227,7 +221,7 @@ test "a shorter length cuts the boxes and moves the playhead, and a longer one d
 }
 
 test "a cut that changes no box has no notice, and moves only a playhead that's past the end" {
-  tab = open_until(299, 299)
+  tab = open_offer(price: (100, 299), terms: (100, 299))
   tab.type("Playhead", "400")
   set_length(tab, "20")
   expect tab.is_visible("frame 400")
@@ -251,23 +245,12 @@ fn expect_too_little_is_left(tab: BrowserTab) {
 
 test "a cut that leaves too little is an overload, also after Open, Recent and a reload" {
   set_time_limit(120s)
-  tab = open_contract((180, 599), (180, 599))
+  tab = open_offer(price: (180, 599), terms: (180, 599))
   expect passes(tab)
   set_length(tab, "10")
   expect_too_little_is_left(tab)
 
-  tab.click("Save")
-  tab.click("New")
-  open_file(tab, tab.downloads()[0].body)
-  expect_too_little_is_left(tab)
-
-  tab.reload()
-  expect_too_little_is_left(tab)
-
-  tab.click("New")
-  tab.click("Recent")
-  tab.click(role(:menuitem, "Test (2 boxes)"))
-  expect_too_little_is_left(tab)
+  expect_to_last(tab, "Test (2 boxes)", () => expect_too_little_is_left(tab))
   tab.click("Draft note")
   expect tab.has_text(css(".note"), "frames 180–249")
 }
@@ -293,7 +276,7 @@ test "a box that ends on the last frame stays, and one that starts on it keeps t
 
 test "an end card is left out with its mark, and Undo brings back both" {
   set_time_limit(120s)
-  tab = open_until(299, 299)
+  tab = open_offer(price: (100, 299), terms: (100, 299))
   for name in ["Small print 1", "Price 1"] { show_again(tab, name, "700") }
   tab.click("Read it here")
   before = saved_work(tab)
@@ -356,7 +339,7 @@ test "a price can't be made to pass by cutting off the whole of its condition" {
 
 test "letters that grow are cut at the size that they had reached" {
   set_time_limit(120s)
-  tab = open_contract((199, 349), (149, 349))
+  tab = open_offer(price: (199, 349), terms: (149, 349))
   set(tab, "Small print 1", "Font size (px)", "20")
   enter(tab, "Font size at the end", "60")
   expect passes(tab)
@@ -375,7 +358,7 @@ test "letters that grow are cut at the size that they had reached" {
 }
 
 test "small print whose price is left out is queried, until Undo links it again" {
-  tab = open_contract((600, 749), (400, 749))
+  tab = open_offer(price: (600, 749), terms: (400, 749))
   before = saved_work(tab)
   set_length(tab, "20")
   expect rows(tab) == "Small print 1" and bar_of(tab, "Small print 1") == "400–499"
@@ -398,22 +381,13 @@ fn expect_too_small_in(tab: BrowserTab, frames: Str, end_size: Str) {
 
 test "letters keep their pace through a cut, Open, Recent, a reload and another cut" {
   set_time_limit(120s)
-  tab = open_contract((300, 599), (0, 599))
+  tab = open_offer(price: (300, 599), terms: (0, 599))
   grow(tab, "24", "36")
   expect_too_small_in(tab, "0–299", "36")
   set_length(tab, "20")
   expect_too_small_in(tab, "0–299", "33")
 
-  tab.click("Save")
-  tab.click("New")
-  open_file(tab, tab.downloads()[0].body)
-  expect_too_small_in(tab, "0–299", "33")
-  tab.reload()
-  expect_too_small_in(tab, "0–299", "33")
-  tab.click("New")
-  tab.click("Recent")
-  tab.click(role(:menuitem, "Test (2 boxes)"))
-  expect_too_small_in(tab, "0–299", "33")
+  expect_to_last(tab, "Test (2 boxes)", () => expect_too_small_in(tab, "0–299", "33"))
 
   set_length(tab, "16")
   expect_too_small_in(tab, "0–299", "31")

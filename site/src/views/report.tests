@@ -1,7 +1,7 @@
 import random
 import test_tabs { BrowserTab, becomes_true, css, open_tab, role }
 import ../helpers {
-  accept, are_over, enter, figures, open_review, open_rules, put_on_desk, share_of,
+  accept, are_over, enter, figures, open_review, open_rules, passes, put_on_desk, share_of,
 }
 import ../rules/ad { strip }
 import ../rules/examples { contract_offer }
@@ -121,7 +121,7 @@ test "taking both suggestions makes the advertisement pass" {
   accept(tab, "Hold Small print 2 until frame 357")
   expect tab.is_visible("1 missed condition.")
   accept(tab, "Bring Small print 3 to the front")
-  expect tab.is_visible("One reader can read it all")
+  expect passes(tab)
   expect tab.has_text(css(".finding"), "busy for 380 of 500 frames")  // 42 + 248 + 42 + 48
   expect tab.count(css(".band, .gap:not(.swatch)")) == 0
 }
