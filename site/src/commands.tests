@@ -1,5 +1,5 @@
 import random
-import test_tabs { BrowserTab, becomes_true, css, open_tab, role, wait }
+import test_tabs { BrowserTab, becomes_true, css, open_tab, role }
 import ./desk { Work }
 import ./helpers {
   are_over, bar_of, enter, figures, flagged, length_field, open_at_start, open_offer, open_review,

@@ -64,6 +64,11 @@ pub fn set(tab: BrowserTab, name: Str, field: Str, number: Str) {
   enter(tab, field, number)
 }
 
+pub fn set_length(tab: BrowserTab, seconds: Str) {
+  tab.click("Rules")
+  enter(tab, length_field, seconds)
+}
+
 pub fn show_again(tab: BrowserTab, name: Str, frame: Str) {
   pick(tab, name)
   tab.type("Playhead", frame)
