@@ -3,7 +3,7 @@ import test_tabs { BrowserTab, becomes_true, css, open_tab, role }
 import ./desk { Work }
 import ./helpers {
   are_over, bar_of, enter, figures, flagged, length_field, open_at_start, open_offer, open_review,
-  passes, pick, saved_work, set,
+  passes, pick, saved_work, set, warning,
 }
 import ./rules/examples { contract_offer, contract_terms }
 import ./rules/office { Office }
@@ -274,7 +274,7 @@ test "wherever the cursor is, Ctrl+Z takes back what's typed there, and then jus
     if is_opened { tab.press("escape") } else { expect tab.is_focused(place) }
     tab.click(panel)
     expect_on_desk(tab, panel, before)
-    expect tab.count(css(".toast[data-kind=warning]")) == 0
+    expect tab.count(css(warning)) == 0
     tab.click("Redo")
   }
 }

@@ -1,8 +1,8 @@
 // Letters that grow or shrink, once a cut has shortened their showing.
 import test_tabs { BrowserTab, css }
 import ./helpers {
-  bar_of, enter, expect_to_last, figures, flagged, frames_of, open_offer, open_review, passes, pick,
-  pull, saved_work, set, set_length, show_again,
+  are_over, bar_of, enter, expect_to_last, figures, flagged, frames_of, open_offer, open_review,
+  passes, pick, pull, saved_work, set, set_length, show_again,
 }
 import ./rules/ad { strip }
 import ./rules/examples { contract_offer }
@@ -62,6 +62,55 @@ test "letters keep their pace through a cut, Open, Recent, a reload and another 
   expect bar_of(tab, "Small print 1") == "0–399"
   enter(tab, end_field, "33")
   expect_too_small_in(tab, "0–265", "33")
+}
+
+// The small print is in 0–499. It was on its way from 24 to 36, and has reached 33.
+fn open_cut_at_33() -> BrowserTab {
+  tab = open_offer(price: (300, 599), terms: (0, 599))
+  grow(tab, "24", "36")
+  set_length(tab, "20")
+  pick(tab, "Small print 1")
+  tab
+}
+
+fn form_of(tab: BrowserTab) -> List<Text> {
+  ["First frame", "Last frame", "Font size (px)", end_field, "Height"].map(it => tab.value(it))
+}
+
+test "the O key works letters out afresh only if it moves their last frame" {
+  set_time_limit(120s)
+  tab = open_cut_at_33()
+  before = saved_work(tab)
+  tab.type("Playhead", "499")
+  tab.press("o")
+  expect saved_work(tab) == before and tab.value("Height") == "53"
+
+  tab.type("Playhead", "449")
+  tab.press("o")
+  expect form_of(tab) == ["0", "449", "24", "33", "48"]
+  expect flagged(tab) == ["Small print 1: frames 450–499"]
+}
+
+test "letters that are shown again in the same frames keep their pace, even once they're separate" {
+  set_time_limit(120s)
+  tab = open_cut_at_33()
+  show_again(tab, "Small print 1", "0")
+  expect bar_of(tab, "Small print 1b") == "0–499" and tab.value("Height") == "53"
+  enter(tab, "Top", "900")
+  tab.click("Make separate")
+  expect form_of(tab) == ["0", "499", "24", "33", "53"] and passes(tab)
+  expect are_over(tab, ".kind-small_print .hatched", ["0–299", "0–299"])
+}
+
+test "letters that are shown again in other frames start afresh" {
+  set_time_limit(120s)
+  tab = open_cut_at_33()
+  show_again(tab, "Small print 1", "400")
+  expect bar_of(tab, "Small print 1b") == "400–499"
+  expect form_of(tab) == ["400", "499", "24", "33", "48"]
+  expect flagged(tab) == ["Small print 1: frames 400–465"]
+  expect tab.texts(css(".miss p"))[0]
+    .ends_with("). It's smaller than 30 px (font size) for 66 frames.")
 }
 
 // The small print grows from 30 to 70, and only the foot of its box is under the picture.

@@ -1,5 +1,5 @@
 import test_tabs { BrowserTab, TabStorageArea, css, open_blank_tab, open_tab }
-import ./helpers { enter, open_rules }
+import ./helpers { enter, open_offer, open_rules, passes, rows }
 import ./rules/examples { contract_offer }
 
 with test_tabs
@@ -41,6 +41,14 @@ test "saved work that's damaged gives way to an example, with a warning" {
   tab.reload()
   expect tab.is_visible("Your saved work couldn't be read, so this is an example.")
   expect tab.is_visible("Too much to read")
+}
+
+test "an earlier version's copy that's damaged doesn't matter once there's newer work" {
+  tab = open_offer(price: (100, 599), terms: (100, 599))
+  tab.store(:local, "work", `{"submission":7}`)
+  tab.reload()
+  expect rows(tab) == "Price 1, Small print 1" and passes(tab)
+  expect tab.count(css(".toast")) == 0
 }
 
 // A browser that's killed can lose a minute of saves in any area but :unsent.

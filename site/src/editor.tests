@@ -1,5 +1,5 @@
 import test_tabs { BrowserTab, css, open_tab, role, wait }
-import ./helpers { bar_of, enter, figures, frames_of, open_offer, passes, pick }
+import ./helpers { bar_of, enter, figures, frames_of, open_offer, passes, pick, warning }
 
 with test_tabs
 
@@ -160,8 +160,6 @@ test "a frame or a size that can't be is refused, with a reason" {
   expect tab.is_visible("That much text won't fit in the picture at that size.")
   expect tab.is_disabled("Undo")
 }
-
-const warning = ".toast[data-kind=warning]"
 
 test "typing past what fits shows one warning" {
   tab = open_offer()

@@ -1,5 +1,5 @@
 import test_tabs { BrowserTab, css, open_tab }
-import ./helpers { enter, pick }
+import ./helpers { enter, open_offer, pick, saved_work, set, warning }
 
 with test_tabs
 
@@ -15,7 +15,7 @@ fn open_blank_claim() -> BrowserTab {
 fn expect_refused(tab: BrowserTab, field: Str, entry: Str, range: Str) {
   before = tab.value(field)
   enter(tab, field, entry)
-  expect tab.has_text(css(".toast[data-kind=warning]"), range) and tab.value(field) == before
+  expect tab.has_text(css(warning), range) and tab.value(field) == before
   tab.click("OK")
 }
 
@@ -51,4 +51,28 @@ test "a place or a side that's negative is answered with the range" {
   ] {
     expect_refused(tab, field, "-1", "from {range}.")
   }
+}
+
+test "a place or a side that's outside the picture gives the nearest box inside, with no warning" {
+  (field, entry, place) = each(
+    ("Left", "5000", ["220", "800", "1700", "58"]),
+    ("Top", "5000", ["110", "1022", "1700", "58"]),
+    ("Width", "5000", ["0", "800", "1920", "58"]),
+    ("Width", "0", ["110", "772", "228", "308"]),
+  )
+
+  tab = open_offer(price: (100, 599), terms: (100, 599))
+  set(tab, "Small print 1", field, entry)
+  expect ["Left", "Top", "Width", "Height"].map(it => tab.value(it)) == place.map(it => Text(it))
+  expect tab.count(css(".toast")) == 0
+}
+
+test "a fraction is refused with the range in a size's field, and stays in a place's" {
+  (field, shown, is_refused) = each(("Font size (px)", "40", true), ("Left", "2.5", false))
+  tab = open_offer(price: (100, 599), terms: (100, 599))
+  before = saved_work(tab)
+  set(tab, "Small print 1", field, "2.5")
+  expect tab.value(field) == shown and tab.count(css(warning)) == Int(is_refused)
+  expect tab.is_visible("Give a whole number of pixels, from 1 to 400.") == is_refused
+  expect saved_work(tab) == before and tab.is_disabled("Undo")
 }

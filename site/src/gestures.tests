@@ -1,6 +1,8 @@
 import test_tabs { BrowserTab, css, open_blank_tab, open_tab, wait }
 import ./desk { Work }
-import ./helpers { bar_of, figures, flagged, middle_of, pick, pull, put_on_desk, saved_work }
+import ./helpers {
+  bar_of, figures, flagged, middle_of, pick, pull, put_on_desk, saved_work, warning,
+}
 import ./rules/examples { contract_offer }
 import ./rules/office { Office }
 import ./rules/review { Review, tangled }
@@ -154,7 +156,7 @@ test "a finger that drags a bar first enters what's typed, or refuses it with a 
 // The warnings, the playhead, and the saved work after each Undo that there is.
 fn outcome_of(tab: BrowserTab) -> (List<Text>, List<Work>) {
   // After its button, a warning names a key, unless the screen was last touched.
-  said = tab.texts(css(".toast[data-kind=warning], .clock")).map(it => Text(it.cut_text(" OK").0))
+  said = tab.texts(css("{warning}, .clock")).map(it => Text(it.cut_text(" OK").0))
   if tab.is_visible("OK") { tab.click("OK") }
   var steps: List<Work> = [saved_work(tab)]
   while tab.is_enabled("Undo") {

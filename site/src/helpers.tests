@@ -9,6 +9,8 @@ import ./rules/review { Review }
 import ./rules/timed_box { TimedBox }
 
 pub const length_field = "Length (seconds)"
+pub const tick = "Takes turns with other cards"
+pub const warning = ".toast[data-kind=warning]"
 
 // Opening the page.
 
@@ -74,8 +76,6 @@ pub fn show_again(tab: BrowserTab, name: Str, frame: Str) {
   tab.type("Playhead", frame)
   tab.click("Show again")
 }
-
-pub const tick = "Takes turns with other cards"
 
 pub fn toggle_tick(tab: BrowserTab, name: Str) {
   pick(tab, name)

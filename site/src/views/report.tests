@@ -1,7 +1,8 @@
 import random
 import test_tabs { BrowserTab, becomes_true, css, open_tab, role }
 import ../helpers {
-  accept, are_over, enter, figures, open_review, open_rules, passes, put_on_desk, share_of,
+  accept, are_over, enter, figures, flagged, open_offer, open_review, open_rules, passes,
+  put_on_desk, set, share_of,
 }
 import ../rules/ad { strip }
 import ../rules/examples { contract_offer }
@@ -126,6 +127,16 @@ test "taking both suggestions makes the advertisement pass" {
   expect tab.count(css(".band, .gap:not(.swatch)")) == 0
 }
 
+test "a suggestion to enlarge letters that shrink changes only the size that's too small" {
+  tab = open_offer(price: (100, 599), terms: (100, 599))
+  set(tab, "Small print 1", "Font size (px)", "36")
+  enter(tab, "Font size at the end", "20")
+  expect flagged(tab) == ["Small print 1: frames 288–599"]
+  accept(tab, "Keep Small print 1 at a font size of 30 px or more")
+  expect (tab.value("Font size (px)"), tab.value("Font size at the end")) == ("36", "30")
+  expect passes(tab)
+}
+
 test "a suggestion is withdrawn at a change, so that it can't overwrite that change" {
   tab = open_tab("/")
   advice = "Bring Small print 3 to the front"
@@ -152,14 +163,18 @@ test "an overload's two bars are on one scale" {
   expect share_of(tab, ".budget .kind-price", ".scale:has(.available)") == 14.0  // 35 of 248
 }
 
-test "small print that's too small and covered is given both reasons, each with its frames" {
-  (start, end) = each((Size(100), Size(600)), (Size(200), Size(300)))
+// The small print is too small in all of 100–599, and is covered from `start` up to `end`.
+fn open_small_and_covered(start: Size, end: Size) -> BrowserTab {
   var ad = contract_offer(price_end: 600, terms_end: 600).ad
   ad.update(TimedBox { ..copy ad.boxes[1], size: 24 })
   area = Area { x: 0, y: 780, width: 1920, height: 120 }
   _ = ad.add(TimedBox { ..strip(:picture, "Logo", start, end), area })
-  tab = open_review(Review(ad, Office {}))
+  open_review(Review(ad, Office {}))
+}
 
+test "small print that's too small and covered is given both reasons, each with its frames" {
+  (start, end) = each((Size(100), Size(600)), (Size(200), Size(300)))
+  tab = open_small_and_covered(start, end)
   reasons = "It's covered by Picture 1 for {end - start} frames and smaller than 30 px (font size) "
     + "for 500 frames."
   for finding in [".overload", ".miss"] { expect tab.has_text(css(finding), reasons) }
@@ -169,4 +184,12 @@ test "small print that's too small and covered is given both reasons, each with 
   expect tab.texts(css(".tag.fault")) == ["Covered and too small"]
   tab.click("Draft note")
   expect tab.texts(css(".note"))[0].split_text(reasons).list().size == 3
+}
+
+test "only a missed condition counts the frames in which its small print is off screen" {
+  tab = open_small_and_covered(200, 300)
+  set(tab, "Small print 1", "First frame", "150")
+  reasons = "covered by Picture 1 for 100 frames and smaller than 30 px (font size) for 450 frames."
+  expect tab.texts(css(".miss p"))[0].ends_with(". It's off screen for 50 frames, {reasons}")
+  expect tab.texts(css(".overload p:not(.muted)"))[0].ends_with(". It's {reasons}")
 }
