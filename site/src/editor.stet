@@ -3,7 +3,7 @@ import ./desk
 import ./entries
 import ./playhead
 import ./rules/ad { Ad, most_showings }
-import ./rules/cutting
+import ./rules/pace
 import ./rules/placing
 import ./rules/rewording { Stay }
 import ./rules/timed_box { Kind, TimedBox }
@@ -63,11 +63,9 @@ pub fn read_it_here() {
 const wont_fit = "That much text won't fit in the picture at that size."
 
 // Changes the selected box's frames, place or sizes, and makes its area fit its words.
-pub fn change_box(make_change: fn(edit TimedBox)) {
+pub fn change_box(changed: fn(TimedBox) -> TimedBox) {
   box = copy desk.ad.boxes[@selected else return]
-  var form = box.afresh()
-  make_change(edit form)
-  fitted = typeset.fitted(cutting.as_edited(box, form)) else return entries.refuse(wont_fit)
+  fitted = typeset.fitted(changed(box)) else return entries.refuse(wont_fit)
   desk.change(work => work.submission.ad.update(fitted))
 }
 
@@ -86,12 +84,14 @@ pub fn reword(take stay: Stay, wording: Str) -> Stay {
 
 pub fn set_first_frame(frame: Int) {
   if not accepts(frame) { return }
-  change_box(box => box.span = placing.with_first_frame(box.span, frame, desk.ad.frames()))
+  change_box(
+    box => pace.in_frames(box, placing.with_first_frame(box.span, frame, desk.ad.frames()))
+  )
 }
 
 pub fn set_last_frame(frame: Int) {
   if accepts(frame) {
-    change_box(box => box.span = placing.with_last_frame(box.span, frame))
+    change_box(box => pace.in_frames(box, placing.with_last_frame(box.span, frame)))
   }
 }
 

@@ -4,9 +4,9 @@ import page
 import extra/sortable/dragging { Point }
 import ./desk
 import ./editor
-import ./rules/cutting
 import ./rules/geometry { picture_width }
 import ./rules/grips { AreaGrip, BarGrip, Magnets }
+import ./rules/pace
 import ./rules/timed_box { TimedBox }
 import ./typing
 
@@ -81,7 +81,7 @@ fn dragged(held: Hold, across: F64, down: F64) -> TimedBox? {
         desk.ad.boxes.filter(it => it.id != box.id).flat_map(it => [it.span.start, it.span.end])
       magnets = Magnets { frames: edges, reach: rounded(snap_pixels * scale) }
       span = grips.dragged_span(box.span, grip, rounded(across * scale), desk.ad.frames(), magnets)
-      cutting.in_frames(box, span)
+      pace.in_frames(box, span)
     }
     :area(grip) => {
       scale = F64(picture_width) / (try page.rect("#stage")).width

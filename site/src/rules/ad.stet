@@ -1,9 +1,9 @@
 // An advertisement, and the changes that a reviewer can make to it. Each change claims what it
 // keeps as well as what it does, since a link that was lost would hide a missed condition.
 import json { Json }
-import ./cutting { ended_by, in_frames }
 import ./geometry { Span }
 import ./office { FrameRate }
+import ./pace { ended_by, in_frames }
 import ./timed_box { TimedBox }
 
 pub type Seconds = Int where 1 <= it <= 180

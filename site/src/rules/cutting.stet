@@ -1,40 +1,13 @@
-// What a shorter length does to a box, and what the reviewer is told of it.
+// What a shorter length keeps, and what the reviewer is told of it.
 import ./ad { Ad, LostCondition, Seconds }
-import ./geometry { Span }
 import ./office { Office }
+import ./pace { ended_by }
 import ./phrases { name_of }
 import ./sight { is_legible }
 import ./timed_box { TimedBox }
-import ./typeset { area_taken, fitted, is_fitted, lines_of }
+import ./typeset { area_taken }
 
 part proofs/cutting
-
-// The box without its frames from `end` on.
-pub fn ended_by(box: TimedBox, end: Size) -> TimedBox {
-  require box.span.start < end
-  claim result == TimedBox { ..box, span: result.span, uncut_length: result.uncut_length }
-  claim result.span.start == box.span.start and result.span.end == min(box.span.end, end)
-  claim if box.span.end <= end { result == box }
-  claim if box.span.end > end and box.end_size is not none {
-    result.last_size() == box.size_at(end - 1)
-  }
-
-  // The harm would be to change how it looks in a frame that's kept, which is the same film.
-  claim every frame in result.span.start..result.span.end {
-    result.size_at(frame) == box.size_at(frame)
-  }
-
-  claim result.area == box.area and area_taken(result) == area_taken(box)
-  claim lines_of(result) == lines_of(box)
-
-  if box.span.end <= end { return box }
-  shortened = TimedBox { ..box, span: Span { ..box.span, end } }
-  if box.end_size is none {
-    shortened
-  } else {
-    TimedBox { ..shortened, uncut_length: box.full_length() }
-  }
-}
 
 // The advertisement after a length is entered, whether or not it's refused.
 spec fn after_cut(ad: Ad, seconds: Seconds) -> Ad {
@@ -89,33 +62,6 @@ spec fn is_typeset(ad: Ad) -> Bool {
 // A cut moves boxes up the list, so here a text is known by its id.
 spec fn has_legible_showing(ad: Ad, office: Office, text: Size, frame: Size) -> Bool {
   any at, box in ad.boxes { box.text_id() == text and is_legible(ad, office, at, frame) }
-}
-
-// `form` is `box.afresh()` with the reviewer's change. The letters keep their pace unless she has
-// changed its frames or sizes.
-pub fn as_edited(box: TimedBox, form: TimedBox) -> TimedBox {
-  is_only_moved = form == TimedBox { ..box.afresh(), area: form.area }
-  if is_only_moved { TimedBox { ..box, area: form.area } } else { form }
-}
-
-// The box in other frames. Letters that were cut short start afresh from the two sizes in their
-// form, and are fitted to those. A text from saved work that still won't fit keeps its area.
-pub fn in_frames(box: TimedBox, span: Span) -> TimedBox {
-  claim if box.uncut_length is none or span == box.span {
-    result == TimedBox { ..box, span }
-  } else {
-    result == TimedBox {
-      ..box,
-      span,
-      area: result.area,
-      end_size: box.size_at(box.span.end - 1),
-      uncut_length: none,
-    } and (is_fitted(result) or result.area == box.area)
-  }
-
-  if box.uncut_length is none or span == box.span { return TimedBox { ..box, span } }
-  unfitted = TimedBox { ..box.afresh(), span }
-  fitted(unfitted) else unfitted
 }
 
 // `ad` is as it was before the cut. It's none if no box changes.

@@ -2,10 +2,10 @@
 // in full, and is only offered if it mends that fault and makes nothing else worse.
 import ./ad { Ad, has_same_format, has_same_links }
 import ./cards
-import ./cutting
 import ./geometry { Span, spans_of }
 import ./links { Miss }
 import ./office { LetterSize }
+import ./pace
 import ./phrases { frame_ranges, name_of_showing }
 import ./review { Review }
 import ./showings { has_several_runs, run_of, showings_of }
@@ -131,14 +131,14 @@ fn Remedy.advise(edit self, instruction: Str) {
   @advice.add(if @advice.is_empty() { instruction } else { ". {instruction}" })
 }
 
-fn changes_size(box: TimedBox) -> Bool { (box.last_size() else box.size) != box.size }
+fn changes_size(box: TimedBox) -> Bool { (pace.last_size(box) else box.size) != box.size }
 
 // Letters change size over the whole of a box's span, so a longer one slows them down.
 fn Remedy.lengthen(edit self, box: TimedBox, span: Span, instruction: Str) {
   claim says_the_same(old @ad, @ad)
 
   slowing = if changes_size(box) { ", and slow its change of size to match" } else { "" }
-  @ad.update(cutting.in_frames(box, span))
+  @ad.update(pace.in_frames(box, span))
   @advise("{instruction}{slowing}")
 }
 
@@ -184,9 +184,9 @@ fn enlarged(review: Review, places: [Size]) -> Remedy? {
   for at in places {
     invariant says_the_same(review.ad, ad)
 
-    var box = review.ad.boxes[at].afresh()
-    (box.size, box.end_size) = (max(box.size, least), box.end_size.map(it => max(it, least)))
-    ad.update(try typeset.fitted(box))
+    box = review.ad.boxes[at]
+    (first, last) = (max(box.size, least), pace.last_size(box).map(it => max(it, least)))
+    ad.update(try typeset.fitted(pace.at_sizes(box, first, last)))
   }
 
   Remedy { advice: "Keep {names_of(review, places)} at a font size of {least} px or more", ad }

@@ -24,8 +24,8 @@ pub data TimedBox is Json {
   size: LetterSize,
   // The size that letters end at, if they grow or shrink.
   end_size: LetterSize? = none,
-  // How many frames such letters had before a cut. They keep their pace and their box, so
-  // `end_size` is then for a frame that has gone.
+  // How many frames such letters had before a cut. `end_size` is then for a frame that has gone, so
+  // a box's frames and sizes are changed through pace.stet.
   uncut_length: Size? = none,
   // The text ids of the headlines that this is a condition of.
   qualifies: List<Size> = [],
@@ -70,14 +70,4 @@ pub fn TimedBox.size_at(self, frame: Size) -> Int {
   if frame == @span.start { return @size }
   growth = (@end_size else @size) - @size
   @size + (growth * (frame - @span.start)).floor_div(@full_length() - 1)
-}
-
-// The end size that its form shows. After a cut, that's the size in the new last frame.
-pub fn TimedBox.last_size(self) -> LetterSize? {
-  if @uncut_length is none { @end_size } else { @size_at(@span.end - 1) }
-}
-
-// The box as its form has it, with letters that go steadily from one of those sizes to the other.
-pub fn TimedBox.afresh(self) -> TimedBox {
-  TimedBox { ..self, end_size: @last_size(), uncut_length: none }
 }

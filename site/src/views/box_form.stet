@@ -9,6 +9,7 @@ import ../editor { change_box }
 import ../entries
 import ../rules/findings
 import ../rules/geometry { Area, picture_height, picture_width }
+import ../rules/pace
 import ../rules/phrases
 import ../rules/placing
 import ../rules/rewording { Stay }
@@ -128,31 +129,31 @@ view SizeFields(box: TimedBox) {
     label="Font size at the end"
     id="end-size"
     placeholder="Same"
-    shown={box.last_size().map(size => "{size}") else ""}
+    shown={pace.last_size(box).map(size => "{size}") else ""}
     on.enter={set_end_size(value)}
   />
 }
 
 fn set_size(typed: Str) {
   size = entries.size(typed) else return
-  change_box(it => it.size = size)
+  change_box(it => pace.at_sizes(it, size, pace.last_size(it)))
 }
 
 // The browser gives no text for an entry that isn't a number, but only a blank means "Same".
 fn set_end_size(typed: Str) {
   if typed.is_empty() and not page.exists("#end-size:invalid") {
-    return change_box(it => it.end_size = none)
+    return change_box(it => pace.at_sizes(it, it.size, none))
   }
 
   size = entries.size(typed) else return
-  change_box(it => it.end_size = size)
+  change_box(it => pace.at_sizes(it, it.size, size))
 }
 
 view PlaceFields(area: Area, has_own_height: Bool) {
   // Any number that isn't negative gives the nearest area in the picture.
   fn set(typed: Int, least: Int, most: Int, changed: Area) {
     if typed < 0 { return entries.ask_for_range("pixels", least, most) }
-    change_box(it => it.area = changed)
+    change_box(it => TimedBox { ..it, area: changed })
   }
 
   <div class="whole-row place">
