@@ -25,7 +25,7 @@ pub fn match_length(duration: F64?) {
   // Encoders pad the end by a few hundredths of a second.
   wanted = ((duration else return) - 0.1).ceil().to_int_clamped(1, 1_000_000)
   if Seconds.of(wanted) is some(seconds) {
-    desk.change(work => _ = work.submission.ad.set_seconds(seconds))
+    desk.change(work => _ = work.submission.ad.take_video_length(seconds))
   }
 
   if desk.ad.seconds != wanted {

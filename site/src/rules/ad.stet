@@ -354,8 +354,9 @@ pub fn Ad.restack(edit self, id: Size, to: Size) {
   @boxes.insert(min(to, @boxes.size), box)
 }
 
-// Unlike `cut`, this returns false and changes nothing if a box would run past the end.
-pub fn Ad.set_seconds(edit self, seconds: Seconds) -> Bool {
+// A video's length cuts nothing, so this returns false and changes nothing if a box would run past
+// it.
+pub fn Ad.take_video_length(edit self, seconds: Seconds) -> Bool {
   claim result == every box in old @boxes { box.span.end <= seconds * @rate }
   claim @seconds == if result { seconds } else { old @seconds }
   claim @boxes == old @boxes and @rate == old @rate
@@ -365,7 +366,7 @@ pub fn Ad.set_seconds(edit self, seconds: Seconds) -> Bool {
   true
 }
 
-spec fn starts_before(boxes: [TimedBox], text: Size, frame: Int) -> Bool {
+pub spec fn starts_before(boxes: [TimedBox], text: Size, frame: Int) -> Bool {
   any box in boxes { box.text_id() == text and box.span.start < frame }
 }
 
@@ -373,75 +374,74 @@ spec fn shows(boxes: [TimedBox], id: Size, frame: Int) -> Bool {
   any box in boxes { box.id == id and box.span.has(frame) }
 }
 
-// The places of a showing of each of two linked texts.
-pub data LostCondition { condition: Size, headline: Size }
+// Ending here would take a link away from a headline that stays, and nothing would then flag it.
+pub spec fn would_lose_a_condition(boxes: [TimedBox], end: Int) -> Bool {
+  any box in boxes {
+    not starts_before(boxes, box.text_id(), end)
+      and any id in box.qualifies { starts_before(boxes, id, end) }
+  }
+}
 
-// Sets the length, and takes off whatever is past the new end. It fails if a headline would stay
-// and its condition wouldn't. Their link would go too, and then nothing would flag the headline.
-pub fn Ad.cut(edit self, seconds: Seconds) {
-  spec frames = seconds * old @rate
-  claim fails == any box in old @boxes {
-    not starts_before(old @boxes, box.text_id(), frames)
-      and any id in box.qualifies { starts_before(old @boxes, id, frames) }
+// The advertisement at this length, without whatever is past its new end. cutting.stet refuses the
+// lengths that this can't take.
+pub fn Ad.ended_at(self, seconds: Seconds) -> Ad {
+  spec frames = seconds * @rate
+  spec left = @boxes.filter(box => box.span.start < frames)
+
+  proved require not would_lose_a_condition(@boxes, frames)
+
+  claim result.seconds == seconds and result.rate == @rate
+  claim result.boxes.size == left.size and every at, was in left {
+    result.boxes[at] == TimedBox { ..ended_by(was, frames), qualifies: result.boxes[at].qualifies }
   }
 
-  claim if fails { self == old self } else { @seconds == seconds and @rate == old @rate }
-  claim if succeeds {
-    left = (old @boxes).filter(box => box.span.start < frames)
-    @boxes.size == left.size and every at, was in left {
-      @boxes[at] == TimedBox { ..ended_by(was, frames), qualifies: @boxes[at].qualifies }
-    }
-  }
-
-  claim if seconds >= old @seconds { succeeds and @boxes == old @boxes }
+  claim if seconds >= @seconds { result.boxes == @boxes }
   claim every id: Size {
-    every frame in 0..frames { shows(@boxes, id, frame) == shows(old @boxes, id, frame) }
+    every frame in 0..frames { shows(result.boxes, id, frame) == shows(@boxes, id, frame) }
   }
 
   // A headline that's still there has just the conditions that it had.
   claim every condition: Size {
     every headline: Size {
-      @has_link(condition, headline)
-        == ((old self).has_link(condition, headline)
-          and any box in @boxes { box.text_id() == headline })
+      result.has_link(condition, headline)
+        == (@has_link(condition, headline)
+          and any box in result.boxes { box.text_id() == headline })
     }
   }
 
   end = seconds * @rate
-  if lost_condition(@boxes, end) is some(lost) { fail lost }
   kept = @boxes.filter(box => box.span.start < end)
-  @boxes = kept.map(box => {
+  boxes = kept.map(box => {
     TimedBox { ..ended_by(box, end), qualifies: box.qualifies.filter(id => has_headline(kept, id)) }
   })
 
-  @seconds = seconds
   prove every at, was in kept {
-    @boxes[at].text_id() == was.text_id() and @boxes[at].kind == was.kind
+    boxes[at].text_id() == was.text_id() and boxes[at].kind == was.kind
   }
 
-  prove every id: Size { has_headline(@boxes, id) == has_headline(kept, id) }
+  prove every id: Size { has_headline(boxes, id) == has_headline(kept, id) }
   prove every id: Size {
-    starts_before(old @boxes, id, end) == any box in kept { box.text_id() == id }
+    starts_before(@boxes, id, end) == any box in kept { box.text_id() == id }
   }
 
   prove every id: Size {
-    starts_before(old @boxes, id, end) == any box in @boxes { box.text_id() == id }
+    starts_before(@boxes, id, end) == any box in boxes { box.text_id() == id }
   }
 
   prove every at, was in kept {
     every id: Size {
-      @boxes[at].qualifies.has(id) == (was.qualifies.has(id) and starts_before(old @boxes, id, end))
+      boxes[at].qualifies.has(id) == (was.qualifies.has(id) and starts_before(@boxes, id, end))
     }
   }
 
-  prove every box in @boxes { showing_count(@boxes, box.text_id()) <= most_showings } by {
-    count_of_same_texts(kept, @boxes, box.text_id())
-    count_after_cutting(old @boxes, end, box.text_id())
+  prove every box in boxes { showing_count(boxes, box.text_id()) <= most_showings } by {
+    count_of_same_texts(kept, boxes, box.text_id())
+    count_after_cutting(@boxes, end, box.text_id())
   }
 
-  prove if seconds >= old @seconds { @boxes == old @boxes } by {
-    if seconds >= old @seconds {
-      filter_all(old @boxes, box => box.span.start < end)
+  prove if seconds >= @seconds { boxes == @boxes } by {
+    if seconds >= @seconds {
+      filter_all(@boxes, box => box.span.start < end)
       prove every box in kept {
         box.qualifies.filter(id => has_headline(kept, id)) == box.qualifies
       } by {
@@ -449,6 +449,8 @@ pub fn Ad.cut(edit self, seconds: Seconds) {
       }
     }
   }
+
+  Ad { seconds, rate: @rate, boxes }
 }
 
 proof fn count_of_same_texts(a: [TimedBox], b: [TimedBox], text: Size) {
@@ -458,28 +460,6 @@ proof fn count_of_same_texts(a: [TimedBox], b: [TimedBox], text: Size) {
 
 proof fn count_after_cutting(boxes: [TimedBox], end: Size, text: Size) {
   claim showing_count(boxes.filter(box => box.span.start < end), text) <= showing_count(boxes, text)
-}
-
-fn lost_condition(boxes: [TimedBox], end: Size) -> LostCondition? {
-  claim (result is none) == every box in boxes {
-    starts_before(boxes, box.text_id(), end)
-      or every id in box.qualifies { not starts_before(boxes, id, end) }
-  }
-
-  claim if result is some(lost) {
-    (condition, headline) = (boxes[lost.condition], boxes[lost.headline])
-    condition.qualifies.has(headline.text_id())
-      and headline.span.start < end
-      and not starts_before(boxes, condition.text_id(), end)
-  }
-
-  for condition, box in boxes {
-    if boxes.any(other => other.span.start < end and other.text_id() == box.text_id()) { continue }
-    left = boxes.find_where(other => other.span.start < end and box.qualifies.has(other.text_id()))
-    if left is some(headline) { return LostCondition { condition, headline } }
-  }
-
-  none
 }
 
 // Each box keeps its times, to the nearest frame.

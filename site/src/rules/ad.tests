@@ -55,10 +55,10 @@ test "a box is restacked in either direction" {
   expect ad.boxes.map(box => box.id) == [3, 2, 1]
 }
 
-test "an advertisement can be cut to its last box, and no shorter" {
+test "a video's length is taken only if every box ends within it" {
   var ad = offer()
-  expect not ad.set_seconds(3) and ad.seconds == 10
-  expect ad.set_seconds(4) and ad.frames() == 100
+  expect not ad.take_video_length(3) and ad.seconds == 10
+  expect ad.take_video_length(4) and ad.frames() == 100
 }
 
 test "a new frame rate keeps each box's times, and at least one frame" {
@@ -88,11 +88,11 @@ pub fn repeated_offer() -> Ad {
   ad
 }
 
-fn links_of(ad: Ad) -> List<(Size, List<Size>)> {
+pub fn links_of(ad: Ad) -> List<(Size, List<Size>)> {
   ad.boxes.map(box => (box.text_id(), box.qualifies))
 }
 
-fn marked_ids(ad: Ad) -> List<Size> {
+pub fn marked_ids(ad: Ad) -> List<Size> {
   ad.positions().filter(at => ad.is_marked(at)).map(at => ad.boxes[at].id)
 }
 
@@ -160,59 +160,4 @@ test "a tick is for all the showings of some small print, and one that's made se
   for text in [Size(2), 3] { ad.set_takes_turns(text, true) }
   ad.separate(5)
   expect ad.boxes.filter(box => box.takes_turns).map(box => box.id) == [3, 5]
-}
-
-fn frames_by_id(ad: Ad) -> List<(Size, Size, Size)> {
-  ad.boxes.map(box => (box.id, box.span.start, box.span.end))
-}
-
-test "a cut keeps, shortens or leaves out each box, and what's left keeps its order" {
-  var ad = ad_of([(49, 90), (50, 90), (0, 50), (0, 51)].map(it => strip(:picture, "", it.0, it.1)))
-  ad.restack(4, 0)
-  ad.cut(2)
-  expect ad.seconds == 2 and frames_by_id(ad) == [(4, 0, 50), (1, 49, 50), (3, 0, 50)]
-}
-
-test "a length that's no shorter changes no box" {
-  var ad = repeated_offer()
-  ad.cut(each(10, 11, 180))
-  expect ad.boxes == repeated_offer().boxes
-}
-
-test "a cut drops only the links to what it leaves out altogether" {
-  var ad = repeated_offer()
-  ad.cut(8)
-  expect links_of(ad) == [(1, []), (2, []), (3, [1, 2])]
-  ad.cut(1)
-  expect links_of(ad) == [(1, []), (3, [1])]
-}
-
-test "a text whose marked showing is cut keeps its links, and the oldest takes the mark" {
-  var ad = ad_of([strip(:price, "£5", 200, 250), strip(:small_print, "Terms", 0, 50)])
-  ad.link(2, [1])
-  for start in [Size(10), 0, 210] { _ = again(edit ad, 1, start, start + 5) }
-  ad.restack(4, 0)
-  ad.mark(each(1, 5))
-  ad.cut(8)
-  expect marked_ids(ad) == [2, 3] and links_of(ad) == [(1, []), (2, [1]), (1, [])]
-}
-
-test "a cut is refused if it would keep either headline of a condition that it leaves out" {
-  var ad = ad_of([
-    strip(:claim, "Free", 100, 250),
-    strip(:price, "£5", 49, 250),
-    TimedBox { ..strip(:small_print, "Terms", 100, 250), qualifies: [1, 2] },
-  ])
-
-  before = copy ad
-  expect ad.cut(each(2, 4)) fails LostCondition { condition: 2, headline: 1 }
-  expect ad == before
-  ad.cut(1)
-  expect ad.boxes == []
-}
-
-test "small print that has no link can be left out" {
-  var ad = ad_of([strip(:price, "£5", 0, 50), strip(:small_print, "Terms", 100, 250)])
-  ad.cut(4)
-  expect frames_by_id(ad) == [(1, 0, 50)]
 }

@@ -1,5 +1,6 @@
-// What a shorter length keeps, and what the reviewer is told of it.
-import ./ad { Ad, LostCondition, Seconds }
+// Cutting an advertisement to a new length: when that's refused, what the reviewer is told, and
+// that no frame which is kept is judged differently.
+import ./ad { Ad, Seconds, starts_before, would_lose_a_condition }
 import ./office { Office }
 import ./pace { ended_by }
 import ./phrases { name_of }
@@ -9,59 +10,46 @@ import ./typeset { area_taken }
 
 part proofs/cutting
 
-// The advertisement after a length is entered, whether or not it's refused.
-spec fn after_cut(ad: Ad, seconds: Seconds) -> Ad {
-  var cut = copy ad
-  cut.cut(seconds) catch _ {}
-  cut
+// The places of a showing of each of two linked texts.
+pub data LostCondition { condition: Size, headline: Size }
+
+// Sets the length, and takes off whatever is past the new end. It fails if a headline would stay
+// and its condition wouldn't.
+pub fn cut(edit ad: Ad, seconds: Seconds) {
+  claim fails == would_lose_a_condition(old ad.boxes, seconds * old ad.rate)
+  claim if fails { ad == old ad } else { ad == (old ad).ended_at(seconds) }
+  claim if seconds >= old ad.seconds { succeeds }
+
+  if lost_condition(ad.boxes, seconds * ad.rate) is some(lost) { fail lost }
+  ad = ad.ended_at(seconds)
 }
 
-// The harm would be to invent a fault or to clear one, in a frame of the film that hasn't changed.
-pub proof fn a_cut_keeps_what_is_legible(
-  ad: Ad,
-  seconds: Seconds,
-  office: Office,
-  text: Size,
-  frame: Size,
-) {
-  spec cut = after_cut(ad, seconds)
-
-  require frame < min(ad.frames(), cut.frames()), is_typeset(ad), is_typeset(cut)
-
-  claim has_legible_showing(cut, office, text, frame)
-    == has_legible_showing(ad, office, text, frame)
-
-  prove every at, box in cut.boxes {
-    every was_at, was in ad.boxes {
-      if box.id == was.id {
-        is_legible(cut, office, at, frame) == is_legible(ad, office, was_at, frame)
-      }
-    }
-  } by {
-    if box.id == was.id {
-      a_showing_stays_as_legible(ad, seconds, office, was_at, at, frame)
-    }
+fn lost_condition(boxes: [TimedBox], end: Size) -> LostCondition? {
+  claim (result is none) == every box in boxes {
+    starts_before(boxes, box.text_id(), end)
+      or every id in box.qualifies { not starts_before(boxes, id, end) }
   }
 
-  prove every box in cut.boxes {
-    any was in ad.boxes { was.id == box.id and was.text_id() == box.text_id() }
+  claim if result is some(lost) {
+    (condition, headline) = (boxes[lost.condition], boxes[lost.headline])
+    condition.qualifies.has(headline.text_id())
+      and headline.span.start < end
+      and not starts_before(boxes, condition.text_id(), end)
   }
 
-  prove every was in ad.boxes {
-    if was.span.has(frame) {
-      any box in cut.boxes { was.id == box.id and was.text_id() == box.text_id() }
-    }
+  for condition, box in boxes {
+    if boxes.any(other => other.span.start < end and other.text_id() == box.text_id()) { continue }
+    left = boxes.find_where(other => other.span.start < end and box.qualifies.has(other.text_id()))
+    if left is some(headline) { return LostCondition { condition, headline } }
   }
+
+  none
 }
 
-// This only rules out texts so long that breaking them into words runs out of memory.
-spec fn is_typeset(ad: Ad) -> Bool {
-  every box in ad.boxes { area_taken(box) returns _ and box.word_count() returns _ }
-}
-
-// A cut moves boxes up the list, so here a text is known by its id.
-spec fn has_legible_showing(ad: Ad, office: Office, text: Size, frame: Size) -> Bool {
-  any at, box in ad.boxes { box.text_id() == text and is_legible(ad, office, at, frame) }
+pub fn refusal(ad: Ad, seconds: Seconds, lost: LostCondition) -> Text {
+  (condition, headline) = (name_of(ad, lost.condition), name_of(ad, lost.headline))
+  "A cut to {seconds} s would show {headline} without its condition, {condition}. "
+    + "To cut it anyway, move, unlink or delete {condition} first."
 }
 
 // `ad` is as it was before the cut. It's none if no box changes.
@@ -74,8 +62,57 @@ pub fn notice(ad: Ad, seconds: Seconds) -> Text? {
     + "Undo brings {if shortened + left_out == 1 { "it" } else { "them" }} back."
 }
 
-pub fn refusal(ad: Ad, seconds: Seconds, lost: LostCondition) -> Text {
-  (condition, headline) = (name_of(ad, lost.condition), name_of(ad, lost.headline))
-  "A cut to {seconds} s would show {headline} without its condition, {condition}. "
-    + "To cut it anyway, move, unlink or delete {condition} first."
+// The advertisement after a length is entered, whether or not it's refused.
+spec fn after_cut(ad: Ad, seconds: Seconds) -> Ad {
+  var after = copy ad
+  cut(edit after, seconds) catch _ {}
+  after
+}
+
+// The harm would be to invent a fault or to clear one, in a frame of the film that hasn't changed.
+pub proof fn a_cut_keeps_what_is_legible(
+  ad: Ad,
+  seconds: Seconds,
+  office: Office,
+  text: Size,
+  frame: Size,
+) {
+  spec after = after_cut(ad, seconds)
+
+  require frame < min(ad.frames(), after.frames()), is_typeset(ad), is_typeset(after)
+
+  claim has_legible_showing(after, office, text, frame)
+    == has_legible_showing(ad, office, text, frame)
+
+  prove every at, box in after.boxes {
+    every was_at, was in ad.boxes {
+      if box.id == was.id {
+        is_legible(after, office, at, frame) == is_legible(ad, office, was_at, frame)
+      }
+    }
+  } by {
+    if box.id == was.id {
+      a_showing_stays_as_legible(ad, seconds, office, was_at, at, frame)
+    }
+  }
+
+  prove every box in after.boxes {
+    any was in ad.boxes { was.id == box.id and was.text_id() == box.text_id() }
+  }
+
+  prove every was in ad.boxes {
+    if was.span.has(frame) {
+      any box in after.boxes { was.id == box.id and was.text_id() == box.text_id() }
+    }
+  }
+}
+
+// This only rules out texts so long that breaking them into words runs out of memory.
+spec fn is_typeset(ad: Ad) -> Bool {
+  every box in ad.boxes { area_taken(box) returns _ and box.word_count() returns _ }
+}
+
+// A cut moves boxes up the list, so here a text is known by its id.
+spec fn has_legible_showing(ad: Ad, office: Office, text: Size, frame: Size) -> Bool {
+  any at, box in ad.boxes { box.text_id() == text and is_legible(ad, office, at, frame) }
 }

@@ -1,4 +1,5 @@
 import ./ad { ad_of, strip }
+import ./cutting
 import ./remedies
 import ./review { Review, brisk }
 
@@ -52,7 +53,7 @@ test "letters are neither larger nor smaller for a cut" (
 test "a suggestion for letters that were cut short goes by the sizes in their form" {
   var ad =
     ad_of([TimedBox { ..strip(:small_print, "word ".repeat(9), 0, 250), size: 20, end_size: 60 }])
-  ad.cut(4)
+  cutting.cut(edit ad, 4)
   remedy = remedies.suggest(Review(ad, brisk)).for_texts[0]
   box = remedy.ad.boxes[0]
   expect remedy.advice == "Keep Small print 1 at a font size of 30 px or more"
@@ -60,8 +61,8 @@ test "a suggestion for letters that were cut short goes by the sizes in their fo
 
   var shrinking =
     ad_of([TimedBox { ..strip(:small_print, "word ".repeat(9), 0, 250), end_size: 40 }])
-  shrinking.cut(1)
-  shrinking.cut(10)
+  cutting.cut(edit shrinking, 1)
+  cutting.cut(edit shrinking, 10)
   held = remedies.suggest(Review(shrinking, brisk)).for_texts[0]
   expect held.advice == "Hold Small print 1 until frame 44, and slow its change of size to match"
   expect (held.ad.boxes[0].end_size, held.ad.boxes[0].uncut_length) == (58, none)

@@ -97,7 +97,7 @@ fn set_seconds(typed: Str) {
   seconds = entries.length(typed) else return
   (before, frame) = (copy desk.submission.ad, playhead.frame)
   var after = copy before
-  after.cut(seconds) catch lost {
+  cutting.cut(edit after, seconds) catch lost {
     return entries.refuse(cutting.refusal(before, seconds, lost))
   }
 

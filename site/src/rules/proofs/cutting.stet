@@ -9,26 +9,26 @@ proof fn a_showing_stays_as_legible(
   at: Size,
   frame: Size,
 ) {
-  spec cut = after_cut(ad, seconds)
+  spec after = after_cut(ad, seconds)
 
-  require was_at < ad.boxes.size, at < cut.boxes.size, cut.boxes[at].id == ad.boxes[was_at].id
-  require frame < cut.frames(), is_typeset(ad), is_typeset(cut)
+  require was_at < ad.boxes.size, at < after.boxes.size, after.boxes[at].id == ad.boxes[was_at].id
+  require frame < after.frames(), is_typeset(ad), is_typeset(after)
 
-  claim is_legible(cut, office, at, frame) == is_legible(ad, office, was_at, frame)
+  claim is_legible(after, office, at, frame) == is_legible(ad, office, was_at, frame)
 
-  if cut == ad { return }
+  if after == ad { return }
   end = seconds * ad.rate
   left = ad.boxes.filter(box => box.span.start < end)
-  prove left.size == cut.boxes.size
-  prove every place, was in left { looks_the_same(cut.boxes[place], was, frame) } by {
-    shortened_looks_the_same(cut.boxes[place], was, end, frame)
+  prove left.size == after.boxes.size
+  prove every place, was in left { looks_the_same(after.boxes[place], was, frame) } by {
+    shortened_looks_the_same(after.boxes[place], was, end, frame)
   }
 
   // The boxes in front of it are those that were, apart from some that weren't on screen yet.
   prove left[at] == ad.boxes[was_at]
   keeps_its_order(ad.boxes, end, was_at)
   place = ad.boxes[..was_at].filter(box => box.span.start < end).size
-  prove cut.boxes[place].id == cut.boxes[at].id
+  prove after.boxes[place].id == after.boxes[at].id
   prove place == at
   prove every front in at + 1..left.size {
     any other in was_at + 1..ad.boxes.size { ad.boxes[other] == left[front] }
