@@ -1,10 +1,12 @@
-// An advertisement, and the changes that a reviewer can make to it. Each change claims what it
-// keeps as well as what it does, since a link that was lost would hide a missed condition.
+// An advertisement, and the changes that a reviewer can make to its boxes. Each change claims what
+// it keeps as well as what it does, since a link that was lost would hide a missed condition.
 import json { Json }
 import ./geometry { Span }
 import ./office { FrameRate }
 import ./pace { ended_by, in_frames }
 import ./timed_box { TimedBox }
+
+part ad_timing, proofs/ad
 
 pub type Seconds = Int where 1 <= it <= 180
 
@@ -193,15 +195,7 @@ pub fn Ad.separate(edit self, id: Size) {
     }
   })
 
-  prove every box in @boxes { showing_count(@boxes, box.text_id()) <= most_showings } by {
-    count_after_separating(old @boxes, @boxes, at, box.text_id())
-  }
-}
-
-proof fn count_after_separating(before: [TimedBox], after: [TimedBox], at: Size, text: Size) {
-  require after.size == before.size and at < after.size
-  require every place, box in after { place == at or box.text_id() == before[place].text_id() }
-  claim showing_count(after, text) <= showing_count(before, text) + Int(after[at].text_id() == text)
+  proof separating_keeps_the_limit(old @boxes, @boxes, at)
 }
 
 // Moves a text's "Read it here" mark to this showing.
@@ -297,22 +291,12 @@ pub fn Ad.remove(edit self, id: Size) {
   text = @boxes[at].text_id()
   var rest = copy @boxes
   rest.remove(at)
-  prove every place, box in @boxes { place == at or rest.has(box) }
-  prove every headline: Size {
-    if has_headline(@boxes, headline) and headline != text { has_headline(rest, headline) }
-  }
-
+  proof removing_keeps_the_rest(@boxes, rest, at)
   if rest.any(box => box.text_id() == text) {
     @boxes = rest
   } else {
     @boxes = rest.map(box => TimedBox { ..box, qualifies: box.qualifies.filter(it => it != text) })
-    prove every place, box in rest {
-      @boxes[place].text_id() == box.text_id() and @boxes[place].kind == box.kind
-    }
-
-    prove every headline: Size {
-      if has_headline(rest, headline) { has_headline(@boxes, headline) }
-    }
+    proof same_texts_keep_headlines_and_counts(rest, @boxes)
   }
 }
 
@@ -352,142 +336,4 @@ pub fn Ad.restack(edit self, id: Size, to: Size) {
   at = @position_of(id) else return
   box = @boxes.remove(at)
   @boxes.insert(min(to, @boxes.size), box)
-}
-
-// A video's length cuts nothing, so this returns false and changes nothing if a box would run past
-// it.
-pub fn Ad.take_video_length(edit self, seconds: Seconds) -> Bool {
-  claim result == every box in old @boxes { box.span.end <= seconds * @rate }
-  claim @seconds == if result { seconds } else { old @seconds }
-  claim @boxes == old @boxes and @rate == old @rate
-
-  if @boxes.any(box => box.span.end > seconds * @rate) { return false }
-  @seconds = seconds
-  true
-}
-
-pub spec fn starts_before(boxes: [TimedBox], text: Size, frame: Int) -> Bool {
-  any box in boxes { box.text_id() == text and box.span.start < frame }
-}
-
-spec fn shows(boxes: [TimedBox], id: Size, frame: Int) -> Bool {
-  any box in boxes { box.id == id and box.span.has(frame) }
-}
-
-// Ending here would take a link away from a headline that stays, and nothing would then flag it.
-pub spec fn would_lose_a_condition(boxes: [TimedBox], end: Int) -> Bool {
-  any box in boxes {
-    not starts_before(boxes, box.text_id(), end)
-      and any id in box.qualifies { starts_before(boxes, id, end) }
-  }
-}
-
-// The advertisement at this length, without whatever is past its new end. cutting.stet refuses the
-// lengths that this can't take.
-pub fn Ad.ended_at(self, seconds: Seconds) -> Ad {
-  spec frames = seconds * @rate
-  spec left = @boxes.filter(box => box.span.start < frames)
-
-  proved require not would_lose_a_condition(@boxes, frames)
-
-  claim result.seconds == seconds and result.rate == @rate
-  claim result.boxes.size == left.size and every at, was in left {
-    result.boxes[at] == TimedBox { ..ended_by(was, frames), qualifies: result.boxes[at].qualifies }
-  }
-
-  claim if seconds >= @seconds { result.boxes == @boxes }
-  claim every id: Size {
-    every frame in 0..frames { shows(result.boxes, id, frame) == shows(@boxes, id, frame) }
-  }
-
-  // A headline that's still there has just the conditions that it had.
-  claim every condition: Size {
-    every headline: Size {
-      result.has_link(condition, headline)
-        == (@has_link(condition, headline)
-          and any box in result.boxes { box.text_id() == headline })
-    }
-  }
-
-  end = seconds * @rate
-  kept = @boxes.filter(box => box.span.start < end)
-  boxes = kept.map(box => {
-    TimedBox { ..ended_by(box, end), qualifies: box.qualifies.filter(id => has_headline(kept, id)) }
-  })
-
-  prove every at, was in kept {
-    boxes[at].text_id() == was.text_id() and boxes[at].kind == was.kind
-  }
-
-  prove every id: Size { has_headline(boxes, id) == has_headline(kept, id) }
-  prove every id: Size {
-    starts_before(@boxes, id, end) == any box in kept { box.text_id() == id }
-  }
-
-  prove every id: Size {
-    starts_before(@boxes, id, end) == any box in boxes { box.text_id() == id }
-  }
-
-  prove every at, was in kept {
-    every id: Size {
-      boxes[at].qualifies.has(id) == (was.qualifies.has(id) and starts_before(@boxes, id, end))
-    }
-  }
-
-  prove every box in boxes { showing_count(boxes, box.text_id()) <= most_showings } by {
-    count_of_same_texts(kept, boxes, box.text_id())
-    count_after_cutting(@boxes, end, box.text_id())
-  }
-
-  prove if seconds >= @seconds { boxes == @boxes } by {
-    if seconds >= @seconds {
-      filter_all(@boxes, box => box.span.start < end)
-      prove every box in kept {
-        box.qualifies.filter(id => has_headline(kept, id)) == box.qualifies
-      } by {
-        filter_all(box.qualifies, id => has_headline(kept, id))
-      }
-    }
-  }
-
-  Ad { seconds, rate: @rate, boxes }
-}
-
-proof fn count_of_same_texts(a: [TimedBox], b: [TimedBox], text: Size) {
-  require a.size == b.size and every at, box in a { box.text_id() == b[at].text_id() }
-  claim showing_count(a, text) == showing_count(b, text)
-}
-
-proof fn count_after_cutting(boxes: [TimedBox], end: Size, text: Size) {
-  claim showing_count(boxes.filter(box => box.span.start < end), text) <= showing_count(boxes, text)
-}
-
-// Each box keeps its times, to the nearest frame.
-pub fn Ad.set_rate(edit self, rate: FrameRate) {
-  claim @rate == rate and @seconds == old @seconds and @boxes.size == old @boxes.size
-  claim has_same_links(self, old self)
-  claim every at, was in old @boxes {
-    @boxes[at] == in_frames(was, @boxes[at].span)
-      and keeps_times(was.span, old @rate, @boxes[at].span, rate)
-  }
-
-  @boxes = @boxes.map(box => in_frames(box, retimed(box.span, @rate, rate, @seconds)))
-  @rate = rate
-}
-
-// Each end is within half a new frame of its old time. The exception is a box that would then have
-// no frames, which gets one that's beside those times.
-spec fn keeps_times(was: Span, from: Int, now: Span, to: Int) -> Bool {
-  starts_near = 2 * (now.start * from - was.start * to).abs() <= from
-  ends_near = 2 * (now.end * from - was.end * to).abs() <= from
-  (starts_near and ends_near) or (now.length() == 1 and (starts_near or ends_near))
-}
-
-fn retimed(span: Span, from: FrameRate, to: FrameRate, seconds: Seconds) -> Span {
-  require span.end <= seconds * from
-  claim result.end <= seconds * to and keeps_times(span, from, result, to)
-
-  frames = seconds * to
-  start = min((span.start * to + from / 2) / from, frames - 1)
-  Span { start, end: ((span.end * to + from / 2) / from).clamp(start + 1, frames) }
 }
