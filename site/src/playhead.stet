@@ -1,6 +1,6 @@
 // Which frame is showing, and whether the advertisement is playing.
 import ./desk
-import ./rules/findings
+import ./rules/faults
 import ./rules/progress { progress_of }
 
 // A hidden tab gets no frames, and shouldn't skip ahead when it's shown again.
@@ -21,7 +21,7 @@ pub live progress =
 
 // The page opens in the middle of the first overload, where there's most to see.
 fn opening_time() -> F64 {
-  overloads = findings.overloads_in_order(desk.review)
+  overloads = faults.overloads_in_order(desk.review)
   stretch = desk.review.stretch_of(overloads.first() else return 0.0)
   time_of((stretch.start + stretch.end) / 2)
 }

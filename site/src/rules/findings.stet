@@ -1,139 +1,16 @@
-// A review's results in sentences, which the page and the note share.
+// A review's faults and queries in sentences, which the page and the note share.
 import ./cards
+import ./faults { texts_of }
 import ./geometry { Span, spans_of }
 import ./links { Miss }
-import ./overload { Overload, is_overload }
+import ./overload { Overload }
 import ./phrases { cited, frame_count, frame_ranges, listed, name_of, name_of_showing, seconds }
 import ./progress
 import ./review { Review }
 import ./showings { has_several_runs, run_of, showings_of }
-import ./sight { Sight, is_text_legible }
+import ./sight { Sight }
 import ./typeset
 import ./wording
-
-const never_legible_there = "Some text is never legible where it's read"
-
-pub fn verdict(review: Review) -> Text {
-  claim (result == "One reader can read it all") == (review.passes() and has_text(review))
-
-  spec some_has_frames = any overload in review.overloads { not overload.available.is_empty() }
-  claim (result == "Too much to read") == some_has_frames
-  spec none_has_frames = not review.overloads.is_empty() and not some_has_frames
-  claim (result == "Some text is never legible" or result == never_legible_there) == none_has_frames
-
-  // The harm would be to tell an advertiser that a text can never be read when it can.
-  claim (result == "Some text is never legible")
-    == (none_has_frames and is_some_text_never_legible(review))
-  claim if result == never_legible_there { is_some_run_never_legible(review) }
-
-  if review.passes() {
-    return if has_text(review) { "One reader can read it all" } else { "Nothing to read yet" }
-  }
-
-  if review.overloads.is_empty() {
-    "Readable, but a condition is adrift"
-  } else if review.overloads.all(overload => overload.available.is_empty()) {
-    proof has_illegible_text(review, review.overloads[0])
-    if has_unseen_text(review) { "Some text is never legible" } else { never_legible_there }
-  } else {
-    "Too much to read"
-  }
-}
-
-spec fn is_some_text_never_legible(review: Review) -> Bool {
-  any at, box in review.ad.boxes {
-    review.ad.is_marked(at) and box.word_count() > 0 and every frame in 0..review.ad.frames() {
-      not is_text_legible(review.ad, review.office, at, frame)
-    }
-  }
-}
-
-spec fn is_some_run_never_legible(review: Review) -> Bool {
-  any at, box in review.ad.boxes {
-    review.ad.is_marked(at) and box.word_count() > 0 and every frame in 0..review.ad.frames() {
-      not (run_of(review.ad, at).has(frame)
-        and is_text_legible(review.ad, review.office, at, frame))
-    }
-  }
-}
-
-fn has_unseen_text(review: Review) -> Bool {
-  claim result == is_some_text_never_legible(review)
-
-  review.in_all_runs.any(demand => demand.needed > 0 and not demand.legible.has(true))
-}
-
-proof fn has_illegible_text(review: Review, overload: Overload) {
-  require review.overloads.has(overload), overload.available.is_empty()
-  claim is_some_run_never_legible(review)
-
-  demands = review.schedule.demands
-  prove is_overload(overload, demands, review.ad.frames())
-  prove any text in overload.texts { demands[text].needed > 0 }
-  at = overload.texts.first_where(text => demands[text].needed > 0) else return
-  prove review.ad.boxes[at].word_count() > 0
-  prove every frame in 0..review.ad.frames() { not demands[at].is_legible(frame) }
-}
-
-pub fn has_text(review: Review) -> Bool {
-  claim result == any box in review.ad.boxes { box.word_count() > 0 }
-
-  prove every at, box in review.ad.boxes {
-    box.word_count() == review.ad.boxes[showings.marked_of(review.ad, at)].word_count()
-  } by {
-    showings.showings_have_the_same_words(review.ad, at, showings.marked_of(review.ad, at))
-  }
-
-  review.schedule.demands.any(it => it.needed > 0)
-}
-
-pub fn summary(review: Review) -> Text {
-  if review.passes() and not has_text(review) { return "Add the lines that appear on screen." }
-  if review.passes() {
-    return "Every text gets its time, and no linked condition misses its claim."
-  }
-
-  var counts = List<Text>()
-  (overloads, misses) = (review.overloads.size, review.misses.size)
-  if overloads > 0 {
-    counts.push(overloads.with_noun("overloaded stretch", "overloaded stretches"))
-  }
-
-  if misses > 0 {
-    counts.push(misses.with_noun("missed condition", "missed conditions"))
-  }
-
-  "{listed(counts)}."
-}
-
-// Whether two reviews of the same boxes find fault with the same texts and links.
-pub fn have_same_faults(a: Review, b: Review) -> Bool { faults_of(a) == faults_of(b) }
-
-fn faults_of(review: Review) -> (List<Size>, List<(Size, Size)>) {
-  short = review.ad.positions().filter(at => review.schedule.shortfall(at) > 0)
-  (short, review.misses.map(miss => (miss.condition, miss.headline)))
-}
-
-pub fn overloads_in_order(review: Review) -> List<Overload> {
-  claim is_permutation(result, review.overloads)
-
-  review.overloads.sorted_by(overload => review.stretch_of(overload).start)
-}
-
-// An overload's texts, in the order that they appear.
-pub fn texts_of(review: Review, overload: Overload) -> List<Size> {
-  claim is_permutation(result, overload.texts)
-
-  overload.texts.sorted_by(at => (run_of(review.ad, at).start, at))
-}
-
-pub fn short_texts_of(review: Review, overload: Overload) -> List<Size> {
-  claim every at in 0..review.ad.boxes.size {
-    result.has(at) == (overload.texts.has(at) and review.schedule.shortfall(at) > 0)
-  }
-
-  texts_of(review, overload).filter(at => review.schedule.shortfall(at) > 0)
-}
 
 pub fn times(review: Review, span: Span) -> Text {
   "{seconds(review.ad, span.start)} to {seconds(review.ad, span.end)}"
@@ -154,7 +31,7 @@ pub fn about_overload(review: Review, overload: Overload) -> Text {
     return "{scope}{names} is {how_legible}."
   }
 
-  too_brief = texts_of(review, overload).filter(at => not fits_alone(review, at))
+  too_brief = texts_of(review, overload).filter(at => not review.fits_alone(at))
   alone = if too_brief.is_empty() {
     "Each would pass alone."
   } else {
@@ -162,15 +39,6 @@ pub fn about_overload(review: Review, overload: Overload) -> Text {
   }
 
   "{names} compete for {frames}. {alone}"
-}
-
-// These are the frames in the text's marked run.
-pub fn legible_frames(review: Review, at: Size) -> Size {
-  review.schedule.demands[at].legible.count(it => it)
-}
-
-pub fn fits_alone(review: Review, at: Size) -> Bool {
-  legible_frames(review, at) >= review.schedule.demands[at].needed
 }
 
 // Says how much more time a text needs, and what has kept it from being read.

@@ -5,6 +5,7 @@ import ./examples { reviewed }
 import ./office { Office }
 import ./review { brisk, busy_sketches, review_of, review_of_sketches, terms }
 import ./timed_box { Kind, TimedBox }
+import ./verdict { summary, verdict }
 
 test "a text that shrinks is told how long it's too small" {
   review = reviewed(:car_loan)

@@ -1,4 +1,5 @@
 // Drafts the note that goes back to the advertiser.
+import ./faults
 import ./findings
 import ./links { Miss }
 import ./overload { Overload }
@@ -6,15 +7,16 @@ import ./phrases { frame_count }
 import ./remedies { Remedies, Remedy }
 import ./review { Review }
 import ./showings
+import ./verdict { verdict }
 
 pub fn draft(title: Str, review: Review, found: Remedies) -> Text {
   var points =
-    findings.overloads_in_order(review).map(overload => on_overload(review, overload, found))
+    faults.overloads_in_order(review).map(overload => on_overload(review, overload, found))
   points += review.misses.map(miss => on_miss(review, miss, found))
 
   var paragraphs: List<Text> = [
     "Review of on-screen text: {if title.is_blank() { "untitled advertisement" } else { title.trim() }}",
-    "{findings.verdict(review)}. {findings.summary(review)}",
+    "{verdict(review)}. {verdict.summary(review)}",
   ]
 
   for at, point in points { paragraphs.push("{at + 1}. {point}") }
@@ -36,7 +38,7 @@ fn on_overload(review: Review, overload: Overload, found: Remedies) -> Text {
   var lines: List<Text> = [
     "Overload, {times}: {figures}. {findings.about_overload(review, overload)}",
   ]
-  for at in findings.short_texts_of(review, overload) {
+  for at in faults.short_texts_of(review, overload) {
     lines.push(findings.about_shortfall(review, at) + suggestion(found.for_texts.get(at)))
   }
 

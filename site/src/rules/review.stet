@@ -286,3 +286,13 @@ pub fn Review.stretch_of(self, overload: Overload) -> Span {
   start = overload.available.first() else return run_of(@ad, overload.texts[0])
   Span { start, end: overload.available[overload.available.size - 1] + 1 }
 }
+
+// How many frames of its marked run a text is legible in.
+pub fn Review.legible_frames(self, at: Size) -> Size {
+  @schedule.demands[at].legible.count(it => it)
+}
+
+// Whether a text could be read if it had all the reader's attention.
+pub fn Review.fits_alone(self, at: Size) -> Bool {
+  @legible_frames(at) >= @schedule.demands[at].needed
+}

@@ -7,7 +7,6 @@ import widgets/combobox
 import ../desk
 import ../editor { change_box }
 import ../entries
-import ../rules/findings
 import ../rules/geometry { Area, picture_height, picture_width }
 import ../rules/pace
 import ../rules/phrases
@@ -80,7 +79,7 @@ fn needs(at: Size, box: TimedBox) -> Text {
   }
 
   "{words}: needs {phrases.frame_count(schedule.demands[text].needed)}, "
-    + "legible for {findings.legible_frames(desk.review, text)}, read for {schedule.given[text]}."
+    + "legible for {desk.review.legible_frames(text)}, read for {schedule.given[text]}."
     + scope
 }
 

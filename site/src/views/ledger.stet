@@ -2,7 +2,6 @@
 import fields
 import extra/data_table { column }
 import ../desk
-import ../rules/findings
 import ../rules/phrases
 import ../rules/showings
 
@@ -20,7 +19,7 @@ pub Entry is fields.Fields
 
 fn entry(at: Size) -> Entry {
   (review, box) = (desk.review, desk.review.ad.boxes[at])
-  (needed, legible) = (review.schedule.demands[at].needed, findings.legible_frames(review, at))
+  (needed, legible) = (review.schedule.demands[at].needed, review.legible_frames(at))
   Entry {
     name: phrases.name_of(review.ad, at),
     wording: box.text,

@@ -4,7 +4,7 @@ import ../desk
 import ../entries
 import ../playhead
 import ../rules/cutting
-import ../rules/findings
+import ../rules/faults
 import ../rules/office { FrameRate, Measure }
 import ../rules/phrases
 import ./number_fields { NumberField }
@@ -111,7 +111,7 @@ fn set_seconds(typed: Str) {
 fn set_rate(rate: FrameRate) {
   before = copy desk.review
   desk.change(work => work.submission.ad.set_rate(rate))
-  if not findings.have_same_faults(before, desk.review) {
+  if not faults.have_same_faults(before, desk.review) {
     toasts.show(
       "Rounding to {rate} frames a second has changed the findings. Undo puts every frame back.",
       kind: :warning,

@@ -4,11 +4,13 @@ import widgets/tabs
 import ../advisor
 import ../desk
 import ../playhead
+import ../rules/faults
 import ../rules/findings
 import ../rules/links { Miss }
 import ../rules/overload { Overload }
 import ../rules/phrases
 import ../rules/remedies { Remedy }
+import ../rules/verdict { verdict }
 import ./note_view { NoteView }
 
 table Section | label: Str {
@@ -41,7 +43,7 @@ pub view Report() {
 
 view Verdict() {
   live is_failing = not desk.review.passes()
-  live is_passing = not @is_failing and findings.has_text(desk.review)
+  live is_passing = not @is_failing and verdict.has_text(desk.review)
 
   <div class="verdict" role="status" class.failing={@is_failing} class.passing={@is_passing}>
     <Icon
@@ -56,18 +58,18 @@ view Verdict() {
       }
     />
     <div>
-      <h2>{findings.verdict(desk.review)}</h2>
-      <p>{findings.summary(desk.review)}</p>
+      <h2>{verdict(desk.review)}</h2>
+      <p>{verdict.summary(desk.review)}</p>
     </div>
   </div>
 }
 
 view Findings() {
-  if desk.review.passes() and findings.has_text(desk.review) { <Margin/> }
+  if desk.review.passes() and verdict.has_text(desk.review) { <Margin/> }
   if desk.ad.boxes.is_empty() {
     <p class="hint">"Overloaded stretches and missed conditions will be listed here."</p>
   }
-  for overload in findings.overloads_in_order(desk.review) key overload.texts[0] {
+  for overload in faults.overloads_in_order(desk.review) key overload.texts[0] {
     <OverloadFinding overload={overload}/>
   }
 
@@ -98,7 +100,7 @@ view OverloadFinding(overload: Overload) {
     </header>
     <Budget overload={overload}/>
     <p class="muted">{findings.about_overload(desk.review, overload)}</p>
-    for at in findings.short_texts_of(desk.review, overload) {
+    for at in faults.short_texts_of(desk.review, overload) {
       <p>{findings.about_shortfall(desk.review, at)}</p>
       <RemedyButton remedy={advisor.for_text(at)}/>
     }
@@ -117,7 +119,7 @@ view Budget(overload: Overload) {
     <dd class="figure">{phrases.frame_count(overload.available.size)}</dd>
     <dt>"Needed"</dt>
     <dd class="scale">
-      for at in findings.texts_of(desk.review, overload) {
+      for at in faults.texts_of(desk.review, overload) {
         needed = desk.review.schedule.demands[at].needed
         <i
           class="kind-{desk.ad.boxes[at].kind.name}"

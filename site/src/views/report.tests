@@ -93,7 +93,7 @@ test "the findings and the timeline have all that the review found, in many adve
 
 fn expect_shown(tab: BrowserTab, review: Review) {
   expect figures(tab).map(it => Text(it.cut(' ').0))
-    == findings.overloads_in_order(review)
+    == faults.overloads_in_order(review)
       .flat_map(it => [it.available.size.with_commas(), it.needed.with_commas()])
   expect_titles(tab, review)
   expect are_over(tab, ".band", review.overloads.flat_map(it => ranges(it.available)))
@@ -106,7 +106,7 @@ fn expect_shown(tab: BrowserTab, review: Review) {
 fn expect_titles(tab: BrowserTab, review: Review) {
   expect tab.texts(css(".band-title"))
       .flat_map(title => title.replace(",", "").words().list().filter_map(it => it.to_int()))
-    == findings.overloads_in_order(review).flat_map(it => [Int(it.needed), it.available.size])
+    == faults.overloads_in_order(review).flat_map(it => [Int(it.needed), it.available.size])
   if review.overloads.is_empty() { return }
   titles = tab.bounding_boxes(css(".band-title"))
   expect titles.all(title => titles.count(other => other.overlaps(title)) == 1)

@@ -4,7 +4,7 @@ import extra/sortable
 import ../desk
 import ../editor
 import ../playhead
-import ../rules/findings
+import ../rules/faults
 import ../rules/geometry { runs_of, spans_of }
 import ../rules/phrases
 import ../rules/timed_box { Kind }
@@ -128,7 +128,7 @@ view BoxRows() {
 // Overloads can share a stretch, or have too short a one to write in, so each has a lane and its
 // figures go at the side.
 view OverloadLanes() {
-  for overload in findings.overloads_in_order(desk.review) key overload.texts[0] {
+  for overload in faults.overloads_in_order(desk.review) key overload.texts[0] {
     <div class="lane overload-lane">
       <b class="lane-name band-title">
         <span class="long">
