@@ -6,9 +6,10 @@ import ./links { Miss }
 import ./overload { Overload }
 import ./phrases { cited, frame_count, frame_ranges, listed, name_of, name_of_showing, seconds }
 import ./progress
+import ./reasons
 import ./review { Review }
-import ./showings { has_several_runs, run_of, showings_of }
-import ./sight { Sight }
+import ./showings { has_several_runs, run_of }
+import ./sight
 import ./typeset
 import ./wording
 
@@ -47,15 +48,19 @@ pub fn about_shortfall(review: Review, at: Size) -> Text {
   more = "{lack.with_noun("more frame", "more frames")} ({seconds(review.ad, lack)})"
   reached = "{progress.words_reached(review, at)} of {box.word_count().with_noun("word", "words")}"
   run = run_of(review.ad, at)
-  lost = obstacles(review, at, run.frames())
-  uncounted = if has_several_runs(review.ad, at) {
-    " It's read in {name_of_showing(review.ad, at)}'s run, {frame_ranges([run])}, and its other "
-      + "runs weren't counted."
-  } else {
-    ""
+  var sentences: List<Text> = [
+    "{cited(review.ad, at)} needs {more}.",
+    "The reader finishes {reached}.",
+  ]
+  if why_illegible(review, at, run.frames()) is some(why) { sentences.push(why) }
+  if has_several_runs(review.ad, at) {
+    sentences.push(
+      "It's read in {name_of_showing(review.ad, at)}'s run, {frame_ranges([run])}, and its other "
+        + "runs weren't counted."
+    )
   }
 
-  "{cited(review.ad, at)} needs {more}. The reader finishes {reached}.{lost}{uncounted}"
+  sentences.join(" ")
 }
 
 pub fn about_miss(review: Review, miss: Miss) -> Text {
@@ -63,65 +68,55 @@ pub fn about_miss(review: Review, miss: Miss) -> Text {
   shown = showings.frames_on_screen(review.ad, miss.headline).size
   how_long = if miss.apart.size == shown { "any" } else { "{miss.apart.size}" }
   frames = frame_ranges(spans_of(miss.apart))
-  "{condition} qualifies {headline}, but can't be read in {how_long} of that line's "
-    + "{frame_count(shown)} ({frames}).{obstacles(review, miss.condition, miss.apart)}"
-    + short_turns(review, miss)
+  var sentences: List<Text> = [
+    "{condition} qualifies {headline}, but can't be read in {how_long} of that line's "
+      + "{frame_count(shown)} ({frames}).",
+  ]
+
+  if why_illegible(review, miss.condition, miss.apart) is some(why) { sentences.push(why) }
+  sentences += short_turns(review, miss)
+  sentences.join(" ")
 }
 
-// A sentence for each of the missed runs in which a card's turn is too short, each after a space.
-fn short_turns(review: Review, miss: Miss) -> Text {
+// The sentences on each missed run in which a card's turn is too short.
+fn short_turns(review: Review, miss: Miss) -> List<Text> {
   (ad, card) = (review.ad, miss.condition)
-  if not ad.boxes[card].takes_turns { return "" }
+  if not ad.boxes[card].takes_turns { return [] }
   needed = review.schedule.demands[card].needed
-  var said = ""
+  var sentences = List<Text>()
   for run in showings.all_runs_of(ad, miss.headline) {
     had = cards.turn_during(ad, review.in_all_runs, card, run)
     if had >= needed or not miss.apart.any(frame => run.has(frame)) { continue }
-    said += " In {frame_ranges([run])} its turn is too short: it had {frame_count(had)} with "
-      + "{name_of(ad, miss.headline)}, and needed {needed}."
+    sentences.push(
+      "In {frame_ranges([run])} its turn is too short: it had {frame_count(had)} with "
+        + "{name_of(ad, miss.headline)}, and needed {needed}."
+    )
+
     if showings.all_runs_of(ad, card).count(own => own.overlaps(run)) > 1 {
-      said += " That's its best run there, since separate runs aren't added up."
+      sentences.push("That's its best run there, since separate runs aren't added up.")
     }
   }
 
-  said
+  sentences
 }
 
-// A sentence on why a text is illegible in some of these frames, after a space. It may be empty.
-// In each frame it goes by the showing that comes nearest to being legible.
-fn obstacles(review: Review, at: Size, frames: [Size]) -> Text {
-  places = showings_of(review.ad, at)
-  looks = frames.map(frame => (frame, sight.best_of(review.sights, places, frame)))
-  covered = looks.filter(it => it.1.is_covered())
+// It's none if the text is legible in all of these frames.
+fn why_illegible(review: Review, at: Size, frames: [Size]) -> Text? {
+  found = reasons.counted(review, at, frames)
+  covers = listed(found.covers.map(cover => name_of_showing(review.ad, cover)))
   least = sight.least_size(review.office, review.ad.boxes[at].kind)
-  counted: List<(Text, Size)> = [
-    ("off screen", looks.count(it => it.1 == :off_screen)),
-    ("blank", looks.count(it => it.1 == :wordless)),
-    ("covered by {listed(coverers(review, at, covered))}", covered.size),
-    (
-      "smaller than {least} px ({review.office.measure.noun})",
-      looks.count(it => it.1.is_too_small()),
-    ),
+  counts: List<(Text, Size)> = [
+    ("off screen", found.off_screen),
+    ("blank", found.blank),
+    ("covered by {covers}", found.covered),
+    ("smaller than {least} px ({review.office.measure.noun})", found.too_small),
   ]
 
-  reasons =
-    counted.filter(it => it.1 > 0).map(((reason, count)) => "{reason} for {frame_count(count)}")
-  if reasons.is_empty() { "" } else { " It's {listed(reasons)}." }
-}
-
-// What covers the showings that have these looks in these frames.
-fn coverers(review: Review, at: Size, looks: [(Size, Sight)]) -> List<Text> {
-  if looks.is_empty() { return [] }
-  (boxes, areas) = (review.ad.boxes, sight.areas_of(review.ad))
-  covers = showings_of(review.ad, at).flat_map(showing => {
-    sight.boxes_over(areas, showing).filter(cover => {
-      looks.any(
-        ((frame, look)) => review.sights[showing][frame] == look and boxes[cover].span.has(frame)
-      )
-    })
+  given = counts.filter_map(((reason, count)) => {
+    if count > 0 { "{reason} for {frame_count(count)}" } else { none }
   })
 
-  Set.of(covers).keys().sorted().map(cover => name_of_showing(review.ad, cover))
+  if given.is_empty() { none } else { "It's {listed(given)}." }
 }
 
 // What the review couldn't check. These aren't faults, since some small print qualifies nothing.

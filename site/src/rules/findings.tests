@@ -171,9 +171,9 @@ test "a card is told of each missed run in which its turn is too short, and of n
   }
 
   review = Review(ad, brisk)
-  expect review.misses.map(miss => short_turns(review, miss)) == [
-    " In frames 100–109 its turn is too short: it had 0 frames with Price 1, and needed 20.",
-    " In frames 0–49 its turn is too short: it had 9 frames with Price 1, and needed 20. "
+  expect review.misses.map(miss => short_turns(review, miss).join(" ")) == [
+    "In frames 100–109 its turn is too short: it had 0 frames with Price 1, and needed 20.",
+    "In frames 0–49 its turn is too short: it had 9 frames with Price 1, and needed 20. "
       + "That's its best run there, since separate runs aren't added up.",
   ]
 }
@@ -222,6 +222,6 @@ test "of two covered showings, the reasons are those of the one that's large eno
   area = strip(:picture, "", 0, 1, row: 5).area
   ad.update(TimedBox { ..again(edit ad, 2, 0, 30), size: 60, area })
   for row in [Size(1), 5] { _ = ad.add(strip(:picture, "Logo", 0, 30, row: row)) }
-  expect obstacles(Review(ad, brisk), 1, Span { start: 0, end: 50 }.frames())
-    == " It's covered by Picture 2 for 30 frames and smaller than 30 px (font size) for 20 frames."
+  expect why_illegible(Review(ad, brisk), 1, Span { start: 0, end: 50 }.frames())
+    == "It's covered by Picture 2 for 30 frames and smaller than 30 px (font size) for 20 frames."
 }
