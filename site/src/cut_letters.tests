@@ -1,8 +1,8 @@
 // Letters that grow or shrink, once a cut has shortened their showing.
 import test_tabs { BrowserTab, css }
 import ./helpers {
-  are_over, bar_of, enter, expect_to_last, figures, flagged, frames_of, open_offer, open_review,
-  passes, pick, pull, saved_work, set, set_length, show_again,
+  are_over, bar_of, enter, enter_length, expect_to_last, figures, flagged, frames_of, open_offer,
+  open_review, passes, pick, pull, saved_work, set, show_again,
 }
 import ./rules/ad { strip }
 import ./rules/examples { contract_offer }
@@ -22,7 +22,7 @@ test "letters that grow are cut at the size that they had reached" {
   enter(tab, "Font size at the end", "60")
   expect passes(tab)
   before = saved_work(tab)
-  set_length(tab, "10")
+  enter_length(tab, "10")
   expect bar_of(tab, "Small print 1") == "149–249" and flagged(tab) == []
   expect frames_of(tab, "[data-name='Small print 1'] .hatched") == "149–198"
   expect figures(tab) == ["51 frames", "95 frames"]
@@ -52,12 +52,12 @@ test "letters keep their pace through a cut, Open, Recent, a reload and another 
   tab = open_offer(price: (300, 599), terms: (0, 599))
   grow(tab, "24", "36")
   expect_too_small_in(tab, "0–299", "36")
-  set_length(tab, "20")
+  enter_length(tab, "20")
   expect_too_small_in(tab, "0–299", "33")
 
   expect_to_last(tab, "Test (2 boxes)", () => expect_too_small_in(tab, "0–299", "33"))
 
-  set_length(tab, "16")
+  enter_length(tab, "16")
   expect_too_small_in(tab, "0–299", "31")
   expect bar_of(tab, "Small print 1") == "0–399"
   enter(tab, end_field, "33")
@@ -68,7 +68,7 @@ test "letters keep their pace through a cut, Open, Recent, a reload and another 
 fn open_cut_at_33() -> BrowserTab {
   tab = open_offer(price: (300, 599), terms: (0, 599))
   grow(tab, "24", "36")
-  set_length(tab, "20")
+  enter_length(tab, "20")
   pick(tab, "Small print 1")
   tab
 }
@@ -128,7 +128,7 @@ test "a cut doesn't shrink a box out from under its cover" {
   set_time_limit(120s)
   tab = open_covered_at_foot()
   expect tab.value("Height") == "189" and flagged(tab) == ["Small print 1: frames 200–299"]
-  set_length(tab, "20")
+  enter_length(tab, "20")
   for _ in 0..2 {
     pick(tab, "Small print 1")
     expect (tab.value("Height"), tab.value(end_field)) == ("189", "54")
@@ -142,7 +142,7 @@ test "a cut doesn't shrink a box out from under its cover" {
 fn open_cut_letters() -> BrowserTab {
   tab = open_covered_at_foot()
   tab.resize(1440, 1000)
-  set_length(tab, "20")
+  enter_length(tab, "20")
   pick(tab, "Small print 1")
   tab
 }
@@ -163,7 +163,7 @@ test "letters that were cut short keep their pace through any change but to fram
   drag_bar(tab, 0.0)
   pull(tab, "#stage [data-name='Small print 1']", 0.0, -20.0)
   tab.pointer_up()
-  set_length(tab, "25")
+  enter_length(tab, "25")
   box = saved_work(tab).submission.ad.boxes[1]
   expect (box.size, box.end_size, box.uncut_length) == (30, 70, 650) and box.area.y < 700
 }

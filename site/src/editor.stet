@@ -1,8 +1,9 @@
-// Which box is selected, and what can be done to it.
+// Which box is selected, and what can be done to it. Each entry in its form is carried out here.
 import ./desk
 import ./entries
 import ./playhead
 import ./rules/ad { Ad, most_showings }
+import ./rules/geometry { Area, picture_height, picture_width }
 import ./rules/pace
 import ./rules/placing
 import ./rules/rewording { Stay }
@@ -19,6 +20,8 @@ pub var selected_id: Size? = none
 
 // The selected box's place in the list. It's none if that box has gone, as after an Undo.
 pub live selected: Size? = if @selected_id is some(id) { desk.ad.position_of(id) } else { none }
+
+fn selected_box() -> TimedBox? { desk.ad.boxes[try @selected] }
 
 pub fn show_settings(chosen: Settings) { @settings = chosen }
 
@@ -40,7 +43,7 @@ pub fn add(kind: Kind) {
 }
 
 pub fn show_again() {
-  box = copy desk.ad.boxes[@selected else return]
+  box = selected_box() else return
   if desk.ad.showing_count(box.text_id()) == most_showings {
     return entries.refuse("A text can have up to {most_showings} showings, from a to z.")
   }
@@ -62,13 +65,6 @@ pub fn read_it_here() {
 
 const wont_fit = "That much text won't fit in the picture at that size."
 
-// Changes the selected box's frames, place or sizes, and makes its area fit its words.
-pub fn change_box(changed: fn(TimedBox) -> TimedBox) {
-  box = copy desk.ad.boxes[@selected else return]
-  fitted = typeset.fitted(changed(box)) else return entries.refuse(wont_fit)
-  desk.change(work => work.submission.ad.update(fitted))
-}
-
 // Returns the stay in the wording's field, for the next key.
 pub fn reword(take stay: Stay, wording: Str) -> Stay {
   at = @selected else return stay
@@ -82,23 +78,54 @@ pub fn reword(take stay: Stay, wording: Str) -> Stay {
   stay
 }
 
-pub fn set_first_frame(frame: Int) {
-  if not accepts(frame) { return }
-  change_box(
-    box => pace.in_frames(box, placing.with_first_frame(box.span, frame, desk.ad.frames()))
-  )
+pub fn set_first_frame(number: Int) {
+  first = entries.frame(number, playhead.last_frame) else return
+  box = selected_box() else return
+  refit(pace.in_frames(box, placing.with_first_frame(box.span, first, desk.ad.frames())))
 }
 
-pub fn set_last_frame(frame: Int) {
-  if accepts(frame) {
-    change_box(box => pace.in_frames(box, placing.with_last_frame(box.span, frame)))
+pub fn set_last_frame(number: Int) {
+  last = entries.frame(number, playhead.last_frame) else return
+  box = selected_box() else return
+  refit(pace.in_frames(box, placing.with_last_frame(box.span, last)))
+}
+
+pub fn set_size(typed: Str) {
+  size = entries.size(typed) else return
+  box = selected_box() else return
+  refit(pace.at_sizes(box, size, pace.last_size(box)))
+}
+
+pub fn set_end_size(typed: Str) {
+  size = entries.size(typed) else return
+  box = selected_box() else return
+  refit(pace.at_sizes(box, box.size, size))
+}
+
+pub fn clear_end_size() {
+  box = selected_box() else return
+  refit(pace.at_sizes(box, box.size, none))
+}
+
+pub type PlacePart = left | top | width | height
+
+pub fn set_place(part: PlacePart, number: Int) {
+  box = selected_box() else return
+  Area { x, y, width, height } = box.area
+  (least, most, area) = match part {
+    :left => (0, picture_width - width, Area.nearest(number, y, width, height))
+    :top => (0, picture_height - height, Area.nearest(x, number, width, height))
+    :width => (1, picture_width, Area.nearest(x, y, number, height))
+    :height => (1, picture_height, Area.nearest(x, y, width, number))
   }
+
+  if entries.place(number, least, most) is not none { refit(TimedBox { ..box, area }) }
 }
 
-fn accepts(frame: Int) -> Bool {
-  if 0 <= frame <= playhead.last_frame { return true }
-  entries.refuse("Give a frame from 0 to {playhead.last_frame}.")
-  false
+// Saves a box's new frames, place or sizes, with an area that fits its words.
+fn refit(changed: TimedBox) {
+  fitted = typeset.fitted(changed) else return entries.refuse(wont_fit)
+  desk.change(work => work.submission.ad.update(fitted))
 }
 
 pub fn link_to(headlines: [Size]) {

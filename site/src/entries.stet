@@ -1,5 +1,9 @@
-// Reading the numbers that the reviewer enters, and turning down an entry with a reason. The fields
-// hand over their text, since one that's tied to a range would only say that it isn't valid.
+// The range of each number that the reviewer can enter, and the warning for one that's outside it.
+// The ranges aren't left to the fields, which would only say that an entry isn't valid.
+//
+// A NumberField hands over its text, so a blank or a fraction gets the warning too. An IntField,
+// for a frame or a place, hands over only a whole number. Each function here is none once it has
+// warned.
 import widgets/toasts
 import ./rules/ad { Seconds }
 import ./rules/office { LetterSize, NoticeTime, WordsAMinute }
@@ -12,14 +16,28 @@ pub fn size(typed: Str) -> LetterSize? { try in_range(typed, "pixels", 1, 400) }
 
 pub fn length(typed: Str) -> Seconds? { try in_range(typed, "seconds", 1, 180) }
 
-fn in_range(typed: Str, unit: Str, least: Int, most: Int) -> Int? {
-  if typed.to_int() is some(number) and least <= number <= most { return number }
-  ask_for_range(unit, least, most)
-  none
+pub fn frame(number: Int, last: Int) -> Size? {
+  try accepted(number, 0, last, "Give a frame from 0 to {last}.")
 }
 
-pub fn ask_for_range(unit: Str, least: Int, most: Int) {
-  refuse("Give a whole number of {unit}, from {least} to {most}.")
+// Only a negative number is refused, since any other has a nearest box that's in the picture. The
+// warning gives the range in which the box gets just that number.
+pub fn place(number: Int, least: Int, most: Int) -> Int? {
+  accepted(number, 0, Int.max_value(), asking_for("pixels", least, most))
+}
+
+fn in_range(typed: Str, unit: Str, least: Int, most: Int) -> Int? {
+  accepted(typed.to_int(), least, most, asking_for(unit, least, most))
+}
+
+fn asking_for(unit: Str, least: Int, most: Int) -> Text {
+  "Give a whole number of {unit}, from {least} to {most}."
+}
+
+fn accepted(entry: Int?, least: Int, most: Int, warning: Text) -> Int? {
+  if entry is some(number) and least <= number <= most { return number }
+  refuse(warning)
+  none
 }
 
 // Each key can be refused, so the last reason gives way to this one. Only a toast that has a button

@@ -66,7 +66,7 @@ pub fn set(tab: BrowserTab, name: Str, field: Str, number: Str) {
   enter(tab, field, number)
 }
 
-pub fn set_length(tab: BrowserTab, seconds: Str) {
+pub fn enter_length(tab: BrowserTab, seconds: Str) {
   tab.click("Rules")
   enter(tab, length_field, seconds)
 }

@@ -1,8 +1,8 @@
 // A new frame rate or length. What a cut does to letters that change size is in cut_letters.tests.
 import test_tabs { BrowserTab, css, open_tab }
 import ./helpers {
-  are_over, bar_of, enter, expect_to_last, figures, flagged, length_field, open_offer, open_review,
-  open_rules, passes, pick, put_on_desk, rows, saved_work, set_length, show_again, table_of,
+  are_over, bar_of, enter, enter_length, expect_to_last, figures, flagged, length_field, open_offer,
+  open_review, open_rules, passes, pick, put_on_desk, rows, saved_work, show_again, table_of,
   toggle_tick,
 }
 import ./rules/ad { strip }
@@ -79,7 +79,7 @@ test "a shorter length cuts the boxes and moves the playhead, and a longer one d
   set_time_limit(120s)
   tab = open_offer(price: (100, 599), terms: (100, 599))
   tab.type("Playhead", "700")
-  set_length(tab, "20")
+  enter_length(tab, "20")
   expect are_over(tab, ".bar", ["100–499", "100–499"]) and passes(tab)
   expect table_of(tab) == "Price 1 | 35 | 400 | Small print 1 | 60 | 400"
   expect tab.is_visible("frame 499")
@@ -91,7 +91,7 @@ test "a shorter length cuts the boxes and moves the playhead, and a longer one d
   tab.click("Redo")
   expect tab.value(length_field) == "20" and are_over(tab, ".bar", ["100–499", "100–499"])
 
-  set_length(tab, "30")
+  enter_length(tab, "30")
   expect are_over(tab, ".bar", ["100–499", "100–499"]) and tab.is_visible("frame 499")
   expect tab.count(css(notices)) == 1
 }
@@ -99,10 +99,10 @@ test "a shorter length cuts the boxes and moves the playhead, and a longer one d
 test "a cut that changes no box has no notice, and moves only a playhead that's past the end" {
   tab = open_offer(price: (100, 299), terms: (100, 299))
   tab.type("Playhead", "400")
-  set_length(tab, "20")
+  enter_length(tab, "20")
   expect tab.is_visible("frame 400")
   for seconds in ["12", "30"] {
-    set_length(tab, seconds)
+    enter_length(tab, seconds)
     expect tab.value(length_field) == seconds and tab.is_visible("frame 299")
   }
 
@@ -123,7 +123,7 @@ test "a cut that leaves too little is an overload, also after Open, Recent and a
   set_time_limit(120s)
   tab = open_offer(price: (180, 599), terms: (180, 599))
   expect passes(tab)
-  set_length(tab, "10")
+  enter_length(tab, "10")
   expect_too_little_is_left(tab)
 
   expect_to_last(tab, "Test (2 boxes)", () => expect_too_little_is_left(tab))
@@ -139,12 +139,12 @@ test "a box that ends on the last frame stays, and one that starts on it keeps t
 
   tab = open_review(Review(ad, Office {}))
   for wrong in ["0", "181"] {
-    set_length(tab, wrong)
+    enter_length(tab, wrong)
     expect tab.is_visible("Give a whole number of seconds, from 1 to 180.")
     expect tab.value(length_field) == "30" and saved_work(tab).submission.ad == ad
   }
 
-  set_length(tab, "20")
+  enter_length(tab, "20")
   expect rows(tab) == "Price 1, Small print 1, Picture 1, Picture 2"
   expect are_over(tab, ".bar", ["100–299", "100–299", "400–499", "499–499"])
   expect tab.is_visible("Cut to 20 s: 1 box shortened and 1 left out. Undo brings them back.")
@@ -156,7 +156,7 @@ test "an end card is left out with its mark, and Undo brings back both" {
   for name in ["Small print 1", "Price 1"] { show_again(tab, name, "700") }
   tab.click("Read it here")
   before = saved_work(tab)
-  set_length(tab, "20")
+  enter_length(tab, "20")
   expect rows(tab) == "Price 1, Small print 1" and passes(tab)
   expect are_over(tab, "[data-name='Price 1'] .attention", ["100–134"])
   expect tab.is_visible("Cut to 20 s: 0 boxes shortened and 2 left out. Undo brings them back.")
@@ -184,9 +184,9 @@ test "a card that's cut short passes for as long as it has its turn" {
   set_time_limit(120s)
   tab = open_cards()
   before = saved_work(tab)
-  set_length(tab, "14")
+  enter_length(tab, "14")
   expect bar_of(tab, "Small print 2") == "300–349" and passes(tab)
-  set_length(tab, "13")
+  enter_length(tab, "13")
   expect figures(tab) == ["25 frames", "48 frames"]
   expect flagged(tab) == ["Small print 2: frames 100–299"]
   for _ in 0..2 { tab.click("Undo") }
@@ -198,7 +198,7 @@ test "a price can't be made to pass by cutting off the whole of its condition" {
   tab = open_cards()
   tab.type("Playhead", "700")
   before = saved_work(tab)
-  set_length(tab, "12")
+  enter_length(tab, "12")
   expect tab.texts(css(".toast")).size == 1
     and tab.is_visible(
       "A cut to 12 s would show Price 1 without its condition, Small print 2. "
@@ -209,14 +209,14 @@ test "a price can't be made to pass by cutting off the whole of its condition" {
 
   pick(tab, "Small print 2")
   tab.press_in("Is a condition of", "backspace")
-  set_length(tab, "12")
+  enter_length(tab, "12")
   expect rows(tab) == "Price 1, Small print 1a, Small print 1b"
 }
 
 test "small print whose price is left out is queried, until Undo links it again" {
   tab = open_offer(price: (600, 749), terms: (400, 749))
   before = saved_work(tab)
-  set_length(tab, "20")
+  enter_length(tab, "20")
   expect rows(tab) == "Small print 1" and bar_of(tab, "Small print 1") == "400–499"
   expect passes(tab) and tab.has_text(css(".query"), "isn't linked")
   tab.click("Undo")

@@ -1,5 +1,5 @@
-// Counts the reasons that a text can't be read. Each frame goes by the showing that comes nearest to
-// being legible in it.
+// Counts the reasons that a text can't be read. Each frame goes by the showing that comes nearest
+// to being legible in it.
 import ./review { Review }
 import ./showings { showings_of }
 import ./sight { Sight }

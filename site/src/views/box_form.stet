@@ -5,12 +5,10 @@ import page
 import text_search
 import widgets/combobox
 import ../desk
-import ../editor { change_box }
-import ../entries
-import ../rules/geometry { Area, picture_height, picture_width }
+import ../editor
+import ../rules/geometry { Area }
 import ../rules/pace
 import ../rules/phrases
-import ../rules/placing
 import ../rules/rewording { Stay }
 import ../rules/showings
 import ../rules/timed_box { TimedBox }
@@ -98,6 +96,8 @@ view ShowingControls(at: Size, box: TimedBox) {
   </div>
 }
 
+// A search is typing that hasn't taken effect, and the field is empty without it. So `data-entered`
+// is blank, and Ctrl+Z clears a search before it undoes a change.
 view LinkField(box: TimedBox) {
   var typed = ""
   live headlines = showings.marked_showings(desk.ad)
@@ -123,59 +123,33 @@ view LinkField(box: TimedBox) {
 }
 
 view SizeFields(box: TimedBox) {
-  <NumberField label="Font size (px)" shown="{box.size}" on.enter={set_size(value)}/>
+  <NumberField label="Font size (px)" shown="{box.size}" on.enter={editor.set_size(value)}/>
   <NumberField
     label="Font size at the end"
     id="end-size"
     placeholder="Same"
     shown={pace.last_size(box).map(size => "{size}") else ""}
-    on.enter={set_end_size(value)}
+    on.enter={
+      if is_end_size_blank(value) { editor.clear_end_size() } else { editor.set_end_size(value) }
+    }
   />
 }
 
-fn set_size(typed: Str) {
-  size = entries.size(typed) else return
-  change_box(it => pace.at_sizes(it, size, pace.last_size(it)))
-}
-
 // The browser gives no text for an entry that isn't a number, but only a blank means "Same".
-fn set_end_size(typed: Str) {
-  if typed.is_empty() and not page.exists("#end-size:invalid") {
-    return change_box(it => pace.at_sizes(it, it.size, none))
-  }
-
-  size = entries.size(typed) else return
-  change_box(it => pace.at_sizes(it, it.size, size))
+fn is_end_size_blank(typed: Str) -> Bool {
+  typed.is_empty() and not page.exists("#end-size:invalid")
 }
 
 view PlaceFields(area: Area, has_own_height: Bool) {
-  // Any number that isn't negative gives the nearest area in the picture.
-  fn set(typed: Int, least: Int, most: Int, changed: Area) {
-    if typed < 0 { return entries.ask_for_range("pixels", least, most) }
-    change_box(it => TimedBox { ..it, area: changed })
-  }
-
   <div class="whole-row place">
-    <IntField
-      label="Left"
-      shown={area.x}
-      on.enter={set(value, 0, picture_width - area.width, placing.moved_to(area, value, area.y))}
-    />
-    <IntField
-      label="Top"
-      shown={area.y}
-      on.enter={set(value, 0, picture_height - area.height, placing.moved_to(area, area.x, value))}
-    />
-    <IntField
-      label="Width"
-      shown={area.width}
-      on.enter={set(value, 1, picture_width, Area.nearest(area.x, area.y, value, area.height))}
-    />
+    <IntField label="Left" shown={area.x} on.enter={editor.set_place(:left, value)}/>
+    <IntField label="Top" shown={area.y} on.enter={editor.set_place(:top, value)}/>
+    <IntField label="Width" shown={area.width} on.enter={editor.set_place(:width, value)}/>
     <IntField
       label="Height"
       disabled={not has_own_height}
       shown={area.height}
-      on.enter={set(value, 1, picture_height, Area.nearest(area.x, area.y, area.width, value))}
+      on.enter={editor.set_place(:height, value)}
     />
   </div>
 }

@@ -1,12 +1,9 @@
 // The office's rules, and the advertisement's length and frame rate.
-import widgets/toasts
 import ../desk
-import ../entries
-import ../playhead
-import ../rules/cutting
-import ../rules/faults
+import ../office_rules
 import ../rules/office { FrameRate, Measure }
 import ../rules/phrases
+import ../timing
 import ./number_fields { NumberField }
 
 const usual_rates: List<FrameRate> = [24, 25, 30, 50, 60]
@@ -17,20 +14,12 @@ pub view OfficeForm() {
     <NumberField
       label="Words a minute"
       shown="{desk.office.words_a_minute}"
-      on.enter={
-        if entries.speed(value) is some(speed) {
-          desk.change(work => work.office.words_a_minute = speed)
-        }
-      }
+      on.enter={office_rules.set_speed(value)}
     />
     <NumberField
       label="Time to find (ms)"
       shown="{desk.office.notice_ms}"
-      on.enter={
-        if entries.notice_time(value) is some(time) {
-          desk.change(work => work.office.notice_ms = time)
-        }
-      }
+      on.enter={office_rules.set_notice_time(value)}
     />
     <p class="hint">
       "The reader has to find each text once, and then read it. So ten words need "
@@ -42,27 +31,16 @@ pub view OfficeForm() {
     <NumberField
       label="Claims, prices (px)"
       shown="{desk.office.least_headline_size}"
-      on.enter={
-        if entries.size(value) is some(size) {
-          desk.change(work => work.office.least_headline_size = size)
-        }
-      }
+      on.enter={office_rules.set_least_headline_size(value)}
     />
     <NumberField
       label="Small print (px)"
       shown="{desk.office.least_small_print_size}"
-      on.enter={
-        if entries.size(value) is some(size) {
-          desk.change(work => work.office.least_small_print_size = size)
-        }
-      }
+      on.enter={office_rules.set_least_small_print_size(value)}
     />
     <label class="whole-row">
       "Least sizes measure"
-      <select
-        value={desk.office.measure}
-        on.change={desk.change(work => work.office.measure = value)}
-      >
+      <select value={desk.office.measure} on.change={office_rules.set_measure(value)}>
         for measure in Measure.all { <option value={measure.name}>{measure.label}</option> }
       </select>
     </label>
@@ -83,38 +61,16 @@ view FormatFields() {
 
   <fieldset class="fields">
     <legend>"This advertisement"</legend>
-    <NumberField label="Length (seconds)" shown="{desk.ad.seconds}" on.enter={set_seconds(value)}/>
+    <NumberField
+      label="Length (seconds)"
+      shown="{desk.ad.seconds}"
+      on.enter={timing.set_length(value)}
+    />
     <label>
       "Frames a second"
-      <select value={desk.ad.rate} on.change={set_rate(value)}>
+      <select value={desk.ad.rate} on.change={timing.set_rate(value)}>
         for rate in @rates { <option value={rate}>"{rate}"</option> }
       </select>
     </label>
   </fieldset>
-}
-
-fn set_seconds(typed: Str) {
-  seconds = entries.length(typed) else return
-  (before, frame) = (copy desk.submission.ad, playhead.frame)
-  var after = copy before
-  cutting.cut(edit after, seconds) catch lost {
-    return entries.refuse(cutting.refusal(before, seconds, lost))
-  }
-
-  desk.change(work => work.submission.ad = copy after)
-
-  // A playhead that's past the end is drawn on the last frame, but would go back if the end did.
-  if playhead.frame != frame { playhead.go_to(frame) }
-  if cutting.notice(before, seconds) is some(notice) { toasts.show(notice) }
-}
-
-fn set_rate(rate: FrameRate) {
-  before = copy desk.review
-  desk.change(work => work.submission.ad.set_rate(rate))
-  if not faults.have_same_faults(before, desk.review) {
-    toasts.show(
-      "Rounding to {rate} frames a second has changed the findings. Undo puts every frame back.",
-      kind: :warning,
-    )
-  }
 }

@@ -70,6 +70,8 @@ view Ruler() {
         value={playhead.frame}
         on.input={
           playhead.go_to(value)
+
+          // A mouse that presses here enters what's typed in a field, but a finger doesn't.
           typing.leave()
         }
       />
@@ -103,6 +105,8 @@ view BoxRows() {
     on.move: desk.change(work => work.submission.ad.restack(value.id, value.to.index)),
   )
 
+  // As with the playhead, a finger lifts a row and leaves the cursor where it is. Neither drag goes
+  // through gestures.stet, which enters what's typed for the others.
   task enter_typing {
     run while @board.holding is not none
 
