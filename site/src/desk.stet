@@ -5,12 +5,13 @@ import storage
 import extra/undo
 import widgets/toasts
 import ./rules/ad { Ad }
-import ./rules/examples { Example, Submission }
-import ./rules/geometry { runs_of }
+import ./rules/examples { Example }
+import ./rules/geometry { segments_of }
 import ./rules/office { Office }
 import ./rules/opening { is_refit_of }
 import ./rules/progress
 import ./rules/review { Review }
+import ./rules/submission { Submission }
 
 pub data Work is Json { submission: Submission, office: Office, recent: List<Submission> = [] }
 
@@ -32,8 +33,9 @@ live saved = if @has_saved { @store.value } else { @old_store.value }
 
 var history = undo.History<Work>.new()
 
-// The field that the last change was typed in. More typing there is part of the same step.
-var typing_in: Text? = none
+// The field that made the last step to undo. Until that step is ended, the same field's next change
+// is part of it.
+var step_field: Text? = none
 
 // The advertisement as it would be if the drag that's under way ended now.
 var trial: Ad? = none
@@ -47,7 +49,7 @@ pub live review = Review(@ad, @office)
 
 // Which showing the reader's eye is on, from start to end.
 pub live glances =
-  runs_of(List.filled_by(@ad.frames(), frame => progress.showing_read(@review, frame)))
+  segments_of(List.filled_by(@ad.frames(), frame => progress.showing_read(@review, frame)))
 
 pub live can_undo = @history.can_undo()
 pub live can_redo = @history.can_redo()
@@ -90,8 +92,8 @@ pub fn change(make_change: fn(edit Work), field: Str? = none) {
   make_change(edit after)
   if after == before { return }
 
-  if field is none or field != @typing_in { @history.record(before) }
-  @typing_in = field.map(name => Text(name))
+  if field is none or field != @step_field { @history.record(before) }
+  @step_field = field.map(name => Text(name))
   @store.set(after)
 }
 
@@ -106,7 +108,7 @@ pub fn remove_old_copies() {
   }
 }
 
-pub fn stop_typing() { @typing_in = none }
+pub fn end_step() { @step_field = none }
 
 pub fn try_out(changed: Ad) { @trial = changed }
 
@@ -129,12 +131,12 @@ pub fn redo_change() {
 
 fn restore(work: Work) {
   drop_trial()
-  stop_typing()
+  end_step()
   @store.set(work)
 }
 
 fn forget_history() {
   drop_trial()
-  stop_typing()
+  end_step()
   @history.clear()
 }

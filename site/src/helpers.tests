@@ -2,10 +2,11 @@
 import json
 import test_tabs { BrowserTab, becomes_true, css, open_tab, role, wait }
 import ./desk { Work }
-import ./rules/examples { Submission, contract_offer }
+import ./rules/examples { contract_offer }
 import ./rules/geometry { Span }
 import ./rules/office { Office }
 import ./rules/review { Review }
+import ./rules/submission { Submission }
 import ./rules/timed_box { TimedBox }
 
 pub const length_field = "Length (seconds)"

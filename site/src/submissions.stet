@@ -6,9 +6,9 @@ import ./desk
 import ./editor
 import ./playhead
 import ./rules/ad { Ad }
-import ./rules/examples { Submission }
 import ./rules/opening { Refusal }
 import ./rules/recent
+import ./rules/submission { Submission }
 
 // A saved advertisement is a few kilobytes, so a larger file is something else, such as its video.
 const largest_file = 200_000

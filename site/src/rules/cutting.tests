@@ -1,10 +1,10 @@
 import json
 import random
 import ./ad { ad_of, again, links_of, marked_ids, repeated_offer, strip }
-import ./examples { Submission }
 import ./geometry { Area }
 import ./opening
 import ./review { Review, brisk, busy_sketches, review_of_sketches }
+import ./submission { Submission }
 import ./typeset { fitted, lines_of }
 
 fn frames_by_id(ad: Ad) -> List<(Size, Size, Size)> {

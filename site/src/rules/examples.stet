@@ -1,13 +1,10 @@
 // Invented advertisements to start from.
-import json { Json }
 import ./ad { Ad }
 import ./geometry { Area, Span }
 import ./office { LetterSize }
+import ./submission { Submission }
 import ./timed_box { Kind, TimedBox }
 import ./typeset
-
-// An advertisement and its name. This is what's saved to a file.
-pub data Submission is Json { title: Text, ad: Ad }
 
 pub table Example | label: Str {
   broadband       | "Broadband: too much at once"

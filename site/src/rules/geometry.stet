@@ -85,23 +85,24 @@ pub fn spans_of(frames: [Size]) -> List<Span> {
   spans
 }
 
-pub data Run<T> { value: T, span: Span }
+// Frames in a row that all have one value.
+pub data Segment<T> { value: T, span: Span }
 
 // Splits a list that has a value for each frame wherever the value changes.
-pub fn runs_of<T: Equal + Copy>(values: [T]) -> List<Run<T>> {
-  var runs = List<Run<T>>()
+pub fn segments_of<T: Equal + Copy>(values: [T]) -> List<Segment<T>> {
+  var segments = List<Segment<T>>()
   for frame, value in values {
-    if edit runs.last() is some(run) and run.value == value {
-      run.span.end += 1
+    if edit segments.last() is some(segment) and segment.value == value {
+      segment.span.end += 1
     } else {
-      runs.push(Run { value, span: Span { start: frame, end: frame + 1 } })
+      segments.push(Segment { value, span: Span { start: frame, end: frame + 1 } })
     }
   }
 
-  runs
+  segments
 }
 
-expect runs_of([7, 7, 8]).map(run => (run.value, run.span.start, run.span.end))
+expect segments_of([7, 7, 8]).map(segment => (segment.value, segment.span.start, segment.span.end))
   == [(7, 0, 2), (8, 2, 3)]
 
 expect spans_of([2, 3, 4, 6]) == [Span { start: 2, end: 5 }, Span { start: 6, end: 7 }]

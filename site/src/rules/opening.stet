@@ -2,8 +2,8 @@
 // hand or fitted by another version of the page. So each one is fitted to its words again.
 import json
 import ./ad { has_same_format }
-import ./examples { Submission }
 import ./phrases
+import ./submission { Submission }
 import ./typeset { is_fitted }
 
 // New boxes count on from the highest id, so there has to be room above it.

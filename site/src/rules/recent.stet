@@ -1,6 +1,7 @@
 // The advertisements that were on the desk before this one, with the latest first. Undo ends at a
 // reload, so without these a look at an example could cost the reviewer her work.
-import ./examples { Example, Submission }
+import ./examples { Example }
+import ./submission { Submission }
 
 pub const most_kept = 20
 

@@ -54,7 +54,7 @@ view WordingField(box: TimedBox) {
       value={box.text}
       on.input={@stay = editor.reword(@stay, value)}
       on.blur={
-        desk.stop_typing()
+        desk.end_step()
 
         // A look at another window leaves the cursor here.
         if document.active_element?.id != "wording" { @stay = Stay() }

@@ -4,7 +4,7 @@ import ../desk
 import ../editor
 import ../gestures
 import ../playhead
-import ../rules/geometry { Span, runs_of, spans_of }
+import ../rules/geometry { Span, segments_of, spans_of }
 import ../rules/phrases
 import ../rules/progress { Progress }
 import ../rules/showings
@@ -73,14 +73,14 @@ view WordMeter(progress: Progress) {
 view Marks(at: Size) {
   live places = showings.showings_of(desk.ad, at)
 
-  for run in runs_of(desk.review.sights[at]) key run.span.start {
-    if run.value.is_covered() or run.value.is_too_small() {
-      <Strip class="mark hatched" span={run.span}/>
+  for segment in segments_of(desk.review.sights[at]) key segment.span.start {
+    if segment.value.is_covered() or segment.value.is_too_small() {
+      <Strip class="mark hatched" span={segment.span}/>
     }
   }
 
-  for run in desk.glances key run.span.start {
-    if run.value == some(at) { <Strip class="mark attention" span={run.span}/> }
+  for segment in desk.glances key segment.span.start {
+    if segment.value == some(at) { <Strip class="mark attention" span={segment.span}/> }
   }
 
   for miss in desk.review.misses.filter(it => @places.has(it.condition)) key miss.headline {

@@ -19,7 +19,7 @@ pub view Masthead() {
       placeholder="Name this advertisement"
       value={desk.submission.title}
       on.input={desk.change(work => work.submission.title = copy value, field: "title")}
-      on.blur={desk.stop_typing()}
+      on.blur={desk.end_step()}
     />
     <div class="tools">
       <FileButtons/>

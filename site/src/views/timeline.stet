@@ -5,7 +5,7 @@ import ../desk
 import ../editor
 import ../playhead
 import ../rules/faults
-import ../rules/geometry { runs_of, spans_of }
+import ../rules/geometry { segments_of, spans_of }
 import ../rules/phrases
 import ../rules/timed_box { Kind }
 import ../typing
@@ -80,15 +80,19 @@ view Ruler() {
 }
 
 view ReaderLane() {
-  live runs = runs_of(desk.review.schedule.attention)
+  live segments = segments_of(desk.review.schedule.attention)
 
   <div class="lane reader">
     <b class="lane-name"><Icon name={icons.eye}/>"One reader"</b>
     <div class="track">
-      for run in @runs key run.span.start {
-        at = run.value else continue
+      for segment in @segments key segment.span.start {
+        at = segment.value else continue
         name = phrases.name_of(desk.ad, at)
-        <Strip class="glance" span={run.span} data-tip="{name}, {phrases.frame_ranges([run.span])}">
+        <Strip
+          class="glance"
+          span={segment.span}
+          data-tip="{name}, {phrases.frame_ranges([segment.span])}"
+        >
           {name}
         </Strip>
       }
