@@ -1,6 +1,5 @@
 import random
 import test_tabs { BrowserTab, becomes_true, css, open_tab, role }
-import ./desk { Work }
 import ./helpers {
   are_over, bar_of, enter, figures, flagged, length_field, open_at_start, open_offer, open_review,
   passes, pick, saved_work, set, warning,
@@ -8,6 +7,7 @@ import ./helpers {
 import ./rules/examples { contract_offer, contract_terms }
 import ./rules/office { Office }
 import ./rules/review { Review, tangled }
+import ./saving { Work }
 
 with test_tabs
 

@@ -1,11 +1,11 @@
 import test_tabs { BrowserTab, css, open_blank_tab, open_tab, wait }
-import ./desk { Work }
 import ./helpers {
   bar_of, figures, flagged, middle_of, pick, pull, put_on_desk, saved_work, warning,
 }
 import ./rules/examples { contract_offer }
 import ./rules/office { Office }
 import ./rules/review { Review, tangled }
+import ./saving { Work }
 
 with test_tabs
 

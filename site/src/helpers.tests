@@ -1,13 +1,13 @@
 // What the page's tests share: ways to open the page, steps to take on it, and what to read back.
 import json
 import test_tabs { BrowserTab, becomes_true, css, open_tab, role, wait }
-import ./desk { Work }
 import ./rules/examples { contract_offer }
 import ./rules/geometry { Span }
 import ./rules/office { Office }
 import ./rules/review { Review }
 import ./rules/submission { Submission }
 import ./rules/timed_box { TimedBox }
+import ./saving { Work }
 
 pub const length_field = "Length (seconds)"
 pub const tick = "Takes turns with other cards"

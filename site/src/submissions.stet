@@ -9,6 +9,7 @@ import ./rules/ad { Ad }
 import ./rules/opening { Refusal }
 import ./rules/recent
 import ./rules/submission { Submission }
+import ./saving
 
 // A saved advertisement is a few kilobytes, so a larger file is something else, such as its video.
 const largest_file = 200_000
@@ -31,7 +32,7 @@ pub fn start(submission: Submission) {
 
 pub fn clear_recent() {
   desk.change(work => work.recent.clear())
-  desk.remove_old_copies()
+  saving.remove_old_copies()
 }
 
 pub action open(file: File) {

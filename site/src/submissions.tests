@@ -1,11 +1,11 @@
 import test_tabs { BrowserTab, TabStorageArea, css, open_tab, role, wait }
-import ./desk { Work }
 import ./helpers {
   bring_back, enter, figures, open_file, open_offer, open_review, open_rules, passes, pick,
 }
 import ./rules/examples { Example, contract_offer, contract_terms }
 import ./rules/office { Office }
 import ./rules/review { tangled }
+import ./saving { Work }
 
 with test_tabs
 
