@@ -1,7 +1,24 @@
 import test_tabs { css, open_tab, role }
-import ./helpers { passes }
+import ./helpers { accept, figures, passes }
 
 with test_tabs
+
+test "README.md's example runs as it's shown" {
+  set_time_limit(120s)
+  tab = open_tab("/")
+  tab.click("New")
+  tab.click("Add price")
+  tab.type("Wording", "Only £19 a month")
+  tab.click("Add small print")
+  tab.type("Wording", "24-month contract. £35 set-up fee. New customers only.")
+  tab.type("Is a condition of", "Price")
+  tab.click(role(:option, "Price 1 (“Only £19 a month”)"))
+  expect tab.is_visible("Too much to read") and figures(tab) == ["75 frames", "95 frames"]
+  expect tab.is_visible("Price 1 and Small print 1 compete for frames 0–74. Each would pass alone.")
+
+  accept(tab, "Hold Small print 1 until frame 94")
+  expect passes(tab)
+}
 
 test "the page fits a phone, a tablet and a laptop" {
   tab = open_tab("/")
