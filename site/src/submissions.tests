@@ -1,4 +1,4 @@
-import test_tabs { BrowserTab, TabStorageArea, css, open_tab, role, wait }
+import test_tabs { BrowserTab, TabStorageArea, css, open_tab }
 import ./helpers {
   bring_back, enter, figures, open_file, open_offer, open_review, open_rules, passes, pick,
 }

@@ -11,15 +11,6 @@ proof fn same_texts_keep_headlines_and_counts(a: [TimedBox], b: [TimedBox]) {
   require have_the_same_texts(a, b)
   claim every id: Size { has_headline(a, id) == has_headline(b, id) }
   claim every text: Size { showing_count(a, text) == showing_count(b, text) }
-
-  prove every text: Size { showing_count(a, text) == showing_count(b, text) } by {
-    count_of_same_texts(a, b, text)
-  }
-}
-
-proof fn count_of_same_texts(a: [TimedBox], b: [TimedBox], text: Size) {
-  require a.size == b.size and every at, box in a { box.text_id() == b[at].text_id() }
-  claim showing_count(a, text) == showing_count(b, text)
 }
 
 proof fn separating_keeps_the_limit(before: [TimedBox], after: [TimedBox], at: Size) {
@@ -30,16 +21,6 @@ proof fn separating_keeps_the_limit(before: [TimedBox], after: [TimedBox], at: S
   }
 
   claim every box in after { showing_count(after, box.text_id()) <= most_showings }
-
-  prove every box in after { showing_count(after, box.text_id()) <= most_showings } by {
-    count_after_separating(before, after, at, box.text_id())
-  }
-}
-
-proof fn count_after_separating(before: [TimedBox], after: [TimedBox], at: Size, text: Size) {
-  require after.size == before.size and at < after.size
-  require every place, box in after { place == at or box.text_id() == before[place].text_id() }
-  claim showing_count(after, text) <= showing_count(before, text) + Int(after[at].text_id() == text)
 }
 
 proof fn removing_keeps_the_rest(boxes: [TimedBox], rest: [TimedBox], at: Size) {
@@ -86,13 +67,4 @@ proof fn count_after_cutting(boxes: [TimedBox], end: Size, text: Size) {
 
 proof fn ending_later_changes_no_box(ad: Ad, end: Size) {
   claim if end >= ad.frames() { boxes_before(ad.boxes, end) == ad.boxes }
-
-  if end < ad.frames() { return }
-  kept = ad.boxes.filter(box => box.span.start < end)
-  filter_all(ad.boxes, box => box.span.start < end)
-  prove every box in kept {
-    box.qualifies.filter(id => has_headline(kept, id)) == box.qualifies
-  } by {
-    filter_all(box.qualifies, id => has_headline(kept, id))
-  }
 }
